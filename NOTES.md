@@ -1,0 +1,26 @@
+# Notes
+
+## Open questions
+The brief leaves these open. Each has the answer that the app gives today.
+
+- **Who says what a family is?** A teacher does. Two parents in one home forget together, so their promises count as one. If a teacher gives them two family names, a need can look safer than it is.
+- **May a parent see that they themselves didn't bring something?** Yes, but nobody else's failure, even in their own family.
+- **Is a need that's short next month shakier than one that's covered for tomorrow?** Yes. Short needs come first, then covered, then safe. Within each, the sooner day comes first, and then the need with the smallest share left if one family forgot.
+- **Can the figures give a family away?** The board has totals and the size of the largest promise, with no names. A parent who has been told in person who promised what can watch those change.
+
+## Rules that must always hold
+### Who may see and do what
+- **A visitor** can sign in or ask to join, and sees nothing else.
+- **Someone who has joined** sees nothing of the club until a teacher puts them in a family.
+- **A parent** sees the board, their own promises, and how much the rest of their family has still to bring for a coming day. They make, change and take back their own promises.
+- **A teacher** posts filming days and their needs, ticks off what arrives, puts people in families, and sees every promise. A teacher who is in a family can promise too.
+
+### The rules
+1. A need is **safe** only if what has arrived and what's promised would still be enough without everything that any one family has yet to bring. Otherwise it's **covered** if there's enough with every promise kept, and **short** if there isn't.
+2. The board keeps asking for a need until it's safe, and shows the shakiest first.
+3. Nothing is counted twice, and nobody can forget what has already arrived.
+4. Nobody can make, change or take back someone else's promise, not even a teacher. It only goes if a teacher removes the need that it's for.
+5. Only a teacher sees which family failed to bring something.
+6. Only a teacher posts days and needs, says what has arrived, or decides who is in which family.
+7. Once a filming day is over, its promises can't be changed. Nor can one that a teacher has marked as not coming, and what has arrived can't be taken back.
+8. A promise stays a promise of the same thing: a need can't be renamed while anyone has promised it.
