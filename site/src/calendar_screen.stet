@@ -1,0 +1,48 @@
+// The teacher's list of filming days, and the form that posts one.
+import ../../src/days { ListedDay }
+import ./dates
+import ./layout { Field, Shell }
+
+view CalendarScreen() at "/days" in Shell {
+  live calendar = await Server.days.calendar()
+
+  <title>"Filming days"</title>
+  <h1>"Filming days"</h1>
+  <NewDayForm/>
+  <h2>"Coming up"</h2>
+  if @calendar.coming.is_empty() {
+    <p class="empty">"No filming days are coming up. Post one, and then say what it needs."</p>
+  }
+  <ul class="days coming">
+    for day in @calendar.coming { <DayRow day={day}/> }
+  </ul>
+  if not @calendar.past.is_empty() {
+    <h2>"Past days"</h2>
+    <ul class="days past">
+      for day in @calendar.past { <DayRow day={day}/> }
+    </ul>
+  }
+}
+
+view NewDayForm() {
+  <form
+    class="card form-row"
+    on.submit={
+      _ = await Server.days.add(dates.time_zone(), form)
+      form.reset()
+    }
+  >
+    <Field label="What are you filming?" name="title" placeholder="The moon landing" required/>
+    <Field label="Date" name="date" type="date" required/>
+    <button class="primary">"Post filming day"</button>
+  </form>
+}
+
+view DayRow(day: ListedDay) {
+  <li class="card">
+    <div>
+      <strong>{day.details.title}</strong>
+      <time>{dates.day_name(day.details.date)}</time>
+    </div>
+  </li>
+}
