@@ -20,6 +20,7 @@ h1, h2, h3, .brand { font-weight: 750 }
 .form-row > div:first-child { flex: 3 1 14rem }
 .form-row > button { margin-top: 1.65rem }
 .form-row > .form-error { flex-basis: 100% }
+.family-field { display: grid; gap: 0.35rem }
 
 /* Signing in */
 .doorstep { padding-top: 8vh }

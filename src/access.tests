@@ -25,8 +25,8 @@ test "only a teacher can tell what a parent's email address is" with scenarios {
     _ = worlds.secretly_either(
       owner: teacher,
       outsiders: [bo, anonymous()],
-      () => teacher.post_call(Server.people.invite("Ann", "ann@example.com", :parent)),
-      () => teacher.post_call(Server.people.invite("Ann", "amy@example.com", :parent)),
+      () => teacher.post_call(Server.people.invite("Ann", "ann@example.com", none, :parent)),
+      () => teacher.post_call(Server.people.invite("Ann", "amy@example.com", none, :parent)),
     )
   })
 }
@@ -41,7 +41,7 @@ fn set_up_users(name: Str) -> Customer {
   Customer {
     people: [user],
     staff: [copy teacher],  // They may see every user's data.
-    staff_only: ["/_calls/people/*", "/_calls/days/*"],
+    staff_only: ["/_calls/people/*", "/_calls/families/*", "/_calls/days/*"],
     refused: [(signed_out, "/_calls/account/me")],
     leavers: [(leaver, teacher.new_call(Server.people.set_disabled(leaver_id, true)))],
   }

@@ -10,10 +10,14 @@ pub type UserName = state.UserName
 
 pub fn name_of(db: State, user_id: Str) -> Text { db.names.get(user_id) else "" }
 
-pub data Me { name: Text, is_teacher: Bool }
+pub data Me { name: Text, family: Text?, is_teacher: Bool }
 
 export query me(user: User, db: State) -> Me {
-  Me { name: name_of(db, user.id), is_teacher: access.is_teacher(user) }
+  Me {
+    name: name_of(db, user.id),
+    family: db.families.get(user.id),
+    is_teacher: access.is_teacher(user),
+  }
 }
 
 // The page calls this twice: the first call mails a code, and the second brings it. Without that, a

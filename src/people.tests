@@ -9,19 +9,22 @@ import ./roles { Role }
 // Returns someone whom the teacher has invited, and their account's id.
 pub fn invited(name: Str, role: Role = :parent) -> (TestClient, Text) {
   (teacher, since) = (signed_in("teacher"), checkpoint())
-  teacher.send(Server.people.invite(name, "{name}@example.com", role))
+  teacher.send(Server.people.invite(name, "{name}@example.com", none, role))
   anonymous().send(Server.reset.set_password(mailed_code(name, since), "a-password"))
   (signed_in(name), id_of(teacher, name))
 }
 
-pub fn id_of(teacher: TestClient, name: Str) -> Text {
+pub fn id_of(teacher: TestClient, name: Str) -> Text { person_named(teacher, name).id }
+
+pub fn person_named(teacher: TestClient, name: Str) -> Person {
   everyone = teacher.send(Server.people.list())
-  copy (everyone.first_where(it => it.email == "{name}@example.com") else panic("not listed")).id
+  everyone.first_where(it => it.email == "{name}@example.com") else panic("not listed")
 }
 
 test "a teacher invites another, demotes them, and disables them" with scenarios, test_tabs {
   play(() => {
     (office, since) = (signed_in("teacher").open_tab("/people"), checkpoint())
+    office.click("Invite someone")
     office.type("Their name", "ann")
     office.type("Their email", "ann@example.com")
     office.type("Their role", "teacher")
@@ -30,9 +33,12 @@ test "a teacher invites another, demotes them, and disables them" with scenarios
 
     ann = signed_in("ann")
     expect ann.send(Server.people.list()).size == 2
-    office.click("Make ann@example.com parent")
+    office.click("Account of ann")
+    office.click("Make a parent")
     expect ann.send(Server.people.list()) fails e and e.kind is :forbidden
-    office.click("Disable ann@example.com")
+    office.click("Account of ann")
+    office.click("Disable account")
+    office.click("Disable")
     expect ann.send(Server.people.list()) fails e and e.kind is :signed_out
   })
 }
@@ -40,7 +46,7 @@ test "a teacher invites another, demotes them, and disables them" with scenarios
 test "a parent can't give a role, or disable anyone" with scenarios {
   play(() => {
     ((ann, ann_id), (_, bo_id)) = (invited("ann"), invited("bo"))
-    inviting = Server.people.invite("cy", "cy@example.com", :teacher)
+    inviting = Server.people.invite("cy", "cy@example.com", none, :teacher)
     expect ann.send(inviting) fails e and e.kind is :forbidden
     expect ann.send(Server.people.set_role(ann_id, :teacher)) fails e and e.kind is :forbidden
     expect ann.send(Server.people.set_disabled(bo_id, true)) fails e and e.kind is :forbidden

@@ -10,6 +10,9 @@ import ./roles { Role }
 pub type UserName = Text
   where not it.is_blank() and it.char_count() <= 100, "Enter a name of up to 100 characters."
 
+pub type FamilyName = Text
+  where not it.is_blank() and it.char_count() <= 60, "Enter a family name of up to 60 characters."
+
 pub type Title = Text
   where not it.is_blank() and it.char_count() <= 80, "Enter a title of up to 80 characters."
 
@@ -21,7 +24,8 @@ pub fn Day.is_over(self, now: Moment) -> Bool { now >= @ends_at }
 pub type State {
   // By user id. Show these to others, and not email addresses.
   pub names: store.Table<Text, UserName> = store.Table(),
-  pub days: store.Table<Text, Day> = store.Table(),  // by id
+  pub families: store.Table<Text, FamilyName> = store.Table(),  // by user id
+  pub days: store.Table<Text, Day> = store.Table(),             // by id
 }
 
 pub State is store.Tables
@@ -45,11 +49,16 @@ pub State is saved_state.Stored {
   // This runs after every change, whichever mutation, job or sign-up made it. If a rule is broken,
   // nothing is saved. `stet prove` shows that no change breaks one that has a `proved require`.
   fn rules(before: State, after: State, edit tx: saved_state.Tx) {
-    State { names, days } = after
+    State { names, families, days } = after
     is_teacher = tx.role >= Role.teacher.rank()
 
     only_own_name = names.all_changes(before.names, (user_id, _, _) => user_id == tx.user_id)
     tx.guard_rule("only a teacher can set someone else's name", only_own_name or is_teacher)
+
+    same_families = families.all_changes(before.families, (_, _, _) => false)
+    kept_families =
+      tx.keeps_rule("only a teacher says who is in which family", is_teacher or same_families)
+    proved require kept_families
 
     same_plans = days.all_changes(before.days, (_, _, _) => false)
     kept_plans = tx.keeps_rule("only a teacher can plan a filming day", is_teacher or same_plans)

@@ -9,6 +9,7 @@ const friday = Day {
 
 fn sample_state() -> State {
   var sample = State {}
+  sample.families.insert("ann", "Okafor")
   sample.days.insert("friday", friday)
   sample
 }
@@ -26,6 +27,12 @@ fn is_allowed(user_id: Str, make_edit: fn(edit State)) -> Bool {
 test "only a teacher can set someone else's name" {
   expect is_allowed(each("ann", "teacher"), db => db.names.put("ann", "Ann"))
   expect not is_allowed("bo", db => db.names.put("ann", "Ann"))
+}
+
+test "only a teacher says who is in which family" {
+  expect is_allowed("teacher", db => db.families.put("ann", "Berg"))
+  expect not is_allowed(each("ann", "bo"), db => db.families.put("ann", "Berg"))
+  expect not is_allowed("bo", db => db.families.remove("ann"))
 }
 
 test "only a teacher can plan a filming day" {
