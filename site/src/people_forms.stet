@@ -10,6 +10,7 @@ import ./layout { Field }
 
 pub view InviteDialog(everyone: [Person], on.close) {
   <dialog.Dialog aria-label="Invite someone" on.close={on.close()}>
+    // allow(unchecked-edit): Every field starts blank.
     <form
       on.submit={
         await Server.people.invite(form)
