@@ -12,6 +12,8 @@
 body { background: var(--paper) }
 h1, h2, h3, .brand { font-weight: 750 }
 .account-link { color: inherit; text-decoration: none }
+.cards { display: grid; gap: 0.6rem; padding: 0; list-style: none }
+.cards:empty { display: none }
 
 /* Forms */
 .short-form { max-width: 28rem }

@@ -4,6 +4,7 @@ import server/two_worlds
 import ./account { joined, signed_in }
 import ./days { post_day }
 import ./main { play }
+import ./needs { post_need }
 import ./people { invited }
 
 // This fails if a user can see or change what's another's, or use what's only for teachers. It
@@ -37,11 +38,11 @@ fn set_up_users(name: Str) -> Customer {
   (user, signed_out, teacher) = (joined(name), joined("old-{name}"), signed_in("teacher"))
   expect signed_out.post("/_calls/sign_out", "").status() == 204
   (leaver, leaver_id) = invited("left-{name}", :teacher)
-  _ = post_day(teacher, "2027-03-05")
+  _ = post_need(teacher, post_day(teacher, "2027-03-05"), "Clay", 6)
   Customer {
     people: [user],
     staff: [copy teacher],  // They may see every user's data.
-    staff_only: ["/_calls/people/*", "/_calls/families/*", "/_calls/days/*"],
+    staff_only: ["/_calls/people/*", "/_calls/families/*", "/_calls/days/*", "/_calls/needs/*"],
     refused: [(signed_out, "/_calls/account/me")],
     leavers: [(leaver, teacher.new_call(Server.people.set_disabled(leaver_id, true)))],
   }

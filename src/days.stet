@@ -8,7 +8,7 @@ import ./state { Day, State }
 pub type Title = state.Title
 
 pub data DayDetails { title: Title, date: time.Date }
-pub data ListedDay { key id: Text, details: DayDetails }
+pub data ListedDay { key id: Text, details: DayDetails, is_over: Bool }
 
 // The coming days have the soonest first, and the past ones have the latest first.
 pub data Calendar { coming: List<ListedDay> = [], past: List<ListedDay> = [] }
@@ -16,12 +16,24 @@ pub data Calendar { coming: List<ListedDay> = [], past: List<ListedDay> = [] }
 export query calendar(_: Staff, db: State, now: Now) -> Calendar {
   var days = Calendar {}
   for (id, day) in db.days.all().to_list().sorted_by(((_, day)) => day.ends_at) {
-    listed = ListedDay { id, details: DayDetails { title: day.title, date: day.date } }
-    if day.is_over(now) { days.past.push(listed) } else { days.coming.push(listed) }
+    listed = describe(id, day, now)
+    if listed.is_over { days.past.push(listed) } else { days.coming.push(listed) }
   }
 
   days.past.reverse()
   days
+}
+
+export query one(_: Staff, db: State, now: Now, id: Text) -> ListedDay {
+  describe(id, db.day(id), now)
+}
+
+fn describe(id: Str, day: Day, now: Moment) -> ListedDay {
+  ListedDay {
+    id,
+    details: DayDetails { title: day.title, date: day.date },
+    is_over: day.is_over(now),
+  }
 }
 
 // `time_zone` is the teacher's, such as "Europe/London". Returns the new day's id.

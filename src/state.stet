@@ -1,9 +1,11 @@
 // What the server saves, and the rules that it follows. Rows are held in memory, and each change is
 // synced to a log on disk before the reply is sent.
+import calls
 import time
 import server/members
 import server/saved_state
 import server/store
+import ../share/supply { Count, Quantity }
 import ./roles { Role }
 
 // A form shows the message that follows each `where`.
@@ -16,19 +18,47 @@ pub type FamilyName = Text
 pub type Title = Text
   where not it.is_blank() and it.char_count() <= 80, "Enter a title of up to 80 characters."
 
+pub type NeedName = Text
+  where not it.is_blank() and it.char_count() <= 60, "Say what's needed, in up to 60 characters."
+
+pub type Note = Text where it.char_count() <= 300, "Keep the note to 300 characters."
+
 // A filming day. `ends_at` is the midnight after it, by the clock of the teacher who set its date.
 pub data Day { title: Title, date: time.Date, ends_at: Moment }
 
 pub fn Day.is_over(self, now: Moment) -> Bool { now >= @ends_at }
 
+// `in_stock` is how many are at school without having been promised.
+pub data Need { day_id: Text, name: NeedName, wanted: Quantity, in_stock: Count, note: Note }
+
+pub data NeedIndexes { day: store.Index<Text> }
+
+pub NeedIndexes is store.Indexes<Text, Need> {
+  fn add_keys(edit self, _id: Text, need: Need) { @day.add(need.day_id) }
+}
+
 pub type State {
   // By user id. Show these to others, and not email addresses.
   pub names: store.Table<Text, UserName> = store.Table(),
-  pub families: store.Table<Text, FamilyName> = store.Table(),  // by user id
-  pub days: store.Table<Text, Day> = store.Table(),             // by id
+  pub families: store.Table<Text, FamilyName> = store.Table(),                      // by user id
+  pub days: store.Table<Text, Day> = store.Table(),                                 // by id
+  pub needs: store.Table<Text, Need, store.InMemory, NeedIndexes> = store.Table(),  // by id
 }
 
 pub State is store.Tables
+
+pub fn State.day(self, id: Str) -> Day {
+  @days.get(id) else fail calls.not_found("That filming day has been called off.")
+}
+
+pub fn State.need(self, id: Str) -> Need {
+  @needs.get(id) else fail calls.not_found("That's no longer needed.")
+}
+
+// Returns each with its id, in the order that they were posted.
+pub fn State.needs_of(self, day_id: Str) -> List<(Text, Need)> {
+  @needs.all_with_key(it => it.day, day_id).to_list()
+}
 
 pub const database = saved_state.Database<State>.new()
 
@@ -49,7 +79,7 @@ pub State is saved_state.Stored {
   // This runs after every change, whichever mutation, job or sign-up made it. If a rule is broken,
   // nothing is saved. `stet prove` shows that no change breaks one that has a `proved require`.
   fn rules(before: State, after: State, edit tx: saved_state.Tx) {
-    State { names, families, days } = after
+    State { names, families, days, needs } = after
     is_teacher = tx.role >= Role.teacher.rank()
 
     only_own_name = names.all_changes(before.names, (user_id, _, _) => user_id == tx.user_id)
@@ -61,7 +91,20 @@ pub State is saved_state.Stored {
     proved require kept_families
 
     same_plans = days.all_changes(before.days, (_, _, _) => false)
+      and needs.all_changes(before.needs, (_, _, _) => false)
     kept_plans = tx.keeps_rule("only a teacher can plan a filming day", is_teacher or same_plans)
     proved require kept_plans
+  }
+
+  // These are also tested on the rows that a release starts with.
+  fn invariants(before: State, after: State, edit checks: saved_state.Checks) {
+    State { days, needs, .. } = after
+
+    needs_have_days = needs.all_new_values(before.needs, need => need.day_id, id => days.has(id))
+      and days.all_changes(
+        before.days,
+        (id, _, day) => day is not none or needs.count_by(it => it.day, id) == 0,
+      )
+    checks.guard_rule("every need is for a filming day", needs_have_days)
   }
 }

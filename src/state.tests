@@ -7,10 +7,13 @@ const friday = Day {
   ends_at: Moment.epoch() + 48h,
 }
 
+const clay = Need { day_id: "friday", name: "Clay", wanted: 6, in_stock: 0, note: "" }
+
 fn sample_state() -> State {
   var sample = State {}
   sample.families.insert("ann", "Okafor")
   sample.days.insert("friday", friday)
+  sample.needs.insert("clay", clay)
   sample
 }
 
@@ -39,4 +42,11 @@ test "only a teacher can plan a filming day" {
   expect is_allowed("teacher", db => db.days.put("another", friday))
   expect not is_allowed("ann", db => db.days.put("another", friday))
   expect not is_allowed("ann", db => db.days.put("friday", Day { ..friday, title: "Mine" }))
+  expect not is_allowed("ann", db => db.needs.put("clay", Need { ..clay, wanted: 1 }))
+}
+
+test "every need is for a filming day" {
+  expect is_allowed("teacher", db => db.needs.put("more", clay))
+  expect not is_allowed("teacher", db => db.needs.put("more", Need { ..clay, day_id: "never" }))
+  expect not is_allowed("teacher", db => db.days.remove("friday"))
 }

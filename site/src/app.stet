@@ -5,6 +5,7 @@ import ./layout { Doorstep }
 import ./account_screen
 import ./board_screen
 import ./calendar_screen
+import ./day_screen
 import ./people_screen
 import ./reset_screens
 import ./sign_in { SignInForm }

@@ -1,3 +1,6 @@
-.days { display: grid; gap: 0.6rem; padding: 0; list-style: none }
-.days strong { display: block; font-size: 1.1rem; overflow-wrap: anywhere }
-.days time { color: var(--muted-foreground) }
+.day { position: relative }
+.day:hover { border-color: var(--primary) }
+.day a { color: inherit; text-decoration: none }
+.day a::after { content: ""; position: absolute; inset: 0 }
+.day strong { display: block; font-size: 1.1rem; overflow-wrap: anywhere }
+.day time { color: var(--muted-foreground) }

@@ -1,4 +1,5 @@
 // The teacher's list of filming days, and the form that posts one.
+import router
 import ../../src/days { ListedDay }
 import ./dates
 import ./layout { Field, Shell }
@@ -13,12 +14,12 @@ view CalendarScreen() at "/days" in Shell {
   if @calendar.coming.is_empty() {
     <p class="empty">"No filming days are coming up. Post one, and then say what it needs."</p>
   }
-  <ul class="days coming">
+  <ul class="cards coming">
     for day in @calendar.coming { <DayRow day={day}/> }
   </ul>
   if not @calendar.past.is_empty() {
     <h2>"Past days"</h2>
-    <ul class="days past">
+    <ul class="cards past">
       for day in @calendar.past { <DayRow day={day}/> }
     </ul>
   }
@@ -28,8 +29,9 @@ view NewDayForm() {
   <form
     class="card form-row"
     on.submit={
-      _ = await Server.days.add(dates.time_zone(), form)
+      id = await Server.days.add(dates.time_zone(), form)
       form.reset()
+      router.push("/days/{id}")
     }
   >
     <Field label="What are you filming?" name="title" placeholder="The moon landing" required/>
@@ -39,9 +41,9 @@ view NewDayForm() {
 }
 
 view DayRow(day: ListedDay) {
-  <li class="card">
+  <li class="card day">
     <div>
-      <strong>{day.details.title}</strong>
+      <a href="/days/{day.id}"><strong>{day.details.title}</strong></a>
       <time>{dates.day_name(day.details.date)}</time>
     </div>
   </li>

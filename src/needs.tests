@@ -1,0 +1,102 @@
+import test_tabs { css }
+import server/scenarios { TestClient, wait }
+import ./account { signed_in }
+import ./days { post_day }
+import ./families { parent }
+import ./main { play }
+
+with scenarios
+
+// Returns the need's id.
+pub fn post_need(
+  teacher: TestClient,
+  day_id: Str,
+  name: NeedName,
+  wanted: Quantity,
+  in_stock: Count = 0,
+) -> Text {
+  teacher.send(Server.needs.add(day_id, NeedDetails { name, wanted, in_stock }))
+  (teacher.send(Server.needs.of_day(day_id)).last() else panic("it was just added")).id
+}
+
+pub fn first_need(teacher: TestClient, day_id: Str) -> PostedNeed {
+  teacher.send(Server.needs.of_day(day_id))[0]
+}
+
+test "a teacher adds a need, edits it and removes it" with test_tabs {
+  play(() => {
+    teacher = signed_in("teacher")
+    tab = teacher.open_tab("/days/{post_day(teacher, "2027-03-05")}")
+    tab.type("What's needed", "Shoeboxes")
+    tab.type("How many", "4")
+    tab.click("Add to the board")
+    expect tab.texts(css(".need h3")) == ["Shoeboxes × 4"] and tab.value("What's needed") == ""
+
+    tab.click("Edit Shoeboxes")
+    tab.type("Number wanted", "6")
+    tab.type("Note", "With lids")
+    tab.click("Save")
+    expect tab.texts(css(".need h3")) == ["Shoeboxes × 6"] and tab.is_visible("With lids")
+
+    tab.click("Remove Shoeboxes")
+    tab.click("Remove")
+    expect tab.is_visible("Nothing is listed for this day yet.")
+  })
+}
+
+test "a mistake in a need is explained" with test_tabs {
+  play(() => {
+    teacher = signed_in("teacher")
+    friday = post_day(teacher, "2027-03-05")
+    _ = post_need(teacher, friday, "Wire", 2)
+    tab = teacher.open_tab("/days/{friday}")
+    tab.type("What's needed", "wire ")
+    tab.type("How many", "1000")
+    tab.click("Add to the board")
+    expect tab.is_visible("Choose a number from 1 to 999.")
+    tab.type("How many", "10")
+    tab.click("Add to the board")
+    expect tab.is_visible("That's already on this day's list.")
+  })
+}
+
+test "nothing can be asked for a day that's over, or isn't there" {
+  play(() => {
+    teacher = signed_in("teacher")
+    today = post_day(teacher, "2027-03-01")
+    wait(15h)
+    expect post_need(teacher, today, "Wire", 2) fails e and e.message == "That filming day is over."
+    expect post_need(teacher, "nothing", "Wire", 2) fails e and e.kind is :not_found
+  })
+}
+
+test "a parent can't add, edit or remove a need" {
+  play(() => {
+    teacher = signed_in("teacher")
+    (ann, friday) = (parent(teacher, "ann", "Okafor"), post_day(teacher, "2027-03-05"))
+    wire = post_need(teacher, friday, "Wire", 2)
+    seen = first_need(teacher, friday)
+    change = Edit.of(seen.details, NeedDetails { name: "Wire", wanted: 1 })
+    expect post_need(ann, friday, "Cake", 1) fails e and e.kind is :forbidden
+    expect ann.send(Server.needs.change(wire, change)) fails e and e.kind is :forbidden
+    expect ann.send(Server.needs.remove(Seen.of(seen))) fails e and e.kind is :forbidden
+  })
+}
+
+test "one teacher's edit isn't undone by another's screen that's behind" {
+  play(() => {
+    teacher = signed_in("teacher")
+    friday = post_day(teacher, "2027-03-05")
+    wire = post_need(teacher, friday, "Wire", 2)
+    seen = first_need(teacher, friday)
+    change =
+      Server.needs.change(wire, Edit.of(seen.details, NeedDetails { name: "Wire", wanted: 5 }))
+    _ = teacher.send(change)
+
+    late = Server.needs.change(wire, Edit.of(seen.details, NeedDetails { name: "Wire", wanted: 3 }))
+    expect teacher.send(late) fails e and e.code == "changed_elsewhere"
+    expect teacher.send(Server.needs.remove(Seen.of(seen))) fails e
+      and e.code == "changed_elsewhere"
+    expect first_need(teacher, friday).details.wanted == 5
+  })
+}
