@@ -3,9 +3,11 @@ import server/scenarios { anonymous }
 import server/two_worlds
 import ./account { joined, signed_in }
 import ./days { post_day }
+import ./families { parent }
 import ./main { play }
 import ./needs { post_need }
 import ./people { invited }
+import ./promises { promise }
 
 // This fails if a user can see or change what's another's, or use what's only for teachers. It
 // finds each export by itself. What the app is meant to share is listed here.
@@ -14,6 +16,8 @@ test "each route keeps users apart" with scenarios {
   access_test.run(play, set_up_users, [
     :shared("/_calls/account/join"),
     :shared("/_calls/reset/*"),
+    :shared("/_calls/board/wanted"),  // The whole club has one board,
+    :shared("/_calls/promises/set"),  // and any parent may promise anything on it.
   ])
 }
 
@@ -35,10 +39,11 @@ test "only a teacher can tell what a parent's email address is" with scenarios {
 // This is called for each of two users, on one server. If the test can't make an export work, it
 // prints a line to add here, and a release waits for that.
 fn set_up_users(name: Str) -> Customer {
-  (user, signed_out, teacher) = (joined(name), joined("old-{name}"), signed_in("teacher"))
+  teacher = signed_in("teacher")
+  (user, signed_out) = (parent(teacher, name, "{name}s"), joined("old-{name}"))
   expect signed_out.post("/_calls/sign_out", "").status() == 204
   (leaver, leaver_id) = invited("left-{name}", :teacher)
-  _ = post_need(teacher, post_day(teacher, "2027-03-05"), "Clay", 6)
+  promise(user, post_need(teacher, post_day(teacher, "2027-03-05"), "Clay", 6), 2)
   Customer {
     people: [user],
     staff: [copy teacher],  // They may see every user's data.

@@ -15,7 +15,7 @@ pub data Calendar { coming: List<ListedDay> = [], past: List<ListedDay> = [] }
 
 export query calendar(_: Staff, db: State, now: Now) -> Calendar {
   var days = Calendar {}
-  for (id, day) in db.days.all().to_list().sorted_by(((_, day)) => day.ends_at) {
+  for (id, day) in db.days_in_order() {
     listed = describe(id, day, now)
     if listed.is_over { days.past.push(listed) } else { days.coming.push(listed) }
   }

@@ -10,10 +10,17 @@ import server/compression
 import server/config
 import server/earlier_pages
 import server/http
+import server/private_rows
 import server/saved_state
+import ./access
 import ./people
 import ./routes
 import ./state { database }
+import ./tallies
+
+// Only these can look inside a saved promise. The first lets in just its parent and the teachers,
+// and the second gives out figures with no names.
+claim never uses private_rows.read_as except [access.Viewer.open, tallies.figures]
 
 fn main() {
   system.private_file_modes()  // so that this machine's other users can't read what it saves

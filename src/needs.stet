@@ -1,9 +1,11 @@
 // What each filming day needs, as a teacher posts it.
 import calls { Edit, Seen }
 import unicode
-import server/backend { Staff, Tx }
+import server/backend { Now, Staff, Tx }
 import ../share/supply { Count, Quantity, Tally }
+import ./access { Viewer }
 import ./state { Need, State }
+import ./tallies
 
 pub type NeedName = state.NeedName
 pub type Note = state.Note
@@ -21,18 +23,25 @@ fn NeedDetails.to_need(self, day_id: Str) -> Need {
   Need { day_id, name: @name, wanted: @wanted, in_stock: @in_stock, note: @note }
 }
 
-fn posted(db: State, id: Str, need: Need) -> PostedNeed {
-  PostedNeed { id, details: NeedDetails(need), tally: supply.tally(need.wanted, need.in_stock, []) }
+fn posted(db: State, teacher: Viewer, id: Str, need: Need, now: Moment) -> PostedNeed {
+  PostedNeed {
+    id,
+    details: NeedDetails(need),
+    tally: tallies.figures(db, teacher, id, need, now).all,
+  }
 }
 
 // In the order that they were posted.
-export query of_day(_: Staff, db: State, day_id: Text) -> List<PostedNeed> {
-  db.needs_of(day_id).map(((id, need)) => posted(db, id, need))
+export query of_day(staff: Staff, db: State, now: Now, day_id: Text) -> List<PostedNeed> {
+  teacher = access.teacher(db, staff)
+  db.needs_of(day_id).map(((id, need)) => posted(db, teacher, id, need, now))
 }
 
 export mutation add(_: Staff, edit db: State, edit tx: Tx, day_id: Text, details: NeedDetails) {
   if db.day(day_id).is_over(tx.now) { fail calls.invalid("That filming day is over.") }
-  save(edit db, tx.new_id(), details.to_need(day_id))
+  id = tx.new_id()
+  check_not_listed(db, day_id, id, details.name)
+  db.needs.insert(id, details.to_need(day_id))
 }
 
 export mutation change(
@@ -43,25 +52,36 @@ export mutation change(
 ) -> NeedDetails {
   saved = db.need(id)
   changed = details.over(NeedDetails(saved))
-  save(edit db, id, changed.to_need(saved.day_id))
+  if changed.name != saved.name and db.promises.count_under(id) > 0 {
+    fail calls.invalid(
+      "Someone has already promised {saved.name}, so it can't be renamed. Add a note, or a new need.",
+      field: "name",
+    )
+  }
+
+  check_not_listed(db, saved.day_id, id, changed.name)
+  db.needs.put(id, changed.to_need(saved.day_id))
   changed
 }
 
 // If clay were listed twice, a parent might promise the same block to both.
-fn save(edit db: State, id: Str, need: Need) {
-  key = unicode.name_key(need.name)
-  is_listed = db.needs_of(need.day_id)
+fn check_not_listed(db: State, day_id: Str, id: Str, name: Str) {
+  key = unicode.name_key(name)
+  is_listed = db.needs_of(day_id)
     .any(((other_id, other)) => other_id != id and unicode.name_key(other.name) == key)
   if is_listed {
     fail calls.invalid("That's already on this day's list.", field: "name")
   }
-
-  db.needs.put(id, need)
 }
 
-export mutation remove(_: Staff, edit db: State, seen: Seen<PostedNeed>) {
+export mutation remove(staff: Staff, edit db: State, edit tx: Tx, seen: Seen<PostedNeed>) {
   id = seen.value.id
   need = db.needs.get(id) else return
-  seen.check_unchanged(posted(db, id, need))
+  seen.check_unchanged(posted(db, access.teacher(db, staff), id, need, tx.now))
+  remove_with_promises(edit db, id)
+}
+
+pub fn remove_with_promises(edit db: State, id: Str) {
+  _ = db.promises.remove_range(:under(id))
   db.needs.remove(id)
 }

@@ -3,6 +3,7 @@
 import calls
 import time
 import server/members
+import server/private_rows { Private }
 import server/saved_state
 import server/store
 import ../share/supply { Count, Quantity }
@@ -37,12 +38,16 @@ pub NeedIndexes is store.Indexes<Text, Need> {
   fn add_keys(edit self, _id: Text, need: Need) { @day.add(need.day_id) }
 }
 
+// A need's id, and the id of the parent who promised it.
+pub type PromiseKey = (Text, Text)
+
 pub type State {
   // By user id. Show these to others, and not email addresses.
   pub names: store.Table<Text, UserName> = store.Table(),
   pub families: store.Table<Text, FamilyName> = store.Table(),                      // by user id
   pub days: store.Table<Text, Day> = store.Table(),                                 // by id
   pub needs: store.Table<Text, Need, store.InMemory, NeedIndexes> = store.Table(),  // by id
+  pub promises: store.Table<PromiseKey, Private<Quantity>> = store.Table(),
 }
 
 pub State is store.Tables
@@ -53,6 +58,11 @@ pub fn State.day(self, id: Str) -> Day {
 
 pub fn State.need(self, id: Str) -> Need {
   @needs.get(id) else fail calls.not_found("That's no longer needed.")
+}
+
+// Returns each with its id, the earliest first.
+pub fn State.days_in_order(self) -> List<(Text, Day)> {
+  @days.all().to_list().sorted_by(((_, day)) => day.date.day_number())
 }
 
 // Returns each with its id, in the order that they were posted.
@@ -79,7 +89,7 @@ pub State is saved_state.Stored {
   // This runs after every change, whichever mutation, job or sign-up made it. If a rule is broken,
   // nothing is saved. `stet prove` shows that no change breaks one that has a `proved require`.
   fn rules(before: State, after: State, edit tx: saved_state.Tx) {
-    State { names, families, days, needs } = after
+    State { names, families, days, needs, promises } = after
     is_teacher = tx.role >= Role.teacher.rank()
 
     only_own_name = names.all_changes(before.names, (user_id, _, _) => user_id == tx.user_id)
@@ -94,11 +104,40 @@ pub State is saved_state.Stored {
       and needs.all_changes(before.needs, (_, _, _) => false)
     kept_plans = tx.keeps_rule("only a teacher can plan a filming day", is_teacher or same_plans)
     proved require kept_plans
+
+    only_own_promises = promises.all_changes(
+      before.promises,
+      ((need_id, parent_id), _, promise) => {
+        if promise is none and not needs.has(need_id) { return true }
+        parent_id == tx.user_id
+          and families.has(parent_id)
+          and (promise?.owner else parent_id) == parent_id
+      },
+    )
+    kept_own_promises =
+      tx.keeps_rule("a parent can change only their own promises", only_own_promises)
+    proved require kept_own_promises
+
+    in_time = promises.all_changes(before.promises, ((need_id, _), _, _) => {
+      need = needs.get(need_id) else return true
+      days.get(need.day_id) is some(day) and tx.now < day.ends_at
+    })
+
+    kept_in_time = tx.keeps_rule("a promise can't change once its day is over", in_time)
+    proved require kept_in_time
+
+    same_things = needs.all_changes(before.needs, (id, old_need, new_need) => {
+      (some(was), some(need)) = (old_need, new_need) else return true
+      need.day_id == was.day_id and (need.name == was.name or before.promises.count_under(id) == 0)
+    })
+
+    kept_same_things = tx.keeps_rule("a promise stays a promise of the same thing", same_things)
+    proved require kept_same_things
   }
 
   // These are also tested on the rows that a release starts with.
   fn invariants(before: State, after: State, edit checks: saved_state.Checks) {
-    State { days, needs, .. } = after
+    State { days, needs, promises, .. } = after
 
     needs_have_days = needs.all_new_values(before.needs, need => need.day_id, id => days.has(id))
       and days.all_changes(
@@ -106,5 +145,15 @@ pub State is saved_state.Stored {
         (id, _, day) => day is not none or needs.count_by(it => it.day, id) == 0,
       )
     checks.guard_rule("every need is for a filming day", needs_have_days)
+
+    promises_have_needs = promises.all_changes(
+      before.promises,
+      ((id, _), _, promise) => promise is none or needs.has(id),
+    )
+      and needs.all_changes(
+        before.needs,
+        (id, _, need) => need is not none or promises.count_under(id) == 0,
+      )
+    checks.guard_rule("every promise is of a need", promises_have_needs)
   }
 }

@@ -9,19 +9,26 @@ const friday = Day {
 
 const clay = Need { day_id: "friday", name: "Clay", wanted: 6, in_stock: 0, note: "" }
 
+fn promise_by(parent_id: Str, quantity: Quantity) -> Private<Quantity> {
+  Private(parent_id, quantity)
+}
+
+// Ann has promised three blocks of clay. Bo is in her family, and Mal is in none.
 fn sample_state() -> State {
   var sample = State {}
   sample.families.insert("ann", "Okafor")
+  sample.families.insert("bo", "Okafor")
   sample.days.insert("friday", friday)
   sample.needs.insert("clay", clay)
+  sample.promises.insert(("clay", "ann"), promise_by("ann", 3))
   sample
 }
 
 // Returns whether the rules let `user_id` make this edit to the sample.
-fn is_allowed(user_id: Str, make_edit: fn(edit State)) -> Bool {
+fn is_allowed(user_id: Str, now: Moment = Moment.epoch(), make_edit: fn(edit State)) -> Bool {
   role: Role = if user_id == "teacher" { :teacher } else { :parent }
   before = sample_state()
-  var after = copy before, tx = saved_state.fake_tx(user_id, Moment.epoch(), role.rank())
+  var after = copy before, tx = saved_state.fake_tx(user_id, now, role.rank())
   make_edit(edit after)
   saved_state.run_rules(before, after, edit tx)
   tx.broken_rule is none
@@ -49,4 +56,35 @@ test "every need is for a filming day" {
   expect is_allowed("teacher", db => db.needs.put("more", clay))
   expect not is_allowed("teacher", db => db.needs.put("more", Need { ..clay, day_id: "never" }))
   expect not is_allowed("teacher", db => db.days.remove("friday"))
+}
+
+test "a parent can change only their own promises" {
+  anns = ("clay", "ann")
+  expect is_allowed("ann", db => db.promises.put(anns, promise_by("ann", 1)))
+  expect is_allowed("ann", db => db.promises.remove(anns))
+  expect not is_allowed("ann", db => db.promises.put(anns, promise_by("bo", 1)))
+  expect not is_allowed("mal", db => db.promises.put(("clay", "mal"), promise_by("mal", 1)))
+
+  someone_else = each("bo", "teacher")
+  expect not is_allowed(someone_else, db => db.promises.put(anns, promise_by("ann", 1)))
+  expect not is_allowed(someone_else, db => db.promises.remove(anns))
+}
+
+test "a promise can't change once its day is over" {
+  expect is_allowed("ann", friday.ends_at - 1ms, db => db.promises.remove(("clay", "ann")))
+  expect not is_allowed("ann", friday.ends_at, db => db.promises.remove(("clay", "ann")))
+}
+
+test "a promise stays a promise of the same thing" {
+  expect is_allowed("teacher", db => db.needs.put("clay", Need { ..clay, wanted: 9 }))
+  expect not is_allowed("teacher", db => db.needs.put("clay", Need { ..clay, name: "Wire" }))
+}
+
+test "every promise is of a need" {
+  expect not is_allowed("ann", db => db.promises.put(("wire", "ann"), promise_by("ann", 1)))
+  expect not is_allowed("teacher", db => db.needs.remove("clay"))
+  expect is_allowed("teacher", db => {
+    db.needs.remove("clay")
+    db.promises.remove(("clay", "ann"))
+  })
 }

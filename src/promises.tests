@@ -1,0 +1,129 @@
+import server/scenarios { TestClient, anonymous, wait }
+import ../share/supply { Tally }
+import ./account { joined, signed_in }
+import ./board { Poster }
+import ./days { post_day }
+import ./families { move_to, parent }
+import ./main { play }
+import ./needs { first_need, post_need }
+import ./people { id_of }
+
+with scenarios
+
+// Friday needs six blocks of clay. Ann and Bo are in different families.
+pub data Club { teacher: TestClient, ann: TestClient, bo: TestClient, friday: Text, clay: Text }
+
+pub fn club() -> Club {
+  teacher = signed_in("teacher")
+  (ann, bo) = (parent(teacher, "ann", "Okafor"), parent(teacher, "bo", "Berg"))
+  friday = post_day(teacher, "2027-03-05")
+  Club { clay: post_need(teacher, friday, "Clay", 6), teacher, ann, bo, friday }
+}
+
+pub fn poster_of(person: TestClient, need_id: Str) -> Poster {
+  person.send(Server.board.wanted()).posters.first_where(it => it.offer.need_id == need_id)
+    else panic("that isn't on the board")
+}
+
+pub fn tally_of(person: TestClient, need_id: Str) -> Tally {
+  poster_of(person, need_id).figures.all
+}
+
+pub fn promise(person: TestClient, need_id: Str, quantity: Count) {
+  person.send(Server.promises.set(Seen.of(poster_of(person, need_id).offer), quantity))
+}
+
+test "a need goes from short to covered to safe, and back as promises are taken back" {
+  play(() => {
+    Club { ann, bo, clay, .. } = club()
+    promise(ann, clay, 5)
+    expect tally_of(bo, clay).status() is :short
+    promise(ann, clay, 8)
+    expect tally_of(bo, clay).status() is :covered
+    promise(bo, clay, 6)
+    expect tally_of(bo, clay) == Tally { wanted: 6, in_hand: 0, promised: 14, largest: 8 }
+    expect tally_of(bo, clay).status() is :safe
+    promise(ann, clay, 0)
+    expect tally_of(bo, clay).status() is :covered and poster_of(bo, clay).offer.promised == 6
+  })
+}
+
+test "a need stops being safe when its two promisers turn out to be one family" {
+  play(() => {
+    Club { teacher, ann, bo, clay, .. } = club()
+    promise(ann, clay, 6)
+    promise(bo, clay, 7)
+    move_to(teacher, "bo", "okafor")
+    expect tally_of(ann, clay) == Tally { wanted: 6, in_hand: 0, promised: 13, largest: 13 }
+    expect poster_of(ann, clay).offer.promised == 6 and poster_of(ann, clay).figures.ours == 13
+  })
+}
+
+test "the board stops counting on someone who has left" {
+  play(() => {
+    Club { teacher, ann, bo, clay, .. } = club()
+    promise(ann, clay, 6)
+    teacher.send(Server.people.set_disabled(id_of(teacher, "ann"), true))
+    expect tally_of(bo, clay).promised == 0
+  })
+}
+
+test "only someone who is in a family can see the board or promise" {
+  play(() => {
+    Club { teacher, ann, clay, .. } = club()
+    (stranger, promising) =
+      (joined("mal"), Server.promises.set(Seen.of(poster_of(ann, clay).offer), 3))
+    expect anonymous().send(Server.board.wanted()) fails e and e.kind is :signed_out
+    expect stranger.send(Server.board.wanted()) fails e and e.code == "waiting"
+    expect stranger.send(promising) fails e and e.code == "waiting"
+    expect teacher.send(promising) fails e and e.message.contains("in a family")
+    expect not poster_of(teacher, clay).may_promise
+  })
+}
+
+test "a promise can be changed until midnight on its day, and no later" {
+  play(() => {
+    Club { ann, clay, .. } = club()
+    wait(4 * 24h + 14h + 50m)
+    promise(ann, clay, 2)
+    seen = Seen.of(poster_of(ann, clay).offer)
+    wait(15m)
+    expect ann.send(Server.promises.set(seen, each(0, 3))) fails e
+      and e.message == "That filming day is over."
+    expect ann.send(Server.board.wanted()).posters.is_empty()
+  })
+}
+
+test "a need keeps its name while it's promised, and its promises go when it does" {
+  play(() => {
+    Club { teacher, ann, friday, clay, .. } = club()
+    unpromised = first_need(teacher, friday)
+    promise(ann, clay, 2)
+    seen = Seen.of(poster_of(ann, clay).offer)
+    renaming = calls.Edit.of(unpromised.details, needs.NeedDetails { name: "Wire", wanted: 6 })
+    expect teacher.send(Server.needs.change(clay, renaming)) fails e
+      and e.message.contains("already promised")
+
+    expect teacher.send(Server.needs.remove(Seen.of(unpromised))) fails e
+      and e.code == "changed_elsewhere"
+    teacher.send(Server.needs.remove(Seen.of(first_need(teacher, friday))))
+    expect ann.send(Server.promises.set(seen, 3)) fails e
+      and e.message == "That's no longer needed."
+  })
+}
+
+test "short needs come first, then the sooner day, and then the smaller share that's sure" {
+  play(() => {
+    Club { teacher, ann, bo, friday, clay } = club()
+    tuesday = post_day(teacher, "2027-03-02")
+    _ = post_need(teacher, tuesday, "Safe", 1, in_stock: 1)
+    promise(ann, post_need(teacher, tuesday, "Covered", 1), 1)
+    _ = post_need(teacher, friday, "A tenth", 20, in_stock: 2)
+    _ = post_need(teacher, tuesday, "Nearly", 10, in_stock: 9)
+    promise(ann, clay, 1)
+    promise(bo, clay, 1)
+    promise(bo, post_need(teacher, friday, "One promise", 10), 9)
+    expect ann.send(Server.board.wanted()).posters.map(it => it.offer.name)
+      == ["Nearly", "One promise", "A tenth", "Clay", "Covered", "Safe"]
+  })
+}
