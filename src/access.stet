@@ -2,7 +2,8 @@
 // this module.
 import calls
 import server/backend { Staff, User }
-import server/private_rows { Private }
+import server/private_rows { Reader }
+import ../share/progress { Progress }
 import ./roles
 import ./state { State }
 
@@ -33,19 +34,27 @@ pub fn teacher(db: State, staff: Staff) -> Viewer {
   Viewer { id: staff.id, family: db.families.get(staff.id), is_teacher: true }
 }
 
-// Looks inside a saved promise. Returns none if it's someone else's, unless the viewer is a
-// teacher.
-pub fn Viewer.open<T>(self, stored: Private<T>) -> read T? {
-  from stored
-  claim (result is not none) == (@is_teacher or stored.owner == @id)
+// The right to look inside one parent's promises, and at what has become of them.
+pub fn Viewer.reader_for(self, parent_id: Str) -> Reader {
+  claim succeeds == (@is_teacher or parent_id == @id)
+  claim if succeeds { result.owner == parent_id }
 
-  stored.read(private_rows.read_as(if @is_teacher { stored.owner } else { @id }))
+  if not @is_teacher and parent_id != @id { fail calls.forbidden("That isn't your promise.") }
+  private_rows.read_as(parent_id)
+}
+
+pub fn Viewer.progress(self, db: State, need_id: Str, parent_id: Str) -> Progress {
+  db.progress(@reader_for(parent_id), need_id)
 }
 
 // Returns why the viewer can't change their own promise of a need, or none if they can. The board
 // asks this too, so the page offers only what the server would allow.
-pub fn Viewer.promise_refusal(self, is_day_over: Bool) -> Str? {
+pub fn Viewer.promise_refusal(self, own: Progress, is_day_over: Bool) -> Str? {
   if @family is none { return "You need to be in a family to promise something." }
   if is_day_over { return "That filming day is over." }
+  if own.is_missed {
+    return "The teacher has marked this as not coming. Tell them if you can bring it after all."
+  }
+
   none
 }

@@ -47,7 +47,10 @@ fn set_up_users(name: Str) -> Customer {
   Customer {
     people: [user],
     staff: [copy teacher],  // They may see every user's data.
-    staff_only: ["/_calls/people/*", "/_calls/families/*", "/_calls/days/*", "/_calls/needs/*"],
+    staff_only: [
+      "/_calls/people/*", "/_calls/families/*", "/_calls/days/*", "/_calls/arrivals/*",
+      "/_calls/needs/*",
+    ],
     refused: [(signed_out, "/_calls/account/me")],
     leavers: [(leaver, teacher.new_call(Server.people.set_disabled(leaver_id, true)))],
   }

@@ -3,7 +3,7 @@ import time
 import server/backend { Now, User }
 import ./access { Viewer }
 import ./promises { Offer }
-import ./state { Day, Need, State }
+import ./state { Need, State }
 import ./tallies { Figures }
 
 pub data BoardDay { key id: Text, title: Text, date: time.Date }
@@ -27,11 +27,12 @@ export query wanted(user: User, db: State, now: Now) -> Board {
 }
 
 fn poster(db: State, viewer: Viewer, need_id: Str, need: Need, now: Moment) -> Poster {
+  offer = promises.offer(db, viewer, need_id, need)
   Poster {
     day_id: need.day_id,
-    offer: promises.offer(db, viewer, need_id, need),
     figures: tallies.figures(db, viewer, need_id, need, now),
-    may_promise: viewer.promise_refusal(db.day(need.day_id).is_over(now)) is none,
+    may_promise: viewer.promise_refusal(offer.own, is_day_over: false) is none,
+    offer,
   }
 }
 

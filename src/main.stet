@@ -18,9 +18,13 @@ import ./routes
 import ./state { database }
 import ./tallies
 
-// Only these can look inside a saved promise. The first lets in just its parent and the teachers,
-// and the second gives out figures with no names.
-claim never uses private_rows.read_as except [access.Viewer.open, tallies.figures]
+// Only these can look inside a saved promise or arrival. The first lets in just its parent and the
+// teachers, the second gives out figures with no names, and the rules give out nothing.
+claim never uses private_rows.read_as except [
+  access.Viewer.reader_for,
+  tallies.figures,
+  state.State.rules,
+]
 
 fn main() {
   system.private_file_modes()  // so that this machine's other users can't read what it saves

@@ -82,6 +82,7 @@ export mutation remove(staff: Staff, edit db: State, edit tx: Tx, seen: Seen<Pos
 }
 
 pub fn remove_with_promises(edit db: State, id: Str) {
+  _ = db.arrivals.remove_range(:under(id))
   _ = db.promises.remove_range(:under(id))
   db.needs.remove(id)
 }

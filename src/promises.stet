@@ -3,12 +3,13 @@ import calls { Seen }
 import time
 import server/backend { Tx, User }
 import server/private_rows { Private }
+import ../share/progress { Progress }
 import ../share/supply { Count, Quantity }
 import ./access { Viewer }
 import ./state { Need, State }
 
-// What a parent saw when they chose how many to bring. `promised` is their own promise so far.
-pub data Offer { key need_id: Text, name: Text, note: Text, date: time.Date, promised: Count }
+// What a parent saw when they chose how many to bring.
+pub data Offer { key need_id: Text, name: Text, note: Text, date: time.Date, own: Progress }
 
 pub fn offer(db: State, viewer: Viewer, need_id: Str, need: Need) -> Offer {
   Offer {
@@ -16,11 +17,7 @@ pub fn offer(db: State, viewer: Viewer, need_id: Str, need: Need) -> Offer {
     name: need.name,
     note: need.note,
     date: db.day(need.day_id).date,
-    promised: if db.promises.get((need_id, viewer.id)) is some(stored) {
-      viewer.open(stored) else 0
-    } else {
-      0
-    },
+    own: viewer.progress(db, need_id, viewer.id),
   }
 }
 
@@ -30,11 +27,18 @@ export mutation set(user: User, edit db: State, edit tx: Tx, seen: Seen<Offer>, 
   viewer = access.viewer(db, user)
   need_id = seen.value.need_id
   need = db.need(need_id)
-  if viewer.promise_refusal(db.day(need.day_id).is_over(tx.now)) is some(reason) {
+  current = offer(db, viewer, need_id, need)
+  is_day_over = db.day(need.day_id).is_over(tx.now)
+  if viewer.promise_refusal(current.own, is_day_over) is some(reason) {
     fail calls.forbidden(reason)
   }
 
-  seen.check_unchanged(offer(db, viewer, need_id, need))
+  seen.check_unchanged(current)
+  brought = current.own.arrived
+  if quantity < brought {
+    fail calls.invalid("You've already brought {brought}, so it can't be fewer.", field: "quantity")
+  }
+
   match Quantity.of(quantity) {
     some(promised) => db.promises.put((need_id, viewer.id), Private(viewer.id, promised))
     none => db.promises.remove((need_id, viewer.id))

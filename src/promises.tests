@@ -44,7 +44,7 @@ test "a need goes from short to covered to safe, and back as promises are taken 
     expect tally_of(bo, clay) == Tally { wanted: 6, in_hand: 0, promised: 14, largest: 8 }
     expect tally_of(bo, clay).status() is :safe
     promise(ann, clay, 0)
-    expect tally_of(bo, clay).status() is :covered and poster_of(bo, clay).offer.promised == 6
+    expect tally_of(bo, clay).status() is :covered and poster_of(bo, clay).offer.own.promised == 6
   })
 }
 
@@ -55,7 +55,7 @@ test "a need stops being safe when its two promisers turn out to be one family" 
     promise(bo, clay, 7)
     move_to(teacher, "bo", "okafor")
     expect tally_of(ann, clay) == Tally { wanted: 6, in_hand: 0, promised: 13, largest: 13 }
-    expect poster_of(ann, clay).offer.promised == 6 and poster_of(ann, clay).figures.ours == 13
+    expect poster_of(ann, clay).offer.own.promised == 6 and poster_of(ann, clay).figures.ours == 13
   })
 }
 

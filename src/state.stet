@@ -3,9 +3,10 @@
 import calls
 import time
 import server/members
-import server/private_rows { Private }
+import server/private_rows { Private, Reader }
 import server/saved_state
 import server/store
+import ../share/progress { Progress }
 import ../share/supply { Count, Quantity }
 import ./roles { Role }
 
@@ -38,6 +39,9 @@ pub NeedIndexes is store.Indexes<Text, Need> {
   fn add_keys(edit self, _id: Text, need: Need) { @day.add(need.day_id) }
 }
 
+// What a teacher has ticked off from one promise. `is_missed` says that the rest isn't coming.
+pub data Arrival { count: Count = 0, is_missed: Bool = false }
+
 // A need's id, and the id of the parent who promised it.
 pub type PromiseKey = (Text, Text)
 
@@ -47,7 +51,10 @@ pub type State {
   pub families: store.Table<Text, FamilyName> = store.Table(),                      // by user id
   pub days: store.Table<Text, Day> = store.Table(),                                 // by id
   pub needs: store.Table<Text, Need, store.InMemory, NeedIndexes> = store.Table(),  // by id
+
+  // Parents write the first of these, and teachers the second. Each row's owner is the parent.
   pub promises: store.Table<PromiseKey, Private<Quantity>> = store.Table(),
+  pub arrivals: store.Table<PromiseKey, Private<Arrival>> = store.Table(),
 }
 
 pub State is store.Tables
@@ -70,6 +77,17 @@ pub fn State.needs_of(self, day_id: Str) -> List<(Text, Need)> {
   @needs.all_with_key(it => it.day, day_id).to_list()
 }
 
+const wrong_owner = "a row's owner is the parent in its key"
+
+// Returns how far the reader's own promise has got. It's all zeros if they haven't made one.
+pub fn State.progress(self, reader: Reader, need_id: Str) -> Progress {
+  key = (need_id, reader.owner)
+  var promised: Count = 0, arrival = Arrival {}
+  if @promises.get(key) is some(stored) { promised = stored.read(reader) else panic(wrong_owner) }
+  if @arrivals.get(key) is some(stored) { arrival = stored.read(reader) else panic(wrong_owner) }
+  Progress { promised, arrived: arrival.count, is_missed: arrival.is_missed }
+}
+
 pub const database = saved_state.Database<State>.new()
 
 // Users sign in with an email address that they've shown is theirs. Their session is in a cookie.
@@ -89,7 +107,7 @@ pub State is saved_state.Stored {
   // This runs after every change, whichever mutation, job or sign-up made it. If a rule is broken,
   // nothing is saved. `stet prove` shows that no change breaks one that has a `proved require`.
   fn rules(before: State, after: State, edit tx: saved_state.Tx) {
-    State { names, families, days, needs, promises } = after
+    State { names, families, days, needs, promises, arrivals } = after
     is_teacher = tx.role >= Role.teacher.rank()
 
     only_own_name = names.all_changes(before.names, (user_id, _, _) => user_id == tx.user_id)
@@ -133,11 +151,25 @@ pub State is saved_state.Stored {
 
     kept_same_things = tx.keeps_rule("a promise stays a promise of the same thing", same_things)
     proved require kept_same_things
+
+    same_arrivals = arrivals.all_changes(before.arrivals, (_, _, _) => false)
+    kept_arrivals =
+      tx.keeps_rule("only a teacher says what has arrived", is_teacher or same_arrivals)
+    proved require kept_arrivals
+
+    ticks_stand = promises.all_changes(before.promises, ((need_id, parent_id), _, _) => {
+      if not arrivals.has((need_id, parent_id)) { return true }
+      progress = after.progress(private_rows.read_as(parent_id), need_id)
+      not progress.is_missed and progress.promised >= progress.arrived
+    })
+
+    kept_ticks = tx.keeps_rule("a parent can't undo what a teacher has ticked off", ticks_stand)
+    proved require kept_ticks
   }
 
   // These are also tested on the rows that a release starts with.
   fn invariants(before: State, after: State, edit checks: saved_state.Checks) {
-    State { days, needs, promises, .. } = after
+    State { days, needs, promises, arrivals, .. } = after
 
     needs_have_days = needs.all_new_values(before.needs, need => need.day_id, id => days.has(id))
       and days.all_changes(
@@ -155,5 +187,14 @@ pub State is saved_state.Stored {
         (id, _, need) => need is not none or promises.count_under(id) == 0,
       )
     checks.guard_rule("every promise is of a need", promises_have_needs)
+
+    arrivals_have_promises = arrivals.all_changes(before.arrivals, (key, _, arrival) => {
+      arrival is none or (promises.has(key) and arrival?.owner == key.1)
+    })
+      and promises.all_changes(
+        before.promises,
+        (key, _, promise) => promise is not none or not arrivals.has(key),
+      )
+    checks.guard_rule("every arrival is of its owner's promise", arrivals_have_promises)
   }
 }

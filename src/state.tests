@@ -13,14 +13,18 @@ fn promise_by(parent_id: Str, quantity: Quantity) -> Private<Quantity> {
   Private(parent_id, quantity)
 }
 
-// Ann has promised three blocks of clay. Bo is in her family, and Mal is in none.
+// Ann has promised three blocks of clay. Cy has brought two of four, and Di's isn't coming. They're
+// all in one family with Bo, and Mal is in none.
 fn sample_state() -> State {
   var sample = State {}
-  sample.families.insert("ann", "Okafor")
-  sample.families.insert("bo", "Okafor")
+  for id in ["ann", "bo", "cy", "di"] { sample.families.insert(id, "Okafor") }
   sample.days.insert("friday", friday)
   sample.needs.insert("clay", clay)
   sample.promises.insert(("clay", "ann"), promise_by("ann", 3))
+  sample.promises.insert(("clay", "cy"), promise_by("cy", 4))
+  sample.arrivals.insert(("clay", "cy"), Private("cy", Arrival { count: 2 }))
+  sample.promises.insert(("clay", "di"), promise_by("di", 1))
+  sample.arrivals.insert(("clay", "di"), Private("di", Arrival { is_missed: true }))
   sample
 }
 
@@ -85,6 +89,29 @@ test "every promise is of a need" {
   expect not is_allowed("teacher", db => db.needs.remove("clay"))
   expect is_allowed("teacher", db => {
     db.needs.remove("clay")
-    db.promises.remove(("clay", "ann"))
+    db.promises.clear()
+    db.arrivals.clear()
+  })
+}
+
+test "only a teacher says what has arrived" {
+  all_three = Private("ann", Arrival { count: 3 })
+  expect is_allowed("teacher", db => db.arrivals.put(("clay", "ann"), all_three))
+  expect not is_allowed("ann", db => db.arrivals.put(("clay", "ann"), all_three))
+  expect not is_allowed("di", db => db.arrivals.remove(("clay", "di")))
+}
+
+test "a parent can't undo what a teacher has ticked off" {
+  expect is_allowed("cy", db => db.promises.put(("clay", "cy"), promise_by("cy", 2)))
+  expect not is_allowed("cy", db => db.promises.put(("clay", "cy"), promise_by("cy", 1)))
+  expect not is_allowed("di", db => db.promises.put(("clay", "di"), promise_by("di", 2)))
+}
+
+test "every arrival is of its owner's promise" {
+  bos = Private("bo", Arrival { count: 1 })
+  expect not is_allowed("teacher", db => db.arrivals.put(("clay", each("ann", "bo")), bos))
+  expect not is_allowed("teacher", db => {
+    db.needs.remove("clay")
+    db.promises.clear()
   })
 }

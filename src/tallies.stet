@@ -10,16 +10,17 @@ pub data Figures { all: Tally, others: Tally, ours: Size }
 
 pub fn figures(db: State, viewer: Viewer, need_id: Str, need: Need, now: Moment) -> Figures {
   is_over = db.day(need.day_id).is_over(now)
-  var pledges = List<Pledge>()
-  for ((_, parent_id), stored) in db.promises.all().under(need_id).to_list() {
-    // Nothing more can be expected from someone who has left, or for a day that's over.
-    if not is_over and db.families.get(parent_id) is some(family) {
-      pledges.push(Pledge { family, amount: stored.read(private_rows.read_as(parent_id)) else 0 })
-    }
+  var in_hand: Size = need.in_stock, pledges = List<Pledge>()
+  for (_, parent_id) in db.promises.all().under(need_id).keys() {
+    progress = db.progress(private_rows.read_as(parent_id), need_id)
+    in_hand += progress.arrived
+
+    // Nothing more can be expected from someone who has left.
+    family = db.families.get(parent_id) else continue
+    pledges.push(Pledge { family, amount: progress.to_come(is_over) })
   }
 
-  all = supply.tally(need.wanted, need.in_stock, pledges)
-  others =
-    supply.tally(need.wanted, need.in_stock, pledges.filter(it => it.family != viewer.family))
+  all = supply.tally(need.wanted, in_hand, pledges)
+  others = supply.tally(need.wanted, in_hand, pledges.filter(it => it.family != viewer.family))
   Figures { all, others, ours: all.promised - others.promised }
 }
