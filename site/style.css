@@ -7,7 +7,16 @@
   --radius: 0.75rem;
   --font-heading: ui-rounded, "Arial Rounded MT Bold", system-ui, sans-serif;
   --paper: light-dark(#faf4ea, #191412);
+  --short: light-dark(#b3261e, #ff9186);
+  --covered: light-dark(#8f5a00, #f0b53c);
+  --safe: light-dark(#27704a, #6fcf97);
 }
+
+.is-short { --tone: var(--short) }
+.is-covered { --tone: var(--covered) }
+.is-safe { --tone: var(--safe) }
+.mascot { flex: none; width: clamp(4.5rem, 14vw, 8rem); height: auto }
+.occasion { margin: 0; font-weight: 600 }
 
 body { background: var(--paper) }
 h1, h2, h3, .brand { font-weight: 750 }

@@ -6,6 +6,7 @@ import ./account_screen
 import ./board_screen
 import ./calendar_screen
 import ./day_screen
+import ./mascot { Mascot }
 import ./people_screen
 import ./reset_screens
 import ./sign_in { SignInForm }
@@ -19,8 +20,22 @@ view ErrorPage(error: CallError) at else in Doorstep {
   // If a session has just ended, the layout is already offering a sign-in.
   if error.kind is :signed_out and not Server.session_ended {
     <SignInForm/>
+  } else if error.code == "waiting" {
+    <Waiting/>
   } else {
     <h1>{error.message}</h1>
     <a href="/">"Go to the board"</a>
   }
+}
+
+view Waiting() {
+  // The board takes this screen's place as soon as they're let in.
+  task live { await Server.follow_changes() }
+
+  <div class="card stack sign-in">
+    <Mascot mood={:covered}/>
+    <h1>"You're nearly in"</h1>
+    <p>"Tell the teacher that you've joined. You'll see the board as soon as they've put you in a family."</p>
+    <button on.click={Server.sign_out("/")}>"Sign out"</button>
+  </div>
 }

@@ -3,11 +3,13 @@ import calls
 import ../../share/joining { anyone_may_join }
 import ../../src/account
 import ./layout { Field }
+import ./mascot { Mascot }
 
 pub view SignInForm() {
   var is_joining = false
 
   <div class="card stack sign-in">
+    <Mascot mood={:safe}/>
     <hgroup>
       <h1>"Enough Clay for Friday"</h1>
       <p>

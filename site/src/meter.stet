@@ -1,0 +1,72 @@
+// How a need stands, as a row of clay blocks and in words.
+import icons { Icon }
+import ../../share/supply { Status, Tally }
+
+// What each of the things that are wanted rests on.
+table Footing | label: Str {
+  here    | "Here already"
+  backed  | "Promised, with a backup"
+  at_risk | "Rests on one family"
+  missing | "Not promised"
+}
+
+// Any more than this are drawn as one bar.
+const max_blocks = 20
+
+// The four counts add up to what's wanted. Spares aren't drawn.
+fn count_on(tally: Tally, footing: Footing) -> Int {
+  here = min(tally.in_hand, tally.wanted)
+  sure = min(tally.sure(), tally.wanted)
+  expected = min(tally.expected(), tally.wanted)
+  match footing {
+    :here => here
+    :backed => sure - here
+    :at_risk => expected - sure
+    :missing => tally.wanted - expected
+  }
+}
+
+fn outlook(tally: Tally) -> Text {
+  match tally.status() {
+    :short => "{tally.wanted - tally.expected()} short, even if everyone remembers."
+    :covered => "If one family forgot, we could be {tally.wanted - tally.sure()} short."
+    :safe if tally.in_hand >= tally.wanted => "All here."
+    :safe => "Enough even if any one family forgets."
+  }
+}
+
+pub view Meter(tally: Tally) {
+  live footings = Footing.all.filter(footing => count_on(tally, footing) > 0)
+  live description = @footings.map(footing => "{footing.label}: {count_on(tally, footing)}").join(". ")
+
+  <div class="gauge">
+    <div class="blocks" role="img" aria-label={@description}>
+      for footing in @footings key footing {
+        count = count_on(tally, footing)
+        if tally.wanted <= max_blocks {
+          for i in 0..count key i { <i class="block {footing.name}"></i> }
+        } else {
+          <i class="block {footing.name}" style.flex-grow="{count}"></i>
+        }
+      }
+    </div>
+    <p class="figures muted">"{tally.in_hand} here · {tally.promised} promised"</p>
+    <p class="outlook">{outlook(tally)}</p>
+  </div>
+}
+
+pub view MeterKey() {
+  <ul class="key muted" aria-label="What the blocks mean">
+    for footing in Footing.all { <li><i class="block {footing.name}"></i>{footing.label}</li> }
+  </ul>
+}
+
+pub view Stamp(status: Status) {
+  <span class="stamp is-{status.name}">
+    match status {
+      :short => { <Icon name={icons.circle_alert}/> "Short" }
+      :covered => { <Icon name={icons.shield_half}/> "Covered" }
+      :safe => { <Icon name={icons.shield_check}/> "Safe" }
+    }
+  </span>
+}

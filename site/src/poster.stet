@@ -1,0 +1,20 @@
+// One need on the board.
+import ../../src/board { Poster }
+import ./dates
+import ./meter { Meter, Stamp }
+
+pub view PosterCard(poster: Poster) {
+  live tally = poster.figures.all
+
+  <li class="card poster is-{@tally.status().name}" tabindex="-1">
+    <div class="top">
+      <time class="muted">{dates.day_name(poster.offer.date)}</time>
+      <Stamp status={@tally.status()}/>
+    </div>
+    <div>
+      <h3>"{poster.offer.name} × {@tally.wanted}"</h3>
+      if not poster.offer.note.is_blank() { <p class="muted">{poster.offer.note}</p> }
+    </div>
+    <Meter tally={@tally}/>
+  </li>
+}

@@ -1,0 +1,86 @@
+import test_tabs { becomes_true, css }
+import server/scenarios
+import ./account { joined, signed_in }
+import ./arrivals { tick }
+import ./days { post_day }
+import ./families { move_to }
+import ./main { play }
+import ./needs { post_need }
+import ./promises { Club, club, promise }
+
+with scenarios, test_tabs
+
+test "the board shows how each need stands, with the shakiest first" {
+  play(() => {
+    Club { teacher, ann, bo, friday, clay } = club()
+    promise(ann, clay, 4)
+    promise(bo, clay, 5)
+    tick(teacher, friday, "ann", 1)
+    _ = post_need(teacher, friday, "Tape", 2, in_stock: 3)
+    boxes = post_need(teacher, friday, "Boxes", 2)
+    promise(ann, boxes, 2)
+    promise(bo, boxes, 3)
+    promise(ann, post_need(teacher, friday, "Straws", 50, in_stock: 10), 15)
+
+    tab = bo.open_tab("/")
+    expect tab.texts(css(".poster h3")) == ["Straws × 50", "Clay × 6", "Boxes × 2", "Tape × 2"]
+    expect tab.texts(css(".stamp")) == ["Short", "Covered", "Safe", "Safe"]
+    expect tab.texts(css(".figures")) == [
+      "10 here · 15 promised",
+      "1 here · 8 promised",
+      "0 here · 5 promised",
+      "3 here · 0 promised",
+    ]
+    expect tab.texts(css(".outlook")) == [
+      "25 short, even if everyone remembers.",
+      "If one family forgot, we could be 2 short.",
+      "Enough even if any one family forgets.",
+      "All here.",
+    ]
+    expect tab.texts(css(".count")) == ["1 short", "1 covered", "2 safe"]
+
+    // Clay has a block for each one that's wanted, and straws have a bar.
+    blocks = ["here", "backed", "at_risk", "missing"].map(
+      kind => tab.count(css(".poster.is-covered .{kind}"))
+    )
+    expect blocks == [1, 3, 2, 0]
+    expect tab.attribute(css(".poster.is-short .blocks"), "aria-label")
+      == "Here already: 10. Rests on one family: 15. Not promised: 25"
+  })
+}
+
+test "the answer for Friday follows other people's promises" {
+  play(() => {
+    Club { teacher, ann, bo, clay, .. } = club()
+    tab = teacher.open_tab("/")
+    expect tab.is_visible("Enough for Friday, Mar 5?") and tab.is_visible("Not yet.")
+    promise(ann, clay, 6)
+    expect becomes_true(15s, () => tab.is_visible("Only if nobody forgets."))
+    promise(bo, clay, 6)
+    expect becomes_true(15s, () => tab.is_visible("Yes, even if any one family forgets."))
+  })
+}
+
+test "the board answers for the next day, until another is chosen" {
+  play(() => {
+    Club { teacher, ann, .. } = club()
+    _ = post_need(teacher, post_day(teacher, "2027-03-03"), "Tape", 1, in_stock: 1)
+    _ = post_day(teacher, "2027-03-12")
+    tab = ann.open_tab("/")
+    expect tab.is_visible("Enough for Wednesday, Mar 3?") and tab.texts(css(".count")) == ["1 safe"]
+    expect tab.texts(css(".poster h3")) == ["Clay × 6", "Tape × 1"]
+    tab.click("Friday, Mar 12")
+    expect tab.is_visible("Nothing is listed yet.") and tab.count(css(".poster")) == 0
+    tab.click("Friday, Mar 5")
+    expect tab.is_visible("Not yet.") and tab.texts(css(".poster h3")) == ["Clay × 6"]
+  })
+}
+
+test "a newcomer is told to wait, and sees the board once they're in a family" {
+  play(() => {
+    tab = joined("cy").open_tab("/")
+    expect tab.is_visible("You're nearly in")
+    move_to(signed_in("teacher"), "cy", "Cruz")
+    expect becomes_true(15s, () => tab.is_visible("Nothing is wanted right now"))
+  })
+}
