@@ -3,10 +3,10 @@ import server/scenarios
 import ./account { joined, signed_in }
 import ./arrivals { tick }
 import ./days { post_day }
-import ./families { move_to }
+import ./families { move_to, parent }
 import ./main { play }
 import ./needs { post_need }
-import ./promises { Club, club, promise }
+import ./promises { Club, club, promise, tally_of }
 
 with scenarios, test_tabs
 
@@ -82,5 +82,90 @@ test "a newcomer is told to wait, and sees the board once they're in a family" {
     expect tab.is_visible("You're nearly in")
     move_to(signed_in("teacher"), "cy", "Cruz")
     expect becomes_true(15s, () => tab.is_visible("Nothing is wanted right now"))
+  })
+}
+
+// ## Promising
+
+test "a parent is told what would help, promises it, changes it and takes it back" {
+  play(() => {
+    Club { ann, bo, clay, .. } = club()
+    promise(bo, clay, 7)
+    tab = ann.open_tab("/")
+    expect tab.is_visible("6 more from you would make it safe.")
+    tab.type("How many Clay", "5")
+    expect tab.is_visible("It would be covered, but not safe.")
+    tab.click("Promise Clay")
+    expect tab.is_visible("You're bringing 5")
+      and tab.is_visible("1 more from you would make it safe.")
+
+    tab.click("Change your promise of Clay")
+    tab.type("How many Clay", "6")
+    expect tab.is_visible("It would be safe.")
+    tab.click("Promise Clay")
+    expect tab.texts(css(".stamp")) == ["Safe"] and tab.count(css(".advice")) == 0
+
+    tab.click("Change your promise of Clay")
+    tab.click("I can't bring any after all")
+    expect tally_of(bo, clay).promised == 7 and tab.value("How many Clay") == ""
+  })
+}
+
+test "a parent sees what the rest of their family is bringing, and that more won't make it safe" {
+  play(() => {
+    Club { teacher, ann, clay, .. } = club()
+    promise(parent(teacher, "al", "Okafor"), clay, 4)
+    tab = ann.open_tab("/")
+    expect tab.is_visible("Someone else in your family is bringing 4.")
+    expect tab.is_visible("Any number helps, and 2 more would cover it.")
+    tab.type("How many Clay", "50")
+    expect tab.is_visible("It would be covered, but not safe.")
+    tab.click("Promise Clay")
+    expect tab.has_text(css(".advice"), "More promises from you can't make it safe.")
+    expect tab.is_visible("Someone else in your family is bringing 4.")
+  })
+}
+
+test "a parent sees what's been ticked off, and is told why they can't take it back" {
+  play(() => {
+    Club { teacher, ann, friday, clay, .. } = club()
+    promise(ann, clay, 5)
+    tick(teacher, friday, "ann", 2)
+    tab = ann.open_tab("/")
+    expect tab.is_visible("You brought 2, with 3 to come")
+    tab.click("Change your promise of Clay")
+    tab.type("How many Clay", "1")
+    tab.click("Promise Clay")
+    expect tab.is_visible("You've already brought 2, so it can't be fewer.")
+
+    tick(teacher, friday, "ann", 2, is_missed: true)
+    expect becomes_true(15s, () => tab.has_text(css(".own"), "marked yours as not coming"))
+    expect not tab.is_visible("Promise Clay")
+  })
+}
+
+test "a safe need isn't asked for, but takes a spare" {
+  play(() => {
+    Club { teacher, ann, friday, .. } = club()
+    tape = post_need(teacher, friday, "Tape", 1, in_stock: 1)
+    tab = ann.open_tab("/")
+    expect not tab.is_visible("How many Tape")
+    tab.click("Promise spare Tape")
+    tab.type("How many Tape", "2")
+    tab.click("Promise Tape")
+    expect tally_of(ann, tape).promised == 2
+    expect teacher.open_tab("/").count(css(".own button")) == 0
+  })
+}
+
+test "a promise is saved once, whatever the network does" {
+  play(() => {
+    Club { ann, clay, .. } = club()
+    tab = ann.open_tab("/")
+    tab.type("How many Clay", "2")
+    tab.set_network(each(:lost_request(1), :lost_reply(1), :repeat(5s)))
+    tab.click("Promise Clay")
+    test_tabs.wait(45s)
+    expect tally_of(ann, clay).promised == 2 and tab.is_visible("You're bringing 2")
   })
 }

@@ -2,6 +2,7 @@
 import ../../src/board { Poster }
 import ./dates
 import ./meter { Meter, Stamp }
+import ./promise_form { OwnPromise }
 
 pub view PosterCard(poster: Poster) {
   live tally = poster.figures.all
@@ -16,5 +17,6 @@ pub view PosterCard(poster: Poster) {
       if not poster.offer.note.is_blank() { <p class="muted">{poster.offer.note}</p> }
     </div>
     <Meter tally={@tally}/>
+    <OwnPromise poster={poster}/>
   </li>
 }

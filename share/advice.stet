@@ -1,0 +1,44 @@
+// What one family can do for a need. More from the family with the largest promise makes it no
+// safer, and that's easy to miss.
+import ./supply { Tally }
+
+// Each number is how many more to promise.
+pub type Advice = already_safe | make_safe(Size) | cover(Size) | needs_another_family
+
+// The tally once a family that isn't in `others` has `amount` to bring.
+pub fn with_family(others: Tally, amount: Size) -> Tally {
+  Tally { ..others, promised: others.promised + amount, largest: max(others.largest, amount) }
+}
+
+// `ours` is what the family has yet to bring, and `others` is the tally without that.
+pub fn for_family(others: Tally, ours: Size) -> Advice {
+  spec room = (1 << 56) - others.promised  // A Tally can hold no more than this.
+  claim (result is :already_safe) == (with_family(others, ours).status() is :safe)
+
+  // A parent is asked for enough to do the job, and no more.
+  claim if result is :make_safe(more) {
+    every amount in 0..=room {
+      (with_family(others, amount).status() is :safe) == (amount >= ours + more)
+    }
+  }
+
+  claim if result is :cover(more) {
+    more > 0 and every amount in 0..=room {
+      (with_family(others, amount).status() is :short) == (amount < ours + more)
+    }
+  }
+
+  // They're only told that it takes another family if no promise of theirs would make it safe.
+  claim if result is :cover(_) | :needs_another_family {
+    every amount in 0..=room { with_family(others, amount).status() is not :safe }
+  }
+
+  status = with_family(others, ours).status()
+  if status is :safe { return :already_safe }
+  if others.status() is :covered { return :make_safe(others.wanted - others.sure() - ours) }
+  if status is :short {
+    :cover(others.wanted - others.expected() - ours)
+  } else {
+    :needs_another_family
+  }
+}
