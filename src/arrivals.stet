@@ -17,8 +17,8 @@ pub data Line {
   supply: Text,
   parent: Text,
   family: Text?,
-  to_come: Int,
-  not_brought: Int,
+  to_come: Count,
+  not_brought: Count,
 }
 
 pub Line is fields.Fields

@@ -1,7 +1,9 @@
+import test_tabs { css }
 import server/scenarios { TestClient, wait }
 import ../share/supply { Tally }
+import ./families { move_to, parent }
 import ./main { play }
-import ./needs { first_need }
+import ./needs { first_need, post_need }
 import ./promises { Club, club, poster_of, promise, tally_of }
 
 with scenarios
@@ -98,5 +100,73 @@ test "once the day is over, what wasn't ticked off wasn't brought, until the tea
     expect first_need(teacher, friday).tally.promised == 0
     tick(teacher, friday, "ann", 6)
     expect line_of(teacher, friday, "ann").not_brought == 0
+  })
+}
+
+// ## Through the page
+
+test "a teacher ticks off all of one promise and part of another, and corrects a slip"
+    with test_tabs {
+  play(() => {
+    Club { teacher, ann, bo, friday, clay } = club()
+    promise(ann, clay, 4)
+    promise(bo, clay, 3)
+    tab = teacher.open_tab("/days/{friday}")
+    tab.click("Tick off arrivals")
+    expect tab.texts(css("tbody strong")) == ["Berg", "Okafor"]
+    expect tab.texts(css("tbody .badge")) == ["3 to come", "4 to come"]
+
+    tab.click("Tick off Clay from ann")
+    tab.click("More for Clay from bo")
+    tab.click("A different number arrived…")
+    tab.type("How many have arrived in all?", "1")
+    tab.click("Save")
+    expect tab.texts(css("tbody .badge")) == ["2 to come", "All here"]
+    expect tab.texts(css("tbody td:nth-child(3)")) == ["3", "4"]
+    expect tab.texts(css("tbody td:nth-child(4)")) == ["1", "4"]
+
+    tab.click("More for Clay from bo")
+    tab.click("The rest isn't coming")
+    expect tab.texts(css("tbody .badge")) == ["2 not brought", "All here"]
+      and tab.is_visible("Not yet.")
+
+    tab.click("More for Clay from bo")
+    tab.click("It's coming after all")
+    tab.click("More for Clay from ann")
+    tab.click("Untick")
+    expect tab.texts(css("tbody .badge")) == ["2 to come", "4 to come"]
+  })
+}
+
+test "a teacher sees which families a covered need rests on" with test_tabs {
+  play(() => {
+    Club { teacher, ann, bo, friday, clay } = club()
+    promise(ann, clay, 2)
+    promise(parent(teacher, "al", "Okafor"), clay, 2)
+    promise(bo, clay, 3)
+    promise(parent(teacher, "cy", "Cruz"), clay, 1)
+    promise(bo, post_need(teacher, friday, "Wire", 5), 1)
+    tab = teacher.open_tab("/days/{friday}")
+    expect tab.texts(css(".rests-on")) == ["Rests on: Berg, Okafor"]
+    expect tab.texts(css(".figures")) == ["0 here · 8 promised", "0 here · 1 promised"]
+    expect tab.texts(css(".stamp")) == ["Covered", "Short"]
+
+    move_to(teacher, "bo", none)
+    tab.visit("/days/{friday}?tab=arrivals")
+    expect tab.count(css("tbody .badge", text: "Not counted")) == 2
+  })
+}
+
+test "a day that's over says whether there was enough, and asks for nothing more" with test_tabs {
+  play(() => {
+    Club { teacher, ann, friday, clay, .. } = club()
+    promise(ann, clay, 6)
+    wait(5 * 24h)
+    tab = teacher.open_tab("/days/{friday}")
+    expect tab.is_visible("Not from what was ticked off.") and tab.is_visible("6 short.")
+    expect not tab.is_visible("Add to the board")
+    tab.click("Tick off arrivals")
+    tab.click("Tick off Clay from ann")
+    expect tab.is_visible("Yes.")
   })
 }

@@ -40,7 +40,7 @@ test "a teacher adds a need, edits it and removes it" with test_tabs {
 
     tab.click("Remove Shoeboxes")
     tab.click("Remove")
-    expect tab.is_visible("Nothing is listed for this day yet.")
+    expect tab.is_visible("Nothing is listed yet.")
   })
 }
 

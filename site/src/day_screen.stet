@@ -1,27 +1,52 @@
 // One filming day, as a teacher sees it.
+import widgets/tabs
+import ../../src/arrivals { Line }
 import ../../src/days
-import ../../src/needs
+import ../../src/needs { PostedNeed }
+import ./check_in { CheckIn }
 import ./dates
 import ./layout { Shell }
+import ./meter { MeterKey }
 import ./need_forms { NewNeedForm }
 import ./need_row { NeedRow }
+import ./verdict { Verdict }
 
-view DayScreen(id: Text) at "/days/{id}" in Shell {
+table DayTab | label: Str {
+  supplies   | "Supplies"
+  arrivals   | "Tick off arrivals"
+}
+
+view DayScreen(id: Text, edit tab: DayTab = :supplies) at "/days/{id}" in Shell {
   live day = await Server.days.one(id)
   live needs = await Server.needs.of_day(id)
+  live lines = await Server.arrivals.of_day(id)
+  live day_name = dates.day_name(@day.details.date)
 
   <title>{@day.details.title}</title>
-  <header>
-    <hgroup>
-      <h1>{@day.details.title}</h1>
-      <p>{dates.day_name(@day.details.date)}</p>
-    </hgroup>
-  </header>
-  if @needs.is_empty() {
-    <p class="empty">"Nothing is listed for this day yet."</p>
-  }
+  <Verdict statuses={@needs.map(need => need.tally.status())} is_over={@day.is_over}>
+    <p class="muted occasion">{@day.details.title}</p>
+    <h1>if @day.is_over { "Was there enough on {@day_name}?" } else { "Enough for {@day_name}?" }</h1>
+  </Verdict>
+  <tabs.Tabs id="day" aria-label="This day" items={DayTab.all} selected={@tab} on.select={@tab = value}>
+    view label(choice) { {choice.label} }
+  </tabs.Tabs>
+  <tabs.Panel id="day" class="stack">
+    match @tab {
+      :supplies => {
+        <Supplies needs={@needs} lines={@lines}/>
+        if not @day.is_over { <NewNeedForm day_id={id}/> }
+      }
+      :arrivals => <CheckIn lines={@lines}/>
+    }
+  </tabs.Panel>
+}
+
+view Supplies(needs: [PostedNeed], lines: [Line]) {
+  if needs.is_empty() { return }
+  <MeterKey/>
   <ul class="cards">
-    for need in @needs { <NeedRow need={need}/> }
+    for need in needs {
+      <NeedRow need={need} lines={lines.filter(line => line.ticket.need_id == need.id)}/>
+    }
   </ul>
-  if not @day.is_over { <NewNeedForm day_id={id}/> }
 }

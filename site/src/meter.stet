@@ -28,6 +28,7 @@ fn count_on(tally: Tally, footing: Footing) -> Int {
 
 fn outlook(tally: Tally) -> Text {
   match tally.status() {
+    :short if tally.promised == 0 => "{tally.wanted - tally.in_hand} short."
     :short => "{tally.wanted - tally.expected()} short, even if everyone remembers."
     :covered => "If one family forgot, we could be {tally.wanted - tally.sure()} short."
     :safe if tally.in_hand >= tally.wanted => "All here."

@@ -2,16 +2,29 @@
 import calls
 import icons { Icon }
 import widgets/dialog
+import ../../share/supply { Pledge, Tally }
+import ../../src/arrivals { Line }
 import ../../src/needs { PostedNeed }
+import ./meter { Meter, Stamp }
 import ./need_forms { NeedEditor }
 
-pub view NeedRow(need: PostedNeed) {
+// The families that could each leave a covered need short by forgetting.
+fn relied_on(tally: Tally, lines: [Line]) -> List<Text> {
+  if tally.status() is not :covered { return [] }
+  pledges = lines.filter_map(line => Pledge { family: try line.family, amount: line.to_come })
+  families = Set.of(pledges.map(pledge => pledge.family)).keys()
+  families.filter(family => tally.expected() - supply.family_total(pledges, family) < tally.wanted)
+}
+
+// `lines` has this need's promises.
+pub view NeedRow(need: PostedNeed, lines: [Line]) {
   live name = need.details.name
   live decision = calls.deciding_on(need)
+  live families = relied_on(need.tally, lines)
   var is_editing = false
 
   fn remove() {
-    detail = "Any promises of it go too."
+    detail = if lines.is_empty() { "" } else { "That removes {lines.size.with_noun("promise", "promises")} too, and parents won't be emailed about it." }
     if await dialog.confirm("Remove {@name}?", detail, accept: "Remove", is_destructive: true) {
       await Server.needs.remove(@decision.seen)
     }
@@ -21,7 +34,10 @@ pub view NeedRow(need: PostedNeed) {
     <div class="what">
       <h3>"{@name} × {need.details.wanted}"</h3>
       if not need.details.note.is_blank() { <p class="muted">{need.details.note}</p> }
+      if not @families.is_empty() { <p class="rests-on">"Rests on: {@families.join(", ")}"</p> }
     </div>
+    <Meter tally={need.tally}/>
+    <Stamp status={need.tally.status()}/>
     <div class="tools">
       <button class="ghost icon" aria-label="Edit {@name}" on.click={@is_editing = true}>
         <Icon name={icons.pencil}/>

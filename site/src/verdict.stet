@@ -3,15 +3,18 @@ import ../../share/supply { Status }
 import ./mascot { Mascot }
 
 // `status` is none if the day has no needs.
-table answer(status: Status?) -> Str {
-  none           => "Nothing is listed yet."
-  some(:short)   => "Not yet."
-  some(:covered) => "Only if nobody forgets."
-  some(:safe)    => "Yes, even if any one family forgets."
+table answer(status: Status?, is_over: Bool) -> Str {
+  none | false => "Nothing is listed yet."
+  some(:short) | false => "Not yet."
+  some(:covered) | _ => "Only if nobody forgets."
+  some(:safe) | false => "Yes, even if any one family forgets."
+  none | true => "Nothing was listed."
+  some(:short) | true => "Not from what was ticked off."
+  some(:safe) | true => "Yes."
 }
 
 // `children` is the question.
-pub view Verdict(statuses: [Status], children: view()) {
+pub view Verdict(statuses: [Status], is_over: Bool = false, children: view()) {
   live shakiest = statuses.min_by(status => Int(status))
   live mood = @shakiest else :covered
 
@@ -19,7 +22,7 @@ pub view Verdict(statuses: [Status], children: view()) {
     <Mascot mood={@mood}/>
     <div>
       children()
-      <p class="answer">{answer(@shakiest)}</p>
+      <p class="answer">{answer(@shakiest, is_over)}</p>
       <StatusCounts statuses={statuses}/>
     </div>
   </div>

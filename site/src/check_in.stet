@@ -1,0 +1,110 @@
+// The list on which a teacher ticks off supplies as they come through the door.
+import calls
+import extra/data_table { DataTable }
+import icons { Icon }
+import widgets/dialog
+import widgets/menus
+import ../../share/supply { Count }
+import ../../src/arrivals { Line }
+import ./layout { Field }
+
+pub fn line_id(line: Line) -> Text { "{line.ticket.need_id} {line.ticket.parent_id}" }
+
+pub view CheckIn(lines: List<Line>) {
+  live columns = [
+    data_table.column("family", "Family", also_shows: ["parent"]),
+    data_table.column("supply", "Supply", filter: true),
+    data_table.column("ticket.progress.promised", "Promised"),
+    data_table.column("ticket.progress.arrived", "Arrived"),
+    data_table.column("state", "Still to come", has_data: false),
+    data_table.actions_column("Tick off", width: 190),
+  ]
+  live table = data_table.table(lines, line => line_id(line), @columns)
+
+  <DataTable table={@table} label="Promises" empty="Nobody has promised anything for this day.">
+    view cell(line, field) {
+      match field {
+        "family" => <WhoCell line={line}/>
+        "state" => <StateCell line={line}/>
+        "actions" => <TickButtons line={line}/>
+        else => "{@table.cell_text(line, field)}"
+      }
+    }
+  </DataTable>
+}
+
+pub view WhoCell(line: Line) {
+  <div class="who">
+    <strong>{line.family else "No family now"}</strong>
+    <small class="muted">{line.parent}</small>
+  </div>
+}
+
+view StateCell(line: Line) {
+  if line.not_brought > 0 {
+    <span class="badge danger">"{line.not_brought} not brought"</span>
+  } else if line.to_come > 0 {
+    <span class="badge warning">"{line.to_come} to come"</span>
+  } else if line.ticket.progress.arrived >= line.ticket.progress.promised {
+    <span class="badge success">"All here"</span>
+  } else {
+    <span class="badge">"Not counted"</span>
+  }
+}
+
+pub view TickButtons(line: Line) {
+  live progress = line.ticket.progress
+  live what = "{line.supply} from {line.parent}"
+  live decision = calls.deciding_on(line.ticket)
+  live is_complete = @progress.arrived >= @progress.promised
+  var is_counting = false
+
+  fn tick_off(count: Count, is_missed: Bool = false) {
+    await Server.arrivals.tick_off(@decision.seen, count, is_missed)
+  }
+
+  <div class="tick-buttons">
+    if not @is_complete {
+      <button class="small" aria-label="Tick off {@what}" on.click={await tick_off(@progress.promised)}>
+        <Icon name={icons.check}/>
+        "Arrived"
+      </button>
+    }
+    <menus.Menu class="ghost icon" aria-label="More for {@what}">
+      view label() { <Icon name={icons.ellipsis}/> }
+      <menus.MenuItem on.click={@is_counting = true}>"A different number arrived…"</menus.MenuItem>
+      if not @is_complete and not @progress.is_missed {
+        <menus.MenuItem on.click={await tick_off(@progress.arrived, is_missed: true)}>
+          if @progress.arrived == 0 { "It isn't coming" } else { "The rest isn't coming" }
+        </menus.MenuItem>
+      }
+      if @progress.is_missed {
+        <menus.MenuItem on.click={await tick_off(@progress.arrived)}>"It's coming after all"</menus.MenuItem>
+      }
+      if @progress.arrived > 0 {
+        <menus.MenuItem on.click={await tick_off(0)}>"Untick"</menus.MenuItem>
+      }
+    </menus.Menu>
+  </div>
+  if @is_counting {
+    <dialog.Dialog aria-label="Count what arrived" on.close={@is_counting = false}>
+      <form
+        on.submit={
+          await Server.arrivals.tick_off(@decision.seen, form)
+          @is_counting = false
+        }
+      >
+        <hgroup>
+          <h2>{@what}</h2>
+          <p>"{@progress.promised} promised, and {@progress.arrived} ticked off so far."</p>
+        </hgroup>
+        <Field label="How many have arrived in all?" name="count" type="number" min="0" required autofocus/>
+        <label><input type="checkbox" name="is_missed"/>"No more are coming"</label>
+        <footer>
+          <button type="button" on.click={@is_counting = false}>"Cancel"</button>
+          <button class="primary">"Save"</button>
+        </footer>
+      </form>
+    </dialog.Dialog>
+  }
+}
