@@ -3,7 +3,7 @@
 import ./supply { Tally }
 
 // Each number is how many more to promise.
-pub type Advice = already_safe | make_safe(Size) | cover(Size) | needs_another_family
+pub type Advice = already_safe | make_safe(Size) | cover(Size) | bring_early | needs_another_family
 
 // The tally once a family that isn't in `others` has `amount` to bring.
 pub fn with_family(others: Tally, amount: Size) -> Tally {
@@ -28,17 +28,18 @@ pub fn for_family(others: Tally, ours: Size) -> Advice {
     }
   }
 
-  // They're only told that it takes another family if no promise of theirs would make it safe.
-  claim if result is :cover(_) | :needs_another_family {
+  // They're only told anything else if no promise of theirs would make it safe.
+  claim if result is :cover(_) | :bring_early | :needs_another_family {
     every amount in 0..=room { with_family(others, amount).status() is not :safe }
+  }
+
+  claim if result is :bring_early {
+    others.in_hand + ours + others.promised - others.largest >= others.wanted
   }
 
   status = with_family(others, ours).status()
   if status is :safe { return :already_safe }
   if others.status() is :covered { return :make_safe(others.wanted - others.sure() - ours) }
-  if status is :short {
-    :cover(others.wanted - others.expected() - ours)
-  } else {
-    :needs_another_family
-  }
+  if status is :short { return :cover(others.wanted - others.expected() - ours) }
+  if others.sure() + ours >= others.wanted { :bring_early } else { :needs_another_family }
 }

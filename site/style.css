@@ -6,7 +6,7 @@
 :root {
   --radius: 0.75rem;
   --font-heading: ui-rounded, "Arial Rounded MT Bold", system-ui, sans-serif;
-  --paper: light-dark(#faf4ea, #191412);
+  --background: light-dark(#faf4ea, #191412);
   --short: light-dark(#b3261e, #ff9186);
   --covered: light-dark(#8f5a00, #f0b53c);
   --safe: light-dark(#27704a, #6fcf97);
@@ -18,9 +18,9 @@
 .mascot { flex: none; width: clamp(4.5rem, 14vw, 8rem); height: auto }
 .occasion { margin: 0; font-weight: 600 }
 
-body { background: var(--paper) }
 h1, h2, h3, .brand { font-weight: 750 }
 .account-link { color: inherit; text-decoration: none }
+.alert { max-width: none }
 .cards { display: grid; gap: 0.6rem; padding: 0; list-style: none }
 .cards:empty { display: none }
 

@@ -121,7 +121,7 @@ test "a parent sees what the rest of their family is bringing, and that more won
     tab.type("How many Clay", "50")
     expect tab.is_visible("It would be covered, but not safe.")
     tab.click("Promise Clay")
-    expect tab.has_text(css(".advice"), "More promises from you can't make it safe.")
+    expect tab.has_text(css(".advice"), "Bringing yours in early would make it safe.")
     expect tab.is_visible("Someone else in your family is bringing 4.")
   })
 }

@@ -6,6 +6,7 @@
   justify-content: space-between;
   gap: 0.5rem 2rem;
 }
+.board-heading h2 { margin: 0 }
 .posters {
   display: grid;
   grid-template-columns: repeat(auto-fill, minmax(min(19rem, 100%), 1fr));

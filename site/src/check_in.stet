@@ -14,9 +14,9 @@ pub view CheckIn(lines: List<Line>) {
   live columns = [
     data_table.column("family", "Family", also_shows: ["parent"]),
     data_table.column("supply", "Supply", filter: true),
-    data_table.column("ticket.progress.promised", "Promised"),
-    data_table.column("ticket.progress.arrived", "Arrived"),
-    data_table.column("state", "Still to come", has_data: false),
+    data_table.column("ticket.progress.promised", "Promised", cell_class: "wide-only"),
+    data_table.column("ticket.progress.arrived", "Arrived", cell_class: "wide-only"),
+    data_table.column("state", "Status", has_data: false),
     data_table.actions_column("Tick off", width: 190),
   ]
   live table = data_table.table(lines, line => line_id(line), @columns)
@@ -67,7 +67,7 @@ pub view TickButtons(line: Line) {
     if not @is_complete {
       <button class="small" aria-label="Tick off {@what}" on.click={await tick_off(@progress.promised)}>
         <Icon name={icons.check}/>
-        "Arrived"
+        "Tick off"
       </button>
     }
     <menus.Menu class="ghost icon" aria-label="More for {@what}">

@@ -70,7 +70,7 @@ view FamilyCell(person: Person, on.move) {
       on.click={on.move()}
     >
       {person.family else if person.is_waiting { "Choose a family" } else { "None" }}
-      <Icon name={icons.pencil}/>
+      if not person.is_waiting { <Icon name={icons.pencil} class="muted"/> }
     </button>
   }
 }

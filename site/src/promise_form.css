@@ -12,7 +12,7 @@
 .controls { display: flex; flex-wrap: wrap; gap: 0.5rem }
 .controls input { flex: 1 1 5rem; width: 5rem }
 .controls :global(.field-error) { order: 1; flex-basis: 100% }
-.preview { color: var(--tone); font-weight: 600 }
+.preview { order: -1; color: var(--tone); font-weight: 600 }
 .mine {
   display: flex;
   align-items: center;

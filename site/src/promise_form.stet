@@ -17,7 +17,7 @@ pub view OwnPromise(poster: Poster) {
 
   <div class="own">
     if poster.may_promise and @suggestion is not :already_safe {
-      <p class="advice">{advice_text(@suggestion, poster.figures.ours)}</p>
+      <p class="advice">{advice_text(@suggestion)}</p>
     }
     if @from_relatives > 0 {
       <p class="muted">"Someone else in your family is bringing {@from_relatives}."</p>
@@ -44,12 +44,13 @@ fn own_text(arrived: Count, to_come: Count) -> Text {
   if arrived == 0 { "You're bringing {to_come}" } else { "You brought {arrived}, with {to_come} to come" }
 }
 
-fn advice_text(suggestion: Advice, ours: Int) -> Text {
+fn advice_text(suggestion: Advice) -> Text {
   match suggestion {
     :make_safe(more) => "{more} more from you would make it safe."
     :cover(more) => "Any number helps, and {more} more would cover it."
-    :needs_another_family if ours > 0 => "More promises from you can't make it safe. Another family's can, and so can bringing yours in early."
-    else => ""
+    :bring_early => "It rests on your family. Bringing yours in early would make it safe."
+    :needs_another_family => "It needs a backup from another family to be safe."
+    :already_safe => ""
   }
 }
 

@@ -7,6 +7,7 @@
   background: color-mix(in srgb, var(--tone) 11%, var(--card));
 }
 .verdict > div { display: grid; gap: 0.3rem; min-width: 0; overflow-wrap: anywhere }
+.verdict :global(h1) { margin: 0; font-size: clamp(1.3rem, 4vw, 2.1rem) }
 .answer { margin: 0; color: var(--tone); font-size: clamp(1.1rem, 3vw, 1.4rem); font-weight: 700 }
 
 .counts { display: flex; flex-wrap: wrap; gap: 0.4rem }
