@@ -1,7 +1,7 @@
 // A parent's own promises.
 import calls { Seen }
 import time
-import server/backend { Tx, User }
+import server/backend { Now, Tx, User }
 import server/private_rows { Private }
 import ../share/progress { Progress }
 import ../share/supply { Count, Quantity }
@@ -19,6 +19,24 @@ pub fn offer(db: State, viewer: Viewer, need_id: Str, need: Need) -> Offer {
     date: db.day(need.day_id).date,
     own: viewer.progress(db, need_id, viewer.id),
   }
+}
+
+// All that a parent has promised for one day.
+pub data Bag { key day_id: Text, title: Text, date: time.Date, is_over: Bool, offers: List<Offer> }
+
+// The earliest day comes first.
+export query mine(user: User, db: State, now: Now) -> List<Bag> {
+  viewer = access.viewer(db, user)
+  var bags = List<Bag>()
+  for (day_id, day) in db.days_in_order() {
+    offers = db.needs_of(day_id)
+      .map(((id, need)) => offer(db, viewer, id, need))
+      .filter(it => it.own.promised > 0)
+    if offers.is_empty() { continue }
+    bags.push(Bag { day_id, title: day.title, date: day.date, is_over: day.is_over(now), offers })
+  }
+
+  bags
 }
 
 // `quantity` replaces what the parent had promised, and 0 takes the promise back. It may be more

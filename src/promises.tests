@@ -1,6 +1,8 @@
+import test_tabs { css }
 import server/scenarios { TestClient, anonymous, wait }
 import ../share/supply { Tally }
 import ./account { joined, signed_in }
+import ./arrivals { tick }
 import ./board { Poster }
 import ./days { post_day }
 import ./families { move_to, parent }
@@ -125,5 +127,30 @@ test "short needs come first, then the sooner day, and then the smaller share th
     promise(bo, post_need(teacher, friday, "One promise", 10), 9)
     expect ann.send(Server.board.wanted()).posters.map(it => it.offer.name)
       == ["Nearly", "One promise", "A tenth", "Clay", "Covered", "Safe"]
+  })
+}
+
+test "a parent's list has just their own promises, and what became of each" with test_tabs {
+  play(() => {
+    Club { teacher, ann, bo, friday, clay } = club()
+    (monday, tuesday) = (post_day(teacher, "2027-03-01"), post_day(teacher, "2027-03-02"))
+    promise(ann, clay, 5)
+    tick(teacher, friday, "ann", 2)
+    promise(ann, post_need(teacher, monday, "Foil", 2), 2)
+    promise(ann, post_need(teacher, monday, "Tape", 2), 1)
+    tick(teacher, monday, "ann", 2)
+    promise(ann, post_need(teacher, tuesday, "Wire", 9), 4)
+    tick(teacher, tuesday, "ann", 1, is_missed: true)
+    expect bo.open_tab("/promises").is_visible("You have nothing to bring at the moment.")
+    promise(parent(teacher, "al", "Okafor"), post_need(teacher, friday, "Boxes", 2), 2)
+    wait(48h)
+
+    tab = ann.open_tab("/promises")
+    expect tab.texts(css("article h3")) == ["Friday, Mar 5", "Tuesday, Mar 2", "Monday, Mar 1"]
+    expect tab.texts(css("article strong")) == ["Clay × 5", "Wire × 4", "Foil × 2", "Tape × 1"]
+    expect tab.texts(css(".badge"))
+      == ["3 to bring", "3 didn't come", "Arrived", "1 not ticked off"]
+    tab.click("Change")
+    expect tab.is_visible("Change your promise of Clay")
   })
 }

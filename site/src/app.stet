@@ -7,6 +7,7 @@ import ./board_screen
 import ./calendar_screen
 import ./day_screen
 import ./mascot { Mascot }
+import ./my_promises_screen
 import ./people_screen
 import ./reset_screens
 import ./sign_in { SignInForm }
