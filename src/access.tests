@@ -1,13 +1,15 @@
+import calls { Seen }
 import server/access_test { Customer }
-import server/scenarios { anonymous }
+import server/scenarios { Reply, TestClient, anonymous, wait }
 import server/two_worlds
 import ./account { joined, signed_in }
+import ./arrivals { line_of, tick }
 import ./days { post_day }
 import ./families { parent }
 import ./main { play }
 import ./needs { post_need }
 import ./people { invited }
-import ./promises { promise }
+import ./promises { Club, club, promise }
 
 // This fails if a user can see or change what's another's, or use what's only for teachers. It
 // finds each export by itself. What the app is meant to share is listed here.
@@ -34,6 +36,34 @@ test "only a teacher can tell what a parent's email address is" with scenarios {
       () => teacher.post_call(Server.people.invite("Ann", "amy@example.com", none, :parent)),
     )
   })
+}
+
+// At the end Cy makes every call, including any that's added later, and the test fails if any reply
+// depends on which of the other two let the club down.
+test "a parent can't tell which family failed to bring something" with scenarios {
+  set_time_limit(5m)
+  is_day_over = each(false, true)
+  two_worlds.run(play, worlds => {
+    Club { teacher, ann, bo, friday, clay } = club()
+    cy = parent(teacher, "cy", "Cruz")
+    for person in [ann, bo, cy] { promise(person, clay, 3) }
+    _ = worlds.secretly_either(
+      owner: teacher,
+      outsiders: [cy, anonymous()],
+      () => let_down(teacher, friday, kept_by: "ann", failed_by: "bo"),
+      () => let_down(teacher, friday, kept_by: "bo", failed_by: "ann"),
+    )
+
+    promise(cy, clay, 4)
+    expect post_day(cy, "2027-03-12") fails e and e.kind is :forbidden
+    if is_day_over { wait(5 * 24h) }
+  })
+}
+
+fn let_down(teacher: TestClient, day_id: Str, kept_by: Str, failed_by: Str) -> Reply {
+  tick(teacher, day_id, kept_by, 3)
+  seen = Seen.of(line_of(teacher, day_id, failed_by).ticket)
+  teacher.post_call(Server.arrivals.tick_off(seen, 0, is_missed: true))
 }
 
 // This is called for each of two users, on one server. If the test can't make an export work, it

@@ -1,6 +1,7 @@
 // Ticking off supplies as they arrive. Only teachers can call these, since they name families.
 import calls { Seen }
 import fields
+import time
 import server/backend { Now, Staff }
 import server/private_rows { Private }
 import ../share/progress { Progress }
@@ -14,6 +15,7 @@ pub data Ticket { need_id: Text, parent_id: Text, progress: Progress }
 
 pub data Line {
   ticket: Ticket,
+  date: time.Date,
   supply: Text,
   parent: Text,
   family: Text?,
@@ -29,8 +31,17 @@ export query of_day(staff: Staff, db: State, now: Now, day_id: Text) -> List<Lin
     .sorted_by(line => (line.family else "", line.parent))
 }
 
+// The latest day comes first.
+export query not_brought(staff: Staff, db: State, now: Now) -> List<Line> {
+  teacher = access.teacher(db, staff)
+  everything =
+    db.days_in_order().reversed().flat_map(((day_id, _)) => lines(db, teacher, day_id, now))
+  everything.filter(line => line.not_brought > 0)
+}
+
 fn lines(db: State, teacher: Viewer, day_id: Str, now: Moment) -> List<Line> {
-  is_over = db.day(day_id).is_over(now)
+  day = db.day(day_id)
+  is_over = day.is_over(now)
   var found = List<Line>()
   for (need_id, need) in db.needs_of(day_id) {
     for (_, parent_id) in db.promises.all().under(need_id).keys() {
@@ -38,6 +49,7 @@ fn lines(db: State, teacher: Viewer, day_id: Str, now: Moment) -> List<Line> {
       family = db.families.get(parent_id)
       found.push(Line {
         ticket: Ticket { need_id, parent_id, progress },
+        date: day.date,
         supply: need.name,
         parent: account.name_of(db, parent_id),
         family,

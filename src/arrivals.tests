@@ -1,6 +1,7 @@
 import test_tabs { css }
 import server/scenarios { TestClient, wait }
 import ../share/supply { Tally }
+import ./days { post_day }
 import ./families { move_to, parent }
 import ./main { play }
 import ./needs { first_need, post_need }
@@ -168,5 +169,31 @@ test "a day that's over says whether there was enough, and asks for nothing more
     tab.click("Tick off arrivals")
     tab.click("Tick off Clay from ann")
     expect tab.is_visible("Yes.")
+  })
+}
+
+test "only a teacher can list who didn't bring what" with test_tabs {
+  play(() => {
+    Club { teacher, ann, bo, friday, clay } = club()
+    monday = post_day(teacher, "2027-03-01")
+    wire = post_need(teacher, monday, "Wire", 3)
+    for (person, need, quantity) in [(ann, clay, 5), (bo, clay, 2), (ann, wire, 1), (bo, wire, 4)] {
+      promise(person, need, quantity)
+    }
+
+    tab = teacher.open_tab("/not-brought")
+    expect tab.is_visible("Nobody has missed a promise.")
+    tick(teacher, friday, "ann", 2, is_missed: true)
+    tick(teacher, monday, "ann", 1)
+    wait(24h)
+    tab.reload()
+    expect tab.texts(css("tbody strong")) == ["Okafor", "Berg"]
+    expect tab.texts(css("tbody td:nth-child(2)")) == ["Friday, Mar 5", "Monday, Mar 1"]
+    expect tab.texts(css("tbody td:nth-child(4)")) == ["3 of 5", "4 of 4"]
+    tab.click("Tick off Wire from bo")
+    expect tab.texts(css("tbody strong")) == ["Okafor"]
+
+    expect bo.send(Server.arrivals.not_brought()) fails e and e.kind is :forbidden
+    expect bo.open_tab("/not-brought").is_visible("You don't have permission to do that.")
   })
 }

@@ -8,6 +8,7 @@ import ./calendar_screen
 import ./day_screen
 import ./mascot { Mascot }
 import ./my_promises_screen
+import ./not_brought_screen
 import ./people_screen
 import ./reset_screens
 import ./sign_in { SignInForm }
@@ -36,7 +37,9 @@ view Waiting() {
   <div class="card stack sign-in">
     <Mascot mood={:covered}/>
     <h1>"You're nearly in"</h1>
-    <p>"Tell the teacher that you've joined. You'll see the board as soon as they've put you in a family."</p>
+    <p>
+      "Tell the teacher that you've joined. You'll see the board as soon as they've put you in a family."
+    </p>
     <button on.click={Server.sign_out("/")}>"Sign out"</button>
   </div>
 }

@@ -45,9 +45,19 @@ view Question(day: BoardDay, posters: [Poster]) {
 view DayTabs(days: [BoardDay], chosen_id: Text, on.select: Text) {
   live ids = [Text("")] + days.map(day => day.id)
 
-  <tabs.Tabs id="days" aria-label="Filming days" items={@ids} selected={chosen_id} on.select={on.select(value)}>
+  <tabs.Tabs
+    id="days"
+    aria-label="Filming days"
+    items={@ids}
+    selected={chosen_id}
+    on.select={on.select(value)}
+  >
     view label(id) {
-      if days.first_where(day => day.id == id) is some(day) { {dates.day_name(day.date)} } else { "All days" }
+      if days.first_where(day => day.id == id) is some(day) {
+        {dates.day_name(day.date)}
+      } else {
+        "All days"
+      }
     }
   </tabs.Tabs>
 }

@@ -1,7 +1,7 @@
 // The list on which a teacher ticks off supplies as they come through the door.
 import calls
-import extra/data_table { DataTable }
 import icons { Icon }
+import extra/data_table { DataTable }
 import widgets/dialog
 import widgets/menus
 import ../../share/supply { Count }
@@ -65,7 +65,11 @@ pub view TickButtons(line: Line) {
 
   <div class="tick-buttons">
     if not @is_complete {
-      <button class="small" aria-label="Tick off {@what}" on.click={await tick_off(@progress.promised)}>
+      <button
+        class="small"
+        aria-label="Tick off {@what}"
+        on.click={await tick_off(@progress.promised)}
+      >
         <Icon name={icons.check}/>
         "Tick off"
       </button>
@@ -79,7 +83,9 @@ pub view TickButtons(line: Line) {
         </menus.MenuItem>
       }
       if @progress.is_missed {
-        <menus.MenuItem on.click={await tick_off(@progress.arrived)}>"It's coming after all"</menus.MenuItem>
+        <menus.MenuItem on.click={await tick_off(@progress.arrived)}>
+          "It's coming after all"
+        </menus.MenuItem>
       }
       if @progress.arrived > 0 {
         <menus.MenuItem on.click={await tick_off(0)}>"Untick"</menus.MenuItem>
@@ -98,7 +104,14 @@ pub view TickButtons(line: Line) {
           <h2>{@what}</h2>
           <p>"{@progress.promised} promised, and {@progress.arrived} ticked off so far."</p>
         </hgroup>
-        <Field label="How many have arrived in all?" name="count" type="number" min="0" required autofocus/>
+        <Field
+          label="How many have arrived in all?"
+          name="count"
+          type="number"
+          min="0"
+          required
+          autofocus
+        />
         <label><input type="checkbox" name="is_missed"/>"No more are coming"</label>
         <footer>
           <button type="button" on.click={@is_counting = false}>"Cancel"</button>

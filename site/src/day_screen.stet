@@ -25,9 +25,17 @@ view DayScreen(id: Text, edit tab: DayTab = :supplies) at "/days/{id}" in Shell 
   <title>{@day.details.title}</title>
   <Verdict statuses={@needs.map(need => need.tally.status())} is_over={@day.is_over}>
     <p class="muted occasion">{@day.details.title}</p>
-    <h1>if @day.is_over { "Was there enough on {@day_name}?" } else { "Enough for {@day_name}?" }</h1>
+    <h1>
+      if @day.is_over { "Was there enough on {@day_name}?" } else { "Enough for {@day_name}?" }
+    </h1>
   </Verdict>
-  <tabs.Tabs id="day" aria-label="This day" items={DayTab.all} selected={@tab} on.select={@tab = value}>
+  <tabs.Tabs
+    id="day"
+    aria-label="This day"
+    items={DayTab.all}
+    selected={@tab}
+    on.select={@tab = value}
+  >
     view label(choice) { {choice.label} }
   </tabs.Tabs>
   <tabs.Panel id="day" class="stack">

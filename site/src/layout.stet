@@ -36,9 +36,12 @@ pub view Shell(children: view()) in Layout {
       <a class="brand" href="/"><Icon name={icons.clapperboard}/>"Enough Clay"</a>
       <nav>
         <NavLink section="" icon={icons.pin}>"Board"</NavLink>
-        if @me.family is not none { <NavLink section="promises" icon={icons.backpack}>"My promises"</NavLink> }
+        if @me.family is not none {
+          <NavLink section="promises" icon={icons.backpack}>"My promises"</NavLink>
+        }
         if @me.is_teacher {
           <NavLink section="days" icon={icons.calendar_days}>"Filming days"</NavLink>
+          <NavLink section="not-brought" icon={icons.package_x}>"Not brought"</NavLink>
           <NavLink section="people" icon={icons.users}>"Families"</NavLink>
         }
       </nav>

@@ -4,10 +4,10 @@ import ../../share/supply { Status, Tally }
 
 // What each of the things that are wanted rests on.
 table Footing | label: Str {
-  here    | "Here already"
-  backed  | "Promised, with a backup"
-  at_risk | "Rests on one family"
-  missing | "Not promised"
+  here        | "Here already"
+  backed      | "Promised, with a backup"
+  at_risk     | "Rests on one family"
+  missing     | "Not promised"
 }
 
 // Any more than this are drawn as one bar.
@@ -38,7 +38,8 @@ fn outlook(tally: Tally) -> Text {
 
 pub view Meter(tally: Tally) {
   live footings = Footing.all.filter(footing => count_on(tally, footing) > 0)
-  live description = @footings.map(footing => "{footing.label}: {count_on(tally, footing)}").join(". ")
+  live description =
+    @footings.map(footing => "{footing.label}: {count_on(tally, footing)}").join(". ")
 
   <div class="gauge">
     <div class="blocks" role="img" aria-label={@description}>
@@ -58,7 +59,9 @@ pub view Meter(tally: Tally) {
 
 pub view MeterKey() {
   <ul class="key muted" aria-label="What the blocks mean">
-    for footing in Footing.all { <li><i class="block {footing.name}"></i>{footing.label}</li> }
+    for footing in Footing.all {
+      <li><i class="block {footing.name}"></i>{footing.label}</li>
+    }
   </ul>
 }
 

@@ -21,10 +21,14 @@ view MyPromisesScreen() at "/promises" in Shell {
       <a class="button primary" href="/">"See what's wanted"</a>
     </div>
   }
-  <div class="bags">for bag in @coming { <BagCard bag={bag}/> }</div>
+  <div class="bags">
+    for bag in @coming { <BagCard bag={bag}/> }
+  </div>
   if not @past.is_empty() {
     <h2>"Past days"</h2>
-    <div class="bags">for bag in @past { <BagCard bag={bag}/> }</div>
+    <div class="bags">
+      for bag in @past { <BagCard bag={bag}/> }
+    </div>
   }
 }
 

@@ -24,7 +24,12 @@ pub view NeedRow(need: PostedNeed, lines: [Line]) {
   var is_editing = false
 
   fn remove() {
-    detail = if lines.is_empty() { "" } else { "That removes {lines.size.with_noun("promise", "promises")} too, and parents won't be emailed about it." }
+    detail = if lines.is_empty() {
+      ""
+    } else {
+      "That removes {lines.size.with_noun("promise", "promises")} too, and parents won't be emailed about it."
+    }
+
     if await dialog.confirm("Remove {@name}?", detail, accept: "Remove", is_destructive: true) {
       await Server.needs.remove(@decision.seen)
     }

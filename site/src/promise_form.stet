@@ -25,23 +25,44 @@ pub view OwnPromise(poster: Poster) {
     if @own.is_missed {
       <p class="danger">"The teacher has marked yours as not coming. Tell them if that's wrong."</p>
     } else if poster.may_promise and (@is_asking or @is_open) {
-      <PromiseForm poster={poster} may_cancel={@is_open} key={@own.promised} on.close={@is_open = false}/>
+      <PromiseForm
+        poster={poster}
+        may_cancel={@is_open}
+        key={@own.promised}
+        on.close={@is_open = false}
+      />
     } else if @own.promised > 0 {
       <div class="mine">
         <strong>{own_text(@own.arrived, @to_come)}</strong>
         if poster.may_promise {
-          <button class="small" aria-label="Change your promise of {poster.offer.name}" on.click={@is_open = true}>"Change"</button>
+          <button
+            class="small"
+            aria-label="Change your promise of {poster.offer.name}"
+            on.click={@is_open = true}
+          >
+            "Change"
+          </button>
         }
       </div>
     } else if poster.may_promise {
-      <button class="small ghost" aria-label="Promise spare {poster.offer.name}" on.click={@is_open = true}>"Promise a spare"</button>
+      <button
+        class="small ghost"
+        aria-label="Promise spare {poster.offer.name}"
+        on.click={@is_open = true}
+      >
+        "Promise a spare"
+      </button>
     }
   </div>
 }
 
 fn own_text(arrived: Count, to_come: Count) -> Text {
   if to_come == 0 { return "You brought {arrived}. Thank you!" }
-  if arrived == 0 { "You're bringing {to_come}" } else { "You brought {arrived}, with {to_come} to come" }
+  if arrived == 0 {
+    "You're bringing {to_come}"
+  } else {
+    "You brought {arrived}, with {to_come} to come"
+  }
 }
 
 fn advice_text(suggestion: Advice) -> Text {
@@ -64,27 +85,59 @@ view PromiseForm(poster: Poster, may_cancel: Bool, on.close) {
   live offer = poster.offer
   live decision = calls.deciding_on(@offer)
   live is_new = @offer.own.promised == 0
-  var quantity: Count? = if poster.offer.own.promised > 0 { poster.offer.own.promised } else { none }
+  var quantity: Count? = if poster.offer.own.promised > 0 {
+    poster.offer.own.promised
+  } else {
+    none
+  }
 
   fn save(count: Count) {
     name = @offer.name
     await Server.promises.set(@decision.seen, count)
-    toasts.show(if count == 0 { "You've taken back your promise of {name}." } else { "Thank you! You've promised {name} × {count}." })
+    toasts.show(
+      if count == 0 {
+        "You've taken back your promise of {name}."
+      } else {
+        "Thank you! You've promised {name} × {count}."
+      }
+    )
     await on.close()
   }
 
-  <form on.submit={await save(@quantity else fail calls.invalid("Say how many you can bring.", field: "quantity"))}>
+  <form
+    on.submit={
+      await save(
+        @quantity else fail calls.invalid("Say how many you can bring.", field: "quantity")
+      )
+    }
+  >
     <div class="controls">
-      <input type="number" name="quantity" min={if @is_new { 1 } else { 0 }} max="999" placeholder="How many?" aria-label="How many {@offer.name}" value={edit @quantity} autofocus={may_cancel} required/>
-      <button class="primary" aria-label="Promise {@offer.name}">if @is_new { "Promise" } else { "Save" }</button>
-      if may_cancel { <button type="button" class="ghost" on.click={on.close()}>"Cancel"</button> }
+      <input
+        type="number"
+        name="quantity"
+        min={if @is_new { 1 } else { 0 }}
+        max="999"
+        placeholder="How many?"
+        aria-label="How many {@offer.name}"
+        value={edit @quantity}
+        autofocus={may_cancel}
+        required
+      />
+      <button class="primary" aria-label="Promise {@offer.name}">
+        if @is_new { "Promise" } else { "Save" }
+      </button>
+      if may_cancel {
+        <button type="button" class="ghost" on.click={on.close()}>"Cancel"</button>
+      }
     </div>
     if @quantity is some(count) {
       status = status_after(poster, count)
       <p class="preview is-{status.name}" role="status">{preview_text(status)}</p>
     }
     if not @is_new and @offer.own.arrived == 0 {
-      <button type="button" class="link" on.click={await save(0)}>"I can't bring any after all"</button>
+      <button type="button" class="link" on.click={await save(0)}>
+        "I can't bring any after all"
+      </button>
     }
   </form>
 }
