@@ -1,52 +1,105 @@
 // The filming days, as a teacher plans them.
-import calls
+import calls { Edit, Seen }
 import time
 import tzdata
 import server/backend { Now, Staff, Tx }
-import ./state { Day, State }
+import ../share/supply { Status }
+import ./access { Viewer }
+import ./needs
+import ./state { Day, Need, State }
+import ./tallies
 
 pub type Title = state.Title
 
 pub data DayDetails { title: Title, date: time.Date }
-pub data ListedDay { key id: Text, details: DayDetails, is_over: Bool }
+
+// `statuses` has one for each of the day's needs.
+pub data ListedDay {
+  key id: Text,
+  details: DayDetails,
+  is_over: Bool,
+  statuses: List<Status>,
+  promise_count: Int,
+}
 
 // The coming days have the soonest first, and the past ones have the latest first.
-pub data Calendar { coming: List<ListedDay> = [], past: List<ListedDay> = [] }
+pub data Calendar { coming: List<ListedDay>, past: List<ListedDay> }
 
-export query calendar(_: Staff, db: State, now: Now) -> Calendar {
-  var days = Calendar {}
-  for (id, day) in db.days_in_order() {
-    listed = describe(id, day, now)
-    if listed.is_over { days.past.push(listed) } else { days.coming.push(listed) }
+export query calendar(staff: Staff, db: State, now: Now) -> Calendar {
+  teacher = access.teacher(db, staff)
+  days = db.days_in_order().map(((id, _)) => describe(db, teacher, id, now))
+  Calendar {
+    coming: days.filter(day => not day.is_over),
+    past: days.filter(day => day.is_over).reversed(),
   }
-
-  days.past.reverse()
-  days
 }
 
-export query one(_: Staff, db: State, now: Now, id: Text) -> ListedDay {
-  describe(id, db.day(id), now)
+export query one(staff: Staff, db: State, now: Now, id: Text) -> ListedDay {
+  describe(db, access.teacher(db, staff), id, now)
 }
 
-fn describe(id: Str, day: Day, now: Moment) -> ListedDay {
+fn describe(db: State, teacher: Viewer, id: Str, now: Moment) -> ListedDay {
+  (day, its_needs) = (db.day(id), db.needs_of(id))
   ListedDay {
     id,
     details: DayDetails { title: day.title, date: day.date },
     is_over: day.is_over(now),
+    statuses: its_needs.map(
+      ((need_id, need)) => tallies.figures(db, teacher, need_id, need, now).all.status()
+    ),
+    promise_count: its_needs.sum(((need_id, _)) => db.promises.count_under(need_id)),
   }
 }
 
-// `time_zone` is the teacher's, such as "Europe/London". Returns the new day's id.
+// `time_zone` is the teacher's, such as "Europe/London". `same_as` is a day whose list to start
+// from. Returns the new day's id.
 export mutation add(
   _: Staff,
   edit db: State,
   edit tx: Tx,
   time_zone: Text,
   details: DayDetails,
+  same_as: Text? = none,
 ) -> Text {
   id = tx.new_id()
   db.days.insert(id, coming_day(details, time_zone, tx.now))
+  if same_as is some(other_id) {
+    _ = db.day(other_id)  // This refuses a day that has been removed.
+    for (_, need) in db.needs_of(other_id) {
+      db.needs.insert(tx.new_id(), Need { ..need, day_id: id, in_stock: 0 })
+    }
+  }
+
   id
+}
+
+// A day that's over can be moved too, as when snow has closed the school. Its promises then count
+// again.
+export mutation change(
+  _: Staff,
+  edit db: State,
+  edit tx: Tx,
+  id: Text,
+  time_zone: Text,
+  details: Edit<DayDetails>,
+) -> DayDetails {
+  saved = db.day(id)
+  changed = details.over(DayDetails { title: saved.title, date: saved.date })
+  if changed.date == saved.date {
+    db.days.put(id, Day { ..saved, title: changed.title })
+  } else {
+    db.days.put(id, coming_day(changed, time_zone, tx.now))
+  }
+
+  changed
+}
+
+export mutation remove(staff: Staff, edit db: State, edit tx: Tx, seen: Seen<ListedDay>) {
+  id = seen.value.id
+  if not db.days.has(id) { return }
+  seen.check_unchanged(describe(db, access.teacher(db, staff), id, tx.now))
+  for (need_id, _) in db.needs_of(id) { needs.remove_with_promises(edit db, need_id) }
+  db.days.remove(id)
 }
 
 fn coming_day(details: DayDetails, time_zone: Str, now: Moment) -> Day {

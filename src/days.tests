@@ -2,7 +2,10 @@
 import test_tabs { css }
 import server/scenarios { TestClient, anonymous, wait }
 import ./account { joined, signed_in }
+import ./arrivals { tick }
 import ./main { play }
+import ./needs { post_need }
+import ./promises { Club, club, poster_of, promise, tally_of }
 
 with scenarios
 
@@ -67,5 +70,73 @@ test "a day is refused if it's from a parent, or has no end that we can work out
     expect teacher.send(Server.days.add("Mars/Olympus", day_details("2027-03-05"))) fails e
       and e.message.contains("time zone")
     expect post_day(teacher, "9999-12-31") fails e and e.message == "That date is too far away."
+  })
+}
+
+test "a new day can start from another's list, with nothing promised or in hand" with test_tabs {
+  play(() => {
+    Club { teacher, ann, friday, clay, .. } = club()
+    promise(ann, clay, 6)
+    _ = post_need(teacher, friday, "Tape", 2, in_stock: 2)
+    tab = teacher.open_tab("/days")
+    tab.type("What are you filming?", "Space cows")
+    tab.type("Date", "2027-03-12")
+    tab.type("Supplies", friday)
+    tab.click("Post filming day")
+    expect tab.texts(css(".need h3")) == ["Clay × 6", "Tape × 2"]
+    expect tab.texts(css(".outlook")) == ["6 short.", "2 short."]
+    tab.click("All days")
+    expect tab.texts(css(".count")) == ["1 covered", "1 safe", "2 short"]
+  })
+}
+
+test "a day that was snowed off is moved, and its promises count again" with test_tabs {
+  play(() => {
+    Club { teacher, ann, friday, clay, .. } = club()
+    promise(ann, clay, 6)
+    seen_for_friday = Seen.of(poster_of(ann, clay).offer)
+    wait(6 * 24h)
+    tab = teacher.open_tab("/days/{friday}")
+    tab.click("Move or rename")
+    tab.type("Title", "Snow day")
+    tab.click("Save")
+    expect tab.is_visible("Snow day") and tab.is_visible("Was there enough on Friday, Mar 5?")
+
+    tab.click("Move or rename")
+    tab.type(css("input[type=date]"), "2027-03-06")
+    tab.click("Save")
+    expect tab.is_visible("That date has already passed.")
+    tab.type(css("input[type=date]"), "2027-03-09")
+    tab.click("Save")
+    expect tab.is_visible("Enough for Tuesday, Mar 9?") and tally_of(ann, clay).promised == 6
+    expect ann.send(Server.promises.set(seen_for_friday, 9)) fails e
+      and e.code == "changed_elsewhere"
+  })
+}
+
+test "removing a day removes its needs and promises, and no other day's" with test_tabs {
+  play(() => {
+    Club { teacher, ann, friday, clay, .. } = club()
+    promise(ann, clay, 6)
+    tick(teacher, friday, "ann", 2)
+    promise(ann, post_need(teacher, post_day(teacher, "2027-03-12", "Space cows"), "Clay", 3), 1)
+    tab = teacher.open_tab("/days/{friday}")
+    tab.click("Remove day")
+    expect tab.has_text(css("dialog"), "its list and 1 promise for good")
+    tab.click("Remove")
+    expect tab.address() == "/days" and tab.texts(css(".coming strong")) == ["Space cows"]
+    expect ann.send(Server.promises.mine()).map(bag => bag.title) == ["Space cows"]
+  })
+}
+
+test "a day isn't removed by a parent, or by a teacher who hasn't seen its newest promise" {
+  play(() => {
+    Club { teacher, ann, friday, clay, .. } = club()
+    seen = teacher.send(Server.days.one(friday))
+    moving = Server.days.change(friday, "UTC", Edit.of(seen.details, day_details("2027-03-06")))
+    expect ann.send(moving) fails e and e.kind is :forbidden
+    expect ann.send(Server.days.remove(Seen.of(seen))) fails e and e.kind is :forbidden
+    promise(ann, clay, 1)
+    expect teacher.send(Server.days.remove(Seen.of(seen))) fails e and e.code == "changed_elsewhere"
   })
 }

@@ -60,7 +60,7 @@ pub type State {
 pub State is store.Tables
 
 pub fn State.day(self, id: Str) -> Day {
-  @days.get(id) else fail calls.not_found("That filming day has been called off.")
+  @days.get(id) else fail calls.not_found("That filming day has been removed.")
 }
 
 pub fn State.need(self, id: Str) -> Need {

@@ -3,13 +3,14 @@ import router
 import ../../src/days { ListedDay }
 import ./dates
 import ./layout { Field, Shell }
+import ./verdict { StatusCounts }
 
 view CalendarScreen() at "/days" in Shell {
   live calendar = await Server.days.calendar()
 
   <title>"Filming days"</title>
   <h1>"Filming days"</h1>
-  <NewDayForm/>
+  <NewDayForm earlier={@calendar.coming.reversed() + @calendar.past}/>
   <h2>"Coming up"</h2>
   if @calendar.coming.is_empty() {
     <p class="empty">"No filming days are coming up. Post one, and then say what it needs."</p>
@@ -25,7 +26,9 @@ view CalendarScreen() at "/days" in Shell {
   }
 }
 
-view NewDayForm() {
+view NewDayForm(earlier: [ListedDay]) {
+  live with_lists = earlier.filter(day => not day.statuses.is_empty())
+
   <form
     class="card form-row"
     on.submit={
@@ -36,6 +39,17 @@ view NewDayForm() {
   >
     <Field label="What are you filming?" name="title" placeholder="The moon landing" required/>
     <Field label="Date" name="date" type="date" required/>
+    if not @with_lists.is_empty() {
+      <div>
+        <label>
+          "Supplies"
+          <select name="same_as">
+            <option value="">"Start a new list"</option>
+            for day in @with_lists { <option value={day.id}>"Same as {dates.day_name(day.details.date)}"</option> }
+          </select>
+        </label>
+      </div>
+    }
     <button class="primary">"Post filming day"</button>
   </form>
 }
@@ -46,5 +60,10 @@ view DayRow(day: ListedDay) {
       <a href="/days/{day.id}"><strong>{day.details.title}</strong></a>
       <time>{dates.day_name(day.details.date)}</time>
     </div>
+    if day.statuses.is_empty() {
+      <span class="muted">"Nothing listed"</span>
+    } else {
+      <StatusCounts statuses={day.statuses}/>
+    }
   </li>
 }

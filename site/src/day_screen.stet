@@ -1,10 +1,12 @@
 // One filming day, as a teacher sees it.
+import icons { Icon }
 import widgets/tabs
 import ../../src/arrivals { Line }
 import ../../src/days
 import ../../src/needs { PostedNeed }
 import ./check_in { CheckIn }
 import ./dates
+import ./day_tools { DayTools }
 import ./layout { Shell }
 import ./meter { MeterKey }
 import ./need_forms { NewNeedForm }
@@ -23,7 +25,8 @@ view DayScreen(id: Text, edit tab: DayTab = :supplies) at "/days/{id}" in Shell 
   live day_name = dates.day_name(@day.details.date)
 
   <title>{@day.details.title}</title>
-  <Verdict statuses={@needs.map(need => need.tally.status())} is_over={@day.is_over}>
+  <div class="row day-tools"><a class="back" href="/days"><Icon name={icons.arrow_left}/>"All days"</a><DayTools day={@day}/></div>
+  <Verdict statuses={@day.statuses} is_over={@day.is_over}>
     <p class="muted occasion">{@day.details.title}</p>
     <h1>
       if @day.is_over { "Was there enough on {@day_name}?" } else { "Enough for {@day_name}?" }
