@@ -34,6 +34,12 @@ pub fn teacher(db: State, staff: Staff) -> Viewer {
   Viewer { id: staff.id, family: db.families.get(staff.id), is_teacher: true }
 }
 
+// Reads for the parent that an email is to, unless they've left. Nobody has signed in as them, so
+// main.stet limits who may call this.
+pub fn addressee(db: State, parent_id: Str) -> Reader? {
+  if db.families.has(parent_id) { private_rows.read_as(parent_id) } else { none }
+}
+
 // The right to look inside one parent's promises, and at what has become of them.
 pub fn Viewer.reader_for(self, parent_id: Str) -> Reader {
   claim succeeds == (@is_teacher or parent_id == @id)

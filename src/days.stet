@@ -6,6 +6,7 @@ import server/backend { Now, Staff, Tx }
 import ../share/supply { Status }
 import ./access { Viewer }
 import ./needs
+import ./reminders
 import ./state { Day, Need, State }
 import ./tallies
 
@@ -62,7 +63,9 @@ export mutation add(
   same_as: Text? = none,
 ) -> Text {
   id = tx.new_id()
-  db.days.insert(id, coming_day(details, time_zone, tx.now))
+  day = coming_day(details, time_zone, tx.now)
+  reminders.schedule(edit db, id, day, tx.now)
+  db.days.insert(id, day)
   if same_as is some(other_id) {
     _ = db.day(other_id)  // This refuses a day that has been removed.
     for (_, need) in db.needs_of(other_id) {
@@ -88,7 +91,9 @@ export mutation change(
   if changed.date == saved.date {
     db.days.put(id, Day { ..saved, title: changed.title })
   } else {
-    db.days.put(id, coming_day(changed, time_zone, tx.now))
+    day = coming_day(changed, time_zone, tx.now)
+    reminders.schedule(edit db, id, day, tx.now)
+    db.days.put(id, day)
   }
 
   changed
@@ -99,6 +104,7 @@ export mutation remove(staff: Staff, edit db: State, edit tx: Tx, seen: Seen<Lis
   if not db.days.has(id) { return }
   seen.check_unchanged(describe(db, access.teacher(db, staff), id, tx.now))
   for (need_id, _) in db.needs_of(id) { needs.remove_with_promises(edit db, need_id) }
+  db.reminders.remove(id)
   db.days.remove(id)
 }
 

@@ -14,17 +14,20 @@ import server/private_rows
 import server/saved_state
 import ./access
 import ./people
+import ./reminders
 import ./routes
 import ./state { database }
 import ./tallies
 
-// Only these can look inside a saved promise or arrival. The first lets in just its parent and the
-// teachers, the second gives out figures with no names, and the rules give out nothing.
+// Only these can look inside a saved promise or arrival.
 claim never uses private_rows.read_as except [
-  access.Viewer.reader_for,
-  tallies.figures,
+  access.Viewer.reader_for,  // for its own parent, or for a teacher
+  access.addressee,          // for an email to its own parent
+  tallies.figures,           // for figures with no names
   state.State.rules,
 ]
+
+claim never uses access.addressee except [reminders.send_when_due]
 
 fn main() {
   system.private_file_modes()  // so that this machine's other users can't read what it saves

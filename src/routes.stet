@@ -10,6 +10,7 @@ import ./families
 import ./needs
 import ./people
 import ./promises
+import ./reminders
 import ./reset
 import ./state { database }
 
@@ -34,6 +35,7 @@ pub fn add(edit router: backend.Router) {
   backend.add_sign_out(edit router, database)
   router.background(() => account_mail.send_codes(database))
   router.background(() => account_mail.send_links(database))
+  reminders.send_when_due(edit router)
 }
 
 // Says who sent each request.

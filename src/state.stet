@@ -45,6 +45,12 @@ pub data Arrival { count: Count = 0, is_missed: Bool = false }
 // A need's id, and the id of the parent who promised it.
 pub type PromiseKey = (Text, Text)
 
+pub data ReminderIndexes { due: store.Due }
+
+pub ReminderIndexes is store.Indexes<Text, Moment> {
+  fn add_keys(edit self, _day_id: Text, time: Moment) { @due.add(time) }
+}
+
 pub type State {
   // By user id. Show these to others, and not email addresses.
   pub names: store.Table<Text, UserName> = store.Table(),
@@ -55,6 +61,9 @@ pub type State {
   // Parents write the first of these, and teachers the second. Each row's owner is the parent.
   pub promises: store.Table<PromiseKey, Private<Quantity>> = store.Table(),
   pub arrivals: store.Table<PromiseKey, Private<Arrival>> = store.Table(),
+
+  // When to remind the parents, by day id. A row goes once that's done.
+  pub reminders: store.Table<Text, Moment, store.InMemory, ReminderIndexes> = store.Table(),
 }
 
 pub State is store.Tables
@@ -107,7 +116,7 @@ pub State is saved_state.Stored {
   // This runs after every change, whichever mutation, job or sign-up made it. If a rule is broken,
   // nothing is saved. `stet prove` shows that no change breaks one that has a `proved require`.
   fn rules(before: State, after: State, edit tx: saved_state.Tx) {
-    State { names, families, days, needs, promises, arrivals } = after
+    State { names, families, days, needs, promises, arrivals, reminders: _ } = after
     is_teacher = tx.role >= Role.teacher.rank()
 
     only_own_name = names.all_changes(before.names, (user_id, _, _) => user_id == tx.user_id)

@@ -45,7 +45,9 @@ view NewDayForm(earlier: [ListedDay]) {
           "Supplies"
           <select name="same_as">
             <option value="">"Start a new list"</option>
-            for day in @with_lists { <option value={day.id}>"Same as {dates.day_name(day.details.date)}"</option> }
+            for day in @with_lists {
+              <option value={day.id}>"Same as {dates.day_name(day.details.date)}"</option>
+            }
           </select>
         </label>
       </div>

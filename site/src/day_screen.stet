@@ -25,7 +25,9 @@ view DayScreen(id: Text, edit tab: DayTab = :supplies) at "/days/{id}" in Shell 
   live day_name = dates.day_name(@day.details.date)
 
   <title>{@day.details.title}</title>
-  <div class="row day-tools"><a class="back" href="/days"><Icon name={icons.arrow_left}/>"All days"</a><DayTools day={@day}/></div>
+  <div class="row day-tools">
+    <a class="back" href="/days"><Icon name={icons.arrow_left}/>"All days"</a><DayTools day={@day}/>
+  </div>
   <Verdict statuses={@day.statuses} is_over={@day.is_over}>
     <p class="muted occasion">{@day.details.title}</p>
     <h1>

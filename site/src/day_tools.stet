@@ -15,13 +15,20 @@ pub view DayTools(day: ListedDay) {
   fn remove() {
     promises = day.promise_count.with_noun("promise", "promises")
     detail = "That removes its list and {promises} for good. Parents won't be emailed about it."
-    if await dialog.confirm("Remove this filming day?", detail, accept: "Remove", is_destructive: true) {
+    if await dialog.confirm(
+      "Remove this filming day?",
+      detail,
+      accept: "Remove",
+      is_destructive: true,
+    ) {
       await Server.days.remove(@decision.seen)
       router.push("/days")
     }
   }
 
-  <button class="ghost" on.click={@is_editing = true}><Icon name={icons.calendar_cog}/>"Move or rename"</button>
+  <button class="ghost" on.click={@is_editing = true}>
+    <Icon name={icons.calendar_cog}/>"Move or rename"
+  </button>
   <button class="ghost" on.click={await remove()}><Icon name={icons.trash_2}/>"Remove day"</button>
   if @is_editing { <DayEditor day={day} on.close={@is_editing = false}/> }
 }

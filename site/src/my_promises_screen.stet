@@ -13,7 +13,9 @@ view MyPromisesScreen() at "/promises" in Shell {
   <title>"My promises"</title>
   <hgroup>
     <h1>"My promises"</h1>
-    <p>"Other families never see your name beside a promise, or whether you kept it."</p>
+    <p>
+      "We email you this list on the afternoon before filming. Other families never see your name beside a promise, or whether you kept it."
+    </p>
   </hgroup>
   if @coming.is_empty() {
     <div class="empty">

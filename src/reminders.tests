@@ -1,0 +1,66 @@
+import calls { Edit }
+import server/scenarios { Checkpoint, checkpoint, kill, last_as_reply, start, wait }
+import ./arrivals { tick }
+import ./days { day_details }
+import ./families { move_to, parent }
+import ./main { play }
+import ./needs { post_need }
+import ./promises { Club, club, promise }
+
+with scenarios
+
+// From the start of a scene to 3 pm on Thursday.
+const until_thursday = 3 * 24h + 6h
+
+fn mail_count(since: Checkpoint, name: Str) -> Int {
+  since.outgoing_calls("MAIL {name}@example.com").size
+}
+
+test "the afternoon before, a parent is sent one list of just what they've yet to bring" {
+  play(() => {
+    Club { teacher, ann, bo, friday, clay } = club()
+    promise(ann, clay, 5)
+    promise(ann, post_need(teacher, friday, "Wire", 2), 1)
+    promise(bo, post_need(teacher, friday, "Tape", 2), 2)
+    tick(teacher, friday, "ann", 2)
+
+    since = checkpoint()
+    wait(until_thursday)
+    expect mail_count(since, "ann") == 0
+    kill()
+    wait(2h)
+    start([])
+    wait(72h)
+    expect mail_count(since, "ann") == 1 and mail_count(since, "bo") == 1
+    lines = last_as_reply(since.outgoing_calls("MAIL ann@example.com")).body.lines()
+    expect lines[0].contains("on Friday, March 5.")
+    expect lines.filter(line => line.starts_with("- ")) == ["- Clay × 3", "- Wire × 1"]
+  })
+}
+
+test "nobody is reminded who has brought everything, been let off or left" {
+  play(() => {
+    Club { teacher, ann, bo, friday, clay } = club()
+    for person in [ann, bo, parent(teacher, "cy", "Cruz")] { promise(person, clay, 2) }
+    tick(teacher, friday, "ann", 2)
+    tick(teacher, friday, "bo", 0, is_missed: true)
+    move_to(teacher, "cy", none)
+    since = checkpoint()
+    wait(until_thursday + 2h)
+    expect mail_count(since, "ann") + mail_count(since, "bo") + mail_count(since, "cy") == 0
+  })
+}
+
+test "the reminder moves with its day" {
+  play(() => {
+    Club { teacher, ann, friday, clay, .. } = club()
+    promise(ann, clay, 5)
+    postponement = Edit.of(day_details("2027-03-05"), day_details("2027-03-06"))
+    _ = teacher.send(Server.days.change(friday, "UTC", postponement))
+    since = checkpoint()
+    wait(until_thursday + 24h)
+    expect mail_count(since, "ann") == 0
+    wait(2h)
+    expect mail_count(since, "ann") == 1
+  })
+}
