@@ -20,7 +20,8 @@ pub fn post_day(teacher: TestClient, date: Str, title: Title = "The moon landing
 
 test "a teacher posts filming days, and they're listed by date" with test_tabs {
   play(() => {
-    tab = signed_in("teacher").open_tab("/days")
+    tab = signed_in("teacher").open_tab("/")
+    tab.click("Post a filming day")
     expect tab.has_text(css(".empty"), "No filming days are coming up.")
     for (title, date) in [("Space cows", "2027-03-12"), ("Lift-off", "2027-03-05")] {
       tab.visit("/days")

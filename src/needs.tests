@@ -4,6 +4,7 @@ import ./account { signed_in }
 import ./days { post_day }
 import ./families { parent }
 import ./main { play }
+import ./promises { Club, club, promise }
 
 with scenarios
 
@@ -98,5 +99,22 @@ test "one teacher's edit isn't undone by another's screen that's behind" {
     expect teacher.send(Server.needs.remove(Seen.of(seen))) fails e
       and e.code == "changed_elsewhere"
     expect first_need(teacher, friday).details.wanted == 5
+  })
+}
+
+test "a teacher's message for parents asks for what isn't safe, and names nobody" with test_tabs {
+  play(() => {
+    Club { teacher, ann, bo, friday, clay } = club()
+    promise(ann, clay, 7)
+    promise(bo, clay, 2)
+    _ = post_need(teacher, friday, "Tape", 1, in_stock: 1)
+    promise(bo, post_need(teacher, friday, "Wire", 9, in_stock: 1), 3)
+    tab = teacher.open_tab("/days/{friday}")
+    tab.click("Copy a message for parents")
+    [opening, wire, spare_clay, closing] =
+      (tab.copied() else "").lines() else panic("it has four lines")
+    expect opening == "Still wanted for filming on Friday, Mar 5:"
+    expect wire == "- Wire: 5 more" and spare_clay == "- Clay: 4 spare, in case someone forgets"
+    expect closing.starts_with("Can you help? http") and closing.ends_with("/?day={friday}")
   })
 }

@@ -1,5 +1,6 @@
 // The wanted board, which is everyone's first screen.
 import widgets/tabs
+import ../../src/account
 import ../../src/board { BoardDay, Poster }
 import ./dates
 import ./layout { Shell }
@@ -11,13 +12,14 @@ import ./verdict { Verdict }
 // `day` is the id of the one day to show, or blank for all of them.
 view BoardScreen(edit day: Text = "") at "/" in Shell {
   live board = await Server.board.wanted()
+  live me = await Server.account.me()
   live chosen = @board.days.first_where(it => it.id == @day)
   live posters = @board.posters.filter(poster => @chosen is none or poster.day_id == @day)
 
   <title>"Wanted · Enough Clay for Friday"</title>
   match @board.days.first() {
     some(next_day) => <Question day={@chosen else next_day} posters={@board.posters}/>
-    none => <NoDays/>
+    none => <NoDays is_teacher={@me.is_teacher}/>
   }
   if @board.days.size > 1 {
     <DayTabs days={@board.days} chosen_id={@chosen?.id else ""} on.select={@day = value}/>
@@ -27,11 +29,16 @@ view BoardScreen(edit day: Text = "") at "/" in Shell {
   }
 }
 
-view NoDays() {
+view NoDays(is_teacher: Bool) {
   <div class="empty">
     <Mascot mood={:safe}/>
     <h1>"Nothing is wanted right now"</h1>
-    <p>"When the teacher posts a filming day, what it needs will be pinned up here."</p>
+    if is_teacher {
+      <p>"Post a filming day and say what it needs. Then invite the families."</p>
+      <a class="button primary" href="/days">"Post a filming day"</a>
+    } else {
+      <p>"When the teacher posts a filming day, what it needs will be pinned up here."</p>
+    }
   </div>
 }
 

@@ -2,7 +2,7 @@
 import icons { Icon }
 import widgets/tabs
 import ../../src/arrivals { Line }
-import ../../src/days
+import ../../src/days { ListedDay }
 import ../../src/needs { PostedNeed }
 import ./check_in { CheckIn }
 import ./dates
@@ -11,6 +11,7 @@ import ./layout { Shell }
 import ./meter { MeterKey }
 import ./need_forms { NewNeedForm }
 import ./need_row { NeedRow }
+import ./nudge { NudgeButton }
 import ./verdict { Verdict }
 
 table DayTab | label: Str {
@@ -46,7 +47,7 @@ view DayScreen(id: Text, edit tab: DayTab = :supplies) at "/days/{id}" in Shell 
   <tabs.Panel id="day" class="stack">
     match @tab {
       :supplies => {
-        <Supplies needs={@needs} lines={@lines}/>
+        <Supplies day={@day} needs={@needs} lines={@lines}/>
         if not @day.is_over { <NewNeedForm day_id={id}/> }
       }
       :arrivals => <CheckIn lines={@lines}/>
@@ -54,9 +55,9 @@ view DayScreen(id: Text, edit tab: DayTab = :supplies) at "/days/{id}" in Shell 
   </tabs.Panel>
 }
 
-view Supplies(needs: [PostedNeed], lines: [Line]) {
+view Supplies(day: ListedDay, needs: [PostedNeed], lines: [Line]) {
   if needs.is_empty() { return }
-  <MeterKey/>
+  <div class="row"><MeterKey/><NudgeButton day={day} needs={needs}/></div>
   <ul class="cards">
     for need in needs {
       <NeedRow need={need} lines={lines.filter(line => line.ticket.need_id == need.id)}/>

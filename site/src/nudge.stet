@@ -1,0 +1,37 @@
+// A message that a teacher can paste into the parents' group chat. It names no family.
+import browser { window }
+import icons { Icon }
+import widgets/toasts
+import ../../share/supply { Tally }
+import ../../src/days { ListedDay }
+import ../../src/needs { PostedNeed }
+import ./dates
+
+fn message(day: ListedDay, shaky: [PostedNeed], link: Str) -> Text {
+  lines = shaky.map(need => "- {need.details.name}: {request(need.tally)}")
+  "Still wanted for filming on {dates.day_name(day.details.date)}:\n{lines.join("\n")}\nCan you help? {link}"
+}
+
+fn request(tally: Tally) -> Text {
+  if tally.status() is :short {
+    "{tally.wanted - tally.expected()} more"
+  } else {
+    "{tally.wanted - tally.sure()} spare, in case someone forgets"
+  }
+}
+
+pub view NudgeButton(day: ListedDay, needs: [PostedNeed]) {
+  live shaky = needs.filter(need => need.tally.status() is not :safe).sorted_by(need => Int(need.tally.status()))
+
+  fn copy_message() {
+    if await Clipboard.write(message(day, @shaky, "{window.origin}/?day={day.id}")) {
+      toasts.show("Copied. Paste it into the parents' chat or an email.", kind: :success)
+    } else {
+      toasts.show("Your browser wouldn't let us copy the message.", kind: :error)
+    }
+  }
+
+  if not day.is_over and not @shaky.is_empty() {
+    <button class="end" on.click={await copy_message()}><Icon name={icons.megaphone}/>"Copy a message for parents"</button>
+  }
+}
