@@ -1,5 +1,6 @@
-import calls { Seen }
+import calls { Edit, Seen }
 import server/access_test { Customer }
+import server/request_search
 import server/scenarios { Reply, TestClient, anonymous, wait }
 import server/two_worlds
 import ./account { joined, signed_in }
@@ -7,8 +8,8 @@ import ./arrivals { line_of, tick }
 import ./days { post_day }
 import ./families { parent }
 import ./main { play }
-import ./needs { post_need }
-import ./people { invited }
+import ./needs { NeedDetails, post_need }
+import ./people { id_of, invited }
 import ./promises { Club, club, promise }
 
 // This fails if a user can see or change what's another's, or use what's only for teachers. It
@@ -23,7 +24,12 @@ test "each route keeps users apart" with scenarios {
   ])
 }
 
-// The test above lets a `:shared` route send anything. This one plays a scene twice, changing only
+test "no request breaks a rule, panics or gets a 500" (seed: request_search.Seed) with scenarios {
+  set_time_limit(10m)
+  request_search.run(play, seed, set_up_users)
+}
+
+// The first test lets a `:shared` route send anything. This one plays a scene twice, changing only
 // a secret, and fails if any route then sends an outsider something different.
 test "only a teacher can tell what a parent's email address is" with scenarios {
   set_time_limit(5m)
@@ -35,6 +41,8 @@ test "only a teacher can tell what a parent's email address is" with scenarios {
       () => teacher.post_call(Server.people.invite("Ann", "ann@example.com", none, :parent)),
       () => teacher.post_call(Server.people.invite("Ann", "amy@example.com", none, :parent)),
     )
+
+    expect post_day(bo, "2027-03-12") fails e and e.kind is :forbidden
   })
 }
 
@@ -73,7 +81,12 @@ fn set_up_users(name: Str) -> Customer {
   (user, signed_out) = (parent(teacher, name, "{name}s"), joined("old-{name}"))
   expect signed_out.post("/_calls/sign_out", "").status() == 204
   (leaver, leaver_id) = invited("left-{name}", :teacher)
-  promise(user, post_need(teacher, post_day(teacher, "2027-03-05"), "Clay", 6), 2)
+  clay = post_need(teacher, post_day(teacher, "2027-03-05"), "Clay", 6)
+  promise(user, clay, 2)
+  fewer = Edit.of(NeedDetails { name: "Clay", wanted: 6 }, NeedDetails { name: "Clay", wanted: 3 })
+  _ = teacher.send(Server.needs.change(clay, fewer))
+  teacher.send(Server.people.invite("new-{name}", "new-{name}@example.com", none, :parent))
+  teacher.send(Server.people.withdraw(id_of(teacher, "new-{name}")))
   Customer {
     people: [user],
     staff: [copy teacher],  // They may see every user's data.

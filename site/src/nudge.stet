@@ -21,7 +21,9 @@ fn request(tally: Tally) -> Text {
 }
 
 pub view NudgeButton(day: ListedDay, needs: [PostedNeed]) {
-  live shaky = needs.filter(need => need.tally.status() is not :safe).sorted_by(need => Int(need.tally.status()))
+  live shaky = needs
+    .filter(need => need.tally.status() is not :safe)
+    .sorted_by(need => Int(need.tally.status()))
 
   fn copy_message() {
     if await Clipboard.write(message(day, @shaky, "{window.origin}/?day={day.id}")) {
@@ -32,6 +34,8 @@ pub view NudgeButton(day: ListedDay, needs: [PostedNeed]) {
   }
 
   if not day.is_over and not @shaky.is_empty() {
-    <button class="end" on.click={await copy_message()}><Icon name={icons.megaphone}/>"Copy a message for parents"</button>
+    <button class="end" on.click={await copy_message()}>
+      <Icon name={icons.megaphone}/>"Copy a message for parents"
+    </button>
   }
 }
