@@ -7,6 +7,7 @@
   --radius: 0.75rem;
   --font-heading: ui-rounded, "Arial Rounded MT Bold", system-ui, sans-serif;
   --background: light-dark(#faf4ea, #191412);
+  --card: light-dark(#fff, #251e1b);
   --short: light-dark(#b3261e, #ff9186);
   --covered: light-dark(#8f5a00, #f0b53c);
   --safe: light-dark(#27704a, #6fcf97);
@@ -25,20 +26,28 @@ h1, h2, h3, .brand { font-weight: 750 }
 .cards:empty { display: none }
 
 /* Forms */
+/* A dialog that's drawn in a table's cell would take on that cell's alignment. */
+dialog { white-space: normal; text-align: start }
 .short-form { max-width: 28rem }
-.form-row { display: flex; flex-flow: row wrap; align-items: start; gap: 0.75rem }
+.form-row {
+  display: flex;
+  flex-flow: row wrap;
+  align-items: start;
+  gap: 0.75rem;
+  max-width: none;
+}
 .form-row > div { flex: 1 1 9rem }
 .form-row > div:first-child { flex: 3 1 14rem }
-.form-row > button { margin-top: 1.65rem }
+.form-row > button { margin-top: 1.6rem }
 .form-row > .form-error { flex-basis: 100% }
 .family-field { display: grid; gap: 0.35rem }
 
 /* Signing in */
-.doorstep { padding-top: 8vh }
 
-.sign-in { width: 100%; max-width: 26rem; margin-inline: auto }
+.sign-in { width: min(26rem, 100% - 1.5rem); margin: 6vh auto }
 .signed-out { visibility: hidden }
 .sign-in-again { width: 26rem; border: 0; background: none; box-shadow: none }
+.sign-in-again .sign-in { width: 100%; margin: 0 }
 .sign-in-again[open] { display: grid; gap: 1rem }
 .sign-in-again > .row { order: -1 }
 .sign-in-again::backdrop { background: var(--background) }

@@ -9,7 +9,7 @@ import ./days { post_day }
 import ./families { parent }
 import ./main { play }
 import ./needs { NeedDetails, post_need }
-import ./people { id_of, invited }
+import ./people { invited }
 import ./promises { Club, club, promise }
 
 // This fails if a user can see or change what's another's, or use what's only for teachers. It
@@ -86,7 +86,6 @@ fn set_up_users(name: Str) -> Customer {
   fewer = Edit.of(NeedDetails { name: "Clay", wanted: 6 }, NeedDetails { name: "Clay", wanted: 3 })
   _ = teacher.send(Server.needs.change(clay, fewer))
   teacher.send(Server.people.invite("new-{name}", "new-{name}@example.com", none, :parent))
-  teacher.send(Server.people.withdraw(id_of(teacher, "new-{name}")))
   Customer {
     people: [user],
     staff: [copy teacher],  // They may see every user's data.

@@ -30,10 +30,8 @@ view ErrorPage(error: CallError) at else in Doorstep {
   }
 }
 
+// The shell is following changes, so the board takes this one's place as soon as they're let in.
 view Waiting() {
-  // The board takes this screen's place as soon as they're let in.
-  task live { await Server.follow_changes() }
-
   <div class="card stack sign-in">
     <Mascot mood={:covered}/>
     <h1>"You're nearly in"</h1>

@@ -21,7 +21,7 @@ view Layout(children: view()) {
 
 // Goes around the screens that a visitor can see.
 pub view Doorstep(children: view()) in Layout {
-  <main class="flow narrow doorstep">children()</main>
+  <main class="flow narrow">children()</main>
 }
 
 // Goes around the screens that need an account.
