@@ -6,13 +6,14 @@ The brief leaves these open. Each has the answer that the app gives today.
 - **Who says what a family is?** A teacher does. Two parents in one home forget together, so their promises count as one. If a teacher gives them two family names, a need can look safer than it is.
 - **May a parent see that they themselves didn't bring something?** Yes, but nobody else's failure, even in their own family.
 - **Is a need that's short next month shakier than one that's covered for tomorrow?** Yes. Short needs come first, then covered, then safe. Within each, the sooner day comes first, and then the need with the smallest share left if one family forgot.
+- **Has a parent failed if they take a promise back?** No, even on the day itself, since the board is better off knowing. Nothing is kept of it, so the teacher doesn't see it.
 - **Can the figures give a family away?** The board has totals and the size of the largest promise, with no names. A parent who has been told in person who promised what can watch those change.
 
 ## Rules that must always hold
 ### Who may see and do what
 - **A visitor** can sign in or ask to join, and sees nothing else.
 - **Someone who has joined** sees nothing of the club until a teacher puts them in a family.
-- **A parent** sees the board, their own promises, and how much the rest of their family has still to bring for a coming day. They make, change and take back their own promises.
+- **A parent** sees the board, their own promises and what became of them, and how much the rest of their family has still to bring for a coming day. They make, change and take back their own promises.
 - **A teacher** posts filming days and their needs, ticks off what arrives, puts people in families, and sees every promise. A teacher who is in a family can promise too.
 
 ### The rules
@@ -24,3 +25,14 @@ The brief leaves these open. Each has the answer that the app gives today.
 6. Only a teacher posts days and needs, says what has arrived, or decides who is in which family.
 7. Once a filming day is over, its promises can't be changed. Nor can one that a teacher has marked as not coming, and what has arrived can't be taken back.
 8. A promise stays a promise of the same thing: a need can't be renamed while anyone has promised it.
+
+## Other rules that a user would notice
+- A day is over at midnight, in the time zone of the device that last set its date. It can't be given a date that has passed.
+- Moving a day takes its promises along, and a day that's over can be moved to a later date. Parents aren't emailed when a day is moved, or when a day or a need is removed.
+- A teacher can still tick things off after the day. Until then, whatever wasn't ticked off counts as not brought.
+- Quantities are whole numbers up to 999. A parent may promise more than is wanted, and more may arrive than was promised.
+- A day can't list the same name twice. Names of needs and of families are the same whatever their capitals.
+- Promises follow a parent who is moved to another family. For someone who is in none, only what has arrived is counted.
+- Disabling someone takes them out of their family, and enabling them doesn't put them back.
+- A day that starts from another's list copies its needs and notes, and not its promises or what the school had.
+- The reminder goes at 4 pm on the day before (an hour either way if the clocks change), to each parent who has something left to bring. There's none if the date was set later than that.

@@ -52,8 +52,7 @@ pub ReminderIndexes is store.Indexes<Text, Moment> {
 }
 
 pub type State {
-  // By user id. Show these to others, and not email addresses.
-  pub names: store.Table<Text, UserName> = store.Table(),
+  pub names: store.Table<Text, UserName> = store.Table(),                           // by user id
   pub families: store.Table<Text, FamilyName> = store.Table(),                      // by user id
   pub days: store.Table<Text, Day> = store.Table(),                                 // by id
   pub needs: store.Table<Text, Need, store.InMemory, NeedIndexes> = store.Table(),  // by id
