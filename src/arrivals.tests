@@ -152,6 +152,11 @@ test "a teacher sees which families a covered need rests on" with test_tabs {
     expect tab.texts(css(".figures")) == ["0 here · 8 promised", "0 here · 1 promised"]
     expect tab.texts(css(".stamp")) == ["Covered", "Short"]
 
+    // Without the Bergs there would now be just enough.
+    promise(ann, clay, 3)
+    tab.reload()
+    expect tab.texts(css(".rests-on")) == ["Rests on: Okafor"]
+
     move_to(teacher, "bo", none)
     tab.visit("/days/{friday}?tab=arrivals")
     expect tab.count(css("tbody .badge", text: "Not counted")) == 2
@@ -181,12 +186,13 @@ test "only a teacher can list who didn't bring what" with test_tabs {
       promise(person, need, quantity)
     }
 
-    tab = teacher.open_tab("/not-brought")
-    expect tab.is_visible("Nobody has missed a promise.")
+    before_monday = teacher.open_tab("/not-brought")
+    expect before_monday.is_visible("Nobody has missed a promise.")
+    before_monday.close()
     tick(teacher, friday, "ann", 2, is_missed: true)
     tick(teacher, monday, "ann", 1)
     wait(24h)
-    tab.reload()
+    tab = teacher.open_tab("/not-brought")
     expect tab.texts(css("tbody strong")) == ["Okafor", "Berg"]
     expect tab.texts(css("tbody td:nth-child(2)")) == ["Friday, Mar 5", "Monday, Mar 1"]
     expect tab.texts(css("tbody td:nth-child(4)")) == ["3 of 5", "4 of 4"]

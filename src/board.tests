@@ -38,6 +38,7 @@ test "the board shows how each need stands, with the shakiest first" {
       "All here.",
     ]
     expect tab.texts(css(".count")) == ["1 short", "1 covered", "2 safe"]
+    expect tab.texts(css(".answer")) == ["Not yet."]
 
     // Clay has a block for each one that's wanted, and straws have a bar.
     blocks = ["here", "backed", "at_risk", "missing"].map(
@@ -46,6 +47,11 @@ test "the board shows how each need stands, with the shakiest first" {
     expect blocks == [1, 3, 2, 0]
     expect tab.attribute(css(".poster.is-short .blocks"), "aria-label")
       == "Here already: 10. Rests on one family: 15. Not promised: 25"
+    for (kind, length) in [("here", 10), ("at_risk", 15), ("missing", 25)] {
+      expect (tab.attribute(css(".poster.is-short .{kind}"), "style") else "").contains(
+        "flex-grow: {length}"
+      )
+    }
   })
 }
 
@@ -100,6 +106,8 @@ test "a parent is told what would help, promises it, changes it and takes it bac
       and tab.is_visible("1 more from you would make it safe.")
 
     tab.click("Change your promise of Clay")
+    tab.type("How many Clay", "4")
+    expect tab.is_visible("It would be covered, but not safe.")
     tab.type("How many Clay", "6")
     expect tab.is_visible("It would be safe.")
     tab.click("Promise Clay")
@@ -118,6 +126,10 @@ test "a parent sees what the rest of their family is bringing, and that more won
     tab = ann.open_tab("/")
     expect tab.is_visible("Someone else in your family is bringing 4.")
     expect tab.is_visible("Any number helps, and 2 more would cover it.")
+    tab.type("How many Clay", "1")
+    expect tab.is_visible("It would be short.")
+    tab.type("How many Clay", "2")
+    expect tab.is_visible("It would be covered, but not safe.")
     tab.type("How many Clay", "50")
     expect tab.is_visible("It would be covered, but not safe.")
     tab.click("Promise Clay")

@@ -33,6 +33,12 @@ test "a teacher posts filming days, and they're listed by date" with test_tabs {
     tab.visit("/days")
     expect tab.texts(css(".coming strong")) == ["Lift-off", "Space cows"]
     expect tab.texts(css(".coming time")) == ["Friday, Mar 5", "Friday, Mar 12"]
+
+    // An open tab would send all twelve days of its polls at once when the clock jumps.
+    tab.close()
+    wait(12 * 24h)
+    expect signed_in("teacher").open_tab("/days").texts(css(".past strong"))
+      == ["Space cows", "Lift-off"]
   })
 }
 

@@ -141,7 +141,6 @@ test "a parent's list has just their own promises, and what became of each" with
     tick(teacher, monday, "ann", 2)
     promise(ann, post_need(teacher, tuesday, "Wire", 9), 4)
     tick(teacher, tuesday, "ann", 1, is_missed: true)
-    expect bo.open_tab("/promises").is_visible("You have nothing to bring at the moment.")
     promise(parent(teacher, "al", "Okafor"), post_need(teacher, friday, "Boxes", 2), 2)
     wait(48h)
 
@@ -150,6 +149,7 @@ test "a parent's list has just their own promises, and what became of each" with
     expect tab.texts(css("article strong")) == ["Clay × 5", "Wire × 4", "Foil × 2", "Tape × 1"]
     expect tab.texts(css(".badge"))
       == ["3 to bring", "3 didn't come", "Arrived", "1 not ticked off"]
+    expect bo.open_tab("/promises").is_visible("You have nothing to bring at the moment.")
     tab.click("Change")
     expect tab.is_visible("Change your promise of Clay")
   })
