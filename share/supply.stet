@@ -21,13 +21,22 @@ pub fn family_total(pledges: [Pledge], family: Str) -> Int {
 
 // What would be there on the day if `family` brought nothing more, and everyone else kept their
 // word.
-spec fn left_without(in_hand: Int, pledges: [Pledge], family: Str) -> Int {
+pub spec fn left_without(in_hand: Int, pledges: [Pledge], family: Str) -> Int {
   in_hand + pledges.filter(pledge => pledge.family != family).sum(pledge => pledge.amount)
+}
+
+// Whether a tally adds up these pledges, and is sure of just as much as is left if the worst family
+// forgets.
+pub spec fn is_tally_of(figures: Tally, pledges: [Pledge]) -> Bool {
+  worst = figures.in_hand + figures.promised - figures.largest
+  figures.promised == pledges.sum(pledge => pledge.amount)
+    and (every family: Text { left_without(figures.in_hand, pledges, family) >= worst })
+    and (any family: Text { left_without(figures.in_hand, pledges, family) == worst })
 }
 
 pub fn tally(wanted: Quantity, in_hand: Size, pledges: [Pledge]) -> Tally {
   claim result.wanted == wanted and result.in_hand == in_hand
-  claim result.promised == pledges.sum(pledge => pledge.amount)
+  claim is_tally_of(result, pledges)
 
   // A need is short just when there wouldn't be enough even with every promise kept.
   claim (result.status() is :short) == (in_hand + pledges.sum(pledge => pledge.amount) < wanted)
@@ -49,6 +58,12 @@ pub fn tally(wanted: Quantity, in_hand: Size, pledges: [Pledge]) -> Tally {
   } by {
     forgetting_loses_only_own(in_hand, pledges, family)
   }
+
+  spec worst: Text =
+    pledges.first_where(it => family_total(pledges, it.family) == largest)?.family else ""
+  prove family_total(pledges, worst) == largest
+  proof forgetting_loses_only_own(in_hand, pledges, worst)
+  prove left_without(in_hand, pledges, worst) == in_hand + promised - largest
 
   Tally { wanted, in_hand, promised, largest }
 }

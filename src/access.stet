@@ -22,6 +22,8 @@ pub fn viewer(db: State, user: User) -> Viewer {
     result.id == user.id and result.is_teacher == (user.role >= 1)
   }
 
+  claim if succeeds { result.family == db.families.row(user.id) }
+
   family = db.families.get(user.id)
   if family is none and not is_teacher(user) {
     fail calls.forbidden("The teacher hasn't put you in a family yet.").with_code("waiting")

@@ -1,5 +1,5 @@
-// The claims in share/supply.stet are about a list of pledges. These tests cover getting that list
-// from the saved rows, and what happens when people act at once or the server stops.
+// The claims in tallies.stet are about the saved rows. These tests cover the whole way from what
+// people do to what the board says, and what happens when they act at once or the server stops.
 import calls { Seen }
 import tasks
 import server/scenarios { kill, start }

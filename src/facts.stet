@@ -1,0 +1,99 @@
+// What the saved rows say about a need, in the words of the rules. Claims compare each reply with
+// these, so they read the tables themselves and call none of the code that they judge. None of this
+// is built.
+import server/private_rows
+import ../share/supply { Status, Tally }
+import ./state { Need, PromiseKey, State }
+
+// Everyone's promises of a need, each once.
+pub spec fn promises_of(db: State, need_id: Str) -> [PromiseKey] {
+  db.promises.keys_in(:under(need_id))
+}
+
+pub spec fn promised(db: State, key: PromiseKey) -> Int {
+  row = db.promises.row(key) else return 0
+  row.read(private_rows.read_as(key.1)) else 0
+}
+
+pub spec fn arrived(db: State, key: PromiseKey) -> Int {
+  row = db.arrivals.row(key) else return 0
+  row.read(private_rows.read_as(key.1))?.count else 0
+}
+
+pub spec fn is_missed(db: State, key: PromiseKey) -> Bool {
+  row = db.arrivals.row(key) else return false
+  row.read(private_rows.read_as(key.1))?.is_missed else false
+}
+
+pub spec fn is_coming(db: State, day_id: Str, now: Moment) -> Bool {
+  db.days.row(day_id) is some(day) and now < day.ends_at
+}
+
+// What can still be expected of one promise.
+pub spec fn outstanding(db: State, key: PromiseKey, is_in_time: Bool) -> Int {
+  is_expected = is_in_time and db.families.row(key.1) is not none and not is_missed(db, key)
+  if is_expected { max(0, promised(db, key) - arrived(db, key)) } else { 0 }
+}
+
+// How many are at school now.
+pub spec fn here(db: State, need_id: Str, need: Need) -> Int {
+  need.in_stock + promises_of(db, need_id).sum(key => arrived(db, key))
+}
+
+// What can still be expected of one promise, if two families forget. Either may be none.
+pub spec fn kept(db: State, key: PromiseKey, is_in_time: Bool, one: Text?, another: Text?) -> Int {
+  family = db.families.row(key.1)
+  if family == one or family == another { 0 } else { outstanding(db, key, is_in_time) }
+}
+
+// How many there would be on the day, if the named families brought nothing more and everyone else
+// kept their word.
+pub spec fn on_the_day(
+  db: State,
+  need_id: Str,
+  need: Need,
+  now: Moment,
+  one: Text?,
+  another: Text?,
+) -> Int {
+  is_in_time = is_coming(db, need.day_id, now)
+  here(db, need_id, need)
+    + promises_of(db, need_id).sum(key => kept(db, key, is_in_time, one, another))
+}
+
+// Whether a tally has the need's true figures, apart from the promises of `left_out`.
+pub spec fn is_true_tally(
+  tally: Tally,
+  db: State,
+  need_id: Str,
+  need: Need,
+  now: Moment,
+  left_out: Text?,
+) -> Bool {
+  worst = tally.in_hand + tally.promised - tally.largest
+  tally.wanted == need.wanted
+    and tally.in_hand == here(db, need_id, need)
+    and tally.in_hand + tally.promised == on_the_day(db, need_id, need, now, left_out, none)
+    and (every family: Text {
+      on_the_day(db, need_id, need, now, left_out, family) >= worst
+    })
+    and (any family: Text {
+      on_the_day(db, need_id, need, now, left_out, family) == worst
+    })
+}
+
+// Rule 1 of NOTES.md.
+pub spec fn is_true_status(
+  status: Status,
+  db: State,
+  need_id: Str,
+  need: Need,
+  now: Moment,
+) -> Bool {
+  survives_any_family = every family: Text {
+    on_the_day(db, need_id, need, now, none, family) >= need.wanted
+  }
+
+  (status is :safe) == survives_any_family
+    and (status is :short) == (on_the_day(db, need_id, need, now, none, none) < need.wanted)
+}
