@@ -2,6 +2,7 @@
 import time
 import server/backend { Now, User }
 import ./access { Viewer }
+import ./facts
 import ./promises { Offer }
 import ./state { Need, State }
 import ./tallies { Figures }
@@ -13,20 +14,78 @@ pub data Poster { day_id: Text, offer: Offer, figures: Figures, may_promise: Boo
 pub data Board { days: List<BoardDay>, posters: List<Poster> }
 
 export query wanted(user: User, db: State, now: Now) -> Board {
-  viewer = access.viewer(db, user)
-  var days = List<BoardDay>(), posters = List<Poster>()
-  for (day_id, day) in db.days_in_order() {
-    if day.is_over(now) { continue }
-    days.push(BoardDay { id: day_id, title: day.title, date: day.date })
-    for (need_id, need) in db.needs_of(day_id) {
-      posters.push(poster(db, viewer, need_id, need, now))
+  claim succeeds == (user.role >= 1 or db.families.row(user.id) is not none)
+
+  // Every need of a coming day is there once, as it really stands, and nothing else is.
+  claim if succeeds {
+    every id: Text {
+      if db.needs.row(id) is some(need) and facts.is_coming(db, need.day_id, now) {
+        any poster in result.posters { poster.offer.need_id == id }
+      }
     }
+  }
+
+  claim if succeeds { result.posters.all_distinct(poster => poster.offer.need_id) }
+  claim if succeeds {
+    every poster in result.posters { is_true_poster(poster, db, user.id, now) }
+  }
+
+  claim if succeeds { is_shakiest_first(result.posters) }
+  claim if succeeds { are_coming_days(result.days, db, now) }
+
+  viewer = access.viewer(db, user)
+  days = coming_days(db, now)
+  var posters = List<Poster>()
+  for done, day in days {
+    invariant every it in posters { is_true_poster(it, db, user.id, now) }
+    invariant every it in posters {
+      any i in 0..done { days[i].id == it.day_id }
+    }
+
+    invariant posters.all_distinct(it => it.offer.need_id)
+    invariant every i in 0..done {
+      every id: Text {
+        if db.needs.row(id)?.day_id == days[i].id {
+          any it in posters { it.offer.need_id == id }
+        }
+      }
+    }
+
+    posters.append(posters_for(db, viewer, day.id, now))
   }
 
   Board { days, posters: shakiest_first(posters) }
 }
 
+fn coming_days(db: State, now: Moment) -> List<BoardDay> {
+  claim are_coming_days(result, db, now)
+
+  db.days_in_order()
+    .filter(((_, day)) => not day.is_over(now))
+    .map(((id, day)) => BoardDay { id, title: day.title, date: day.date })
+}
+
+fn posters_for(db: State, viewer: Viewer, day_id: Str, now: Moment) -> List<Poster> {
+  proved require facts.is_coming(db, day_id, now), viewer.family == db.families.row(viewer.id)
+  claim succeeds and result.all_distinct(it => it.offer.need_id)
+  claim succeeds and every it in result {
+    it.day_id == day_id and is_true_poster(it, db, viewer.id, now)
+  }
+
+  claim succeeds and every id: Text {
+    if db.needs.row(id)?.day_id == day_id {
+      any it in result { it.offer.need_id == id }
+    }
+  }
+
+  db.needs_of(day_id).map(((need_id, need)) => poster(db, viewer, need_id, need, now))
+}
+
 fn poster(db: State, viewer: Viewer, need_id: Str, need: Need, now: Moment) -> Poster {
+  proved require identical(db.needs.row(need_id), some(need)), facts.is_coming(db, need.day_id, now)
+  proved require viewer.family == db.families.row(viewer.id)
+  claim succeeds and result.offer.need_id == need_id and is_true_poster(result, db, viewer.id, now)
+
   offer = promises.offer(db, viewer, need_id, need)
   Poster {
     day_id: need.day_id,
@@ -42,14 +101,67 @@ fn Poster.rank(self) -> Int { Int(@figures.all.status()) }
 fn Poster.sure_share(self) -> Int { @figures.all.sure() * 1_000_000 / @figures.all.wanted }
 
 fn shakiest_first(posters: [Poster]) -> List<Poster> {
-  // No need is left off, and none is listed above one that's in a worse state.
   claim is_permutation(result, posters)
-  claim every i in 1..result.size {
-    (result[i - 1].figures.all.status(), result[i].figures.all.status()) is not (
-      :safe,
-      :covered | :short,
-    ) | (:covered, :short)
+  claim is_shakiest_first(result)
+
+  sorted = posters.sorted_by(
+    poster => (poster.rank(), poster.offer.date.day_number(), poster.sure_share())
+  )
+  prove every i in 1..sorted.size { may_come_before(sorted[i - 1], sorted[i]) } by {
+    (a, b) = (sorted[i - 1].figures.all, sorted[i].figures.all)
+    millionths_are_enough(a.sure(), a.wanted, b.sure(), b.wanted)
   }
 
-  posters.sorted_by(poster => (poster.rank(), poster.offer.date.day_number(), poster.sure_share()))
+  sorted
+}
+
+// Two different shares of at most 999 differ by over a millionth, so rounding never makes a tie.
+proof fn millionths_are_enough(a: Int, of_a: Int, b: Int, of_b: Int) {
+  require a >= 0, b >= 0, 1 <= of_a <= 999, 1 <= of_b <= 999
+  claim if a * 1_000_000 / of_a <= b * 1_000_000 / of_b { a * of_b <= b * of_a }
+}
+
+// Whether these are just the days that aren't over, each once, with the soonest first.
+spec fn are_coming_days(days: [BoardDay], db: State, now: Moment) -> Bool {
+  (every it in days {
+    db.days.row(it.id) is some(day)
+      and now < day.ends_at
+      and it.title == day.title
+      and it.date == day.date
+  })
+    and (every id: Text {
+      if facts.is_coming(db, id, now) {
+        any it in days { it.id == id }
+      }
+    })
+    and days.all_distinct(it => it.id)
+    and (every i in 1..days.size { days[i - 1].date <= days[i].date })
+}
+
+// Short needs come first, then covered, then safe. Within each, the sooner day comes first, and
+// then the need with the smallest share left if one family forgot.
+spec fn is_shakiest_first(posters: [Poster]) -> Bool {
+  every i in 1..posters.size { may_come_before(posters[i - 1], posters[i]) }
+}
+
+spec fn may_come_before(upper: Poster, lower: Poster) -> Bool {
+  (a, b) = (upper.figures.all, lower.figures.all)
+  if a.status() != b.status() { return a.status() is :short or b.status() is :safe }
+  if upper.offer.date != lower.offer.date { return upper.offer.date < lower.offer.date }
+  a.sure() * b.wanted <= b.sure() * a.wanted
+}
+
+// Whether a poster is of a need for a coming day, and shows this user what the saved rows say.
+spec fn is_true_poster(poster: Poster, db: State, user_id: Str, now: Moment) -> Bool {
+  Poster { day_id, offer, figures, may_promise } = poster
+  need = db.needs.row(offer.need_id) else return false
+  family = db.families.row(user_id)
+  day_id == need.day_id
+    and facts.is_coming(db, day_id, now)
+    and promises.is_true_offer(offer, db, user_id)
+    and facts.is_true_status(figures.all.status(), db, offer.need_id, need, now)
+    and facts.is_true_tally(figures.all, db, offer.need_id, need, now, none)
+    and facts.is_true_tally(figures.others, db, offer.need_id, need, now, family)
+    and figures.ours == figures.all.promised - figures.others.promised
+    and may_promise == (family is not none and not offer.own.is_missed)
 }

@@ -2,12 +2,13 @@
 // these, so they read the tables themselves and call none of the code that they judge. None of this
 // is built.
 import server/private_rows
+import ../share/progress { Progress }
 import ../share/supply { Status, Tally }
 import ./state { Need, PromiseKey, State }
 
 // Everyone's promises of a need, each once.
 pub spec fn promises_of(db: State, need_id: Str) -> [PromiseKey] {
-  db.promises.keys_in(:under(need_id))
+  db.promises.entries().map(row => row.0).filter(key => key.0 == need_id)
 }
 
 pub spec fn promised(db: State, key: PromiseKey) -> Int {
@@ -23,6 +24,12 @@ pub spec fn arrived(db: State, key: PromiseKey) -> Int {
 pub spec fn is_missed(db: State, key: PromiseKey) -> Bool {
   row = db.arrivals.row(key) else return false
   row.read(private_rows.read_as(key.1))?.is_missed else false
+}
+
+pub spec fn is_true_progress(progress: Progress, db: State, key: PromiseKey) -> Bool {
+  progress.promised == promised(db, key)
+    and progress.arrived == arrived(db, key)
+    and progress.is_missed == is_missed(db, key)
 }
 
 pub spec fn is_coming(db: State, day_id: Str, now: Moment) -> Bool {

@@ -6,12 +6,29 @@ import server/private_rows { Private }
 import ../share/progress { Progress }
 import ../share/supply { Count, Quantity }
 import ./access { Viewer }
+import ./facts
 import ./state { Need, State }
 
 // What a parent saw when they chose how many to bring.
 pub data Offer { key need_id: Text, name: Text, note: Text, date: time.Date, own: Progress }
 
+// Whether an offer has a need as it's saved, and this user's own promise of it and nobody else's.
+pub spec fn is_true_offer(offer: Offer, db: State, user_id: Str) -> Bool {
+  need = db.needs.row(offer.need_id) else return false
+  day = db.days.row(need.day_id) else return false
+  offer.name == need.name
+    and offer.note == need.note
+    and offer.date == day.date
+    and facts.is_true_progress(offer.own, db, (offer.need_id, user_id))
+}
+
 pub fn offer(db: State, viewer: Viewer, need_id: Str, need: Need) -> Offer {
+  proved require identical(db.needs.row(need_id), some(need))
+  claim succeeds == (db.days.row(need.day_id) is not none)
+  claim if succeeds {
+    result.need_id == need_id and is_true_offer(result, db, viewer.id)
+  }
+
   Offer {
     need_id,
     name: need.name,

@@ -8,6 +8,7 @@ import server/saved_state
 import server/store
 import ../share/progress { Progress }
 import ../share/supply { Count, Quantity }
+import ./facts
 import ./roles { Role }
 
 // A form shows the message that follows each `where`.
@@ -77,12 +78,40 @@ pub fn State.need(self, id: Str) -> Need {
 
 // Returns each with its id, the earliest first.
 pub fn State.days_in_order(self) -> List<(Text, Day)> {
+  claim every (id, day) in result { identical(@days.row(id), some(day)) }
+  claim every id: Text {
+    @days.row(id) is none or any row in result { row.0 == id }
+  }
+
+  claim result.all_distinct(row => row.0)
+  claim every i in 1..result.size { result[i - 1].1.date <= result[i].1.date }
+
   @days.all().to_list().sorted_by(((_, day)) => day.date.day_number())
 }
 
 // Returns each with its id, in the order that they were posted.
 pub fn State.needs_of(self, day_id: Str) -> List<(Text, Need)> {
+  claim every (id, need) in result {
+    identical(@needs.row(id), some(need)) and need.day_id == day_id
+  }
+
+  claim every id: Text {
+    if @needs.row(id)?.day_id == day_id {
+      any row in result { row.0 == id }
+    }
+  }
+
+  claim result.all_distinct(row => row.0)
+
   @needs.all_with_key(it => it.day, day_id).to_list()
+}
+
+pub fn State.promises_of(self, need_id: Str) -> List<PromiseKey> {
+  claim identical(result, facts.promises_of(self, need_id))
+
+  keys = @promises.keys_in(:under(need_id))
+  proof same_members_sorted(keys, facts.promises_of(self, need_id), (a, b) => a < b)
+  keys
 }
 
 const wrong_owner = "a row's owner is the parent in its key"

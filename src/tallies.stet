@@ -29,7 +29,7 @@ pub fn figures(db: State, viewer: Viewer, need_id: Str, need: Need, now: Moment)
 
   is_over = db.day(need.day_id).is_over(now)
   var in_hand: Size = need.in_stock, pledges = List<Pledge>()
-  keys = db.promises.keys_in(:under(need_id))
+  keys = db.promises_of(need_id)
   for done, (_, parent_id) in keys {
     invariant in_hand == need.in_stock + keys[..done].sum(key => facts.arrived(db, key))
     invariant every one: Text?, another: Text? {
