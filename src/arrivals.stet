@@ -8,7 +8,8 @@ import ../share/progress { Progress }
 import ../share/supply { Count }
 import ./access { Viewer }
 import ./account
-import ./state { Arrival, State }
+import ./facts
+import ./state { Arrival, Day, Need, PromiseKey, State }
 
 // A promise as a teacher saw it when they ticked it off.
 pub data Ticket { need_id: Text, parent_id: Text, progress: Progress }
@@ -27,39 +28,126 @@ pub Line is fields.Fields
 
 // Each family's promises are together, as they'd be in its bag.
 export query of_day(staff: Staff, db: State, now: Now, day_id: Text) -> List<Line> {
+  claim succeeds == (db.days.row(day_id) is not none)
+  claim if succeeds { are_lines_of(result, db, day_id, now) }
+
   lines(db, access.teacher(db, staff), day_id, now)
     .sorted_by(line => (line.family else "", line.parent))
 }
 
 // The latest day comes first.
 export query not_brought(staff: Staff, db: State, now: Now) -> List<Line> {
+  // Nobody is blamed wrongly, and no failure is left out.
+  claim if succeeds {
+    every line in result { is_true_line(line, db, now) and line.not_brought > 0 }
+  }
+
+  claim if succeeds {
+    every key: PromiseKey {
+      if db.needs.row(key.0) is some(need)
+          and db.days.row(need.day_id) is not none
+          and facts.not_brought(db, key, facts.is_coming(db, need.day_id, now)) > 0 {
+        any line in result { line.key() == key }
+      }
+    }
+  }
+
   teacher = access.teacher(db, staff)
-  everything =
-    db.days_in_order().reversed().flat_map(((day_id, _)) => lines(db, teacher, day_id, now))
+  days = db.days_in_order().reversed()
+  var everything = List<Line>()
+  for done, (day_id, _) in days {
+    invariant every it in everything { is_true_line(it, db, now) }
+    invariant every i in 0..done {
+      every id: Text {
+        if db.needs.row(id)?.day_id == days[i].0 { has_promises_of(everything, db, id) }
+      }
+    }
+
+    everything.append(lines(db, teacher, day_id, now))
+  }
+
   everything.filter(line => line.not_brought > 0)
 }
 
 fn lines(db: State, teacher: Viewer, day_id: Str, now: Moment) -> List<Line> {
+  proved require teacher.is_teacher
+  claim succeeds == (db.days.row(day_id) is not none)
+  claim if succeeds { are_lines_of(result, db, day_id, now) }
+
   day = db.day(day_id)
-  is_over = day.is_over(now)
+  needs = db.needs_of(day_id)
   var found = List<Line>()
-  for (need_id, need) in db.needs_of(day_id) {
-    for (_, parent_id) in db.promises.all().under(need_id).keys() {
-      progress = teacher.progress(db, need_id, parent_id)
-      family = db.families.get(parent_id)
-      found.push(Line {
-        ticket: Ticket { need_id, parent_id, progress },
-        date: day.date,
-        supply: need.name,
-        parent: account.name_of(db, parent_id),
-        family,
-        to_come: if family is none { 0 } else { progress.to_come(is_over) },
-        not_brought: progress.not_brought(is_over),
-      })
+  for done, (need_id, need) in needs {
+    invariant every it in found { is_true_line(it, db, now) }
+    invariant every it in found {
+      any i in 0..done { needs[i].0 == it.ticket.need_id }
     }
+
+    invariant found.all_distinct(it => it.key())
+    invariant every i in 0..done { has_promises_of(found, db, needs[i].0) }
+
+    more = db.promises_of(need_id).map(key => line(db, teacher, key, need, day, now))
+    prove has_promises_of(more, db, need_id)
+    found.append(more)
   }
 
   found
+}
+
+fn line(db: State, teacher: Viewer, key: PromiseKey, need: Need, day: Day, now: Moment) -> Line {
+  proved require teacher.is_teacher, db.promises.row(key) is not none
+  proved require identical(db.needs.row(key.0), some(need)),
+    identical(db.days.row(need.day_id), some(day))
+  claim succeeds and result.key() == key and is_true_line(result, db, now)
+
+  (need_id, parent_id) = key
+  progress = teacher.progress(db, need_id, parent_id)
+  family = db.families.get(parent_id)
+  Line {
+    ticket: Ticket { need_id, parent_id, progress },
+    date: day.date,
+    supply: need.name,
+    parent: account.name_of(db, parent_id),
+    family,
+    to_come: if family is none { 0 } else { progress.to_come(day.is_over(now)) },
+    not_brought: progress.not_brought(day.is_over(now)),
+  }
+}
+
+spec fn Line.key(self) -> PromiseKey { (@ticket.need_id, @ticket.parent_id) }
+
+// Whether a line is of a saved promise, and says truly whose it is and what became of it.
+spec fn is_true_line(shown: Line, db: State, now: Moment) -> Bool {
+  key = shown.key()
+  need = db.needs.row(key.0) else return false
+  is_in_time = facts.is_coming(db, need.day_id, now)
+  db.promises.row(key) is not none
+    and shown.supply == need.name
+    and shown.date == db.days.row(need.day_id)?.date
+    and shown.parent == (db.names.row(key.1) else "")
+    and shown.family == db.families.row(key.1)
+    and facts.is_true_progress(shown.ticket.progress, db, key)
+    and shown.to_come == facts.outstanding(db, key, is_in_time)
+    and shown.not_brought == facts.not_brought(db, key, is_in_time)
+}
+
+// Whether these are just the promises for a day, each once.
+spec fn are_lines_of(shown: [Line], db: State, day_id: Str, now: Moment) -> Bool {
+  (every it in shown {
+    is_true_line(it, db, now) and db.needs.row(it.ticket.need_id)?.day_id == day_id
+  })
+    and (every id: Text {
+      if db.needs.row(id)?.day_id == day_id { has_promises_of(shown, db, id) }
+    })
+    and shown.all_distinct(it => it.key())
+}
+
+spec fn has_promises_of(shown: [Line], db: State, need_id: Str) -> Bool {
+  every key: PromiseKey {
+    if key.0 == need_id and db.promises.row(key) is not none {
+      any it in shown { it.key() == key }
+    }
+  }
 }
 
 // Says how many have arrived in all, and whether the rest isn't coming. That replaces what was

@@ -5,6 +5,7 @@ import tzdata
 import server/backend { Now, Staff, Tx }
 import ../share/supply { Status }
 import ./access { Viewer }
+import ./facts
 import ./needs
 import ./reminders
 import ./state { Day, Need, State }
@@ -27,6 +28,14 @@ pub data ListedDay {
 pub data Calendar { coming: List<ListedDay>, past: List<ListedDay> }
 
 export query calendar(staff: Staff, db: State, now: Now) -> Calendar {
+  claim if succeeds {
+    every day in result.coming { not day.is_over and is_true_day(day, db, now) }
+  }
+
+  claim if succeeds {
+    every day in result.past { day.is_over and is_true_day(day, db, now) }
+  }
+
   teacher = access.teacher(db, staff)
   days = db.days_in_order().map(((id, _)) => describe(db, teacher, id, now))
   Calendar {
@@ -36,10 +45,33 @@ export query calendar(staff: Staff, db: State, now: Now) -> Calendar {
 }
 
 export query one(staff: Staff, db: State, now: Now, id: Text) -> ListedDay {
+  claim succeeds == (db.days.row(id) is not none)
+  claim if succeeds { result.id == id and is_true_day(result, db, now) }
+
   describe(db, access.teacher(db, staff), id, now)
 }
 
+// Whether a day has the status of each of its needs, and no other. The verdict is made from these.
+spec fn is_true_day(day: ListedDay, db: State, now: Moment) -> Bool {
+  day.is_over == (not facts.is_coming(db, day.id, now))
+    and (every id: Text {
+      if db.needs.row(id) is some(need) and need.day_id == day.id {
+        any status in day.statuses { facts.is_true_status(status, db, id, need, now) }
+      }
+    })
+    and (every status in day.statuses {
+      any id: Text {
+        db.needs.row(id) is some(need)
+          and need.day_id == day.id
+          and facts.is_true_status(status, db, id, need, now)
+      }
+    })
+}
+
 fn describe(db: State, teacher: Viewer, id: Str, now: Moment) -> ListedDay {
+  claim succeeds == (db.days.row(id) is not none)
+  claim if succeeds { result.id == id and is_true_day(result, db, now) }
+
   (day, its_needs) = (db.day(id), db.needs_of(id))
   ListedDay {
     id,

@@ -42,6 +42,15 @@ pub spec fn outstanding(db: State, key: PromiseKey, is_in_time: Bool) -> Int {
   if is_expected { max(0, promised(db, key) - arrived(db, key)) } else { 0 }
 }
 
+// What a parent has failed to bring.
+pub spec fn not_brought(db: State, key: PromiseKey, is_in_time: Bool) -> Int {
+  if is_in_time and not is_missed(db, key) {
+    0
+  } else {
+    max(0, promised(db, key) - arrived(db, key))
+  }
+}
+
 // How many are at school now.
 pub spec fn here(db: State, need_id: Str, need: Need) -> Int {
   need.in_stock + promises_of(db, need_id).sum(key => arrived(db, key))

@@ -4,6 +4,7 @@ import unicode
 import server/backend { Now, Staff, Tx }
 import ../share/supply { Count, Quantity, Tally }
 import ./access { Viewer }
+import ./facts
 import ./state { Need, State }
 import ./tallies
 
@@ -23,7 +24,18 @@ fn NeedDetails.to_need(self, day_id: Str) -> Need {
   Need { day_id, name: @name, wanted: @wanted, in_stock: @in_stock, note: @note }
 }
 
+spec fn is_true_need(shown: PostedNeed, db: State, now: Moment) -> Bool {
+  need = db.needs.row(shown.id) else return false
+  shown.details.name == need.name
+    and shown.details.wanted == need.wanted
+    and facts.is_true_status(shown.tally.status(), db, shown.id, need, now)
+    and facts.is_true_tally(shown.tally, db, shown.id, need, now, none)
+}
+
 fn posted(db: State, teacher: Viewer, id: Str, need: Need, now: Moment) -> PostedNeed {
+  proved require identical(db.needs.row(id), some(need))
+  claim if succeeds { result.id == id and is_true_need(result, db, now) }
+
   PostedNeed {
     id,
     details: NeedDetails(need),
@@ -33,6 +45,18 @@ fn posted(db: State, teacher: Viewer, id: Str, need: Need, now: Moment) -> Poste
 
 // In the order that they were posted.
 export query of_day(staff: Staff, db: State, now: Now, day_id: Text) -> List<PostedNeed> {
+  // Each of the day's needs is there once, as it really stands, and nothing else is.
+  claim if succeeds {
+    every id: Text {
+      (db.needs.row(id)?.day_id == day_id) == (any it in result { it.id == id })
+    }
+  }
+
+  claim if succeeds { result.all_distinct(it => it.id) }
+  claim if succeeds {
+    every it in result { is_true_need(it, db, now) }
+  }
+
   teacher = access.teacher(db, staff)
   db.needs_of(day_id).map(((id, need)) => posted(db, teacher, id, need, now))
 }

@@ -108,6 +108,12 @@ pub fn State.needs_of(self, day_id: Str) -> List<(Text, Need)> {
 
 pub fn State.promises_of(self, need_id: Str) -> List<PromiseKey> {
   claim identical(result, facts.promises_of(self, need_id))
+  claim every key in result { key.0 == need_id and @promises.row(key) is not none }
+  claim every key: PromiseKey {
+    if key.0 == need_id and @promises.row(key) is not none { result.has(key) }
+  }
+
+  claim result.all_distinct(key => key)
 
   keys = @promises.keys_in(:under(need_id))
   proof same_members_sorted(keys, facts.promises_of(self, need_id), (a, b) => a < b)
