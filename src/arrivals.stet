@@ -10,6 +10,7 @@ import ./access { Viewer }
 import ./account
 import ./facts
 import ./state { Arrival, Day, Need, PromiseKey, State }
+import ./sums
 
 // A promise as a teacher saw it when they ticked it off.
 pub data Ticket { need_id: Text, parent_id: Text, progress: Progress }
@@ -31,8 +32,23 @@ export query of_day(staff: Staff, db: State, now: Now, day_id: Text) -> List<Lin
   claim succeeds == (db.days.row(day_id) is not none)
   claim if succeeds { are_lines_of(result, db, day_id, now) }
 
-  lines(db, access.teacher(db, staff), day_id, now)
+  // The page adds these up, to say which families a need rests on.
+  claim if succeeds {
+    every id: Text, family: Text {
+      if db.needs.row(id)?.day_id == day_id { add_up(result, db, id, now, family) }
+    }
+  }
+
+  sorted = lines(db, access.teacher(db, staff), day_id, now)
     .sorted_by(line => (line.family else "", line.parent))
+  prove are_lines_of(sorted, db, day_id, now)
+  prove every id: Text, family: Text {
+    if db.needs.row(id)?.day_id == day_id { add_up(sorted, db, id, now, family) }
+  } by {
+    true_lines_add_up(sorted, db, day_id, id, now, family)
+  }
+
+  sorted
 }
 
 // The latest day comes first.
@@ -148,6 +164,43 @@ spec fn has_promises_of(shown: [Line], db: State, need_id: Str) -> Bool {
       any it in shown { it.key() == key }
     }
   }
+}
+
+// Whether a family's lines for a need add up to what would be lost if it forgot.
+spec fn add_up(shown: [Line], db: State, need_id: Str, now: Moment, family: Str) -> Bool {
+  need = db.needs.row(need_id) else return false
+  lost = shown.sum(it => if it.ticket.need_id == need_id and it.family == family {
+    it.to_come
+  } else {
+    0
+  })
+
+  lost == facts.owed(db, need_id, facts.is_coming(db, need.day_id, now), family)
+}
+
+proof fn true_lines_add_up(
+  shown: [Line],
+  db: State,
+  day_id: Str,
+  need_id: Text,
+  now: Moment,
+  family: Text,
+) {
+  require are_lines_of(shown, db, day_id, now), db.needs.row(need_id)?.day_id == day_id
+  claim add_up(shown, db, need_id, now, family)
+
+  is_in_time = facts.is_coming(db, day_id, now)
+  sum_same(
+    shown,
+    it => if it.ticket.need_id == need_id and it.family == family { it.to_come } else { 0 },
+    it => if it.key().0 == need_id { facts.share_of(db, it.key(), is_in_time, family) } else { 0 },
+  )
+  sums.agree(
+    shown.map(it => it.key()),
+    key => if key.0 == need_id { facts.share_of(db, key, is_in_time, family) } else { 0 },
+    facts.promises_of(db, need_id),
+    key => facts.share_of(db, key, is_in_time, family),
+  )
 }
 
 // Says how many have arrived in all, and whether the rest isn't coming. That replaces what was

@@ -77,6 +77,42 @@ pub spec fn on_the_day(
     + promises_of(db, need_id).sum(key => kept(db, key, is_in_time, one, another))
 }
 
+// How many one family has yet to bring.
+pub spec fn owed(db: State, need_id: Str, is_in_time: Bool, family: Text?) -> Int {
+  promises_of(db, need_id).sum(key => share_of(db, key, is_in_time, family))
+}
+
+pub spec fn share_of(db: State, key: PromiseKey, is_in_time: Bool, family: Text?) -> Int {
+  if db.families.row(key.1) == family { outstanding(db, key, is_in_time) } else { 0 }
+}
+
+// A family's forgetting loses just what it owes.
+pub proof fn forgetting_loses(
+  db: State,
+  need_id: Str,
+  need: Need,
+  now: Moment,
+  one: Text?,
+  another: Text?,
+) {
+  spec is_in_time = is_coming(db, need.day_id, now)
+  spec lost = if one == another { 0 } else { owed(db, need_id, is_in_time, one) }
+  claim on_the_day(db, need_id, need, now, one, another)
+    == on_the_day(db, need_id, need, now, none, another) - lost
+
+  kept_adds_up(db, promises_of(db, need_id), is_in_time, one, another)
+}
+
+proof fn kept_adds_up(db: State, keys: [PromiseKey], is_in_time: Bool, one: Text?, another: Text?) {
+  spec lost = if one == another { 0 } else { keys.sum(key => share_of(db, key, is_in_time, one)) }
+  claim keys.sum(key => kept(db, key, is_in_time, one, another))
+    == keys.sum(key => kept(db, key, is_in_time, none, another)) - lost
+
+  if keys.size > 0 {
+    kept_adds_up(db, keys[..keys.size - 1], is_in_time, one, another)
+  }
+}
+
 // Whether a tally has the need's true figures, apart from the promises of `left_out`.
 pub spec fn is_true_tally(
   tally: Tally,

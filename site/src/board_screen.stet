@@ -2,6 +2,7 @@
 import widgets/tabs
 import ../../src/account
 import ../../src/board { BoardDay, Poster }
+import ./answers
 import ./dates
 import ./layout { Shell }
 import ./mascot { Mascot }
@@ -43,7 +44,7 @@ view NoDays(is_teacher: Bool) {
 }
 
 view Question(day: BoardDay, posters: [Poster]) {
-  <Verdict statuses={posters.filter(it => it.day_id == day.id).map(it => it.figures.all.status())}>
+  <Verdict statuses={answers.statuses_on(day.id, posters)}>
     <p class="muted occasion">{day.title}</p>
     <h1>"Enough for {dates.day_name(day.date)}?"</h1>
   </Verdict>

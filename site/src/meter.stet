@@ -1,36 +1,16 @@
 // How a need stands, as a row of clay blocks and in words.
 import icons { Icon }
 import ../../share/supply { Status, Tally }
-
-// What each of the things that are wanted rests on.
-table Footing | label: Str {
-  here        | "Here already"
-  backed      | "Promised, with a backup"
-  at_risk     | "Rests on one family"
-  missing     | "Not promised"
-}
+import ./answers { Footing, count_on, shortfall }
 
 // Any more than this are drawn as one bar.
 const max_blocks = 20
 
-// The four counts add up to what's wanted. Spares aren't drawn.
-fn count_on(tally: Tally, footing: Footing) -> Int {
-  here = min(tally.in_hand, tally.wanted)
-  sure = min(tally.sure(), tally.wanted)
-  expected = min(tally.expected(), tally.wanted)
-  match footing {
-    :here => here
-    :backed => sure - here
-    :at_risk => expected - sure
-    :missing => tally.wanted - expected
-  }
-}
-
 fn outlook(tally: Tally) -> Text {
   match tally.status() {
-    :short if tally.promised == 0 => "{tally.wanted - tally.in_hand} short."
-    :short => "{tally.wanted - tally.expected()} short, even if everyone remembers."
-    :covered => "If one family forgot, we could be {tally.wanted - tally.sure()} short."
+    :short if tally.promised == 0 => "{shortfall(tally)} short."
+    :short => "{shortfall(tally)} short, even if everyone remembers."
+    :covered => "If one family forgot, we could be {shortfall(tally)} short."
     :safe if tally.in_hand >= tally.wanted => "All here."
     :safe => "Enough even if any one family forgets."
   }

@@ -2,25 +2,17 @@
 import calls
 import icons { Icon }
 import widgets/dialog
-import ../../share/supply { Pledge, Tally }
 import ../../src/arrivals { Line }
 import ../../src/needs { PostedNeed }
+import ./answers
 import ./meter { Meter, Stamp }
 import ./need_forms { NeedEditor }
-
-// The families that could each leave a covered need short by forgetting.
-fn relied_on(tally: Tally, lines: [Line]) -> List<Text> {
-  if tally.status() is not :covered { return [] }
-  pledges = lines.filter_map(line => Pledge { family: try line.family, amount: line.to_come })
-  families = Set.of(pledges.map(pledge => pledge.family)).keys()
-  families.filter(family => tally.expected() - supply.family_total(pledges, family) < tally.wanted)
-}
 
 // `lines` has this need's promises.
 pub view NeedRow(need: PostedNeed, lines: [Line]) {
   live name = need.details.name
   live decision = calls.deciding_on(need)
-  live families = relied_on(need.tally, lines)
+  live families = answers.relied_on(need, lines)
   var is_editing = false
 
   fn remove() {

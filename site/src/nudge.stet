@@ -5,6 +5,7 @@ import widgets/toasts
 import ../../share/supply { Tally }
 import ../../src/days { ListedDay }
 import ../../src/needs { PostedNeed }
+import ./answers
 import ./dates
 
 fn message(day: ListedDay, shaky: [PostedNeed], link: Str) -> Text {
@@ -13,17 +14,12 @@ fn message(day: ListedDay, shaky: [PostedNeed], link: Str) -> Text {
 }
 
 fn request(tally: Tally) -> Text {
-  if tally.status() is :short {
-    "{tally.wanted - tally.expected()} more"
-  } else {
-    "{tally.wanted - tally.sure()} spare, in case someone forgets"
-  }
+  count = answers.shortfall(tally)
+  if tally.status() is :short { "{count} more" } else { "{count} spare, in case someone forgets" }
 }
 
 pub view NudgeButton(day: ListedDay, needs: [PostedNeed]) {
-  live shaky = needs
-    .filter(need => need.tally.status() is not :safe)
-    .sorted_by(need => Int(need.tally.status()))
+  live shaky = answers.still_wanted(needs)
 
   fn copy_message() {
     if await Clipboard.write(message(day, @shaky, "{window.origin}/?day={day.id}")) {

@@ -1,5 +1,6 @@
 // Whether a filming day could go ahead, which depends on its shakiest need.
 import ../../share/supply { Status }
+import ./answers
 import ./mascot { Mascot }
 
 // `status` is none if the day has no needs.
@@ -15,7 +16,7 @@ table answer(status: Status?, is_over: Bool) -> Str {
 
 // `children` is the question.
 pub view Verdict(statuses: [Status], is_over: Bool = false, children: view()) {
-  live shakiest = statuses.min_by(status => Int(status))
+  live shakiest = answers.verdict(statuses)
   live mood = @shakiest else :covered
 
   <div class="verdict is-{@mood.name}">

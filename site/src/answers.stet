@@ -1,0 +1,140 @@
+// What the page works out for itself from the server's figures. The views only put it into words.
+import ../../share/advice
+import ../../share/supply { Status, Tally }
+import ../../src/arrivals { Line }
+import ../../src/board { Poster }
+import ../../src/needs { PostedNeed }
+
+// ## Whether a day could go ahead
+
+// Returns none if the day has no needs.
+pub fn verdict(statuses: [Status]) -> Status? {
+  claim (result is none) == statuses.is_empty()
+
+  // One need that's short stops the filming, and one that isn't safe puts it at risk.
+  claim (result == :short) == statuses.has(:short)
+  claim (result == :safe)
+    == (not statuses.is_empty() and every status in statuses { status is :safe })
+
+  statuses.min_by(status => Int(status))
+}
+
+pub fn statuses_on(day_id: Str, posters: [Poster]) -> List<Status> {
+  claim every status: Status {
+    result.count(it => it == status)
+      == posters.count(it => it.day_id == day_id and it.figures.all.status() == status)
+  }
+
+  posters.filter(it => it.day_id == day_id).map(it => it.figures.all.status())
+}
+
+// ## Which families a need rests on
+
+// What there would be of a need if `family` brought nothing more.
+spec fn left_without(need: PostedNeed, lines: [Line], family: Str) -> Int {
+  need.tally.in_hand + need.tally.promised - lines.sum(line => {
+    if line.ticket.need_id == need.id and line.family == family { line.to_come } else { 0 }
+  })
+}
+
+// The families that could each leave a covered need short by forgetting. `lines` may have other
+// needs' promises too.
+pub fn relied_on(need: PostedNeed, lines: [Line]) -> List<Text> {
+  claim every family: Text {
+    result.has(family)
+      == (need.tally.status() is :covered and left_without(need, lines, family) < need.tally.wanted)
+  }
+
+  claim result.all_distinct(family => family)
+
+  var families = List<Text>()
+  if need.tally.status() is not :covered { return families }
+  for done, line in lines {
+    invariant families.all_distinct(family => family)
+    invariant every family in families { left_without(need, lines, family) < need.tally.wanted }
+    invariant every it in lines[..done] {
+      if it.family is some(family) and left_without(need, lines, family) < need.tally.wanted {
+        families.has(family)
+      }
+    }
+
+    family = line.family else continue
+    theirs = lines.sum(it => if it.ticket.need_id == need.id and it.family == family {
+      it.to_come
+    } else {
+      0
+    })
+
+    if need.tally.expected() - theirs < need.tally.wanted and not families.has(family) {
+      families.push(family)
+    }
+  }
+
+  families
+}
+
+// ## The message for parents
+
+// The needs to ask for, with the short ones first.
+pub fn still_wanted(needs: [PostedNeed]) -> List<PostedNeed> {
+  claim is_permutation(result, needs.filter(need => need.tally.status() is :short | :covered))
+  claim every i in 1..result.size {
+    result[i - 1].tally.status() is :short or result[i].tally.status() is :covered
+  }
+
+  needs.filter(need => need.tally.status() is not :safe).sorted_by(need => Int(need.tally.status()))
+}
+
+// How many more would cover a need that's short, or make one that's covered safe.
+pub fn shortfall(tally: Tally) -> Int {
+  spec room = (1 << 56) - tally.promised  // A Tally can hold no more than this.
+  claim (result > 0) == (tally.status() is not :safe)
+
+  // From a family that has promised none yet, that many are enough, and fewer aren't.
+  claim if tally.status() is :short {
+    every amount in 0..=room {
+      (advice.with_family(tally, amount).status() is not :short) == (amount >= result)
+    }
+  }
+
+  claim if tally.status() is :covered {
+    every amount in 0..=room {
+      (advice.with_family(tally, amount).status() is :safe) == (amount >= result)
+    }
+  }
+
+  tally.wanted - if tally.status() is :short { tally.expected() } else { tally.sure() }
+}
+
+// ## The meter
+
+// What each of the things that are wanted rests on.
+pub table Footing | label: Str {
+  here            | "Here already"
+  backed          | "Promised, with a backup"
+  at_risk         | "Rests on one family"
+  missing         | "Not promised"
+}
+
+// Spares aren't drawn.
+pub fn count_on(tally: Tally, footing: Footing) -> Int {
+  here = min(tally.in_hand, tally.wanted)
+  sure = min(tally.sure(), tally.wanted)
+  expected = min(tally.expected(), tally.wanted)
+  match footing {
+    :here => here
+    :backed => sure - here
+    :at_risk => expected - sure
+    :missing => tally.wanted - expected
+  }
+}
+
+// There's a block for each one that's wanted, and the blocks never disagree with the stamp.
+pub proof fn blocks_match_status(tally: Tally) {
+  spec (here, backed) = (count_on(tally, :here), count_on(tally, :backed))
+  spec (at_risk, missing) = (count_on(tally, :at_risk), count_on(tally, :missing))
+  claim every footing: Footing { count_on(tally, footing) >= 0 }
+  claim here + backed + at_risk + missing == tally.wanted and here <= tally.in_hand
+  claim (missing > 0) == (tally.status() is :short)
+  claim (at_risk + missing == 0) == (tally.status() is :safe)
+}
