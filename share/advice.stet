@@ -1,6 +1,7 @@
 // What one family can do for a need. More from the family with the largest promise makes it no
 // safer, and that's easy to miss.
-import ./supply { Tally }
+import ./progress { Progress }
+import ./supply { Count, Status, Tally }
 
 // Each number is how many more to promise.
 pub type Advice = already_safe | make_safe(Size) | cover(Size) | bring_early | needs_another_family
@@ -42,4 +43,11 @@ pub fn for_family(others: Tally, ours: Size) -> Advice {
   if others.status() is :covered { return :make_safe(others.wanted - others.sure() - ours) }
   if status is :short { return :cover(others.wanted - others.expected() - ours) }
   if others.sure() + ours >= others.wanted { :bring_early } else { :needs_another_family }
+}
+
+// How a need would stand if a parent's promise were changed to `promised`. `ours` includes what's
+// to come of `own`. src/previews.stet proves that this is what then happens.
+pub fn status_after(others: Tally, ours: Size, own: Progress, promised: Count) -> Status {
+  changed = Progress { ..own, promised }
+  with_family(others, ours - own.to_come(false) + changed.to_come(false)).status()
 }

@@ -152,7 +152,7 @@ spec fn may_come_before(upper: Poster, lower: Poster) -> Bool {
 }
 
 // Whether a poster is of a need for a coming day, and shows this user what the saved rows say.
-spec fn is_true_poster(poster: Poster, db: State, user_id: Str, now: Moment) -> Bool {
+pub spec fn is_true_poster(poster: Poster, db: State, user_id: Str, now: Moment) -> Bool {
   Poster { day_id, offer, figures, may_promise } = poster
   need = db.needs.row(offer.need_id) else return false
   family = db.families.row(user_id)

@@ -5,9 +5,16 @@ import server/private_rows
 import ../share/progress { Progress }
 import ../share/supply { Status, Tally }
 import ./state { Need, PromiseKey, State }
+import ./sums
 
 // Everyone's promises of a need, each once.
 pub spec fn promises_of(db: State, need_id: Str) -> [PromiseKey] {
+  claim every key: PromiseKey {
+    result.has(key) == (key.0 == need_id and db.promises.row(key) is not none)
+  }
+
+  claim result.all_distinct(key => key)
+
   db.promises.entries().map(row => row.0).filter(key => key.0 == need_id)
 }
 
@@ -111,6 +118,42 @@ proof fn kept_adds_up(db: State, keys: [PromiseKey], is_in_time: Bool, one: Text
   if keys.size > 0 {
     kept_adds_up(db, keys[..keys.size - 1], is_in_time, one, another)
   }
+}
+
+// What has arrived, as far as the totals go. They don't count an arrival that has no promise.
+pub spec fn counted(db: State, key: PromiseKey) -> Int {
+  if db.promises.row(key) is none { 0 } else { arrived(db, key) }
+}
+
+// Two sets of rows give the same totals if each promise adds the same to both.
+pub proof fn totals_agree(
+  a: State,
+  b: State,
+  need_id: Str,
+  is_in_time: Bool,
+  one: Text?,
+  another: Text?,
+) {
+  spec (of_a, of_b) = (promises_of(a, need_id), promises_of(b, need_id))
+
+  require every key: PromiseKey {
+    if key.0 == need_id {
+      counted(a, key) == counted(b, key)
+        and kept(a, key, is_in_time, one, another) == kept(b, key, is_in_time, one, another)
+    }
+  }
+
+  claim of_a.sum(key => arrived(a, key)) == of_b.sum(key => arrived(b, key))
+  claim of_a.sum(key => kept(a, key, is_in_time, one, another))
+    == of_b.sum(key => kept(b, key, is_in_time, one, another))
+
+  sums.agree(of_a, key => arrived(a, key), of_b, key => arrived(b, key))
+  sums.agree(
+    of_a,
+    key => kept(a, key, is_in_time, one, another),
+    of_b,
+    key => kept(b, key, is_in_time, one, another),
+  )
 }
 
 // Whether a tally has the need's true figures, apart from the promises of `left_out`.

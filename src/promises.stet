@@ -7,7 +7,7 @@ import ../share/progress { Progress }
 import ../share/supply { Count, Quantity }
 import ./access { Viewer }
 import ./facts
-import ./state { Need, State }
+import ./state { Need, PromiseKey, State }
 
 // What a parent saw when they chose how many to bring.
 pub data Offer { key need_id: Text, name: Text, note: Text, date: time.Date, own: Progress }
@@ -59,6 +59,19 @@ export query mine(user: User, db: State, now: Now) -> List<Bag> {
 // `quantity` replaces what the parent had promised, and 0 takes the promise back. It may be more
 // than is wanted, since spares are what make a need safe.
 export mutation set(user: User, edit db: State, edit tx: Tx, seen: Seen<Offer>, quantity: Count) {
+  spec key = (seen.value.need_id, user.id)
+  spec is_open =
+    (old db).needs.row(key.0) is some(it) and facts.is_coming(old db, it.day_id, old tx.now)
+
+  // Any parent can change their promise while there's time, if their screen is up to date.
+  claim succeeds
+    == ((old db).families.row(user.id) is not none
+      and is_open
+      and is_true_offer(seen.value, old db, user.id)
+      and not facts.is_missed(old db, key)
+      and quantity >= facts.arrived(old db, key))
+  claim if succeeds { has_only_set(old db, db, key, quantity) }
+
   viewer = access.viewer(db, user)
   need_id = seen.value.need_id
   need = db.need(need_id)
@@ -78,4 +91,12 @@ export mutation set(user: User, edit db: State, edit tx: Tx, seen: Seen<Offer>, 
     some(promised) => db.promises.put((need_id, viewer.id), Private(viewer.id, promised))
     none => db.promises.remove((need_id, viewer.id))
   }
+}
+
+// Whether one promise is now `quantity`, and nothing else has changed.
+pub spec fn has_only_set(before: State, after: State, key: PromiseKey, quantity: Int) -> Bool {
+  identical(after, State { ..before, promises: after.promises })
+    and after.promises.differs_only_at(before.promises, key)
+    and facts.promised(after, key) == quantity
+    and (after.promises.row(key) is none) == (quantity == 0)
 }

@@ -19,3 +19,19 @@ pub proof fn agree<T: Exact>(a: [T], f: fn(T) -> Int, b: [T], g: fn(T) -> Int) {
     }
   }
 }
+
+// The same, apart from one item that may be in either list.
+pub proof fn agree_but_at<T: Exact>(a: [T], f: fn(T) -> Int, b: [T], g: fn(T) -> Int, odd: T) {
+  require a.all_distinct(x => x), b.all_distinct(x => x)
+  require every x in a { x == odd or b.has(x) and f(x) == g(x) }
+  require every x in b { x == odd or a.has(x) }
+  claim a.sum(f) - (if a.has(odd) { f(odd) } else { 0 })
+    == b.sum(g) - (if b.has(odd) { g(odd) } else { 0 })
+
+  agree(
+    if a.find(odd) is some(i) { a.without(i) } else { a },
+    f,
+    if b.find(odd) is some(j) { b.without(j) } else { b },
+    g,
+  )
+}

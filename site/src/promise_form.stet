@@ -2,7 +2,6 @@
 import calls
 import widgets/toasts
 import ../../share/advice { Advice }
-import ../../share/progress { Progress }
 import ../../share/supply { Count, Status }
 import ../../src/board { Poster }
 import ../../src/promises
@@ -131,7 +130,7 @@ view PromiseForm(poster: Poster, may_cancel: Bool, on.close) {
       }
     </div>
     if @quantity is some(count) {
-      status = status_after(poster, count)
+      status = advice.status_after(poster.figures.others, poster.figures.ours, @offer.own, count)
       <p class="preview is-{status.name}" role="status">{preview_text(status)}</p>
     }
     if not @is_new and @offer.own.arrived == 0 {
@@ -140,12 +139,4 @@ view PromiseForm(poster: Poster, may_cancel: Bool, on.close) {
       </button>
     }
   </form>
-}
-
-// How the need would stand if this parent's promise were changed to `promised`.
-fn status_after(poster: Poster, promised: Count) -> Status {
-  own = poster.offer.own
-  changed = Progress { ..own, promised }
-  ours = poster.figures.ours - own.to_come(false) + changed.to_come(false)
-  advice.with_family(poster.figures.others, ours).status()
 }
