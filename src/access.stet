@@ -23,13 +23,16 @@ pub fn viewer(db: State, user: User) -> Viewer {
   }
 
   claim if succeeds { result.family == db.families.row(user.id) }
+  claim if fails refusal { identical(refusal, waiting()) }
 
   family = db.families.get(user.id)
-  if family is none and not is_teacher(user) {
-    fail calls.forbidden("The teacher hasn't put you in a family yet.").with_code("waiting")
-  }
+  if family is none and not is_teacher(user) { fail waiting() }
 
   Viewer { id: user.id, family, is_teacher: is_teacher(user) }
+}
+
+pub fn waiting() -> calls.CallError {
+  calls.forbidden("The teacher hasn't put you in a family yet.").with_code("waiting")
 }
 
 pub fn teacher(db: State, staff: Staff) -> Viewer {

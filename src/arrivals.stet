@@ -142,7 +142,7 @@ spec fn is_true_line(shown: Line, db: State, now: Moment) -> Bool {
     and shown.date == db.days.row(need.day_id)?.date
     and shown.parent == (db.names.row(key.1) else "")
     and shown.family == db.families.row(key.1)
-    and facts.is_true_progress(shown.ticket.progress, db, key)
+    and shown.ticket.progress == facts.progress(db, key)
     and shown.to_come == facts.outstanding(db, key, is_in_time)
     and shown.not_brought == facts.not_brought(db, key, is_in_time)
 }

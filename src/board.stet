@@ -1,4 +1,5 @@
 // The wanted board: what the coming days need, with the shakiest first.
+import calls
 import time
 import server/backend { Now, User }
 import ./access { Viewer }
@@ -15,6 +16,9 @@ pub data Board { days: List<BoardDay>, posters: List<Poster> }
 
 export query wanted(user: User, db: State, now: Now) -> Board {
   claim succeeds == (user.role >= 1 or db.families.row(user.id) is not none)
+  claim if fails {
+    fails calls.CallError(refusal) and identical(refusal, access.waiting())
+  }
 
   // Every need of a coming day is there once, as it really stands, and nothing else is.
   claim if succeeds {
@@ -32,6 +36,13 @@ export query wanted(user: User, db: State, now: Now) -> Board {
 
   claim if succeeds { is_shakiest_first(result.posters) }
   claim if succeeds { are_coming_days(result.days, db, now) }
+
+  // Nothing is left to chance, or to a private row (privacy.stet).
+  claim if succeeds {
+    result.posters.strictly_sorted((a, b) => a.place() < b.place())
+  }
+
+  claim if succeeds { identical(result.days, coming_days(db, now)) }
 
   viewer = access.viewer(db, user)
   days = coming_days(db, now)
@@ -57,7 +68,7 @@ export query wanted(user: User, db: State, now: Now) -> Board {
   Board { days, posters: shakiest_first(posters) }
 }
 
-fn coming_days(db: State, now: Moment) -> List<BoardDay> {
+pub fn coming_days(db: State, now: Moment) -> List<BoardDay> {
   claim are_coming_days(result, db, now)
 
   db.days_in_order()
@@ -100,13 +111,18 @@ fn Poster.rank(self) -> Int { Int(@figures.all.status()) }
 // The millionths of what's wanted that would be there if one family forgot.
 fn Poster.sure_share(self) -> Int { @figures.all.sure() * 1_000_000 / @figures.all.wanted }
 
+// Needs that tie are in the order of posting, by day and then by need.
+pub fn Poster.place(self) -> (Int, Int, Int, Str, Str) {
+  (@rank(), @offer.date.day_number(), @sure_share(), @day_id[..], @offer.need_id[..])
+}
+
 fn shakiest_first(posters: [Poster]) -> List<Poster> {
+  proved require posters.all_distinct(poster => poster.offer.need_id)
   claim is_permutation(result, posters)
+  claim result.strictly_sorted((a, b) => a.place() < b.place())
   claim is_shakiest_first(result)
 
-  sorted = posters.sorted_by(
-    poster => (poster.rank(), poster.offer.date.day_number(), poster.sure_share())
-  )
+  sorted = posters.sorted_by(poster => poster.place())
   prove every i in 1..sorted.size { may_come_before(sorted[i - 1], sorted[i]) } by {
     (a, b) = (sorted[i - 1].figures.all, sorted[i].figures.all)
     millionths_are_enough(a.sure(), a.wanted, b.sure(), b.wanted)

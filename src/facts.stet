@@ -33,10 +33,8 @@ pub spec fn is_missed(db: State, key: PromiseKey) -> Bool {
   row.read(private_rows.read_as(key.1))?.is_missed else false
 }
 
-pub spec fn is_true_progress(progress: Progress, db: State, key: PromiseKey) -> Bool {
-  progress.promised == promised(db, key)
-    and progress.arrived == arrived(db, key)
-    and progress.is_missed == is_missed(db, key)
+pub spec fn progress(db: State, key: PromiseKey) -> Progress {
+  Progress { promised: promised(db, key), arrived: arrived(db, key), is_missed: is_missed(db, key) }
 }
 
 pub spec fn is_coming(db: State, day_id: Str, now: Moment) -> Bool {
@@ -126,7 +124,7 @@ pub spec fn counted(db: State, key: PromiseKey) -> Int {
 }
 
 // Two sets of rows give the same totals if each promise adds the same to both.
-pub proof fn totals_agree(
+proof fn totals_agree(
   a: State,
   b: State,
   need_id: Str,
@@ -191,4 +189,35 @@ pub spec fn is_true_status(
 
   (status is :safe) == survives_any_family
     and (status is :short) == (on_the_day(db, need_id, need, now, none, none) < need.wanted)
+}
+
+// A tally is true of two states alike if each promise adds the same to both.
+pub proof fn tallies_agree(
+  tally: Tally,
+  a: State,
+  b: State,
+  id: Str,
+  need: Need,
+  now: Moment,
+  left_out: Text?,
+) {
+  spec is_in_time = is_coming(a, need.day_id, now)
+
+  require identical(a.days, b.days), identical(a.families, b.families)
+  require every key: PromiseKey {
+    if key.0 == id {
+      counted(a, key) == counted(b, key)
+        and kept(a, key, is_in_time, left_out, none) == kept(b, key, is_in_time, left_out, none)
+    }
+  }
+
+  claim is_true_tally(tally, a, id, need, now, left_out)
+    == is_true_tally(tally, b, id, need, now, left_out)
+
+  totals_agree(a, b, id, is_in_time, left_out, none)
+  prove every other: Text {
+    on_the_day(a, id, need, now, left_out, other) == on_the_day(b, id, need, now, left_out, other)
+  } by {
+    totals_agree(a, b, id, is_in_time, left_out, other)
+  }
 }

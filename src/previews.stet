@@ -34,39 +34,11 @@ pub proof fn preview_comes_true(
     family = before.families.row(user_id)
     facts.forgetting_loses(before, id, need, now, family, none)
     prove ours == facts.owed(before, id, true, family)
-    others_are_unchanged(others, before, after, id, need, now, user_id, quantity)
+    facts.tallies_agree(others, before, after, id, need, now, family)
     owed_changes(before, after, id, user_id, quantity)
     prove facts.owed(after, id, true, family)
       == ours - poster.offer.own.to_come(false) + max(0, quantity - poster.offer.own.arrived)
     status_with_family(others, after, id, need, now, family)
-  }
-}
-
-proof fn others_are_unchanged(
-  others: Tally,
-  before: State,
-  after: State,
-  id: Text,
-  need: Need,
-  now: Moment,
-  user_id: Text,
-  quantity: Count,
-) {
-  spec family = before.families.row(user_id)
-
-  require promises.has_only_set(before, after, (id, user_id), quantity)
-  require facts.counted(before, (id, user_id)) == facts.counted(after, (id, user_id))
-  require facts.is_true_tally(others, before, id, need, now, family)
-
-  claim facts.is_true_tally(others, after, id, need, now, family)
-
-  is_in_time = facts.is_coming(before, need.day_id, now)
-  facts.totals_agree(before, after, id, is_in_time, family, none)
-  prove every other: Text {
-    facts.on_the_day(after, id, need, now, family, other)
-      == facts.on_the_day(before, id, need, now, family, other)
-  } by {
-    facts.totals_agree(before, after, id, is_in_time, family, other)
   }
 }
 

@@ -7,7 +7,7 @@ import ../share/progress { Progress }
 import ../share/supply { Count, Quantity }
 import ./access { Viewer }
 import ./facts
-import ./state { Need, PromiseKey, State }
+import ./state { Day, Need, PromiseKey, State }
 
 // What a parent saw when they chose how many to bring.
 pub data Offer { key need_id: Text, name: Text, note: Text, date: time.Date, own: Progress }
@@ -19,7 +19,7 @@ pub spec fn is_true_offer(offer: Offer, db: State, user_id: Str) -> Bool {
   offer.name == need.name
     and offer.note == need.note
     and offer.date == day.date
-    and facts.is_true_progress(offer.own, db, (offer.need_id, user_id))
+    and offer.own == facts.progress(db, (offer.need_id, user_id))
 }
 
 pub fn offer(db: State, viewer: Viewer, need_id: Str, need: Need) -> Offer {
@@ -43,17 +43,55 @@ pub data Bag { key day_id: Text, title: Text, date: time.Date, is_over: Bool, of
 
 // The earliest day comes first.
 export query mine(user: User, db: State, now: Now) -> List<Bag> {
-  viewer = access.viewer(db, user)
-  var bags = List<Bag>()
-  for (day_id, day) in db.days_in_order() {
-    offers = db.needs_of(day_id)
-      .map(((id, need)) => offer(db, viewer, id, need))
-      .filter(it => it.own.promised > 0)
-    if offers.is_empty() { continue }
-    bags.push(Bag { day_id, title: day.title, date: day.date, is_over: day.is_over(now), offers })
+  claim succeeds == (user.role >= 1 or db.families.row(user.id) is not none)
+  claim if fails {
+    fails calls.CallError(refusal) and identical(refusal, access.waiting())
   }
 
-  bags
+  claim if succeeds { identical(result, bags_of(db, user.id, now)) }
+
+  viewer = access.viewer(db, user)
+  bags = db.days_in_order().map(((day_id, day)) => bag(db, viewer, day_id, day, now))
+  prove identical(
+    bags,
+    db.days_in_order().map(((day_id, day)) => bag_of(db, user.id, day_id, day, now)),
+  )
+  bags.filter(it => not it.offers.is_empty())
+}
+
+fn bag(db: State, viewer: Viewer, day_id: Str, day: Day, now: Moment) -> Bag {
+  proved require identical(db.days.row(day_id), some(day))
+  claim succeeds and identical(result, bag_of(db, viewer.id, day_id, day, now))
+
+  offers = db.needs_of(day_id)
+    .map(((id, need)) => offer(db, viewer, id, need))
+    .filter(it => it.own.promised > 0)
+  Bag { day_id, title: day.title, date: day.date, is_over: day.is_over(now), offers }
+}
+
+// Each day for which this user has promised something.
+pub spec fn bags_of(db: State, user_id: Text, now: Moment) -> [Bag] {
+  db.days_in_order()
+    .map(((day_id, day)) => bag_of(db, user_id, day_id, day, now))
+    .filter(it => it.offers.size > 0)
+}
+
+pub spec fn bag_of(db: State, user_id: Text, day_id: Text, day: Day, now: Moment) -> Bag {
+  offers = db.needs_of(day_id).map(((need_id, need)) => Offer {
+    need_id,
+    name: need.name,
+    note: need.note,
+    date: day.date,
+    own: facts.progress(db, (need_id, user_id)),
+  })
+
+  Bag {
+    day_id,
+    title: day.title,
+    date: day.date,
+    is_over: now >= day.ends_at,
+    offers: offers.filter(it => it.own.promised > 0),
+  }
 }
 
 // `quantity` replaces what the parent had promised, and 0 takes the promise back. It may be more
