@@ -42,6 +42,9 @@ pub fn teacher(db: State, staff: Staff) -> Viewer {
 // Reads for the parent that an email is to, unless they've left. Nobody has signed in as them, so
 // main.stet limits who may call this.
 pub fn addressee(db: State, parent_id: Str) -> Reader? {
+  claim (result is none) == (db.families.row(parent_id) is none)
+  claim if result is some(reader) { reader.owner == parent_id }
+
   if db.families.has(parent_id) { private_rows.read_as(parent_id) } else { none }
 }
 

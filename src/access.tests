@@ -3,6 +3,7 @@ import server/access_test { Customer }
 import server/request_search
 import server/scenarios { Reply, TestClient, anonymous, wait }
 import server/two_worlds
+import ../share/supply { Count }
 import ./account { joined, signed_in }
 import ./arrivals { line_of, tick }
 import ./days { post_day }
@@ -10,7 +11,7 @@ import ./families { parent }
 import ./main { play }
 import ./needs { NeedDetails, post_need }
 import ./people { invited }
-import ./promises { Club, club, promise }
+import ./promises { Club, club, poster_of, promise }
 
 // This fails if a user can see or change what's another's, or use what's only for teachers. It
 // finds each export by itself. What the app is meant to share is listed here.
@@ -65,6 +66,86 @@ test "a parent can't tell which family failed to bring something" with scenarios
     promise(cy, clay, 4)
     expect post_day(cy, "2027-03-12") fails e and e.kind is :forbidden
     if is_day_over { wait(5 * 24h) }
+  })
+}
+
+test "nor can they tell when the families promised different amounts" with scenarios {
+  set_time_limit(5m)
+  two_worlds.run(play, worlds => {
+    Club { teacher, ann, bo, friday, clay } = club()
+    cy = parent(teacher, "cy", "Cruz")
+    promise(cy, clay, 2)
+    _ = worlds.secretly_either(
+      owner: teacher,
+      outsiders: [cy, joined("mal")],
+      () => {
+        promise(ann, clay, 3)
+        promise(bo, clay, 7)
+        let_down(teacher, friday, kept_by: "ann", failed_by: "bo")
+      },
+      () => {
+        promise(bo, clay, 3)
+        promise(ann, clay, 5)
+        let_down(teacher, friday, kept_by: "bo", failed_by: "ann")
+      },
+    )
+
+    promise(cy, clay, 4)
+    expect post_day(cy, "2027-03-12") fails e and e.kind is :forbidden
+  })
+}
+
+// Al is shown what the rest of the Okafors have yet to bring, so he sees that drop. But Ann may
+// just have changed her promise. If she has brought none, that removes its row.
+test "a parent can't tell that someone in their own family failed" with scenarios {
+  set_time_limit(5m)
+  brought: Count = each(0, 2)
+  two_worlds.run(play, worlds => {
+    Club { teacher, ann, bo, friday, clay } = club()
+    al = parent(teacher, "al", "Okafor")
+    for (person, quantity) in [(ann, 5), (al, 1), (bo, 4)] { promise(person, clay, quantity) }
+    tick(teacher, friday, "ann", brought)
+    ticket = Seen.of(line_of(teacher, friday, "ann").ticket)
+    offer = Seen.of(poster_of(ann, clay).offer)
+    _ = worlds.secretly_either(
+      owner: teacher,
+      outsiders: [al, bo],
+      () => teacher.post_call(Server.arrivals.tick_off(ticket, brought, is_missed: true)),
+      () => ann.post_call(Server.promises.set(offer, brought)),
+    )
+
+    expect poster_of(al, clay).figures.ours == 1
+    for person in [al, bo] {
+      promise(person, clay, 3)
+      expect post_day(person, "2027-03-12") fails e and e.kind is :forbidden
+    }
+  })
+}
+
+test "once the day is over, not even their own family can tell whether a parent came through"
+    with scenarios {
+  set_time_limit(5m)
+  two_worlds.run(play, worlds => {
+    Club { teacher, ann, bo, friday, clay } = club()
+    al = parent(teacher, "al", "Okafor")
+    wire = post_need(teacher, post_day(teacher, "2027-03-12"), "Wire", 4)
+    for (person, quantity) in [(ann, 5), (al, 1), (bo, 4)] {
+      promise(person, clay, quantity)
+      promise(person, wire, quantity)
+    }
+
+    wait(5 * 24h)
+    ticket = Seen.of(line_of(teacher, friday, "ann").ticket)
+    _ = worlds.secretly(
+      owner: teacher,
+      outsiders: [al, bo],
+      () => teacher.post_call(Server.arrivals.tick_off(ticket, 5)),
+    )
+
+    for person in [al, bo] {
+      promise(person, wire, 3)
+      expect post_day(person, "2027-03-19") fails e and e.kind is :forbidden
+    }
   })
 }
 

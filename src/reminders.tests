@@ -38,6 +38,23 @@ test "the afternoon before, a parent is sent one list of just what they've yet t
   })
 }
 
+test "a reminder has nothing of what the rest of the family promised, or failed to bring" {
+  play(() => {
+    Club { teacher, ann, friday, clay, .. } = club()
+    al = parent(teacher, "al", "Okafor")
+    promise(ann, clay, 5)
+    promise(ann, post_need(teacher, friday, "Wire", 2), 1)
+    promise(al, clay, 2)
+    tick(teacher, friday, "ann", 1, is_missed: true)
+    since = checkpoint()
+    wait(until_thursday + 2h)
+    for (name, expected) in [("al", "- Clay × 2"), ("ann", "- Wire × 1")] {
+      lines = last_as_reply(since.outgoing_calls("MAIL {name}@example.com")).body.lines()
+      expect lines.filter(line => line.starts_with("- ")) == [expected]
+    }
+  })
+}
+
 test "nobody is reminded who has brought everything, been let off or left" {
   play(() => {
     Club { teacher, ann, bo, friday, clay } = club()
