@@ -213,6 +213,20 @@ export mutation tick_off(
   count: Count,
   is_missed: Bool = false,
 ) {
+  spec promise = (seen.value.need_id, seen.value.parent_id)
+
+  // A tick is accepted if the teacher's screen is up to date, and changes only that promise's
+  // count.
+  claim succeeds
+    == ((old db).promises.row(promise) is not none
+      and seen.value.progress == facts.progress(old db, promise))
+  claim if succeeds {
+    identical(db, State { ..old db, arrivals: db.arrivals })
+      and db.arrivals.differs_only_at((old db).arrivals, promise)
+      and facts.arrived(db, promise) == count
+      and facts.is_missed(db, promise) == (is_missed and count < facts.promised(db, promise))
+  }
+
   Ticket { need_id, parent_id, .. } = seen.value
   key = (need_id, parent_id)
   if not db.promises.has(key) {

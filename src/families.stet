@@ -33,10 +33,17 @@ pub fn place(edit db: State, tx: Tx, person_id: Str, family: FamilyName) {
   // Leaving first lets a teacher correct the capitals of a family of one.
   db.families.remove(person_id)
   db.families.put(person_id, usual_spelling(db, family))
+  prove db.has_usual_spelling(person_id)
 }
 
 // If "okafor" and "Okafor" were two families, they could seem to back each other up.
 fn usual_spelling(db: State, typed: FamilyName) -> FamilyName {
+  claim unicode.name_key(result) == unicode.name_key(typed)
+  claim (any _, other in db.families.contents() { other == result })
+    or every _, other in db.families.contents() {
+      unicode.name_key(other) != unicode.name_key(typed)
+    }
+
   key = unicode.name_key(typed)
   db.families.all().values().first_where(family => unicode.name_key(family) == key) else typed
 }

@@ -2,6 +2,7 @@
 // synced to a log on disk before the reply is sent.
 import calls
 import time
+import unicode
 import server/members
 import server/private_rows { Private, Reader }
 import server/saved_state
@@ -131,6 +132,27 @@ pub fn State.progress(self, reader: Reader, need_id: Str) -> Progress {
   Progress { promised, arrived: arrival.count, is_missed: arrival.is_missed }
 }
 
+// Whether this person's family is spelled as someone else's is, or is like nobody else's.
+pub fn State.has_usual_spelling(self, user_id: Str) -> Bool {
+  spec rows = @families.contents()
+  claim result
+    == if @families.row(user_id) is some(own) {
+      (any id, other in rows { id != user_id and other == own }) or every id, other in rows {
+        id == user_id or unicode.name_key(other) != unicode.name_key(own)
+      }
+    }
+
+  name = @families.get(user_id) else return true
+  key = unicode.name_key(name)
+  everyone = @families.all().to_list()
+  prove every id, other in rows {
+    any row in everyone { row.0 == id and row.1 == other }
+  }
+
+  everyone.any(((id, other)) => id != user_id and other == name)
+    or everyone.all(((id, other)) => id == user_id or unicode.name_key(other) != key)
+}
+
 pub const database = saved_state.Database<State>.new()
 
 // Users sign in with an email address that they've shown is theirs. Their session is in a cookie.
@@ -154,12 +176,22 @@ pub State is saved_state.Stored {
     is_teacher = tx.role >= Role.teacher.rank()
 
     only_own_name = names.all_changes(before.names, (user_id, _, _) => user_id == tx.user_id)
-    tx.guard_rule("only a teacher can set someone else's name", only_own_name or is_teacher)
+    kept_names =
+      tx.keeps_rule("only a teacher can set someone else's name", only_own_name or is_teacher)
+    proved require kept_names
 
     same_families = families.all_changes(before.families, (_, _, _) => false)
     kept_families =
       tx.keeps_rule("only a teacher says who is in which family", is_teacher or same_families)
     proved require kept_families
+
+    // If "okafor" and "Okafor" were two families, they could seem to back each other up.
+    spelled_alike =
+      families.all_changes(before.families, (user_id, _, _) => after.has_usual_spelling(user_id))
+
+    kept_spelled_alike =
+      tx.keeps_rule("a family's name isn't given a second spelling", spelled_alike)
+    proved require kept_spelled_alike
 
     same_plans = days.all_changes(before.days, (_, _, _) => false)
       and needs.all_changes(before.needs, (_, _, _) => false)
@@ -219,7 +251,8 @@ pub State is saved_state.Stored {
         before.days,
         (id, _, day) => day is not none or needs.count_by(it => it.day, id) == 0,
       )
-    checks.guard_rule("every need is for a filming day", needs_have_days)
+    kept_needs_have_days = checks.keeps_rule("every need is for a filming day", needs_have_days)
+    proved require kept_needs_have_days
 
     promises_have_needs = promises.all_changes(
       before.promises,
@@ -229,7 +262,8 @@ pub State is saved_state.Stored {
         before.needs,
         (id, _, need) => need is not none or promises.count_under(id) == 0,
       )
-    checks.guard_rule("every promise is of a need", promises_have_needs)
+    kept_promises_have_needs = checks.keeps_rule("every promise is of a need", promises_have_needs)
+    proved require kept_promises_have_needs
 
     arrivals_have_promises = arrivals.all_changes(before.arrivals, (key, _, arrival) => {
       arrival is none or (promises.has(key) and arrival?.owner == key.1)

@@ -49,6 +49,14 @@ test "only a teacher says who is in which family" {
   expect not is_allowed("bo", db => db.families.remove("ann"))
 }
 
+test "a family's name isn't given a second spelling" {
+  expect is_allowed("teacher", db => db.families.put("mal", each("Okafor", "Okafur")))
+  expect not is_allowed(
+    "teacher",
+    db => db.families.put(each("ann", "mal"), each("okafor", "Okafor ")),
+  )
+}
+
 test "only a teacher can plan a filming day" {
   expect is_allowed("teacher", db => db.days.put("another", friday))
   expect not is_allowed("ann", db => db.days.put("another", friday))
@@ -82,6 +90,10 @@ test "a promise can't change once its day is over" {
 test "a promise stays a promise of the same thing" {
   expect is_allowed("teacher", db => db.needs.put("clay", Need { ..clay, wanted: 9 }))
   expect not is_allowed("teacher", db => db.needs.put("clay", Need { ..clay, name: "Wire" }))
+  expect not is_allowed("teacher", db => {
+    db.days.put("another", friday)
+    db.needs.put("clay", Need { ..clay, day_id: "another" })
+  })
 }
 
 test "every promise is of a need" {
@@ -105,6 +117,9 @@ test "a parent can't undo what a teacher has ticked off" {
   expect is_allowed("cy", db => db.promises.put(("clay", "cy"), promise_by("cy", 2)))
   expect not is_allowed("cy", db => db.promises.put(("clay", "cy"), promise_by("cy", 1)))
   expect not is_allowed("di", db => db.promises.put(("clay", "di"), promise_by("di", 2)))
+
+  ticked = each("cy", "di")
+  expect not is_allowed(ticked, db => db.promises.remove(("clay", ticked)))
 }
 
 test "every arrival is of its owner's promise" {
