@@ -1,6 +1,7 @@
 import test_tabs { css }
 import server/scenarios { TestClient, wait }
 import ../share/supply { Tally }
+import ./account { signed_in }
 import ./days { post_day }
 import ./families { move_to, parent }
 import ./main { play }
@@ -171,9 +172,19 @@ test "a day that's over says whether there was enough, and asks for nothing more
     tab = teacher.open_tab("/days/{friday}")
     expect tab.is_visible("Not from what was ticked off.") and tab.is_visible("6 short.")
     expect not tab.is_visible("Add to the board")
+      and not tab.is_visible("Copy a message for parents")
     tab.click("Tick off arrivals")
     tab.click("Tick off Clay from ann")
     expect tab.is_visible("Yes.")
+  })
+}
+
+test "a past day that had no needs isn't said to have had enough" with test_tabs {
+  play(() => {
+    teacher = signed_in("teacher")
+    monday = post_day(teacher, "2027-03-01")
+    wait(24h)
+    expect teacher.open_tab("/days/{monday}").texts(css(".answer")) == ["Nothing was listed."]
   })
 }
 

@@ -138,6 +138,39 @@ test "a parent sees what the rest of their family is bringing, and that more won
   })
 }
 
+test "what a parent has already brought doesn't change what their family is said to be bringing" {
+  play(() => {
+    Club { teacher, ann, friday, clay, .. } = club()
+    promise(ann, clay, 3)
+    promise(parent(teacher, "al", "Okafor"), clay, 4)
+    tick(teacher, friday, "ann", 2)
+    expect ann.open_tab("/").is_visible("Someone else in your family is bringing 4.")
+  })
+}
+
+test "a family is only told to bring things early if that would be enough" {
+  play(() => {
+    Club { ann, bo, clay, .. } = club()
+    promise(ann, clay, 5)
+    promise(bo, clay, 3)
+    expect ann.open_tab("/").texts(css(".advice"))
+      == ["It needs a backup from another family to be safe."]
+  })
+}
+
+test "a safe need is only called all here once it is" {
+  play(() => {
+    Club { teacher, ann, bo, friday, clay } = club()
+    for person in [ann, bo] { promise(person, clay, 6) }
+    tick(teacher, friday, "ann", 5)
+    tab = bo.open_tab("/")
+    expect tab.texts(css(".outlook")) == ["Enough even if any one family forgets."]
+    tick(teacher, friday, "ann", 6)
+    tab.reload()
+    expect tab.texts(css(".outlook")) == ["All here."]
+  })
+}
+
 test "a parent sees what's been ticked off, and is told why they can't take it back" {
   play(() => {
     Club { teacher, ann, friday, clay, .. } = club()

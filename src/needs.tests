@@ -61,6 +61,16 @@ test "a mistake in a need is explained" with test_tabs {
   })
 }
 
+test "a need can't be renamed to another that's on its day's list" {
+  play(() => {
+    Club { teacher, friday, clay, .. } = club()
+    _ = post_need(teacher, friday, "Wire", 2)
+    renaming = Edit.of(first_need(teacher, friday).details, NeedDetails { name: "WIRE", wanted: 6 })
+    expect teacher.send(Server.needs.change(clay, renaming)) fails e
+      and e.message == "That's already on this day's list."
+  })
+}
+
 test "nothing can be asked for a day that's over, or isn't there" {
   play(() => {
     teacher = signed_in("teacher")
@@ -116,5 +126,14 @@ test "a teacher's message for parents asks for what isn't safe, and names nobody
     expect opening == "Still wanted for filming on Friday, Mar 5:"
     expect wire == "- Wire: 5 more" and spare_clay == "- Clay: 4 spare, in case someone forgets"
     expect closing.starts_with("Can you help? http") and closing.ends_with("/?day={friday}")
+  })
+}
+
+test "there's no message for parents once every need is safe" with test_tabs {
+  play(() => {
+    Club { teacher, ann, bo, friday, clay } = club()
+    for person in [ann, bo] { promise(person, clay, 6) }
+    tab = teacher.open_tab("/days/{friday}")
+    expect tab.texts(css(".stamp")) == ["Safe"] and not tab.is_visible("Copy a message for parents")
   })
 }

@@ -81,3 +81,16 @@ test "the reminder moves with its day" {
     expect mail_count(since, "ann") == 1
   })
 }
+
+test "there's no reminder for a day that's moved closer than the afternoon before" {
+  play(() => {
+    Club { teacher, ann, friday, clay, .. } = club()
+    promise(ann, clay, 5)
+    wait(until_thursday)
+    since = checkpoint()
+    to_today = Edit.of(day_details("2027-03-05"), day_details("2027-03-04"))
+    _ = teacher.send(Server.days.change(friday, "UTC", to_today))
+    wait(2h)
+    expect mail_count(since, "ann") == 0
+  })
+}
