@@ -51,21 +51,14 @@ export query one(staff: Staff, db: State, now: Now, id: Text) -> ListedDay {
   describe(db, access.teacher(db, staff), id, now)
 }
 
-// Whether a day has the status of each of its needs, and no other. The verdict is made from these.
+// Whether a day has the true status of each of its needs in turn. The verdict is made from these.
 spec fn is_true_day(day: ListedDay, db: State, now: Moment) -> Bool {
+  its_needs = db.needs_of(day.id)
   day.is_over == (not facts.is_coming(db, day.id, now))
-    and (every id: Text {
-      if db.needs.row(id) is some(need) and need.day_id == day.id {
-        any status in day.statuses { facts.is_true_status(status, db, id, need, now) }
-      }
-    })
-    and (every status in day.statuses {
-      any id: Text {
-        db.needs.row(id) is some(need)
-          and need.day_id == day.id
-          and facts.is_true_status(status, db, id, need, now)
-      }
-    })
+    and day.statuses.size == its_needs.size
+    and every i in 0..its_needs.size {
+      facts.is_true_status(day.statuses[i], db, its_needs[i].0, its_needs[i].1, now)
+    }
 }
 
 fn describe(db: State, teacher: Viewer, id: Str, now: Moment) -> ListedDay {

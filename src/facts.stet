@@ -91,6 +91,45 @@ pub spec fn share_of(db: State, key: PromiseKey, is_in_time: Bool, family: Text?
   if db.families.row(key.1) == family { outstanding(db, key, is_in_time) } else { 0 }
 }
 
+// Whether a tally has the need's true figures, apart from the promises of `left_out`.
+pub spec fn is_true_tally(
+  tally: Tally,
+  db: State,
+  need_id: Str,
+  need: Need,
+  now: Moment,
+  left_out: Text?,
+) -> Bool {
+  worst = tally.in_hand + tally.promised - tally.largest
+  tally.wanted == need.wanted
+    and tally.in_hand == here(db, need_id, need)
+    and tally.in_hand + tally.promised == on_the_day(db, need_id, need, now, left_out, none)
+    and (every family: Text {
+      on_the_day(db, need_id, need, now, left_out, family) >= worst
+    })
+    and (any family: Text {
+      on_the_day(db, need_id, need, now, left_out, family) == worst
+    })
+}
+
+// Rule 1 of NOTES.md.
+pub spec fn is_true_status(
+  status: Status,
+  db: State,
+  need_id: Str,
+  need: Need,
+  now: Moment,
+) -> Bool {
+  survives_any_family = every family: Text {
+    on_the_day(db, need_id, need, now, none, family) >= need.wanted
+  }
+
+  (status is :safe) == survives_any_family
+    and (status is :short) == (on_the_day(db, need_id, need, now, none, none) < need.wanted)
+}
+
+// ## Lemmas
+
 // A family's forgetting loses just what it owes.
 pub proof fn forgetting_loses(
   db: State,
@@ -152,43 +191,6 @@ proof fn totals_agree(
     of_b,
     key => kept(b, key, is_in_time, one, another),
   )
-}
-
-// Whether a tally has the need's true figures, apart from the promises of `left_out`.
-pub spec fn is_true_tally(
-  tally: Tally,
-  db: State,
-  need_id: Str,
-  need: Need,
-  now: Moment,
-  left_out: Text?,
-) -> Bool {
-  worst = tally.in_hand + tally.promised - tally.largest
-  tally.wanted == need.wanted
-    and tally.in_hand == here(db, need_id, need)
-    and tally.in_hand + tally.promised == on_the_day(db, need_id, need, now, left_out, none)
-    and (every family: Text {
-      on_the_day(db, need_id, need, now, left_out, family) >= worst
-    })
-    and (any family: Text {
-      on_the_day(db, need_id, need, now, left_out, family) == worst
-    })
-}
-
-// Rule 1 of NOTES.md.
-pub spec fn is_true_status(
-  status: Status,
-  db: State,
-  need_id: Str,
-  need: Need,
-  now: Moment,
-) -> Bool {
-  survives_any_family = every family: Text {
-    on_the_day(db, need_id, need, now, none, family) >= need.wanted
-  }
-
-  (status is :safe) == survives_any_family
-    and (status is :short) == (on_the_day(db, need_id, need, now, none, none) < need.wanted)
 }
 
 // A tally is true of two states alike if each promise adds the same to both.
