@@ -5,7 +5,8 @@ The brief leaves these open. Each has the answer that the app gives today.
 
 - **Who says what a family is?** A teacher does. Two parents in one home forget together, so their promises count as one. If a teacher gives them two family names, a need can look safer than it is.
 - **May a parent see that they themselves didn't bring something?** Yes, but nobody else's failure, even in their own family.
-- **Is a need that's short next month shakier than one that's covered for tomorrow?** Yes. Short needs come first, then covered, then safe. Within each, the sooner day comes first, and then the need with the smallest share left if one family forgot.
+- **Is a failure hidden well enough from the rest of its family?** The advice needs what they have yet to bring, so a parent sees that figure, and sees it drop with nothing arriving when a teacher marks a relative's promise as not coming. That looks just as if the relative had taken it back, and they can't tell which happened without asking. They can also see that it's still to come on the evening of the day itself, or if a past day is moved to a later date. Hiding all of that would mean giving no advice.
+- **Is a need that's short next month shakier than one that's covered for tomorrow?** Yes. Short needs come first, then covered, then safe. Within each, the sooner day comes first, and then the need with the smallest share left if one family forgot. Needs that still tie are in the order of posting, by day and then by need.
 - **Has a parent failed if they take a promise back?** No, even on the day itself, since the board is better off knowing. Nothing is kept of it, so the teacher doesn't see it.
 - **Can the figures give a family away?** The board has totals and the size of the largest promise, with no names. A parent who has been told in person who promised what can watch those change.
 
@@ -34,5 +35,6 @@ The brief leaves these open. Each has the answer that the app gives today.
 - A day can't list the same name twice. Names of needs and of families are the same whatever their capitals.
 - Promises follow a parent who is moved to another family. For someone who is in none, only what has arrived is counted.
 - Disabling someone takes them out of their family, and enabling them doesn't put them back.
+- The numbers in the teacher's message for parents are what it would take from a family that hasn't promised any.
 - A day that starts from another's list copies its needs and notes, and not its promises or what the school had.
 - The reminder goes at 4 pm on the day before (an hour either way if the clocks change), to each parent who has something left to bring. There's none if the date was set later than that.

@@ -12,30 +12,52 @@ Open http://127.0.0.1:8081, and sign in with those as the teacher. Post a day un
 Any teacher can make another, and can demote or disable any teacher but themselves.
 
 ## What's proved
-`stet prove` shows these for every input.
-- **Given a list of what each parent has yet to bring,** a need is safe just when no one family's forgetting would leave too little, and short just when all the promises wouldn't be enough. Making that list from the saved promises is only tested.
-- **For one promise,** nothing counts both as here and as still to come, and nothing counts as not brought unless the day is over or a teacher has said so.
-- **The sort of the board** drops nothing, and puts short before covered before safe. The order within those is only tested.
-- **Given the other families' figures,** the number that a parent is told would cover a need, or make it safe, is the least that would. Getting those figures is only tested.
+`stet prove` shows these for any saved rows and any input. They're about calls that don't panic, and they take the word of Stet's store and sign-in code.
+
+### What the server sends
+- **A need is called safe just when no one family's forgetting would leave too little,** and short just when all the promises wouldn't be enough. That goes by the saved promises, arrivals and families. Nothing counts both as here and as still to come, and nothing more is expected from someone who has left, been marked as not coming or run out of time. It holds on the board, on a teacher's page for a day, and for each day in their calendar.
+- **The board has every need of a coming day once, and no other.** Short comes before covered before safe, then the sooner day, and then the smallest share left if one family forgot. Every teacher and every parent in a family gets it, and nobody else does.
+- **A teacher's list for a day has each of its promises once,** under the right parent and family. The list of what wasn't brought leaves out no failure, and blames nobody wrongly.
+- **A parent's list has just their own promises,** and what became of each.
+
+### That only a teacher sees who failed
+- **A parent's board shows nothing of other people's promises but each coming need's totals,** with their own family and without it. Their own list, their account and any refusal of a promise show nothing of them at all.
+- **In those totals, a promise that's marked as not coming looks just like one that was taken back,** even in the parent's own family. Days that are over make no difference to them.
+- The proof covers the four calls that are named in src/privacy.stet, so a call that's added later is only tested. It says nothing of timing, of email, or of what a parent can guess from the totals (NOTES.md).
+- **A signed-in person's right to read promises** covers only their own, unless they're a teacher. The compiler checks that the only other readers are the totals, the reminder email and the rules.
+
+### What the page works out
+Each of these is about a function that's given the server's figures. That the views give it the right ones, and put its answer into the right words, is only tested.
+- **A day's verdict** is yes just when it has needs and all are safe, and no just when one is short.
+- **The status that the form says a promise would give** is the one that the need has once it's saved, if nothing else has changed.
+- **The number that a parent is told would cover a need, or make it safe,** is the least that would.
+- **A covered need rests on** just the families whose forgetting would leave it short.
+- **The message for parents** lists just the needs that aren't safe, with the short ones first. Each number is the least that would cover the need, or make it safe, if it came from a family that hasn't promised any. From one that has, it may not be enough to make it safe.
+- **The meter's blocks** add up to what's wanted, and agree with the need's status.
+
+### What can change
+- **A parent's promise is accepted just when** they're in a family, the day isn't over, their screen is up to date, and it doesn't undo what a teacher has ticked off. **A teacher's tick is accepted just when** the promise is as they saw it. Each saves the number that was given, and touches no other promise.
 - **No change to the saved data** lets:
   - anyone make, change or take back another's promise, except that it goes when its need is removed;
   - a promise change after its day's saved end, or once it's marked as not coming, or drop below what has arrived;
-  - anyone but a teacher change days, needs, families or arrivals;
-  - a need be renamed while it's promised.
-
-  That the right changes are accepted, and that a day ends at the right midnight, is only tested.
-- **A signed-in person's right to read promises** covers only their own, unless they're a teacher. The compiler checks that the only other readers are the totals, the reminder email and the rules.
+  - anyone but a teacher change days, needs, families, arrivals or someone else's name;
+  - a need be renamed while it's promised, or move to another day;
+  - a need outlive its day, or a promise its need;
+  - someone be put in a family under a second spelling of its name.
 
 ## What's only tested
-- That a parent can't tell which family failed. A scene is played twice with the families swapped, and everything that a third parent can get from the server has to be the same.
-- That the server's figures match a plain model, through random promises, ticks and changes of family.
-- Screens that are out of date, people acting at once, lost replies, crashes, past dates, strangers and reminders.
-- The figures, lists and blocks on each screen. Nothing about the drawing of the page is proved.
+- That a teacher's other changes are accepted and do what they say, that a day ends at the right midnight, and that someone who is disabled leaves their family.
+- That the calls for teachers refuse everyone else, and that no other call shows a parent who failed. Scenes are played twice with a different failure, and everything that an onlooker can get from the server has to be the same. The onlookers are in the same family, in another and in none, and the promises are equal and unequal. These scenes never get as far as resetting a password.
+- Who is sent a reminder, when, and what's in it.
+- That the calendar leaves no day out, and the order of every list but the board.
+- The whole way from what people do to what the board says, against a plain model, through random promises, ticks and changes of family.
+- Screens that are out of date, people acting at once, lost replies, crashes, past dates and strangers.
+- What each screen draws, including what the rest of a parent's family is said to be bringing.
 
-That no need, promise or arrival outlives what it belongs to is checked on every change.
+That no arrival outlives its promise is checked on every change, and isn't proved. The proof about what a promise would do relies on it.
 
 ## Reading the code
-Start with share/supply.stet, which has the idea. src/state.stet has the saved data and its rules, and src/access.stet says who may see what. The other files in src/ export what the screens in site/src/ call. `stet test` runs the tests, which are in the .tests files.
+Start with share/supply.stet, which has the idea. src/state.stet has the saved data and its rules, and src/access.stet says who may see what. src/facts.stet says what the saved rows mean, for the claims to compare with, and privacy.stet, previews.stet and sums.stet have only proofs. The other files in src/ export what the screens in site/src/ call, and site/src/answers.stet has what the page works out for itself. `stet test` runs the tests, which are in the .tests files.
 
 The page uses Stet's look, data tables, dialogs, menus, tabs, toasts, combobox and icons. It leaves out tooltips, since most parents will be on phones, so the meter has a key instead. A parent's list for a day is a plain list, since it's a few lines with nothing to sort.
 
