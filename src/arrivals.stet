@@ -102,12 +102,26 @@ fn lines(db: State, teacher: Viewer, day_id: Str, now: Moment) -> List<Line> {
     invariant found.all_distinct(it => it.key())
     invariant every i in 0..done { has_promises_of(found, db, needs[i].0) }
 
-    more = db.promises_of(need_id).map(key => line(db, teacher, key, need, day, now))
-    prove has_promises_of(more, db, need_id)
-    found.append(more)
+    found.append(need_lines(db, teacher, need_id, need, day, now))
   }
 
   found
+}
+
+fn need_lines(
+  db: State,
+  teacher: Viewer,
+  id: Str,
+  need: Need,
+  day: Day,
+  now: Moment,
+) -> List<Line> {
+  proved require teacher.is_teacher, identical(db.needs.row(id), some(need))
+  proved require identical(db.days.row(need.day_id), some(day))
+  claim succeeds and every it in result { it.ticket.need_id == id and is_true_line(it, db, now) }
+  claim succeeds and has_promises_of(result, db, id) and result.all_distinct(it => it.key())
+
+  db.promises_of(id).map(key => line(db, teacher, key, need, day, now))
 }
 
 fn line(db: State, teacher: Viewer, key: PromiseKey, need: Need, day: Day, now: Moment) -> Line {
