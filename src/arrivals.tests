@@ -140,6 +140,27 @@ test "a teacher ticks off all of one promise and part of another, and corrects a
   })
 }
 
+test "correcting a count doesn't bring back a promise that isn't coming" with test_tabs {
+  play(() => {
+    Club { teacher, ann, bo, friday, clay } = club()
+    for person in [ann, bo] { promise(person, clay, 6) }
+    tick(teacher, friday, "ann", 1, is_missed: true)
+    tab = teacher.open_tab("/days/{friday}?tab=arrivals")
+    tab.click("More for Clay from ann")
+    count = each(0, 2)
+    if count == 0 {
+      tab.click("Untick")
+    } else {
+      tab.click("A different number arrived…")
+      tab.type("How many have arrived in all?", "{count}")
+      tab.click("Save")
+    }
+
+    expect tally_of(bo, clay) == Tally { wanted: 6, in_hand: count, promised: 6, largest: 6 }
+    expect teacher.send(Server.arrivals.not_brought()).map(it => it.not_brought) == [6 - count]
+  })
+}
+
 test "a teacher sees which families a covered need rests on" with test_tabs {
   play(() => {
     Club { teacher, ann, bo, friday, clay } = club()
