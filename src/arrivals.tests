@@ -1,4 +1,4 @@
-import test_tabs { css }
+import test_tabs { BrowserTab, css }
 import server/scenarios { TestClient, wait }
 import ../share/supply { Tally }
 import ./account { signed_in }
@@ -159,6 +159,69 @@ test "correcting a count doesn't bring back a promise that isn't coming" with te
     expect tally_of(bo, clay) == Tally { wanted: 6, in_hand: count, promised: 6, largest: 6 }
     expect teacher.send(Server.arrivals.not_brought()).map(it => it.not_brought) == [6 - count]
   })
+}
+
+type Brought = Int where 0 <= it <= 4
+
+// Each of a teacher's controls for one promise.
+type Press =
+  | ticks_all
+  | unticks
+  | counts(Brought)
+  | counts_and_clicks_box(Brought)
+  | gives_up
+  | expects_again
+
+// A mark only changes when the teacher says so, or when there's nothing left to come.
+test "each control changes just what it says it does" (presses: [Press; 16]) with test_tabs {
+  set_time_limit(5m)
+  play(() => {
+    Club { teacher, ann, friday, clay, .. } = club()
+    promise(ann, clay, 4)
+    tab = teacher.open_tab("/days/{friday}?tab=arrivals")
+    var arrived = 0, is_missed = false
+
+    for press in presses {
+      match press {
+        :ticks_all if arrived < 4 => {
+          tab.click("Tick off Clay from ann")
+          arrived = 4
+        }
+        :unticks if arrived > 0 => {
+          choose(tab, "Untick")
+          arrived = 0
+        }
+        :counts(count) | :counts_and_clicks_box(count) => {
+          choose(tab, "A different number arrived…")
+          tab.type("How many have arrived in all?", "{count}")
+          if press is :counts_and_clicks_box(_) {
+            tab.click("No more are coming")
+            is_missed = not is_missed
+          }
+
+          tab.click("Save")
+          arrived = count
+        }
+        :gives_up if arrived < 4 and not is_missed => {
+          choose(tab, if arrived == 0 { "It isn't coming" } else { "The rest isn't coming" })
+          is_missed = true
+        }
+        :expects_again if is_missed => {
+          choose(tab, "It's coming after all")
+          is_missed = false
+        }
+        else => continue
+      }
+
+      if arrived == 4 { is_missed = false }
+      expect poster_of(ann, clay).offer.own == Progress { promised: 4, arrived, is_missed }
+    }
+  })
+}
+
+fn choose(tab: BrowserTab, item: Str) {
+  tab.click("More for Clay from ann")
+  tab.click(item)
 }
 
 test "a teacher sees which families a covered need rests on" with test_tabs {
