@@ -31,6 +31,7 @@ The brief leaves these open. Each has the answer that the app gives today.
 - A day is over at midnight, in the time zone of the device that last set its date. It can't be given a date that has passed.
 - Moving a day takes its promises along, and a day that's over can be moved to a later date. Parents aren't emailed when a day is moved, or when a day or a need is removed.
 - A teacher can still tick things off after the day. Until then, whatever wasn't ticked off counts as not brought.
+- A promise stays marked as not coming, however its count is corrected, until a teacher says that it's coming after all or ticks off all of it.
 - Quantities are whole numbers up to 999. A parent may promise more than is wanted, and more may arrive than was promised.
 - A day can't list the same name twice. Names of needs and of families are the same whatever their capitals.
 - Promises follow a parent who is moved to another family. For someone who is in none, only what has arrived is counted.

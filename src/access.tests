@@ -139,7 +139,7 @@ test "once the day is over, not even their own family can tell whether a parent 
     _ = worlds.secretly(
       owner: teacher,
       outsiders: [al, bo],
-      () => teacher.post_call(Server.arrivals.tick_off(ticket, 5)),
+      () => teacher.post_call(Server.arrivals.tick_off(ticket, 5, false)),
     )
 
     for person in [al, bo] {

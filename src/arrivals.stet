@@ -225,7 +225,7 @@ export mutation tick_off(
   edit db: State,
   seen: Seen<Ticket>,
   count: Count,
-  is_missed: Bool = false,
+  is_missed: Bool,
 ) {
   spec promise = (seen.value.need_id, seen.value.parent_id)
 

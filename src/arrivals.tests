@@ -1,4 +1,4 @@
-import test_tabs { BrowserTab, css }
+import test_tabs { BrowserTab, becomes_true, css }
 import server/scenarios { TestClient, wait }
 import ../share/supply { Tally }
 import ./account { signed_in }
@@ -74,7 +74,7 @@ test "a parent can't tick anything off, or see the list" {
     Club { teacher, ann, friday, clay, .. } = club()
     promise(ann, clay, 4)
     seen = Seen.of(line_of(teacher, friday, "ann").ticket)
-    expect ann.send(Server.arrivals.tick_off(seen, 4)) fails e and e.kind is :forbidden
+    expect ann.send(Server.arrivals.tick_off(seen, 4, false)) fails e and e.kind is :forbidden
     expect ann.send(Server.arrivals.of_day(friday)) fails e and e.kind is :forbidden
   })
 }
@@ -83,7 +83,7 @@ test "a tick is refused if the promise has changed or gone since the teacher saw
   play(() => {
     Club { teacher, ann, friday, clay, .. } = club()
     promise(ann, clay, 4)
-    ticking = Server.arrivals.tick_off(Seen.of(line_of(teacher, friday, "ann").ticket), 4)
+    ticking = Server.arrivals.tick_off(Seen.of(line_of(teacher, friday, "ann").ticket), 4, false)
 
     promise(ann, clay, 2)
     expect teacher.send(ticking) fails e and e.code == "changed_elsewhere"
@@ -158,6 +158,22 @@ test "correcting a count doesn't bring back a promise that isn't coming" with te
 
     expect tally_of(bo, clay) == Tally { wanted: 6, in_hand: count, promised: 6, largest: 6 }
     expect teacher.send(Server.arrivals.not_brought()).map(it => it.not_brought) == [6 - count]
+  })
+}
+
+test "a count that's being typed doesn't undo another teacher's mark" with test_tabs {
+  play(() => {
+    Club { teacher, ann, friday, clay, .. } = club()
+    promise(ann, clay, 6)
+    tab = teacher.open_tab("/days/{friday}?tab=arrivals")
+    choose(tab, "A different number arrived…")
+    tab.type("How many have arrived in all?", "2")
+    tick(teacher, friday, "ann", 1, is_missed: true)
+    expect becomes_true(15s, () => tab.is_checked("No more are coming"))
+    tab.click("Save")
+    expect tab.has_text(css("dialog"), "That wasn't saved")
+    tab.click("Save")
+    expect line_of(teacher, friday, "ann").not_brought == 4
   })
 }
 

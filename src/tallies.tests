@@ -95,7 +95,7 @@ test "a parent takes a promise back just as the teacher ticks it off, and only o
     Club { teacher, ann, friday, clay, .. } = club()
     promise(ann, clay, 4)
     taking_back = Server.promises.set(Seen.of(poster_of(ann, clay).offer), 0)
-    ticking = Server.arrivals.tick_off(Seen.of(line_of(teacher, friday, "ann").ticket), 4)
+    ticking = Server.arrivals.tick_off(Seen.of(line_of(teacher, friday, "ann").ticket), 4, false)
     simulate(only: [], () => {
       replies = tasks.map_index(2, i => if i == 0 {
         ann.post_call(taking_back)

@@ -59,7 +59,7 @@ pub view TickButtons(line: Line) {
   live is_complete = @progress.arrived >= @progress.promised
   var is_counting = false
 
-  fn tick_off(count: Count, is_missed: Bool = false) {
+  fn tick_off(count: Count, is_missed: Bool) {
     await Server.arrivals.tick_off(@decision.seen, count, is_missed)
   }
 
@@ -68,7 +68,7 @@ pub view TickButtons(line: Line) {
       <button
         class="small"
         aria-label="Tick off {@what}"
-        on.click={await tick_off(@progress.promised)}
+        on.click={await tick_off(@progress.promised, is_missed: false)}
       >
         <Icon name={icons.check}/>
         "Tick off"
@@ -83,12 +83,12 @@ pub view TickButtons(line: Line) {
         </menus.MenuItem>
       }
       if @progress.is_missed {
-        <menus.MenuItem on.click={await tick_off(@progress.arrived)}>
+        <menus.MenuItem on.click={await tick_off(@progress.arrived, is_missed: false)}>
           "It's coming after all"
         </menus.MenuItem>
       }
       if @progress.arrived > 0 {
-        <menus.MenuItem on.click={await tick_off(0)}>"Untick"</menus.MenuItem>
+        <menus.MenuItem on.click={await tick_off(0, @progress.is_missed)}>"Untick"</menus.MenuItem>
       }
     </menus.Menu>
   </div>
@@ -112,7 +112,10 @@ pub view TickButtons(line: Line) {
           required
           autofocus
         />
-        <label><input type="checkbox" name="is_missed"/>"No more are coming"</label>
+        <label>
+          <input type="checkbox" name="is_missed" checked={@progress.is_missed}/>
+          "No more are coming"
+        </label>
         <footer>
           <button type="button" on.click={@is_counting = false}>"Cancel"</button>
           <button class="primary">"Save"</button>
