@@ -1,8 +1,11 @@
 import test_tabs { css }
 import server/scenarios { TestClient }
 import ./account { joined, signed_in }
+import ./days { post_day }
 import ./main { play }
+import ./needs { post_need }
 import ./people { id_of, person_named }
+import ./promises { Club, club, promise, tally_of }
 
 with scenarios
 
@@ -73,5 +76,65 @@ test "someone who is disabled leaves their family, and can't be put in one" {
     teacher.send(Server.people.set_disabled(id_of(teacher, "ann"), true))
     expect person_named(teacher, "ann").family is none
     expect move_to(teacher, "ann", "Okafor") fails e and e.message.contains("Enable it first")
+  })
+}
+
+// ## Names that read the same
+
+type Piece = plain_e | accented_e | letter_i | double_s | gap | apostrophe | quote | dash
+
+// What different keyboards, and pasting, make of what a reader takes for one thing.
+fn ways_to_type(piece: Piece) -> List<Text> {
+  match piece {
+    :plain_e => ["e", "E", "e\u{200b}", "\u{ad}e", "\u{200e}E"]
+    :accented_e => ["é", "É", "e\u{301}", "E\u{301}"]
+    :letter_i => ["i", "I", "ı", "İ"]
+    :double_s => ["ss", "SS", "ß"]
+    :gap => [" ", "  ", "\u{a0}", "\t", " \u{200b} ", "\u{3000}"]
+    :apostrophe => ["'", "’", "‘", "ʼ", "`", "´"]
+    :quote => ["\"", "“", "”"]
+    :dash => ["-", "‐", "‑", "–", "—", "−"]
+  }
+}
+
+data Spelling { ways: [u8; 3], has_space_before: Bool, has_space_after: Bool }
+
+fn Spelling.of_name(self, pieces: [Piece; 3]) -> FamilyName {
+  var name: Text = if @has_space_before { " x" } else { "x" }
+  for i, piece in pieces {
+    choices = ways_to_type(piece)
+    name.add("{choices[Int(@ways[i]) % choices.size]}x")
+  }
+
+  if @has_space_after { "{name} " } else { name }
+}
+
+// Two names as they were typed. Unless `slip` changes a piece, they read the same.
+data TwoNames { pieces: [Piece; 3], first: Spelling, second: Spelling, slip: Piece? }
+
+fn TwoNames.typed(self) -> (FamilyName, FamilyName) {
+  second_pieces = [@slip else @pieces[0], @pieces[1], @pieces[2]]
+  (@first.of_name(@pieces), @second.of_name(second_pieces))
+}
+
+fn TwoNames.read_the_same(self) -> Bool { @slip is none or @slip == @pieces[0] }
+
+test "names are of one family, or of one need, just when they read the same" (
+  cases: [TwoNames; 8],
+) {
+  set_time_limit(5m)
+  play(() => {
+    Club { teacher, ann, bo, clay, .. } = club()
+    for person in [ann, bo] { promise(person, clay, 6) }
+    for names in cases {
+      (first, second) = names.typed()
+      move_to(teacher, "ann", first)
+      move_to(teacher, "bo", second)
+      expect (tally_of(ann, clay).status() is :covered) == names.read_the_same()
+
+      day = post_day(teacher, "2027-03-12")
+      _ = post_need(teacher, day, first, 1)
+      expect (post_need(teacher, day, second, 1) fails _) == names.read_the_same()
+    }
   })
 }
