@@ -33,7 +33,7 @@ The brief leaves these open. Each has the answer that the app gives today.
 - A teacher can still tick things off after the day. Until then, whatever wasn't ticked off counts as not brought.
 - A promise stays marked as not coming, however its count is corrected, until a teacher says that it's coming after all or ticks off all of it.
 - Quantities are whole numbers up to 999. A parent may promise more than is wanted, and more may arrive than was promised.
-- A day can't list the same name twice. Names of needs and of families are the same whatever their capitals.
+- A day can't list the same name twice. Names of needs and of families are the same whatever their capitals, the size of their gaps, any invisible characters, or the style of their apostrophes, quotes and dashes. Accents count, so Müller and Muller are two families.
 - Promises follow a parent who is moved to another family. For someone who is in none, only what has arrived is counted.
 - Disabling someone takes them out of their family, and enabling them doesn't put them back.
 - The numbers in the teacher's message for parents are what it would take from a family that hasn't promised any.

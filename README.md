@@ -43,7 +43,7 @@ Each of these is about a function that's given the server's figures. That the vi
   - anyone but a teacher change days, needs, families, arrivals or someone else's name;
   - a need be renamed while it's promised, or move to another day;
   - a need outlive its day, or a promise its need;
-  - someone be put in a family under a second spelling of its name.
+  - someone be put in a family under a second spelling of its name. Which spellings are of one name is only tested, and a misspelling makes a new family.
 
 ## What's only tested
 - That a teacher's other changes are accepted and do what they say, that a day ends at the right midnight, and that someone who is disabled leaves their family.

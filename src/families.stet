@@ -1,7 +1,7 @@
 // Who is in which family. A family is just a name that a teacher has given to one or more people.
 import calls { Seen }
-import unicode
 import server/backend { Staff, Tx }
+import ../share/spelling
 import ./state { State }
 
 pub type FamilyName = state.FamilyName
@@ -38,12 +38,10 @@ pub fn place(edit db: State, tx: Tx, person_id: Str, family: FamilyName) {
 
 // If "okafor" and "Okafor" were two families, they could seem to back each other up.
 fn usual_spelling(db: State, typed: FamilyName) -> FamilyName {
-  claim unicode.name_key(result) == unicode.name_key(typed)
+  claim spelling.key(result) == spelling.key(typed)
   claim (any _, other in db.families.contents() { other == result })
-    or every _, other in db.families.contents() {
-      unicode.name_key(other) != unicode.name_key(typed)
-    }
+    or every _, other in db.families.contents() { spelling.key(other) != spelling.key(typed) }
 
-  key = unicode.name_key(typed)
-  db.families.all().values().first_where(family => unicode.name_key(family) == key) else typed
+  key = spelling.key(typed)
+  db.families.all().values().first_where(family => spelling.key(family) == key) else typed
 }

@@ -1,7 +1,7 @@
 // What each filming day needs, as a teacher posts it.
 import calls { Edit, Seen }
-import unicode
 import server/backend { Now, Staff, Tx }
+import ../share/spelling
 import ../share/supply { Count, Quantity, Tally }
 import ./access { Viewer }
 import ./facts
@@ -76,23 +76,26 @@ export mutation change(
 ) -> NeedDetails {
   saved = db.need(id)
   changed = details.over(NeedDetails(saved))
-  if changed.name != saved.name and db.promises.count_under(id) > 0 {
-    fail calls.invalid(
-      "Someone has already promised {saved.name}, so it can't be renamed. Add a note, or a new need.",
-      field: "name",
-    )
+  if changed.name != saved.name {
+    if db.promises.count_under(id) > 0 {
+      fail calls.invalid(
+        "Someone has already promised {saved.name}, so it can't be renamed. Add a note, or a new need.",
+        field: "name",
+      )
+    }
+
+    check_not_listed(db, saved.day_id, id, changed.name)
   }
 
-  check_not_listed(db, saved.day_id, id, changed.name)
   db.needs.put(id, changed.to_need(saved.day_id))
   changed
 }
 
 // If clay were listed twice, a parent might promise the same block to both.
 fn check_not_listed(db: State, day_id: Str, id: Str, name: Str) {
-  key = unicode.name_key(name)
+  key = spelling.key(name)
   is_listed = db.needs_of(day_id)
-    .any(((other_id, other)) => other_id != id and unicode.name_key(other.name) == key)
+    .any(((other_id, other)) => other_id != id and spelling.key(other.name) == key)
   if is_listed {
     fail calls.invalid("That's already on this day's list.", field: "name")
   }

@@ -2,12 +2,12 @@
 // synced to a log on disk before the reply is sent.
 import calls
 import time
-import unicode
 import server/members
 import server/private_rows { Private, Reader }
 import server/saved_state
 import server/store
 import ../share/progress { Progress }
+import ../share/spelling
 import ../share/supply { Count, Quantity }
 import ./facts
 import ./roles { Role }
@@ -137,20 +137,19 @@ pub fn State.has_usual_spelling(self, user_id: Str) -> Bool {
   spec rows = @families.contents()
   claim result
     == if @families.row(user_id) is some(own) {
-      (any id, other in rows { id != user_id and other == own }) or every id, other in rows {
-        id == user_id or unicode.name_key(other) != unicode.name_key(own)
-      }
+      (any id, other in rows { id != user_id and other == own })
+        or every id, other in rows { id == user_id or spelling.key(other) != spelling.key(own) }
     }
 
   name = @families.get(user_id) else return true
-  key = unicode.name_key(name)
+  key = spelling.key(name)
   everyone = @families.all().to_list()
   prove every id, other in rows {
     any row in everyone { row.0 == id and row.1 == other }
   }
 
   everyone.any(((id, other)) => id != user_id and other == name)
-    or everyone.all(((id, other)) => id == user_id or unicode.name_key(other) != key)
+    or everyone.all(((id, other)) => id == user_id or spelling.key(other) != key)
 }
 
 pub const database = saved_state.Database<State>.new()

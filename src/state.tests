@@ -53,7 +53,7 @@ test "a family's name isn't given a second spelling" {
   expect is_allowed("teacher", db => db.families.put("mal", each("Okafor", "Okafur")))
   expect not is_allowed(
     "teacher",
-    db => db.families.put(each("ann", "mal"), each("okafor", "Okafor ")),
+    db => db.families.put(each("ann", "mal"), each("okafor", "Okafor ", "Oka\u{ad}for")),
   )
 }
 
