@@ -39,6 +39,18 @@ test "a teacher puts a newcomer in a family, and is told who else is in it" with
   })
 }
 
+test "a teacher is told who is in a family whose name was saved with a space after it"
+    with test_tabs {
+  play(() => {
+    teacher = signed_in("teacher")
+    (_, _) = (parent(teacher, "ann", "Okafor "), joined("bo"))
+    tab = teacher.open_tab("/people")
+    tab.click("Choose a family for bo")
+    tab.type("Family", each("Okafor", "Okafor "))
+    expect tab.is_visible("Their promises will count as one with those of ann.")
+  })
+}
+
 test "a parent can't choose their own family" {
   play(() => {
     (teacher, ann) = (signed_in("teacher"), joined("ann"))
