@@ -150,3 +150,26 @@ test "names are of one family, or of one need, just when they read the same" (
     }
   })
 }
+
+test "a teacher is told of relatives just when saving would give someone them" (
+  cases: [TwoNames; 3],
+) with test_tabs {
+  set_time_limit(5m)
+  play(() => {
+    teacher = signed_in("teacher")
+    (ann, bo) = (joined("ann"), joined("bo"))
+    for names in cases {
+      (first, second) = names.typed()
+      move_to(teacher, "bo", none)
+      move_to(teacher, "ann", first)
+      tab = teacher.open_tab("/people")
+      tab.click("Choose a family for bo")
+      tab.type("Family", second)
+      was_told = tab.is_visible("Their promises will count as one with those of ann.")
+      tab.press_in("Save", "enter")
+      tab.close()
+      family = bo.send(Server.account.me()).family else panic("it was just saved")
+      expect was_told == (family == ann.send(Server.account.me()).family)
+    }
+  })
+}
