@@ -4,6 +4,7 @@ import text_search
 import widgets/combobox
 import widgets/dialog
 import widgets/toasts
+import ../../share/spelling
 import ../../src/families { Placement }
 import ../../src/people { Person }
 import ./layout { Field }
@@ -66,7 +67,7 @@ view FamilyField(saved: Str, others: [Person]) {
   live known = Set.of(others.filter_map(person => person.family))
   live matches = @known.keys().filter(family => text_search.contains(family, @typed)).sorted()
   live relatives = others
-    .filter(person => text_search.equals_no_case(person.family else "", @typed.trim()))
+    .filter(person => person.family.map(spelling.key) == spelling.key(@typed))
     .map(person => person.name)
 
   <div class="family-field">
