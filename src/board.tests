@@ -158,6 +158,23 @@ test "a family is only told to bring things early if that would be enough" {
   })
 }
 
+test "a parent who brought more than they promised can add what they're told would help" {
+  play(() => {
+    Club { teacher, ann, bo, friday, clay } = club()
+    promise(ann, clay, 2)
+    promise(bo, clay, 3)
+    tick(teacher, friday, "ann", 4)
+    tab = ann.open_tab("/")
+    tab.click("Change your promise of Clay")
+    expect tab.is_visible("2 more from you would make it safe.")
+    shown = tab.value("How many Clay").to_int() else panic("the field starts with a number")
+    tab.type("How many Clay", "{shown + 2}")
+    tab.click("Promise Clay")
+    expect tally_of(bo, clay).status() is :safe
+    expect tab.is_visible("You brought 4, with 2 to come")
+  })
+}
+
 test "a safe need is only called all here once it is" {
   play(() => {
     Club { teacher, ann, bo, friday, clay } = club()
