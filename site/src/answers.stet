@@ -1,6 +1,7 @@
 // What the page works out for itself from the server's figures. The views only put it into words.
 import ../../share/advice
-import ../../share/supply { Status, Tally }
+import ../../share/progress { Progress }
+import ../../share/supply { Count, Status, Tally }
 import ../../src/arrivals { Line }
 import ../../src/board { Poster }
 import ../../src/needs { PostedNeed }
@@ -26,6 +27,35 @@ pub fn statuses_on(day_id: Str, posters: [Poster]) -> List<Status> {
   }
 
   posters.filter(it => it.day_id == day_id).map(it => it.figures.all.status())
+}
+
+// ## The form for a promise
+
+// The number that the form opens with.
+pub fn starting_number(own: Progress) -> Count {
+  // It can be saved as it is, and each one that's added to it is one more to come.
+  claim result >= own.arrived
+  claim every more in 0..=(999 - result) {
+    Progress { ..own, promised: result + more }.to_come(false)
+      == if own.is_missed { 0 } else { own.to_come(false) + more }
+  }
+
+  own.promised
+}
+
+// A parent who adds what they're told to that number gets what they were told they would.
+pub proof fn advice_can_be_followed(others: Tally, ours: Size, own: Progress) {
+  require not own.is_missed, own.arrived <= others.in_hand, own.to_come(false) <= ours
+
+  claim if advice.for_family(others, ours) is :make_safe(more) {
+    Count.of(starting_number(own) + more) is some(typed)
+      and advice.status_after(others, ours, own, typed) is :safe
+  }
+
+  claim if advice.for_family(others, ours) is :cover(more) {
+    Count.of(starting_number(own) + more) is some(typed)
+      and advice.status_after(others, ours, own, typed) is not :short
+  }
 }
 
 // ## Which families a need rests on

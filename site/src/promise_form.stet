@@ -5,6 +5,7 @@ import ../../share/advice { Advice }
 import ../../share/supply { Count, Status }
 import ../../src/board { Poster }
 import ../../src/promises
+import ./answers
 
 pub view OwnPromise(poster: Poster) {
   live own = poster.offer.own
@@ -85,7 +86,7 @@ view PromiseForm(poster: Poster, may_cancel: Bool, on.close) {
   live decision = calls.deciding_on(@offer)
   live is_new = @offer.own.promised == 0
   var quantity: Count? = if poster.offer.own.promised > 0 {
-    poster.offer.own.promised
+    answers.starting_number(poster.offer.own)
   } else {
     none
   }
