@@ -40,12 +40,13 @@ pub fn starting_number(own: Progress) -> Count {
       == if own.is_missed { 0 } else { own.to_come(false) + more }
   }
 
-  own.promised
+  max(own.promised, own.arrived)
 }
 
 // A parent who adds what they're told to that number gets what they were told they would.
 pub proof fn advice_can_be_followed(others: Tally, ours: Size, own: Progress) {
   require not own.is_missed, own.arrived <= others.in_hand, own.to_come(false) <= ours
+  require others.promised + ours + 999 <= 1 << 56  // A Tally can hold no more than this.
 
   claim if advice.for_family(others, ours) is :make_safe(more) {
     Count.of(starting_number(own) + more) is some(typed)
