@@ -82,6 +82,27 @@ test "the board answers for the next day, until another is chosen" {
   })
 }
 
+test "the answer for a date covers all that's being filmed on it" {
+  play(() => {
+    Club { teacher, ann, bo, friday, clay } = club()
+    for person in [ann, bo] { promise(person, clay, 6) }
+    cows = post_day(teacher, "2027-03-05", "Space cows")
+    _ = post_need(teacher, cows, "Wire", 2)
+    _ = post_need(teacher, post_day(teacher, "2027-03-12"), "Tape", 1)
+    tab = ann.open_tab("/")
+    expect tab.is_visible("Enough for Friday, Mar 5?") and tab.texts(css(".answer")) == ["Not yet."]
+    expect tab.texts(css(".occasion")) == ["The moon landing · Space cows"]
+    expect tab.texts(css("[role=tab]")) == ["All days", "Friday, Mar 5", "Friday, Mar 12"]
+
+    for day_id in [friday, cows] {
+      tab.visit("/?day={day_id}")
+      expect tab.texts(css("[role=tab][aria-selected=true]")) == ["Friday, Mar 5"]
+      expect tab.texts(css(".count")) == ["1 short", "1 safe"]
+      expect tab.texts(css(".poster h3")) == ["Wire × 2", "Clay × 6"]
+    }
+  })
+}
+
 test "a newcomer is told to wait, and sees the board once they're in a family" {
   play(() => {
     tab = joined("cy").open_tab("/")
