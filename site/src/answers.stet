@@ -3,7 +3,7 @@ import ../../share/advice
 import ../../share/progress { Progress }
 import ../../share/supply { Count, Status, Tally }
 import ../../src/arrivals { Line }
-import ../../src/board { Poster }
+import ../../src/board { BoardDay, Poster }
 import ../../src/needs { PostedNeed }
 
 // ## Whether a day could go ahead
@@ -20,13 +20,23 @@ pub fn verdict(statuses: [Status]) -> Status? {
   statuses.min_by(status => Int(status))
 }
 
-pub fn statuses_on(day_id: Str, posters: [Poster]) -> List<Status> {
+pub fn statuses_on(day: BoardDay, posters: [Poster]) -> List<Status> {
   claim every status: Status {
     result.count(it => it == status)
-      == posters.count(it => it.day_id == day_id and it.figures.all.status() == status)
+      == posters.count(it => it.day_id == day.id and it.figures.all.status() == status)
   }
 
-  posters.filter(it => it.day_id == day_id).map(it => it.figures.all.status())
+  posters.filter(it => it.day_id == day.id).map(it => it.figures.all.status())
+}
+
+// The board asks its question by date, so its answer is never better than a poster with that date.
+pub proof fn answer_holds_for_date(day: BoardDay, posters: [Poster]) {
+  spec answer = verdict(statuses_on(day, posters))
+  claim every poster in posters {
+    if poster.offer.date == day.date {
+      answer is some(status) and Int(status) <= Int(poster.figures.all.status())
+    }
+  }
 }
 
 // ## The form for a promise

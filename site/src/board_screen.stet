@@ -44,7 +44,7 @@ view NoDays(is_teacher: Bool) {
 }
 
 view Question(day: BoardDay, posters: [Poster]) {
-  <Verdict statuses={answers.statuses_on(day.id, posters)}>
+  <Verdict statuses={answers.statuses_on(day, posters)}>
     <p class="muted occasion">{day.title}</p>
     <h1>"Enough for {dates.day_name(day.date)}?"</h1>
   </Verdict>
