@@ -29,6 +29,7 @@ The brief leaves these open. Each has the answer that the app gives today.
 
 ## Other rules that a user would notice
 - A day is over at midnight, in the time zone of the device that last set its date. It can't be given a date that has passed.
+- Filming days may share a date. The board shows them as one, with one answer, but each keeps its own list, its own page for teachers and its own reminder.
 - Moving a day takes its promises along, and a day that's over can be moved to a later date. Parents aren't emailed when a day is moved, or when a day or a need is removed.
 - A teacher can still tick things off after the day. Until then, whatever wasn't ticked off counts as not brought.
 - A promise stays marked as not coming, however its count is corrected, until a teacher says that it's coming after all or ticks off all of it.

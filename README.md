@@ -28,7 +28,7 @@ Any teacher can make another, and can demote or disable any teacher but themselv
 
 ### What the page works out
 Each of these is about a function that's given the server's figures. That the views give it the right ones, and put its answer into the right words, is only tested.
-- **A day's verdict** is yes just when it has needs and all are safe, and no just when one is short.
+- **A day's verdict** is yes just when it has needs and all are safe, and no just when one is short. On the board it covers every filming day that has the date which it names.
 - **The status that the form says a promise would give** is the one that the need has once it's saved, if nothing else has changed.
 - **The number that a parent is told would cover a need, or make it safe,** is the least that would. Adding it to the number that their form opens with does so, even if they've brought more than they promised.
 - **A covered need rests on** just the families whose forgetting would leave it short.

@@ -1,9 +1,10 @@
 // What the page works out for itself from the server's figures. The views only put it into words.
+import time
 import ../../share/advice
 import ../../share/progress { Progress }
 import ../../share/supply { Count, Status, Tally }
 import ../../src/arrivals { Line }
-import ../../src/board { BoardDay, Poster }
+import ../../src/board { Poster }
 import ../../src/needs { PostedNeed }
 
 // ## Whether a day could go ahead
@@ -20,20 +21,20 @@ pub fn verdict(statuses: [Status]) -> Status? {
   statuses.min_by(status => Int(status))
 }
 
-pub fn statuses_on(day: BoardDay, posters: [Poster]) -> List<Status> {
+pub fn statuses_on(date: time.Date, posters: [Poster]) -> List<Status> {
   claim every status: Status {
     result.count(it => it == status)
-      == posters.count(it => it.day_id == day.id and it.figures.all.status() == status)
+      == posters.count(it => it.offer.date == date and it.figures.all.status() == status)
   }
 
-  posters.filter(it => it.day_id == day.id).map(it => it.figures.all.status())
+  posters.filter(it => it.offer.date == date).map(it => it.figures.all.status())
 }
 
 // The board asks its question by date, so its answer is never better than a poster with that date.
-pub proof fn answer_holds_for_date(day: BoardDay, posters: [Poster]) {
-  spec answer = verdict(statuses_on(day, posters))
+pub proof fn answer_holds_for_date(date: time.Date, posters: [Poster]) {
+  spec answer = verdict(statuses_on(date, posters))
   claim every poster in posters {
-    if poster.offer.date == day.date {
+    if poster.offer.date == date {
       answer is some(status) and Int(status) <= Int(poster.figures.all.status())
     }
   }

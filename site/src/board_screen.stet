@@ -1,7 +1,8 @@
 // The wanted board, which is everyone's first screen.
+import time
 import widgets/tabs
 import ../../src/account
-import ../../src/board { BoardDay, Poster }
+import ../../src/board { Board, BoardDay, Poster }
 import ./answers
 import ./dates
 import ./layout { Shell }
@@ -10,20 +11,22 @@ import ./meter { MeterKey }
 import ./poster { PosterCard }
 import ./verdict { Verdict }
 
-// `day` is the id of the one day to show, or blank for all of them.
+// `day` is the id of a filming day, or blank for all of them. The board names days by their dates,
+// so it shows any that share a date as one.
 view BoardScreen(edit day: Text = "") at "/" in Shell {
   live board = await Server.board.wanted()
   live me = await Server.account.me()
-  live chosen = @board.days.first_where(it => it.id == @day)
-  live posters = @board.posters.filter(poster => @chosen is none or poster.day_id == @day)
+  live chosen = @board.days.first_where(it => it.id == @day)?.date
+  live posters = @board.posters.filter(poster => @chosen is none or poster.offer.date == @chosen)
+  live one_per_date = @board.days.group_by(it => it.date).map((_, days) => copy days[0])
 
   <title>"Wanted · Enough Clay for Friday"</title>
   match @board.days.first() {
-    some(next_day) => <Question day={@chosen else next_day} posters={@board.posters}/>
+    some(next_day) => <Question date={@chosen else next_day.date} board={@board}/>
     none => <NoDays is_teacher={@me.is_teacher}/>
   }
-  if @board.days.size > 1 {
-    <DayTabs days={@board.days} chosen_id={@chosen?.id else ""} on.select={@day = value}/>
+  if @one_per_date.size > 1 {
+    <DayTabs days={@one_per_date} chosen={@chosen} on.select={@day = value}/>
     <tabs.Panel id="days"><Posters posters={@posters}/></tabs.Panel>
   } else {
     <Posters posters={@posters}/>
@@ -43,21 +46,23 @@ view NoDays(is_teacher: Bool) {
   </div>
 }
 
-view Question(day: BoardDay, posters: [Poster]) {
-  <Verdict statuses={answers.statuses_on(day, posters)}>
-    <p class="muted occasion">{day.title}</p>
-    <h1>"Enough for {dates.day_name(day.date)}?"</h1>
+view Question(date: time.Date, board: Board) {
+  live titles = board.days.filter(day => day.date == date).map(day => day.title)
+
+  <Verdict statuses={answers.statuses_on(date, board.posters)}>
+    <p class="muted occasion">{@titles.join(" · ")}</p>
+    <h1>"Enough for {dates.day_name(date)}?"</h1>
   </Verdict>
 }
 
-view DayTabs(days: [BoardDay], chosen_id: Text, on.select: Text) {
+view DayTabs(days: [BoardDay], chosen: time.Date?, on.select: Text) {
   live ids = [Text("")] + days.map(day => day.id)
 
   <tabs.Tabs
     id="days"
     aria-label="Filming days"
     items={@ids}
-    selected={chosen_id}
+    selected={days.first_where(day => day.date == chosen)?.id else ""}
     on.select={on.select(value)}
   >
     view label(id) {
