@@ -15,7 +15,7 @@ Any teacher can make another, and can demote or disable any teacher but themselv
 `stet prove` shows these for any saved rows and any input. They're about calls that don't panic, and they take the word of Stet's store and sign-in code.
 
 ### What the server sends
-- **A need is called safe just when no one family's forgetting would leave too little,** and short just when all the promises wouldn't be enough. That goes by the saved promises, arrivals and families. Nothing counts both as here and as still to come, and nothing more is expected from someone who has left, been marked as not coming or run out of time. It holds on the board, on a teacher's page for a day, and for each day in their calendar.
+- **A need is called safe just when no one family's forgetting would leave too little,** and short just when all the promises wouldn't be enough. That goes by the saved promises, arrivals and families. Nothing counts both as here and as still to come, and nothing more is expected from someone who has left, been marked as not coming or run out of time. It holds on the board, on a teacher's page for a day, and in their calendar, which leaves no day out.
 - **The board has every need of a coming day once, and no other.** Short comes before covered before safe, then the sooner day, and then the smallest share left if one family forgot. Every teacher and every parent in a family gets it, and nobody else does.
 - **A teacher's list for a day has each of its promises once,** under the right parent and family. The list of what wasn't brought leaves out no failure, and blames nobody wrongly.
 - **A parent's list has just their own promises,** and what became of each.
@@ -49,7 +49,7 @@ Each of these is about a function that's given the server's figures. That the vi
 - That a teacher's other changes are accepted and do what they say, that a day ends at the right midnight, and that someone who is disabled leaves their family.
 - That the calls for teachers refuse everyone else, and that no other call shows a parent who failed. Scenes are played twice with a different failure, and everything that an onlooker can get from the server has to be the same. The onlookers are in the same family, in another and in none, and the promises are equal and unequal. These scenes never get as far as resetting a password.
 - Who is sent a reminder, when, and what's in it.
-- That the calendar leaves no day out, and the order of every list but the board.
+- The order of every list but the board.
 - The whole way from what people do to what the board says, against a plain model, through random promises, ticks and changes of family.
 - Screens that are out of date, people acting at once, lost replies, crashes, past dates and strangers.
 - What each screen draws, including what the rest of a parent's family is said to be bringing.

@@ -53,10 +53,8 @@ export query of_day(staff: Staff, db: State, now: Now, day_id: Text) -> List<Lin
 
 // The latest day comes first.
 export query not_brought(staff: Staff, db: State, now: Now) -> List<Line> {
-  // Nobody is blamed wrongly, and no failure is left out.
-  claim if succeeds {
-    every line in result { is_true_line(line, db, now) and line.not_brought > 0 }
-  }
+  // It has just the saved promises that were marked as not coming, or weren't ticked off in time.
+  claim succeeds and every line in result { is_true_line(line, db, now) and line.not_brought > 0 }
 
   claim if succeeds {
     every key: PromiseKey {

@@ -28,6 +28,12 @@ pub data ListedDay {
 pub data Calendar { coming: List<ListedDay>, past: List<ListedDay> }
 
 export query calendar(staff: Staff, db: State, now: Now) -> Calendar {
+  claim succeeds and every id: Text {
+    if db.days.row(id) is not none {
+      (any day in result.coming { day.id == id }) or any day in result.past { day.id == id }
+    }
+  }
+
   claim if succeeds {
     every day in result.coming { not day.is_over and is_true_day(day, db, now) }
   }
@@ -51,10 +57,14 @@ export query one(staff: Staff, db: State, now: Now, id: Text) -> ListedDay {
   describe(db, access.teacher(db, staff), id, now)
 }
 
-// Whether a day has the true status of each of its needs in turn. The verdict is made from these.
+// Whether a day is as it's saved, and has the true status of each of its needs in turn. The verdict
+// is made from these.
 spec fn is_true_day(day: ListedDay, db: State, now: Moment) -> Bool {
   its_needs = db.needs_of(day.id)
-  day.is_over == (not facts.is_coming(db, day.id, now))
+  saved = db.days.row(day.id) else return false
+  day.details.title == saved.title
+    and day.details.date == saved.date
+    and day.is_over == (not facts.is_coming(db, day.id, now))
     and day.statuses.size == its_needs.size
     and every i in 0..its_needs.size {
       facts.is_true_status(day.statuses[i], db, its_needs[i].0, its_needs[i].1, now)

@@ -28,12 +28,15 @@ spec fn is_true_need(shown: PostedNeed, db: State, now: Moment) -> Bool {
   need = db.needs.row(shown.id) else return false
   shown.details.name == need.name
     and shown.details.wanted == need.wanted
+    and shown.details.in_stock == need.in_stock
+    and shown.details.note == need.note
     and facts.is_true_status(shown.tally.status(), db, shown.id, need, now)
     and facts.is_true_tally(shown.tally, db, shown.id, need, now, none)
 }
 
 fn posted(db: State, teacher: Viewer, id: Str, need: Need, now: Moment) -> PostedNeed {
   proved require identical(db.needs.row(id), some(need))
+  claim succeeds == (db.days.row(need.day_id) is not none)
   claim if succeeds { result.id == id and is_true_need(result, db, now) }
 
   PostedNeed {
@@ -45,6 +48,8 @@ fn posted(db: State, teacher: Viewer, id: Str, need: Need, now: Moment) -> Poste
 
 // In the order that they were posted.
 export query of_day(staff: Staff, db: State, now: Now, day_id: Text) -> List<PostedNeed> {
+  claim if db.days.row(day_id) is not none { succeeds }
+
   // Each of the day's needs is there once, as it really stands, and nothing else is.
   claim if succeeds {
     every id: Text {
