@@ -47,7 +47,7 @@ Each of these is about a function that's given the server's figures. That the vi
 
 ## What's only tested
 - That a teacher's other changes are accepted and do what they say, that a day ends at the right midnight, and that someone who is disabled leaves their family.
-- That the calls for teachers refuse everyone else, and that no other call shows a parent who failed. Scenes are played twice with a different failure, and everything that an onlooker can get from the server has to be the same. The onlookers are in the same family, in another and in none, and the promises are equal and unequal. These scenes never get as far as resetting a password.
+- That the calls for teachers refuse everyone else, and that no other call shows a parent who failed. Scenes are played twice with a different failure, and everything that an onlooker can get from the server has to be the same. The onlookers are in the same family, in another and in none, and the promises are equal and unequal. Only one of these scenes gets as far as choosing a password by a mailed link.
 - Who is sent a reminder, when, and what's in it.
 - The order of every list but the board.
 - The whole way from what people do to what the board says, against a plain model, through random promises, ticks and changes of family.

@@ -1,10 +1,10 @@
 import calls { Edit, Seen }
 import server/access_test { Customer }
 import server/request_search
-import server/scenarios { Reply, TestClient, anonymous, wait }
+import server/scenarios { Reply, TestClient, anonymous, checkpoint, wait }
 import server/two_worlds
 import ../share/supply { Count }
-import ./account { joined, signed_in }
+import ./account { joined, mailed_code, signed_in }
 import ./arrivals { line_of, tick }
 import ./days { post_day }
 import ./families { parent }
@@ -12,6 +12,7 @@ import ./main { play }
 import ./needs { NeedDetails, post_need }
 import ./people { invited }
 import ./promises { Club, club, poster_of, promise }
+import ./reset
 
 // This fails if a user can see or change what's another's, or use what's only for teachers. It
 // finds each export by itself. What the app is meant to share is listed here.
@@ -65,6 +66,11 @@ test "a parent can't tell which family failed to bring something" with scenarios
 
     promise(cy, clay, 4)
     expect post_day(cy, "2027-03-12") fails e and e.kind is :forbidden
+
+    // The test can't make up a mailed code.
+    since = checkpoint()
+    teacher.send(Server.people.invite("di", "di@example.com", "Cruz", :parent))
+    cy.send(Server.reset.set_password(mailed_code("di", since), "a-password"))
     if is_day_over { wait(5 * 24h) }
   })
 }
