@@ -17,14 +17,14 @@ Any teacher can make another, and can demote or disable any teacher but themselv
 ### What the server sends
 - **A need is called safe just when no one family's forgetting would leave too little,** and short just when all the promises wouldn't be enough. That goes by the saved promises, arrivals and families. Nothing counts both as here and as still to come, and nothing more is expected from someone who has left, been marked as not coming or run out of time. It holds on the board, on a teacher's page for a day, and in their calendar, which leaves no day out.
 - **The board has every need of a coming day once, and no other.** Short comes before covered before safe, then the sooner day, and then the smallest share left if one family forgot. Every teacher and every parent in a family gets it, and nobody else does.
-- **A teacher's list for a day has each of its promises once,** under the right parent and family. The list of what wasn't brought leaves out no failure, and blames nobody wrongly.
+- **A teacher's list for a day has each of its promises once,** under the right parent and the family that they're in now. The list of what wasn't brought has just the promises that were marked as not coming, or weren't all ticked off by the end of their day. That isn't always who was at fault (NOTES.md).
 - **A parent's list has just their own promises,** and what became of each.
 
 ### That only a teacher sees who failed
 - **A parent's board shows nothing of other people's promises but each coming need's totals,** with their own family and without it. Their own list, their account and any refusal of a promise show nothing of them at all.
 - **In those totals, a promise that's marked as not coming looks just like one that was taken back,** even in the parent's own family. Days that are over make no difference to them.
 - The proof covers the four calls that are named in src/privacy.stet, so a call that's added later is only tested. It says nothing of timing, of email, or of what a parent can guess from the totals (NOTES.md).
-- **A signed-in person's right to read promises** covers only their own, unless they're a teacher. The compiler checks that the only other readers are the totals, the reminder email and the rules.
+- **A signed-in person's right to read promises** covers only their own, unless they're a teacher. The compiler checks that the only other readers are the totals, the reminder email and the rules. That guards the numbers and the marks. Any code on the server can tell who has a promise or a tick for a need, so beyond those four calls, keeping that from parents is only tested.
 
 ### What the page works out
 Each of these is about a function that's given the server's figures. That the views give it the right ones, and put its answer into the right words, is only tested.
@@ -52,9 +52,10 @@ Each of these is about a function that's given the server's figures. That the vi
 - The order of every list but the board.
 - The whole way from what people do to what the board says, against a plain model, through random promises, ticks and changes of family.
 - Screens that are out of date, people acting at once, lost replies, crashes, past dates and strangers.
+- That each of a teacher's controls for a promise changes just what it says, and that the family dialog names the relatives whom saving would give someone.
 - What each screen draws, including what the rest of a parent's family is said to be bringing.
 
-That no arrival outlives its promise is checked on every change, and isn't proved. The proof about what a promise would do relies on it.
+That no arrival outlives its promise is checked on every change, and isn't proved, since the saved type allows a tick of nothing, which no code saves. The proof about what a promise would do relies on it.
 
 ## Reading the code
 Start with share/supply.stet, which has the idea. src/state.stet has the saved data and its rules, and src/access.stet says who may see what. src/facts.stet says what the saved rows mean, for the claims to compare with, and privacy.stet, previews.stet and sums.stet have only proofs. The other files in src/ export what the screens in site/src/ call, and site/src/answers.stet has what the page works out for itself. `stet test` runs the tests, which are in the .tests files.
