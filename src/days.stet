@@ -2,7 +2,9 @@
 import calls { Edit, Seen }
 import time
 import tzdata
+import zone
 import server/backend { Now, Staff, Tx }
+import ../share/start_time { StartTime, usual_start }
 import ../share/supply { Status }
 import ./access { Viewer }
 import ./facts
@@ -13,7 +15,11 @@ import ./tallies
 
 pub type Title = state.Title
 
-pub data DayDetails { title: Title, date: time.Date }
+pub data DayDetails { title: Title, date: time.Date, start: StartTime = usual_start }
+
+fn DayDetails.new(day: Day) -> DayDetails {
+  DayDetails { title: day.title, date: day.date, start: day.start }
+}
 
 // `statuses` has one for each of the day's needs.
 pub data ListedDay {
@@ -64,6 +70,7 @@ spec fn is_true_day(day: ListedDay, db: State, now: Moment) -> Bool {
   saved = db.days.row(day.id) else return false
   day.details.title == saved.title
     and day.details.date == saved.date
+    and day.details.start == saved.start
     and day.is_over == (not facts.is_coming(db, day.id, now))
     and day.statuses.size == its_needs.size
     and every i in 0..its_needs.size {
@@ -78,7 +85,7 @@ fn describe(db: State, teacher: Viewer, id: Str, now: Moment) -> ListedDay {
   (day, its_needs) = (db.day(id), db.needs_of(id))
   ListedDay {
     id,
-    details: DayDetails { title: day.title, date: day.date },
+    details: DayDetails(day),
     is_over: day.is_over(now),
     statuses: its_needs.map(
       ((need_id, need)) => tallies.figures(db, teacher, need_id, need, now).all.status()
@@ -122,12 +129,12 @@ export mutation change(
   details: Edit<DayDetails>,
 ) -> DayDetails {
   saved = db.day(id)
-  changed = details.over(DayDetails { title: saved.title, date: saved.date })
-  if changed.date == saved.date {
+  changed = details.over(DayDetails(saved))
+  if changed.date == saved.date and changed.start == saved.start {
     db.days.put(id, Day { ..saved, title: changed.title })
   } else {
     day = coming_day(changed, time_zone, tx.now)
-    reminders.schedule(edit db, id, day, tx.now)
+    if day.date != saved.date { reminders.schedule(edit db, id, day, tx.now) }
     db.days.put(id, day)
   }
 
@@ -160,10 +167,25 @@ fn coming_day(details: DayDetails, time_zone: Str, now: Moment) -> Day {
   day_after =
     details.date.plus_days(1) else fail calls.invalid("That date is too far away.", field: "date")
 
-  day = Day { title: details.title, date: details.date, ends_at: clocks.start_of_day(day_after) }
+  day = Day {
+    title: details.title,
+    date: details.date,
+    start: details.start,
+    starts_at: first_reaching(clocks, zone.LocalTime { date: details.date, time: details.start }),
+    ends_at: clocks.start_of_day(day_after),
+  }
+
   if day.is_over(now) {
     fail calls.invalid("That date has already passed.", field: "date")
   }
 
   day
+}
+
+// When the clocks first show a time, or jump past it.
+fn first_reaching(clocks: zone.Zone, wall: zone.LocalTime) -> Moment {
+  match clocks.to_moment(wall) {
+    :unique(moment) | :ambiguous(moment, _) => moment
+    :skipped(before, _) => clocks.next_change(before) else panic("only a change skips a time")
+  }
 }

@@ -9,8 +9,17 @@ import ./promises { Club, club, poster_of, promise, tally_of }
 
 with scenarios
 
-pub fn day_details(date: Str, title: Title = "The moon landing") -> DayDetails {
-  DayDetails { title, date: time.Date.parse(date) else panic("that isn't a date") }
+pub fn day_details(date: Str, title: Title = "The moon landing", at: Str = "15:00") -> DayDetails {
+  DayDetails {
+    title,
+    date: time.Date.parse(date) else panic("that isn't a date"),
+    start: time.TimeOfDay.parse(at) else panic("that isn't a time"),
+  }
+}
+
+pub fn change_day(teacher: TestClient, id: Str, details: DayDetails, time_zone: Str = "UTC") {
+  saved = teacher.send(Server.days.one(id)).details
+  _ = teacher.send(Server.days.change(id, time_zone, Edit.of(saved, details)))
 }
 
 // Returns the day's id.
@@ -32,7 +41,7 @@ test "a teacher posts filming days, and they're listed by date" with test_tabs {
 
     tab.visit("/days")
     expect tab.texts(css(".coming strong")) == ["Lift-off", "Space cows"]
-    expect tab.texts(css(".coming time")) == ["Friday, Mar 5", "Friday, Mar 12"]
+    expect tab.texts(css(".coming time")) == ["Friday, Mar 5, 3:00 PM", "Friday, Mar 12, 3:00 PM"]
 
     // An open tab would send all twelve days of its polls at once when the clock jumps.
     tab.close()
@@ -64,6 +73,51 @@ test "a day ends at midnight by the teacher's clock" {
     expect teacher.send(Server.days.calendar()).past.is_empty()
     wait(20m)
     expect teacher.send(Server.days.calendar()).past.size == 1
+  })
+}
+
+test "a teacher sets a day's start with its date, and can change it" with test_tabs {
+  play(() => {
+    tab = signed_in("teacher").open_tab("/days")
+    tab.type("What are you filming?", "Lift-off")
+    tab.type("Date", "2027-03-05")
+    tab.type("Starts at", "09:30")
+    tab.click("Post filming day")
+    expect tab.texts(css(".occasion")) == ["Lift-off · 9:30 AM"]
+
+    tab.click("Move or rename")
+    tab.type("Date", "2027-03-04")
+    tab.click("Save")
+    expect tab.texts(css(".occasion")) == ["Lift-off · 9:30 AM"]
+    tab.click("Move or rename")
+    tab.type("Starts at", "17:05")
+    tab.click("Save")
+    tab.click("All days")
+    expect tab.texts(css(".coming time")) == ["Thursday, Mar 4, 5:05 PM"]
+  })
+}
+
+test "a day starts when the teacher's clock first reaches its time, even as the clocks change" {
+  for (time_zone, date, at, expected) in [
+    ("America/Los_Angeles", "2027-03-05", "15:00", "2027-03-05T23:00:00Z"),
+    ("Asia/Kolkata", "2027-03-05", "00:00", "2027-03-04T18:30:00Z"),
+    ("Europe/London", "2027-03-28", "00:30", "2027-03-28T00:30:00Z"),
+    ("Europe/London", "2027-03-28", "01:30", "2027-03-28T01:00:00Z"),  // This is skipped,
+    ("America/Nuuk", "2027-03-27", "23:30", "2027-03-28T01:00:00Z"),   // and so is this,
+    ("Europe/London", "2027-10-31", "01:30", "2027-10-31T00:30:00Z"),  // and this comes twice.
+  ] {
+    day = coming_day(day_details(date, at: at), time_zone, Moment.epoch())
+    expect day.starts_at == time.parse(expected)
+  }
+}
+
+test "a day that's over can't be given just a new start" {
+  play(() => {
+    teacher = signed_in("teacher")
+    monday = post_day(teacher, "2027-03-01")
+    wait(15h)
+    expect change_day(teacher, monday, day_details("2027-03-01", at: "23:00")) fails e
+      and e.message == "That date has already passed."
   })
 }
 

@@ -8,6 +8,7 @@ import server/saved_state
 import server/store
 import ../share/progress { Progress }
 import ../share/spelling
+import ../share/start_time { StartTime }
 import ../share/supply { Count, Quantity }
 import ./facts
 import ./roles { Role }
@@ -27,8 +28,28 @@ pub type NeedName = Text
 
 pub type Note = Text where it.char_count() <= 300, "Keep the note to 300 characters."
 
-// A filming day. `ends_at` is the midnight after it, by the clock of the teacher who set its date.
-pub data Day { title: Title, date: time.Date, ends_at: Moment }
+// A filming day. `starts_at` is its date and start, and `ends_at` is the midnight after it, both by
+// the clock of the teacher who last set its date or its start.
+pub data Day { title: Title, date: time.Date, start: StartTime, starts_at: Moment, ends_at: Moment }
+  where starts_at <= ends_at
+
+pub Day is store.Row {
+  version = 2
+
+  // These days start at 3 pm. Their time zone wasn't saved, so that's counted back from midnight.
+  fn upgrade(take old: DayV1) -> Day {
+    Day {
+      title: old.title,
+      date: old.date,
+      start: time.TimeOfDay { hour: 15, minute: 0, second: 0, ms: 0 },
+      starts_at: old.ends_at - 9h,
+      ends_at: old.ends_at,
+    }
+  }
+}
+
+data DayV1 { title: Title, date: time.Date, ends_at: Moment }
+pub DayV1 is store.Row
 
 pub fn Day.is_over(self, now: Moment) -> Bool { now >= @ends_at }
 

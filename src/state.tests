@@ -4,6 +4,8 @@
 const friday = Day {
   title: "The moon landing",
   date: time.Date { year: 1970, month: 1, day: 2 },
+  start: start_time.usual_start,
+  starts_at: Moment.epoch() + 39h,
   ends_at: Moment.epoch() + 48h,
 }
 
@@ -129,4 +131,13 @@ test "every arrival is of its owner's promise" {
     db.needs.remove("clay")
     db.promises.clear()
   })
+}
+
+test "a day that was saved without a start has one at 3 pm, by the clock that set its date" {
+  in_london = DayV1 { title: friday.title, date: friday.date, ends_at: friday.ends_at }
+  expect Day.upgrade(in_london) == friday
+
+  in_new_york = Day.upgrade(DayV1 { ..in_london, ends_at: friday.ends_at + 5h })
+  expect in_new_york.starts_at == time.parse("1970-01-02T20:00:00Z")
+    and in_new_york.start == friday.start
 }

@@ -1,5 +1,6 @@
 // The teacher's list of filming days, and the form that posts one.
 import router
+import ../../share/start_time { usual_start }
 import ../../src/days { ListedDay }
 import ./dates
 import ./layout { Field, Shell }
@@ -39,6 +40,7 @@ view NewDayForm(earlier: [ListedDay]) {
   >
     <Field label="What are you filming?" name="title" placeholder="The moon landing" required/>
     <Field label="Date" name="date" type="date" required/>
+    <Field label="Starts at" name="start" type="time" value={usual_start} required/>
     if not @with_lists.is_empty() {
       <div>
         <label>
@@ -60,7 +62,7 @@ view DayRow(day: ListedDay) {
   <li class="card day">
     <div>
       <a href="/days/{day.id}"><strong>{day.details.title}</strong></a>
-      <time>{dates.day_name(day.details.date)}</time>
+      <time>{dates.day_and_time(day.details.date, day.details.start)}</time>
     </div>
     if day.statuses.is_empty() {
       <span class="muted">"Nothing listed"</span>

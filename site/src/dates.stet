@@ -7,5 +7,10 @@ pub fn day_name(date: time.Date) -> Text {
   "{locale.date(date, :weekday)}, {locale.date(date, :month_and_day)}"
 }
 
-// A filming day ends at midnight in this zone.
+// Gives text such as "Friday, Mar 5, 3:00 PM".
+pub fn day_and_time(date: time.Date, start: time.TimeOfDay) -> Text {
+  "{day_name(date)}, {locale.time(start)}"
+}
+
+// A filming day starts, and ends at midnight, in this zone.
 pub fn time_zone() -> Text { locale.zone_name() else "UTC" }

@@ -1,5 +1,6 @@
 // One filming day, as a teacher sees it.
 import icons { Icon }
+import locale
 import widgets/tabs
 import ../../src/arrivals { Line }
 import ../../src/days { ListedDay }
@@ -30,7 +31,9 @@ view DayScreen(id: Text, edit tab: DayTab = :supplies) at "/days/{id}" in Shell 
     <a class="back" href="/days"><Icon name={icons.arrow_left}/>"All days"</a><DayTools day={@day}/>
   </div>
   <Verdict statuses={@day.statuses} is_over={@day.is_over}>
-    <p class="muted occasion">{@day.details.title}</p>
+    <p class="muted occasion">
+      <span>{@day.details.title}</span>" · "<time>{locale.time(@day.details.start)}</time>
+    </p>
     <h1>
       if @day.is_over { "Was there enough on {@day_name}?" } else { "Enough for {@day_name}?" }
     </h1>

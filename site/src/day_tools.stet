@@ -47,11 +47,9 @@ view DayEditor(day: ListedDay, on.close) {
     >
       <h2>"Move or rename this day"</h2>
       <Field label="Title" value={edit @draft.title} required/>
-      <label>
-        "Date"
-        <input type="date" value={edit @draft.date} required/>
-        <small>"Promises move with the day, so tell the parents."</small>
-      </label>
+      <Field label="Date" type="date" value={edit @draft.date} required/>
+      <Field label="Starts at" type="time" value={edit @draft.start} required/>
+      <p class="muted">"Promises move with the day, so tell the parents."</p>
       <footer>
         <button type="button" on.click={on.close()}>"Cancel"</button>
         <button class="primary">"Save"</button>
