@@ -4,13 +4,21 @@ import time
 import server/backend { Now, Tx, User }
 import server/private_rows { Private }
 import ../share/progress { Progress }
+import ../share/start_time { StartTime }
 import ../share/supply { Count, Quantity }
 import ./access { Viewer }
 import ./facts
 import ./state { Day, Need, PromiseKey, State }
 
 // What a parent saw when they chose how many to bring.
-pub data Offer { key need_id: Text, name: Text, note: Text, date: time.Date, own: Progress }
+pub data Offer {
+  key need_id: Text,
+  name: Text,
+  note: Text,
+  date: time.Date,
+  start: StartTime,
+  own: Progress,
+}
 
 // Whether an offer has a need as it's saved, and this user's own promise of it and nobody else's.
 pub spec fn is_true_offer(offer: Offer, db: State, user_id: Str) -> Bool {
@@ -19,6 +27,7 @@ pub spec fn is_true_offer(offer: Offer, db: State, user_id: Str) -> Bool {
   offer.name == need.name
     and offer.note == need.note
     and offer.date == day.date
+    and offer.start == day.start
     and offer.own == facts.progress(db, (offer.need_id, user_id))
 }
 
@@ -29,17 +38,26 @@ pub fn offer(db: State, viewer: Viewer, need_id: Str, need: Need) -> Offer {
     result.need_id == need_id and is_true_offer(result, db, viewer.id)
   }
 
+  day = db.day(need.day_id)
   Offer {
     need_id,
     name: need.name,
     note: need.note,
-    date: db.day(need.day_id).date,
+    date: day.date,
+    start: day.start,
     own: viewer.progress(db, need_id, viewer.id),
   }
 }
 
 // All that a parent has promised for one day.
-pub data Bag { key day_id: Text, title: Text, date: time.Date, is_over: Bool, offers: List<Offer> }
+pub data Bag {
+  key day_id: Text,
+  title: Text,
+  date: time.Date,
+  start: StartTime,
+  is_over: Bool,
+  offers: List<Offer>,
+}
 
 // The earliest day comes first.
 export query mine(user: User, db: State, now: Now) -> List<Bag> {
@@ -66,7 +84,14 @@ fn bag(db: State, viewer: Viewer, day_id: Str, day: Day, now: Moment) -> Bag {
   offers = db.needs_of(day_id)
     .map(((id, need)) => offer(db, viewer, id, need))
     .filter(it => it.own.promised > 0)
-  Bag { day_id, title: day.title, date: day.date, is_over: day.is_over(now), offers }
+  Bag {
+    day_id,
+    title: day.title,
+    date: day.date,
+    start: day.start,
+    is_over: day.is_over(now),
+    offers,
+  }
 }
 
 // Each day for which this user has promised something.
@@ -82,6 +107,7 @@ pub spec fn bag_of(db: State, user_id: Text, day_id: Text, day: Day, now: Moment
     name: need.name,
     note: need.note,
     date: day.date,
+    start: day.start,
     own: facts.progress(db, (need_id, user_id)),
   })
 
@@ -89,6 +115,7 @@ pub spec fn bag_of(db: State, user_id: Text, day_id: Text, day: Day, now: Moment
     day_id,
     title: day.title,
     date: day.date,
+    start: day.start,
     is_over: now >= day.ends_at,
     offers: offers.filter(it => it.own.promised > 0),
   }

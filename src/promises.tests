@@ -4,7 +4,7 @@ import ../share/supply { Tally }
 import ./account { joined, signed_in }
 import ./arrivals { tick }
 import ./board { Poster }
-import ./days { post_day }
+import ./days { change_day, day_details, post_day }
 import ./families { move_to, parent }
 import ./main { play }
 import ./needs { first_need, post_need }
@@ -116,6 +116,22 @@ test "a promise can be changed until midnight on its day, and no later" {
   })
 }
 
+test "a parent sees a day's start, and can't promise for one that has since changed"
+    with test_tabs {
+  play(() => {
+    Club { teacher, ann, friday, clay, .. } = club()
+    promise(ann, clay, 2)
+    seen = Seen.of(poster_of(ann, clay).offer)
+    change_day(teacher, friday, day_details("2027-03-05", at: "09:30"))
+    expect ann.send(Server.promises.set(seen, 3)) fails e and e.code == "changed_elsewhere"
+
+    tab = ann.open_tab("/")
+    expect tab.texts(css(".poster time")) == ["Friday, Mar 5, 9:30 AM"]
+    tab.click("My promises")
+    expect tab.texts(css("article h3")) == ["Friday, Mar 5, 9:30 AM"]
+  })
+}
+
 test "a need keeps its name while it's promised, and its promises go when it does" {
   play(() => {
     Club { teacher, ann, friday, clay, .. } = club()
@@ -165,7 +181,8 @@ test "a parent's list has just their own promises, and what became of each" with
     wait(48h)
 
     tab = ann.open_tab("/promises")
-    expect tab.texts(css("article h3")) == ["Friday, Mar 5", "Tuesday, Mar 2", "Monday, Mar 1"]
+    expect tab.texts(css("article h3"))
+      == ["Friday, Mar 5, 3:00 PM", "Tuesday, Mar 2, 3:00 PM", "Monday, Mar 1, 3:00 PM"]
     expect tab.texts(css("article strong")) == ["Clay × 5", "Wire × 4", "Foil × 2", "Tape × 1"]
     expect tab.texts(css(".badge"))
       == ["3 to bring", "3 didn't come", "Arrived", "1 not ticked off"]

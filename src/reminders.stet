@@ -1,6 +1,7 @@
 // The email that tells each parent, on the afternoon before filming, what they've yet to bring.
 import json { Json }
 import smtp
+import time
 import zone
 import server/backend
 import server/jobs
@@ -58,14 +59,13 @@ fn send(mailer: Mailer, site_url: Href, reminder: Reminder) {
   if list.is_empty() { return }
 
   address = smtp.Address.parse_international(account.name) else return
-  day_name = zone.format("%A, %B %-d", day.date.start_of_day())
   link: Href = "{site_url}/promises"
   message = smtp.Mail {
     sender: smtp.Mailbox { name: "Animation club", address: mailer.sender },
     to: [smtp.Mailbox { name: "", address }],
-    subject: "What to bring on {day_name}",
+    subject: "What to bring on {day_name(day.date)}",
     text: """
-      We're filming "{day.title}" on {day_name}. Thank you for promising these:
+      We're filming "{day.title}" on {day_and_time(day.date, day.start)}. Thank you for promising these:
 
       {list.join("\n")}
 
@@ -84,4 +84,11 @@ fn packing_list(db: State, reminder: Reminder, is_day_over: Bool) -> List<Text> 
     to_come = db.progress(reader, need_id).to_come(is_day_over)
     if to_come > 0 { "- {need.name} × {to_come}" } else { none }
   })
+}
+
+fn day_name(date: time.Date) -> Text { zone.format("%A, %B %-d", date.start_of_day()) }
+
+// Gives text such as "Friday, March 5 at 3:00 PM".
+fn day_and_time(date: time.Date, start: time.TimeOfDay) -> Text {
+  "{day_name(date)} at {zone.format("%-I:%M %p", date.at(start))}"
 }

@@ -1,7 +1,7 @@
 import calls { Edit }
 import server/scenarios { Checkpoint, checkpoint, kill, last_as_reply, start, wait }
 import ./arrivals { tick }
-import ./days { day_details }
+import ./days { change_day, day_details }
 import ./families { move_to, parent }
 import ./main { play }
 import ./needs { post_need }
@@ -33,7 +33,7 @@ test "the afternoon before, a parent is sent one list of just what they've yet t
     wait(72h)
     expect mail_count(since, "ann") == 1 and mail_count(since, "bo") == 1
     lines = last_as_reply(since.outgoing_calls("MAIL ann@example.com")).body.lines()
-    expect lines[0].contains("on Friday, March 5.")
+    expect lines[0].contains("on Friday, March 5 at 3:00 PM.")
     expect lines.filter(line => line.starts_with("- ")) == ["- Clay × 3", "- Wire × 1"]
   })
 }
@@ -79,6 +79,22 @@ test "the reminder moves with its day" {
     expect mail_count(since, "ann") == 0
     wait(2h)
     expect mail_count(since, "ann") == 1
+  })
+}
+
+test "a new start leaves the reminder where it was, even from another time zone" {
+  play(() => {
+    Club { teacher, ann, friday, clay, .. } = club()
+    promise(ann, clay, 5)
+    change_day(teacher, friday, day_details("2027-03-05", at: "00:05"), each("UTC", "Asia/Tokyo"))
+    wait(1h)
+    since = checkpoint()
+    wait(until_thursday - 1h - 5m)
+    expect mail_count(since, "ann") == 0
+    wait(70m)
+    expect mail_count(since, "ann") == 1
+    expect last_as_reply(since.outgoing_calls("MAIL ann@example.com"))
+      .contains("March 5 at 12:05 AM")
   })
 }
 

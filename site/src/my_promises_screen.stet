@@ -37,7 +37,7 @@ view MyPromisesScreen() at "/promises" in Shell {
 view BagCard(bag: Bag) {
   <article class="card stack">
     <div class="row">
-      <hgroup><h3>{dates.day_name(bag.date)}</h3><p>{bag.title}</p></hgroup>
+      <hgroup><h3>{dates.day_and_time(bag.date, bag.start)}</h3><p>{bag.title}</p></hgroup>
       if not bag.is_over { <a class="end" href="/?day={bag.day_id}">"Change"</a> }
     </div>
     <ul class="list">

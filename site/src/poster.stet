@@ -9,7 +9,7 @@ pub view PosterCard(poster: Poster) {
 
   <li class="card poster is-{@tally.status().name}" tabindex="-1">
     <div class="top">
-      <time class="muted">{dates.day_name(poster.offer.date)}</time>
+      <time class="muted">{dates.day_and_time(poster.offer.date, poster.offer.start)}</time>
       <Stamp status={@tally.status()}/>
     </div>
     <div>
