@@ -5,7 +5,7 @@ import ./days { change_day, day_details }
 import ./families { move_to, parent }
 import ./main { play }
 import ./needs { post_need }
-import ./promises { Club, club, promise }
+import ./promises { Club, club, promise, tally_of }
 
 with scenarios
 
@@ -14,6 +14,16 @@ const until_thursday = 3 * 24h + 6h
 
 fn mail_count(since: Checkpoint, name: Str) -> Int {
   since.outgoing_calls("MAIL {name}@example.com").size
+}
+
+pub fn last_mail(since: Checkpoint, name: Str) -> Text {
+  last_as_reply(since.outgoing_calls("MAIL {name}@example.com")).body
+}
+
+// What each email to this parent asks them to bring, the earliest first.
+pub fn lists_sent(since: Checkpoint, name: Str) -> List<Text> {
+  since.outgoing_calls("MAIL {name}@example.com")
+    .map(call => call.body.lines().filter(line => line.starts_with("- ")).join("\n"))
 }
 
 test "the afternoon before, a parent is sent one list of just what they've yet to bring" {
@@ -108,5 +118,60 @@ test "there's no reminder for a day that's moved closer than the afternoon befor
     _ = teacher.send(Server.days.change(friday, "UTC", to_today))
     wait(2h)
     expect mail_count(since, "ann") == 0
+  })
+}
+
+// ## When a day moves
+
+test "moving a day tells each parent with something left to bring, and renaming it doesn't" {
+  play(() => {
+    Club { teacher, ann, bo, friday, clay } = club()
+    (al, cy) = (parent(teacher, "al", "Okafor"), parent(teacher, "cy", "Chen"))
+    for (person, quantity) in [(ann, 6), (al, 1), (bo, 6), (cy, 3)] {
+      promise(person, clay, quantity)
+    }
+
+    tick(teacher, friday, "ann", 2)
+    tick(teacher, friday, "bo", 6)
+    tick(teacher, friday, "cy", 0, is_missed: true)
+    wait(2 * 24h + 10h)  // to 7 pm on Wednesday
+
+    since = checkpoint()
+    change_day(teacher, friday, day_details("2027-03-04"))
+    wait(5s)
+    expect lists_sent(since, "ann") == ["- Clay × 4"] and lists_sent(since, "al") == ["- Clay × 1"]
+    expect last_mail(since, "ann")
+      .contains("from Friday, March 5 at 3:00 PM to Thursday, March 4 at 3:00 PM.")
+    expect last_mail(since, "ann").contains("https://app.example/promises")
+    expect tally_of(bo, clay).status() is :safe
+
+    change_day(teacher, friday, day_details("2027-03-04", "Space cows"), "Asia/Tokyo")
+    wait(72h)
+    expect since.outgoing_calls("MAIL").size == 2
+  })
+}
+
+test "a past day that's moved is told of at once, and has its reminder too" {
+  play(() => {
+    Club { teacher, ann, friday, clay, .. } = club()
+    promise(ann, clay, 6)
+    wait(5 * 24h)
+    expect teacher.send(Server.arrivals.not_brought()).size == 1
+
+    since = checkpoint()
+    change_day(teacher, friday, day_details("2027-03-12"))
+    wait(5s)
+    expect lists_sent(since, "ann") == ["- Clay × 6"]
+    wait(5 * 24h + 6h + 55m)  // to just before 4 pm on March 11
+    expect mail_count(since, "ann") == 1
+    wait(10m)
+    expect lists_sent(since, "ann") == ["- Clay × 6", "- Clay × 6"]
+    expect last_mail(since, "ann")
+      .starts_with("We're filming \"The moon landing\" on Friday, March 12 at 3:00 PM.")
+
+    wait(31h + 50m)
+    expect teacher.send(Server.arrivals.not_brought()).is_empty()
+    wait(10m)
+    expect teacher.send(Server.arrivals.not_brought()).size == 1
   })
 }
