@@ -1,7 +1,7 @@
 import calls { Edit }
 import server/scenarios { Checkpoint, checkpoint, kill, last_as_reply, start, wait }
 import ./arrivals { tick }
-import ./days { change_day, day_details }
+import ./days { change_day, day_details, post_day }
 import ./families { move_to, parent }
 import ./main { play }
 import ./needs { post_need }
@@ -173,5 +173,66 @@ test "a past day that's moved is told of at once, and has its reminder too" {
     expect teacher.send(Server.arrivals.not_brought()).is_empty()
     wait(10m)
     expect teacher.send(Server.arrivals.not_brought()).size == 1
+  })
+}
+
+type Few = Int where 0 <= it <= 4
+
+// How one parent's promise of clay stands.
+data Pledger { promised: Few, brought: Few, is_let_off: Bool, has_left: Bool }
+
+fn Pledger.counted_on(self) -> Int {
+  if @is_let_off or @has_left { 0 } else { max(0, @promised - @brought) }
+}
+
+table Slot | date: Str    | at: Str | words: Str {
+  usual    | "2027-03-12" | "15:00" | "Friday, March 12 at 3:00 PM"
+  later    | "2027-03-12" | "15:01" | "Friday, March 12 at 3:01 PM"
+  today    | "2027-03-06" | "12:00" | "Saturday, March 6 at 12:00 PM"
+  begun    | "2027-03-06" | "08:00" | "Saturday, March 6 at 8:00 AM"
+}
+
+test "any move tells just those whom the board counts on, and just of their own promises" (
+  pledgers: [Pledger; 3],
+  was_over: Bool,
+  slots: [Slot; 5],
+) {
+  set_time_limit(5m)
+  play(() => {
+    Club { teacher, ann, bo, friday, clay } = club()
+    people = [("ann", ann), ("al", parent(teacher, "al", "Okafor")), ("bo", bo)]
+    wire = post_need(teacher, post_day(teacher, "2027-03-26"), "Wire", 2)
+    for i, (name, person) in people {
+      pledger = pledgers[i]
+      promise(person, wire, 1)
+      promise(person, clay, pledger.promised)
+      if pledger.promised > 0 {
+        tick(teacher, friday, name, pledger.brought, pledger.is_let_off)
+      }
+
+      if pledger.has_left { move_to(teacher, name, none) }
+    }
+
+    if not was_over { change_day(teacher, friday, day_details(Slot.usual.date)) }
+    var was = if was_over { "Friday, March 5 at 3:00 PM" } else { Slot.usual.words }
+    wait(5 * 24h, jumps: 10)  // to Saturday morning
+
+    for turn, slot in slots {
+      since = checkpoint()
+      change_day(teacher, friday, day_details(slot.date, "Take {turn}", at: slot.at))
+      wait(5s)
+      expect tally_of(teacher, clay).promised == pledgers.sum(it => it.counted_on())
+      for i, (name, _) in people {
+        left = pledgers[i].counted_on()
+        if left == 0 or slot.words == was {
+          expect mail_count(since, name) == 0
+        } else {
+          expect lists_sent(since, name) == ["- Clay × {left}"]
+          expect last_mail(since, name).contains("from {was} to {slot.words}.")
+        }
+      }
+
+      was = slot.words
+    }
   })
 }
