@@ -128,6 +128,12 @@ export mutation change(
   time_zone: Text,
   details: Edit<DayDetails>,
 ) -> DayDetails {
+  // A change is announced just when it gives the day another date or start.
+  claim if succeeds {
+    (old db).days.row(id) is some(was) and db.days.row(id) is some(it)
+      and (reminders.announce_move called) == (it.date != was.date or it.start != was.start)
+  }
+
   saved = db.day(id)
   changed = details.over(DayDetails(saved))
   if changed.date == saved.date and changed.start == saved.start {
@@ -135,6 +141,7 @@ export mutation change(
   } else {
     day = coming_day(changed, time_zone, tx.now)
     if day.date != saved.date { reminders.schedule(edit db, id, day, tx.now) }
+    reminders.announce_move(db, edit tx, id, was: saved)
     db.days.put(id, day)
   }
 

@@ -1,4 +1,5 @@
-// The email that tells each parent, on the afternoon before filming, what they've yet to bring.
+// The emails that tell each parent what they've yet to bring: one on the afternoon before filming,
+// and one whenever their day moves.
 import json { Json }
 import smtp
 import time
@@ -8,8 +9,9 @@ import server/jobs
 import server/mail
 import server/saved_state { Tx }
 import ./access
+import ./facts
 import ./mail_settings { Mailer }
-import ./state { database, Day, State }
+import ./state { database, Day, PromiseKey, State }
 
 // From 4 pm on the day before to the midnight that ends the day.
 const notice = 32h
@@ -24,11 +26,33 @@ Reminders is jobs.Queue {
   Value = Reminder
 }
 
+data Move { day_id: Text, parent_id: Text, old_date: time.Date, old_start: time.TimeOfDay }
+Move is Json { is_saved = true }
+
+data Moves {}
+
+Moves is jobs.Queue {
+  name = "moves"
+  Value = Move
+}
+
 // Call this whenever a day is given a date. One that's already closer than the notice gets no
-// email.
+// reminder.
 pub fn schedule(edit db: State, day_id: Str, day: Day, now: Moment) {
   due = day.ends_at - notice
   if due > now { db.reminders.put(day_id, due) } else { db.reminders.remove(day_id) }
+}
+
+// Call this in the change that moves a day, so that a crash can't lose the emails.
+pub fn announce_move(db: State, edit tx: Tx, day_id: Str, was: Day) {
+  for parent_id in promisers(db, day_id) {
+    Moves {}.add(edit tx, day_id, Move {
+      day_id,
+      parent_id,
+      old_date: was.date,
+      old_start: was.start,
+    })
+  }
 }
 
 // Without the settings for mail, nothing is sent. account_mail.stet logs what's wrong with them.
@@ -38,36 +62,97 @@ pub fn send_when_due(edit router: backend.Router) {
   )
   router.background(() => {
     (mailer, site_url) = (mail_settings.mailer(), mail_settings.site_url()) catch _ { return }
-    Reminders {}.run_calls(database, :one_peer, job => send(mailer, site_url, job.value))
+    Reminders {}.run_calls(database, :one_peer, job => send_reminder(mailer, site_url, job.value))
+  })
+
+  router.background(() => {
+    (mailer, site_url) = (mail_settings.mailer(), mail_settings.site_url()) catch _ { return }
+
+    // The tries end by themselves once the day is over, since nothing is then left to bring.
+    options = jobs.Options { give_up: :not_ever }
+    Moves {}.run_calls(
+      database,
+      :one_peer,
+      job => send_move(mailer, site_url, job.value),
+      options: options,
+    )
   })
 }
 
 fn queue_for_day(edit db: State, edit tx: Tx, day_id: Str) {
   db.reminders.remove(day_id)
-  promises = db.needs_of(day_id).flat_map(((need_id, _)) => db.promises.all().under(need_id).keys())
-  for parent_id in Set.of(promises.map(key => key.1)) {
+  for parent_id in promisers(db, day_id) {
     Reminders {}.add(edit tx, day_id, Reminder { day_id, parent_id })
   }
 }
 
-// This may run much later, if the relay is down. So it goes by how things stand now.
-fn send(mailer: Mailer, site_url: Href, reminder: Reminder) {
+fn promisers(db: State, day_id: Str) -> Set<Text> {
+  claim every key: PromiseKey {
+    if db.needs.row(key.0)?.day_id == day_id and db.promises.row(key) is not none {
+      result.has(key.1)
+    }
+  }
+
+  promises = db.needs_of(day_id).flat_map(((need_id, _)) => db.promises_of(need_id))
+  Set.of(promises.map(key => key.1))
+}
+
+// ## Sending
+// These may run much later, and in any order, if the relay is down. So they go by how things stand
+// now.
+
+fn send_reminder(mailer: Mailer, site_url: Href, reminder: Reminder) {
   db = database.state()
   day = db.days.get(reminder.day_id) else return
-  account = database.members().get(reminder.parent_id) else return
-  list = packing_list(db, reminder, day.is_over(Clock.now()))
-  if list.is_empty() { return }
+  send_list(
+    mailer,
+    site_url,
+    reminder.parent_id,
+    subject: "What to bring on {day_name(day.date)}",
+    opening: "We're filming \"{day.title}\" on {day_and_time(day.date, day.start)}.",
+    list: packing_list(db, reminder.day_id, reminder.parent_id, day.is_over(Clock.now())),
+  )
+}
 
+fn send_move(mailer: Mailer, site_url: Href, move: Move) {
+  db = database.state()
+  day = db.days.get(move.day_id) else return
+
+  // The day has been moved back, and that move has an email of its own.
+  if day.date == move.old_date and day.start == move.old_start { return }
+
+  (was, is_now) = (day_and_time(move.old_date, move.old_start), day_and_time(day.date, day.start))
+  send_list(
+    mailer,
+    site_url,
+    move.parent_id,
+    subject: "Filming has moved to {is_now}",
+    opening: "We've moved the filming of \"{day.title}\" from {was} to {is_now}.",
+    list: packing_list(db, move.day_id, move.parent_id, day.is_over(Clock.now())),
+  )
+}
+
+// Sends nothing to a parent who has nothing to bring.
+fn send_list(
+  mailer: Mailer,
+  site_url: Href,
+  parent_id: Str,
+  subject: Str,
+  opening: Str,
+  list: [(Text, Int)],
+) {
+  if list.is_empty() { return }
+  account = database.members().get(parent_id) else return
   address = smtp.Address.parse_international(account.name) else return
   link: Href = "{site_url}/promises"
   message = smtp.Mail {
     sender: smtp.Mailbox { name: "Animation club", address: mailer.sender },
     to: [smtp.Mailbox { name: "", address }],
-    subject: "What to bring on {day_name(day.date)}",
+    subject,
     text: """
-      We're filming "{day.title}" on {day_and_time(day.date, day.start)}. Thank you for promising these:
+      {opening} Thank you for promising these:
 
-      {list.join("\n")}
+      {list.map(((name, count)) => "- {name} × {count}").join("\n")}
 
       If you can't bring something after all, please say so, and the board will ask the others:
       {link}
@@ -78,12 +163,18 @@ fn send(mailer: Mailer, site_url: Href, reminder: Reminder) {
   jobs.require_sent(mail.try_send_smtp(mailer.relay, "", message))
 }
 
-fn packing_list(db: State, reminder: Reminder, is_day_over: Bool) -> List<Text> {
-  reader = access.addressee(db, reminder.parent_id) else return []
-  db.needs_of(reminder.day_id).filter_map(((need_id, need)) => {
-    to_come = db.progress(reader, need_id).to_come(is_day_over)
-    if to_come > 0 { "- {need.name} × {to_come}" } else { none }
-  })
+// Returns each need's name, and how many of it to bring.
+fn packing_list(db: State, day_id: Str, parent_id: Str, is_day_over: Bool) -> List<(Text, Int)> {
+  // It has all that the board expects of this parent for the day, and nothing of anyone else's.
+  claim result
+    == db.needs_of(day_id)
+      .map(((id, need)) => (need.name, facts.outstanding(db, (id, parent_id), not is_day_over)))
+      .filter(((_, count)) => count > 0)
+
+  reader = access.addressee(db, parent_id) else return []
+  db.needs_of(day_id)
+    .map(((id, need)) => (Text(need.name), Int(db.progress(reader, id).to_come(is_day_over))))
+    .filter(((_, count)) => count > 0)
 }
 
 fn day_name(date: time.Date) -> Text { zone.format("%A, %B %-d", date.start_of_day()) }

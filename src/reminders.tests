@@ -1,5 +1,6 @@
 import calls { Edit }
-import server/scenarios { Checkpoint, checkpoint, kill, last_as_reply, start, wait }
+import tasks
+import server/scenarios { Checkpoint, checkpoint, kill, last_as_reply, set_peer, start, wait }
 import ./arrivals { tick }
 import ./days { change_day, day_details, post_day }
 import ./families { move_to, parent }
@@ -84,6 +85,7 @@ test "the reminder moves with its day" {
     promise(ann, clay, 5)
     postponement = Edit.of(day_details("2027-03-05"), day_details("2027-03-06"))
     _ = teacher.send(Server.days.change(friday, "UTC", postponement))
+    wait(5s)  // for the email about the move
     since = checkpoint()
     wait(until_thursday + 24h)
     expect mail_count(since, "ann") == 0
@@ -117,7 +119,7 @@ test "there's no reminder for a day that's moved closer than the afternoon befor
     to_today = Edit.of(day_details("2027-03-05"), day_details("2027-03-04"))
     _ = teacher.send(Server.days.change(friday, "UTC", to_today))
     wait(2h)
-    expect mail_count(since, "ann") == 0
+    expect mail_count(since, "ann") == 1 and last_mail(since, "ann").starts_with("We've moved")
   })
 }
 
@@ -173,6 +175,51 @@ test "a past day that's moved is told of at once, and has its reminder too" {
     expect teacher.send(Server.arrivals.not_brought()).is_empty()
     wait(10m)
     expect teacher.send(Server.arrivals.not_brought()).size == 1
+  })
+}
+
+test "news of a move outlasts a restart and a long outage, and never gives a date that's out of date" {
+  play(() => {
+    Club { teacher, ann, friday, clay, .. } = club()
+    promise(ann, clay, 6)
+    change_day(teacher, friday, day_details("2027-03-26"))
+    wait(5s)
+
+    set_peer("smtp", :down)
+    since = checkpoint()
+    change_day(teacher, friday, day_details("2027-03-19"))
+    change_day(teacher, friday, day_details("2027-03-26"))
+    kill()
+    start([])
+    wait(4 * 24h)
+    set_peer("smtp", :ok)
+    wait(30m)
+    expect lists_sent(since, "ann") == ["- Clay × 6"]
+    expect last_mail(since, "ann").contains("March 19 at 3:00 PM to Friday, March 26 at 3:00 PM.")
+  })
+}
+
+test "two teachers move a day at once, and parents hear just of the move that's saved" {
+  play(() => {
+    Club { teacher, ann, friday, clay, .. } = club()
+    promise(ann, clay, 6)
+    moves = ["2027-03-12", "2027-03-19"].map(
+      date => Server.days.change(
+        friday,
+        "UTC",
+        Edit.of(day_details("2027-03-05"), day_details(date)),
+      )
+    )
+
+    since = checkpoint()
+    simulate(only: [], () => {
+      replies = tasks.map_index(2, i => teacher.post_call(moves[i]))
+      expect replies.count(reply => reply.status() == 200) == 1
+      wait(1m)
+      saved = teacher.send(Server.days.one(friday)).details.date
+      expect lists_sent(since, "ann") == ["- Clay × 6"]
+      expect last_mail(since, "ann").contains("to Friday, March {saved.day} at")
+    })
   })
 }
 
