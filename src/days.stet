@@ -130,7 +130,8 @@ export mutation change(
 ) -> DayDetails {
   // A change is announced just when it gives the day another date or start.
   claim if succeeds {
-    (old db).days.row(id) is some(was) and db.days.row(id) is some(it)
+    (old db).days.row(id) is some(was)
+      and db.days.row(id) is some(it)
       and (reminders.announce_move called) == (it.date != was.date or it.start != was.start)
   }
 

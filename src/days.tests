@@ -1,8 +1,9 @@
 // Every scene starts on Monday 2027-03-01, just after 09:00 UTC.
 import test_tabs { css }
-import server/scenarios { TestClient, anonymous, wait }
+import server/scenarios { TestClient, anonymous, checkpoint, wait }
 import ./account { joined, signed_in }
 import ./arrivals { tick }
+import ./families { move_to, parent }
 import ./main { play }
 import ./needs { post_need }
 import ./promises { Club, club, poster_of, promise, tally_of }
@@ -172,6 +173,38 @@ test "a day that was snowed off is moved, and its promises count again" with tes
     expect tab.is_visible("Enough for Tuesday, Mar 9?") and tally_of(ann, clay).promised == 6
     expect ann.send(Server.promises.set(seen_for_friday, 9)) fails e
       and e.code == "changed_elsewhere"
+  })
+}
+
+test "the dialog for moving a day names just those who are then emailed" with test_tabs {
+  play(() => {
+    Club { teacher, ann, bo, friday, clay } = club()
+    (al, cy, di) = (
+      parent(teacher, "al", "Okafor"),
+      parent(teacher, "cy", "Chen"),
+      parent(teacher, "di", "Dahl"),
+    )
+    for person in [ann, al, bo, cy, di] { promise(person, clay, 2) }
+    promise(ann, post_need(teacher, friday, "Wire", 2), 1)
+    tick(teacher, friday, "bo", 2)
+    tick(teacher, friday, "cy", 0, is_missed: true)
+    move_to(teacher, "di", none)
+    wait(each(1h, 5 * 24h))
+
+    since = checkpoint()
+    tab = teacher.open_tab("/days/{friday}")
+    tab.click("Move or rename")
+    expect tab.has_text(css("dialog"), "something left to bring will be emailed: al and ann.")
+    tab.type("Date", "2027-03-12")
+    tab.click("Save")
+    wait(5s)
+    expect ["al", "ann", "bo", "cy", "di"].map(
+      it => since.outgoing_calls("MAIL {it}@example.com").size
+    ) == [1, 1, 0, 0, 0]
+
+    tab.visit("/days/{post_day(teacher, "2027-03-19")}")
+    tab.click("Move or rename")
+    expect tab.has_text(css("dialog"), "nobody will be emailed.")
   })
 }
 

@@ -115,6 +115,32 @@ pub fn relied_on(need: PostedNeed, lines: [Line]) -> List<Text> {
   families
 }
 
+// ## Who hears of a move
+
+// A day that's moved isn't over, so this can't go by a line's `to_come`.
+spec fn has_some_left(line: Line) -> Bool {
+  Progress { promised, arrived, is_missed } = line.ticket.progress
+  line.family is not none and not is_missed and arrived < promised
+}
+
+// Returns one line for each parent who'd be emailed if the day were moved.
+pub fn told_of_move(lines: [Line]) -> List<Line> {
+  claim every it in result { lines.has(it) and has_some_left(it) }
+  claim every line in lines {
+    if has_some_left(line) { any it in result { it.ticket.parent_id == line.ticket.parent_id } }
+  }
+
+  claim result.all_distinct(it => it.ticket.parent_id)
+
+  var told = List<Line>()
+  for line in lines {
+    if line.family is none or line.ticket.progress.to_come(is_day_over: false) == 0 { continue }
+    if not told.any(it => it.ticket.parent_id == line.ticket.parent_id) { told.push(line) }
+  }
+
+  told
+}
+
 // ## The message for parents
 
 // The needs to ask for, with the short ones first.

@@ -2,13 +2,17 @@
 import calls
 import editing { Draft }
 import icons { Icon }
+import locale
 import router
 import widgets/dialog
+import ../../src/arrivals { Line }
 import ../../src/days { ListedDay }
+import ./answers
 import ./dates
 import ./layout { Field }
 
-pub view DayTools(day: ListedDay) {
+// `lines` has the day's promises.
+pub view DayTools(day: ListedDay, lines: [Line]) {
   live decision = calls.deciding_on(day)
   var is_editing = false
 
@@ -30,10 +34,16 @@ pub view DayTools(day: ListedDay) {
     <Icon name={icons.calendar_cog}/>"Move or rename"
   </button>
   <button class="ghost" on.click={await remove()}><Icon name={icons.trash_2}/>"Remove day"</button>
-  if @is_editing { <DayEditor day={day} on.close={@is_editing = false}/> }
+  if @is_editing { <DayEditor day={day} lines={lines} on.close={@is_editing = false}/> }
 }
 
-view DayEditor(day: ListedDay, on.close) {
+fn who_is_emailed(lines: [Line]) -> Text {
+  names = answers.told_of_move(lines).map(line => line.parent)
+  if names.is_empty() { return "Nobody has anything left to bring, so nobody will be emailed." }
+  "If you change the date or time, each parent with something left to bring will be emailed: {locale.list(names)}."
+}
+
+view DayEditor(day: ListedDay, lines: [Line], on.close) {
   var draft = Draft.of(day.details)
 
   <dialog.Dialog aria-label="Move or rename this day" on.close={on.close()}>
@@ -49,7 +59,7 @@ view DayEditor(day: ListedDay, on.close) {
       <Field label="Title" value={edit @draft.title} required/>
       <Field label="Date" type="date" value={edit @draft.date} required/>
       <Field label="Starts at" type="time" value={edit @draft.start} required/>
-      <p class="muted">"Promises move with the day, so tell the parents."</p>
+      <p class="muted">"Promises move with the day. {who_is_emailed(lines)}"</p>
       <footer>
         <button type="button" on.click={on.close()}>"Cancel"</button>
         <button class="primary">"Save"</button>
