@@ -1,5 +1,6 @@
 import test_tabs { css }
-import server/scenarios { TestClient, anonymous, wait }
+import time
+import server/scenarios { TestClient, anonymous, checkpoint, wait }
 import ../share/supply { Tally }
 import ./account { joined, signed_in }
 import ./arrivals { tick }
@@ -9,6 +10,7 @@ import ./families { move_to, parent }
 import ./main { play }
 import ./needs { first_need, post_need }
 import ./people { id_of }
+import ./reminders { lists_sent }
 
 with scenarios
 
@@ -33,6 +35,12 @@ pub fn tally_of(person: TestClient, need_id: Str) -> Tally {
 
 pub fn promise(person: TestClient, need_id: Str, quantity: Count) {
   person.send(Server.promises.set(Seen.of(poster_of(person, need_id).offer), quantity))
+}
+
+// Waits until that time in UTC, given as "2027-03-05T15:00:00".
+pub fn wait_until(moment: Str) {
+  then = time.parse("{moment}Z") else panic("that isn't a time")
+  wait(Duration.from_ms(then.ms() - checkpoint().at))
 }
 
 test "a need goes from short to covered to safe, and back as promises are taken back" {
@@ -113,6 +121,48 @@ test "a promise can be changed until midnight on its day, and no later" {
     expect ann.send(Server.promises.set(seen, each(0, 3))) fails e
       and e.message == "That filming day is over."
     expect ann.send(Server.board.wanted()).posters.is_empty()
+  })
+}
+
+test "a parent who forgot can't take the promise back once filming has started" {
+  play(() => {
+    Club { teacher, ann, bo, clay, .. } = club()
+    for person in [ann, bo] { promise(person, clay, 6) }
+    opened_earlier = Seen.of(poster_of(ann, clay).offer)
+    wait_until("2027-03-05T14:59:00")
+    promise(bo, clay, 0)
+    for moment in ["2027-03-05T15:00:00", "2027-03-05T20:00:00"] {
+      wait_until(moment)
+      expect ann.send(Server.promises.set(opened_earlier, 0)) fails e
+        and e.message.starts_with("Filming has started")
+    }
+
+    expect teacher.send(Server.arrivals.not_brought()).is_empty()
+    expect tally_of(bo, clay).promised == 6
+    wait_until("2027-03-06T00:00:00")
+    expect teacher.send(Server.arrivals.not_brought())
+        .map(it => (it.parent, it.not_brought, it.ticket.progress.promised))
+      == [("ann", 6, 6)]
+  })
+}
+
+test "a teacher can tick things off once filming has started, and a later start opens promises again" {
+  play(() => {
+    Club { teacher, ann, friday, clay, .. } = club()
+    cy = parent(teacher, "cy", "Chen")
+    promise(ann, clay, 6)
+    wait_until("2027-03-05T16:00:00")
+    expect promise(cy, clay, 1) fails e and e.message.starts_with("Filming has started")
+    tick(teacher, friday, "ann", 2)
+
+    since = checkpoint()
+    change_day(teacher, friday, day_details("2027-03-05", at: "17:00"))
+    wait(5s)
+    expect lists_sent(since, "ann") == ["- Clay × 4"]
+    wait_until("2027-03-05T16:59:59")
+    promise(cy, clay, 1)
+    wait_until("2027-03-05T17:00:00")
+    expect promise(cy, clay, 2) fails e and e.message.starts_with("Filming has started")
   })
 }
 
