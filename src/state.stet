@@ -233,10 +233,10 @@ pub State is saved_state.Stored {
 
     in_time = promises.all_changes(before.promises, ((need_id, _), _, _) => {
       need = needs.get(need_id) else return true
-      days.get(need.day_id) is some(day) and tx.now < day.ends_at
+      days.get(need.day_id) is some(day) and tx.now < day.starts_at
     })
 
-    kept_in_time = tx.keeps_rule("a promise can't change once its day is over", in_time)
+    kept_in_time = tx.keeps_rule("a promise can't change once filming has started", in_time)
     proved require kept_in_time
 
     same_things = needs.all_changes(before.needs, (id, old_need, new_need) => {

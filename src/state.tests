@@ -84,9 +84,13 @@ test "a parent can change only their own promises" {
   expect not is_allowed(someone_else, db => db.promises.remove(anns))
 }
 
-test "a promise can't change once its day is over" {
-  expect is_allowed("ann", friday.ends_at - 1ms, db => db.promises.remove(("clay", "ann")))
-  expect not is_allowed("ann", friday.ends_at, db => db.promises.remove(("clay", "ann")))
+test "a promise can't change once filming has started" {
+  expect is_allowed("ann", friday.starts_at - 1ms, db => db.promises.remove(("clay", "ann")))
+
+  late = each(friday.starts_at, friday.ends_at)
+  expect not is_allowed("ann", late, db => db.promises.remove(("clay", "ann")))
+  expect not is_allowed("ann", late, db => db.promises.put(("clay", "ann"), promise_by("ann", 1)))
+  expect not is_allowed("bo", late, db => db.promises.put(("clay", "bo"), promise_by("bo", 1)))
 }
 
 test "a promise stays a promise of the same thing" {
