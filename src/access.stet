@@ -5,7 +5,7 @@ import server/backend { Staff, User }
 import server/private_rows { Reader }
 import ../share/progress { Progress }
 import ./roles
-import ./state { State }
+import ./state { Day, State }
 
 pub fn is_teacher(user: User) -> Bool { roles.with_rank(user.role) is :teacher }
 
@@ -63,9 +63,10 @@ pub fn Viewer.progress(self, db: State, need_id: Str, parent_id: Str) -> Progres
 
 // Returns why the viewer can't change their own promise of a need, or none if they can. The board
 // asks this too, so the page offers only what the server would allow.
-pub fn Viewer.promise_refusal(self, own: Progress, is_day_over: Bool) -> Str? {
+pub fn Viewer.promise_refusal(self, own: Progress, day: Day, now: Moment) -> Str? {
   if @family is none { return "You need to be in a family to promise something." }
-  if is_day_over { return "That filming day is over." }
+  if day.is_over(now) { return "That filming day is over." }
+  if day.has_started(now) { return "Filming has started, so that day's promises are closed." }
   if own.is_missed {
     return "The teacher has marked this as not coming. Tell them if you can bring it after all."
   }

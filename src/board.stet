@@ -9,7 +9,14 @@ import ./state { Need, State }
 import ./tallies { Figures }
 
 pub data BoardDay { key id: Text, title: Text, date: time.Date }
-pub data Poster { day_id: Text, offer: Offer, figures: Figures, may_promise: Bool }
+
+pub data Poster {
+  day_id: Text,
+  offer: Offer,
+  figures: Figures,
+  has_started: Bool,
+  may_promise: Bool,
+}
 
 // The days have the soonest first.
 pub data Board { days: List<BoardDay>, posters: List<Poster> }
@@ -97,11 +104,12 @@ fn poster(db: State, viewer: Viewer, need_id: Str, need: Need, now: Moment) -> P
   proved require viewer.family == db.families.row(viewer.id)
   claim succeeds and result.offer.need_id == need_id and is_true_poster(result, db, viewer.id, now)
 
-  offer = promises.offer(db, viewer, need_id, need)
+  (day, offer) = (db.day(need.day_id), promises.offer(db, viewer, need_id, need))
   Poster {
     day_id: need.day_id,
     figures: tallies.figures(db, viewer, need_id, need, now),
-    may_promise: viewer.promise_refusal(offer.own, is_day_over: false) is none,
+    has_started: day.has_started(now),
+    may_promise: viewer.promise_refusal(offer.own, day, now) is none,
     offer,
   }
 }
@@ -169,7 +177,7 @@ spec fn may_come_before(upper: Poster, lower: Poster) -> Bool {
 
 // Whether a poster is of a need for a coming day, and shows this user what the saved rows say.
 pub spec fn is_true_poster(poster: Poster, db: State, user_id: Str, now: Moment) -> Bool {
-  Poster { day_id, offer, figures, may_promise } = poster
+  Poster { day_id, offer, figures, has_started, may_promise } = poster
   need = db.needs.row(offer.need_id) else return false
   family = db.families.row(user_id)
   day_id == need.day_id
@@ -179,5 +187,6 @@ pub spec fn is_true_poster(poster: Poster, db: State, user_id: Str, now: Moment)
     and facts.is_true_tally(figures.all, db, offer.need_id, need, now, none)
     and facts.is_true_tally(figures.others, db, offer.need_id, need, now, family)
     and figures.ours == figures.all.promised - figures.others.promised
-    and may_promise == (family is not none and not offer.own.is_missed)
+    and has_started == (not facts.is_open(db, day_id, now))
+    and may_promise == (family is not none and not has_started and not offer.own.is_missed)
 }

@@ -2,11 +2,11 @@ import test_tabs { becomes_true, css }
 import server/scenarios
 import ./account { joined, signed_in }
 import ./arrivals { tick }
-import ./days { post_day }
+import ./days { change_day, day_details, post_day }
 import ./families { move_to, parent }
 import ./main { play }
 import ./needs { post_need }
-import ./promises { Club, club, promise, tally_of }
+import ./promises { Club, club, promise, tally_of, wait_until }
 
 with scenarios, test_tabs
 
@@ -238,6 +238,40 @@ test "a safe need isn't asked for, but takes a spare" {
     tab.click("Promise Tape")
     expect tally_of(ann, tape).promised == 2
     expect teacher.open_tab("/").count(css(".own button")) == 0
+  })
+}
+
+test "an open board closes each of a date's days at its own start, until that's made later" {
+  play(() => {
+    Club { teacher, ann, friday, clay, .. } = club()
+    promise(ann, clay, 2)
+    _ = post_need(teacher, friday, "Foil", 3)
+    _ = post_need(teacher, friday, "Tape", 1, in_stock: 1)
+    cows =
+      teacher.send(Server.days.add("UTC", day_details("2027-03-05", "Space cows", at: "17:00")))
+    promise(ann, post_need(teacher, cows, "Wire", 2), 1)
+    wait_until("2027-03-05T14:59:50")
+    tab = ann.open_tab("/")
+    tab.click("Change your promise of Clay")
+    expect tab.count(css(".own form")) == 2 and tab.count(css(".closed")) == 0
+
+    test_tabs.wait(15s)
+    closed = "Filming has started, so promises are closed."
+    expect tab.texts(css(".poster h3")) == ["Clay × 6", "Foil × 3", "Wire × 2", "Tape × 1"]
+    expect tab.texts(css(".own > p"))
+      == [closed, closed, "Any number helps, and 1 more would cover it.", closed]
+    expect tab.texts(css(".own button")) == ["Change"]
+      and tab.is_visible("Change your promise of Wire")
+    expect tab.is_visible("You're bringing 2")
+
+    tab.click("My promises")
+    expect tab.count(css("article p", text: closed)) == 1
+    expect tab.attribute("Change", "href") == "/?day={cows}"
+    expect tab.texts(css(".badge")) == ["2 to bring", "1 to bring"]
+
+    tab.visit("/")
+    change_day(teacher, friday, day_details("2027-03-05", at: "15:30"))
+    expect becomes_true(15s, () => tab.is_visible("Promise Foil") and not tab.is_visible(closed))
   })
 }
 

@@ -41,6 +41,11 @@ pub spec fn is_coming(db: State, day_id: Str, now: Moment) -> Bool {
   db.days.row(day_id) is some(day) and now < day.ends_at
 }
 
+// Whether a day still takes promises.
+pub spec fn is_open(db: State, day_id: Str, now: Moment) -> Bool {
+  db.days.row(day_id) is some(day) and now < day.starts_at
+}
+
 // What can still be expected of one promise.
 pub spec fn outstanding(db: State, key: PromiseKey, is_in_time: Bool) -> Int {
   is_expected = is_in_time and db.families.row(key.1) is not none and not is_missed(db, key)

@@ -55,6 +55,7 @@ pub data Bag {
   title: Text,
   date: time.Date,
   start: StartTime,
+  has_started: Bool,
   is_over: Bool,
   offers: List<Offer>,
 }
@@ -89,6 +90,7 @@ fn bag(db: State, viewer: Viewer, day_id: Str, day: Day, now: Moment) -> Bag {
     title: day.title,
     date: day.date,
     start: day.start,
+    has_started: day.has_started(now),
     is_over: day.is_over(now),
     offers,
   }
@@ -116,6 +118,7 @@ pub spec fn bag_of(db: State, user_id: Text, day_id: Text, day: Day, now: Moment
     title: day.title,
     date: day.date,
     start: day.start,
+    has_started: now >= day.starts_at,
     is_over: now >= day.ends_at,
     offers: offers.filter(it => it.own.promised > 0),
   }
@@ -126,9 +129,9 @@ pub spec fn bag_of(db: State, user_id: Text, day_id: Text, day: Day, now: Moment
 export mutation set(user: User, edit db: State, edit tx: Tx, seen: Seen<Offer>, quantity: Count) {
   spec key = (seen.value.need_id, user.id)
   spec is_open =
-    (old db).needs.row(key.0) is some(it) and facts.is_coming(old db, it.day_id, old tx.now)
+    (old db).needs.row(key.0) is some(it) and facts.is_open(old db, it.day_id, old tx.now)
 
-  // Any parent can change their promise while there's time, if their screen is up to date.
+  // Any parent can change their promise until filming starts, if their screen is up to date.
   claim succeeds
     == ((old db).families.row(user.id) is not none
       and is_open
@@ -141,8 +144,7 @@ export mutation set(user: User, edit db: State, edit tx: Tx, seen: Seen<Offer>, 
   need_id = seen.value.need_id
   need = db.need(need_id)
   current = offer(db, viewer, need_id, need)
-  is_day_over = db.day(need.day_id).is_over(tx.now)
-  if viewer.promise_refusal(current.own, is_day_over) is some(reason) {
+  if viewer.promise_refusal(current.own, db.day(need.day_id), tx.now) is some(reason) {
     fail calls.forbidden(reason)
   }
 

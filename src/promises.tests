@@ -111,9 +111,10 @@ test "only someone who is in a family can see the board or promise" {
   })
 }
 
-test "a promise can be changed until midnight on its day, and no later" {
+test "a promise can be changed until the last start that a day can have, and it leaves the board at midnight" {
   play(() => {
-    Club { ann, clay, .. } = club()
+    Club { teacher, ann, friday, clay, .. } = club()
+    change_day(teacher, friday, day_details("2027-03-05", at: "23:59"))
     wait(4 * 24h + 14h + 50m)
     promise(ann, clay, 2)
     seen = Seen.of(poster_of(ann, clay).offer)
@@ -163,6 +164,18 @@ test "a teacher can tick things off once filming has started, and a later start 
     promise(cy, clay, 1)
     wait_until("2027-03-05T17:00:00")
     expect promise(cy, clay, 2) fails e and e.message.starts_with("Filming has started")
+  })
+}
+
+test "promises close by the clock of the device that last set the date or the time" {
+  play(() => {
+    Club { teacher, ann, friday, clay, .. } = club()
+    change_day(teacher, friday, day_details("2027-03-05", at: "17:00"), "America/Los_Angeles")
+    change_day(teacher, friday, day_details("2027-03-05", "Space cows", at: "17:00"), "Asia/Tokyo")
+    wait_until("2027-03-06T00:59:00")
+    promise(ann, clay, 1)
+    wait_until("2027-03-06T01:00:00")
+    expect promise(ann, clay, 2) fails e and e.message.starts_with("Filming has started")
   })
 }
 

@@ -51,6 +51,8 @@ pub Day is store.Row {
 data DayV1 { title: Title, date: time.Date, ends_at: Moment }
 pub DayV1 is store.Row
 
+pub fn Day.has_started(self, now: Moment) -> Bool { now >= @starts_at }
+
 pub fn Day.is_over(self, now: Moment) -> Bool { now >= @ends_at }
 
 // `in_stock` is how many are at school without having been promised.

@@ -38,8 +38,11 @@ view BagCard(bag: Bag) {
   <article class="card stack">
     <div class="row">
       <hgroup><h3>{dates.day_and_time(bag.date, bag.start)}</h3><p>{bag.title}</p></hgroup>
-      if not bag.is_over { <a class="end" href="/?day={bag.day_id}">"Change"</a> }
+      if not bag.has_started { <a class="end" href="/?day={bag.day_id}">"Change"</a> }
     </div>
+    if bag.has_started and not bag.is_over {
+      <p class="muted">"Filming has started, so promises are closed."</p>
+    }
     <ul class="list">
       for offer in bag.offers {
         <li>

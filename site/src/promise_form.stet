@@ -16,7 +16,9 @@ pub view OwnPromise(poster: Poster) {
   var is_open = false
 
   <div class="own">
-    if poster.may_promise and @suggestion is not :already_safe {
+    if poster.has_started {
+      <p class="closed">"Filming has started, so promises are closed."</p>
+    } else if poster.may_promise and @suggestion is not :already_safe {
       <p class="advice">{advice_text(@suggestion)}</p>
     }
     if @from_relatives > 0 {
