@@ -112,6 +112,26 @@ test "a newcomer is told to wait, and sees the board once they're in a family" {
   })
 }
 
+test "each link in the bar leads to its screen, and is marked there" {
+  play(() => {
+    teacher = signed_in("teacher")
+    move_to(teacher, "teacher", "Wu")
+    tab = teacher.open_tab("/account")
+    links = [
+      ("Board", "/"),
+      ("My promises", "/promises"),
+      ("Filming days", "/days"),
+      ("Not brought", "/not-brought"),
+      ("Families", "/people"),
+    ]
+    expect tab.texts(css("nav a")) == links.map(link => Text(link.0))
+    for (label, address) in links {
+      tab.click(css("nav a", text: label))
+      expect tab.address() == address and tab.texts(css("nav [aria-current]")) == [Text(label)]
+    }
+  })
+}
+
 // ## Promising
 
 test "a parent is told what would help, promises it, changes it and takes it back" {
