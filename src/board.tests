@@ -127,7 +127,8 @@ test "each link in the bar leads to its screen, and is marked there" {
     expect tab.texts(css("nav a")) == links.map(link => Text(link.0))
     for (label, address) in links {
       tab.click(css("nav a", text: label))
-      expect tab.address() == address and tab.texts(css("nav [aria-current]")) == [Text(label)]
+      expect tab.address() == address
+        and tab.texts(css("header nav [aria-current]")) == [Text(label)]
     }
   })
 }

@@ -58,8 +58,9 @@ pub view Shell(children: view()) in Layout {
 
 view NavLink(section: Str, icon: icons.Drawing, children: view()) {
   live is_current = (router.segments().first() else "") == section
+  live address: Href = if section.is_empty() { "/" } else { "/{section}" }
 
-  <a href="/{section}" aria-current={if @is_current { "page" }}>
+  <a href={@address} aria-current={if @is_current { "page" }}>
     <Icon name={icon}/>children()
   </a>
 }
