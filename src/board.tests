@@ -55,6 +55,22 @@ test "the board shows how each need stands, with the shakiest first" {
   })
 }
 
+test "this Friday's covered need comes before a later week's short one" {
+  play(() => {
+    Club { teacher, ann, friday, clay, .. } = club()
+    later = post_day(teacher, "2027-03-26")
+    promise(ann, post_need(teacher, later, "Tape", 1), 1)
+    _ = post_need(teacher, later, "Foil", 2)
+    promise(ann, clay, 6)
+    _ = post_need(teacher, friday, "Shoeboxes", 3, in_stock: 3)
+    _ = post_need(teacher, friday, "Wire", 4)
+    tab = ann.open_tab("/")
+    expect tab.texts(css("[role=tab][aria-selected=true]")) == ["All days"]
+    expect tab.texts(css(".poster h3"))
+      == ["Wire × 4", "Clay × 6", "Foil × 2", "Tape × 1", "Shoeboxes × 3"]
+  })
+}
+
 test "the answer for Friday follows other people's promises" {
   play(() => {
     Club { teacher, ann, bo, clay, .. } = club()
