@@ -66,7 +66,10 @@ pub fn Viewer.progress(self, db: State, need_id: Str, parent_id: Str) -> Progres
 pub fn Viewer.promise_refusal(self, own: Progress, day: Day, now: Moment) -> Str? {
   if @family is none { return "You need to be in a family to promise something." }
   if day.is_over(now) { return "That filming day is over." }
-  if day.has_started(now) { return "Filming has started, so that day's promises are closed." }
+  if day.has_started(now) {
+    return "Filming has started, so that day's promises are closed."
+  }
+
   if own.is_missed {
     return "The teacher has marked this as not coming. Tell them if you can bring it after all."
   }

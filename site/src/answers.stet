@@ -127,7 +127,9 @@ spec fn has_some_left(line: Line) -> Bool {
 pub fn told_of_move(lines: [Line]) -> List<Line> {
   claim every it in result { lines.has(it) and has_some_left(it) }
   claim every line in lines {
-    if has_some_left(line) { any it in result { it.ticket.parent_id == line.ticket.parent_id } }
+    if has_some_left(line) {
+      any it in result { it.ticket.parent_id == line.ticket.parent_id }
+    }
   }
 
   claim result.all_distinct(it => it.ticket.parent_id)

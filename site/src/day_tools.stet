@@ -34,12 +34,17 @@ pub view DayTools(day: ListedDay, lines: [Line]) {
     <Icon name={icons.calendar_cog}/>"Move or rename"
   </button>
   <button class="ghost" on.click={await remove()}><Icon name={icons.trash_2}/>"Remove day"</button>
-  if @is_editing { <DayEditor day={day} lines={lines} on.close={@is_editing = false}/> }
+  if @is_editing {
+    <DayEditor day={day} lines={lines} on.close={@is_editing = false}/>
+  }
 }
 
 fn who_is_emailed(lines: [Line]) -> Text {
   names = answers.told_of_move(lines).map(line => line.parent)
-  if names.is_empty() { return "Nobody has anything left to bring, so nobody will be emailed." }
+  if names.is_empty() {
+    return "Nobody has anything left to bring, so nobody will be emailed."
+  }
+
   "If you change the date or time, each parent with something left to bring will be emailed: {locale.list(names)}."
 }
 
