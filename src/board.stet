@@ -41,7 +41,10 @@ export query wanted(user: User, db: State, now: Now) -> Board {
     every poster in result.posters { is_true_poster(poster, db, user.id, now) }
   }
 
-  claim if succeeds { is_shakiest_first(result.posters) }
+  claim if succeeds {
+    is_shakiest_first(result.posters) and buries_nothing(result.posters)
+  }
+
   claim if succeeds { are_coming_days(result.days, db, now) }
 
   // Nothing is left to chance, or to a private row (privacy.stet).
@@ -129,6 +132,7 @@ fn shakiest_first(posters: [Poster]) -> List<Poster> {
   claim is_permutation(result, posters)
   claim result.strictly_sorted((a, b) => a.place() < b.place())
   claim is_shakiest_first(result)
+  claim buries_nothing(result)
 
   sorted = posters.sorted_by(poster => poster.place())
   prove every i in 1..sorted.size { may_come_before(sorted[i - 1], sorted[i]) } by {
@@ -173,6 +177,18 @@ spec fn may_come_before(upper: Poster, lower: Poster) -> Bool {
   if a.status() != b.status() { return a.status() is :short or b.status() is :safe }
   if upper.offer.date != lower.offer.date { return upper.offer.date < lower.offer.date }
   a.sure() * b.wanted <= b.sure() * a.wanted
+}
+
+// Whether each need that isn't safe has nothing above it that's safe, or for a later date.
+spec fn buries_nothing(posters: [Poster]) -> Bool {
+  every i in 0..posters.size {
+    if posters[i].figures.all.status() is not :safe {
+      every above in 0..i {
+        posters[above].figures.all.status() is not :safe
+          and posters[above].offer.date <= posters[i].offer.date
+      }
+    }
+  }
 }
 
 // Whether a poster is of a need for a coming day, and shows this user what the saved rows say.
