@@ -1,4 +1,4 @@
-// The wanted board: what the coming days need, with the shakiest first.
+// The wanted board: what the coming days need, with the soonest and shakiest first.
 import calls
 import time
 import server/backend { Now, User }
@@ -123,8 +123,9 @@ fn Poster.rank(self) -> Int { Int(@figures.all.status()) }
 fn Poster.sure_share(self) -> Int { @figures.all.sure() * 1_000_000 / @figures.all.wanted }
 
 // Needs that tie are in the order of posting, by day and then by need.
-pub fn Poster.place(self) -> (Int, Int, Int, Str, Str) {
-  (@rank(), @offer.date.day_number(), @sure_share(), @day_id[..], @offer.need_id[..])
+pub fn Poster.place(self) -> (Bool, Int, Int, Int, Str, Str) {
+  is_safe = @figures.all.status() is :safe
+  (is_safe, @offer.date.day_number(), @rank(), @sure_share(), @day_id[..], @offer.need_id[..])
 }
 
 fn shakiest_first(posters: [Poster]) -> List<Poster> {
@@ -166,16 +167,17 @@ spec fn are_coming_days(days: [BoardDay], db: State, now: Moment) -> Bool {
     and (every i in 1..days.size { days[i - 1].date <= days[i].date })
 }
 
-// Short needs come first, then covered, then safe. Within each, the sooner day comes first, and
-// then the need with the smallest share left if one family forgot.
+// Needs that aren't safe come before those that are. Within each, the sooner date comes first, then
+// short before covered, and then the need with the smallest share left if one family forgot.
 spec fn is_shakiest_first(posters: [Poster]) -> Bool {
   every i in 1..posters.size { may_come_before(posters[i - 1], posters[i]) }
 }
 
 spec fn may_come_before(upper: Poster, lower: Poster) -> Bool {
   (a, b) = (upper.figures.all, lower.figures.all)
-  if a.status() != b.status() { return a.status() is :short or b.status() is :safe }
+  if (a.status() is :safe) != (b.status() is :safe) { return b.status() is :safe }
   if upper.offer.date != lower.offer.date { return upper.offer.date < lower.offer.date }
+  if a.status() != b.status() { return a.status() is :short }
   a.sure() * b.wanted <= b.sure() * a.wanted
 }
 

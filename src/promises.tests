@@ -213,11 +213,13 @@ test "a need keeps its name while it's promised, and its promises go when it doe
   })
 }
 
-test "short needs come first, then the sooner day, and then the smaller share that's sure" {
+test "needs that aren't safe go by date, then short first, and then by the share that's sure" {
   play(() => {
     Club { teacher, ann, bo, friday, clay } = club()
     tuesday = post_day(teacher, "2027-03-02")
-    _ = post_need(teacher, tuesday, "Safe", 1, in_stock: 1)
+    _ = post_need(teacher, friday, "Twice", 1, in_stock: 2)
+    _ = post_need(teacher, friday, "Just", 1, in_stock: 1)
+    _ = post_need(teacher, tuesday, "Safe", 1, in_stock: 3)
     promise(ann, post_need(teacher, tuesday, "Covered", 1), 1)
     _ = post_need(teacher, friday, "A tenth", 20, in_stock: 2)
     _ = post_need(teacher, tuesday, "Nearly", 10, in_stock: 9)
@@ -225,7 +227,7 @@ test "short needs come first, then the sooner day, and then the smaller share th
     promise(bo, clay, 1)
     promise(bo, post_need(teacher, friday, "One promise", 10), 9)
     expect ann.send(Server.board.wanted()).posters.map(it => it.offer.name)
-      == ["Nearly", "One promise", "A tenth", "Clay", "Covered", "Safe"]
+      == ["Nearly", "Covered", "One promise", "A tenth", "Clay", "Safe", "Just", "Twice"]
   })
 }
 
