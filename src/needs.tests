@@ -138,6 +138,26 @@ test "a teacher's message for parents asks for what isn't safe, and names nobody
   })
 }
 
+// Returns the message's line for the day's only need, or none if there's no message.
+fn request_for(teacher: TestClient, day_id: Str) -> Text? {
+  tab = teacher.open_tab("/days/{day_id}")
+  if tab.is_visible("Copy a message for parents") { tab.click("Copy a message for parents") }
+  message = tab.copied()
+  tab.close()
+  Text((try message).lines()[1])
+}
+
+test "the message says whose spares would make a covered need safe" with test_tabs {
+  play(() => {
+    Club { teacher, ann, bo, friday, clay } = club()
+    promise(bo, clay, 2)
+    expect request_for(teacher, friday) == "- Clay: 4 more"
+    promise(ann, clay, 6)
+    expect request_for(teacher, friday)
+      == "- Clay: 4 spare, from a family that hasn't promised any yet"
+  })
+}
+
 test "there's no message for parents once every need is safe" with test_tabs {
   play(() => {
     Club { teacher, ann, bo, friday, clay } = club()
