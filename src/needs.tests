@@ -4,7 +4,7 @@ import ./account { signed_in }
 import ./days { post_day }
 import ./families { parent }
 import ./main { play }
-import ./promises { Club, club, promise }
+import ./promises { Club, club, promise, tally_of }
 
 with scenarios
 
@@ -155,6 +155,30 @@ test "the message says whose spares would make a covered need safe" with test_ta
     promise(ann, clay, 6)
     expect request_for(teacher, friday)
       == "- Clay: 4 spare, from a family that hasn't promised any yet"
+  })
+}
+
+type Few = Int where 0 <= it <= 7
+
+test "any family that the message asks can do what it's for, by promising that many" (
+  promised: [Few; 3],
+) with test_tabs {
+  set_time_limit(5m)
+  play(() => {
+    Club { teacher, ann, bo, friday, clay } = club()
+    people = [ann, bo, parent(teacher, "cy", "Chen"), parent(teacher, "di", "Dahl")]
+    for i, quantity in promised { promise(people[i], clay, quantity) }
+    was = tally_of(teacher, clay).status()
+    request = request_for(teacher, friday) else return
+    count = request.words().list()[2].to_int() else panic("the number follows the name")
+
+    for i, person in people {
+      own = promised.get(i) else 0
+      if own > 0 and request.contains("hasn't promised any") { continue }
+      promise(person, clay, own + count)
+      expect Int(tally_of(teacher, clay).status()) > Int(was)
+      promise(person, clay, own)
+    }
   })
 }
 
