@@ -133,7 +133,8 @@ test "a teacher's message for parents asks for what isn't safe, and names nobody
     [opening, wire, spare_clay, closing] =
       (tab.copied() else "").lines() else panic("it has four lines")
     expect opening == "Still wanted for filming on Friday, Mar 5:"
-    expect wire == "- Wire: 5 more" and spare_clay == "- Clay: 4 spare, in case someone forgets"
+    expect wire == "- Wire: 5 more"
+      and spare_clay == "- Clay: 4 spare, from a family that hasn't promised any yet"
     expect closing.starts_with("Can you help? http") and closing.ends_with("/?day={friday}")
   })
 }

@@ -15,7 +15,8 @@ fn message(day: ListedDay, shaky: [PostedNeed], link: Str) -> Text {
 
 fn request(tally: Tally) -> Text {
   count = answers.shortfall(tally)
-  if tally.status() is :short { "{count} more" } else { "{count} spare, in case someone forgets" }
+  if tally.status() is :short { return "{count} more" }
+  "{count} spare, from a family that hasn't promised any yet"
 }
 
 pub view NudgeButton(day: ListedDay, needs: [PostedNeed]) {
