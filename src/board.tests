@@ -1,3 +1,4 @@
+import calls { Edit }
 import test_tabs { becomes_true, css }
 import server/scenarios
 import ./account { joined, signed_in }
@@ -5,7 +6,7 @@ import ./arrivals { tick }
 import ./days { change_day, day_details, post_day }
 import ./families { move_to, parent }
 import ./main { play }
-import ./needs { post_need }
+import ./needs { NeedDetails, first_need, post_need }
 import ./promises { Club, club, promise, tally_of, wait_until }
 
 with scenarios, test_tabs
@@ -51,6 +52,30 @@ test "the board shows how each need stands, with the shakiest first" {
       expect (tab.attribute(css(".poster.is-short .{kind}"), "style") else "").contains(
         "flex-grow: {length}"
       )
+    }
+  })
+}
+
+test "the meter claims no backup where there's no spare" {
+  play(() => {
+    Club { teacher, ann, bo, friday, clay } = club()
+    raised = NeedDetails { name: "Clay", wanted: 12, in_stock: 4 }
+    _ = teacher.send(
+      Server.needs.change(clay, Edit.of(first_need(teacher, friday).details, raised))
+    )
+    promise(ann, clay, 6)
+    promise(bo, clay, 2)
+    for tab in [bo.open_tab("/"), teacher.open_tab("/days/{friday}")] {
+      expect tab.attribute(css(".blocks"), "aria-label")
+        == "Here already: 4. Promised, even if one family forgets: 2. At risk if one family forgets: 6"
+      expect ["here", "backed", "at_risk"].map(kind => tab.count(css(".blocks .{kind}")))
+        == [4, 2, 6]
+      expect tab.texts(css(".key li")) == [
+        "Here already",
+        "Promised, even if one family forgets",
+        "At risk if one family forgets",
+        "Not promised",
+      ]
     }
   })
 }
