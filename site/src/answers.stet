@@ -2,7 +2,7 @@
 import time
 import ../../share/advice
 import ../../share/progress { Progress }
-import ../../share/supply { Count, Status, Tally }
+import ../../share/supply { Count, Pledge, Status, Tally }
 import ../../src/arrivals { Line }
 import ../../src/board { Poster }
 import ../../src/needs { PostedNeed }
@@ -207,4 +207,16 @@ pub proof fn blocks_match_status(tally: Tally) {
   claim here + backed + at_risk + missing == tally.wanted and here <= tally.in_hand
   claim (missing > 0) == (tally.status() is :short)
   claim (at_risk + missing == 0) == (tally.status() is :safe)
+}
+
+// The first two kinds of block are just what's left if the worst family forgets. They may still be
+// all that there is, so they aren't backed up.
+pub proof fn blocks_survive_forgetting(tally: Tally, pledges: [Pledge]) {
+  spec sure = count_on(tally, :here) + count_on(tally, :backed)
+
+  require supply.is_tally_of(tally, pledges)
+
+  claim every family: Text { supply.left_without(tally.in_hand, pledges, family) >= sure }
+  claim sure == tally.wanted
+    or any family: Text { supply.left_without(tally.in_hand, pledges, family) == sure }
 }
