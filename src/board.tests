@@ -47,7 +47,7 @@ test "the board shows how each need stands, with the shakiest first" {
     )
     expect blocks == [1, 3, 2, 0]
     expect tab.attribute(css(".poster.is-short .blocks"), "aria-label")
-      == "Here already: 10. Rests on one family: 15. Not promised: 25"
+      == "Here already: 10. At risk if one family forgets: 15. Not promised: 25"
     for (kind, length) in [("here", 10), ("at_risk", 15), ("missing", 25)] {
       expect (tab.attribute(css(".poster.is-short .{kind}"), "style") else "").contains(
         "flex-grow: {length}"

@@ -181,8 +181,8 @@ pub fn shortfall(tally: Tally) -> Int {
 // What each of the things that are wanted rests on.
 pub table Footing | label: Str {
   here            | "Here already"
-  backed          | "Promised, with a backup"
-  at_risk         | "Rests on one family"
+  backed          | "Promised, even if one family forgets"
+  at_risk         | "At risk if one family forgets"
   missing         | "Not promised"
 }
 
