@@ -98,6 +98,28 @@ test "the board stops counting on someone who has left" {
   })
 }
 
+test "a teacher who has left their family is told that their promise isn't counted" with test_tabs {
+  play(() => {
+    Club { teacher, clay, .. } = club()
+    move_to(teacher, "teacher", "Wu")
+    promise(teacher, clay, 3)
+    move_to(teacher, "teacher", none)
+    not_counted = "Your promise of 3 isn't counted while you're in no family."
+    tab = teacher.open_tab("/")
+    expect tab.texts(css(".figures")) == ["0 here · 0 promised"]
+    expect tab.texts(css(".mine")) == [not_counted]
+    tab.click("My promises")
+    expect tab.is_visible(not_counted) and tab.texts(css(".badge")) == ["3 not counted"]
+    expect not tab.is_visible("Change")
+
+    move_to(teacher, "teacher", "Wu")
+    tab.reload()
+    expect tab.texts(css(".badge")) == ["3 to bring"] and not tab.is_visible(not_counted)
+    tab.click("Board")
+    expect tab.is_visible("You're bringing 3")
+  })
+}
+
 test "only someone who is in a family can see the board or promise" {
   play(() => {
     Club { teacher, ann, clay, .. } = club()
