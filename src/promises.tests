@@ -120,6 +120,27 @@ test "a teacher who has left their family is told that their promise isn't count
   })
 }
 
+test "someone is said to be bringing just what the board counts on from them" with test_tabs {
+  set_time_limit(5m)
+  play(() => {
+    Club { teacher, friday, clay, .. } = club()
+    move_to(teacher, "teacher", "Wu")
+    promise(teacher, clay, 3)
+    (arrived, is_missed, has_left) = (each(0, 1, 3), each(false, true), each(false, true))
+    tick(teacher, friday, "Teacher", arrived, is_missed)
+    if has_left { move_to(teacher, "teacher", none) }
+    counted = tally_of(teacher, clay).promised
+    is_dropped = counted == 0 and arrived < 3 and not is_missed
+
+    for address in ["/", "/promises"] {
+      shown = teacher.open_tab(address).texts(css("main")).join("")
+      phrases = ["bringing {3 - arrived}", "{3 - arrived} to come", "{3 - arrived} to bring"]
+      expect phrases.any(phrase => shown.contains(phrase)) == (counted > 0)
+      expect shown.contains("isn't counted") == is_dropped
+    }
+  })
+}
+
 test "only someone who is in a family can see the board or promise" {
   play(() => {
     Club { teacher, ann, clay, .. } = club()
