@@ -10,7 +10,8 @@ import ./access { Viewer }
 import ./facts
 import ./state { Day, Need, PromiseKey, State }
 
-// What a parent saw when they chose how many to bring.
+// What a parent saw when they chose how many to bring. What's left of `own` isn't counted while
+// they're in no family.
 pub data Offer {
   key need_id: Text,
   name: Text,
@@ -18,6 +19,7 @@ pub data Offer {
   date: time.Date,
   start: StartTime,
   own: Progress,
+  is_counted: Bool,
 }
 
 // Whether an offer has a need as it's saved, and this user's own promise of it and nobody else's.
@@ -29,6 +31,7 @@ pub spec fn is_true_offer(offer: Offer, db: State, user_id: Str) -> Bool {
     and offer.date == day.date
     and offer.start == day.start
     and offer.own == facts.progress(db, (offer.need_id, user_id))
+    and offer.is_counted == (db.families.row(user_id) is not none)
 }
 
 pub fn offer(db: State, viewer: Viewer, need_id: Str, need: Need) -> Offer {
@@ -46,6 +49,7 @@ pub fn offer(db: State, viewer: Viewer, need_id: Str, need: Need) -> Offer {
     date: day.date,
     start: day.start,
     own: viewer.progress(db, need_id, viewer.id),
+    is_counted: db.families.has(viewer.id),
   }
 }
 
@@ -111,6 +115,7 @@ pub spec fn bag_of(db: State, user_id: Text, day_id: Text, day: Day, now: Moment
     date: day.date,
     start: day.start,
     own: facts.progress(db, (need_id, user_id)),
+    is_counted: db.families.row(user_id) is not none,
   })
 
   Bag {

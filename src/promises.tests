@@ -101,6 +101,7 @@ test "the board stops counting on someone who has left" {
 test "a teacher who has left their family is told that their promise isn't counted" with test_tabs {
   play(() => {
     Club { teacher, clay, .. } = club()
+    expect not teacher.open_tab("/").is_visible("My promises")
     move_to(teacher, "teacher", "Wu")
     promise(teacher, clay, 3)
     move_to(teacher, "teacher", none)

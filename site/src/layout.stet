@@ -5,6 +5,7 @@ import router
 import widgets/dialog
 import widgets/toasts
 import ../../src/account
+import ../../src/promises
 import ./sign_in { SignInAgain }
 
 // Goes around every screen.
@@ -37,7 +38,9 @@ pub view Shell(children: view()) in Layout {
       <nav>
         <NavLink section="" icon={icons.pin}>"Board"</NavLink>
         if @me.family is not none {
-          <NavLink section="promises" icon={icons.backpack}>"My promises"</NavLink>
+          <PromisesLink/>
+        } else if @me.is_teacher {
+          <LinkIfPromised/>
         }
         if @me.is_teacher {
           <NavLink section="days" icon={icons.calendar_days}>"Filming days"</NavLink>
@@ -54,6 +57,17 @@ pub view Shell(children: view()) in Layout {
   </div>
   <dialog.ConfirmDialog/>
   <toasts.ToastList/>
+}
+
+view PromisesLink() {
+  <NavLink section="promises" icon={icons.backpack}>"My promises"</NavLink>
+}
+
+// A teacher who has left their family still has what they'd promised.
+view LinkIfPromised() {
+  live bags = Server.promises.mine()
+
+  if @bags is some(bags) and not bags.is_empty() { <PromisesLink/> }
 }
 
 view NavLink(section: Str, icon: icons.Drawing, children: view()) {

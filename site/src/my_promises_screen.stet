@@ -1,9 +1,9 @@
 // A parent's packing list for each coming day, and what became of their earlier promises.
 import icons { Icon }
-import ../../share/progress { Progress }
-import ../../src/promises { Bag }
+import ../../src/promises { Bag, Offer }
 import ./dates
 import ./layout { Shell }
+import ./promise_form { not_counted_text }
 
 view MyPromisesScreen() at "/promises" in Shell {
   live bags = await Server.promises.mine()
@@ -38,7 +38,9 @@ view BagCard(bag: Bag) {
   <article class="card stack">
     <div class="row">
       <hgroup><h3>{dates.day_and_time(bag.date, bag.start)}</h3><p>{bag.title}</p></hgroup>
-      if not bag.has_started { <a class="end" href="/?day={bag.day_id}">"Change"</a> }
+      if not bag.has_started and bag.offers.all(offer => offer.is_counted) {
+        <a class="end" href="/?day={bag.day_id}">"Change"</a>
+      }
     </div>
     if bag.has_started and not bag.is_over {
       <p class="muted">"Filming has started, so promises are closed."</p>
@@ -49,16 +51,23 @@ view BagCard(bag: Bag) {
           <div>
             <strong>"{offer.name} × {offer.own.promised}"</strong>
             if not bag.is_over and not offer.note.is_blank() { <small>{offer.note}</small> }
+            if not offer.is_counted and offer.own.to_come(bag.is_over) > 0 {
+              <small>{not_counted_text(offer.own)}</small>
+            }
           </div>
-          <Outcome own={offer.own} is_over={bag.is_over}/>
+          <Outcome offer={offer} is_over={bag.is_over}/>
         </li>
       }
     </ul>
   </article>
 }
 
-view Outcome(own: Progress, is_over: Bool) {
-  if own.to_come(is_over) > 0 {
+view Outcome(offer: Offer, is_over: Bool) {
+  own = offer.own
+
+  if own.to_come(is_over) > 0 and not offer.is_counted {
+    <span class="badge">"{own.to_come(is_over)} not counted"</span>
+  } else if own.to_come(is_over) > 0 {
     <span class="badge warning">"{own.to_come(is_over)} to bring"</span>
   } else if own.not_brought(is_over) == 0 {
     <span class="badge success"><Icon name={icons.check}/>"Arrived"</span>

@@ -2,9 +2,10 @@
 import calls
 import widgets/toasts
 import ../../share/advice { Advice }
+import ../../share/progress { Progress }
 import ../../share/supply { Count, Status }
 import ../../src/board { Poster }
-import ../../src/promises
+import ../../src/promises { Offer }
 import ./answers
 
 pub view OwnPromise(poster: Poster) {
@@ -35,7 +36,7 @@ pub view OwnPromise(poster: Poster) {
       />
     } else if @own.promised > 0 {
       <div class="mine">
-        <strong>{own_text(@own.arrived, @to_come)}</strong>
+        <strong>{own_text(poster.offer)}</strong>
         if poster.may_promise {
           <button
             class="small"
@@ -58,8 +59,20 @@ pub view OwnPromise(poster: Poster) {
   </div>
 }
 
-fn own_text(arrived: Count, to_come: Count) -> Text {
+pub fn not_counted_text(own: Progress) -> Text {
+  what = if own.arrived == 0 {
+    "Your promise"
+  } else {
+    "You brought {own.arrived}. The rest of your promise"
+  }
+
+  "{what} of {own.promised} isn't counted while you're in no family."
+}
+
+fn own_text(offer: Offer) -> Text {
+  (arrived, to_come) = (offer.own.arrived, offer.own.to_come(is_day_over: false))
   if to_come == 0 { return "You brought {arrived}. Thank you!" }
+  if not offer.is_counted { return not_counted_text(offer.own) }
   if arrived == 0 {
     "You're bringing {to_come}"
   } else {
