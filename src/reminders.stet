@@ -93,7 +93,18 @@ fn promisers(db: State, day_id: Str) -> Set<Text> {
     }
   }
 
-  promises = db.needs_of(day_id).flat_map(((need_id, _)) => db.promises_of(need_id))
+  needs = db.needs_of(day_id)
+  var promises = List<PromiseKey>()
+  for done, (need_id, _) in needs {
+    invariant every i in 0..done {
+      every key: PromiseKey {
+        if key.0 == needs[i].0 and db.promises.row(key) is not none { promises.has(key) }
+      }
+    }
+
+    promises.append(db.promises_of(need_id))
+  }
+
   Set.of(promises.map(key => key.1))
 }
 
@@ -172,9 +183,14 @@ fn packing_list(db: State, day_id: Str, parent_id: Str, is_day_over: Bool) -> Li
       .filter(((_, count)) => count > 0)
 
   reader = access.addressee(db, parent_id) else return []
-  db.needs_of(day_id)
+  lines = db.needs_of(day_id)
     .map(((id, need)) => (Text(need.name), Int(db.progress(reader, id).to_come(is_day_over))))
-    .filter(((_, count)) => count > 0)
+  prove identical(
+    lines,
+    db.needs_of(day_id)
+      .map(((id, need)) => (need.name, facts.outstanding(db, (id, parent_id), not is_day_over))),
+  )
+  lines.filter(((_, count)) => count > 0)
 }
 
 fn day_name(date: time.Date) -> Text { zone.format("%A, %B %-d", date.start_of_day()) }
