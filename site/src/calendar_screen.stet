@@ -41,6 +41,7 @@ view NewDayForm(earlier: [ListedDay]) {
     <Field label="What are you filming?" name="title" placeholder="The moon landing" required/>
     <Field label="Date" name="date" type="date" required/>
     <Field label="Starts at" name="start" type="time" value={usual_start} required/>
+    <input type="hidden" name="same_as"/>
     if not @with_lists.is_empty() {
       <div>
         <label>
