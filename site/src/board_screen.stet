@@ -79,7 +79,7 @@ view Posters(posters: [Poster]) {
   if posters.is_empty() { return }
   <div class="board">
     <div class="board-heading">
-      <h2>"Wanted, shakiest first"</h2>
+      <h2>"Wanted, soonest and shakiest first"</h2>
       <MeterKey/>
     </div>
     <ol class="posters">

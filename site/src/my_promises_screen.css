@@ -8,4 +8,6 @@
 .bags:empty { display: none }
 .bags .row { flex-wrap: nowrap; align-items: baseline }
 .bags h3 { font-size: 1.2rem }
+.bags .card > p { margin: 0 }
+.bags small { white-space: normal }
 .badge, .end { flex: none }
