@@ -5,6 +5,8 @@ Each has the answer that the app gives today.
 
 - **Whose midnight ends a day, once its time has been changed from another time zone?** That device's, as for the start, or else a day could be over before it had started. The reminder stays where it was.
 - **Can a day that's over be given just a new time?** No, it needs a date that hasn't passed. It can still be renamed.
+- **Should someone hear of a move that they missed?** They don't. A parent who was marked as not coming, or was in no family, when their day moved gets no email if the board later counts on them again, apart from a reminder that's still due.
+- **Should the message for parents go once filming has started?** It stays until midnight, with all else, though nobody can then promise.
 
 ## Rules that must always hold
 ### Who may see and do what
@@ -27,6 +29,7 @@ Each has the answer that the app gives today.
 ## Other rules that a user would notice
 ### Days
 - Filming starts at 3 pm unless the teacher chooses another time, and the day is over at midnight. Both are in the time zone of the device that last set its date or time, and everyone is shown the time as it was typed.
+- A time that the clocks show twice is the first of them, and one that they skip is when they jump. A day that was saved without a start closes nine hours before its midnight, which is 3 pm unless the clocks change that evening.
 - A day can't be given a date that has passed. It can be given a time that has passed today, which closes its promises at once, and a later time opens them again.
 - Only promising goes by the start. What's counted, what's on the board, the message for parents and Not brought go by midnight.
 - Filming days may share a date. The board shows them as one, with one answer, but each keeps its own start, list, page for teachers and emails.
@@ -46,7 +49,7 @@ Each has the answer that the app gives today.
 - A promise stays marked as not coming, however its count is corrected, until a teacher says that it's coming after all or ticks off all of it.
 - Quantities are whole numbers up to 999. A parent may promise more than is wanted, and more may arrive than was promised.
 
-### Families
+### Names and families
 - A teacher says what a family is. Two parents in one home forget together, so their promises count as one. If a teacher gives them two family names, a need can look safer than it is.
 - A day can't list the same name twice. Names of needs and of families are the same whatever their capitals, the size of their gaps, any invisible characters, or the style of their apostrophes, quotes and dashes. Accents count, so Müller and Muller are two families.
 - Promises follow a parent who is moved to another family, and so do their past failures.
@@ -56,4 +59,5 @@ Each has the answer that the app gives today.
 
 ### Email
 - When a day's date or time changes, each parent with something left to bring is emailed at once, with the old and new date and time and their own list. Nobody is emailed when a day is renamed, or when a day or a need is removed.
+- If the mail relay is down, that email is tried until the day is over, and gives the date and the list as they are when it goes. It's dropped if the day has been moved back by then, since that move has its own.
 - The reminder goes at 4 pm on the day before (an hour either way if the clocks change), to each parent who has something left to bring. There's none if the date was set later than that.

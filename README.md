@@ -2,7 +2,7 @@
 
 A school animation club's wanted board. It keeps asking for supplies until filming could go ahead even if any one family forgot.
 
-A teacher posts what each filming day needs, and ticks things off as they arrive. Parents see the shakiest needs first, are told how many would help, and get their list by email on the afternoon before. Each need is **short**, **covered** if every promise is kept, or **safe**. NOTES.md has the rules, and the questions that the brief left open.
+A teacher posts what each filming day needs, and ticks things off as they arrive. Parents see the soonest and shakiest needs first, are told how many would help, and can promise until filming starts. They get their list by email on the afternoon before, and whenever their day moves. Each need is **short**, **covered** if every promise is kept, or **safe**. NOTES.md has the rules, and the questions that are still open.
 
 ## Starting it
     ADMIN_EMAIL=you@example.com ADMIN_PASSWORD=a-long-password stet run --watch
@@ -16,15 +16,16 @@ Any teacher can make another, and can demote or disable any teacher but themselv
 
 ### What the server sends
 - **A need is called safe just when no one family's forgetting would leave too little,** and short just when all the promises wouldn't be enough. That goes by the saved promises, arrivals and families. Nothing counts both as here and as still to come, and nothing more is expected from someone who has left, been marked as not coming or run out of time. It holds on the board, on a teacher's page for a day, and in their calendar, which leaves no day out.
-- **The board has every need of a coming day once, and no other.** Short comes before covered before safe, then the sooner day, and then the smallest share left if one family forgot. Every teacher and every parent in a family gets it, and nobody else does.
+- **The board has every need of a coming day once, and no other.** Needs that aren't safe come before those that are. Within each, the sooner date comes first, then short before covered, and then the smallest share left if one family forgot. A poster says that filming has started just when its day's saved start has come. Every teacher and every parent in a family gets it, and nobody else does.
 - **A teacher's list for a day has each of its promises once,** under the right parent and the family that they're in now. The list of what wasn't brought has just the promises that were marked as not coming, or weren't all ticked off by the end of their day. That isn't always who was at fault (NOTES.md).
 - **A parent's list has just their own promises,** and what became of each.
+- **The list for an email has just what the board expects of one parent for that day,** and nothing of anyone else's. Changing a day calls for emails just when its date or start changes, and the search for whom to email misses nobody with a promise for it. That each is then queued, and sent to the right address with that list, is only tested.
 
 ### That only a teacher sees who failed
 - **A parent's board shows nothing of other people's promises but each coming need's totals,** with their own family and without it. Their own list, their account and any refusal of a promise show nothing of them at all.
-- **In those totals, a promise that's marked as not coming looks just like one that was taken back,** even in the parent's own family. Days that are over make no difference to them.
+- **In those totals, a promise that's marked as not coming looks just like one that was taken back,** even in the parent's own family. But nothing can be taken back once filming has started, so from then until midnight a drop suggests that someone failed, and a family can tell if it was one of its own. Days that are over make no difference to them.
 - The proof covers the four calls that are named in src/privacy.stet, so a call that's added later is only tested. It says nothing of timing, of email, or of what a parent can guess from the totals (NOTES.md).
-- **A signed-in person's right to read promises** covers only their own, unless they're a teacher. The compiler checks that the only other readers are the totals, the reminder email and the rules. That guards the numbers and the marks. Any code on the server can tell who has a promise or a tick for a need, so beyond those four calls, keeping that from parents is only tested.
+- **A signed-in person's right to read promises** covers only their own, unless they're a teacher. The compiler checks that the only other readers are the totals, the emails and the rules. That guards the numbers and the marks. Any code on the server can tell who has a promise or a tick for a need, so beyond those four calls, keeping that from parents is only tested.
 
 ### What the page works out
 Each of these is about a function that's given the server's figures. That the views give it the right ones, and put its answer into the right words, is only tested.
@@ -33,27 +34,29 @@ Each of these is about a function that's given the server's figures. That the vi
 - **The number that a parent is told would cover a need, or make it safe,** is the least that would. Adding it to the number that their form opens with does so, even if they've brought more than they promised.
 - **A covered need rests on** just the families whose forgetting would leave it short.
 - **The message for parents** lists just the needs that aren't safe, with the short ones first. Each number is the least that would cover the need, or make it safe, if it came from a family that hasn't promised any. From one that has, it may not be enough to make it safe.
-- **The meter's blocks** add up to what's wanted, and agree with the need's status.
+- **The meter's blocks** add up to what's wanted, and agree with the need's status. Those that are here, or promised even if one family forgets, are just as many as the worst family's forgetting would leave, up to what's wanted.
+- **The dialog for moving a day** names each parent once who is in a family and has something left to bring, and nobody else.
 
 ### What can change
-- **A parent's promise is accepted just when** they're in a family, the day isn't over, their screen is up to date, and it doesn't undo what a teacher has ticked off. **A teacher's tick is accepted just when** the promise is as they saw it. Each saves the number that was given, and touches no other promise.
+- **A parent's promise is accepted just when** they're in a family, filming hasn't started, their screen is up to date, and it doesn't undo what a teacher has ticked off. **A teacher's tick is accepted just when** the promise is as they saw it. Each saves the number that was given, and touches no other promise.
 - **No change to the saved data** lets:
   - anyone make, change or take back another's promise, except that it goes when its need is removed;
-  - a promise change after its day's saved end, or once it's marked as not coming, or drop below what has arrived;
+  - a promise be made, changed or taken back from its day's saved start on, or change once it's marked as not coming, or drop below what has arrived;
   - anyone but a teacher change days, needs, families, arrivals or someone else's name;
   - a need be renamed while it's promised, or move to another day;
   - a need outlive its day, or a promise its need;
   - someone be put in a family under a second spelling of its name. Which spellings are of one name is only tested, and a misspelling makes a new family.
 
 ## What's only tested
-- That a teacher's other changes are accepted and do what they say, that a day ends at the right midnight, and that someone who is disabled leaves their family.
+- That a teacher's other changes are accepted and do what they say, that a day starts at the right moment and ends at the right midnight, that one saved without a start gets 3 pm, and that someone who is disabled leaves their family.
 - That the calls for teachers refuse everyone else, and that no other call shows a parent who failed. Scenes are played twice with a different failure, and everything that an onlooker can get from the server has to be the same. The onlookers are in the same family, in another and in none, and the promises are equal and unequal. Only one of these scenes gets as far as choosing a password by a mailed link.
-- Who is sent a reminder, when, and what's in it.
+- That the emails go, when, and in what words. Random runs of moves are compared with whom the board is counting on, and news of a move is tried with a restart and a relay that's down.
 - The order of every list but the board.
 - The whole way from what people do to what the board says, against a plain model, through random promises, ticks and changes of family.
 - Screens that are out of date, people acting at once, lost replies, crashes, past dates and strangers.
 - That each of a teacher's controls for a promise changes just what it says, and that the family dialog names the relatives whom saving would give someone.
-- What each screen draws, including what the rest of a parent's family is said to be bringing.
+- What each screen draws, including what the rest of a parent's family is said to be bringing, and that someone in no family is told that their promise isn't counted.
+- That the message for parents asks only families that could do what it's for.
 
 That no arrival outlives its promise is checked on every change, and isn't proved, since the saved type allows a tick of nothing, which no code saves. The proof about what a promise would do relies on it.
 

@@ -102,7 +102,7 @@ fn refusal<E>(call: fn() fails E) -> E? {
 
 // When a teacher marks someone else's promise as not coming, as in `a`, the totals are just as if
 // its parent had taken back the rest, as in `b`, where they haven't failed. That holds in the
-// user's own family too.
+// user's own family too, though `b` can only come about before filming starts.
 pub proof fn failing_looks_like_taking_back(
   a: State,
   b: State,
