@@ -6,7 +6,7 @@ import server/two_worlds
 import ../share/supply { Count }
 import ./account { joined, mailed_code, signed_in }
 import ./arrivals { line_of, tick }
-import ./days { post_day }
+import ./days { day_details, post_day }
 import ./families { parent }
 import ./main { play }
 import ./needs { NeedDetails, post_need }
@@ -45,6 +45,13 @@ test "only a teacher can tell what a parent's email address is" with scenarios {
     )
 
     expect post_day(bo, "2027-03-12") fails e and e.kind is :forbidden
+
+    // The test can't make up a start time.
+    friday = post_day(teacher, "2027-03-05")
+    offer = Seen.of(poster_of(teacher, post_need(teacher, friday, "Clay", 6)).offer)
+    move = Edit.of(day_details("2027-03-05"), day_details("2027-03-12"))
+    expect bo.send(Server.days.change(friday, "UTC", move)) fails e and e.kind is :forbidden
+    expect bo.send(Server.promises.set(offer, 1)) fails e and e.code == "waiting"
   })
 }
 
