@@ -3,20 +3,20 @@
 ## Open questions
 Each has the answer that the app gives today.
 
-- **Whose midnight ends a day, once its time has been changed from another time zone?** That device's, as for the start, or else a day could be over before it had started. The reminder stays where it was.
-- **Can a day that's over be given just a new time?** No, it needs a date that hasn't passed. It can still be renamed.
-- **Should someone hear of a move that they missed?** They don't. A parent who was marked as not coming, or was in no family, when their day moved gets no email if the board later counts on them again, apart from a reminder that's still due.
-- **Should the message for parents go once filming has started?** It stays until midnight, with all else, though nobody can then promise.
+- **What does a day take if it's moved to a start that has passed?** The shares that it had just before the move, so it takes nothing from a day that it has jumped ahead of. A day that's posted with such a start takes nothing, and nor does a need that's added once filming has started.
+- **What if a thing was removed from the cupboard, and a day that took some is moved to a start that's still to come?** The thing is listed again, under the need's name, with what goes back.
+- **What does a packed-up day show, if the cupboard stopped at 999?** The numbers that the teacher entered, under the names that the needs had then.
+- **Can a slip in packing up be undone?** No. The teacher can recount the cupboard, but the day stays over and can't be moved.
 
 ## Rules that must always hold
 ### Who may see and do what
 - **A visitor** can sign in or ask to join, and sees nothing else.
 - **Someone who has joined** sees nothing of the club until a teacher puts them in a family.
 - **A parent** sees the board, their own promises and what became of them, and how much the rest of their family has still to bring for a coming day. They make, change and take back their own promises, until filming starts.
-- **A teacher** posts filming days and their needs, ticks off what arrives, puts people in families, and sees every promise. A teacher who is in a family can promise too.
+- **A teacher** posts filming days and their needs, ticks off what arrives, puts people in families, keeps the cupboard, packs up, and sees every promise. A teacher who is in a family can promise too.
 
 ### The rules
-1. A need is **safe** only if what has arrived and what's promised would still be enough without everything that any one family has yet to bring. Otherwise it's **covered** if there's enough with every promise kept, and **short** if there isn't.
+1. A need is **safe** only if what's here, with its share of the cupboard, and what's promised would still be enough without everything that any one family has yet to bring. Otherwise it's **covered** if there's enough with every promise kept, and **short** if there isn't.
 2. The board keeps asking for a need until it's safe or its filming starts. Needs that aren't safe come first, by date, and within a date the shakiest is first.
 3. Nothing is counted twice, and nobody can forget what has already arrived.
 4. Nobody can make, change or take back someone else's promise, not even a teacher. It only goes if a teacher removes the need that it's for.
@@ -25,16 +25,19 @@ Each has the answer that the app gives today.
 7. Once filming has started, nobody can make, change or take back a promise for that day. Nor can they change one that a teacher has marked as not coming, and what has arrived can't be taken back.
 8. A promise stays a promise of the same thing: a need can't be renamed while anyone has promised it.
 9. Every parent whom the board is counting on is emailed when their day moves, and the email shows nobody else's promise.
+10. Nothing from the cupboard counts for two days at once: a thing's shares never add up to more than its count, and nothing is put back twice.
+11. Only a teacher sees the Cupboard page, changes a count or packs up.
 
 ## Other rules that a user would notice
 ### Days
-- Filming starts at 3 pm unless the teacher chooses another time, and the day is over at midnight. Both are in the time zone of the device that last set its date or time, and everyone is shown the time as it was typed.
+- Filming starts at 3 pm unless the teacher chooses another time, and the day is over at midnight, or as soon as it's packed up. The start and the midnight are in the time zone of the device that last set its date or time, and everyone is shown the time as it was typed. Changing only the time leaves the reminder where it was.
 - A time that the clocks show twice is the first of them, and one that they skip is when they jump. A day that was saved without a start closes nine hours before its midnight, which is 3 pm unless the clocks change that evening.
 - A day can't be given a date that has passed. It can be given a time that has passed today, which closes its promises at once, and a later time opens them again.
-- Only promising goes by the start. What's counted, what's on the board, the message for parents and Not brought go by midnight.
+- A day that's over can be renamed, but can't be given just a new time if its date has passed.
+- Promising, the message for parents and the cupboard go by the start. Which promises are counted, what's on the board and Not brought go by the day's end.
 - Filming days may share a date. The board shows them as one, with one answer, but each keeps its own start, list, page for teachers and emails.
-- Moving a day takes its promises along. A day that's over can be moved to a later date, and whatever wasn't ticked off then leaves Not brought and is counted on again.
-- A day that starts from another's list copies its needs and notes, and not its time, its promises or what the school had.
+- Moving a day takes its promises along. A day that's over can be moved to a later date unless it's packed up, and whatever wasn't ticked off then leaves Not brought and is counted on again.
+- A day that starts from another's list copies its needs and notes, and not its time, its promises, what the school had or what it took from the cupboard.
 - Dates are shown without their year.
 
 ### The board
@@ -42,6 +45,23 @@ Each has the answer that the app gives today.
 - The message for parents asks for a covered need's spares from a family that hasn't promised any yet, since more from one that has may do nothing.
 - The board has totals and the size of the largest promise, with no names. A parent who has been told in person who promised what can watch those change.
 - A parent sees what the rest of their family has yet to bring. So they see it drop when a relative's promise is marked as not coming, and see that it's still to come after filming has started, or once a past day is moved.
+
+### The cupboard
+- Teachers add, recount and remove things. Each has a name, which is listed once, and a count from 0 to 999. Putting more back stops at 999.
+- The Cupboard page is alphabetical, and shows each count, the days that it's set aside for, and how many are free. Below that it links to the days that have started and aren't packed up, latest first, with what they took.
+- The forms for a need suggest the cupboard's names. "Already at school" is for things outside the cupboard.
+- Each thing is set aside for the needs of that name whose filming hasn't started, soonest start first, and then in the order that the days were posted.
+- A need's share is what it lacks, as far as the count goes: what's wanted, less "Already at school" and what's been ticked off. Promises don't lower it. Shares follow every change at once, so a sooner day can take from a later one.
+- A share counts as here everywhere, and posters and the teacher's list say so, as in "10 here (4 from the cupboard)". Sharing changes no promise and sends no email.
+- When filming starts, or a day is given a start that has passed, its shares leave the cupboard as they stood, and the counts drop. They stay with their needs whatever is recounted, edited or ticked off later, and a need that took any can't be renamed. Days that had started before there was a cupboard took nothing.
+- If such a day is moved to a start that's still to come, what it took goes back in and is shared afresh.
+- Removing a need or a day before its start frees its share, and puts whatever else was here for it into the cupboard. From the start on, it puts nothing back, even if the day is moved later. The dialog says which.
+
+### Packing up
+- From its start on, a teacher can pack up a day, once. The form asks how many of each need are left, from 0 to 999, and offers what's here less what was wanted, within those limits.
+- The form says how many promises aren't fully ticked off. That includes those that are marked as not coming, or are from someone in no family.
+- Saving adds the leftovers to the cupboard, making an entry for any new name with more than 0, and ends the day at once.
+- A packed-up day shows what was put away, and can't be moved. It can still be renamed, copied and ticked off, and none of that touches the cupboard.
 
 ### Promises
 - Taking a promise back before filming starts is no failure, and nothing is kept of it.
@@ -51,7 +71,7 @@ Each has the answer that the app gives today.
 
 ### Names and families
 - A teacher says what a family is. Two parents in one home forget together, so their promises count as one. If a teacher gives them two family names, a need can look safer than it is.
-- A day can't list the same name twice. Names of needs and of families are the same whatever their capitals, the size of their gaps, any invisible characters, or the style of their apostrophes, quotes and dashes. Accents count, so Müller and Muller are two families.
+- A day can't list the same name twice. Names of needs, of things in the cupboard and of families are the same whatever their capitals, the size of their gaps, any invisible characters, or the style of their apostrophes, quotes and dashes. Accents count, so Müller and Muller are two families.
 - Promises follow a parent who is moved to another family, and so do their past failures.
 - For someone who is in no family, only what has arrived is counted, and their posters and My promises say so. They get no email, and are still listed under Not brought once the day is over.
 - Disabling someone takes them out of their family, and enabling them doesn't put them back.
@@ -59,5 +79,6 @@ Each has the answer that the app gives today.
 
 ### Email
 - When a day's date or time changes, each parent with something left to bring is emailed at once, with the old and new date and time and their own list. Nobody is emailed when a day is renamed, or when a day or a need is removed.
+- A parent who was marked as not coming, or was in no family, when their day moved gets no email if the board later counts on them again, apart from a reminder that's still due.
 - If the mail relay is down, that email is tried until the day is over, and gives the date and the list as they are when it goes. It's dropped if the day has been moved back by then, since that move has its own.
 - The reminder goes at 4 pm on the day before (an hour either way if the clocks change), to each parent who has something left to bring. There's none if the date was set later than that.
