@@ -25,6 +25,7 @@ fn DayDetails.new(day: Day) -> DayDetails {
 pub data ListedDay {
   key id: Text,
   details: DayDetails,
+  has_started: Bool,
   is_over: Bool,
   statuses: List<Status>,
   promise_count: Int,
@@ -71,6 +72,7 @@ spec fn is_true_day(day: ListedDay, db: State, now: Moment) -> Bool {
   day.details.title == saved.title
     and day.details.date == saved.date
     and day.details.start == saved.start
+    and day.has_started == (not facts.is_open(db, day.id, now))
     and day.is_over == (not facts.is_coming(db, day.id, now))
     and day.statuses.size == its_needs.size
     and every i in 0..its_needs.size {
@@ -86,6 +88,7 @@ fn describe(db: State, teacher: Viewer, id: Str, now: Moment) -> ListedDay {
   ListedDay {
     id,
     details: DayDetails(day),
+    has_started: day.has_started(now),
     is_over: day.is_over(now),
     statuses: its_needs.map(
       ((need_id, need)) => tallies.figures(db, teacher, need_id, need, now).all.status()

@@ -4,7 +4,7 @@ import ./account { signed_in }
 import ./days { post_day }
 import ./families { parent }
 import ./main { play }
-import ./promises { Club, club, promise, tally_of }
+import ./promises { Club, club, promise, tally_of, wait_until }
 
 with scenarios
 
@@ -189,5 +189,17 @@ test "there's no message for parents once every need is safe" with test_tabs {
     for person in [ann, bo] { promise(person, clay, 6) }
     tab = teacher.open_tab("/days/{friday}")
     expect tab.texts(css(".stamp")) == ["Safe"] and not tab.is_visible("Copy a message for parents")
+  })
+}
+
+test "the message for parents goes when filming starts" with test_tabs {
+  play(() => {
+    Club { teacher, friday, .. } = club()
+    wait_until("2027-03-05T14:59:00")
+    tab = teacher.open_tab("/days/{friday}")
+    expect tab.is_visible("Copy a message for parents")
+    test_tabs.wait(65s)
+    expect tab.texts(css(".stamp")) == ["Short"]
+      and not tab.is_visible("Copy a message for parents")
   })
 }

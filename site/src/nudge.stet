@@ -30,7 +30,7 @@ pub view NudgeButton(day: ListedDay, needs: [PostedNeed]) {
     }
   }
 
-  if not day.is_over and not @shaky.is_empty() {
+  if not day.has_started and not @shaky.is_empty() {
     <button class="end" on.click={await copy_message()}>
       <Icon name={icons.megaphone}/>"Copy a message for parents"
     </button>
