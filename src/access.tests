@@ -6,6 +6,7 @@ import server/two_worlds
 import ../share/supply { Count }
 import ./account { joined, mailed_code, signed_in }
 import ./arrivals { line_of, tick }
+import ./cupboard { recount_as, stock }
 import ./days { day_details, post_day }
 import ./families { parent }
 import ./main { play }
@@ -179,13 +180,15 @@ fn set_up_users(name: Str) -> Customer {
   promise(user, clay, 2)
   fewer = Edit.of(NeedDetails { name: "Clay", wanted: 6 }, NeedDetails { name: "Clay", wanted: 3 })
   _ = teacher.send(Server.needs.change(clay, fewer))
+  stock(teacher, "Wire for {name}", 5)
+  recount_as(teacher, "Wire for {name}", 4)
   teacher.send(Server.people.invite("new-{name}", "new-{name}@example.com", none, :parent))
   Customer {
     people: [user],
     staff: [copy teacher],  // They may see every user's data.
     staff_only: [
       "/_calls/people/*", "/_calls/families/*", "/_calls/days/*", "/_calls/arrivals/*",
-      "/_calls/needs/*",
+      "/_calls/needs/*", "/_calls/cupboard/*",
     ],
     refused: [(signed_out, "/_calls/account/me")],
     leavers: [(leaver, teacher.new_call(Server.people.set_disabled(leaver_id, true)))],

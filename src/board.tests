@@ -162,6 +162,7 @@ test "each link in the bar leads to its screen, and is marked there" {
       ("Board", "/"),
       ("My promises", "/promises"),
       ("Filming days", "/days"),
+      ("Cupboard", "/cupboard"),
       ("Not brought", "/not-brought"),
       ("Families", "/people"),
     ]

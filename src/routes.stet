@@ -5,6 +5,7 @@ import ./account
 import ./account_mail
 import ./arrivals
 import ./board
+import ./cupboard
 import ./days
 import ./families
 import ./needs
@@ -26,6 +27,7 @@ pub fn add(edit router: backend.Router) {
   account.add_routes(edit router)
   arrivals.add_routes(edit router)
   board.add_routes(edit router)
+  cupboard.add_routes(edit router)
   days.add_routes(edit router)
   families.add_routes(edit router)
   needs.add_routes(edit router)

@@ -26,6 +26,9 @@ pub type Title = Text
 pub type NeedName = Text
   where not it.is_blank() and it.char_count() <= 60, "Say what's needed, in up to 60 characters."
 
+pub type ThingName = Text
+  where not it.is_blank() and it.char_count() <= 60, "Say what it is, in up to 60 characters."
+
 pub type Note = Text where it.char_count() <= 300, "Keep the note to 300 characters."
 
 // A filming day. `starts_at` is its date and start, and `ends_at` is the midnight after it, both by
@@ -67,6 +70,9 @@ pub NeedIndexes is store.Indexes<Text, Need> {
 // What a teacher has ticked off from one promise. `is_missed` says that the rest isn't coming.
 pub data Arrival { count: Count = 0, is_missed: Bool = false }
 
+// So many of something, in the cupboard or on their way there.
+pub data Thing { name: ThingName, count: Count }
+
 // A need's id, and the id of the parent who promised it.
 pub type PromiseKey = (Text, Text)
 
@@ -88,6 +94,9 @@ pub type State {
 
   // When to remind the parents, by day id. A row goes once that's done.
   pub reminders: store.Table<Text, Moment, store.InMemory, ReminderIndexes> = store.Table(),
+
+  // By the `spelling.key` of each thing's name.
+  pub cupboard: store.Table<Text, Thing> = store.Table(),
 }
 
 pub State is store.Tables
@@ -194,7 +203,7 @@ pub State is saved_state.Stored {
   // This runs after every change, whichever mutation, job or sign-up made it. If a rule is broken,
   // nothing is saved. `stet prove` shows that no change breaks one that has a `proved require`.
   fn rules(before: State, after: State, edit tx: saved_state.Tx) {
-    State { names, families, days, needs, promises, arrivals, reminders: _ } = after
+    State { names, families, days, needs, promises, arrivals, reminders: _, cupboard } = after
     is_teacher = tx.role >= Role.teacher.rank()
 
     only_own_name = names.all_changes(before.names, (user_id, _, _) => user_id == tx.user_id)
@@ -262,11 +271,16 @@ pub State is saved_state.Stored {
 
     kept_ticks = tx.keeps_rule("a parent can't undo what a teacher has ticked off", ticks_stand)
     proved require kept_ticks
+
+    same_cupboard = cupboard.all_changes(before.cupboard, (_, _, _) => false)
+    kept_cupboard =
+      tx.keeps_rule("only a teacher changes the cupboard", is_teacher or same_cupboard)
+    proved require kept_cupboard
   }
 
   // These are also tested on the rows that a release starts with.
   fn invariants(before: State, after: State, edit checks: saved_state.Checks) {
-    State { days, needs, promises, arrivals, .. } = after
+    State { days, needs, promises, arrivals, cupboard, .. } = after
 
     needs_have_days = needs.all_new_values(before.needs, need => need.day_id, id => days.has(id))
       and days.all_changes(
@@ -295,5 +309,11 @@ pub State is saved_state.Stored {
         (key, _, promise) => promise is not none or not arrivals.has(key),
       )
     checks.guard_rule("every arrival is of its owner's promise", arrivals_have_promises)
+
+    listed_once = cupboard.all_changes(
+      before.cupboard,
+      (id, _, thing) => thing is none or thing.map(it => spelling.key(it.name)) == id,
+    )
+    checks.guard_rule("a thing is kept under its name, so none is listed twice", listed_once)
   }
 }

@@ -137,6 +137,16 @@ test "every arrival is of its owner's promise" {
   })
 }
 
+test "only a teacher changes the cupboard" {
+  wire = Thing { name: "Wire", count: 2 }
+  expect is_allowed("teacher", db => db.cupboard.put("wire", wire))
+  expect not is_allowed("ann", db => db.cupboard.put("wire", wire))
+}
+
+test "a thing is kept under its name, so none is listed twice" {
+  expect not is_allowed("teacher", db => db.cupboard.put("WIRE", Thing { name: "WIRE", count: 2 }))
+}
+
 test "a day that was saved without a start has one at 3 pm, by the clock that set its date" {
   in_london = DayV1 { title: friday.title, date: friday.date, ends_at: friday.ends_at }
   expect Day.upgrade(in_london) == friday

@@ -5,6 +5,7 @@ import ./layout { Doorstep }
 import ./account_screen
 import ./board_screen
 import ./calendar_screen
+import ./cupboard_screen
 import ./day_screen
 import ./mascot { Mascot }
 import ./my_promises_screen

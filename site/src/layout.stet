@@ -44,6 +44,7 @@ pub view Shell(children: view()) in Layout {
         }
         if @me.is_teacher {
           <NavLink section="days" icon={icons.calendar_days}>"Filming days"</NavLink>
+          <NavLink section="cupboard" icon={icons.archive}>"Cupboard"</NavLink>
           <NavLink section="not-brought" icon={icons.package_x}>"Not brought"</NavLink>
           <NavLink section="people" icon={icons.users}>"Families"</NavLink>
         }

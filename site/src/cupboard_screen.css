@@ -1,0 +1,1 @@
+.shelf-buttons { display: flex; align-items: center; justify-content: end; gap: 0.25rem }

@@ -1,0 +1,106 @@
+// What's left over from earlier days, and what it's set aside for. Only teachers can open this.
+import calls
+import editing { Draft }
+import icons { Icon }
+import extra/data_table { DataTable }
+import widgets/dialog
+import ../../src/cupboard { Shelf }
+import ./layout { Field, Shell }
+
+view CupboardScreen() at "/cupboard" in Shell {
+  live shelves = await Server.cupboard.shelves()
+  live columns = [
+    data_table.column("name", "Thing"),
+    data_table.column("count", "Count"),
+    data_table.actions_column("Change", width: 170),
+  ]
+  live table = data_table.table(@shelves, shelf => shelf.id, @columns)
+
+  <title>"Cupboard"</title>
+  <hgroup>
+    <h1>"Cupboard"</h1>
+    <p>"Only teachers see this."</p>
+  </hgroup>
+  <NewThingForm/>
+  <DataTable table={@table} label="Cupboard" empty="The cupboard is empty.">
+    view cell(shelf, field) {
+      match field {
+        "name" => <strong>{shelf.name}</strong>
+        "actions" => <ShelfButtons shelf={shelf}/>
+        else => "{@table.cell_text(shelf, field)}"
+      }
+    }
+  </DataTable>
+}
+
+view NewThingForm() {
+  <form
+    class="card form-row"
+    on.submit={
+      await Server.cupboard.add(form)
+      form.reset()
+      Window.focus("new-thing")
+    }
+  >
+    <Field
+      label="What is it?"
+      id="new-thing"
+      name="name"
+      placeholder="Blocks of clay"
+      required
+      autocomplete="off"
+    />
+    <Field label="How many" name="count" type="number" min="0" required/>
+    <button class="primary">"Add to the cupboard"</button>
+  </form>
+}
+
+view ShelfButtons(shelf: Shelf) {
+  live decision = calls.deciding_on(shelf)
+  var is_counting = false
+
+  fn remove() {
+    if await dialog.confirm("Remove {shelf.name}?", accept: "Remove", is_destructive: true) {
+      await Server.cupboard.remove(@decision.seen)
+    }
+  }
+
+  <div class="shelf-buttons">
+    <button class="small" aria-label="Recount {shelf.name}" on.click={@is_counting = true}>
+      "Recount"
+    </button>
+    <button class="ghost icon" aria-label="Remove {shelf.name}" on.click={await remove()}>
+      <Icon name={icons.trash_2}/>
+    </button>
+  </div>
+  if @is_counting { <Recount shelf={shelf} on.close={@is_counting = false}/> }
+}
+
+view Recount(shelf: Shelf, on.close) {
+  var draft = Draft.of(shelf.count)
+
+  <dialog.Dialog aria-label="Recount" on.close={on.close()}>
+    <form
+      edits={edit @draft}
+      key={shelf.id}
+      on.submit={
+        await Server.cupboard.recount(shelf.id, form)
+        on.close()
+      }
+    >
+      <h2>"Recount {shelf.name}"</h2>
+      <Field
+        label="How many are there?"
+        type="number"
+        min="0"
+        value={edit @draft}
+        required
+        autofocus
+      />
+      <footer>
+        <button type="button" on.click={on.close()}>"Cancel"</button>
+        <button class="primary">"Save"</button>
+      </footer>
+    </form>
+  </dialog.Dialog>
+}
