@@ -11,9 +11,15 @@ pub type Status = short | covered | safe
 pub data Pledge { family: Text, amount: Count }
 
 // The figures for one need, which name nobody. `promised` is all that's still to come, and
-// `largest` is the most of it that any one family has to bring.
-pub data Tally { wanted: Quantity, in_hand: Size, promised: Size, largest: Size }
-  where largest <= promised
+// `largest` is the most of it that any one family has to bring. `in_hand` includes
+// `from_cupboard`.
+pub data Tally {
+  wanted: Quantity,
+  in_hand: Size,
+  promised: Size,
+  largest: Size,
+  from_cupboard: Count = 0,
+} where largest <= promised
 
 pub fn family_total(pledges: [Pledge], family: Str) -> Int {
   pledges.sum(pledge => if pledge.family == family { pledge.amount } else { 0 })
@@ -34,8 +40,15 @@ pub spec fn is_tally_of(figures: Tally, pledges: [Pledge]) -> Bool {
     and (any family: Text { left_without(figures.in_hand, pledges, family) == worst })
 }
 
-pub fn tally(wanted: Quantity, in_hand: Size, pledges: [Pledge]) -> Tally {
-  claim result.wanted == wanted and result.in_hand == in_hand
+pub fn tally(
+  wanted: Quantity,
+  in_hand: Size,
+  pledges: [Pledge],
+  from_cupboard: Count = 0,
+) -> Tally {
+  claim result.wanted == wanted
+    and result.in_hand == in_hand
+    and result.from_cupboard == from_cupboard
   claim is_tally_of(result, pledges)
 
   // A need is short just when there wouldn't be enough even with every promise kept.
@@ -65,7 +78,7 @@ pub fn tally(wanted: Quantity, in_hand: Size, pledges: [Pledge]) -> Tally {
   proof forgetting_loses_only_own(in_hand, pledges, worst)
   prove left_without(in_hand, pledges, worst) == in_hand + promised - largest
 
-  Tally { wanted, in_hand, promised, largest }
+  Tally { wanted, in_hand, promised, largest, from_cupboard }
 }
 
 proof fn forgetting_loses_only_own(in_hand: Int, pledges: [Pledge], family: Str) {

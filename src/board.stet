@@ -5,6 +5,7 @@ import server/backend { Now, User }
 import ./access { Viewer }
 import ./facts
 import ./promises { Offer }
+import ./shares { Shares }
 import ./state { Need, State }
 import ./tallies { Figures }
 
@@ -55,7 +56,7 @@ export query wanted(user: User, db: State, now: Now) -> Board {
   claim if succeeds { identical(result.days, coming_days(db, now)) }
 
   viewer = access.viewer(db, user)
-  days = coming_days(db, now)
+  (days, shared) = (coming_days(db, now), shares.share_out(db))
   var posters = List<Poster>()
   for done, day in days {
     invariant every it in posters { is_true_poster(it, db, user.id, now) }
@@ -72,7 +73,7 @@ export query wanted(user: User, db: State, now: Now) -> Board {
       }
     }
 
-    posters.append(posters_for(db, viewer, day.id, now))
+    posters.append(posters_for(db, viewer, shared, day.id, now))
   }
 
   Board { days, posters: shakiest_first(posters) }
@@ -86,7 +87,14 @@ pub fn coming_days(db: State, now: Moment) -> List<BoardDay> {
     .map(((id, day)) => BoardDay { id, title: day.title, date: day.date })
 }
 
-fn posters_for(db: State, viewer: Viewer, day_id: Str, now: Moment) -> List<Poster> {
+fn posters_for(
+  db: State,
+  viewer: Viewer,
+  shared: Shares,
+  day_id: Str,
+  now: Moment,
+) -> List<Poster> {
+  proved require shared.are_true(db)
   proved require facts.is_coming(db, day_id, now), viewer.family == db.families.row(viewer.id)
   claim succeeds and result.all_distinct(it => it.offer.need_id)
   claim succeeds and every it in result {
@@ -99,18 +107,25 @@ fn posters_for(db: State, viewer: Viewer, day_id: Str, now: Moment) -> List<Post
     }
   }
 
-  db.needs_of(day_id).map(((need_id, need)) => poster(db, viewer, need_id, need, now))
+  db.needs_of(day_id).map(((need_id, need)) => poster(db, viewer, shared, need_id, need, now))
 }
 
-fn poster(db: State, viewer: Viewer, need_id: Str, need: Need, now: Moment) -> Poster {
+fn poster(
+  db: State,
+  viewer: Viewer,
+  shared: Shares,
+  need_id: Str,
+  need: Need,
+  now: Moment,
+) -> Poster {
   proved require identical(db.needs.row(need_id), some(need)), facts.is_coming(db, need.day_id, now)
-  proved require viewer.family == db.families.row(viewer.id)
+  proved require viewer.family == db.families.row(viewer.id), shared.are_true(db)
   claim succeeds and result.offer.need_id == need_id and is_true_poster(result, db, viewer.id, now)
 
   (day, offer) = (db.day(need.day_id), promises.offer(db, viewer, need_id, need))
   Poster {
     day_id: need.day_id,
-    figures: tallies.figures(db, viewer, need_id, need, now),
+    figures: tallies.figures(db, viewer, shared, need_id, need, now),
     has_started: day.has_started(now),
     may_promise: viewer.promise_refusal(offer.own, day, now) is none,
     offer,

@@ -10,6 +10,7 @@ import ./access { Viewer }
 import ./facts
 import ./needs
 import ./reminders
+import ./shares { Shares }
 import ./state { Day, Need, State }
 import ./tallies
 
@@ -49,8 +50,8 @@ export query calendar(staff: Staff, db: State, now: Now) -> Calendar {
     every day in result.past { day.is_over and is_true_day(day, db, now) }
   }
 
-  teacher = access.teacher(db, staff)
-  days = db.days_in_order().map(((id, _)) => describe(db, teacher, id, now))
+  (teacher, shared) = (access.teacher(db, staff), shares.share_out(db))
+  days = db.days_in_order().map(((id, _)) => describe(db, teacher, shared, id, now))
   Calendar {
     coming: days.filter(day => not day.is_over),
     past: days.filter(day => day.is_over).reversed(),
@@ -61,7 +62,7 @@ export query one(staff: Staff, db: State, now: Now, id: Text) -> ListedDay {
   claim succeeds == (db.days.row(id) is not none)
   claim if succeeds { result.id == id and is_true_day(result, db, now) }
 
-  describe(db, access.teacher(db, staff), id, now)
+  describe(db, access.teacher(db, staff), shares.share_out(db), id, now)
 }
 
 // Whether a day is as it's saved, and has the true status of each of its needs in turn. The verdict
@@ -80,7 +81,8 @@ spec fn is_true_day(day: ListedDay, db: State, now: Moment) -> Bool {
     }
 }
 
-fn describe(db: State, teacher: Viewer, id: Str, now: Moment) -> ListedDay {
+fn describe(db: State, teacher: Viewer, shared: Shares, id: Str, now: Moment) -> ListedDay {
+  proved require shared.are_true(db)
   claim succeeds == (db.days.row(id) is not none)
   claim if succeeds { result.id == id and is_true_day(result, db, now) }
 
@@ -91,7 +93,7 @@ fn describe(db: State, teacher: Viewer, id: Str, now: Moment) -> ListedDay {
     has_started: day.has_started(now),
     is_over: day.is_over(now),
     statuses: its_needs.map(
-      ((need_id, need)) => tallies.figures(db, teacher, need_id, need, now).all.status()
+      ((need_id, need)) => tallies.figures(db, teacher, shared, need_id, need, now).all.status()
     ),
     promise_count: its_needs.sum(((need_id, _)) => db.promises.count_under(need_id)),
   }
@@ -155,7 +157,7 @@ export mutation change(
 export mutation remove(staff: Staff, edit db: State, edit tx: Tx, seen: Seen<ListedDay>) {
   id = seen.value.id
   if not db.days.has(id) { return }
-  seen.check_unchanged(describe(db, access.teacher(db, staff), id, tx.now))
+  seen.check_unchanged(describe(db, access.teacher(db, staff), shares.share_out(db), id, tx.now))
   its_needs = db.needs_of(id)
   for done, (need_id, _) in its_needs {
     invariant every other: Text {

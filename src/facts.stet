@@ -3,6 +3,7 @@
 // is built.
 import server/private_rows
 import ../share/progress { Progress }
+import ../share/spelling
 import ../share/supply { Status, Tally }
 import ./state { Need, PromiseKey, State }
 import ./sums
@@ -61,9 +62,40 @@ pub spec fn not_brought(db: State, key: PromiseKey, is_in_time: Bool) -> Int {
   }
 }
 
+// How many are at school now, apart from the cupboard's.
+pub spec fn brought(db: State, need_id: Str, need: Need) -> Int {
+  need.in_stock + promises_of(db, need_id).sum(key => arrived(db, key))
+}
+
+pub spec fn lack(db: State, need_id: Str, need: Need) -> Int {
+  max(0, need.wanted - brought(db, need_id, need))
+}
+
+// Whether a need is in line for the thing whose `spelling.key` is `name`.
+pub spec fn waits_for(db: State, need: Need, name: Str) -> Bool {
+  spelling.key(need.name) == name and db.days.row(need.day_id) is not none
+}
+
+// Ids sort in the order of posting.
+pub spec fn turn(db: State, need_id: Text, need: Need) -> (Moment, Text, Text) {
+  (db.days.row(need.day_id)?.starts_at else Moment.epoch(), need.day_id, need_id)
+}
+
+// What a need lacks, as far as the count goes once those ahead of it have had all that they lack.
+pub spec fn cupboard_share(db: State, need_id: Text, need: Need) -> Int {
+  name = spelling.key(need.name)
+  if not waits_for(db, need, name) { return 0 }
+  ahead = db.needs.entries().sum(((id, other)) => {
+    is_ahead = waits_for(db, other, name) and turn(db, id, other) < turn(db, need_id, need)
+    if is_ahead { lack(db, id, other) } else { 0 }
+  })
+
+  min(lack(db, need_id, need), max(0, (db.cupboard.row(name)?.count else 0) - ahead))
+}
+
 // How many are at school now.
 pub spec fn here(db: State, need_id: Str, need: Need) -> Int {
-  need.in_stock + promises_of(db, need_id).sum(key => arrived(db, key))
+  brought(db, need_id, need) + cupboard_share(db, need_id, need)
 }
 
 // What can still be expected of one promise, if two families forget. Either may be none.
@@ -108,6 +140,7 @@ pub spec fn is_true_tally(
   worst = tally.in_hand + tally.promised - tally.largest
   tally.wanted == need.wanted
     and tally.in_hand == here(db, need_id, need)
+    and tally.from_cupboard == cupboard_share(db, need_id, need)
     and tally.in_hand + tally.promised == on_the_day(db, need_id, need, now, left_out, none)
     and (every family: Text {
       on_the_day(db, need_id, need, now, left_out, family) >= worst

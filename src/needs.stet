@@ -5,6 +5,7 @@ import ../share/spelling
 import ../share/supply { Count, Quantity, Tally }
 import ./access { Viewer }
 import ./facts
+import ./shares { Shares }
 import ./state { Need, State }
 import ./tallies
 
@@ -34,15 +35,22 @@ spec fn is_true_need(shown: PostedNeed, db: State, now: Moment) -> Bool {
     and facts.is_true_tally(shown.tally, db, shown.id, need, now, none)
 }
 
-fn posted(db: State, teacher: Viewer, id: Str, need: Need, now: Moment) -> PostedNeed {
-  proved require identical(db.needs.row(id), some(need))
+fn posted(
+  db: State,
+  teacher: Viewer,
+  shared: Shares,
+  id: Str,
+  need: Need,
+  now: Moment,
+) -> PostedNeed {
+  proved require identical(db.needs.row(id), some(need)), shared.are_true(db)
   claim succeeds == (db.days.row(need.day_id) is not none)
   claim if succeeds { result.id == id and is_true_need(result, db, now) }
 
   PostedNeed {
     id,
     details: NeedDetails(need),
-    tally: tallies.figures(db, teacher, id, need, now).all,
+    tally: tallies.figures(db, teacher, shared, id, need, now).all,
   }
 }
 
@@ -62,8 +70,8 @@ export query of_day(staff: Staff, db: State, now: Now, day_id: Text) -> List<Pos
     every it in result { is_true_need(it, db, now) }
   }
 
-  teacher = access.teacher(db, staff)
-  db.needs_of(day_id).map(((id, need)) => posted(db, teacher, id, need, now))
+  (teacher, shared) = (access.teacher(db, staff), shares.share_out(db))
+  db.needs_of(day_id).map(((id, need)) => posted(db, teacher, shared, id, need, now))
 }
 
 export mutation add(_: Staff, edit db: State, edit tx: Tx, day_id: Text, details: NeedDetails) {
@@ -109,7 +117,9 @@ fn check_not_listed(db: State, day_id: Str, id: Str, name: Str) {
 export mutation remove(staff: Staff, edit db: State, edit tx: Tx, seen: Seen<PostedNeed>) {
   id = seen.value.id
   need = db.needs.get(id) else return
-  seen.check_unchanged(posted(db, access.teacher(db, staff), id, need, tx.now))
+  seen.check_unchanged(
+    posted(db, access.teacher(db, staff), shares.share_out(db), id, need, tx.now)
+  )
   remove_with_promises(edit db, id)
 }
 

@@ -140,7 +140,7 @@ test "a teacher's message for parents asks for what isn't safe, and names nobody
 }
 
 // Returns the message's line for the day's only need, or none if there's no message.
-fn request_for(teacher: TestClient, day_id: Str) -> Text? {
+pub fn request_for(teacher: TestClient, day_id: Str) -> Text? {
   tab = teacher.open_tab("/days/{day_id}")
   if tab.is_visible("Copy a message for parents") { tab.click("Copy a message for parents") }
   message = tab.copied()

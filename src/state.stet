@@ -109,6 +109,9 @@ pub fn State.need(self, id: Str) -> Need {
   @needs.get(id) else fail calls.not_found("That's no longer needed.")
 }
 
+// `name` is a `spelling.key`.
+pub fn State.count_of(self, name: Str) -> Count { @cupboard.get(name)?.count else 0 }
+
 // Returns each with its id, the earliest first.
 pub fn State.days_in_order(self) -> List<(Text, Day)> {
   claim every (id, day) in result { identical(@days.row(id), some(day)) }

@@ -4,12 +4,29 @@ import server/private_rows
 import ../share/supply { Pledge, Tally }
 import ./access { Viewer }
 import ./facts
+import ./shares { Shares }
 import ./state { Need, State }
 
 // `others` leaves out what the viewer's family has yet to bring, which is `ours`.
 pub data Figures { all: Tally, others: Tally, ours: Size }
 
-pub fn figures(db: State, viewer: Viewer, need_id: Str, need: Need, now: Moment) -> Figures {
+// How many are at school for a need, apart from the cupboard's.
+pub fn brought(db: State, need_id: Str, need: Need) -> Size {
+  claim result == facts.brought(db, need_id, need)
+
+  need.in_stock + db.promises_of(need_id)
+    .sum(((_, parent_id)) => Int(db.progress(private_rows.read_as(parent_id), need_id).arrived))
+}
+
+pub fn figures(
+  db: State,
+  viewer: Viewer,
+  shared: Shares,
+  need_id: Str,
+  need: Need,
+  now: Moment,
+) -> Figures {
+  proved require shared.are_true(db), identical(db.needs.row(need_id), some(need))
   claim succeeds == (db.days.row(need.day_id) is not none)
 
   // A need is called safe just when no family's forgetting could leave it short.
@@ -28,10 +45,11 @@ pub fn figures(db: State, viewer: Viewer, need_id: Str, need: Need, now: Moment)
   claim if succeeds { result.ours == result.all.promised - result.others.promised }
 
   is_over = db.day(need.day_id).is_over(now)
-  var in_hand: Size = need.in_stock, pledges = List<Pledge>()
+  share = shared.of(need_id)
+  var in_hand: Size = need.in_stock + share, pledges = List<Pledge>()
   keys = db.promises_of(need_id)
   for done, (_, parent_id) in keys {
-    invariant in_hand == need.in_stock + keys[..done].sum(key => facts.arrived(db, key))
+    invariant in_hand == need.in_stock + share + keys[..done].sum(key => facts.arrived(db, key))
     invariant every one: Text?, another: Text? {
       sum_without(pledges, one, another)
         == keys[..done].sum(key => facts.kept(db, key, not is_over, one, another))
@@ -45,8 +63,13 @@ pub fn figures(db: State, viewer: Viewer, need_id: Str, need: Need, now: Moment)
     pledges.push(Pledge { family, amount: progress.to_come(is_over) })
   }
 
-  all = supply.tally(need.wanted, in_hand, pledges)
-  others = supply.tally(need.wanted, in_hand, pledges.filter(it => it.family != viewer.family))
+  all = supply.tally(need.wanted, in_hand, pledges, from_cupboard: share)
+  others = supply.tally(
+    need.wanted,
+    in_hand,
+    pledges.filter(it => it.family != viewer.family),
+    from_cupboard: share,
+  )
 
   prove every one: Text?, another: Text? {
     in_hand + sum_without(pledges, one, another)
@@ -75,7 +98,7 @@ proof fn agrees(
   spec rest = if left_out is none { pledges } else { pledges.filter(it => it.family != left_out) }
 
   require tally.wanted == need.wanted, tally.in_hand == facts.here(db, id, need)
-  require supply.is_tally_of(tally, rest)
+  require tally.from_cupboard == facts.cupboard_share(db, id, need), supply.is_tally_of(tally, rest)
   require every one: Text?, another: Text? {
     tally.in_hand + sum_without(pledges, one, another)
       == facts.on_the_day(db, id, need, now, one, another)

@@ -6,6 +6,11 @@ import ./answers { Footing, count_on, shortfall }
 // Any more than this are drawn as one bar.
 const max_blocks = 20
 
+fn here_text(tally: Tally) -> Text {
+  if tally.from_cupboard == 0 { return "{tally.in_hand} here" }
+  "{tally.in_hand} here ({tally.from_cupboard} from the cupboard)"
+}
+
 fn outlook(tally: Tally) -> Text {
   match tally.status() {
     :short if tally.promised == 0 => "{shortfall(tally)} short."
@@ -32,7 +37,7 @@ pub view Meter(tally: Tally) {
         }
       }
     </div>
-    <p class="figures muted">"{tally.in_hand} here · {tally.promised} promised"</p>
+    <p class="figures muted">"{here_text(tally)} · {tally.promised} promised"</p>
     <p class="outlook">{outlook(tally)}</p>
   </div>
 }

@@ -1,0 +1,139 @@
+// Every scene starts on Monday 2027-03-01, just after 09:00 UTC.
+import calls { Edit }
+import test_tabs { css }
+import server/scenarios { TestClient, checkpoint, wait }
+import ./account { signed_in }
+import ./arrivals { tick }
+import ./cupboard { recount_as, stock }
+import ./days { change_day, day_details, post_day }
+import ./families { parent }
+import ./main { play }
+import ./needs { NeedDetails, first_need, post_need, request_for }
+import ./promises { promise, tally_of }
+import ./reminders { lists_sent }
+
+with scenarios
+
+// March 5 and March 12 each need 12 Clay. Ann, Bo and Cy are in three families.
+pub data Term {
+  teacher: TestClient,
+  ann: TestClient,
+  bo: TestClient,
+  cy: TestClient,
+  first: Text,
+  second: Text,
+  first_clay: Text,
+  second_clay: Text,
+}
+
+pub fn term() -> Term {
+  teacher = signed_in("teacher")
+  (first, second) = (post_day(teacher, "2027-03-05"), post_day(teacher, "2027-03-12", "Space cows"))
+  Term {
+    ann: parent(teacher, "ann", "Okafor"),
+    bo: parent(teacher, "bo", "Berg"),
+    cy: parent(teacher, "cy", "Chen"),
+    first_clay: post_need(teacher, first, "Clay", 12),
+    second_clay: post_need(teacher, second, "Clay", 12),
+    teacher,
+    first,
+    second,
+  }
+}
+
+// The share of each day's first need.
+pub fn shares_for(teacher: TestClient, day_ids: [Text]) -> List<Int> {
+  day_ids.map(id => Int(first_need(teacher, id).tally.from_cupboard))
+}
+
+pub fn edit_first_need(teacher: TestClient, day_id: Str, details: NeedDetails) {
+  seen = first_need(teacher, day_id)
+  _ = teacher.send(Server.needs.change(seen.id, Edit.of(seen.details, details)))
+}
+
+test "the cupboard goes to the sooner day first, and counts as here" with test_tabs {
+  play(() => {
+    Term { teacher, ann, first, second, .. } = term()
+    stock(teacher, "clay", 15)
+    expect shares_for(teacher, [first, second]) == [12, 3]
+    tab = ann.open_tab("/")
+    expect tab.texts(css(".answer")) == ["Yes, even if any one family forgets."]
+    expect tab.texts(css(".stamp")) == ["Short", "Safe"]
+    expect tab.texts(css(".figures")) == [
+      "3 here (3 from the cupboard) · 0 promised",
+      "12 here (12 from the cupboard) · 0 promised",
+    ]
+    expect tab.texts(css(".outlook")) == ["9 short.", "All here."]
+    expect tab.texts(css(".advice")) == ["Any number helps, and 9 more would cover it."]
+    expect tab.count(css(".poster.is-short .here")) == 3
+
+    expect stock(teacher, "CLAY", 1) fails e and e.message.contains("already in the cupboard")
+    recount_as(teacher, "clay", 30)
+    tab.reload()
+    expect tab.texts(css(".stamp")) == ["Safe", "Safe"]
+    expect teacher.open_tab("/days").texts(css(".count")) == ["1 safe", "1 safe"]
+  })
+}
+
+test "a share is lowered by what's here, and not by what's promised" with test_tabs {
+  play(() => {
+    Term { teacher, ann, first, second, first_clay, .. } = term()
+    stock(teacher, "Clay", 15)
+    promise(ann, first_clay, 5)
+    expect shares_for(teacher, [first, second]) == [12, 3]
+    tick(teacher, first, "ann", 5)
+    expect shares_for(teacher, [first, second]) == [7, 8]
+    edit_first_need(teacher, first, NeedDetails { name: "Clay", wanted: 12, in_stock: 2 })
+    expect shares_for(teacher, [first, second]) == [5, 10]
+    tick(teacher, first, "ann", 0)
+    expect shares_for(teacher, [first, second]) == [10, 5]
+    expect teacher.open_tab("/days/{first}").texts(css(".figures"))
+      == ["12 here (10 from the cupboard) · 5 promised"]
+  })
+}
+
+test "a sooner day takes from a later one, which asks again, and nobody is emailed" with test_tabs {
+  play(() => {
+    Term { teacher, ann, bo, first, second, second_clay, .. } = term()
+    for person in [ann, bo] { promise(person, second_clay, 4) }
+    since = checkpoint()
+    stock(teacher, "Clay", 20)
+    expect tally_of(ann, second_clay).status() is :safe
+
+    extra = post_day(teacher, "2027-03-03")
+    _ = post_need(teacher, extra, "Clay", 6)
+    expect shares_for(teacher, [extra, first, second]) == [6, 12, 2]
+    expect request_for(teacher, second) == "- Clay: 2 more"
+
+    change_day(teacher, extra, day_details("2027-03-19"))
+    expect shares_for(teacher, [first, second, extra]) == [12, 8, 0]
+    expect tally_of(ann, second_clay).status() is :safe and tally_of(ann, second_clay).promised == 8
+    wait(1m)
+    expect lists_sent(since, each("ann", "bo")).is_empty()
+  })
+}
+
+test "days on one date go by their starts, and then by which was posted first" {
+  play(() => {
+    Term { teacher, first, second, .. } = term()
+    stock(teacher, "Clay", 15)
+    change_day(teacher, first, day_details("2027-03-12", at: "15:01"))
+    expect shares_for(teacher, [first, second]) == [3, 12]
+
+    // The first day's need is now the newer, so this isn't the order of the needs.
+    teacher.send(Server.needs.remove(calls.Seen.of(first_need(teacher, first))))
+    _ = post_need(teacher, first, "Clay", 12)
+    change_day(teacher, first, day_details("2027-03-12"))
+    expect shares_for(teacher, [first, second]) == [12, 3]
+  })
+}
+
+test "a need that's renamed before its start gives up one share, and gets another" {
+  play(() => {
+    Term { teacher, first, second, .. } = term()
+    stock(teacher, "Clay", 15)
+    stock(teacher, "Florist's wire", 4)
+    edit_first_need(teacher, first, NeedDetails { name: "florist’s  WIRE", wanted: 12 })
+    expect shares_for(teacher, [first, second]) == [4, 12]
+  })
+}
