@@ -9,6 +9,7 @@ import ../share/supply { Count }
 import ./access { Viewer }
 import ./account
 import ./facts
+import ./shares
 import ./state { Arrival, Day, Need, PromiseKey, State }
 import ./sums
 
@@ -221,6 +222,7 @@ proof fn true_lines_add_up(
 export mutation tick_off(
   staff: Staff,
   edit db: State,
+  now: Now,
   seen: Seen<Ticket>,
   count: Count,
   is_missed: Bool,
@@ -228,17 +230,24 @@ export mutation tick_off(
   spec promise = (seen.value.need_id, seen.value.parent_id)
 
   // A tick is accepted if the teacher's screen is up to date, and changes only that promise's
-  // count.
+  // count, once the days that have started have taken their shares.
   claim succeeds
     == ((old db).promises.row(promise) is not none
       and seen.value.progress == facts.progress(old db, promise))
   claim if succeeds {
-    identical(db, State { ..old db, arrivals: db.arrivals })
+    identical(db, State {
+      ..old db,
+      arrivals: db.arrivals,
+      cupboard: db.cupboard,
+      stages: db.stages,
+      taken: db.taken,
+    })
       and db.arrivals.differs_only_at((old db).arrivals, promise)
       and facts.arrived(db, promise) == count
       and facts.is_missed(db, promise) == (is_missed and count < facts.promised(db, promise))
   }
 
+  shares.catch_up(edit db, now)
   Ticket { need_id, parent_id, .. } = seen.value
   key = (need_id, parent_id)
   if not db.promises.has(key) {

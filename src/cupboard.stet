@@ -2,9 +2,10 @@
 import calls { Edit, Seen }
 import fields
 import extra/text_order
-import server/backend { Staff }
+import server/backend { Now, Staff }
 import ../share/spelling
 import ../share/supply { Count }
+import ./shares
 import ./state { State, Thing }
 
 pub type ThingName = state.ThingName
@@ -13,8 +14,9 @@ pub data Shelf { key id: Text, name: Text, count: Count }
 pub Shelf is fields.Fields
 
 // In alphabetical order.
-export query shelves(_: Staff, db: State) -> List<Shelf> {
-  db.cupboard.all()
+export query shelves(_: Staff, db: State, now: Now) -> List<Shelf> {
+  shares.caught_up(copy db, now).cupboard
+    .all()
     .to_list()
     .map(((id, thing)) => shelf(id, thing))
     .sorted_by(it => text_order.sort_key(it.id))
@@ -22,7 +24,8 @@ export query shelves(_: Staff, db: State) -> List<Shelf> {
 
 fn shelf(id: Str, thing: Thing) -> Shelf { Shelf { id, name: thing.name, count: thing.count } }
 
-export mutation add(_: Staff, edit db: State, name: ThingName, count: Count) {
+export mutation add(_: Staff, edit db: State, now: Now, name: ThingName, count: Count) {
+  shares.catch_up(edit db, now)
   id = spelling.key(name)
   if db.cupboard.has(id) {
     fail calls.invalid("That's already in the cupboard. Recount it instead.", field: "name")
@@ -31,14 +34,16 @@ export mutation add(_: Staff, edit db: State, name: ThingName, count: Count) {
   db.cupboard.insert(id, Thing { name, count })
 }
 
-export mutation recount(_: Staff, edit db: State, id: Text, count: Edit<Count>) -> Count {
+export mutation recount(_: Staff, edit db: State, now: Now, id: Text, count: Edit<Count>) -> Count {
+  shares.catch_up(edit db, now)
   saved = db.cupboard.get(id) else fail calls.not_found("That's no longer in the cupboard.")
   counted = count.over(saved.count)
   db.cupboard.put(id, Thing { ..saved, count: counted })
   counted
 }
 
-export mutation remove(_: Staff, edit db: State, seen: Seen<Shelf>) {
+export mutation remove(_: Staff, edit db: State, now: Now, seen: Seen<Shelf>) {
+  shares.catch_up(edit db, now)
   id = seen.value.id
   thing = db.cupboard.get(id) else return
   seen.check_unchanged(shelf(id, thing))

@@ -109,9 +109,11 @@ export mutation add(
   details: DayDetails,
   same_as: Text? = none,
 ) -> Text {
+  shares.catch_up(edit db, tx.now)
   id = tx.new_id()
   day = coming_day(details, time_zone, tx.now)
   reminders.schedule(edit db, id, day, tx.now)
+  shares.reschedule(edit db, id, day, tx.now)
   db.days.insert(id, day)
   if same_as is some(other_id) {
     _ = db.day(other_id)  // This refuses a day that has been removed.
@@ -140,6 +142,7 @@ export mutation change(
       and (reminders.announce_move called) == (it.date != was.date or it.start != was.start)
   }
 
+  shares.catch_up(edit db, tx.now)
   saved = db.day(id)
   changed = details.over(DayDetails(saved))
   if changed.date == saved.date and changed.start == saved.start {
@@ -148,6 +151,7 @@ export mutation change(
     day = coming_day(changed, time_zone, tx.now)
     if day.date != saved.date { reminders.schedule(edit db, id, day, tx.now) }
     reminders.announce_move(db, edit tx, id, was: saved)
+    shares.reschedule(edit db, id, day, tx.now)
     db.days.put(id, day)
   }
 
@@ -155,6 +159,7 @@ export mutation change(
 }
 
 export mutation remove(staff: Staff, edit db: State, edit tx: Tx, seen: Seen<ListedDay>) {
+  shares.catch_up(edit db, tx.now)
   id = seen.value.id
   if not db.days.has(id) { return }
   seen.check_unchanged(describe(db, access.teacher(db, staff), shares.share_out(db), id, tx.now))
@@ -171,6 +176,7 @@ export mutation remove(staff: Staff, edit db: State, edit tx: Tx, seen: Seen<Lis
 
   prove db.needs.rows_with(it => it.day, id).size() == 0
   db.reminders.remove(id)
+  db.stages.remove(id)
   db.days.remove(id)
 }
 

@@ -73,7 +73,9 @@ pub spec fn lack(db: State, need_id: Str, need: Need) -> Int {
 
 // Whether a need is in line for the thing whose `spelling.key` is `name`.
 pub spec fn waits_for(db: State, need: Need, name: Str) -> Bool {
-  spelling.key(need.name) == name and db.days.row(need.day_id) is not none
+  spelling.key(need.name) == name
+    and db.days.row(need.day_id) is not none
+    and db.stages.row(need.day_id) is none
 }
 
 // Ids sort in the order of posting.
@@ -82,7 +84,9 @@ pub spec fn turn(db: State, need_id: Text, need: Need) -> (Moment, Text, Text) {
 }
 
 // What a need lacks, as far as the count goes once those ahead of it have had all that they lack.
+// Once its day has taken its shares, it's what it took.
 pub spec fn cupboard_share(db: State, need_id: Text, need: Need) -> Int {
+  if db.stages.row(need.day_id) is not none { return db.taken.row(need_id) else 0 }
   name = spelling.key(need.name)
   if not waits_for(db, need, name) { return 0 }
   ahead = db.needs.entries().sum(((id, other)) => {

@@ -75,6 +75,7 @@ export query of_day(staff: Staff, db: State, now: Now, day_id: Text) -> List<Pos
 }
 
 export mutation add(_: Staff, edit db: State, edit tx: Tx, day_id: Text, details: NeedDetails) {
+  shares.catch_up(edit db, tx.now)
   if db.day(day_id).is_over(tx.now) { fail calls.invalid("That filming day is over.") }
   id = tx.new_id()
   check_not_listed(db, day_id, id, details.name)
@@ -84,15 +85,24 @@ export mutation add(_: Staff, edit db: State, edit tx: Tx, day_id: Text, details
 export mutation change(
   _: Staff,
   edit db: State,
+  now: Now,
   id: Text,
   details: Edit<NeedDetails>,
 ) -> NeedDetails {
+  shares.catch_up(edit db, now)
   saved = db.need(id)
   changed = details.over(NeedDetails(saved))
   if changed.name != saved.name {
     if db.promises.count_under(id) > 0 {
       fail calls.invalid(
         "Someone has already promised {saved.name}, so it can't be renamed. Add a note, or a new need.",
+        field: "name",
+      )
+    }
+
+    if db.taken.has(id) {
+      fail calls.invalid(
+        "This day has taken {saved.name} from the cupboard, so it can't be renamed. Add a note, or a new need.",
         field: "name",
       )
     }
@@ -115,6 +125,7 @@ fn check_not_listed(db: State, day_id: Str, id: Str, name: Str) {
 }
 
 export mutation remove(staff: Staff, edit db: State, edit tx: Tx, seen: Seen<PostedNeed>) {
+  shares.catch_up(edit db, tx.now)
   id = seen.value.id
   need = db.needs.get(id) else return
   seen.check_unchanged(
@@ -126,5 +137,6 @@ export mutation remove(staff: Staff, edit db: State, edit tx: Tx, seen: Seen<Pos
 pub fn remove_with_promises(edit db: State, id: Str) {
   _ = db.arrivals.remove_range(:under(id))
   _ = db.promises.remove_range(:under(id))
+  db.taken.remove(id)
   db.needs.remove(id)
 }

@@ -1,15 +1,15 @@
 // Every scene starts on Monday 2027-03-01, just after 09:00 UTC.
 import calls { Edit }
 import test_tabs { css }
-import server/scenarios { TestClient, checkpoint, wait }
+import server/scenarios { TestClient, checkpoint, kill, start, wait }
 import ./account { signed_in }
 import ./arrivals { tick }
-import ./cupboard { recount_as, stock }
+import ./cupboard { counts, recount_as, shelf_of, stock }
 import ./days { change_day, day_details, post_day }
 import ./families { parent }
 import ./main { play }
 import ./needs { NeedDetails, first_need, post_need, request_for }
-import ./promises { promise, tally_of }
+import ./promises { promise, tally_of, wait_until }
 import ./reminders { lists_sent }
 
 with scenarios
@@ -135,5 +135,106 @@ test "a need that's renamed before its start gives up one share, and gets anothe
     stock(teacher, "Florist's wire", 4)
     edit_first_need(teacher, first, NeedDetails { name: "florist’s  WIRE", wanted: 12 })
     expect shares_for(teacher, [first, second]) == [4, 12]
+  })
+}
+
+// ## When filming starts
+
+test "shares leave at the start though the server is off, and go back if the day moves later" {
+  play(() => {
+    Term { teacher, first, second, .. } = term()
+    stock(teacher, "Clay", 15)
+    wait_until("2027-03-05T14:00:00")
+    expect counts(teacher) == "Clay 15"
+    kill()
+    wait(2h)
+    start([])
+    expect counts(teacher) == "Clay 3" and shares_for(teacher, [first, second]) == [12, 3]
+
+    wait_until("2027-03-06T10:00:00")
+    recount_as(teacher, "Clay", 5)
+    expect [first, second].map(id => first_need(teacher, id).tally.in_hand) == [12, 5]
+    change_day(teacher, first, day_details("2027-03-19"))
+    expect counts(teacher) == "Clay 17" and shares_for(teacher, [second, first]) == [12, 5]
+  })
+}
+
+type Afterthought = ticks | wants_fewer | finds_some | recounts | empties | starts_earlier
+
+test "whatever is done first after the start, a need keeps what it took" {
+  play(() => {
+    Term { teacher, ann, first, second, first_clay, .. } = term()
+    stock(teacher, "Clay", 15)
+    promise(ann, first_clay, 5)
+    wait_until("2027-03-05T15:00:00")
+    afterthought = Afterthought.all[each(0..Afterthought.all.size)]
+    match afterthought {
+      :ticks => tick(teacher, first, "ann", 5)
+      :wants_fewer => edit_first_need(teacher, first, NeedDetails { name: "Clay", wanted: 1 })
+      :finds_some =>
+        edit_first_need(teacher, first, NeedDetails { name: "Clay", wanted: 12, in_stock: 9 })
+      :recounts => recount_as(teacher, "Clay", 0)
+      :empties => teacher.send(Server.cupboard.remove(calls.Seen.of(shelf_of(teacher, "Clay"))))
+      :starts_earlier => change_day(teacher, first, day_details("2027-03-05", at: "08:00"))
+    }
+
+    left = if afterthought is :recounts | :empties { 0 } else { 3 }
+    expect shares_for(teacher, [first, second]) == [12, left]
+  })
+}
+
+test "a recount that was begun before the start doesn't bring back what has left" {
+  play(() => {
+    Term { teacher, .. } = term()
+    stock(teacher, "Clay", 15)
+    seen = shelf_of(teacher, "Clay")
+    wait_until("2027-03-05T15:00:00")
+    expect teacher.send(Server.cupboard.recount(seen.id, Edit.of(seen.count, 16))) fails e
+      and e.code == "changed_elsewhere"
+  })
+}
+
+test "a day that's given a start that has passed takes just the shares that it had" {
+  play(() => {
+    Term { teacher, first, second, .. } = term()
+    stock(teacher, "Clay", 15)
+    stock(teacher, "Wire", 4)
+    change_day(teacher, second, day_details("2027-03-01", at: "08:00"))
+    expect shares_for(teacher, [second, first]) == [3, 12]
+
+    // Neither of these had any.
+    copied = teacher.send(Server.days.add("UTC", day_details("2027-03-01", at: "07:00"), first))
+    wire = post_need(teacher, second, "Wire", 2)
+    expect shares_for(teacher, [copied]) == [0] and tally_of(teacher, wire).in_hand == 0
+    expect counts(teacher) == "Clay 12, Wire 4"
+  })
+}
+
+test "a need can't be renamed once it has taken any" {
+  play(() => {
+    Term { teacher, first, second, .. } = term()
+    stock(teacher, "Clay", 12)
+    wait_until("2027-03-12T15:00:00")
+    renamed = NeedDetails { name: "Wire", wanted: 12 }
+    expect edit_first_need(teacher, first, renamed) fails e
+      and e.message.contains("from the cupboard")
+    edit_first_need(teacher, second, renamed)
+  })
+}
+
+test "what goes back stops at 999, and lists a thing again if it was removed" {
+  play(() => {
+    Term { teacher, first, .. } = term()
+    _ = post_need(teacher, first, "Wire", 4)
+    _ = post_need(teacher, first, "Foil", 1)
+    stock(teacher, "clay", 15)
+    stock(teacher, "wire", 3)
+    wait_until("2027-03-05T15:00:00")
+    recount_as(teacher, "Clay", 990)
+    teacher.send(Server.cupboard.remove(calls.Seen.of(shelf_of(teacher, "Wire"))))
+    change_day(teacher, first, day_details("2027-03-05", at: "17:00"))
+    expect counts(teacher) == "clay 999, Wire 3"
+    wait_until("2027-03-05T17:00:00")
+    expect counts(teacher) == "clay 987, Wire 0"
   })
 }

@@ -73,6 +73,9 @@ pub data Arrival { count: Count = 0, is_missed: Bool = false }
 // So many of something, in the cupboard or on their way there.
 pub data Thing { name: ThingName, count: Count }
 
+// What has become of a day whose shares have left the cupboard.
+pub type Stage = started
+
 // A need's id, and the id of the parent who promised it.
 pub type PromiseKey = (Text, Text)
 
@@ -95,8 +98,11 @@ pub type State {
   // When to remind the parents, by day id. A row goes once that's done.
   pub reminders: store.Table<Text, Moment, store.InMemory, ReminderIndexes> = store.Table(),
 
-  // By the `spelling.key` of each thing's name.
+  // By the `spelling.key` of each thing's name. A count still has the shares of a day that has
+  // started, until `shares.catch_up` gives that day a stage and its needs what they took.
   pub cupboard: store.Table<Text, Thing> = store.Table(),
+  pub stages: store.Table<Text, Stage> = store.Table(),    // by day id
+  pub taken: store.Table<Text, Quantity> = store.Table(),  // by need id
 }
 
 pub State is store.Tables
@@ -206,7 +212,19 @@ pub State is saved_state.Stored {
   // This runs after every change, whichever mutation, job or sign-up made it. If a rule is broken,
   // nothing is saved. `stet prove` shows that no change breaks one that has a `proved require`.
   fn rules(before: State, after: State, edit tx: saved_state.Tx) {
-    State { names, families, days, needs, promises, arrivals, reminders: _, cupboard } = after
+    State {
+      names,
+      families,
+      days,
+      needs,
+      promises,
+      arrivals,
+      reminders: _,
+      cupboard,
+      stages,
+      taken,
+    } = after
+
     is_teacher = tx.role >= Role.teacher.rank()
 
     only_own_name = names.all_changes(before.names, (user_id, _, _) => user_id == tx.user_id)
@@ -276,14 +294,39 @@ pub State is saved_state.Stored {
     proved require kept_ticks
 
     same_cupboard = cupboard.all_changes(before.cupboard, (_, _, _) => false)
+      and stages.all_changes(before.stages, (_, _, _) => false)
+      and taken.all_changes(before.taken, (_, _, _) => false)
     kept_cupboard =
       tx.keeps_rule("only a teacher changes the cupboard", is_teacher or same_cupboard)
     proved require kept_cupboard
+
+    // Otherwise a change after a day's start could alter what that day took.
+    is_caught_up = (same_plans and same_arrivals and same_cupboard)
+      or days.all().to_list().all(((id, day)) => stages.has(id) or not day.has_started(tx.now))
+    tx.guard_rule("a day that has started takes its shares before they can change", is_caught_up)
+
+    takings_stay = taken.all_changes(before.taken, (id, _, _) => {
+      need = needs.get(id) else return true
+      before.stages.has(need.day_id) != stages.has(need.day_id)
+    })
+      and needs.all_changes(
+        before.needs,
+        (id, was, need) => was?.name == need?.name or not taken.has(id),
+      )
+      and stages.all_changes(before.stages, (id, _, stage) => {
+        day = days.get(id) else return true
+        (stage is not none) == day.has_started(tx.now)
+      })
+
+    tx.guard_rule(
+      "what a need took stays with it, unless its day moves to a start that's to come",
+      takings_stay,
+    )
   }
 
   // These are also tested on the rows that a release starts with.
   fn invariants(before: State, after: State, edit checks: saved_state.Checks) {
-    State { days, needs, promises, arrivals, cupboard, .. } = after
+    State { days, needs, promises, arrivals, cupboard, stages, taken, .. } = after
 
     needs_have_days = needs.all_new_values(before.needs, need => need.day_id, id => days.has(id))
       and days.all_changes(
@@ -318,5 +361,17 @@ pub State is saved_state.Stored {
       (id, _, thing) => thing is none or thing.map(it => spelling.key(it.name)) == id,
     )
     checks.guard_rule("a thing is kept under its name, so none is listed twice", listed_once)
+
+    takings_have_owners = taken.all_changes(
+      before.taken,
+      (id, _, count) => count is none or needs.has(id),
+    )
+      and needs.all_changes(before.needs, (id, _, need) => need is not none or not taken.has(id))
+      and stages.all_changes(before.stages, (id, _, stage) => stage is none or days.has(id))
+      and days.all_changes(before.days, (id, _, day) => day is not none or not stages.has(id))
+    checks.guard_rule(
+      "what was taken goes with its need, and a stage with its day",
+      takings_have_owners,
+    )
   }
 }

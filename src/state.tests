@@ -31,9 +31,13 @@ fn sample_state() -> State {
 }
 
 // Returns whether the rules let `user_id` make this edit to the sample.
-fn is_allowed(user_id: Str, now: Moment = Moment.epoch(), make_edit: fn(edit State)) -> Bool {
+fn is_allowed(
+  user_id: Str,
+  now: Moment = Moment.epoch(),
+  before: State = sample_state(),
+  make_edit: fn(edit State),
+) -> Bool {
   role: Role = if user_id == "teacher" { :teacher } else { :parent }
-  before = sample_state()
   var after = copy before, tx = saved_state.fake_tx(user_id, now, role.rank())
   make_edit(edit after)
   saved_state.run_rules(before, after, edit tx)
@@ -145,6 +149,47 @@ test "only a teacher changes the cupboard" {
 
 test "a thing is kept under its name, so none is listed twice" {
   expect not is_allowed("teacher", db => db.cupboard.put("WIRE", Thing { name: "WIRE", count: 2 }))
+}
+
+// Friday has started, and has taken two of wire.
+fn filming_state() -> State {
+  var filming = sample_state()
+  filming.needs.insert("wire", Need { ..clay, name: "Wire" })
+  filming.stages.insert("friday", :started)
+  filming.taken.insert("wire", 2)
+  filming
+}
+
+fn is_allowed_in_filming(make_edit: fn(edit State)) -> Bool {
+  is_allowed("teacher", friday.starts_at, filming_state(), make_edit)
+}
+
+test "a day that has started takes its shares before they can change" {
+  wire = Thing { name: "Wire", count: 2 }
+  expect is_allowed_in_filming(db => db.cupboard.put("wire", wire))
+  expect not is_allowed("teacher", friday.starts_at, db => db.cupboard.put("wire", wire))
+  expect not is_allowed("teacher", friday.starts_at, db => db.arrivals.remove(("clay", "cy")))
+  expect not is_allowed("teacher", friday.starts_at, db => db.needs.put("more", clay))
+  expect is_allowed("teacher", friday.starts_at, db => db.stages.put("friday", :started))
+  expect not is_allowed("ann", friday.starts_at, db => db.stages.put("friday", :started))
+}
+
+test "what a need took stays with it, unless its day moves to a start that's to come" {
+  expect not is_allowed_in_filming(db => db.taken.put(each("wire", "clay"), 1))
+  expect not is_allowed_in_filming(db => db.taken.remove("wire"))
+  expect not is_allowed_in_filming(db => db.needs.put("wire", Need { ..clay, name: "Foil" }))
+  expect not is_allowed("teacher", db => db.stages.put("friday", :started))
+  expect is_allowed_in_filming(db => {
+    db.days.put("friday", Day { ..friday, starts_at: friday.ends_at })
+    db.stages.remove("friday")
+    db.taken.remove("wire")
+  })
+}
+
+test "what was taken goes with its need, and a stage with its day" {
+  expect not is_allowed_in_filming(db => db.needs.remove("wire"))
+  expect not is_allowed_in_filming(db => db.taken.put("foil", 1))
+  expect not is_allowed_in_filming(db => db.stages.put("never", :started))
 }
 
 test "a day that was saved without a start has one at 3 pm, by the clock that set its date" {

@@ -45,7 +45,7 @@ pub fn figures(
   claim if succeeds { result.ours == result.all.promised - result.others.promised }
 
   is_over = db.day(need.day_id).is_over(now)
-  share = shared.of(need_id)
+  share = shared.of(db, need_id, need)
   var in_hand: Size = need.in_stock + share, pledges = List<Pledge>()
   keys = db.promises_of(need_id)
   for done, (_, parent_id) in keys {
