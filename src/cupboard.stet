@@ -1,6 +1,7 @@
 // The club's cupboard, as a teacher keeps it.
 import calls { Edit, Seen }
 import fields
+import time
 import extra/text_order
 import server/backend { Now, Staff }
 import ../share/spelling
@@ -10,19 +11,34 @@ import ./state { State, Thing }
 
 pub type ThingName = state.ThingName
 
-pub data Shelf { key id: Text, name: Text, count: Count }
+// So many of a thing that are set aside for one day.
+pub data Portion { day_id: Text, date: time.Date, count: Count }
+
+// `set_aside` has the soonest day first.
+pub data Shelf { key id: Text, name: Text, count: Count, set_aside: List<Portion>, free: Count }
 pub Shelf is fields.Fields
 
 // In alphabetical order.
 export query shelves(_: Staff, db: State, now: Now) -> List<Shelf> {
-  shares.caught_up(copy db, now).cupboard
-    .all()
-    .to_list()
-    .map(((id, thing)) => shelf(id, thing))
-    .sorted_by(it => text_order.sort_key(it.id))
+  shelves_of(shares.caught_up(copy db, now)).sorted_by(it => text_order.sort_key(it.id))
 }
 
-fn shelf(id: Str, thing: Thing) -> Shelf { Shelf { id, name: thing.name, count: thing.count } }
+fn shelves_of(db: State) -> List<Shelf> {
+  shared = shares.share_out(db)
+  var portions = Map<Text, List<Portion>>()
+  for (id, need) in shares.waiting(db) {
+    count = shared.of(db, id, need)
+    if count == 0 { continue }
+    portion = Portion { day_id: need.day_id, date: db.day(need.day_id).date, count }
+    portions.get_or_insert(spelling.key(need.name), []).push(portion)
+  }
+
+  db.cupboard.all().to_list().map(((id, thing)) => {
+    set_aside = portions.get(id) else []
+    free = thing.count - set_aside.sum(portion => Int(portion.count))
+    Shelf { id, name: thing.name, count: thing.count, set_aside, free }
+  })
+}
 
 export mutation add(_: Staff, edit db: State, now: Now, name: ThingName, count: Count) {
   shares.catch_up(edit db, now)
@@ -44,8 +60,7 @@ export mutation recount(_: Staff, edit db: State, now: Now, id: Text, count: Edi
 
 export mutation remove(_: Staff, edit db: State, now: Now, seen: Seen<Shelf>) {
   shares.catch_up(edit db, now)
-  id = seen.value.id
-  thing = db.cupboard.get(id) else return
-  seen.check_unchanged(shelf(id, thing))
-  db.cupboard.remove(id)
+  shelf = shelves_of(db).first_where(it => it.id == seen.value.id) else return
+  seen.check_unchanged(shelf)
+  db.cupboard.remove(shelf.id)
 }

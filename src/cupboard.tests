@@ -1,8 +1,10 @@
 import test_tabs { css }
 import server/scenarios { TestClient, anonymous }
 import ./account { signed_in }
+import ./days { post_day }
 import ./main { play }
-import ./promises { Club, club }
+import ./needs { post_need }
+import ./promises { Club, club, wait_until }
 
 with scenarios
 
@@ -46,6 +48,33 @@ test "a teacher adds things, which are listed alphabetically, and recounts and r
     tab.click("Remove")
     expect tab.texts(css("td strong")) == ["clay", "Épingles", "Wire"]
     expect counts(teacher) == "clay 30, Épingles 3, Wire 0"
+  })
+}
+
+test "the page shows each count, the days that it's set aside for, and how many are free"
+    with test_tabs {
+  play(() => {
+    Club { teacher, friday, .. } = club()
+    _ = post_need(teacher, post_day(teacher, "2027-03-03"), "CLAY", 2)
+    _ = post_need(teacher, post_day(teacher, "2027-03-04"), "Clay", 2, in_stock: 2)
+    _ = post_need(teacher, friday, "Wire", 4)
+    for (name, count) in [("Clay", 11), ("Foil", 7), ("Wire", 1)] { stock(teacher, name, count) }
+    tab = teacher.open_tab("/cupboard")
+    expect tab.texts(css(".set-aside > *"))
+      == ["Wednesday, Mar 3: 2", "Friday, Mar 5: 6", "No day", "Friday, Mar 5: 1"]
+    expect tab.texts(css("td:nth-child(2)")) == ["11", "7", "1"]
+    expect tab.texts(css("td:nth-child(4)")) == ["3", "7", "0"]
+    tab.click("Friday, Mar 5: 6")
+    expect tab.address() == "/days/{friday}"
+    tab.close()
+
+    wait_until("2027-03-03T15:00:00")
+    later = teacher.open_tab("/cupboard")
+    expect later.texts(css(".set-aside a")) == ["Friday, Mar 5: 6", "Friday, Mar 5: 1"]
+    expect later.texts(css("td:nth-child(2)")) == ["9", "7", "1"]
+    expect later.texts(css("td:nth-child(4)")) == ["3", "7", "0"]
+    later.click("Remove Clay")
+    expect later.has_text(css("dialog"), "will lose their shares")
   })
 }
 

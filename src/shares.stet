@@ -40,8 +40,9 @@ pub fn share_out(db: State) -> Shares {
   Shares { by_need }
 }
 
-// The soonest start comes first, and then the day that was posted first.
-fn waiting(db: State) -> List<(Text, Need)> {
+// The needs whose shares are still in the cupboard. The soonest start comes first, and then the day
+// that was posted first.
+pub fn waiting(db: State) -> List<(Text, Need)> {
   db.days.all()
     .to_list()
     .filter(((id, _)) => not db.stages.has(id))

@@ -55,7 +55,7 @@ test "the cupboard goes to the sooner day first, and counts as here" with test_t
   play(() => {
     Term { teacher, ann, first, second, .. } = term()
     stock(teacher, "clay", 15)
-    expect shares_for(teacher, [first, second]) == [12, 3]
+    expect shares_for(teacher, [first, second]) == [12, 3] and shelf_of(teacher, "clay").free == 0
     tab = ann.open_tab("/")
     expect tab.texts(css(".answer")) == ["Yes, even if any one family forgets."]
     expect tab.texts(css(".stamp")) == ["Short", "Safe"]
@@ -70,7 +70,7 @@ test "the cupboard goes to the sooner day first, and counts as here" with test_t
     expect stock(teacher, "CLAY", 1) fails e and e.message.contains("already in the cupboard")
     recount_as(teacher, "clay", 30)
     tab.reload()
-    expect tab.texts(css(".stamp")) == ["Safe", "Safe"]
+    expect tab.texts(css(".stamp")) == ["Safe", "Safe"] and shelf_of(teacher, "clay").free == 6
     expect teacher.open_tab("/days").texts(css(".count")) == ["1 safe", "1 safe"]
   })
 }

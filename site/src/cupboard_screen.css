@@ -1,1 +1,2 @@
 .shelf-buttons { display: flex; align-items: center; justify-content: end; gap: 0.25rem }
+.set-aside { display: grid; justify-items: start }

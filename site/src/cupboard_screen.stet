@@ -5,6 +5,7 @@ import icons { Icon }
 import extra/data_table { DataTable }
 import widgets/dialog
 import ../../src/cupboard { Shelf }
+import ./dates
 import ./layout { Field, Shell }
 
 view CupboardScreen() at "/cupboard" in Shell {
@@ -12,6 +13,8 @@ view CupboardScreen() at "/cupboard" in Shell {
   live columns = [
     data_table.column("name", "Thing"),
     data_table.column("count", "Count"),
+    data_table.column("days", "Set aside for", has_data: false),
+    data_table.column("free", "Free"),
     data_table.actions_column("Change", width: 170),
   ]
   live table = data_table.table(@shelves, shelf => shelf.id, @columns)
@@ -19,13 +22,14 @@ view CupboardScreen() at "/cupboard" in Shell {
   <title>"Cupboard"</title>
   <hgroup>
     <h1>"Cupboard"</h1>
-    <p>"Only teachers see this."</p>
+    <p>"Only teachers see this. Each thing is set aside for the days that need it, soonest first, and leaves when their filming starts."</p>
   </hgroup>
   <NewThingForm/>
   <DataTable table={@table} label="Cupboard" empty="The cupboard is empty.">
     view cell(shelf, field) {
       match field {
         "name" => <strong>{shelf.name}</strong>
+        "days" => <SetAside shelf={shelf}/>
         "actions" => <ShelfButtons shelf={shelf}/>
         else => "{@table.cell_text(shelf, field)}"
       }
@@ -55,12 +59,22 @@ view NewThingForm() {
   </form>
 }
 
+view SetAside(shelf: Shelf) {
+  <div class="set-aside">
+    for i, portion in shelf.set_aside key i {
+      <a href="/days/{portion.day_id}">"{dates.day_name(portion.date)}: {portion.count}"</a>
+    }
+    if shelf.set_aside.is_empty() { <span class="muted">"No day"</span> }
+  </div>
+}
+
 view ShelfButtons(shelf: Shelf) {
   live decision = calls.deciding_on(shelf)
   var is_counting = false
 
   fn remove() {
-    if await dialog.confirm("Remove {shelf.name}?", accept: "Remove", is_destructive: true) {
+    detail = if shelf.set_aside.is_empty() { "" } else { "The days that it's set aside for will lose their shares." }
+    if await dialog.confirm("Remove {shelf.name}?", detail, accept: "Remove", is_destructive: true) {
       await Server.cupboard.remove(@decision.seen)
     }
   }
