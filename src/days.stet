@@ -164,14 +164,14 @@ export mutation remove(staff: Staff, edit db: State, edit tx: Tx, seen: Seen<Lis
   if not db.days.has(id) { return }
   seen.check_unchanged(describe(db, access.teacher(db, staff), shares.share_out(db), id, tx.now))
   its_needs = db.needs_of(id)
-  for done, (need_id, _) in its_needs {
+  for done, (need_id, need) in its_needs {
     invariant every other: Text {
       if db.needs.row(other)?.day_id == id {
         any i in done..its_needs.size { its_needs[i].0 == other }
       }
     }
 
-    needs.remove_with_promises(edit db, need_id)
+    needs.remove_with_promises(edit db, need_id, need)
   }
 
   prove db.needs.rows_with(it => it.day, id).size() == 0

@@ -15,7 +15,7 @@ pub type Note = state.Note
 pub data NeedDetails { name: NeedName, wanted: Quantity, in_stock: Count = 0, note: Note = "" }
 
 // A need as a teacher saw it when they chose to remove it.
-pub data PostedNeed { key id: Text, details: NeedDetails, tally: Tally }
+pub data PostedNeed { key id: Text, details: NeedDetails, tally: Tally, has_started: Bool }
 
 fn NeedDetails.new(need: Need) -> NeedDetails {
   NeedDetails { name: need.name, wanted: need.wanted, in_stock: need.in_stock, note: need.note }
@@ -31,6 +31,7 @@ spec fn is_true_need(shown: PostedNeed, db: State, now: Moment) -> Bool {
     and shown.details.wanted == need.wanted
     and shown.details.in_stock == need.in_stock
     and shown.details.note == need.note
+    and shown.has_started == (not facts.is_open(db, need.day_id, now))
     and facts.is_true_status(shown.tally.status(), db, shown.id, need, now)
     and facts.is_true_tally(shown.tally, db, shown.id, need, now, none)
 }
@@ -51,6 +52,7 @@ fn posted(
     id,
     details: NeedDetails(need),
     tally: tallies.figures(db, teacher, shared, id, need, now).all,
+    has_started: db.day(need.day_id).has_started(now),
   }
 }
 
@@ -131,10 +133,15 @@ export mutation remove(staff: Staff, edit db: State, edit tx: Tx, seen: Seen<Pos
   seen.check_unchanged(
     posted(db, access.teacher(db, staff), shares.share_out(db), id, need, tx.now)
   )
-  remove_with_promises(edit db, id)
+  remove_with_promises(edit db, id, need)
 }
 
-pub fn remove_with_promises(edit db: State, id: Str) {
+// Until its day starts, what was here for a need goes into the cupboard, where its share still is.
+pub fn remove_with_promises(edit db: State, id: Str, need: Need) {
+  if not db.stages.has(need.day_id) {
+    shares.put_in(edit db, need.name, tallies.brought(db, id, need))
+  }
+
   _ = db.arrivals.remove_range(:under(id))
   _ = db.promises.remove_range(:under(id))
   db.taken.remove(id)

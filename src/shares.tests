@@ -1,5 +1,5 @@
 // Every scene starts on Monday 2027-03-01, just after 09:00 UTC.
-import calls { Edit }
+import calls { Edit, Seen }
 import test_tabs { css }
 import server/scenarios { TestClient, checkpoint, kill, start, wait }
 import ./account { signed_in }
@@ -121,7 +121,7 @@ test "days on one date go by their starts, and then by which was posted first" {
     expect shares_for(teacher, [first, second]) == [3, 12]
 
     // The first day's need is now the newer, so this isn't the order of the needs.
-    teacher.send(Server.needs.remove(calls.Seen.of(first_need(teacher, first))))
+    teacher.send(Server.needs.remove(Seen.of(first_need(teacher, first))))
     _ = post_need(teacher, first, "Clay", 12)
     change_day(teacher, first, day_details("2027-03-12"))
     expect shares_for(teacher, [first, second]) == [12, 3]
@@ -174,7 +174,7 @@ test "whatever is done first after the start, a need keeps what it took" {
       :finds_some =>
         edit_first_need(teacher, first, NeedDetails { name: "Clay", wanted: 12, in_stock: 9 })
       :recounts => recount_as(teacher, "Clay", 0)
-      :empties => teacher.send(Server.cupboard.remove(calls.Seen.of(shelf_of(teacher, "Clay"))))
+      :empties => teacher.send(Server.cupboard.remove(Seen.of(shelf_of(teacher, "Clay"))))
       :starts_earlier => change_day(teacher, first, day_details("2027-03-05", at: "08:00"))
     }
 
@@ -231,10 +231,58 @@ test "what goes back stops at 999, and lists a thing again if it was removed" {
     stock(teacher, "wire", 3)
     wait_until("2027-03-05T15:00:00")
     recount_as(teacher, "Clay", 990)
-    teacher.send(Server.cupboard.remove(calls.Seen.of(shelf_of(teacher, "Wire"))))
+    teacher.send(Server.cupboard.remove(Seen.of(shelf_of(teacher, "Wire"))))
     change_day(teacher, first, day_details("2027-03-05", at: "17:00"))
     expect counts(teacher) == "clay 999, Wire 3"
     wait_until("2027-03-05T17:00:00")
     expect counts(teacher) == "clay 987, Wire 0"
+  })
+}
+
+// ## Removing
+
+test "removing a day or a need puts what's here in the cupboard, but only before its start"
+    with test_tabs {
+  play(() => {
+    Term { teacher, ann, first, second, first_clay, .. } = term()
+    stock(teacher, "Clay", 15)
+    promise(ann, first_clay, 5)
+    tick(teacher, first, "ann", 5)
+    (date, said, count, share, free) = each(
+      ("2027-03-04", "whatever else is here for it goes into the cupboard", 20, 12, 8),
+      ("2027-03-06", "nothing goes back in the cupboard", 8, 8, 0),
+    )
+
+    wait_until("{date}T10:00:00")
+    tab = teacher.open_tab("/days/{first}")
+    tab.click(each("Remove day", "Remove Clay"))
+    expect tab.has_text(css("dialog"), said)
+    tab.click("Remove")
+    expect counts(teacher) == "Clay {count}" and shelf_of(teacher, "Clay").free == free
+    expect shares_for(teacher, [second]) == [share]
+  })
+}
+
+test "what was already at school goes in too, under a new name if need be, and only once" {
+  play(() => {
+    Term { teacher, ann, first, .. } = term()
+    promise(ann, post_need(teacher, first, "Wire", 4, in_stock: 3), 2)
+    promise(ann, post_need(teacher, first, "Straws", 4, in_stock: 999), 2)
+    straws = teacher.send(Server.arrivals.of_day(first))[1].ticket
+    teacher.send(Server.arrivals.tick_off(Seen.of(straws), 2, false))
+    removing = Server.days.remove(Seen.of(teacher.send(Server.days.one(first))))
+    for _ in 0..2 { teacher.send(removing) }
+    expect counts(teacher) == "Straws 999, Wire 3"
+  })
+}
+
+test "nothing is removed if filming has started since the teacher was told what that would do" {
+  play(() => {
+    Term { teacher, first, .. } = term()
+    (day, need) = (teacher.send(Server.days.one(first)), first_need(teacher, first))
+    wait_until("2027-03-05T15:00:00")
+    expect teacher.send(Server.days.remove(Seen.of(day))) fails e and e.code == "changed_elsewhere"
+    expect teacher.send(Server.needs.remove(Seen.of(need))) fails e
+      and e.code == "changed_elsewhere"
   })
 }

@@ -10,6 +10,7 @@ import ../../src/days { ListedDay }
 import ./answers
 import ./dates
 import ./layout { Field }
+import ./need_row { removal_text }
 
 // `lines` has the day's promises.
 pub view DayTools(day: ListedDay, lines: [Line]) {
@@ -18,7 +19,7 @@ pub view DayTools(day: ListedDay, lines: [Line]) {
 
   fn remove() {
     promises = day.promise_count.with_noun("promise", "promises")
-    detail = "That removes its list and {promises} for good. Parents won't be emailed about it."
+    detail = "That removes its list and {promises} for good. Parents won't be emailed about it. {removal_text(day.has_started)}"
     if await dialog.confirm(
       "Remove this filming day?",
       detail,

@@ -8,6 +8,12 @@ import ./answers
 import ./meter { Meter, Stamp }
 import ./need_forms { NeedEditor }
 
+// What removing a need, or a whole day, does to the cupboard.
+pub table removal_text(has_started: Bool) -> Str {
+  true => "Filming has started, so nothing goes back in the cupboard."
+  false => "Anything set aside for it is freed, and whatever else is here for it goes into the cupboard."
+}
+
 // `lines` has this need's promises.
 pub view NeedRow(need: PostedNeed, lines: [Line]) {
   live name = need.details.name
@@ -16,10 +22,9 @@ pub view NeedRow(need: PostedNeed, lines: [Line]) {
   var is_editing = false
 
   fn remove() {
-    detail = if lines.is_empty() {
-      ""
-    } else {
-      "That removes {lines.size.with_noun("promise", "promises")} too, and parents won't be emailed about it."
+    var detail = Text(removal_text(need.has_started))
+    if not lines.is_empty() {
+      detail = "That removes {lines.size.with_noun("promise", "promises")} too, and parents won't be emailed about it. {detail}"
     }
 
     if await dialog.confirm("Remove {@name}?", detail, accept: "Remove", is_destructive: true) {
