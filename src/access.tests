@@ -11,6 +11,7 @@ import ./days { day_details, post_day }
 import ./families { parent }
 import ./main { play }
 import ./needs { NeedDetails, post_need }
+import ./packing { Sheet, pack, save_sheet }
 import ./people { invited }
 import ./promises { Club, club, poster_of, promise }
 import ./reset
@@ -159,6 +160,8 @@ test "once the day is over, not even their own family can tell whether a parent 
     for person in [al, bo] {
       promise(person, wire, 3)
       expect post_day(person, "2027-03-19") fails e and e.kind is :forbidden
+      sheet = Sheet { day_id: friday, questions: [], unticked: 2 }
+      expect save_sheet(person, sheet, [0]) fails e and e.kind is :forbidden
     }
   })
 }
@@ -182,13 +185,14 @@ fn set_up_users(name: Str) -> Customer {
   _ = teacher.send(Server.needs.change(clay, fewer))
   stock(teacher, "Wire for {name}", 5)
   recount_as(teacher, "Wire for {name}", 4)
+  pack(teacher, teacher.send(Server.days.add("UTC", day_details("2027-03-01", at: "08:00"))), [])
   teacher.send(Server.people.invite("new-{name}", "new-{name}@example.com", none, :parent))
   Customer {
     people: [user],
     staff: [copy teacher],  // They may see every user's data.
     staff_only: [
       "/_calls/people/*", "/_calls/families/*", "/_calls/days/*", "/_calls/arrivals/*",
-      "/_calls/needs/*", "/_calls/cupboard/*",
+      "/_calls/needs/*", "/_calls/cupboard/*", "/_calls/packing/*",
     ],
     refused: [(signed_out, "/_calls/account/me")],
     leavers: [(leaver, teacher.new_call(Server.people.set_disabled(leaver_id, true)))],

@@ -125,8 +125,8 @@ export mutation add(
   id
 }
 
-// A day that's over can be moved too, as when snow has closed the school. Its promises then count
-// again.
+// A day that's over can be moved too, as when snow has closed the school, unless it's packed up.
+// Its promises then count again.
 export mutation change(
   _: Staff,
   edit db: State,
@@ -148,6 +148,10 @@ export mutation change(
   if changed.date == saved.date and changed.start == saved.start {
     db.days.put(id, Day { ..saved, title: changed.title })
   } else {
+    if db.is_packed_up(id) {
+      fail calls.invalid("This day has been packed up, so it can't be moved.")
+    }
+
     day = coming_day(changed, time_zone, tx.now)
     if day.date != saved.date { reminders.schedule(edit db, id, day, tx.now) }
     reminders.announce_move(db, edit tx, id, was: saved)

@@ -9,6 +9,7 @@ import ./cupboard
 import ./days
 import ./families
 import ./needs
+import ./packing
 import ./people
 import ./promises
 import ./reminders
@@ -31,6 +32,7 @@ pub fn add(edit router: backend.Router) {
   days.add_routes(edit router)
   families.add_routes(edit router)
   needs.add_routes(edit router)
+  packing.add_routes(edit router)
   people.add_routes(edit router)
   promises.add_routes(edit router)
   reset.add_routes(edit router)

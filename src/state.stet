@@ -32,7 +32,7 @@ pub type ThingName = Text
 pub type Note = Text where it.char_count() <= 300, "Keep the note to 300 characters."
 
 // A filming day. `starts_at` is its date and start, and `ends_at` is the midnight after it, both by
-// the clock of the teacher who last set its date or its start.
+// the clock of the teacher who last set its date or its start. Packing up brings `ends_at` forward.
 pub data Day { title: Title, date: time.Date, start: StartTime, starts_at: Moment, ends_at: Moment }
   where starts_at <= ends_at
 
@@ -74,7 +74,7 @@ pub data Arrival { count: Count = 0, is_missed: Bool = false }
 pub data Thing { name: ThingName, count: Count }
 
 // What has become of a day whose shares have left the cupboard.
-pub type Stage = started
+pub type Stage = started | packed_up(put_away: List<Thing>)
 
 // A need's id, and the id of the parent who promised it.
 pub type PromiseKey = (Text, Text)
@@ -114,6 +114,8 @@ pub fn State.day(self, id: Str) -> Day {
 pub fn State.need(self, id: Str) -> Need {
   @needs.get(id) else fail calls.not_found("That's no longer needed.")
 }
+
+pub fn State.is_packed_up(self, day_id: Str) -> Bool { @stages.get(day_id) is some(:packed_up(_)) }
 
 // `name` is a `spelling.key`.
 pub fn State.count_of(self, name: Str) -> Count { @cupboard.get(name)?.count else 0 }
@@ -322,6 +324,17 @@ pub State is saved_state.Stored {
       "what a need took stays with it, unless its day moves to a start that's to come",
       takings_stay,
     )
+
+    stays_packed = stages.all_changes(
+      before.stages,
+      (id, _, _) => not before.is_packed_up(id) or not days.has(id),
+    )
+      and days.all_changes(before.days, (id, old_day, new_day) => {
+        (some(was), some(day)) = (old_day, new_day) else return true
+        not before.is_packed_up(id) or day == Day { ..was, title: day.title }
+      })
+
+    tx.guard_rule("a packed-up day isn't moved, or packed up again", stays_packed)
   }
 
   // These are also tested on the rows that a release starts with.

@@ -186,6 +186,25 @@ test "what a need took stays with it, unless its day moves to a start that's to 
   })
 }
 
+test "a packed-up day isn't moved, or packed up again" {
+  var packed = filming_state()
+  packed.stages.put("friday", :packed_up([]))
+  now = friday.starts_at
+  expect is_allowed_in_filming(db => db.stages.put("friday", :packed_up([])))
+  expect is_allowed("teacher", now, packed, db => db.days.put("friday", Day {
+    ..friday,
+    title: "Mars",
+  }))
+
+  expect not is_allowed("teacher", now, packed, db => db.days.put("friday", Day {
+    ..friday,
+    starts_at: now - 1h,
+  }))
+
+  again = each(Stage.started, Stage.packed_up([Thing { name: "Wire", count: 1 }]))
+  expect not is_allowed("teacher", now, packed, db => db.stages.put("friday", again))
+}
+
 test "what was taken goes with its need, and a stage with its day" {
   expect not is_allowed_in_filming(db => db.needs.remove("wire"))
   expect not is_allowed_in_filming(db => db.taken.put("foil", 1))

@@ -22,7 +22,9 @@ view CupboardScreen() at "/cupboard" in Shell {
   <title>"Cupboard"</title>
   <hgroup>
     <h1>"Cupboard"</h1>
-    <p>"Only teachers see this. Each thing is set aside for the days that need it, soonest first, and leaves when their filming starts."</p>
+    <p>
+      "Only teachers see this. Each thing is set aside for the days that need it, soonest first, and leaves when their filming starts."
+    </p>
   </hgroup>
   <NewThingForm/>
   <DataTable table={@table} label="Cupboard" empty="The cupboard is empty.">
@@ -73,8 +75,18 @@ view ShelfButtons(shelf: Shelf) {
   var is_counting = false
 
   fn remove() {
-    detail = if shelf.set_aside.is_empty() { "" } else { "The days that it's set aside for will lose their shares." }
-    if await dialog.confirm("Remove {shelf.name}?", detail, accept: "Remove", is_destructive: true) {
+    detail = if shelf.set_aside.is_empty() {
+      ""
+    } else {
+      "The days that it's set aside for will lose their shares."
+    }
+
+    if await dialog.confirm(
+      "Remove {shelf.name}?",
+      detail,
+      accept: "Remove",
+      is_destructive: true,
+    ) {
       await Server.cupboard.remove(@decision.seen)
     }
   }

@@ -10,7 +10,7 @@ import ./need_forms { NeedEditor }
 
 // What removing a need, or a whole day, does to the cupboard.
 pub table removal_text(has_started: Bool) -> Str {
-  true => "Filming has started, so nothing goes back in the cupboard."
+  true  => "Filming has started, so nothing goes back in the cupboard."
   false => "Anything set aside for it is freed, and whatever else is here for it goes into the cupboard."
 }
 

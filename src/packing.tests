@@ -1,0 +1,168 @@
+import tasks
+import server/scenarios { TestClient, anonymous, kill, start }
+import ./arrivals { tick }
+import ./cupboard { counts, stock }
+import ./days { change_day, day_details }
+import ./main { play }
+import ./needs { NeedDetails, post_need }
+import ./promises { promise, tally_of, wait_until }
+import ./shares { Term, edit_first_need, term }
+import ./board
+
+with scenarios
+
+pub fn sheet_of(teacher: TestClient, day_id: Str) -> Sheet {
+  :open(sheet) = teacher.send(Server.packing.of_day(day_id)) else panic("it can't be packed up")
+  sheet
+}
+
+fn answers(left: [Count]) -> List<Answer> { left.map(count => Answer { count }) }
+
+pub fn save_sheet(teacher: TestClient, sheet: Sheet, left: [Count]) {
+  teacher.send(Server.packing.pack_up(Seen.of(sheet), answers(left)))
+}
+
+pub fn pack(teacher: TestClient, day_id: Str, left: [Count]) {
+  save_sheet(teacher, sheet_of(teacher, day_id), left)
+}
+
+test "spares are packed up once, from the start on, and count for the next day" {
+  play(() => {
+    Term { teacher, ann, bo, cy, first, first_clay, second_clay, .. } = term()
+    for (name, person) in [("ann", ann), ("bo", bo), ("cy", cy)] {
+      promise(person, first_clay, 6)
+      tick(teacher, first, name, 6)
+    }
+
+    questions = [Question { need_id: first_clay, name: "Clay", offered: 6 }]
+    sheet = Sheet { day_id: first, questions, unticked: 0 }
+    wait_until("2027-03-05T14:59:00")
+    expect save_sheet(teacher, sheet, [6]) fails e
+      and e.message.starts_with("Filming hasn't started")
+
+    wait_until("2027-03-05T17:00:00")
+    expect sheet_of(teacher, first) == sheet
+    save_sheet(teacher, sheet, [6])
+    expect counts(teacher) == "Clay 6" and tally_of(ann, second_clay).in_hand == 6
+    expect ann.send(Server.board.wanted()).posters.map(it => it.offer.need_id) == [second_clay]
+
+    expect save_sheet(teacher, sheet, [6]) fails e and e.message.contains("already been packed up")
+    for moved in [day_details("2027-03-19"), day_details("2027-03-05", at: "16:00")] {
+      expect change_day(teacher, first, moved) fails e and e.message.contains("can't be moved")
+    }
+
+    expect counts(teacher) == "Clay 6"
+  })
+}
+
+test "packing up ends the day for Not brought, and a late tick leaves the cupboard alone" {
+  play(() => {
+    Term { teacher, ann, bo, first, first_clay, .. } = term()
+    stock(teacher, "Clay", 8)
+    for person in [ann, bo] { promise(person, first_clay, 4) }
+    wait_until("2027-03-05T09:00:00")
+    tick(teacher, first, "ann", 4)
+    wait_until("2027-03-05T17:00:00")
+    sheet = sheet_of(teacher, first)
+    expect counts(teacher) == "Clay 0" and sheet.questions[0].offered == 0 and sheet.unticked == 1
+
+    save_sheet(teacher, sheet, [7])
+    expect counts(teacher) == "Clay 7"
+    expect teacher.send(Server.arrivals.not_brought()).map(it => (it.parent, it.not_brought))
+      == [("bo", 4)]
+    tick(teacher, first, "bo", 4)
+    expect teacher.send(Server.arrivals.not_brought()).is_empty() and counts(teacher) == "Clay 7"
+  })
+}
+
+test "leftovers stop at 999, and none of something makes no entry" {
+  play(() => {
+    Term { teacher, first, .. } = term()
+    stock(teacher, "Clay", 999)
+    _ = post_need(teacher, first, "Wire", 4)
+    wait_until("2027-03-05T15:00:00")
+    expect counts(teacher) == "Clay 987"
+    pack(teacher, first, [20, 0])
+    expect counts(teacher) == "Clay 999"
+  })
+}
+
+test "the form offers at most 999, and counts each promise that isn't all here" {
+  play(() => {
+    Term { teacher, ann, bo, cy, first, first_clay, .. } = term()
+    for person in [ann, bo, cy] { promise(person, first_clay, 600) }
+    tick(teacher, first, "ann", 700)
+    tick(teacher, first, "bo", 599)
+    tick(teacher, first, "cy", 0, is_missed: true)
+    wait_until("2027-03-08T09:00:00")
+    expect sheet_of(teacher, first).questions[0].offered == 999
+      and sheet_of(teacher, first).unticked == 2
+  })
+}
+
+test "renaming, copying, editing or removing a packed-up day leaves the cupboard alone" {
+  play(() => {
+    Term { teacher, first, .. } = term()
+    edit_first_need(teacher, first, NeedDetails { name: "Clay", wanted: 12, in_stock: 20 })
+    wait_until("2027-03-05T17:00:00")
+    pack(teacher, first, [8])
+    change_day(teacher, first, day_details("2027-03-05", "Moon cheese"))
+    copied = teacher.send(Server.days.add("UTC", day_details("2027-03-19"), first))
+    edit_first_need(teacher, first, NeedDetails { name: "Dough", wanted: 1, in_stock: 30 })
+    expect teacher.send(Server.packing.of_day(copied)) is :too_early
+    expect teacher.send(Server.packing.of_day(first)) == :done([Amount { name: "Clay", count: 8 }])
+    teacher.send(Server.days.remove(Seen.of(teacher.send(Server.days.one(first)))))
+    expect counts(teacher) == "Clay 8"
+  })
+}
+
+test "a form is refused if it isn't a teacher's, is out of date or leaves out a need" {
+  play(() => {
+    Term { teacher, ann, first, .. } = term()
+    wait_until("2027-03-05T17:00:00")
+    sheet = sheet_of(teacher, first)
+    expect sheet_of(ann, first) fails e and e.kind is :forbidden
+    expect save_sheet(ann, sheet, [1]) fails e and e.kind is :forbidden
+    expect save_sheet(anonymous(), sheet, [1]) fails e and e.kind is :signed_out
+    expect save_sheet(teacher, sheet, []) fails e and e.message.contains("each need")
+    edit_first_need(teacher, first, NeedDetails { name: "Wire", wanted: 12 })
+    expect save_sheet(teacher, sheet, [1]) fails e and e.code == "changed_elsewhere"
+    expect counts(teacher) == ""
+  })
+}
+
+test "two teachers pack up while a third moves the day, and just one of them succeeds" {
+  play(() => {
+    Term { teacher, first, .. } = term()
+    stock(teacher, "Clay", 15)
+    wait_until("2027-03-05T17:00:00")
+    seen = Seen.of(sheet_of(teacher, first))
+    move = calls.Edit.of(day_details("2027-03-05"), day_details("2027-03-19"))
+    simulate(only: [], () => {
+      replies = tasks.map_index(3, i => if i < 2 {
+        teacher.post_call(Server.packing.pack_up(seen, answers([i + 1])))
+      } else {
+        teacher.post_call(Server.days.change(first, "UTC", move))
+      })
+
+      expect replies.count(reply => reply.status() == 200) == 1
+      winner = replies.find_where(reply => reply.status() == 200) else panic("one succeeded")
+      expect counts(teacher) == ["Clay 4", "Clay 5", "Clay 15"][winner]
+    })
+  })
+}
+
+test "leftovers are put away once, even if the server crashes or its disk fails" {
+  play(() => {
+    Term { teacher, first, .. } = term()
+    stock(teacher, "Clay", 15)
+    wait_until("2027-03-05T17:00:00")
+    same_call = teacher.with_header("idempotency-key", "k1")
+    packing_up = Server.packing.pack_up(Seen.of(sheet_of(teacher, first)), answers([6]))
+    _ = simulate(() => same_call.post_call(packing_up))
+    same_call.send(packing_up)
+    kill()
+    start([])
+    expect counts(teacher) == "Clay 9"
+  })
+}
