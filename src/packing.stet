@@ -1,6 +1,7 @@
 // Packing up a day, which puts its leftovers in the cupboard and ends it. Only teachers can call
 // these.
 import calls { Seen }
+import time
 import server/backend { Now, Staff }
 import ../share/supply { Count }
 import ./access { Viewer }
@@ -18,6 +19,31 @@ pub data Question { key need_id: Text, name: Text, offered: Count }
 pub data Sheet { day_id: Text, questions: List<Question>, unticked: Int }
 
 pub type Packing = too_early | open(Sheet) | done(put_away: List<Amount>)
+
+// A day that has started, and what it took from the cupboard.
+pub data UnpackedDay { key id: Text, title: Text, date: time.Date, took: List<Amount> }
+
+// The latest start comes first.
+export query unpacked(_: Staff, db: State, now: Now) -> List<UnpackedDay> {
+  shared = shares.share_out(db)
+  db.days.all()
+    .to_list()
+    .filter(((id, day)) => day.has_started(now) and not db.is_packed_up(id))
+    .sorted_by(((_, day)) => day.starts_at)
+    .reversed()
+    .map(((id, day)) => UnpackedDay {
+      id,
+      title: day.title,
+      date: day.date,
+      took: took(db, shared, id),
+    })
+}
+
+fn took(db: State, shared: Shares, day_id: Str) -> List<Amount> {
+  db.needs_of(day_id)
+    .map(((id, need)) => Amount { name: need.name, count: shared.of(db, id, need) })
+    .filter(amount => amount.count > 0)
+}
 
 export query of_day(staff: Staff, db: State, now: Now, day_id: Text) -> Packing {
   packing(db, access.teacher(db, staff), day_id, now)

@@ -1,4 +1,5 @@
 import tasks
+import test_tabs { css }
 import server/scenarios { TestClient, anonymous, kill, start }
 import ./arrivals { tick }
 import ./cupboard { counts, stock }
@@ -164,5 +165,70 @@ test "leftovers are put away once, even if the server crashes or its disk fails"
     kill()
     start([])
     expect counts(teacher) == "Clay 9"
+  })
+}
+
+// ## The screens
+
+test "a teacher packs up on the day's page, which then shows what was put away" with test_tabs {
+  play(() => {
+    Term { teacher, ann, bo, first, first_clay, .. } = term()
+    stock(teacher, "Clay", 8)
+    _ = post_need(teacher, first, "Shoeboxes", 2, in_stock: 5)
+    _ = post_need(teacher, first, "Wire", 4)
+    for person in [ann, bo] { promise(person, first_clay, 4) }
+    tick(teacher, first, "ann", 4)
+    wait_until("2027-03-05T14:59:50")
+    tab = teacher.open_tab("/days/{first}")
+    expect not tab.is_visible("Pack up")
+    test_tabs.wait(15s)
+    tab.click("Pack up")
+    expect ["Clay", "Shoeboxes", "Wire"].map(name => tab.value(name)) == ["0", "3", "0"]
+    expect tab.has_text(css("dialog"), "1 promise isn't fully ticked off")
+    tab.type("Clay", "1000")
+    tab.click("Save")
+    expect tab.is_visible("Choose a number from 0 to 999.")
+    tab.type("Clay", "7")
+    tab.click("Save")
+    expect tab.texts(css(".packing"))
+      == ["This day is packed up. Put away: Clay × 7, Shoeboxes × 3."]
+    expect tab.is_visible("Was there enough on Friday, Mar 5?") and tab.count(css("dialog")) == 0
+    expect counts(teacher) == "Clay 7, Shoeboxes 3"
+
+    tab.click("Move or rename")
+    expect tab.has_text(css("dialog"), "can only be renamed")
+    tab.type("Title", "Moon cheese")
+    tab.click("Save")
+    expect tab.is_visible("Moon cheese")
+  })
+}
+
+test "the Cupboard page links to the days that are still to be packed up, latest first"
+    with test_tabs {
+  play(() => {
+    Term { teacher, first, second, .. } = term()
+    stock(teacher, "Clay", 15)
+    stock(teacher, "Wire", 9)
+    _ = post_need(teacher, first, "Wire", 4)
+    _ = post_need(teacher, first, "Foil", 4)
+    _ = teacher.send(Server.days.add("UTC", day_details("2027-03-12", "Rehearsal", at: "09:00")))
+    _ = teacher.send(Server.days.add("UTC", day_details("2027-03-12", "Credits", at: "17:00")))
+    wait_until("2027-03-12T16:00:00")
+    tab = teacher.open_tab("/cupboard")
+    expect tab.texts(css(".unpacked a")) == [
+      "Friday, Mar 12 · Space cows",
+      "Friday, Mar 12 · Rehearsal",
+      "Friday, Mar 5 · The moon landing",
+    ]
+    expect tab.texts(css(".unpacked small"))
+      == ["Took Clay × 3", "Took nothing", "Took Clay × 12, Wire × 4"]
+
+    tab.click("Friday, Mar 12 · Rehearsal")
+    tab.click("Pack up")
+    tab.click("Save")
+    expect tab.is_visible("This day is packed up. Put away: nothing.")
+    pack(teacher, second, [0])
+    tab.visit("/cupboard")
+    expect tab.texts(css(".unpacked small")) == ["Took Clay × 12, Wire × 4"]
   })
 }

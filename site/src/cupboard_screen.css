@@ -1,2 +1,3 @@
 .shelf-buttons { display: flex; align-items: center; justify-content: end; gap: 0.25rem }
 .set-aside { display: grid; justify-items: start }
+.unpacked a, .unpacked small { white-space: normal; overflow-wrap: anywhere }

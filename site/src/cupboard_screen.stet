@@ -5,11 +5,14 @@ import icons { Icon }
 import extra/data_table { DataTable }
 import widgets/dialog
 import ../../src/cupboard { Shelf }
+import ../../src/packing { UnpackedDay }
 import ./dates
 import ./layout { Field, Shell }
+import ./pack_up { amounts_text }
 
 view CupboardScreen() at "/cupboard" in Shell {
   live shelves = await Server.cupboard.shelves()
+  live unpacked = await Server.packing.unpacked()
   live columns = [
     data_table.column("name", "Thing"),
     data_table.column("count", "Count"),
@@ -37,6 +40,23 @@ view CupboardScreen() at "/cupboard" in Shell {
       }
     }
   </DataTable>
+  if not @unpacked.is_empty() { <Unpacked days={@unpacked}/> }
+}
+
+view Unpacked(days: [UnpackedDay]) {
+  <section>
+    <h2>"Not packed up yet"</h2>
+    <ul class="list unpacked">
+      for day in days {
+        <li>
+          <div>
+            <a href="/days/{day.id}">"{dates.day_name(day.date)} · {day.title}"</a>
+            <small>"Took {amounts_text(day.took)}"</small>
+          </div>
+        </li>
+      }
+    </ul>
+  </section>
 }
 
 view NewThingForm() {

@@ -5,6 +5,7 @@ import widgets/tabs
 import ../../src/arrivals { Line }
 import ../../src/days { ListedDay }
 import ../../src/needs { PostedNeed }
+import ../../src/packing
 import ./check_in { CheckIn }
 import ./dates
 import ./day_tools { DayTools }
@@ -13,6 +14,7 @@ import ./meter { MeterKey }
 import ./need_forms { NewNeedForm }
 import ./need_row { NeedRow }
 import ./nudge { NudgeButton }
+import ./pack_up { PackUp }
 import ./verdict { Verdict }
 
 table DayTab | label: Str {
@@ -24,12 +26,13 @@ view DayScreen(id: Text, edit tab: DayTab = :supplies) at "/days/{id}" in Shell 
   live day = await Server.days.one(id)
   live needs = await Server.needs.of_day(id)
   live lines = await Server.arrivals.of_day(id)
+  live packing = await Server.packing.of_day(id)
   live day_name = dates.day_name(@day.details.date)
 
   <title>{@day.details.title}</title>
   <div class="row day-tools">
     <a class="back" href="/days"><Icon name={icons.arrow_left}/>"All days"</a>
-    <DayTools day={@day} lines={@lines}/>
+    <DayTools day={@day} lines={@lines} is_packed_up={@packing is :done(_)}/>
   </div>
   <Verdict statuses={@day.statuses} is_over={@day.is_over}>
     <p class="muted occasion">
@@ -39,6 +42,7 @@ view DayScreen(id: Text, edit tab: DayTab = :supplies) at "/days/{id}" in Shell 
       if @day.is_over { "Was there enough on {@day_name}?" } else { "Enough for {@day_name}?" }
     </h1>
   </Verdict>
+  <PackUp packing={@packing}/>
   <tabs.Tabs
     id="day"
     aria-label="This day"

@@ -13,7 +13,7 @@ import ./layout { Field }
 import ./need_row { removal_text }
 
 // `lines` has the day's promises.
-pub view DayTools(day: ListedDay, lines: [Line]) {
+pub view DayTools(day: ListedDay, lines: [Line], is_packed_up: Bool) {
   live decision = calls.deciding_on(day)
   var is_editing = false
 
@@ -36,7 +36,7 @@ pub view DayTools(day: ListedDay, lines: [Line]) {
   </button>
   <button class="ghost" on.click={await remove()}><Icon name={icons.trash_2}/>"Remove day"</button>
   if @is_editing {
-    <DayEditor day={day} lines={lines} on.close={@is_editing = false}/>
+    <DayEditor day={day} lines={lines} is_packed_up={is_packed_up} on.close={@is_editing = false}/>
   }
 }
 
@@ -49,7 +49,7 @@ fn who_is_emailed(lines: [Line]) -> Text {
   "If you change the date or time, each parent with something left to bring will be emailed: {locale.list(names)}."
 }
 
-view DayEditor(day: ListedDay, lines: [Line], on.close) {
+view DayEditor(day: ListedDay, lines: [Line], is_packed_up: Bool, on.close) {
   var draft = Draft.of(day.details)
 
   <dialog.Dialog aria-label="Move or rename this day" on.close={on.close()}>
@@ -63,9 +63,13 @@ view DayEditor(day: ListedDay, lines: [Line], on.close) {
     >
       <h2>"Move or rename this day"</h2>
       <Field label="Title" value={edit @draft.title} required/>
-      <Field label="Date" type="date" value={edit @draft.date} required/>
-      <Field label="Starts at" type="time" value={edit @draft.start} required/>
-      <p class="muted">"Promises move with the day. {who_is_emailed(lines)}"</p>
+      <Field label="Date" type="date" value={edit @draft.date} readonly={is_packed_up} required/>
+      <Field label="Starts at" type="time" value={edit @draft.start} readonly={is_packed_up} required/>
+      if is_packed_up {
+        <p class="muted">"This day has been packed up, so it can only be renamed."</p>
+      } else {
+        <p class="muted">"Promises move with the day. {who_is_emailed(lines)}"</p>
+      }
       <footer>
         <button type="button" on.click={on.close()}>"Cancel"</button>
         <button class="primary">"Save"</button>

@@ -1,0 +1,2 @@
+.packing { max-width: none; overflow-wrap: anywhere }
+.packing p { margin: 0 }
