@@ -40,7 +40,7 @@ dialog { white-space: normal; text-align: start }
 .form-row > div:first-child { flex: 3 1 14rem }
 .form-row > button { margin-top: 1.6rem }
 .form-row > .form-error { flex-basis: 100% }
-.family-field { display: grid; gap: 0.35rem }
+.family-field, .suggesting { display: grid; gap: 0.35rem }
 
 /* Signing in */
 

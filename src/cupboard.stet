@@ -23,6 +23,14 @@ export query shelves(_: Staff, db: State, now: Now) -> List<Shelf> {
   shelves_of(shares.caught_up(copy db, now)).sorted_by(it => text_order.sort_key(it.id))
 }
 
+// In alphabetical order.
+export query names(_: Staff, db: State) -> List<Text> {
+  db.cupboard.all()
+    .to_list()
+    .sorted_by(((id, _)) => text_order.sort_key(id))
+    .map(((_, thing)) => Text(thing.name))
+}
+
 fn shelves_of(db: State) -> List<Shelf> {
   shared = shares.share_out(db)
   var portions = Map<Text, List<Portion>>()

@@ -1,6 +1,7 @@
 import test_tabs { css }
 import server/scenarios { TestClient, wait }
 import ./account { signed_in }
+import ./cupboard { stock }
 import ./days { post_day }
 import ./families { parent }
 import ./main { play }
@@ -42,6 +43,43 @@ test "a teacher adds a need, edits it and removes it" with test_tabs {
     tab.click("Remove Shoeboxes")
     tab.click("Remove")
     expect tab.is_visible("Nothing is listed yet.")
+  })
+}
+
+test "the forms for a need suggest what's in the cupboard" with test_tabs {
+  play(() => {
+    teacher = signed_in("teacher")
+    for name in ["Wire", "Modeling clay", "air-dry clay"] { stock(teacher, name, 3) }
+    tab = teacher.open_tab("/days/{post_day(teacher, "2027-03-05")}")
+    expect tab.has_text(css("form"), "For things outside the cupboard")
+    tab.type("What's needed", "CLA")
+    expect tab.texts(css("[role=option]")) == ["air-dry clay", "Modeling clay"]
+    tab.click("Modeling clay")
+    tab.type("How many", "4")
+    tab.type("Already at school", "2")
+    tab.click("Add to the board")
+    expect tab.texts(css(".need h3")) == ["Modeling clay × 4"]
+    expect tab.texts(css(".figures")) == ["4 here (2 from the cupboard) · 0 promised"]
+
+    tab.click("Edit Modeling clay")
+    expect tab.has_text(css("dialog"), "For things outside the cupboard")
+    tab.type("Name", "wi")
+    tab.click("Wire")
+    tab.click("Save")
+    expect tab.texts(css(".need h3")) == ["Wire × 4"]
+  })
+}
+
+test "a name that can't be changed is explained at its field" with test_tabs {
+  play(() => {
+    Club { teacher, friday, .. } = club()
+    stock(teacher, "Clay", 3)
+    wait_until("2027-03-05T15:00:00")
+    tab = teacher.open_tab("/days/{friday}")
+    tab.click("Edit Clay")
+    tab.type("Name", "Dough")
+    tab.click("Save")
+    expect tab.has_text(css(".suggesting .field-error"), "has taken Clay from the cupboard")
   })
 }
 

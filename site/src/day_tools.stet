@@ -64,7 +64,13 @@ view DayEditor(day: ListedDay, lines: [Line], is_packed_up: Bool, on.close) {
       <h2>"Move or rename this day"</h2>
       <Field label="Title" value={edit @draft.title} required/>
       <Field label="Date" type="date" value={edit @draft.date} readonly={is_packed_up} required/>
-      <Field label="Starts at" type="time" value={edit @draft.start} readonly={is_packed_up} required/>
+      <Field
+        label="Starts at"
+        type="time"
+        value={edit @draft.start}
+        readonly={is_packed_up}
+        required
+      />
       if is_packed_up {
         <p class="muted">"This day has been packed up, so it can only be renamed."</p>
       } else {

@@ -32,8 +32,8 @@ view Reminder(sheet: Sheet) {
 }
 
 table unticked_text(count: Int) -> Text {
-  0 => "Every promise is ticked off."
-  1 => "1 promise isn't fully ticked off, and will be under Not brought."
+  0    => "Every promise is ticked off."
+  1    => "1 promise isn't fully ticked off, and will be under Not brought."
   else => "{count} promises aren't fully ticked off, and will be under Not brought."
 }
 
@@ -44,12 +44,23 @@ view PackingForm(sheet: Sheet, on.close) {
     <form on.submit={await Server.packing.pack_up(@decision.seen, form)}>
       <hgroup>
         <h2>"How many are left?"</h2>
-        <p>"Saving puts these in the cupboard and ends the day. It can't be packed up again, or moved."</p>
+        <p>
+          "Saving puts these in the cupboard and ends the day. It can't be packed up again, or moved."
+        </p>
       </hgroup>
       for row, question in sheet.questions {
-        <Field label={question.name} name="left[{row}].count" type="number" min="0" value={question.offered} required/>
+        <Field
+          label={question.name}
+          name="left[{row}].count"
+          type="number"
+          min="0"
+          value={question.offered}
+          required
+        />
       }
-      <p class={if sheet.unticked > 0 { "alert warning" } else { "muted" }}>{unticked_text(sheet.unticked)}</p>
+      <p class={if sheet.unticked > 0 { "alert warning" } else { "muted" }}>
+        {unticked_text(sheet.unticked)}
+      </p>
       <footer>
         <button type="button" on.click={on.close()}>"Cancel"</button>
         <button class="primary">"Save"</button>
