@@ -61,16 +61,16 @@ test "the page shows each count, the days that it's set aside for, and how many 
     for (name, count) in [("Clay", 11), ("Foil", 7), ("Wire", 1)] { stock(teacher, name, count) }
     tab = teacher.open_tab("/cupboard")
     expect tab.texts(css(".set-aside > *"))
-      == ["Wednesday, Mar 3: 2", "Friday, Mar 5: 6", "No day", "Friday, Mar 5: 1"]
+      == ["2 for Wednesday, Mar 3", "6 for Friday, Mar 5", "No day", "1 for Friday, Mar 5"]
     expect tab.texts(css("td:nth-child(2)")) == ["11", "7", "1"]
     expect tab.texts(css("td:nth-child(4)")) == ["3", "7", "0"]
-    tab.click("Friday, Mar 5: 6")
+    tab.click("6 for Friday, Mar 5")
     expect tab.address() == "/days/{friday}"
     tab.close()
 
     wait_until("2027-03-03T15:00:00")
     later = teacher.open_tab("/cupboard")
-    expect later.texts(css(".set-aside a")) == ["Friday, Mar 5: 6", "Friday, Mar 5: 1"]
+    expect later.texts(css(".set-aside a")) == ["6 for Friday, Mar 5", "1 for Friday, Mar 5"]
     expect later.texts(css("td:nth-child(2)")) == ["9", "7", "1"]
     expect later.texts(css("td:nth-child(4)")) == ["3", "7", "0"]
     later.click("Remove Clay")

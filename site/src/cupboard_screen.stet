@@ -84,7 +84,7 @@ view NewThingForm() {
 view SetAside(shelf: Shelf) {
   <div class="set-aside">
     for i, portion in shelf.set_aside key i {
-      <a href="/days/{portion.day_id}">"{dates.day_name(portion.date)}: {portion.count}"</a>
+      <a href="/days/{portion.day_id}">"{portion.count} for {dates.day_name(portion.date)}"</a>
     }
     if shelf.set_aside.is_empty() { <span class="muted">"No day"</span> }
   </div>
