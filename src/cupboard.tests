@@ -1,10 +1,13 @@
 import test_tabs { css }
-import server/scenarios { TestClient, anonymous }
+import server/scenarios { TestClient, anonymous, wait }
 import ./account { signed_in }
-import ./days { post_day }
+import ./arrivals
+import ./days { change_day, day_details, post_day }
 import ./main { play }
-import ./needs { post_need }
-import ./promises { Club, club, wait_until }
+import ./needs { NeedDetails, post_need }
+import ./packing { pack }
+import ./promises { Club, club, promise, wait_until }
+import ./families
 
 with scenarios
 
@@ -128,5 +131,210 @@ test "only a teacher can read the cupboard or change it" with test_tabs {
     expect not ann.open_tab("/").is_visible("Cupboard")
     expect not ann.open_tab("/cupboard").screen().contains("Glitter")
     expect counts(teacher) == "Glitter 15"
+  })
+}
+
+// ## A plain model
+// The server works out shares when it's asked, and lets them leave at a teacher's next change. The
+// model does as NOTES.md says: it deals them out after every step, and they leave on the hour.
+
+type Supply = clay | wire
+type Few = Int where 0 <= it <= 7
+type Which = Int where 0 <= it <= 2
+type Hours = Int where -1 <= it <= 3
+
+type Step =
+  | counts(Supply, Few, is_nearly_full: Bool)
+  | throws_out(Supply)
+  | posts(Hours)
+  | moves(Which, Hours)
+  | ticks(Which, Supply, Few)
+  | edits(Which, Supply, Few, Few)
+  | removes_need(Which, Supply)
+  | removes_day(Which)
+  | packs(Which, Few)
+  | waits
+
+data PlainNeed {
+  id: Text,
+  supply: Supply,
+  wanted: Int,
+  at_school: Int = 0,
+  ticked: Int = 0,
+  share: Int = 0,
+}
+
+data PlainDay {
+  id: Text,
+  hour: Int,
+  needs: List<PlainNeed>,
+  has_started: Bool = false,
+  is_packed: Bool = false,
+}
+
+// The days are in the order of posting, and are all on the scene's first date.
+data Model { hour: Int = 9, things: Map<Supply, Int> = Map(), days: List<PlainDay> = [] }
+
+fn Model.put_back(edit self, supply: Supply, count: Int) {
+  if count > 0 {
+    @things[supply] = min(999, (@things.get(supply) else 0) + count)
+  }
+}
+
+fn Model.follow_change(edit self) {
+  for i in 0..@days.size {
+    has_started = @days[i].hour <= @hour
+    if has_started == @days[i].has_started { continue }
+    @days[i].has_started = has_started
+    for need in copy @days[i].needs {
+      @put_back(need.supply, if has_started { 0 } else { need.share })
+      if has_started and need.share > 0 { @things.get_or_insert(need.supply, 0) -= need.share }
+    }
+  }
+
+  var free = copy @things
+  for hour in @hour + 1..24 {
+    for edit day in @days {
+      if day.hour != hour { continue }
+      for edit need in day.needs {
+        need.share = 0
+        while need.at_school + need.ticked + need.share < need.wanted
+            and (free.get(need.supply) else 0) > 0 {
+          need.share += 1
+          free.get_or_insert(need.supply, 0) -= 1
+        }
+      }
+    }
+  }
+}
+
+fn at_hour(hour: Int) -> days.DayDetails { day_details("2027-03-01", at: "{hour.zero_pad(2)}:00") }
+
+// Does one step both on the server and in the model.
+fn Model.act(edit self, teacher: TestClient, ann: TestClient, step: Step) {
+  match step {
+    :counts(supply, few, is_nearly_full) => {
+      count = if is_nearly_full { 992 + few } else { few * 2 }
+      if @things.has(supply) {
+        recount_as(teacher, supply.name, count)
+      } else {
+        stock(teacher, supply.name, count)
+      }
+
+      @things[supply] = count
+    }
+    :throws_out(supply) => {
+      _ = @things.swap_remove(supply) else return
+      teacher.send(Server.cupboard.remove(Seen.of(shelf_of(teacher, supply.name))))
+    }
+    :posts(hours) => {
+      id = teacher.send(Server.days.add("UTC", at_hour(@hour + hours)))
+      needs = Supply.all.map(supply => PlainNeed {
+        id: post_need(teacher, id, supply.name.upper_ascii(), 5),
+        supply,
+        wanted: 5,
+      })
+
+      if hours > 0 {
+        for need in needs { promise(ann, need.id, 3) }
+      }
+
+      @days.push(PlainDay { id, hour: @hour + hours, needs })
+    }
+    :waits => {
+      if @hour == 20 { return }
+      wait(1h)
+      @hour += 1
+    }
+    :moves(which, _)
+        | :ticks(which, _, _)
+        | :edits(which, _, _, _)
+        | :removes_need(which, _)
+        | :removes_day(which)
+        | :packs(which, _) => {
+      if not @days.is_empty() { @act_on_day(teacher, max(0, @days.size - 1 - which), step) }
+    }
+  }
+}
+
+fn Model.act_on_day(edit self, teacher: TestClient, at: Size, step: Step) {
+  day = copy @days[at]
+  posted = teacher.send(Server.needs.of_day(day.id))
+  match step {
+    :moves(_, hours) => {
+      is_refused = day.is_packed and @hour + hours != day.hour
+      expect is_refused == (change_day(teacher, day.id, at_hour(@hour + hours)) fails _)
+      if not is_refused { @days[at].hour = @hour + hours }
+    }
+    :ticks(_, supply, count) => {
+      i = day.needs.find_where(it => it.supply == supply) else return
+      line = teacher.send(Server.arrivals.of_day(day.id))
+          .first_where(it => it.ticket.need_id == day.needs[i].id)
+        else return
+      teacher.send(Server.arrivals.tick_off(Seen.of(line.ticket), count, false))
+      @days[at].needs[i].ticked = count
+    }
+    :edits(_, supply, more, in_stock) => {
+      i = day.needs.find_where(it => it.supply == supply) else return
+      details = NeedDetails { ..posted[i].details, wanted: 1 + more, in_stock }
+      _ = teacher.send(Server.needs.change(posted[i].id, Edit.of(posted[i].details, details)))
+      @days[at].needs[i] = PlainNeed { ..day.needs[i], wanted: 1 + more, at_school: in_stock }
+    }
+    :removes_need(_, supply) => {
+      i = day.needs.find_where(it => it.supply == supply) else return
+      teacher.send(Server.needs.remove(Seen.of(posted[i])))
+      need = @days[at].needs.remove(i)
+      if not day.has_started { @put_back(supply, need.at_school + need.ticked) }
+    }
+    :removes_day(_) => {
+      teacher.send(Server.days.remove(Seen.of(teacher.send(Server.days.one(day.id)))))
+      _ = @days.remove(at)
+      if day.has_started { return }
+      for need in day.needs { @put_back(need.supply, need.at_school + need.ticked) }
+    }
+    :packs(_, left) => {
+      may_pack = day.has_started and not day.is_packed
+      expect may_pack == (teacher.send(Server.packing.of_day(day.id)) is :open(_))
+      if not may_pack { return }
+      pack(teacher, day.id, day.needs.map(_ => Count(left)))
+      @days[at].is_packed = true
+      for need in day.needs { @put_back(need.supply, left) }
+    }
+    else => {}
+  }
+}
+
+test "counts and shares agree with a plain model, whatever a teacher does and whenever" (
+  steps: [Step; 24],
+) {
+  set_time_limit(5m)
+  play(() => {
+    teacher = signed_in("teacher")
+    ann = families.parent(teacher, "ann", "Okafor")
+    var model = Model {}
+    opening: List<Step> = [
+      :posts(2), :posts(1), :posts(2), :counts(:clay, 6, false), :counts(:wire, 3, false),
+    ]
+    for step in opening + steps {
+      model.act(teacher, ann, step)
+      model.follow_change()
+
+      shelves = teacher.send(Server.cupboard.shelves())
+      expect shelves.size == model.things.size
+      for shelf in shelves {
+        supply = Supply.from_name(shelf.id) else panic("nothing else was put in")
+        set_aside = model.days
+          .filter(day => not day.has_started)
+          .flat_map(day => day.needs)
+          .sum(it => if it.supply == supply { it.share } else { 0 })
+        expect shelf.count == model.things.get(supply) and shelf.free == shelf.count - set_aside
+      }
+
+      for day in model.days {
+        expect teacher.send(Server.needs.of_day(day.id))
+            .map(it => (Int(it.tally.from_cupboard), Int(it.tally.in_hand)))
+          == day.needs.map(it => (it.share, it.share + it.at_school + it.ticked))
+      }
+    }
   })
 }
