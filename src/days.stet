@@ -50,12 +50,23 @@ export query calendar(staff: Staff, db: State, now: Now) -> Calendar {
     every day in result.past { day.is_over and is_true_day(day, db, now) }
   }
 
-  (teacher, shared) = (access.teacher(db, staff), shares.share_out(db))
-  days = db.days_in_order().map(((id, _)) => describe(db, teacher, shared, id, now))
+  days = describe_all(db, access.teacher(db, staff), now)
   Calendar {
     coming: days.filter(day => not day.is_over),
     past: days.filter(day => day.is_over).reversed(),
   }
+}
+
+fn describe_all(db: State, teacher: Viewer, now: Moment) -> List<ListedDay> {
+  claim succeeds and every day in result { is_true_day(day, db, now) }
+  claim succeeds and every id: Text {
+    if db.days.row(id) is not none {
+      any day in result { day.id == id }
+    }
+  }
+
+  shared = shares.share_out(db)
+  db.days_in_order().map(((id, _)) => describe(db, teacher, shared, id, now))
 }
 
 export query one(staff: Staff, db: State, now: Now, id: Text) -> ListedDay {

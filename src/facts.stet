@@ -71,30 +71,57 @@ pub spec fn lack(db: State, need_id: Str, need: Need) -> Int {
   max(0, need.wanted - brought(db, need_id, need))
 }
 
-// Whether a need is in line for the thing whose `spelling.key` is `name`.
-pub spec fn waits_for(db: State, need: Need, name: Str) -> Bool {
-  spelling.key(need.name) == name
-    and db.days.row(need.day_id) is not none
-    and db.stages.row(need.day_id) is none
+// Whether a need's share is still in the cupboard.
+pub spec fn is_waiting(db: State, need: Need) -> Bool {
+  db.days.row(need.day_id) is not none and db.stages.row(need.day_id) is none
 }
+
+// The thing that a need would have a share of.
+pub spec fn thing_for(need: Need) -> Text { key_of(need.name) else "" }
+
+// To a proof this is none if `key` runs out of memory, which lets a sum use it
+// (stet doc PROVE-MORE.grows).
+fn key_of(name: Str) -> Text? { spelling.key(name) }
 
 // Ids sort in the order of posting.
 pub spec fn turn(db: State, need_id: Text, need: Need) -> (Moment, Text, Text) {
   (db.days.row(need.day_id)?.starts_at else Moment.epoch(), need.day_id, need_id)
 }
 
+// What `other` lacks, if it's ahead of `need` in line for the same thing.
+pub spec fn asks_first(db: State, other_id: Text, other: Need, need_id: Text, need: Need) -> Int {
+  is_ahead = is_waiting(db, other)
+    and thing_for(other) == thing_for(need)
+    and turn(db, other_id, other) < turn(db, need_id, need)
+  if is_ahead { lack(db, other_id, other) } else { 0 }
+}
+
 // What a need lacks, as far as the count goes once those ahead of it have had all that they lack.
 // Once its day has taken its shares, it's what it took.
 pub spec fn cupboard_share(db: State, need_id: Text, need: Need) -> Int {
-  if db.stages.row(need.day_id) is not none { return db.taken.row(need_id) else 0 }
-  name = spelling.key(need.name)
-  if not waits_for(db, need, name) { return 0 }
-  ahead = db.needs.entries().sum(((id, other)) => {
-    is_ahead = waits_for(db, other, name) and turn(db, id, other) < turn(db, need_id, need)
-    if is_ahead { lack(db, id, other) } else { 0 }
-  })
+  opaque
 
-  min(lack(db, need_id, need), max(0, (db.cupboard.row(name)?.count else 0) - ahead))
+  claim 0 <= result <= 999
+
+  if db.stages.row(need.day_id) is not none { return db.taken.row(need_id) else 0 }
+  if not is_waiting(db, need) { return 0 }
+  count = db.cupboard.row(thing_for(need))?.count else 0
+  ahead = db.needs.entries().sum(((id, other)) => asks_first(db, id, other, need_id, need))
+  min(lack(db, need_id, need), max(0, count - ahead))
+}
+
+// `name` is a `spelling.key`.
+pub spec fn share_of_thing(db: State, need_id: Text, need: Need, name: Text) -> Int {
+  if is_waiting(db, need) and thing_for(need) == name {
+    cupboard_share(db, need_id, need)
+  } else {
+    0
+  }
+}
+
+// How many of a thing in the cupboard count as here for some need.
+pub spec fn set_aside(db: State, name: Text) -> Int {
+  db.needs.entries().sum(((id, need)) => share_of_thing(db, id, need, name))
 }
 
 // How many are at school now.
@@ -235,7 +262,37 @@ proof fn totals_agree(
   )
 }
 
-// A tally is true of two states alike if each promise adds the same to both.
+// A share depends on nothing of the promises but what has arrived for the needs that are in line.
+pub proof fn shares_agree(a: State, b: State, need_id: Text, need: Need) {
+  require identical(b, State { ..a, promises: b.promises, arrivals: b.arrivals })
+  require identical(a.needs.row(need_id), some(need))
+  require every key: PromiseKey {
+    if a.needs.row(key.0) is some(it) and is_waiting(a, it) { counted(a, key) == counted(b, key) }
+  }
+
+  claim cupboard_share(a, need_id, need) == cupboard_share(b, need_id, need)
+
+  prove every (id, other) in a.needs.entries() {
+    if is_waiting(a, other) { lack(a, id, other) == lack(b, id, other) }
+  } by {
+    if is_waiting(a, other) {
+      sums.agree(
+        promises_of(a, id),
+        key => arrived(a, key),
+        promises_of(b, id),
+        key => arrived(b, key),
+      )
+    }
+  }
+
+  sum_same(
+    a.needs.entries(),
+    ((id, other)) => asks_first(a, id, other, need_id, need),
+    ((id, other)) => asks_first(b, id, other, need_id, need),
+  )
+}
+
+// A tally is true of two states alike if each promise adds the same to both, and so does the share.
 pub proof fn tallies_agree(
   tally: Tally,
   a: State,
@@ -248,6 +305,7 @@ pub proof fn tallies_agree(
   spec is_in_time = is_coming(a, need.day_id, now)
 
   require identical(a.days, b.days), identical(a.families, b.families)
+  require cupboard_share(a, id, need) == cupboard_share(b, id, need)
   require every key: PromiseKey {
     if key.0 == id {
       counted(a, key) == counted(b, key)

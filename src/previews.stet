@@ -34,6 +34,7 @@ pub proof fn preview_comes_true(
     family = before.families.row(user_id)
     facts.forgetting_loses(before, id, need, now, family, none)
     prove ours == facts.owed(before, id, true, family)
+    facts.shares_agree(before, after, id, need)
     facts.tallies_agree(others, before, after, id, need, now, family)
     owed_changes(before, after, id, user_id, quantity)
     prove facts.owed(after, id, true, family)

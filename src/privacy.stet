@@ -121,11 +121,12 @@ pub proof fn failing_looks_like_taking_back(
   totals_are_same(a, b, user_id, now)
 }
 
-// Once a day is over, it makes no difference what anyone else promised for it, or brought.
+// Once a day is over and has taken its shares, it makes no difference what anyone else promised for
+// it, or brought. Until it has, its arrivals are those of its start, when they were on the board.
 pub proof fn past_days_are_hidden(a: State, b: State, user_id: Text, now: Moment) {
   require differ_only_in_others(a, b, user_id)
   require every key: PromiseKey {
-    if is_on_board(a, key.0, now) {
+    if is_on_board(a, key.0, now) or is_in_line(a, key.0) {
       identical(a.promises.row(key), b.promises.row(key))
         and identical(a.arrivals.row(key), b.arrivals.row(key))
     }
@@ -140,12 +141,16 @@ spec fn is_on_board(db: State, need_id: Text, now: Moment) -> Bool {
   db.needs.row(need_id) is some(need) and facts.is_coming(db, need.day_id, now)
 }
 
+spec fn is_in_line(db: State, need_id: Text) -> Bool {
+  db.needs.row(need_id) is some(need) and facts.is_waiting(db, need)
+}
+
 // ## Lemmas
 
 proof fn totals_are_same(a: State, b: State, user_id: Text, now: Moment) {
   require differ_only_in_others(a, b, user_id)
   require every key: PromiseKey {
-    if is_on_board(a, key.0, now) {
+    if is_on_board(a, key.0, now) or is_in_line(a, key.0) {
       facts.counted(a, key) == facts.counted(b, key)
         and facts.outstanding(a, key, true) == facts.outstanding(b, key, true)
     }
@@ -160,6 +165,7 @@ proof fn totals_are_same(a: State, b: State, user_id: Text, now: Moment) {
     }
   } by {
     if a.needs.row(id) is some(need) and facts.is_coming(a, need.day_id, now) {
+      facts.shares_agree(a, b, id, need)
       facts.tallies_agree(tally, a, b, id, need, now, left_out)
     }
   }

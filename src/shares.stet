@@ -4,6 +4,7 @@ import ../share/spelling
 import ../share/supply { Count, Quantity }
 import ./facts
 import ./state { Day, Need, State, Thing, ThingName }
+import ./sums
 import ./tallies
 
 // The shares that are still in the cupboard, by need id.
@@ -28,8 +29,25 @@ pub fn share_out(db: State) -> Shares {
 
   var by_need = Map<Text, Count>(), left = Map<Text, Count>()
   if db.cupboard.size() == 0 { return Shares { by_need } }
-  for (id, need) in waiting(db) {
+  line = waiting(db)
+  for done, (id, need) in line {
+    invariant every name: Text {
+      (left.get(name) else db.count_of(name))
+        == max(0, db.count_of(name) - asked(db, line[..done], name))
+    }
+
+    invariant every i in 0..done {
+      (by_need.get(line[i].0) else 0) == facts.cupboard_share(db, line[i].0, line[i].1)
+    }
+
+    invariant every other: Text {
+      if by_need.has(other) {
+        any i in 0..done { line[i].0 == other }
+      }
+    }
+
     name = spelling.key(need.name)
+    proof share_in_line(db, line, done, id, need, name)
     free = left.get(name) else db.count_of(name)
     if free == 0 { continue }
     share = min(free, max(0, need.wanted - tallies.brought(db, id, need)))
@@ -43,18 +61,132 @@ pub fn share_out(db: State) -> Shares {
 // The needs whose shares are still in the cupboard. The soonest start comes first, and then the day
 // that was posted first.
 pub fn waiting(db: State) -> List<(Text, Need)> {
-  db.days.all()
-    .to_list()
-    .filter(((id, _)) => not db.stages.has(id))
-    .sorted_by(((id, day)) => (day.starts_at, id[..]))
-    .flat_map(((id, _)) => db.needs_of(id))
+  claim is_line(db, result)
+
+  days = db.days_in_order().filter(((id, _)) => not db.stages.has(id))
+  var needs = List<(Text, Need)>()
+  for done, (day_id, _) in days {
+    invariant every (id, need) in needs {
+      identical(db.needs.row(id), some(need)) and any i in 0..done { days[i].0 == need.day_id }
+    }
+
+    invariant needs.all_distinct(it => it.0)
+    invariant every i in 0..done {
+      every id: Text {
+        if db.needs.row(id)?.day_id == days[i].0 {
+          any it in needs { it.0 == id }
+        }
+      }
+    }
+
+    needs.append(db.needs_of(day_id))
+  }
+
+  needs.sorted_by(((id, need)) => turn(db, id, need))
+}
+
+fn turn(db: State, need_id: Text, need: Need) -> (Moment, Text, Text) {
+  day = db.days.get(need.day_id) else panic("every need is for a filming day")
+  (day.starts_at, need.day_id, need_id)
+}
+
+spec fn is_line(db: State, line: [(Text, Need)]) -> Bool {
+  (every (id, need) in line {
+    identical(db.needs.row(id), some(need)) and facts.is_waiting(db, need)
+  })
+    and (every id: Text {
+      if db.needs.row(id) is some(need) and facts.is_waiting(db, need) {
+        any it in line { it.0 == id }
+      }
+    })
+    and line.strictly_sorted((a, b) => facts.turn(db, a.0, a.1) < facts.turn(db, b.0, b.1))
+}
+
+// How many of one thing these needs lack.
+spec fn asked(db: State, needs: [(Text, Need)], name: Text) -> Int {
+  opaque
+
+  claim result >= 0
+
+  needs.sum(((id, need)) => lack_of(db, id, need, name))
+}
+
+spec fn given(db: State, needs: [(Text, Need)], name: Text) -> Int {
+  opaque
+
+  claim result >= 0
+
+  needs.sum(((id, need)) => facts.share_of_thing(db, id, need, name))
+}
+
+spec fn lack_of(db: State, need_id: Text, need: Need, name: Text) -> Int {
+  if facts.thing_for(need) == name { facts.lack(db, need_id, need) } else { 0 }
+}
+
+// The needs that are ahead of one are those before it in the line.
+proof fn share_in_line(db: State, line: [(Text, Need)], at: Int, id: Text, need: Need, name: Text) {
+  require is_line(db, line), 0 <= at < line.size, identical(line[at], (id, need))
+  require facts.thing_for(need) == name
+
+  claim facts.cupboard_share(db, id, need)
+    == min(facts.lack(db, id, need), max(0, db.count_of(name) - asked(db, line[..at], name)))
+
+  sums.agree(
+    line[..at],
+    ((other_id, other)) => lack_of(db, other_id, other, name),
+    db.needs.entries(),
+    ((other_id, other)) => facts.asks_first(db, other_id, other, id, need),
+  )
+}
+
+// Rule 10 of NOTES.md: whatever is saved, a thing's shares add up to no more than its count.
+pub proof fn shares_fit(db: State, name: Text) {
+  claim if waiting(db) returns _ {
+    facts.set_aside(db, name) <= (db.cupboard.row(name)?.count else 0)
+  }
+
+  if waiting(db) returns line {
+    front_of_line_fits(db, line, line.size, name)
+    sums.agree(
+      line,
+      ((id, need)) => facts.share_of_thing(db, id, need, name),
+      db.needs.entries(),
+      ((id, need)) => facts.share_of_thing(db, id, need, name),
+    )
+  }
+}
+
+proof fn front_of_line_fits(db: State, line: [(Text, Need)], size: Int, name: Text) {
+  require is_line(db, line), 0 <= size <= line.size
+  claim given(db, line[..size], name) == min(db.count_of(name), asked(db, line[..size], name))
+
+  if size > 0 {
+    (id, need) = line[size - 1]
+    front_of_line_fits(db, line, size - 1, name)
+    if facts.thing_for(need) == name { share_in_line(db, line, size - 1, id, need, name) }
+    prove given(db, line[..size], name)
+      == given(db, line[..size - 1], name) + facts.share_of_thing(db, id, need, name)
+    prove asked(db, line[..size], name)
+      == asked(db, line[..size - 1], name) + lack_of(db, id, need, name)
+  }
 }
 
 // ## Leaving the cupboard, and going back in
 
+pub spec fn changes_only_cupboard(before: State, after: State) -> Bool {
+  identical(after, State {
+    ..before,
+    cupboard: after.cupboard,
+    stages: after.stages,
+    taken: after.taken,
+  })
+}
+
 // Nothing has to run at a day's start, since it's first in line by then, and time alone changes no
 // share. But call this before any change to days, needs, arrivals or the cupboard.
 pub fn catch_up(edit db: State, now: Moment) {
+  claim changes_only_cupboard(old db, db)
+
   started =
     db.days.all().to_list().filter(((id, day)) => day.has_started(now) and not db.stages.has(id))
   if not started.is_empty() { hand_over(edit db, started.map(((id, _)) => id)) }
@@ -68,6 +200,8 @@ pub fn caught_up(take db: State, now: Moment) -> State {
 
 // Call this before saving a day with a new start, so that it takes its shares as they stood.
 pub fn reschedule(edit db: State, day_id: Text, day: Day, now: Moment) {
+  claim changes_only_cupboard(old db, db)
+
   match (db.stages.has(day_id), day.has_started(now)) {
     (false, true) => hand_over(edit db, [day_id])
     (true, false) => give_back(edit db, day_id)

@@ -13,6 +13,7 @@ const in_stock_hint = "For things outside the cupboard that nobody has promised.
 pub view NewNeedForm(day_id: Str) {
   var name = ""
 
+  // allow(unchecked-edit): It adds a need, and shows nothing that's saved.
   <form
     class="card"
     on.submit={
