@@ -247,6 +247,10 @@ export mutation tick_off(
       and facts.is_missed(db, promise) == (is_missed and count < facts.promised(db, promise))
   }
 
+  claim if succeeds and facts.is_caught_up(old db, now) {
+    identical(db, State { ..old db, arrivals: db.arrivals })
+  }
+
   shares.catch_up(edit db, now)
   Ticket { need_id, parent_id, .. } = seen.value
   key = (need_id, parent_id)

@@ -47,6 +47,13 @@ pub spec fn is_open(db: State, day_id: Str, now: Moment) -> Bool {
   db.days.row(day_id) is some(day) and now < day.starts_at
 }
 
+// Whether every day that has started has taken its shares.
+pub spec fn is_caught_up(db: State, now: Moment) -> Bool {
+  every id: Text {
+    db.days.row(id) is none or is_open(db, id, now) or db.stages.row(id) is not none
+  }
+}
+
 // What can still be expected of one promise.
 pub spec fn outstanding(db: State, key: PromiseKey, is_in_time: Bool) -> Int {
   is_expected = is_in_time and db.families.row(key.1) is not none and not is_missed(db, key)

@@ -6,7 +6,7 @@ import ../share/supply { Count, Quantity, Tally }
 import ./access { Viewer }
 import ./facts
 import ./shares { Shares }
-import ./state { Need, State }
+import ./state { Need, PromiseKey, State }
 import ./tallies
 
 pub type NeedName = state.NeedName
@@ -138,6 +138,22 @@ export mutation remove(staff: Staff, edit db: State, edit tx: Tx, seen: Seen<Pos
 
 // Until its day starts, what was here for a need goes into the cupboard, where its share still is.
 pub fn remove_with_promises(edit db: State, id: Str, need: Need) {
+  spec key = spelling.key(need.name)
+  claim if (old db).stages.row(need.day_id) is none {
+    db.count_of(key) == min(999, (old db).count_of(key) + facts.brought(old db, id, need))
+  } else {
+    identical(db.cupboard, (old db).cupboard)
+  }
+
+  // Only the need and what belongs to it go.
+  claim db.needs.row(id) is none and db.needs.differs_only_at((old db).needs, id)
+  claim every promise: PromiseKey {
+    identical(
+      db.promises.row(promise),
+      if promise.0 == id { none } else { (old db).promises.row(promise) },
+    )
+  }
+
   if not db.stages.has(need.day_id) {
     shares.put_in(edit db, need.name, tallies.brought(db, id, need))
   }

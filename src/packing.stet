@@ -88,6 +88,16 @@ export mutation pack_up(
   seen: Seen<Sheet>,
   left: List<Answer>,
 ) {
+  spec id = seen.value.day_id
+
+  // A day is packed up at most once, from its start on, and is then over.
+  claim if succeeds {
+    not (old db).is_packed_up(id)
+      and not facts.is_open(old db, id, now)
+      and db.is_packed_up(id)
+      and not facts.is_coming(db, id, now)
+  }
+
   shares.catch_up(edit db, now)
   day_id = seen.value.day_id
   match packing(db, access.teacher(db, staff), day_id, now) {

@@ -186,10 +186,17 @@ pub spec fn changes_only_cupboard(before: State, after: State) -> Bool {
 // share. But call this before any change to days, needs, arrivals or the cupboard.
 pub fn catch_up(edit db: State, now: Moment) {
   claim changes_only_cupboard(old db, db)
+  claim if facts.is_caught_up(old db, now) { identical(db, old db) }
+  claim facts.is_caught_up(db, now)
+  claim every id: Text {
+    if (old db).stages.row(id) is not none or facts.is_open(db, id, now) {
+      identical(db.stages.row(id), (old db).stages.row(id))
+    }
+  }
 
   started =
     db.days.all().to_list().filter(((id, day)) => day.has_started(now) and not db.stages.has(id))
-  if not started.is_empty() { hand_over(edit db, started.map(((id, _)) => id)) }
+  if not started.is_empty() { hand_over(edit db, Set.of(started.map(((id, _)) => id))) }
 }
 
 // The same for a query, which saves nothing.
@@ -203,21 +210,87 @@ pub fn reschedule(edit db: State, day_id: Text, day: Day, now: Moment) {
   claim changes_only_cupboard(old db, db)
 
   match (db.stages.has(day_id), day.has_started(now)) {
-    (false, true) => hand_over(edit db, [day_id])
+    (false, true) => hand_over(edit db, Set.of([day_id]))
     (true, false) => give_back(edit db, day_id)
     else => {}
   }
 }
 
-fn hand_over(edit db: State, day_ids: [Text]) {
-  shared = share_out(db)
-  for (id, need) in day_ids.flat_map(day_id => db.needs_of(day_id)) {
+fn hand_over(edit db: State, day_ids: Set<Text>) {
+  spec before = old db
+
+  // Each of these days' needs takes just its share, and each count drops by just what was taken.
+  claim every id: Text {
+    if before.needs.row(id) is some(need) {
+      share = leaving(before, day_ids, id, need, facts.thing_for(need))
+      if share > 0 { db.taken.row(id) == share } else { db.taken.row(id) == before.taken.row(id) }
+    }
+  }
+
+  claim every name: Text {
+    db.count_of(name)
+      == before.count_of(name)
+        - before.needs.entries().sum(((id, need)) => leaving(before, day_ids, id, need, name))
+  }
+
+  claim changes_only_cupboard(before, db)
+  claim every id: Text {
+    if day_ids.has(id) {
+      db.stages.row(id) is some(:started)
+    } else {
+      identical(db.stages.row(id), before.stages.row(id))
+    }
+  }
+
+  (shared, line) = (share_out(db), waiting(db))
+  for done, (id, need) in line {
+    invariant identical(db, State { ..before, cupboard: db.cupboard, taken: db.taken })
+    invariant every i in 0..line.size {
+      share = leaving(before, day_ids, line[i].0, line[i].1, facts.thing_for(line[i].1))
+      if i < done and share > 0 {
+        db.taken.row(line[i].0) == share
+      } else {
+        db.taken.row(line[i].0) == before.taken.row(line[i].0)
+      }
+    }
+
+    invariant every other: Text {
+      db.taken.row(other) == before.taken.row(other) or any it in line { it.0 == other }
+    }
+
+    invariant every name: Text {
+      db.count_of(name)
+        == before.count_of(name)
+          - line[..done].sum(((other_id, other)) => leaving(before, day_ids, other_id, other, name))
+    }
+
+    prove shared.of(db, id, need) == facts.cupboard_share(before, id, need)
+    if not day_ids.has(need.day_id) { continue }
     share = Quantity.of(shared.of(db, id, need)) else continue
-    _ = db.cupboard.update(spelling.key(need.name), thing => { thing.count -= share })
+    key = spelling.key(need.name)
+    thing = db.cupboard.get(key) else panic("a share is of a thing in the cupboard")
+    db.cupboard.put(key, Thing { ..thing, count: thing.count - share })
     db.taken.put(id, share)
   }
 
+  prove every name: Text {
+    line.sum(((id, need)) => leaving(before, day_ids, id, need, name))
+      == before.needs.entries().sum(((id, need)) => leaving(before, day_ids, id, need, name))
+  } by {
+    sums.agree(
+      line,
+      ((id, need)) => leaving(before, day_ids, id, need, name),
+      before.needs.entries(),
+      ((id, need)) => leaving(before, day_ids, id, need, name),
+    )
+  }
+
   for day_id in day_ids { db.stages.put(day_id, :started) }
+}
+
+// How many of one thing leave with a need, if these days take their shares.
+spec fn leaving(db: State, day_ids: Set<Text>, need_id: Text, need: Need, name: Text) -> Int {
+  if day_ids.has(need.day_id) { facts.share_of_thing(db, need_id, need, name) } else { 0 }
 }
 
 fn give_back(edit db: State, day_id: Str) {
@@ -231,6 +304,12 @@ fn give_back(edit db: State, day_id: Str) {
 
 // A new name gets an entry, unless there's nothing to put in.
 pub fn put_in(edit db: State, name: ThingName, more: Size) {
+  spec key = spelling.key(name)
+  claim identical(db, State { ..old db, cupboard: db.cupboard })
+    and db.cupboard.differs_only_at((old db).cupboard, key)
+  claim db.count_of(key) == min(999, (old db).count_of(key) + more)
+  claim (db.cupboard.row(key) is none) == ((old db).cupboard.row(key) is none and more == 0)
+
   if more == 0 { return }
   id = spelling.key(name)
   thing = db.cupboard.get(id) else Thing { name, count: 0 }
