@@ -143,7 +143,12 @@ test "once the day is over, not even their own family can tell whether a parent 
   two_worlds.run(play, worlds => {
     Club { teacher, ann, bo, friday, clay } = club()
     al = parent(teacher, "al", "Okafor")
-    wire = post_need(teacher, post_day(teacher, "2027-03-12"), "Wire", 4)
+    next_week = post_day(teacher, "2027-03-12")
+    wire = post_need(teacher, next_week, "Wire", 4)
+
+    // Next week's share of clay would show a late tick, if Friday's didn't stay as it was.
+    stock(teacher, "Clay", 8)
+    _ = post_need(teacher, next_week, "Clay", 6)
     for (person, quantity) in [(ann, 5), (al, 1), (bo, 4)] {
       promise(person, clay, quantity)
       promise(person, wire, quantity)

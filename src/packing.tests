@@ -5,7 +5,7 @@ import ./arrivals { tick }
 import ./cupboard { counts, stock }
 import ./days { change_day, day_details }
 import ./main { play }
-import ./needs { NeedDetails, post_need }
+import ./needs { NeedDetails, first_need, post_need }
 import ./promises { promise, tally_of, wait_until }
 import ./shares { Term, edit_first_need, term }
 import ./board
@@ -200,6 +200,37 @@ test "a teacher packs up on the day's page, which then shows what was put away" 
     tab.type("Title", "Moon cheese")
     tab.click("Save")
     expect tab.is_visible("Moon cheese")
+  })
+}
+
+test "a number stays with its need if another is removed, and a second screen saves nothing"
+    with test_tabs {
+  play(() => {
+    Term { teacher, first, .. } = term()
+    for name in ["Foil", "Wire"] { _ = post_need(teacher, first, name, 4) }
+    wait_until("2027-03-05T17:00:00")
+    (tab, behind) =
+      (teacher.open_tab("/days/{first}"), teacher.open_tab("/days/{first}", browser: "phone"))
+    for screen in [tab, behind] {
+      screen.click("Pack up")
+      screen.type("Foil", "2")
+      screen.type("Wire", "3")
+    }
+
+    behind.set_network(:offline)
+    teacher.send(Server.needs.remove(Seen.of(first_need(teacher, first))))
+    test_tabs.wait(5s)
+    tab.click("Save")
+    expect counts(teacher) == ""  // The first press only says that the list has changed.
+    test_tabs.wait(1s)
+    tab.click("Save")
+    expect counts(teacher) == "Foil 2, Wire 3"
+
+    behind.click("Save")
+    behind.set_network(:ok)
+    test_tabs.wait(30s)
+    expect behind.screen().contains("Put away: Foil × 2, Wire × 3.")
+    expect counts(teacher) == "Foil 2, Wire 3"
   })
 }
 

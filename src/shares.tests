@@ -210,6 +210,15 @@ test "a day that's given a start that has passed takes just the shares that it h
   })
 }
 
+test "a day that started before there was anything in the cupboard took nothing" {
+  play(() => {
+    Term { teacher, first, second, .. } = term()
+    wait_until("2027-03-05T16:00:00")
+    stock(teacher, "Clay", 15)
+    expect shares_for(teacher, [first, second]) == [0, 12] and counts(teacher) == "Clay 15"
+  })
+}
+
 test "a need can't be renamed once it has taken any" {
   play(() => {
     Term { teacher, first, second, .. } = term()
