@@ -129,6 +129,11 @@ export mutation add(
   if same_as is some(other_id) {
     _ = db.day(other_id)  // This refuses a day that has been removed.
     for (_, need) in db.needs_of(other_id) {
+      invariant every other: Text {
+        (old db).needs.row(other) is none
+          or identical(db.needs.row(other), (old db).needs.row(other))
+      }
+
       db.needs.insert(tx.new_id(), Need { ..need, day_id: id, in_stock: 0 })
     }
   }
@@ -179,7 +184,13 @@ export mutation remove(staff: Staff, edit db: State, edit tx: Tx, seen: Seen<Lis
   if not db.days.has(id) { return }
   seen.check_unchanged(describe(db, access.teacher(db, staff), shares.share_out(db), id, tx.now))
   its_needs = db.needs_of(id)
+  spec before = db
   for done, (need_id, need) in its_needs {
+    invariant identical(db.days, before.days)
+    invariant every other: Text {
+      db.needs.row(other) is none or identical(db.needs.row(other), before.needs.row(other))
+    }
+
     invariant every other: Text {
       if db.needs.row(other)?.day_id == id {
         any i in done..its_needs.size { its_needs[i].0 == other }

@@ -146,6 +146,15 @@ pub fn remove_with_promises(edit db: State, id: Str, need: Need) {
   }
 
   // Only the need and what belongs to it go.
+  claim identical(db, State {
+    ..old db,
+    needs: db.needs,
+    promises: db.promises,
+    arrivals: db.arrivals,
+    cupboard: db.cupboard,
+    taken: db.taken,
+  })
+
   claim db.needs.row(id) is none and db.needs.differs_only_at((old db).needs, id)
   claim every promise: PromiseKey {
     identical(

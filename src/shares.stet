@@ -90,87 +90,6 @@ fn turn(db: State, need_id: Text, need: Need) -> (Moment, Text, Text) {
   (day.starts_at, need.day_id, need_id)
 }
 
-spec fn is_line(db: State, line: [(Text, Need)]) -> Bool {
-  (every (id, need) in line {
-    identical(db.needs.row(id), some(need)) and facts.is_waiting(db, need)
-  })
-    and (every id: Text {
-      if db.needs.row(id) is some(need) and facts.is_waiting(db, need) {
-        any it in line { it.0 == id }
-      }
-    })
-    and line.strictly_sorted((a, b) => facts.turn(db, a.0, a.1) < facts.turn(db, b.0, b.1))
-}
-
-// How many of one thing these needs lack.
-spec fn asked(db: State, needs: [(Text, Need)], name: Text) -> Int {
-  opaque
-
-  claim result >= 0
-
-  needs.sum(((id, need)) => lack_of(db, id, need, name))
-}
-
-spec fn given(db: State, needs: [(Text, Need)], name: Text) -> Int {
-  opaque
-
-  claim result >= 0
-
-  needs.sum(((id, need)) => facts.share_of_thing(db, id, need, name))
-}
-
-spec fn lack_of(db: State, need_id: Text, need: Need, name: Text) -> Int {
-  if facts.thing_for(need) == name { facts.lack(db, need_id, need) } else { 0 }
-}
-
-// The needs that are ahead of one are those before it in the line.
-proof fn share_in_line(db: State, line: [(Text, Need)], at: Int, id: Text, need: Need, name: Text) {
-  require is_line(db, line), 0 <= at < line.size, identical(line[at], (id, need))
-  require facts.thing_for(need) == name
-
-  claim facts.cupboard_share(db, id, need)
-    == min(facts.lack(db, id, need), max(0, db.count_of(name) - asked(db, line[..at], name)))
-
-  sums.agree(
-    line[..at],
-    ((other_id, other)) => lack_of(db, other_id, other, name),
-    db.needs.entries(),
-    ((other_id, other)) => facts.asks_first(db, other_id, other, id, need),
-  )
-}
-
-// Rule 10 of NOTES.md: whatever is saved, a thing's shares add up to no more than its count.
-pub proof fn shares_fit(db: State, name: Text) {
-  claim if waiting(db) returns _ {
-    facts.set_aside(db, name) <= (db.cupboard.row(name)?.count else 0)
-  }
-
-  if waiting(db) returns line {
-    front_of_line_fits(db, line, line.size, name)
-    sums.agree(
-      line,
-      ((id, need)) => facts.share_of_thing(db, id, need, name),
-      db.needs.entries(),
-      ((id, need)) => facts.share_of_thing(db, id, need, name),
-    )
-  }
-}
-
-proof fn front_of_line_fits(db: State, line: [(Text, Need)], size: Int, name: Text) {
-  require is_line(db, line), 0 <= size <= line.size
-  claim given(db, line[..size], name) == min(db.count_of(name), asked(db, line[..size], name))
-
-  if size > 0 {
-    (id, need) = line[size - 1]
-    front_of_line_fits(db, line, size - 1, name)
-    if facts.thing_for(need) == name { share_in_line(db, line, size - 1, id, need, name) }
-    prove given(db, line[..size], name)
-      == given(db, line[..size - 1], name) + facts.share_of_thing(db, id, need, name)
-    prove asked(db, line[..size], name)
-      == asked(db, line[..size - 1], name) + lack_of(db, id, need, name)
-  }
-}
-
 // ## Leaving the cupboard, and going back in
 
 pub spec fn changes_only_cupboard(before: State, after: State) -> Bool {
@@ -314,4 +233,89 @@ pub fn put_in(edit db: State, name: ThingName, more: Size) {
   id = spelling.key(name)
   thing = db.cupboard.get(id) else Thing { name, count: 0 }
   db.cupboard.put(id, Thing { ..thing, count: min(999, thing.count + more) })
+}
+
+// ## Proofs about the line
+
+// Whether these are just the needs that are waiting, each in its turn.
+spec fn is_line(db: State, line: [(Text, Need)]) -> Bool {
+  (every (id, need) in line {
+    identical(db.needs.row(id), some(need)) and facts.is_waiting(db, need)
+  })
+    and (every id: Text {
+      if db.needs.row(id) is some(need) and facts.is_waiting(db, need) {
+        any it in line { it.0 == id }
+      }
+    })
+    and line.strictly_sorted((a, b) => facts.turn(db, a.0, a.1) < facts.turn(db, b.0, b.1))
+}
+
+// How many of one thing these needs lack.
+spec fn asked(db: State, needs: [(Text, Need)], name: Text) -> Int {
+  opaque
+
+  claim result >= 0
+
+  needs.sum(((id, need)) => lack_of(db, id, need, name))
+}
+
+// How many of one thing are set aside for these needs.
+spec fn given(db: State, needs: [(Text, Need)], name: Text) -> Int {
+  opaque
+
+  claim result >= 0
+
+  needs.sum(((id, need)) => facts.share_of_thing(db, id, need, name))
+}
+
+spec fn lack_of(db: State, need_id: Text, need: Need, name: Text) -> Int {
+  if facts.thing_for(need) == name { facts.lack(db, need_id, need) } else { 0 }
+}
+
+// The needs that are ahead of one are those before it in the line.
+proof fn share_in_line(db: State, line: [(Text, Need)], at: Int, id: Text, need: Need, name: Text) {
+  require is_line(db, line), 0 <= at < line.size, identical(line[at], (id, need))
+  require facts.thing_for(need) == name
+
+  claim facts.cupboard_share(db, id, need)
+    == min(facts.lack(db, id, need), max(0, db.count_of(name) - asked(db, line[..at], name)))
+
+  sums.agree(
+    line[..at],
+    ((other_id, other)) => lack_of(db, other_id, other, name),
+    db.needs.entries(),
+    ((other_id, other)) => facts.asks_first(db, other_id, other, id, need),
+  )
+}
+
+// Rule 10 of NOTES.md: whatever is saved, a thing's shares add up to no more than its count.
+pub proof fn shares_fit(db: State, name: Text) {
+  claim if waiting(db) returns _ {
+    facts.set_aside(db, name) <= (db.cupboard.row(name)?.count else 0)
+  }
+
+  if waiting(db) returns line {
+    front_of_line_fits(db, line, line.size, name)
+    sums.agree(
+      line,
+      ((id, need)) => facts.share_of_thing(db, id, need, name),
+      db.needs.entries(),
+      ((id, need)) => facts.share_of_thing(db, id, need, name),
+    )
+  }
+}
+
+proof fn front_of_line_fits(db: State, line: [(Text, Need)], size: Int, name: Text) {
+  require is_line(db, line), 0 <= size <= line.size
+  claim given(db, line[..size], name) == min(db.count_of(name), asked(db, line[..size], name))
+
+  if size > 0 {
+    (id, need) = line[size - 1]
+    front_of_line_fits(db, line, size - 1, name)
+    if facts.thing_for(need) == name { share_in_line(db, line, size - 1, id, need, name) }
+    prove given(db, line[..size], name)
+      == given(db, line[..size - 1], name) + facts.share_of_thing(db, id, need, name)
+    prove asked(db, line[..size], name)
+      == asked(db, line[..size - 1], name) + lack_of(db, id, need, name)
+  }
 }
