@@ -2,12 +2,12 @@
 
 A school animation club's wanted board. It keeps asking for supplies until filming could go ahead even if any one family forgot.
 
-A teacher posts what each filming day needs, and ticks things off as they arrive. Parents see the soonest and shakiest needs first, are told how many would help, and can promise until filming starts. They get their list by email on the afternoon before, and whenever their day moves. Each need is **short**, **covered** if every promise is kept, or **safe**. NOTES.md has the rules, and the questions that are still open.
+A teacher posts what each filming day needs, and ticks things off as they arrive. Parents see the soonest and shakiest needs first, are told how many would help, and can promise until filming starts. They get their list by email on the afternoon before, and whenever their day moves. Each need is **short**, **covered** if every promise is kept, or **safe**. Leftovers are packed up into a cupboard, which is shared out among the coming days, soonest first. NOTES.md has the rules, and the questions that are still open.
 
 ## Starting it
     ADMIN_EMAIL=you@example.com ADMIN_PASSWORD=a-long-password stet run --watch
 
-Open http://127.0.0.1:8081, and sign in with those as the teacher. Post a day under **Filming days**, and invite parents under **Families**. They can also create an account, and wait for you to put them in a family. With no mail settings, each email is printed instead. It needs Node 22.15 or later.
+Open http://127.0.0.1:8081, and sign in with those as the teacher. Post a day under **Filming days**, count what the club already has under **Cupboard**, and invite parents under **Families**. They can also create an account, and wait for you to put them in a family. With no mail settings, each email is printed instead. It needs Node 22.15 or later.
 
 Any teacher can make another, and can demote or disable any teacher but themselves.
 
@@ -15,15 +15,23 @@ Any teacher can make another, and can demote or disable any teacher but themselv
 `stet prove` shows these for any saved rows and any input. They're about calls that don't panic, and they take the word of Stet's store and sign-in code.
 
 ### What the server sends
-- **A need is called safe just when no one family's forgetting would leave too little,** and short just when all the promises wouldn't be enough. That goes by the saved promises, arrivals and families. Nothing counts both as here and as still to come, and nothing more is expected from someone who has left, been marked as not coming or run out of time. It holds on the board, on a teacher's page for a day, and in their calendar, which leaves no day out.
+- **A need is called safe just when no one family's forgetting would leave too little,** and short just when all the promises wouldn't be enough. That goes by the saved promises, arrivals and families, and the need's share of the cupboard. Nothing counts both as here and as still to come, and nothing more is expected from someone who has left, been marked as not coming or run out of time. It holds on the board, on a teacher's page for a day, and in their calendar, which leaves no day out.
 - **The board has every need of a coming day once, and no other.** Needs that aren't safe come before those that are. Within each, the sooner date comes first, then short before covered, and then the smallest share left if one family forgot. A poster says that filming has started just when its day's saved start has come. Every teacher and every parent in a family gets it, and nobody else does.
 - **A teacher's list for a day has each of its promises once,** under the right parent and the family that they're in now. The list of what wasn't brought has just the promises that were marked as not coming, or weren't all ticked off by the end of their day. That isn't always who was at fault (NOTES.md).
 - **A parent's list has just their own promises,** and what became of each.
 - **The list for an email has just what the board expects of one parent for that day,** and nothing of anyone else's. Changing a day calls for emails just when its date or start changes, and the search for whom to email misses nobody with a promise for it. That each is then queued, and sent to the right address with that list, is only tested.
 
+### The cupboard
+Nothing runs at a day's start. Its shares are saved as taken at the next change that a teacher makes to days, needs, arrivals or the cupboard, and until then the day is just first in line. The Cupboard page takes them off its counts meanwhile, which is only tested.
+- **A need's share is what it lacks, as far as the count goes** once the needs of that name with sooner starts have had theirs, or it's what the need took. Promises make no difference to it. Every poster and teacher's list is sent that share, and counts it as here.
+- **A thing's shares never add up to more than its count.**
+- **When days take their shares,** each need takes just its own, and each count drops by just what was taken. That a day which is moved to a past start takes them as they stood is only tested.
+- **Removing a need** adds just what else was here for it to that thing's count, up to 999, if its day hasn't taken its shares, and otherwise leaves the cupboard alone.
+- **A day is only packed up from its start on, and if it hasn't been already,** and it's then over. The number that the form offers is what's here less what was wanted, from 0 to 999. That a good form is accepted, and that its numbers are the ones put in, is only tested.
+
 ### That only a teacher sees who failed
-- **A parent's board shows nothing of other people's promises but each coming need's totals,** with their own family and without it. Their own list, their account and any refusal of a promise show nothing of them at all.
-- **In those totals, a promise that's marked as not coming looks just like one that was taken back,** even in the parent's own family. But nothing can be taken back once filming has started, so from then until midnight a drop suggests that someone failed, and a family can tell if it was one of its own. Days that are over make no difference to them.
+- **A parent's board shows nothing of other people's promises but each coming need's totals,** with their own family and without it, and its share of the cupboard. Their own list, their account and any refusal of a promise show nothing of them at all.
+- **In those totals, a promise that's marked as not coming looks just like one that was taken back,** even in the parent's own family. But nothing can be taken back once filming has started, so from then until midnight a drop suggests that someone failed, and a family can tell if it was one of its own. A day that's over makes no difference to them once it has taken its shares, except through the cupboard's counts. Those depend on how much had arrived by its start, and on what the teacher packed up.
 - The proof covers the four calls that are named in src/privacy.stet, so a call that's added later is only tested. It says nothing of timing, of email, or of what a parent can guess from the totals (NOTES.md).
 - **A signed-in person's right to read promises** covers only their own, unless they're a teacher. The compiler checks that the only other readers are the totals, the emails and the rules. That guards the numbers and the marks. Any code on the server can tell who has a promise or a tick for a need, so beyond those four calls, keeping that from parents is only tested.
 
@@ -38,11 +46,11 @@ Each of these is about a function that's given the server's figures. That the vi
 - **The dialog for moving a day** names each parent once who is in a family and has something left to bring, and nobody else.
 
 ### What can change
-- **A parent's promise is accepted just when** they're in a family, filming hasn't started, their screen is up to date, and it doesn't undo what a teacher has ticked off. **A teacher's tick is accepted just when** the promise is as they saw it. Each saves the number that was given, and touches no other promise.
+- **A parent's promise is accepted just when** they're in a family, filming hasn't started, their screen is up to date, and it doesn't undo what a teacher has ticked off. **A teacher's tick is accepted just when** the promise is as they saw it. Each saves the number that was given, and touches no other promise. A tick changes nothing else, except that days which have started take their shares first.
 - **No change to the saved data** lets:
   - anyone make, change or take back another's promise, except that it goes when its need is removed;
   - a promise be made, changed or taken back from its day's saved start on, or change once it's marked as not coming, or drop below what has arrived;
-  - anyone but a teacher change days, needs, families, arrivals or someone else's name;
+  - anyone but a teacher change days, needs, families, arrivals, the cupboard or someone else's name, or pack up;
   - a need be renamed while it's promised, or move to another day;
   - a need outlive its day, or a promise its need;
   - someone be put in a family under a second spelling of its name. Which spellings are of one name is only tested, and a misspelling makes a new family.
@@ -52,18 +60,21 @@ Each of these is about a function that's given the server's figures. That the vi
 - That the calls for teachers refuse everyone else, and that no other call shows a parent who failed. Scenes are played twice with a different failure, and everything that an onlooker can get from the server has to be the same. The onlookers are in the same family, in another and in none, and the promises are equal and unequal. Only one of these scenes gets as far as choosing a password by a mailed link.
 - That the emails go, when, and in what words. Random runs of moves are compared with whom the board is counting on, and news of a move is tried with a restart and a relay that's down.
 - The order of every list but the board.
+- What the Cupboard page shows, adding, recounting and removing things, what goes back when a day is moved, and how many promises the packing form says aren't ticked off. Counts and shares are compared with a plain model through random runs of a teacher's changes, as the hours pass.
 - The whole way from what people do to what the board says, against a plain model, through random promises, ticks and changes of family.
 - Screens that are out of date, people acting at once, lost replies, crashes, past dates and strangers.
 - That each of a teacher's controls for a promise changes just what it says, and that the family dialog names the relatives whom saving would give someone.
 - What each screen draws, including what the rest of a parent's family is said to be bringing, and that someone in no family is told that their promise isn't counted.
 - That the message for parents asks only families that could do what it's for.
 
+These are checked on every change, and aren't proved: that a day which has started takes its shares before anything can alter them; that what a need took, and its name, stay as they are unless its day moves to a start that's still to come; that a packed-up day isn't moved or packed up again; and that no thing is listed twice.
+
 That no arrival outlives its promise is checked on every change, and isn't proved, since the saved type allows a tick of nothing, which no code saves. The proof about what a promise would do relies on it.
 
 ## Reading the code
-Start with share/supply.stet, which has the idea. src/state.stet has the saved data and its rules, and src/access.stet says who may see what. src/facts.stet says what the saved rows mean, for the claims to compare with, and privacy.stet, previews.stet and sums.stet have only proofs. The other files in src/ export what the screens in site/src/ call, and site/src/answers.stet has what the page works out for itself. `stet test` runs the tests, which are in the .tests files.
+Start with share/supply.stet, which has the idea. src/state.stet has the saved data and its rules, and src/access.stet says who may see what. src/shares.stet shares out the cupboard. src/facts.stet says what the saved rows mean, for the claims to compare with, and privacy.stet, previews.stet and sums.stet have only proofs. The other files in src/ export what the screens in site/src/ call, and site/src/answers.stet has what the page works out for itself. `stet test` runs the tests, which are in the .tests files.
 
-The page uses Stet's look, data tables, dialogs, menus, tabs, toasts, combobox and icons. It leaves out tooltips, since most parents will be on phones, so the meter has a key instead. A parent's list for a day is a plain list, since it's a few lines with nothing to sort.
+The page uses Stet's look, data tables, dialogs, menus, tabs, toasts, combobox and icons. It leaves out tooltips, since most parents will be on phones, so the meter has a key instead. A parent's list for a day is a plain list, since it's a few lines with nothing to sort, and so are the days to pack up, which are links in one order.
 
 ## Putting it online
 Stet's pages are experimental, and `stet doc KNOWN.pages` lists their known bugs.
