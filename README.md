@@ -27,7 +27,7 @@ Nothing runs at a day's start. Its shares are saved as taken at the next change 
 - **A thing's shares never add up to more than its count.**
 - **When days take their shares,** each need takes just its own, and each count drops by just what was taken. That a day which is moved to a past start takes them as they stood is only tested.
 - **Removing a need** adds just what else was here for it to that thing's count, up to 999, if its day hasn't taken its shares, and otherwise leaves the cupboard alone.
-- **A day is only packed up from its start on, and if it hasn't been already,** and it's then over. The number that the form offers is what's here less what was wanted, from 0 to 999. That a good form is accepted, and that its numbers are the ones put in, is only tested.
+- **A day is only packed up from its start on, and if it hasn't been already,** and it's then over. The number that's worked out for a need to offer is what's here less what was wanted, from 0 to 999. That the form shows it, that a good form is accepted, and that its numbers are the ones put in, is only tested.
 
 ### That only a teacher sees who failed
 - **A parent's board shows nothing of other people's promises but each coming need's totals,** with their own family and without it, and its share of the cupboard. Their own list, their account and any refusal of a promise show nothing of them at all.
