@@ -3,17 +3,15 @@
 ## Open questions
 Each has the answer that the app gives today.
 
-- **What does a day take if it's moved to a start that has passed?** The shares that it had just before the move, so it takes nothing from a day that it has jumped ahead of. A day that's posted with such a start takes nothing, and nor does a need that's added once filming has started.
-- **What if a thing was removed from the cupboard, and a day that took some is moved to a start that's still to come?** The thing is listed again, under the need's name, with what goes back.
-- **What does a packed-up day show, if the cupboard stopped at 999?** The numbers that the teacher entered, under the names that the needs had then.
-- **Can a slip in packing up be undone?** No. The teacher can recount the cupboard, but the day stays over and can't be moved.
+- **Can packing up be undone if the cupboard now has fewer of something than it added?** No, whether a later day took them, or the thing was recounted or removed. Taking out just what's left would let the rest count for two days, or be put back twice (rule 10). The refusal names the thing, and the undo works once its count is high enough again.
+- **What about a day that was packed up before there was an undo?** Neither what it added nor its midnight was saved. The numbers that were entered come out, even if a count had stopped at 999. Its midnight is counted on from its start, so it's out by as much as the clocks change in between.
 
 ## Rules that must always hold
 ### Who may see and do what
 - **A visitor** can sign in or ask to join, and sees nothing else.
 - **Someone who has joined** sees nothing of the club until a teacher puts them in a family.
 - **A parent** sees the board, their own promises and what became of them, and how much the rest of their family has still to bring for a coming day. They make, change and take back their own promises, until filming starts.
-- **A teacher** posts filming days and their needs, ticks off what arrives, puts people in families, keeps the cupboard, packs up, and sees every promise. A teacher who is in a family can promise too.
+- **A teacher** posts filming days and their needs, ticks off what arrives, puts people in families, keeps the cupboard, packs up or undoes that, and sees every promise. A teacher who is in a family can promise too.
 
 ### The rules
 1. A need is **safe** only if what's here, with its share of the cupboard, and what's promised would still be enough without everything that any one family has yet to bring. Otherwise it's **covered** if there's enough with every promise kept, and **short** if there isn't.
@@ -26,7 +24,8 @@ Each has the answer that the app gives today.
 8. A promise stays a promise of the same thing: a need can't be renamed while anyone has promised it.
 9. Every parent whom the board is counting on is emailed when their day moves, and the email shows nobody else's promise.
 10. Nothing from the cupboard counts for two days at once: a thing's shares never add up to more than its count, and nothing is put back twice.
-11. Only a teacher sees the Cupboard page, changes a count or packs up.
+11. Only a teacher sees the Cupboard page, changes a count, packs up or undoes packing up.
+12. Undoing packing up changes no promise and no tick, and sends no email.
 
 ## Other rules that a user would notice
 ### Days
@@ -54,14 +53,18 @@ Each has the answer that the app gives today.
 - A need's share is what it lacks, as far as the count goes: what's wanted, less "Already at school" and what's been ticked off. Promises don't lower it. Shares follow every change at once, so a sooner day can take from a later one.
 - A share counts as here everywhere, and posters and the teacher's list say so, as in "10 here (4 from the cupboard)". Sharing changes no promise and sends no email.
 - When filming starts, or a day is given a start that has passed, its shares leave the cupboard as they stood, and the counts drop. They stay with their needs whatever is recounted, edited or ticked off later, and a need that took any can't be renamed. Days that had started before there was a cupboard took nothing.
-- If such a day is moved to a start that's still to come, what it took goes back in and is shared afresh.
+- A day that's moved to a start that has passed takes the shares that it had just before, and nothing from a day that it has jumped ahead of. A day that's posted with such a start takes nothing, and nor does a need that's added once filming has started.
+- If a day that has started is moved to a start that's still to come, what it took goes back in and is shared afresh. A thing that had been removed is listed again, under the need's name.
 - Removing a need or a day before its start frees its share, and puts whatever else was here for it into the cupboard. From the start on, it puts nothing back, even if the day is moved later. The dialog says which.
 
 ### Packing up
-- From its start on, a teacher can pack up a day, once. The form asks how many of each need are left, from 0 to 999, and offers what's here less what was wanted, within those limits.
+- From its start on, a teacher can pack up a day that isn't packed up. The form asks how many of each need are left, from 0 to 999, and offers what's here less what was wanted, within those limits.
 - The form says how many promises aren't fully ticked off. That includes those that are marked as not coming, or are from someone in no family.
 - Saving adds the leftovers to the cupboard, making an entry for any new name with more than 0, and ends the day at once.
-- A packed-up day shows what was put away, and can't be moved. It can still be renamed, copied and ticked off, and none of that touches the cupboard.
+- A packed-up day shows the numbers that were entered, even if a count stopped at 999, under the names that the needs had then. It can't be moved. It can still be renamed, copied and ticked off, and none of that touches the cupboard.
+- "Undo packing up" asks first, and says what will come out of the cupboard. That's what the packing added, which is less than was entered if a count stopped at 999. A thing that's left at 0 stays listed, and later days' shares follow at once.
+- The day is then one that has started and isn't packed up. It keeps what it took, its promises stay closed, and it can be moved or packed up afresh. Until its midnight it's back on the board, and its promises count again. After that it stays over.
+- An undo is for the packing that the teacher was asked about. It's refused if that has been undone since, even if the day was packed up again with the same numbers. A refused undo says why, and changes nothing.
 
 ### Promises
 - Taking a promise back before filming starts is no failure, and nothing is kept of it.
