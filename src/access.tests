@@ -11,7 +11,7 @@ import ./days { day_details, post_day }
 import ./families { parent }
 import ./main { play }
 import ./needs { NeedDetails, post_need }
-import ./packing { Sheet, pack, save_sheet }
+import ./packing { Sheet, Undo, pack, save_sheet, send_undo, unpack }
 import ./people { invited }
 import ./promises { Club, club, poster_of, promise }
 import ./reset
@@ -75,6 +75,8 @@ test "a parent can't tell which family failed to bring something" with scenarios
 
     promise(cy, clay, 4)
     expect post_day(cy, "2027-03-12") fails e and e.kind is :forbidden
+    undo = Undo { day_id: friday, receipt_id: "", comes_out: [] }
+    expect send_undo(cy, undo) fails e and e.kind is :forbidden
 
     // The test can't make up a mailed code.
     since = checkpoint()
@@ -190,7 +192,10 @@ fn set_up_users(name: Str) -> Customer {
   _ = teacher.send(Server.needs.change(clay, fewer))
   stock(teacher, "Wire for {name}", 5)
   recount_as(teacher, "Wire for {name}", 4)
-  pack(teacher, teacher.send(Server.days.add("UTC", day_details("2027-03-01", at: "08:00"))), [])
+  this_morning = teacher.send(Server.days.add("UTC", day_details("2027-03-01", at: "08:00")))
+  pack(teacher, this_morning, [])
+  unpack(teacher, this_morning)
+  pack(teacher, this_morning, [])
   teacher.send(Server.people.invite("new-{name}", "new-{name}@example.com", none, :parent))
   Customer {
     people: [user],

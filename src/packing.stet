@@ -1,13 +1,14 @@
-// Packing up a day, which puts its leftovers in the cupboard and ends it. Only teachers can call
-// these.
+// Packing up a day, which puts its leftovers in the cupboard and ends it, and undoing that. Only
+// teachers can call these.
 import calls { Seen }
 import time
-import server/backend { Now, Staff }
+import server/backend { Now, Staff, Tx }
+import ../share/spelling
 import ../share/supply { Count }
 import ./access { Viewer }
 import ./facts
 import ./shares { Shares }
-import ./state { Day, Need, State, Thing }
+import ./state { Day, Need, Receipt, State, Thing }
 import ./tallies
 
 pub data Amount { name: Text, count: Count }
@@ -18,7 +19,10 @@ pub data Question { key need_id: Text, name: Text, offered: Count }
 // The form, as a teacher saw it. `unticked` is how many promises aren't fully ticked off.
 pub data Sheet { day_id: Text, questions: List<Question>, unticked: Int }
 
-pub type Packing = too_early | open(Sheet) | done(put_away: List<Amount>)
+// An undo, as a teacher was asked about it. `receipt_id` tells one packing of a day from the next.
+pub data Undo { day_id: Text, receipt_id: Text, comes_out: List<Amount> }
+
+pub type Packing = too_early | open(Sheet) | done(put_away: List<Amount>, undo: Undo)
 
 // A day that has started, and what it took from the cupboard.
 pub data UnpackedDay { key id: Text, title: Text, date: time.Date, took: List<Amount> }
@@ -50,8 +54,8 @@ export query of_day(staff: Staff, db: State, now: Now, day_id: Text) -> Packing 
 }
 
 fn packing(db: State, teacher: Viewer, day_id: Text, now: Moment) -> Packing {
-  if db.stages.get(day_id) is some(:packed_up(things)) {
-    return :done(things.map(thing => Amount { name: thing.name, count: thing.count }))
+  if db.receipt(day_id) is some(receipt) {
+    return :done(amounts(receipt.put_away), Undo(day_id, receipt))
   }
 
   if not db.day(day_id).has_started(now) { return :too_early }
@@ -61,6 +65,14 @@ fn packing(db: State, teacher: Viewer, day_id: Text, now: Moment) -> Packing {
     questions: its_needs.map(((id, need)) => question(db, shared, id, need)),
     unticked: its_needs.sum(((id, _)) => unticked(db, teacher, id)),
   })
+}
+
+fn amounts(things: [Thing]) -> List<Amount> {
+  things.map(thing => Amount { name: thing.name, count: thing.count })
+}
+
+fn Undo.new(day_id: Str, receipt: Receipt) -> Undo {
+  Undo { day_id, receipt_id: receipt.id, comes_out: amounts(receipt.added) }
 }
 
 fn question(db: State, shared: Shares, need_id: Str, need: Need) -> Question {
@@ -84,38 +96,71 @@ pub data Answer { count: Count }
 export mutation pack_up(
   staff: Staff,
   edit db: State,
-  now: Now,
+  edit tx: Tx,
   seen: Seen<Sheet>,
   left: List<Answer>,
 ) {
   spec id = seen.value.day_id
 
-  // A day is packed up at most once, from its start on, and is then over.
+  // A day is only packed up from its start on, and if it isn't already. It's then over.
   claim if succeeds {
     not (old db).is_packed_up(id)
-      and not facts.is_open(old db, id, now)
+      and not facts.is_open(old db, id, tx.now)
       and db.is_packed_up(id)
-      and not facts.is_coming(db, id, now)
+      and not facts.is_coming(db, id, tx.now)
   }
 
-  shares.catch_up(edit db, now)
+  shares.catch_up(edit db, tx.now)
   day_id = seen.value.day_id
-  match packing(db, access.teacher(db, staff), day_id, now) {
+  match packing(db, access.teacher(db, staff), day_id, tx.now) {
     :too_early => fail calls.invalid("Filming hasn't started, so there's nothing to pack up yet.")
-    :done(_) => fail calls.invalid("This day has already been packed up.")
+    :done(_, _) => fail calls.invalid("This day has already been packed up.")
     :open(sheet) => seen.check_unchanged(sheet)
   }
 
   its_needs = db.needs_of(day_id)
   if left.size != its_needs.size { fail calls.invalid("Say how many of each need are left.") }
-  var put_away = List<Thing>()
+  var put_away = List<Thing>(), added = List<Thing>()
   for i, (_, need) in its_needs {
     if left[i].count == 0 { continue }
-    shares.put_in(edit db, need.name, left[i].count)
+    fits = min(left[i].count, 999 - db.count_of(spelling.key(need.name)))
+    shares.put_in(edit db, need.name, fits)
+    if fits > 0 { added.push(Thing { name: need.name, count: fits }) }
     put_away.push(Thing { name: need.name, count: left[i].count })
   }
 
   day = db.day(day_id)
-  db.days.put(day_id, Day { ..day, ends_at: min(day.ends_at, now) })
-  db.stages.put(day_id, :packed_up(put_away))
+  db.days.put(day_id, Day { ..day, ends_at: min(day.ends_at, tx.now) })
+  receipt = Receipt { id: tx.new_id(), put_away, added, midnight: day.ends_at }
+  db.stages.put(day_id, :packed_up_with(receipt))
+}
+
+// Leaves the day as one that has started and isn't packed up.
+export mutation undo(_: Staff, edit db: State, now: Now, seen: Seen<Undo>) {
+  shares.catch_up(edit db, now)
+  day_id = seen.value.day_id
+  day = db.day(day_id)
+  receipt = db.receipt(day_id) else fail calls.invalid("Packing up has already been undone.")
+  seen.check_unchanged(
+    Undo(day_id, receipt),
+    "This day has been packed up again since then, so nothing was undone. Check what was put away.",
+  )
+  take_out(edit db, receipt.added)
+  db.days.put(day_id, Day { ..day, ends_at: receipt.midnight })
+  db.stages.put(day_id, :started)
+}
+
+// Taking out just what's there wouldn't do. A later day may have the rest, which would then count
+// for both days, or be put back a second time.
+fn take_out(edit db: State, things: [Thing]) {
+  for thing in things {
+    key = spelling.key(thing.name)
+    if db.count_of(key) < thing.count {
+      fail calls.invalid(
+        "Packing up can't be undone, since it added {thing.name} × {thing.count} and the cupboard now has {db.count_of(key)}. A later day may have taken the rest. If that count is wrong, correct it first."
+      )
+    }
+
+    _ = db.cupboard.update(key, listed => { listed.count -= thing.count })
+  }
 }

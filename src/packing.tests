@@ -1,13 +1,14 @@
 import tasks
 import test_tabs { css }
-import server/scenarios { TestClient, anonymous, kill, start }
+import server/scenarios { TestClient, anonymous, checkpoint, kill, start, wait }
 import ./arrivals { tick }
-import ./cupboard { counts, stock }
+import ./cupboard { counts, recount_as, shelf_of, stock }
 import ./days { change_day, day_details }
 import ./main { play }
 import ./needs { NeedDetails, first_need, post_need }
 import ./promises { promise, tally_of, wait_until }
-import ./shares { Term, edit_first_need, term }
+import ./reminders { last_mail, lists_sent }
+import ./shares { Term, edit_first_need, shares_for, term }
 import ./board
 
 with scenarios
@@ -26,6 +27,19 @@ pub fn save_sheet(teacher: TestClient, sheet: Sheet, left: [Count]) {
 pub fn pack(teacher: TestClient, day_id: Str, left: [Count]) {
   save_sheet(teacher, sheet_of(teacher, day_id), left)
 }
+
+pub fn undo_of(teacher: TestClient, day_id: Str) -> Undo {
+  :done(_, offered) = teacher.send(Server.packing.of_day(day_id)) else panic("it isn't packed up")
+  offered
+}
+
+pub fn send_undo(teacher: TestClient, seen: Undo) {
+  teacher.send(Server.packing.undo(Seen.of(seen)))
+}
+
+pub fn unpack(teacher: TestClient, day_id: Str) { send_undo(teacher, undo_of(teacher, day_id)) }
+
+fn clay(count: Count) -> Amount { Amount { name: "Clay", count } }
 
 test "spares are packed up once, from the start on, and count for the next day" {
   play(() => {
@@ -111,7 +125,8 @@ test "renaming, copying, editing or removing a packed-up day leaves the cupboard
     copied = teacher.send(Server.days.add("UTC", day_details("2027-03-19"), first))
     edit_first_need(teacher, first, NeedDetails { name: "Dough", wanted: 1, in_stock: 30 })
     expect teacher.send(Server.packing.of_day(copied)) is :too_early
-    expect teacher.send(Server.packing.of_day(first)) == :done([Amount { name: "Clay", count: 8 }])
+    expect teacher.send(Server.packing.of_day(first)) is :done(put_away, _)
+      and put_away == [clay(8)]
     teacher.send(Server.days.remove(Seen.of(teacher.send(Server.days.one(first)))))
     expect counts(teacher) == "Clay 8"
   })
@@ -165,6 +180,212 @@ test "leftovers are put away once, even if the server crashes or its disk fails"
     kill()
     start([])
     expect counts(teacher) == "Clay 9"
+  })
+}
+
+// ## Undoing
+
+fn is_on_board(person: TestClient, day_id: Str) -> Bool {
+  person.send(Server.board.wanted()).days.any(day => day.id == day_id)
+}
+
+fn failures(teacher: TestClient) -> List<(Text, Int)> {
+  teacher.send(Server.arrivals.not_brought()).map(it => (it.parent, Int(it.not_brought)))
+}
+
+test "undoing takes the leftovers back out, and the day can be packed up afresh" {
+  play(() => {
+    Term { teacher, ann, bo, cy, first, first_clay, second_clay, .. } = term()
+    for (name, person) in [("ann", ann), ("bo", bo), ("cy", cy)] {
+      promise(person, first_clay, 6)
+      tick(teacher, first, name, 6)
+    }
+
+    wait_until("2027-03-05T17:00:00")
+    lines = teacher.send(Server.arrivals.of_day(first))
+    pack(teacher, first, [60])
+    expect tally_of(ann, second_clay).status() is :safe
+
+    unpack(teacher, first)
+    expect counts(teacher) == "Clay 0" and tally_of(ann, second_clay).in_hand == 0
+    expect tally_of(ann, second_clay).status() is :short and tally_of(ann, first_clay).in_hand == 18
+    expect teacher.send(Server.packing.unpacked()).map(it => it.id) == [first]
+    expect teacher.send(Server.arrivals.of_day(first)) == lines
+
+    expect sheet_of(teacher, first).questions[0].offered == 6
+    pack(teacher, first, [6])
+    expect counts(teacher) == "Clay 6" and tally_of(ann, second_clay).in_hand == 6
+  })
+}
+
+// The cupboard had 15, and Ann's 4 weren't ticked off. It's 3:10 pm, five minutes after the slip.
+fn packed_too_soon() -> Term {
+  scene = term()
+  stock(scene.teacher, "Clay", 15)
+  promise(scene.ann, scene.first_clay, 4)
+  wait_until("2027-03-05T15:05:00")
+  pack(scene.teacher, scene.first, [12])
+  wait_until("2027-03-05T15:10:00")
+  scene
+}
+
+test "an undone day is back on the board until midnight, with its promises closed and no email" {
+  play(() => {
+    Term { teacher, ann, first, first_clay, .. } = packed_too_soon()
+    expect counts(teacher) == "Clay 15" and failures(teacher) == [("ann", 4)]
+
+    since = checkpoint()
+    unpack(teacher, first)
+    expect counts(teacher) == "Clay 3" and failures(teacher).is_empty()
+    tally = tally_of(ann, first_clay)
+    expect tally.in_hand == 12 and tally.from_cupboard == 12 and tally.promised == 4
+    expect promise(ann, first_clay, 5) fails e and e.message.contains("promises are closed")
+
+    wait_until("2027-03-05T23:59:59")
+    expect is_on_board(ann, first) and failures(teacher).is_empty()
+    wait_until("2027-03-06T00:00:00")
+    expect not is_on_board(ann, first) and failures(teacher) == [("ann", 4)]
+    expect lists_sent(since, "ann").is_empty()
+  })
+}
+
+test "an undone day can be moved, which puts back just what it took" {
+  play(() => {
+    Term { teacher, first, second, .. } = packed_too_soon()
+    since = checkpoint()
+    unpack(teacher, first)
+    wait_until("2027-03-05T15:15:00")
+    change_day(teacher, first, day_details("2027-03-19"))
+    expect counts(teacher) == "Clay 15" and shares_for(teacher, [second, first]) == [12, 3]
+    wait(1m)
+    expect lists_sent(since, "ann") == ["- Clay × 4"]
+    expect last_mail(since, "ann").contains("March 19")
+  })
+}
+
+test "an undo after midnight, a restart and a recount leaves the day over" {
+  play(() => {
+    Term { teacher, ann, first, second, first_clay, .. } = term()
+    promise(ann, first_clay, 4)
+    wait_until("2027-03-05T17:00:00")
+    pack(teacher, first, [5])
+    wait_until("2027-03-06T10:00:00")
+    kill()
+    start([])
+    recount_as(teacher, "Clay", 9)
+    unpack(teacher, first)
+    expect counts(teacher) == "Clay 4" and shares_for(teacher, [second]) == [4]
+    expect not is_on_board(ann, first) and failures(teacher) == [("ann", 4)]
+  })
+}
+
+test "an undone day ends at its own midnight, even where the clocks have changed since its start" {
+  play(() => {
+    Term { teacher, ann, first, .. } = term()
+    change_day(teacher, first, day_details("2027-03-14", at: "01:00"), "America/New_York")
+    wait_until("2027-03-14T12:00:00")
+    for _ in 0..2 {
+      pack(teacher, first, [0])
+      unpack(teacher, first)
+    }
+
+    wait_until("2027-03-15T03:59:59")
+    expect is_on_board(ann, first)
+    wait_until("2027-03-15T04:00:00")
+    expect not is_on_board(ann, first)
+  })
+}
+
+test "only what fitted under 999 comes out, and a thing that gained nothing is left alone" {
+  play(() => {
+    Term { teacher, first, .. } = term()
+    stock(teacher, "Clay", 999)
+    _ = post_need(teacher, first, "Wire", 4, in_stock: 4)
+    stock(teacher, "Wire", 999)
+    wait_until("2027-03-05T17:00:00")
+    pack(teacher, first, [20, 3])
+    expect counts(teacher) == "Clay 999, Wire 999"
+      and undo_of(teacher, first).comes_out == [clay(12)]
+    teacher.send(Server.cupboard.remove(Seen.of(shelf_of(teacher, "Wire"))))
+    unpack(teacher, first)
+    expect counts(teacher) == "Clay 987"
+  })
+}
+
+test "what was added comes out, though its need has since been renamed or removed" {
+  play(() => {
+    Term { teacher, first, .. } = term()
+    wait_until("2027-03-05T17:00:00")
+    stock(teacher, "CLAY", 1)
+    stock(teacher, "Dough", 9)
+    pack(teacher, first, [8])
+    edit_first_need(teacher, first, NeedDetails { name: "Dough", wanted: 1 })
+    if each(false, true) {
+      teacher.send(Server.needs.remove(Seen.of(first_need(teacher, first))))
+    }
+
+    unpack(teacher, first)
+    expect counts(teacher) == "CLAY 1, Dough 9"
+  })
+}
+
+test "an undo is refused once a later day has taken the leftovers, until they're back" {
+  play(() => {
+    Term { teacher, first, second, .. } = term()
+    wait_until("2027-03-05T17:00:00")
+    pack(teacher, first, [14])
+    seen = undo_of(teacher, first)
+    wait_until("2027-03-12T15:00:00")
+    expect send_undo(teacher, seen) fails e
+      and e.message.contains("it added Clay × 14 and the cupboard now has 2.")
+    expect counts(teacher) == "Clay 2" and shares_for(teacher, [second]) == [12]
+
+    change_day(teacher, second, day_details("2027-03-19"))
+    send_undo(teacher, seen)
+    expect counts(teacher) == "Clay 0" and shares_for(teacher, [second]) == [0]
+  })
+}
+
+test "nothing comes out if one thing has been recounted too low, or removed" {
+  play(() => {
+    Term { teacher, first, .. } = term()
+    _ = post_need(teacher, first, "Wire", 4)
+    wait_until("2027-03-05T17:00:00")
+    pack(teacher, first, [6, 3])
+    recount_as(teacher, "Wire", 2)
+    if each(false, true) {
+      teacher.send(Server.cupboard.remove(Seen.of(shelf_of(teacher, "Wire"))))
+    }
+
+    (listed, packed) = (counts(teacher), teacher.send(Server.packing.of_day(first)))
+    expect unpack(teacher, first) fails e and e.message.contains("it added Wire × 3")
+    expect counts(teacher) == listed and teacher.send(Server.packing.of_day(first)) == packed
+    expect not is_on_board(teacher, first)
+  })
+}
+
+test "an undo is refused if it's out of date or isn't a teacher's" {
+  play(() => {
+    Term { teacher, ann, first, .. } = term()
+    wait_until("2027-03-05T17:00:00")
+    stock(teacher, "Clay", 10)
+    pack(teacher, first, [6])
+    seen = undo_of(teacher, first)
+    send_undo(teacher, seen)
+    expect send_undo(teacher, seen) fails e and e.message == "Packing up has already been undone."
+
+    again: Count = each(2, 6)
+    pack(teacher, first, [again])
+    expect send_undo(teacher, seen) fails e and e.message.contains("packed up again")
+    latest = undo_of(teacher, first)
+    expect send_undo(teacher, Undo { ..latest, comes_out: [] }) fails e
+      and e.code == "changed_elsewhere"
+    expect send_undo(ann, latest) fails e and e.kind is :forbidden
+    expect send_undo(anonymous(), latest) fails e and e.kind is :signed_out
+    expect counts(teacher) == "Clay {10 + again}" and undo_of(teacher, first) == latest
+
+    teacher.send(Server.days.remove(Seen.of(teacher.send(Server.days.one(first)))))
+    expect send_undo(teacher, latest) fails e and e.message.contains("has been removed")
   })
 }
 

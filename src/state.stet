@@ -73,8 +73,15 @@ pub data Arrival { count: Count = 0, is_missed: Bool = false }
 // So many of something, in the cupboard or on their way there.
 pub data Thing { name: ThingName, count: Count }
 
+// What one packing up did. `put_away` is as it was entered, and `added` has less if a count stopped
+// at 999. `midnight` is when the day would otherwise have ended.
+pub data Receipt { id: Text, put_away: List<Thing>, added: List<Thing>, midnight: Moment }
+
 // What has become of a day whose shares have left the cupboard.
-pub type Stage = started | packed_up(put_away: List<Thing>)
+pub type Stage =
+  | started
+  | packed_up(put_away: List<Thing>)  // Only earlier releases saved this.
+  | packed_up_with(Receipt)
 
 // A need's id, and the id of the parent who promised it.
 pub type PromiseKey = (Text, Text)
@@ -115,7 +122,23 @@ pub fn State.need(self, id: Str) -> Need {
   @needs.get(id) else fail calls.not_found("That's no longer needed.")
 }
 
-pub fn State.is_packed_up(self, day_id: Str) -> Bool { @stages.get(day_id) is some(:packed_up(_)) }
+pub fn State.is_packed_up(self, day_id: Str) -> Bool {
+  @stages.get(day_id) is some(:packed_up(_) | :packed_up_with(_))
+}
+
+// Returns none unless the day is packed up.
+pub fn State.receipt(self, day_id: Str) -> Receipt? {
+  match try @stages.get(day_id) {
+    :started => none
+    :packed_up_with(receipt) => receipt
+    :packed_up(put_away) => {
+      // The day's time zone wasn't saved, so its midnight is counted on from its start.
+      day = try @days.get(day_id)
+      midnight = day.starts_at + (24h - Duration.from_ms(day.start.ms_since_midnight()))
+      Receipt { id: "", put_away, added: put_away, midnight: max(day.ends_at, midnight) }
+    }
+  }
+}
 
 // `name` is a `spelling.key`.
 pub fn State.count_of(self, name: Str) -> Count { @cupboard.get(name)?.count else 0 }
@@ -193,6 +216,14 @@ pub fn State.has_usual_spelling(self, user_id: Str) -> Bool {
 
   everyone.any(((id, other)) => id != user_id and other == name)
     or everyone.all(((id, other)) => id == user_id or spelling.key(other) != key)
+}
+
+// Whether a day that was packed up still ends when it did, or at its midnight if that's been
+// undone.
+fn keeps_its_end(before: State, after: State, day_id: Str) -> Bool {
+  (some(receipt), some(day)) = (before.receipt(day_id), after.days.get(day_id)) else return true
+  day.ends_at
+    == if after.is_packed_up(day_id) { before.days.get(day_id)?.ends_at } else { receipt.midnight }
 }
 
 pub const database = saved_state.Database<State>.new()
@@ -327,14 +358,19 @@ pub State is saved_state.Stored {
 
     stays_packed = stages.all_changes(
       before.stages,
-      (id, _, _) => not before.is_packed_up(id) or not days.has(id),
+      (id, _, _) => not before.is_packed_up(id) or not after.is_packed_up(id),
     )
       and days.all_changes(before.days, (id, old_day, new_day) => {
         (some(was), some(day)) = (old_day, new_day) else return true
-        not before.is_packed_up(id) or day == Day { ..was, title: day.title }
+        not before.is_packed_up(id) or day == Day { ..was, title: day.title, ends_at: day.ends_at }
       })
+      and days.all_changes(before.days, (id, _, _) => keeps_its_end(before, after, id))
+      and stages.all_changes(before.stages, (id, _, _) => keeps_its_end(before, after, id))
 
-    tx.guard_rule("a packed-up day isn't moved, or packed up again", stays_packed)
+    tx.guard_rule(
+      "a packed-up day isn't moved or packed up again, until that's undone",
+      stays_packed,
+    )
   }
 
   // These are also tested on the rows that a release starts with.

@@ -186,7 +186,9 @@ test "what a need took stays with it, unless its day moves to a start that's to 
   })
 }
 
-test "a packed-up day isn't moved, or packed up again" {
+const fridays_receipt = Receipt { id: "first", put_away: [], added: [], midnight: friday.ends_at }
+
+test "a packed-up day isn't moved or packed up again, until that's undone" {
   var packed = filming_state()
   packed.stages.put("friday", :packed_up([]))
   now = friday.starts_at
@@ -201,8 +203,51 @@ test "a packed-up day isn't moved, or packed up again" {
     starts_at: now - 1h,
   }))
 
-  again = each(Stage.started, Stage.packed_up([Thing { name: "Wire", count: 1 }]))
+  again =
+    each(Stage.packed_up([Thing { name: "Wire", count: 1 }]), Stage.packed_up_with(fridays_receipt))
   expect not is_allowed("teacher", now, packed, db => db.stages.put("friday", again))
+}
+
+// Friday was packed up as it started.
+fn packed_state(stage: Stage) -> State {
+  var packed = filming_state()
+  packed.days.put("friday", Day { ..friday, ends_at: friday.starts_at })
+  packed.stages.put("friday", stage)
+  packed
+}
+
+fn may_undo_as(user_id: Str, day: Day, stage: Stage? = none) -> Bool {
+  packed = packed_state(:packed_up_with(fridays_receipt))
+  is_allowed(user_id, friday.starts_at, packed, db => {
+    db.days.put("friday", day)
+    if stage is some(changed) { db.stages.put("friday", changed) }
+  })
+}
+
+test "only a teacher undoes packing up, which gives the day its midnight and doesn't move it" {
+  expect may_undo_as("teacher", friday, Stage.started)
+  expect not may_undo_as("ann", friday, Stage.started)
+  expect not may_undo_as("teacher", friday)
+  wrong_end = each(friday.starts_at, friday.ends_at + 1h)
+  expect not may_undo_as("teacher", Day { ..friday, ends_at: wrong_end }, Stage.started)
+  expect not may_undo_as(
+    "teacher",
+    Day { ..friday, starts_at: friday.starts_at - 1h },
+    Stage.started,
+  )
+}
+
+test "a day that was packed up with no receipt added what was entered, and has its midnight" {
+  wire = Thing { name: "Wire", count: 2 }
+  var packed = packed_state(:packed_up([wire]))
+  expect packed.receipt("friday")
+    == Receipt { id: "", put_away: [wire], added: [wire], midnight: friday.ends_at }
+
+  // This one starts at 9:30 am in New York.
+  start = time.TimeOfDay { hour: 9, minute: 30, second: 0, ms: 0 }
+  starts_at = friday.starts_at - 30m
+  packed.days.put("friday", Day { ..friday, start, starts_at, ends_at: starts_at + 1h })
+  expect packed.receipt("friday")?.midnight == friday.ends_at + 5h
 }
 
 test "what was taken goes with its need, and a stage with its day" {

@@ -32,7 +32,7 @@ view DayScreen(id: Text, edit tab: DayTab = :supplies) at "/days/{id}" in Shell 
   <title>{@day.details.title}</title>
   <div class="row day-tools">
     <a class="back" href="/days"><Icon name={icons.arrow_left}/>"All days"</a>
-    <DayTools day={@day} lines={@lines} is_packed_up={@packing is :done(_)}/>
+    <DayTools day={@day} lines={@lines} is_packed_up={@packing is :done(_, _)}/>
   </div>
   <Verdict statuses={@day.statuses} is_over={@day.is_over}>
     <p class="muted occasion">

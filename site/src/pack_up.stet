@@ -15,7 +15,7 @@ pub view PackUp(packing: Packing) {
   match packing {
     :too_early => {}
     :open(sheet) => <Reminder sheet={sheet}/>
-    :done(put_away) => {
+    :done(put_away, _) => {
       <p class="card packing">"This day is packed up. Put away: {amounts_text(put_away)}."</p>
     }
   }
