@@ -1,5 +1,5 @@
 import tasks
-import test_tabs { css }
+import test_tabs { becomes_true, css }
 import server/scenarios { TestClient, anonymous, checkpoint, kill, start, wait }
 import ./arrivals { tick }
 import ./cupboard { counts, recount_as, shelf_of, stock }
@@ -406,12 +406,14 @@ test "a teacher packs up on the day's page, which then shows what was put away" 
     tab.click("Pack up")
     expect ["Clay", "Shoeboxes", "Wire"].map(name => tab.value(name)) == ["0", "3", "0"]
     expect tab.has_text(css("dialog"), "1 promise isn't fully ticked off")
+    expect tab.texts(css("dialog hgroup p"))
+      == ["Saving puts these in the cupboard and ends the day."]
     tab.type("Clay", "1000")
     tab.click("Save")
     expect tab.is_visible("Choose a number from 0 to 999.")
     tab.type("Clay", "7")
     tab.click("Save")
-    expect tab.texts(css(".packing"))
+    expect tab.texts(css(".packing p"))
       == ["This day is packed up. Put away: Clay × 7, Shoeboxes × 3."]
     expect tab.is_visible("Was there enough on Friday, Mar 5?") and tab.count(css("dialog")) == 0
     expect counts(teacher) == "Clay 7, Shoeboxes 3"
@@ -452,6 +454,81 @@ test "a number stays with its need if another is removed, and a second screen sa
     test_tabs.wait(30s)
     expect behind.screen().contains("Put away: Foil × 2, Wire × 3.")
     expect counts(teacher) == "Foil 2, Wire 3"
+  })
+}
+
+test "undoing asks first, and the day is then back on the board and to be packed up"
+    with test_tabs {
+  play(() => {
+    Term { teacher, ann, first, .. } = packed_too_soon()
+    tab = teacher.open_tab("/days/{first}")
+    tab.click("Undo packing up")
+    expect tab.has_text(css("dialog"), "Clay × 12 will come out of the cupboard.")
+    tab.click("Cancel")
+    expect counts(teacher) == "Clay 15"
+
+    tab.click("Undo packing up")
+    tab.click("Undo")
+    expect tab.is_visible("Enough for Friday, Mar 5?") and not tab.is_visible("Undo packing up")
+    expect ann.open_tab("/?day={first}").texts(css(".figures"))
+      == ["12 here (12 from the cupboard) · 4 promised"]
+    tab.visit("/cupboard")
+    expect tab.texts(css("td:nth-child(2)")) == ["3"]
+    expect tab.texts(css(".unpacked small")) == ["Took Clay × 12"]
+
+    tab.click("Friday, Mar 5 · The moon landing")
+    tab.click("Pack up")
+    expect tab.value("Clay") == "0"
+    tab.click("Save")
+    tab.click("Undo packing up")
+    expect tab.has_text(css("dialog"), "Nothing will come out of the cupboard.")
+  })
+}
+
+test "the dialog says what was added, and not what was entered, and a refusal says why"
+    with test_tabs {
+  play(() => {
+    Term { teacher, first, .. } = term()
+    stock(teacher, "Clay", 999)
+    wait_until("2027-03-05T17:00:00")
+    pack(teacher, first, [20])
+    tab = teacher.open_tab("/days/{first}")
+    expect tab.is_visible("This day is packed up. Put away: Clay × 20.")
+    tab.click("Undo packing up")
+    expect tab.has_text(css("dialog"), "Clay × 12 will come out of the cupboard.")
+    recount_as(teacher, "Clay", 11)
+    tab.click("Undo")
+    expect tab.screen().contains("it added Clay × 12 and the cupboard now has 11.")
+
+    recount_as(teacher, "Clay", 999)
+    tab.click("Undo")
+    expect tab.count(css("dialog")) == 0 and counts(teacher) == "Clay 987"
+  })
+}
+
+test "a dialog that was opened before the day was packed up afresh is refused" with test_tabs {
+  play(() => {
+    Term { teacher, first, .. } = term()
+    wait_until("2027-03-05T17:00:00")
+    pack(teacher, first, [6])
+    (tab, behind) =
+      (teacher.open_tab("/days/{first}"), teacher.open_tab("/days/{first}", browser: "phone"))
+    for screen in [tab, behind] { screen.click("Undo packing up") }
+    if each(false, true) { behind.set_network(:offline) }
+    tab.click("Undo")
+    test_tabs.wait(5s)
+    tab.click("Pack up")
+    tab.type("Clay", "2")
+    tab.click("Save")
+    test_tabs.wait(5s)
+
+    expect behind.has_text(css("dialog"), "Clay × 6 will come out")
+    behind.click("Undo")
+    behind.set_network(:ok)
+    expect becomes_true(30s, () => behind.screen().contains("packed up again"))
+    behind.click("Cancel")
+    expect becomes_true(30s, () => behind.is_visible("This day is packed up. Put away: Clay × 2."))
+    expect counts(teacher) == "Clay 2"
   })
 }
 

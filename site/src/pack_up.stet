@@ -1,8 +1,8 @@
-// Where a teacher packs up a day, and then sees what was put away.
-import calls
+// Where a teacher packs up a day, sees what was put away, and can undo that.
+import calls { Seen }
 import icons { Icon }
 import widgets/dialog
-import ../../src/packing { Amount, Packing, Sheet }
+import ../../src/packing { Amount, Packing, Sheet, Undo }
 import ./layout { Field }
 
 // Gives text such as "Clay × 6, Wire × 2", or "nothing".
@@ -12,13 +12,47 @@ pub fn amounts_text(amounts: [Amount]) -> Text {
 }
 
 pub view PackUp(packing: Packing) {
+  // Another screen may undo this packing and pack up afresh. The dialog keeps to the one that it
+  // asked about, and stays to say why that's refused.
+  var asked: Undo? = none
+
   match packing {
     :too_early => {}
     :open(sheet) => <Reminder sheet={sheet}/>
-    :done(put_away, _) => {
-      <p class="card packing">"This day is packed up. Put away: {amounts_text(put_away)}."</p>
+    :done(put_away, undo) => {
+      <div class="card row packing">
+        <p>"This day is packed up. Put away: {amounts_text(put_away)}."</p>
+        <button class="end" on.click={@asked = undo}>
+          <Icon name={icons.undo_2}/>"Undo packing up"
+        </button>
+      </div>
     }
   }
+  if @asked is some(asked) { <UndoForm undo={asked} on.close={@asked = none}/> }
+}
+
+view UndoForm(undo: Undo, on.close) {
+  live things = if undo.comes_out.is_empty() { "Nothing" } else { amounts_text(undo.comes_out) }
+
+  <dialog.AlertDialog aria-label="Undo packing up?" on.close={on.close()}>
+    <form
+      on.submit={
+        await Server.packing.undo(Seen.of(undo))
+        on.close()
+      }
+    >
+      <hgroup>
+        <h2>"Undo packing up?"</h2>
+        <p>
+          "{@things} will come out of the cupboard. The day can then be moved, or packed up afresh. Parents won't be emailed about it."
+        </p>
+      </hgroup>
+      <footer>
+        <button type="button" on.click={on.close()}>"Cancel"</button>
+        <button class="primary">"Undo"</button>
+      </footer>
+    </form>
+  </dialog.AlertDialog>
 }
 
 view Reminder(sheet: Sheet) {
@@ -44,9 +78,7 @@ view PackingForm(sheet: Sheet, on.close) {
     <form on.submit={await Server.packing.pack_up(@decision.seen, form)}>
       <hgroup>
         <h2>"How many are left?"</h2>
-        <p>
-          "Saving puts these in the cupboard and ends the day. It can't be packed up again, or moved."
-        </p>
+        <p>"Saving puts these in the cupboard and ends the day."</p>
       </hgroup>
       for row, question in sheet.questions {
         <Field
