@@ -81,6 +81,21 @@ test "the page shows each count, the days that it's set aside for, and how many 
   })
 }
 
+test "on a phone, a month stays on one line with its day" with test_tabs {
+  play(() => {
+    Club { teacher, .. } = club()
+    stock(teacher, "Clay", 6)
+    _ = teacher.send(Server.days.add("UTC", at_hour(8)))
+    tab = teacher.open_tab("/cupboard")
+    expect tab.texts(css(".month-and-day")) == ["Mar 5", "Mar 1"]
+    one_line = tab.bounding_boxes(css(".month-and-day"))[0].height
+    for width in 320..=430 by 10 {
+      tab.resize(width, 800)
+      expect tab.bounding_boxes(css(".month-and-day")).all(box => box.height < one_line * 1.5)
+    }
+  })
+}
+
 test "a count over 999 is refused, and so is a name that reads like one that's listed"
     with test_tabs {
   play(() => {

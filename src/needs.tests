@@ -63,6 +63,7 @@ test "the forms for a need suggest what's in the cupboard" with test_tabs {
 
     tab.click("Edit Modeling clay")
     expect tab.has_text(css("dialog"), "For things outside the cupboard")
+    expect tab.has_text(css("dialog"), "Already at school")
     tab.type("Name", "wi")
     tab.click("Wire")
     tab.click("Save")

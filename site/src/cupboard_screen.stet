@@ -6,7 +6,7 @@ import extra/data_table { DataTable }
 import widgets/dialog
 import ../../src/cupboard { Shelf }
 import ../../src/packing { UnpackedDay }
-import ./dates
+import ./dates { DayName }
 import ./layout { Field, Shell }
 import ./pack_up { amounts_text }
 
@@ -50,7 +50,7 @@ view Unpacked(days: [UnpackedDay]) {
       for day in days {
         <li>
           <div>
-            <a href="/days/{day.id}">"{dates.day_name(day.date)} · {day.title}"</a>
+            <a href="/days/{day.id}"><DayName date={day.date}/>" · {day.title}"</a>
             <small>"Took {amounts_text(day.took)}"</small>
           </div>
         </li>
@@ -84,7 +84,7 @@ view NewThingForm() {
 view SetAside(shelf: Shelf) {
   <div class="set-aside">
     for i, portion in shelf.set_aside key i {
-      <a href="/days/{portion.day_id}">"{portion.count} for {dates.day_name(portion.date)}"</a>
+      <a href="/days/{portion.day_id}">"{portion.count} for "<DayName date={portion.date}/></a>
     }
     if shelf.set_aside.is_empty() { <span class="muted">"No day"</span> }
   </div>

@@ -81,7 +81,7 @@ pub view NeedEditor(need: PostedNeed, on.close) {
       />
       <Field label="Number wanted" type="number" min="1" value={edit @draft.wanted} required/>
       <label>
-        "From the school"
+        "Already at school"
         <input type="number" min="0" value={edit @draft.in_stock} required/>
         <small>{in_stock_hint}</small>
       </label>

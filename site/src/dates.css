@@ -1,0 +1,1 @@
+.month-and-day { white-space: nowrap }
