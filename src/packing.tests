@@ -506,6 +506,20 @@ test "the dialog says what was added, and not what was entered, and a refusal sa
   })
 }
 
+test "the longest name fits in the dialog for undoing, on a phone" with test_tabs {
+  play(() => {
+    Term { teacher, first, .. } = term()
+    _ = post_need(teacher, first, "W".repeat(60), 2)
+    wait_until("2027-03-05T17:00:00")
+    pack(teacher, first, [3, 999])
+    tab = teacher.open_tab("/days/{first}")
+    tab.resize(360, 740)
+    tab.click("Undo packing up")
+    expect tab.has_text(css("dialog"), "Clay × 3, {"W".repeat(60)} × 999 will come out")
+    expect not tab.overflows_horizontally(css("dialog"))
+  })
+}
+
 test "a dialog that was opened before the day was packed up afresh is refused" with test_tabs {
   play(() => {
     Term { teacher, first, .. } = term()

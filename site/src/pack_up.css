@@ -1,2 +1,3 @@
 .packing { max-width: none; overflow-wrap: anywhere }
 .packing p { margin: 0 }
+.undo-packing { overflow-wrap: anywhere }

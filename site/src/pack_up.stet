@@ -36,6 +36,7 @@ view UndoForm(undo: Undo, on.close) {
 
   <dialog.AlertDialog aria-label="Undo packing up?" on.close={on.close()}>
     <form
+      class="undo-packing"
       on.submit={
         await Server.packing.undo(Seen.of(undo))
         on.close()
