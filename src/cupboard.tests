@@ -5,9 +5,10 @@ import ./arrivals
 import ./days { change_day, day_details, post_day }
 import ./main { play }
 import ./needs { NeedDetails, post_need }
-import ./packing { pack }
+import ./packing { pack, unpack }
 import ./promises { Club, club, promise, wait_until }
 import ./families
+import ./board
 
 with scenarios
 
@@ -168,6 +169,7 @@ type Step =
   | removes_need(Which, Supply)
   | removes_day(Which)
   | packs(Which, Few)
+  | unpacks(Which)
   | waits
 
 data PlainNeed {
@@ -185,6 +187,7 @@ data PlainDay {
   needs: List<PlainNeed>,
   has_started: Bool = false,
   is_packed: Bool = false,
+  added: Map<Supply, Int> = Map(),
 }
 
 // The days are in the order of posting, and are all on the scene's first date.
@@ -266,7 +269,8 @@ fn Model.act(edit self, teacher: TestClient, ann: TestClient, step: Step) {
         | :edits(which, _, _, _)
         | :removes_need(which, _)
         | :removes_day(which)
-        | :packs(which, _) => {
+        | :packs(which, _)
+        | :unpacks(which) => {
       if not @days.is_empty() { @act_on_day(teacher, max(0, @days.size - 1 - which), step) }
     }
   }
@@ -313,7 +317,24 @@ fn Model.act_on_day(edit self, teacher: TestClient, at: Size, step: Step) {
       if not may_pack { return }
       pack(teacher, day.id, day.needs.map(_ => Count(left)))
       @days[at].is_packed = true
-      for need in day.needs { @put_back(need.supply, left) }
+      for need in day.needs {
+        had = @things.get(need.supply) else 0
+        @put_back(need.supply, left)
+        @days[at].added[need.supply] = (@things.get(need.supply) else 0) - had
+      }
+    }
+    :unpacks(_) => {
+      expect day.is_packed == (teacher.send(Server.packing.of_day(day.id)) is :done(_, _))
+      if not day.is_packed { return }
+      is_refused = day.added.any((supply, count) => (@things.get(supply) else 0) < count)
+      expect is_refused == (unpack(teacher, day.id) fails _)
+      if is_refused { return }
+      for supply, count in day.added {
+        if count > 0 { @things.get_or_insert(supply, 0) -= count }
+      }
+
+      @days[at].is_packed = false
+      @days[at].added = Map()
     }
     else => {}
   }
@@ -330,7 +351,11 @@ test "counts and shares agree with a plain model, whatever a teacher does and wh
     opening: List<Step> = [
       :posts(2), :posts(1), :posts(2), :counts(:clay, 6, false), :counts(:wire, 3, false),
     ]
-    for step in opening + steps {
+
+    // Drawn steps seldom undo a packing, so each run has a few packings to undo.
+    midway: List<Step> = [:waits, :packs(1, 4), :packs(0, 7)]
+    closing: List<Step> = [:unpacks(2), :unpacks(1), :unpacks(0)]
+    for step in opening + steps[..12] + midway + steps[12..] + closing {
       model.act(teacher, ann, step)
       model.follow_change()
 
@@ -345,6 +370,8 @@ test "counts and shares agree with a plain model, whatever a teacher does and wh
         expect shelf.count == model.things.get(supply) and shelf.free == shelf.count - set_aside
       }
 
+      expect ann.send(Server.board.wanted()).days.map(day => day.id)
+        == model.days.filter(day => not day.is_packed).map(day => day.id)
       for day in model.days {
         expect teacher.send(Server.needs.of_day(day.id))
             .map(it => (Int(it.tally.from_cupboard), Int(it.tally.in_hand)))

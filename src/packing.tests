@@ -389,6 +389,58 @@ test "an undo is refused if it's out of date or isn't a teacher's" {
   })
 }
 
+test "of three teachers who undo at once, just one takes anything out" {
+  play(() => {
+    Term { teacher, first, .. } = packed_too_soon()
+    recount_as(teacher, "Clay", 40)
+    seen = Seen.of(undo_of(teacher, first))
+    simulate(only: [], () => {
+      replies = tasks.map_index(3, _ => teacher.post_call(Server.packing.undo(seen)))
+      expect replies.count(reply => reply.status() == 200) == 1 and counts(teacher) == "Clay 28"
+    })
+  })
+}
+
+test "an undo and a move at once either both go through, or the move is refused" {
+  play(() => {
+    Term { teacher, first, second, .. } = packed_too_soon()
+    seen = Seen.of(undo_of(teacher, first))
+    move = calls.Edit.of(day_details("2027-03-05"), day_details("2027-03-19"))
+    undoer = each(0, 1)
+    simulate(only: [], () => {
+      replies = tasks.map_index(2, i => if i == undoer {
+        teacher.post_call(Server.packing.undo(seen))
+      } else {
+        teacher.post_call(Server.days.change(first, "UTC", move))
+      })
+
+      expect replies[undoer].status() == 200
+      expected = if replies[1 - undoer].status() == 200 {
+        ("Clay 15", 3, 12)
+      } else {
+        ("Clay 3", 12, 3)
+      }
+
+      shared = shares_for(teacher, [first, second])
+      expect (counts(teacher), shared[0], shared[1]) == expected
+    })
+  })
+}
+
+test "leftovers come out once, even if the server crashes or its disk fails" {
+  play(() => {
+    Term { teacher, ann, first, .. } = packed_too_soon()
+    recount_as(teacher, "Clay", 40)
+    same_call = teacher.with_header("idempotency-key", "k1")
+    undoing = Server.packing.undo(Seen.of(undo_of(teacher, first)))
+    _ = simulate(() => same_call.post_call(undoing))
+    same_call.send(undoing)
+    kill()
+    start([])
+    expect counts(teacher) == "Clay 28" and is_on_board(ann, first)
+  })
+}
+
 // ## The screens
 
 test "a teacher packs up on the day's page, which then shows what was put away" with test_tabs {
