@@ -5,7 +5,7 @@ import server/private_rows
 import ../share/progress { Progress }
 import ../share/spelling
 import ../share/supply { Status, Tally }
-import ./state { Need, PromiseKey, State }
+import ./state { Need, PromiseKey, State, Thing }
 import ./sums
 
 // Everyone's promises of a need, each once.
@@ -89,6 +89,11 @@ pub spec fn thing_for(need: Need) -> Text { key_of(need.name) else "" }
 // To a proof this is none if `key` runs out of memory, which lets a sum use it
 // (stet doc PROVE-MORE.grows).
 fn key_of(name: Str) -> Text? { spelling.key(name) }
+
+// How many of one thing a list has. `name` is a `spelling.key`.
+pub spec fn amount_in(things: [Thing], name: Text) -> Int {
+  things.sum(thing => if key_of(thing.name) == name { thing.count } else { 0 })
+}
 
 // Ids sort in the order of posting.
 pub spec fn turn(db: State, need_id: Text, need: Need) -> (Moment, Text, Text) {

@@ -110,6 +110,15 @@ export mutation pack_up(
       and not facts.is_coming(db, id, tx.now)
   }
 
+  // The receipt has the day's midnight, and just what each count rose by.
+  claim if succeeds and shares.caught_up(old db, tx.now) returns before {
+    db.receipt(id) is some(saved)
+      and saved.midnight == (old db).days.row(id)?.ends_at
+      and every name: Text {
+        db.count_of(name) == before.count_of(name) + facts.amount_in(saved.added, name)
+      }
+  }
+
   shares.catch_up(edit db, tx.now)
   day_id = seen.value.day_id
   match packing(db, access.teacher(db, staff), day_id, tx.now) {
@@ -121,7 +130,13 @@ export mutation pack_up(
   its_needs = db.needs_of(day_id)
   if left.size != its_needs.size { fail calls.invalid("Say how many of each need are left.") }
   var put_away = List<Thing>(), added = List<Thing>()
+  spec caught_up = db
   for i, (_, need) in its_needs {
+    invariant identical(db, State { ..caught_up, cupboard: db.cupboard })
+    invariant every name: Text {
+      db.count_of(name) == caught_up.count_of(name) + facts.amount_in(added, name)
+    }
+
     if left[i].count == 0 { continue }
     fits = min(left[i].count, 999 - db.count_of(spelling.key(need.name)))
     shares.put_in(edit db, need.name, fits)
@@ -137,6 +152,44 @@ export mutation pack_up(
 
 // Leaves the day as one that has started and isn't packed up.
 export mutation undo(_: Staff, edit db: State, now: Now, seen: Seen<Undo>) {
+  spec id = seen.value.day_id
+
+  // It changes no promise, tick or reminder. With no Tx, it can't queue an email either.
+  claim identical(db, State {
+    ..old db,
+    days: db.days,
+    cupboard: db.cupboard,
+    stages: db.stages,
+    taken: db.taken,
+  })
+
+  // It's accepted just when the packing is as the teacher saw it, and the cupboard has all that it
+  // added.
+  claim if shares.caught_up(old db, now) returns before {
+    succeeds
+      == ((old db).days.row(id) is not none
+        and (old db).receipt(id) is some(saved)
+        and seen.value == Undo(id, saved)
+        and has_all(before, saved.added))
+  }
+
+  // The day just gets its midnight back.
+  claim if succeeds {
+    (old db).receipt(id) is some(saved)
+      and db.stages.row(id) is some(:started)
+      and (old db).days.row(id) is some(was)
+      and db.days.row(id) == Day { ..was, ends_at: saved.midnight }
+      and db.days.differs_only_at((old db).days, id)
+  }
+
+  // Each count drops by all that was added and stays listed, so nothing can be put back twice.
+  // Every need keeps what it took.
+  claim if succeeds and shares.caught_up(old db, now) returns before {
+    (old db).receipt(id) is some(saved)
+      and are_taken_out(before, db, saved.added)
+      and identical(db.taken, before.taken)
+  }
+
   shares.catch_up(edit db, now)
   day_id = seen.value.day_id
   day = db.day(day_id)
@@ -153,7 +206,14 @@ export mutation undo(_: Staff, edit db: State, now: Now, seen: Seen<Undo>) {
 // Taking out just what's there wouldn't do. A later day may have the rest, which would then count
 // for both days, or be put back a second time.
 fn take_out(edit db: State, things: [Thing]) {
-  for thing in things {
+  claim identical(db, State { ..old db, cupboard: db.cupboard })
+  claim succeeds == has_all(old db, things)
+  claim if succeeds { are_taken_out(old db, db, things) }
+
+  for done, thing in things {
+    invariant identical(db, State { ..old db, cupboard: db.cupboard })
+    invariant are_taken_out(old db, db, things[..done])
+
     key = spelling.key(thing.name)
     if db.count_of(key) < thing.count {
       fail calls.invalid(
@@ -162,5 +222,16 @@ fn take_out(edit db: State, things: [Thing]) {
     }
 
     _ = db.cupboard.update(key, listed => { listed.count -= thing.count })
+  }
+}
+
+spec fn has_all(db: State, things: [Thing]) -> Bool {
+  every name: Text { facts.amount_in(things, name) <= db.count_of(name) }
+}
+
+spec fn are_taken_out(before: State, after: State, things: [Thing]) -> Bool {
+  every name: Text {
+    after.count_of(name) == before.count_of(name) - facts.amount_in(things, name)
+      and (after.cupboard.row(name) is none) == (before.cupboard.row(name) is none)
   }
 }

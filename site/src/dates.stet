@@ -9,7 +9,8 @@ pub fn day_name(date: time.Date) -> Text {
 
 // The same for a narrow place, where a line mustn't break between the month and its day.
 pub view DayName(date: time.Date) {
-  "{locale.date(date, :weekday)}, "<span class="month-and-day">{locale.date(date, :month_and_day)}</span>
+  "{locale.date(date, :weekday)}, "
+  <span class="month-and-day">{locale.date(date, :month_and_day)}</span>
 }
 
 // Gives text such as "Friday, Mar 5, 3:00 PM".

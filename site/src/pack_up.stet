@@ -38,6 +38,7 @@ view UndoForm(undo: Undo, on.close) {
     <form
       class="undo-packing"
       on.submit={
+        // allow(unchecked-edit): `undo` is as it was when the dialog opened, and no refresh changes it.
         await Server.packing.undo(Seen.of(undo))
         on.close()
       }
