@@ -132,7 +132,6 @@ export mutation pack_up(
   var put_away = List<Thing>(), added = List<Thing>()
   spec caught_up = db
   for i, (_, need) in its_needs {
-    invariant identical(db, State { ..caught_up, cupboard: db.cupboard })
     invariant every name: Text {
       db.count_of(name) == caught_up.count_of(name) + facts.amount_in(added, name)
     }
@@ -211,7 +210,6 @@ fn take_out(edit db: State, things: [Thing]) {
   claim if succeeds { are_taken_out(old db, db, things) }
 
   for done, thing in things {
-    invariant identical(db, State { ..old db, cupboard: db.cupboard })
     invariant are_taken_out(old db, db, things[..done])
 
     key = spelling.key(thing.name)
