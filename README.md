@@ -2,7 +2,7 @@
 
 A school animation club's wanted board. It keeps asking for supplies until filming could go ahead even if any one family forgot.
 
-A teacher posts what each filming day needs, and ticks things off as they arrive. Parents see the soonest and shakiest needs first, are told how many would help, and can promise until filming starts. They get their list by email on the afternoon before, and whenever their day moves. Each need is **short**, **covered** if every promise is kept, or **safe**. Leftovers are packed up into a cupboard, which is shared out among the coming days, soonest first. NOTES.md has the rules, and the questions that are still open.
+A teacher posts what each filming day needs, and ticks things off as they arrive. Parents see the soonest and shakiest needs first, are told how many would help, and can promise until filming starts. They get their list by email on the afternoon before, and whenever their day moves. Each need is **short**, **covered** if every promise is kept, or **safe**. Leftovers are packed up into a cupboard, which is shared out among the coming days, soonest first. A slip in packing up can be undone. NOTES.md has the rules, and the questions that are still open.
 
 ## Starting it
     ADMIN_EMAIL=you@example.com ADMIN_PASSWORD=a-long-password stet run --watch
@@ -27,7 +27,8 @@ Nothing runs at a day's start. Its shares are saved as taken at the next change 
 - **A thing's shares never add up to more than its count.**
 - **When days take their shares,** each need takes just its own, and each count drops by just what was taken. That a day which is moved to a past start takes them as they stood is only tested.
 - **Removing a need** adds just what else was here for it to that thing's count, up to 999, if its day hasn't taken its shares, and otherwise leaves the cupboard alone.
-- **A day is only packed up from its start on, and if it hasn't been already,** and it's then over. The number that's worked out for a need to offer is what's here less what was wanted, from 0 to 999. That the form shows it, that a good form is accepted, and that its numbers are the ones put in, is only tested.
+- **A day is only packed up from its start on, and if it isn't already,** and it's then over. The number that's worked out for a need to offer is what's here less what was wanted, from 0 to 999. That the form shows it, that a good form is accepted, and that its numbers are the ones put in, is only tested.
+- **Undoing packing up takes out just what that packing added,** leaves each thing listed, and gives the day back the end that it had before. Every need keeps what it took, and no promise, tick or reminder changes. It's accepted just when the packing is as the teacher saw it, and the cupboard still has all that it added. That no email goes, what the dialog says, and that packing up afresh with the same numbers counts as another packing, is only tested. So is what's taken to be the midnight and the additions of a day that an earlier release packed up (NOTES.md).
 
 ### That only a teacher sees who failed
 - **A parent's board shows nothing of other people's promises but each coming need's totals,** with their own family and without it, and its share of the cupboard. Their own list, their account and any refusal of a promise show nothing of them at all.
@@ -50,7 +51,7 @@ Each of these is about a function that's given the server's figures. That the vi
 - **No change to the saved data** lets:
   - anyone make, change or take back another's promise, except that it goes when its need is removed;
   - a promise be made, changed or taken back from its day's saved start on, or change once it's marked as not coming, or drop below what has arrived;
-  - anyone but a teacher change days, needs, families, arrivals, the cupboard or someone else's name, or pack up;
+  - anyone but a teacher change days, needs, families, arrivals, the cupboard or someone else's name, or pack up or undo that;
   - a need be renamed while it's promised, or move to another day;
   - a need outlive its day, or a promise its need;
   - someone be put in a family under a second spelling of its name. Which spellings are of one name is only tested, and a misspelling makes a new family.
@@ -60,14 +61,14 @@ Each of these is about a function that's given the server's figures. That the vi
 - That the calls for teachers refuse everyone else, and that no other call shows a parent who failed. Scenes are played twice with a different failure, and everything that an onlooker can get from the server has to be the same. The onlookers are in the same family, in another and in none, and the promises are equal and unequal. Only one of these scenes gets as far as choosing a password by a mailed link.
 - That the emails go, when, and in what words. Random runs of moves are compared with whom the board is counting on, and news of a move is tried with a restart and a relay that's down.
 - The order of every list but the board.
-- What the Cupboard page shows, adding, recounting and removing things, what goes back when a day is moved, and how many promises the packing form says aren't ticked off. Counts and shares are compared with a plain model through random runs of a teacher's changes, as the hours pass.
+- What the Cupboard page shows, adding, recounting and removing things, what goes back when a day is moved, and how many promises the packing form says aren't ticked off. Counts and shares are compared with a plain model through random runs of a teacher's changes, undoing included, as the hours pass.
 - The whole way from what people do to what the board says, against a plain model, through random promises, ticks and changes of family.
 - Screens that are out of date, people acting at once, lost replies, crashes, past dates and strangers.
 - That each of a teacher's controls for a promise changes just what it says, and that the family dialog names the relatives whom saving would give someone.
-- What each screen draws, including what the rest of a parent's family is said to be bringing, and that someone in no family is told that their promise isn't counted.
+- What each screen draws, including that the Cupboard page keeps a month with its day on a phone, what the rest of a parent's family is said to be bringing, and that someone in no family is told that their promise isn't counted.
 - That the message for parents asks only families that could do what it's for.
 
-These are checked on every change, and aren't proved: that a day which has started takes its shares before anything can alter them; that what a need took, and its name, stay as they are unless its day moves to a start that's still to come; that a packed-up day isn't moved or packed up again; and that no thing is listed twice.
+These are checked on every change, and aren't proved: that a day which has started takes its shares before anything can alter them; that what a need took, and its name, stay as they are unless its day moves to a start that's still to come; that a packed-up day isn't moved or packed up again until that's undone; and that no thing is listed twice.
 
 That no arrival outlives its promise is checked on every change, and isn't proved, since the saved type allows a tick of nothing, which no code saves. The proof about what a promise would do relies on it.
 
