@@ -14,6 +14,8 @@ Any teacher can make another, and can demote or disable any teacher but themselv
 ## What's proved
 `stet prove` shows these for any saved rows and any input. They're about calls that don't panic, and they take the word of Stet's store and sign-in code.
 
+They also take it as given which spellings are of one name, for a family, a need or a thing in the cupboard. That's only tested, and REVIEWS.md has some that it misses. A misspelled family counts as another, so a need can look safer than it is, and a misspelled need gets nothing from the cupboard.
+
 ### What the server sends
 - **A need is called safe just when no one family's forgetting would leave too little,** and short just when all the promises wouldn't be enough. That goes by the saved promises, arrivals and families, and the need's share of the cupboard. Nothing counts both as here and as still to come, and nothing more is expected from someone who has left, been marked as not coming or run out of time. It holds on the board, on a teacher's page for a day, and in their calendar, which leaves no day out.
 - **The board has every need of a coming day once, and no other.** Needs that aren't safe come before those that are. Within each, the sooner date comes first, then short before covered, and then the smallest share left if one family forgot. A poster says that filming has started just when its day's saved start has come. Every teacher and every parent in a family gets it, and nobody else does.
@@ -22,18 +24,20 @@ Any teacher can make another, and can demote or disable any teacher but themselv
 - **The list for an email has just what the board expects of one parent for that day,** and nothing of anyone else's. Changing a day calls for emails just when its date or start changes, and the search for whom to email misses nobody with a promise for it. That each is then queued, and sent to the right address with that list, is only tested.
 
 ### The cupboard
-Nothing runs at a day's start. Its shares are saved as taken at the next change that a teacher makes to days, needs, arrivals or the cupboard, and until then the day is just first in line. The Cupboard page takes them off its counts meanwhile, which is only tested.
-- **A need's share is what it lacks, as far as the count goes** once the needs of that name with sooner starts have had theirs, or it's what the need took. Promises make no difference to it. Every poster and teacher's list is sent that share, and counts it as here.
-- **A thing's shares never add up to more than its count.**
-- **When days take their shares,** each need takes just its own, and each count drops by just what was taken. That a day which is moved to a past start takes them as they stood is only tested.
-- **Removing a need** adds just what else was here for it to that thing's count, up to 999, if its day hasn't taken its shares, and otherwise leaves the cupboard alone.
-- **A day is only packed up from its start on, and if it isn't already,** and it's then over. The number that's worked out for a need to offer is what's here less what was wanted, from 0 to 999. That the form shows it, that a good form is accepted, and that its numbers are the ones put in, is only tested.
-- **Undoing packing up takes out just what that packing added,** leaves each thing listed, and gives the day back the end that it had before. Every need keeps what it took, and no promise, tick or reminder changes. It's accepted just when the packing is as the teacher saw it, and the cupboard still has all that it added. That no email goes, what the dialog says, and that packing up afresh with the same numbers counts as another packing, is only tested. So is what's taken to be the midnight and the additions of a day that an earlier release packed up (NOTES.md).
+A need's *share* is what the cupboard sets aside for it. A day *takes* its shares out when filming starts, though that's only saved at a teacher's next change. The sums below are proved. It's only tested that each day takes its shares as they stood at its start, or when it was moved to a start that had passed, and that the Cupboard page shows the lower counts meanwhile.
+- **A need's share is what it lacks, as far as the count goes** once the needs of that name with sooner starts have had theirs. After its day has taken its shares, it's what the need took. Promises that haven't arrived make no difference to it. Every poster and teacher's list is sent that share, and counts it as here.
+- **No more of a thing is set aside than the cupboard has.**
+- **The step that takes shares out** gives each need just its own, and lowers each count by just what was taken.
+- **Removing a need** puts what was ticked off or already at school for it into the cupboard, up to a count of 999. Once its day has taken its shares, it puts nothing in.
+- **A day is only packed up from its start on, and if it isn't already,** and it's then over. The leftovers that are worked out for the form are what's here less what was wanted, from 0 to 999. That the form shows them, that a good form is accepted, and that its numbers are the ones put in, is only tested.
+- **Undoing packing up takes out just what that packing added,** leaves each thing listed, and gives the day back the end that it had before. Every need keeps what it took, and no promise, tick or reminder changes. It's accepted just when the packing is as the teacher saw it, and the cupboard still has all that it added. That no email goes, what the dialog says, and that packing up afresh with the same numbers counts as another packing, is only tested. For a day that an earlier release packed up, what it added and when it would have ended are estimates, which can be wrong (NOTES.md).
 
-### That only a teacher sees who failed
-- **A parent's board shows nothing of other people's promises but each coming need's totals,** with their own family and without it, and its share of the cupboard. Their own list, their account and any refusal of a promise show nothing of them at all.
-- **In those totals, a promise that's marked as not coming looks just like one that was taken back,** even in the parent's own family. But nothing can be taken back once filming has started, so from then until midnight a drop suggests that someone failed, and a family can tell if it was one of its own. A day that's over makes no difference to them once it has taken its shares, except through the cupboard's counts. Those depend on how much had arrived by its start, and on what the teacher packed up.
-- The proof covers the four calls that are named in src/privacy.stet, so a call that's added later is only tested. It says nothing of timing, of email, or of what a parent can guess from the totals (NOTES.md).
+### What a parent is told of other people's promises
+The totals name nobody, but a parent may be able to guess from them who failed, above all if few families have promised.
+- **A parent's board shows nothing of other people's promises but each coming need's totals.** Those are how many are here, its share of the cupboard, how many are still to come, and the most that any one family has yet to bring. They're sent both with the parent's own family and without it. Their own list, their account and any refusal of a promise show nothing of them at all.
+- **In those totals, a promise that's marked as not coming looks just like one that was taken back,** even in the parent's own family. But nothing can be taken back once filming has started, so from then until midnight a drop suggests that someone failed, and a family can tell if it was one of its own.
+- **A day that's over makes no difference to the totals** once it has taken its shares, except through the cupboard's counts. Those depend on how much had arrived by its start, and on what the teacher packed up. If moving the day or undoing its packing up puts it back on the board, its totals show again.
+- The proof covers the four calls that are named in src/privacy.stet, so a call that's added later is only tested. It says nothing of timing or of email.
 - **A signed-in person's right to read promises** covers only their own, unless they're a teacher. The compiler checks that the only other readers are the totals, the emails and the rules. That guards the numbers and the marks. Any code on the server can tell who has a promise or a tick for a need, so beyond those four calls, keeping that from parents is only tested.
 
 ### What the page works out
@@ -47,14 +51,14 @@ Each of these is about a function that's given the server's figures. That the vi
 - **The dialog for moving a day** names each parent once who is in a family and has something left to bring, and nobody else.
 
 ### What can change
-- **A parent's promise is accepted just when** they're in a family, filming hasn't started, their screen is up to date, and it doesn't undo what a teacher has ticked off. **A teacher's tick is accepted just when** the promise is as they saw it. Each saves the number that was given, and touches no other promise. A tick changes nothing else, except that days which have started take their shares first.
+- **A parent's promise is accepted just when** they're in a family, filming hasn't started, their screen is up to date, it isn't marked as not coming, and it isn't for fewer than have arrived. **A teacher's tick is accepted just when** the promise is as they saw it. Each saves the number that was given, and touches no other promise. A tick changes nothing else, except that days which have started take their shares first.
 - **No change to the saved data** lets:
   - anyone make, change or take back another's promise, except that it goes when its need is removed;
   - a promise be made, changed or taken back from its day's saved start on, or change once it's marked as not coming, or drop below what has arrived;
   - anyone but a teacher change days, needs, families, arrivals, the cupboard or someone else's name, or pack up or undo that;
   - a need be renamed while it's promised, or move to another day;
   - a need outlive its day, or a promise its need;
-  - someone be put in a family under a second spelling of its name. Which spellings are of one name is only tested, and a misspelling makes a new family.
+  - someone be put in a family under a second spelling of its name.
 
 ## What's only tested
 - That a teacher's other changes are accepted and do what they say, that a day starts at the right moment and ends at the right midnight, that one saved without a start gets 3 pm, and that someone who is disabled leaves their family.
@@ -68,7 +72,7 @@ Each of these is about a function that's given the server's figures. That the vi
 - What each screen draws, including that the Cupboard page keeps a month with its day on a phone, what the rest of a parent's family is said to be bringing, and that someone in no family is told that their promise isn't counted.
 - That the message for parents asks only families that could do what it's for.
 
-These are checked on every change, and aren't proved: that a day which has started takes its shares before anything can alter them; that what a need took, and its name, stay as they are unless its day moves to a start that's still to come; that a packed-up day isn't moved or packed up again until that's undone; and that no thing is listed twice.
+These are checked on every change, and aren't proved: that no change to days, needs, arrivals or the cupboard leaves a day that has started with its shares still to take; that what a need took, and its name, stay as they are unless its day moves to a start that's still to come; that a packed-up day isn't moved or packed up again until that's undone; and that no thing is listed twice.
 
 That no arrival outlives its promise is checked on every change, and isn't proved, since the saved type allows a tick of nothing, which no code saves. The proof about what a promise would do relies on it.
 
