@@ -478,6 +478,23 @@ test "a teacher packs up on the day's page, which then shows what was put away" 
   })
 }
 
+test "the form doesn't offer the school's own spares" with test_tabs {
+  play(() => {
+    Term { teacher, ann, first, second, first_clay, .. } = term()
+    edit_first_need(teacher, first, NeedDetails { name: "Clay", wanted: 12, in_stock: 2 })
+    _ = post_need(teacher, first, "Lamps", 2, in_stock: 5)
+    later_lamps = post_need(teacher, second, "Lamps", 8, in_stock: 5)
+    promise(ann, first_clay, 15)
+    tick(teacher, first, "ann", 15)
+    wait_until("2027-03-05T17:00:00")
+    tab = teacher.open_tab("/days/{first}")
+    tab.click("Pack up")
+    expect tab.value("Lamps") == "0" and tab.value("Clay") == "5"
+    tab.click("Save")
+    expect counts(teacher) == "Clay 5" and tally_of(ann, later_lamps).in_hand == 5
+  })
+}
+
 test "a number stays with its need if another is removed, and a second screen saves nothing"
     with test_tabs {
   play(() => {

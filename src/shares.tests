@@ -285,6 +285,32 @@ test "what was already at school goes in too, under a new name if need be, and o
   })
 }
 
+test "what's already at school doesn't count twice when it's typed again on another day"
+    with test_tabs {
+  play(() => {
+    teacher = signed_in("teacher")
+    (wrong, right) = (post_day(teacher, "2027-03-05"), post_day(teacher, "2027-03-12"))
+    boxes = post_need(teacher, wrong, "Shoeboxes", 10, in_stock: 6)
+    (has_arrived, listed, figures, outlook) = each(
+      (false, "", "6 here · 0 promised", "4 short."),
+      (true, "Shoeboxes 1", "7 here (1 from the cupboard) · 0 promised", "3 short."),
+    )
+
+    if has_arrived {
+      promise(parent(teacher, "ann", "Okafor"), boxes, 1)
+      tick(teacher, wrong, "ann", 1)
+    }
+
+    tab = teacher.open_tab("/days/{wrong}")
+    tab.click(each("Remove day", "Remove Shoeboxes"))
+    tab.click("Remove")
+    expect counts(teacher) == listed
+    _ = post_need(teacher, right, "Shoeboxes", 10, in_stock: 6)
+    tab.visit("/days/{right}")
+    expect tab.texts(css(".figures")) == [figures] and tab.texts(css(".outlook")) == [outlook]
+  })
+}
+
 test "nothing is removed if filming has started since the teacher was told what that would do" {
   play(() => {
     Term { teacher, first, .. } = term()
