@@ -1,11 +1,11 @@
 import test_tabs { css }
 import server/scenarios { TestClient, anonymous, wait }
 import ./account { signed_in }
-import ./arrivals
+import ./arrivals { tick }
 import ./days { change_day, day_details, post_day }
 import ./main { play }
-import ./needs { NeedDetails, post_need }
-import ./packing { pack, unpack }
+import ./needs { NeedDetails, first_need, post_need }
+import ./packing { pack, sheet_of, unpack }
 import ./promises { Club, club, promise, wait_until }
 import ./families
 import ./board
@@ -379,4 +379,44 @@ test "counts and shares agree with a plain model, whatever a teacher does and wh
       }
     }
   })
+}
+
+// What a teacher does with one need, without ever typing a number for the cupboard.
+type Ending = removes_need | removes_day | packs_as_offered | undoes_and_packs_again | moves_later
+
+data Fate { wanted: Few, at_school: Few, ticked: Few, ending: Ending }
+
+test "the cupboard never has more than has come from the parents, unless a teacher types it" (
+  fates: [Fate; 5],
+) {
+  set_time_limit(5m)
+  play(() => {
+    teacher = signed_in("teacher")
+    ann = families.parent(teacher, "ann", "Okafor")
+    for done, fate in fates {
+      day = teacher.send(Server.days.add("UTC", at_hour(12)))
+      promise(ann, post_need(teacher, day, "Lamps", 1 + fate.wanted, fate.at_school), 1)
+      tick(teacher, day, "ann", fate.ticked)
+      if fate.ending is not :removes_need | :removes_day { change_day(teacher, day, at_hour(8)) }
+      match fate.ending {
+        :removes_need => teacher.send(Server.needs.remove(Seen.of(first_need(teacher, day))))
+        :removes_day =>
+          teacher.send(Server.days.remove(Seen.of(teacher.send(Server.days.one(day)))))
+        :packs_as_offered => pack_as_offered(teacher, day)
+        :undoes_and_packs_again => {
+          pack_as_offered(teacher, day)
+          unpack(teacher, day)
+          pack_as_offered(teacher, day)
+        }
+        :moves_later => change_day(teacher, day, at_hour(13))
+      }
+
+      expect teacher.send(Server.cupboard.shelves()).sum(it => Int(it.count))
+        <= fates[..done + 1].sum(it => Int(it.ticked))
+    }
+  })
+}
+
+fn pack_as_offered(teacher: TestClient, day_id: Str) {
+  pack(teacher, day_id, sheet_of(teacher, day_id).questions.map(it => it.offered))
 }

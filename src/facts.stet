@@ -69,9 +69,14 @@ pub spec fn not_brought(db: State, key: PromiseKey, is_in_time: Bool) -> Int {
   }
 }
 
+// How many have come from the parents.
+pub spec fn ticked_off(db: State, need_id: Str) -> Int {
+  promises_of(db, need_id).sum(key => arrived(db, key))
+}
+
 // How many are at school now, apart from the cupboard's.
 pub spec fn brought(db: State, need_id: Str, need: Need) -> Int {
-  need.in_stock + promises_of(db, need_id).sum(key => arrived(db, key))
+  need.in_stock + ticked_off(db, need_id)
 }
 
 pub spec fn lack(db: State, need_id: Str, need: Need) -> Int {

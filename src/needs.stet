@@ -145,6 +145,11 @@ pub fn remove_with_promises(edit db: State, id: Str, need: Need) {
     identical(db.cupboard, (old db).cupboard)
   }
 
+  // The school's own things may be counted for another day, so no count gains any of them.
+  claim every name: Text {
+    db.count_of(name) <= (old db).count_of(name) + facts.ticked_off(old db, id)
+  }
+
   // Only the need and what belongs to it go.
   claim identical(db, State {
     ..old db,

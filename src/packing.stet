@@ -79,6 +79,9 @@ fn question(db: State, shared: Shares, need_id: Str, need: Need) -> Question {
   proved require shared.are_true(db), identical(db.needs.row(need_id), some(need))
   claim result.offered == min(999, max(0, facts.here(db, need_id, need) - need.wanted))
 
+  // Nothing is offered but what came from the parents or out of the cupboard.
+  claim result.offered <= facts.ticked_off(db, need_id) + facts.cupboard_share(db, need_id, need)
+
   here = tallies.brought(db, need_id, need) + shared.of(db, need_id, need)
   Question { need_id, name: need.name, offered: (here - need.wanted).clamp(0, 999) }
 }
