@@ -26,6 +26,7 @@ Each has the answer that the app gives today.
 10. Nothing from the cupboard counts for two days at once: a thing's shares never add up to more than its count, and nothing is put back twice.
 11. Only a teacher sees the Cupboard page, changes a count, packs up or undoes packing up.
 12. Undoing packing up changes no promise and no tick, and sends no email.
+13. What's already at school only enters the cupboard by a number that a teacher types.
 
 ## Other rules that a user would notice
 ### Days
@@ -55,10 +56,10 @@ Each has the answer that the app gives today.
 - When filming starts, or a day is given a start that has passed, its shares leave the cupboard as they stood, and the counts drop. They stay with their needs whatever is recounted, edited or ticked off later, and a need that took any can't be renamed. Days that had started before there was a cupboard took nothing.
 - A day that's moved to a start that has passed takes the shares that it had just before, and nothing from a day that it has jumped ahead of. A day that's posted with such a start takes nothing, and nor does a need that's added once filming has started.
 - If a day that has started is moved to a start that's still to come, what it took goes back in and is shared afresh. A thing that had been removed is listed again, under the need's name.
-- Removing a need or a day before its start frees its share, and puts whatever else was here for it into the cupboard. From the start on, it puts nothing back, even if the day is moved later. The dialog says which.
+- Removing a need or a day before its start frees its share, and puts what was ticked off for it into the cupboard. From the start on, it puts nothing back, even if the day is moved later. The dialog says which.
 
 ### Packing up
-- From its start on, a teacher can pack up a day that isn't packed up. The form asks how many of each need are left, from 0 to 999, and offers what's here less what was wanted, within those limits.
+- From its start on, a teacher can pack up a day that isn't packed up. The form asks how many of each need are left, from 0 to 999, and offers what's here, less the larger of what was wanted and "Already at school", within those limits.
 - The form says how many promises aren't fully ticked off. That includes those that are marked as not coming, or are from someone in no family.
 - Saving adds the leftovers to the cupboard, making an entry for any new name with more than 0, and ends the day at once.
 - A packed-up day shows the numbers that were entered, even if a count stopped at 999, under the names that the needs had then. It can't be moved. It can still be renamed, copied and ticked off, and none of that touches the cupboard.

@@ -4,6 +4,8 @@ A school animation club's wanted board. It keeps asking for supplies until filmi
 
 A teacher posts what each filming day needs, and ticks things off as they arrive. Parents see the soonest and shakiest needs first, are told how many would help, and can promise until filming starts. They get their list by email on the afternoon before, and whenever their day moves. Each need is **short**, **covered** if every promise is kept, or **safe**. Leftovers are packed up into a cupboard, which is shared out among the coming days, soonest first. A slip in packing up can be undone. NOTES.md has the rules, and the questions that are still open.
 
+"Already at school" is for things outside the cupboard, and they stay there. The app can't tell when a teacher counts the same things in both places, and a need can then look safer than it is.
+
 ## Starting it
     ADMIN_EMAIL=you@example.com ADMIN_PASSWORD=a-long-password stet run --watch
 
@@ -28,8 +30,8 @@ A need's *share* is what the cupboard sets aside for it. A day *takes* its share
 - **A need's share is what it lacks, as far as the count goes** once the needs of that name with sooner starts have had theirs. After its day has taken its shares, it's what the need took. Promises that haven't arrived make no difference to it. Every poster and teacher's list is sent that share, and counts it as here.
 - **No more of a thing is set aside than the cupboard has.**
 - **The step that takes shares out** gives each need just its own, and lowers each count by just what was taken.
-- **Removing a need** puts what was ticked off or already at school for it into the cupboard, up to a count of 999. Once its day has taken its shares, it puts nothing in.
-- **A day is only packed up from its start on, and if it isn't already,** and it's then over. The leftovers that are worked out for the form are what's here less what was wanted, from 0 to 999. That the form shows them, that a good form is accepted, and that its numbers are the ones put in, is only tested.
+- **Removing a need** puts what was ticked off for it into the cupboard, up to a count of 999, and nothing that was already at school. Once its day has taken its shares, it puts nothing in.
+- **A day is only packed up from its start on, and if it isn't already,** and it's then over. The leftovers that are worked out for the form are what's here, less the larger of what was wanted and "Already at school", from 0 to 999. They're never more than was ticked off or came from the cupboard. That the form shows them, that a good form is accepted, and that its numbers are the ones put in, is only tested.
 - **Undoing packing up takes out just what that packing added,** leaves each thing listed, and gives the day back the end that it had before. Every need keeps what it took, and no promise, tick or reminder changes. It's accepted just when the packing is as the teacher saw it, and the cupboard still has all that it added. That no email goes, what the dialog says, and that packing up afresh with the same numbers counts as another packing, is only tested. For a day that an earlier release packed up, what it added and when it would have ended are estimates, which can be wrong (NOTES.md).
 
 ### What a parent is told of other people's promises

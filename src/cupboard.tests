@@ -303,13 +303,13 @@ fn Model.act_on_day(edit self, teacher: TestClient, at: Size, step: Step) {
       i = day.needs.find_where(it => it.supply == supply) else return
       teacher.send(Server.needs.remove(Seen.of(posted[i])))
       need = @days[at].needs.remove(i)
-      if not day.has_started { @put_back(supply, need.at_school + need.ticked) }
+      if not day.has_started { @put_back(supply, need.ticked) }
     }
     :removes_day(_) => {
       teacher.send(Server.days.remove(Seen.of(teacher.send(Server.days.one(day.id)))))
       _ = @days.remove(at)
       if day.has_started { return }
-      for need in day.needs { @put_back(need.supply, need.at_school + need.ticked) }
+      for need in day.needs { @put_back(need.supply, need.ticked) }
     }
     :packs(_, left) => {
       may_pack = day.has_started and not day.is_packed

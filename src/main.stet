@@ -26,7 +26,7 @@ claim never uses private_rows.read_as except [
   access.Viewer.reader_for,  // for its own parent, or for a teacher
   access.addressee,          // for an email to its own parent
   tallies.figures,           // for figures with no names
-  tallies.brought,           // for one of those by itself
+  tallies.ticked_off,        // for one of those by itself
   state.State.rules,
 ]
 

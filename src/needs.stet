@@ -136,11 +136,12 @@ export mutation remove(staff: Staff, edit db: State, edit tx: Tx, seen: Seen<Pos
   remove_with_promises(edit db, id, need)
 }
 
-// Until its day starts, what was here for a need goes into the cupboard, where its share still is.
+// Until its day starts, what was ticked off for a need goes into the cupboard, where its share
+// still is.
 pub fn remove_with_promises(edit db: State, id: Str, need: Need) {
   spec key = spelling.key(need.name)
   claim if (old db).stages.row(need.day_id) is none {
-    db.count_of(key) == min(999, (old db).count_of(key) + facts.brought(old db, id, need))
+    db.count_of(key) == min(999, (old db).count_of(key) + facts.ticked_off(old db, id))
   } else {
     identical(db.cupboard, (old db).cupboard)
   }
@@ -169,7 +170,7 @@ pub fn remove_with_promises(edit db: State, id: Str, need: Need) {
   }
 
   if not db.stages.has(need.day_id) {
-    shares.put_in(edit db, need.name, tallies.brought(db, id, need))
+    shares.put_in(edit db, need.name, tallies.ticked_off(db, id))
   }
 
   _ = db.arrivals.remove_range(:under(id))

@@ -77,13 +77,15 @@ fn Undo.new(day_id: Str, receipt: Receipt) -> Undo {
 
 fn question(db: State, shared: Shares, need_id: Str, need: Need) -> Question {
   proved require shared.are_true(db), identical(db.needs.row(need_id), some(need))
-  claim result.offered == min(999, max(0, facts.here(db, need_id, need) - need.wanted))
+  claim result.offered
+    == min(999, max(0, facts.here(db, need_id, need) - max(need.wanted, need.in_stock)))
 
   // Nothing is offered but what came from the parents or out of the cupboard.
   claim result.offered <= facts.ticked_off(db, need_id) + facts.cupboard_share(db, need_id, need)
 
   here = tallies.brought(db, need_id, need) + shared.of(db, need_id, need)
-  Question { need_id, name: need.name, offered: (here - need.wanted).clamp(0, 999) }
+  spare = here - max(need.wanted, need.in_stock)
+  Question { need_id, name: need.name, offered: spare.clamp(0, 999) }
 }
 
 fn unticked(db: State, teacher: Viewer, need_id: Str) -> Int {

@@ -445,9 +445,10 @@ test "leftovers come out once, even if the server crashes or its disk fails" {
 
 test "a teacher packs up on the day's page, which then shows what was put away" with test_tabs {
   play(() => {
-    Term { teacher, ann, bo, first, first_clay, .. } = term()
+    Term { teacher, ann, bo, cy, first, first_clay, .. } = term()
     stock(teacher, "Clay", 8)
-    _ = post_need(teacher, first, "Shoeboxes", 2, in_stock: 5)
+    promise(cy, post_need(teacher, first, "Shoeboxes", 2, in_stock: 5), 3)
+    tick(teacher, first, "cy", 3)
     _ = post_need(teacher, first, "Wire", 4)
     for person in [ann, bo] { promise(person, first_clay, 4) }
     tick(teacher, first, "ann", 4)
@@ -458,8 +459,10 @@ test "a teacher packs up on the day's page, which then shows what was put away" 
     tab.click("Pack up")
     expect ["Clay", "Shoeboxes", "Wire"].map(name => tab.value(name)) == ["0", "3", "0"]
     expect tab.has_text(css("dialog"), "1 promise isn't fully ticked off")
-    expect tab.texts(css("dialog hgroup p"))
-      == ["Saving puts these in the cupboard and ends the day."]
+    expect tab.texts(css("dialog hgroup p")) == [
+      "Saving puts these in the cupboard and ends the day.",
+      "What was already at school stays outside the cupboard, so leave it out.",
+    ]
     tab.type("Clay", "1000")
     tab.click("Save")
     expect tab.is_visible("Choose a number from 0 to 999.")

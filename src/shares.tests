@@ -250,7 +250,7 @@ test "what goes back stops at 999, and lists a thing again if it was removed" {
 
 // ## Removing
 
-test "removing a day or a need puts what's here in the cupboard, but only before its start"
+test "removing a day or a need puts what's ticked off in the cupboard, but only before its start"
     with test_tabs {
   play(() => {
     Term { teacher, ann, first, second, first_clay, .. } = term()
@@ -258,7 +258,7 @@ test "removing a day or a need puts what's here in the cupboard, but only before
     promise(ann, first_clay, 5)
     tick(teacher, first, "ann", 5)
     (date, said, count, share, free) = each(
-      ("2027-03-04", "whatever else is here for it goes into the cupboard", 20, 12, 8),
+      ("2027-03-04", "what's been ticked off goes into the cupboard", 20, 12, 8),
       ("2027-03-06", "nothing goes back in the cupboard", 8, 8, 0),
     )
 
@@ -272,13 +272,14 @@ test "removing a day or a need puts what's here in the cupboard, but only before
   })
 }
 
-test "what was already at school goes in too, under a new name if need be, and only once" {
+test "what was ticked off goes in up to 999, under a new name if need be, and only once" {
   play(() => {
-    Term { teacher, ann, first, .. } = term()
-    promise(ann, post_need(teacher, first, "Wire", 4, in_stock: 3), 2)
-    promise(ann, post_need(teacher, first, "Straws", 4, in_stock: 999), 2)
-    straws = teacher.send(Server.arrivals.of_day(first))[1].ticket
-    teacher.send(Server.arrivals.tick_off(Seen.of(straws), 2, false))
+    Term { teacher, ann, bo, first, .. } = term()
+    stock(teacher, "Straws", 998)
+    promise(ann, post_need(teacher, first, "Wire", 4, in_stock: 5), 4)
+    promise(bo, post_need(teacher, first, "Straws", 4), 2)
+    tick(teacher, first, "ann", 3)
+    tick(teacher, first, "bo", 2)
     removing = Server.days.remove(Seen.of(teacher.send(Server.days.one(first))))
     for _ in 0..2 { teacher.send(removing) }
     expect counts(teacher) == "Straws 999, Wire 3"
@@ -303,6 +304,7 @@ test "what's already at school doesn't count twice when it's typed again on anot
 
     tab = teacher.open_tab("/days/{wrong}")
     tab.click(each("Remove day", "Remove Shoeboxes"))
+    expect tab.has_text(css("dialog"), "What was already at school stays outside the cupboard.")
     tab.click("Remove")
     expect counts(teacher) == listed
     _ = post_need(teacher, right, "Shoeboxes", 10, in_stock: 6)

@@ -10,12 +10,19 @@ import ./state { Need, State }
 // `others` leaves out what the viewer's family has yet to bring, which is `ours`.
 pub data Figures { all: Tally, others: Tally, ours: Size }
 
+// How many of a need have come from the parents.
+pub fn ticked_off(db: State, need_id: Str) -> Size {
+  claim result == facts.ticked_off(db, need_id)
+
+  db.promises_of(need_id)
+    .sum(((_, parent_id)) => Int(db.progress(private_rows.read_as(parent_id), need_id).arrived))
+}
+
 // How many are at school for a need, apart from the cupboard's.
 pub fn brought(db: State, need_id: Str, need: Need) -> Size {
   claim result == facts.brought(db, need_id, need)
 
-  need.in_stock + db.promises_of(need_id)
-    .sum(((_, parent_id)) => Int(db.progress(private_rows.read_as(parent_id), need_id).arrived))
+  need.in_stock + ticked_off(db, need_id)
 }
 
 pub fn figures(

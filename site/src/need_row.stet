@@ -11,7 +11,7 @@ import ./need_forms { NeedEditor }
 // What removing a need, or a whole day, does to the cupboard.
 pub table removal_text(has_started: Bool) -> Str {
   true  => "Filming has started, so nothing goes back in the cupboard."
-  false => "Anything set aside for it is freed, and whatever else is here for it goes into the cupboard."
+  false => "Anything set aside for it is freed, and what's been ticked off goes into the cupboard. What was already at school stays outside the cupboard."
 }
 
 // `lines` has this need's promises.

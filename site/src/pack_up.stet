@@ -81,6 +81,7 @@ view PackingForm(sheet: Sheet, on.close) {
       <hgroup>
         <h2>"How many are left?"</h2>
         <p>"Saving puts these in the cupboard and ends the day."</p>
+        <p>"What was already at school stays outside the cupboard, so leave it out."</p>
       </hgroup>
       for row, question in sheet.questions {
         <Field
