@@ -6,7 +6,7 @@ import ./days { change_day, day_details, post_day }
 import ./families { move_to, parent }
 import ./main { play }
 import ./needs { post_need }
-import ./promises { Club, club, promise, tally_of }
+import ./promises { Club, club, promise, tally_of, wait_until }
 
 with scenarios
 
@@ -281,5 +281,80 @@ test "any move tells just those whom the board counts on, and just of their own 
 
       was = slot.words
     }
+  })
+}
+
+// ## When the board counts on someone again
+
+const fifth_to_fourth = "from Friday, March 5 at 3:00 PM to Thursday, March 4 at 3:00 PM."
+
+test "whoever missed a move is told of it, once, when a teacher counts on them again" {
+  play(() => {
+    Club { teacher, ann, bo, friday, clay } = club()
+    for person in [ann, bo, parent(teacher, "cy", "Chen")] { promise(person, clay, 6) }
+    tick(teacher, friday, "ann", 6)
+    tick(teacher, friday, "bo", 0, is_missed: true)
+    move_to(teacher, "cy", none)
+    wait_until("2027-03-03T17:00:00")
+    since = checkpoint()
+    change_day(teacher, friday, day_details("2027-03-04"))
+    wait(1m)
+    expect since.outgoing_calls("MAIL").is_empty()
+
+    tick(teacher, friday, "ann", 0)
+    tick(teacher, friday, "bo", 0)
+    move_to(teacher, "cy", "Chen")
+    wait(5s)
+    for name in ["ann", "bo", "cy"] {
+      expect lists_sent(since, name) == ["- Clay × 6"]
+      expect last_mail(since, name).contains(fifth_to_fourth)
+    }
+
+    tick(teacher, friday, "ann", 6)
+    tick(teacher, friday, "ann", 0)
+    wait(48h)
+    expect since.outgoing_calls("MAIL").size == 3
+  })
+}
+
+test "one email covers every move that was missed, and there's none if the day is back" {
+  play(() => {
+    Club { teacher, bo, friday, clay, .. } = club()
+    promise(bo, clay, 6)
+    tick(teacher, friday, "bo", 0, is_missed: true)
+    (date, opening) = each(
+      (
+        "2027-03-26",
+        `We've moved the filming of "The moon landing" from Friday, March 5 at 3:00 PM to Friday, March 26 at`,
+      ),
+      ("2027-03-05", `We're filming "The moon landing" on Friday, March 5 at`),
+    )
+
+    since = checkpoint()
+    change_day(teacher, friday, day_details("2027-03-19"))
+    change_day(teacher, friday, day_details(date))
+    kill()
+    start([])
+    tick(teacher, friday, "bo", 0)
+    wait_until("2027-03-06T00:00:00")
+    expect lists_sent(since, "bo") == ["- Clay × 6"] and last_mail(since, "bo").starts_with(opening)
+  })
+}
+
+test "news of a move isn't lost if its parent is let off while the relay is down" {
+  play(() => {
+    Club { teacher, bo, friday, clay, .. } = club()
+    promise(bo, clay, 6)
+    set_peer("smtp", :down)
+    since = checkpoint()
+    change_day(teacher, friday, day_details("2027-03-04"))
+    tick(teacher, friday, "bo", 0, is_missed: true)
+    wait(1h)
+    set_peer("smtp", :ok)
+    wait(1h)
+    tick(teacher, friday, "bo", 0)
+    wait(5s)
+    expect lists_sent(since, "bo") == ["- Clay × 6"]
+    expect last_mail(since, "bo").contains(fifth_to_fourth)
   })
 }
