@@ -1,12 +1,15 @@
-import calls { Edit }
+import calls { Edit, Seen }
 import tasks
-import server/scenarios { Checkpoint, checkpoint, kill, last_as_reply, set_peer, start, wait }
-import ./arrivals { tick }
+import server/scenarios {
+  Checkpoint, TestClient, checkpoint, kill, last_as_reply, set_peer, start, wait,
+}
+import ./account
+import ./arrivals { Line, tick }
 import ./days { change_day, day_details, post_day }
 import ./families { move_to, parent }
 import ./main { play }
 import ./needs { post_need }
-import ./promises { Club, club, promise, tally_of, wait_until }
+import ./promises { Club, club, poster_of, promise, tally_of, wait_until }
 
 with scenarios
 
@@ -356,5 +359,148 @@ test "news of a move isn't lost if its parent is let off while the relay is down
     wait(5s)
     expect lists_sent(since, "bo") == ["- Clay × 6"]
     expect last_mail(since, "bo").contains(fifth_to_fourth)
+  })
+}
+
+// ## What each parent believes
+
+table Who | family: Str {
+  ann     | "Okafor"
+  bo      | "Berg"
+}
+
+type Supply = clay | wire
+
+table Plan | date: Str    | at: Str | words: Str {
+  twelfth  | "2027-03-12" | "15:00" | "Friday, March 12 at 3:00 PM"
+  later    | "2027-03-12" | "15:01" | "Friday, March 12 at 3:01 PM"
+  next     | "2027-03-19" | "15:00" | "Friday, March 19 at 3:00 PM"
+  begun    | "2027-03-01" | "08:00" | "Monday, March 1 at 8:00 AM"
+}
+
+type Event =
+  | moves(Plan)
+  | ticks_all(Who, Supply)
+  | lets_off(Who, Supply)
+  | counts_on(Who, Supply)
+  | leaves(Who)
+  | rejoins(Who)
+  | promises_more(Who, Supply)
+  | restarts
+
+// Ann and Bo have each promised one of clay, for March 12. Ann has promised one of wire too.
+data Shoot { teacher: TestClient, parents: [TestClient; 2], day: Text, needs: [Text; 2] }
+
+fn Shoot.new() -> Shoot {
+  Club { teacher, ann, bo, .. } = club()
+  day = post_day(teacher, Plan.twelfth.date)
+  (clay, wire) = (post_need(teacher, day, "Clay", 6), post_need(teacher, day, "Wire", 6))
+  for (person, need) in [(ann, clay), (ann, wire), (bo, clay)] { promise(person, need, 1) }
+  Shoot { teacher, parents: [ann, bo], day, needs: [clay, wire] }
+}
+
+fn Shoot.lines(self, who: Who) -> List<Line> {
+  @teacher.send(Server.arrivals.of_day(@day)).filter(line => line.parent == who.name)
+}
+
+fn Shoot.tick(self, who: Who, supply: Supply, is_all_here: Bool = false, is_missed: Bool = false) {
+  line = @lines(who).first_where(it => it.ticket.need_id == @needs[Int(supply)]) else return
+  count = if is_all_here { line.ticket.progress.promised } else { 0 }
+  @teacher.send(Server.arrivals.tick_off(Seen.of(line.ticket), count, is_missed))
+}
+
+// Returns the parent, if the event is that they've promised more on a form that showed the date.
+fn Shoot.act(self, event: Event) -> Who? {
+  match event {
+    :moves(plan) => change_day(@teacher, @day, day_details(plan.date, at: plan.at))
+    :ticks_all(who, supply) => @tick(who, supply, is_all_here: true)
+    :lets_off(who, supply) => @tick(who, supply, is_missed: true)
+    :counts_on(who, supply) => @tick(who, supply)
+    :leaves(who) => move_to(@teacher, who.name, none)
+    :rejoins(who) => move_to(@teacher, who.name, Text(who.family))
+    :restarts => {
+      kill()
+      start([])
+    }
+    :promises_more(who, supply) => {
+      (person, need) = (@parents[Int(who)], @needs[Int(supply)])
+      if person.send(Server.account.me()).family is none { return none }
+      poster = poster_of(person, need)
+      if poster.may_promise {
+        promise(person, need, poster.offer.own.promised + 1)
+        return who
+      }
+    }
+  }
+
+  none
+}
+
+// What the board expects of this parent, as an email would list it.
+fn Shoot.list(self, who: Who) -> Text {
+  @lines(who).filter(it => it.to_come > 0).map(it => "- {it.supply} × {it.to_come}").join("\n")
+}
+
+// Drawn events seldom have a parent miss a move and then be counted on, so each run has that.
+fn with_missed_move(events: [Event; 15]) -> List<Event> {
+  opening: List<Event> = [:lets_off(:bo, :clay), :leaves(:ann), :moves(:next)]
+  closing: List<Event> = [:rejoins(:ann), :counts_on(:ann, :clay), :counts_on(:bo, :clay)]
+  opening + events[..9] + closing + events[9..]
+}
+
+test "a parent is emailed just when they're counted on, and the date isn't the one that they know" (
+  events: [Event; 15],
+) {
+  set_time_limit(5m)
+  play(() => {
+    shoot = Shoot()
+    var plan = Plan.twelfth, known = [Plan.twelfth, Plan.twelfth]
+    for event in with_missed_move(events) {
+      (since, was) = (checkpoint(), plan)
+      if shoot.act(event) is some(who) { known[Int(who)] = plan }
+      if event is :moves(to) { plan = to }
+      wait(5s)
+      for who in Who.all {
+        (list, knew) = (shoot.list(who), known[Int(who)])
+        is_news = plan != was or (plan != knew and plan is not :begun)
+        if list.is_empty() or not is_news {
+          expect mail_count(since, who.name) == 0
+          continue
+        }
+
+        old_plan = if knew == plan { was } else { knew }
+        expect lists_sent(since, who.name) == [list]
+        expect last_mail(since, who.name).contains("from {old_plan.words} to {plan.words}.")
+        known[Int(who)] = plan
+      }
+    }
+  })
+}
+
+test "whenever the relay is down, whoever is counted on has the right date once it's back" (
+  events: [Event; 15],
+  is_down: [Bool; 21],
+) {
+  set_time_limit(5m)
+  play(() => {
+    shoot = Shoot()
+    var plan = Plan.twelfth, known = [Plan.twelfth, Plan.twelfth]
+    for turn, event in with_missed_move(events) {
+      since = checkpoint()
+      if is_down[turn] { set_peer("smtp", :down, optional: true) }
+      if shoot.act(event) is some(who) { known[Int(who)] = plan }
+      if event is :moves(to) { plan = to }
+      if not is_down[turn] { set_peer("smtp", :ok) }
+      wait(if is_down[turn] { 5s } else { 15m }, jumps: 5)
+      for who in Who.all {
+        if mail_count(since, who.name) > 0 {
+          expect last_mail(since, who.name).contains(" to {plan.words}.")
+          known[Int(who)] = plan
+        }
+
+        may_not_know = is_down[turn] or plan is :begun or shoot.list(who).is_empty()
+        expect may_not_know or known[Int(who)] == plan
+      }
+    }
   })
 }
