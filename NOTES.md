@@ -22,11 +22,12 @@ Each has the answer that the app gives today.
 6. Only a teacher posts days and needs, says what has arrived, or decides who is in which family.
 7. Once filming has started, nobody can make, change or take back a promise for that day. Nor can they change one that a teacher has marked as not coming, and what has arrived can't be taken back.
 8. A promise stays a promise of the same thing: a need can't be renamed while anyone has promised it.
-9. Every parent whom the board is counting on is emailed when their day moves, and the email shows nobody else's promise.
+9. Every parent whom the board is counting on is emailed when their day moves. No email shows another parent's promise.
 10. Nothing from the cupboard counts for two days at once: a thing's shares never add up to more than its count, and nothing is put back twice.
 11. Only a teacher sees the Cupboard page, changes a count, packs up or undoes packing up.
 12. Undoing packing up changes no promise and no tick, and sends no email.
 13. What's already at school only enters the cupboard by a number that a teacher types.
+14. Until filming starts, every parent who is counted on is told if their day has moved.
 
 ## Other rules that a user would notice
 ### Days
@@ -83,6 +84,8 @@ Each has the answer that the app gives today.
 
 ### Email
 - When a day's date or time changes, each parent with something left to bring is emailed at once, with the old and new date and time and their own list. Nobody is emailed when a day is renamed, or when a day or a need is removed.
-- A parent who was marked as not coming, or was in no family, when their day moved gets no email if the board later counts on them again, apart from a reminder that's still due.
+- A parent who wasn't counted on when their day moved gets that email as soon as a teacher's change counts on them again, unless filming has started. They get one, however many moves they missed, with the old date and time from before the first. If the day is back there, they get none. The same goes if they stopped being counted on while the email was waiting for the relay.
+- That goes by parent, so one who was emailed about another of their promises gets no second email. Nor does one who has since promised more for that day, since their form showed its date. One who is counted on again after the start is told at the next move, wherever it's to.
+- Earlier releases didn't save who had missed a move, so nobody is told late of one that was made then.
 - If the mail relay is down, that email is tried until the day is over, and gives the date and the list as they are when it goes. It's dropped if the day has been moved back by then, since that move has its own.
 - The reminder goes at 4 pm on the day before (an hour either way if the clocks change), to each parent who has something left to bring. There's none if the date was set later than that.

@@ -2,7 +2,7 @@
 
 A school animation club's wanted board. It keeps asking for supplies until filming could go ahead even if any one family forgot.
 
-A teacher posts what each filming day needs, and ticks things off as they arrive. Parents see the soonest and shakiest needs first, are told how many would help, and can promise until filming starts. They get their list by email on the afternoon before, and whenever their day moves. Each need is **short**, **covered** if every promise is kept, or **safe**. Leftovers are packed up into a cupboard, which is shared out among the coming days, soonest first. A slip in packing up can be undone. NOTES.md has the rules, and the questions that are still open.
+A teacher posts what each filming day needs, and ticks things off as they arrive. Parents see the soonest and shakiest needs first, are told how many would help, and can promise until filming starts. They get their list by email on the afternoon before, and whenever their day moves, or as soon as they're counted on again if they missed that. Each need is **short**, **covered** if every promise is kept, or **safe**. Leftovers are packed up into a cupboard, which is shared out among the coming days, soonest first. A slip in packing up can be undone. NOTES.md has the rules, and the questions that are still open.
 
 "Already at school" is for things outside the cupboard, and they stay there. The app can't tell when a teacher counts the same things in both places, and a need can then look safer than it is.
 
@@ -65,7 +65,7 @@ Each of these is about a function that's given the server's figures. That the vi
 ## What's only tested
 - That a teacher's other changes are accepted and do what they say, that a day starts at the right moment and ends at the right midnight, that one saved without a start gets 3 pm, and that someone who is disabled leaves their family.
 - That the calls for teachers refuse everyone else, and that no other call shows a parent who failed. Scenes are played twice with a different failure, and everything that an onlooker can get from the server has to be the same. The onlookers are in the same family, in another and in none, and the promises are equal and unequal. Only one of these scenes gets as far as choosing a password by a mailed link.
-- That the emails go, when, and in what words. Random runs of moves are compared with whom the board is counting on, and news of a move is tried with a restart and a relay that's down.
+- That the emails go, when, and in what words. Random runs of moves, ticks, promises and changes of family are compared with whom the board is counting on and what date each parent last heard, with restarts and a relay that's down.
 - The order of every list but the board.
 - What the Cupboard page shows, adding, recounting and removing things, what goes back when a day is moved, and how many promises the packing form says aren't ticked off. Counts and shares are compared with a plain model through random runs of a teacher's changes, undoing included, as the hours pass.
 - The whole way from what people do to what the board says, against a plain model, through random promises, ticks and changes of family.
@@ -74,7 +74,7 @@ Each of these is about a function that's given the server's figures. That the vi
 - What each screen draws, including that the Cupboard page keeps a month with its day on a phone, what the rest of a parent's family is said to be bringing, and that someone in no family is told that their promise isn't counted.
 - That the message for parents asks only families that could do what it's for.
 
-These are checked on every change, and aren't proved: that no change to days, needs, arrivals or the cupboard leaves a day that has started with its shares still to take; that what a need took, and its name, stay as they are unless its day moves to a start that's still to come; that a packed-up day isn't moved or packed up again until that's undone; and that no thing is listed twice.
+These are checked on every change, and aren't proved: that no change to days, needs, arrivals or the cupboard leaves a day that has started with its shares still to take; that what a need took, and its name, stay as they are unless its day moves to a start that's still to come; that a packed-up day isn't moved or packed up again until that's undone; that a tick, a promise or a change of family which counts on a parent again before the start queues any news of a move that they missed; and that no thing is listed twice.
 
 That no arrival outlives its promise is checked on every change, and isn't proved, since the saved type allows a tick of nothing, which no code saves. The proof about what a promise would do relies on it.
 

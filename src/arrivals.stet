@@ -2,13 +2,14 @@
 import calls { Seen }
 import fields
 import time
-import server/backend { Now, Staff }
+import server/backend { Now, Staff, Tx }
 import server/private_rows { Private }
 import ../share/progress { Progress }
 import ../share/supply { Count }
 import ./access { Viewer }
 import ./account
 import ./facts
+import ./reminders
 import ./shares
 import ./state { Arrival, Day, Need, PromiseKey, State }
 import ./sums
@@ -222,7 +223,7 @@ proof fn true_lines_add_up(
 export mutation tick_off(
   staff: Staff,
   edit db: State,
-  now: Now,
+  edit tx: Tx,
   seen: Seen<Ticket>,
   count: Count,
   is_missed: Bool,
@@ -247,18 +248,19 @@ export mutation tick_off(
       and facts.is_missed(db, promise) == (is_missed and count < facts.promised(db, promise))
   }
 
-  claim if succeeds and facts.is_caught_up(old db, now) {
+  claim if succeeds and facts.is_caught_up(old db, old tx.now) {
     identical(db, State { ..old db, arrivals: db.arrivals })
   }
 
-  shares.catch_up(edit db, now)
+  shares.catch_up(edit db, tx.now)
   Ticket { need_id, parent_id, .. } = seen.value
   key = (need_id, parent_id)
   if not db.promises.has(key) {
     fail calls.not_found("That promise is no longer there. It may have been taken back.")
   }
 
-  progress = access.teacher(db, staff).progress(db, need_id, parent_id)
+  teacher = access.teacher(db, staff)
+  progress = teacher.progress(db, need_id, parent_id)
   seen.check_unchanged(Ticket { need_id, parent_id, progress })
   arrival = Arrival { count, is_missed: is_missed and count < progress.promised }
   if arrival == Arrival {} {
@@ -266,4 +268,6 @@ export mutation tick_off(
   } else {
     db.arrivals.put(key, Private(parent_id, arrival))
   }
+
+  reminders.announce_missed_moves(db, edit tx, teacher.reader_for(parent_id))
 }

@@ -144,7 +144,7 @@ export mutation add(
 // A day that's over can be moved too, as when snow has closed the school, unless it's packed up.
 // Its promises then count again.
 export mutation change(
-  _: Staff,
+  staff: Staff,
   edit db: State,
   edit tx: Tx,
   id: Text,
@@ -170,7 +170,7 @@ export mutation change(
 
     day = coming_day(changed, time_zone, tx.now)
     if day.date != saved.date { reminders.schedule(edit db, id, day, tx.now) }
-    reminders.announce_move(db, edit tx, id, was: saved)
+    reminders.announce_move(edit db, edit tx, access.teacher(db, staff), id, was: saved, day: day)
     shares.reschedule(edit db, id, day, tx.now)
     db.days.put(id, day)
   }
@@ -202,6 +202,7 @@ export mutation remove(staff: Staff, edit db: State, edit tx: Tx, seen: Seen<Lis
 
   prove db.needs.rows_with(it => it.day, id).size() == 0
   db.reminders.remove(id)
+  _ = db.heard.remove_range(:under(id))
   db.stages.remove(id)
   db.days.remove(id)
 }

@@ -281,7 +281,7 @@ proof fn totals_agree(
 
 // A share depends on nothing of the promises but what has arrived for the needs that are in line.
 pub proof fn shares_agree(a: State, b: State, need_id: Text, need: Need) {
-  require identical(b, State { ..a, promises: b.promises, arrivals: b.arrivals })
+  require identical(b, State { ..a, promises: b.promises, arrivals: b.arrivals, heard: b.heard })
   require identical(a.needs.row(need_id), some(need))
   require every key: PromiseKey {
     if a.needs.row(key.0) is some(it) and is_waiting(a, it) { counted(a, key) == counted(b, key) }

@@ -2,6 +2,8 @@
 import calls { Seen }
 import server/backend { Staff, Tx }
 import ../share/spelling
+import ./access
+import ./reminders
 import ./state { State }
 
 pub type FamilyName = state.FamilyName
@@ -10,7 +12,7 @@ pub data Placement { person_id: Text, family: FamilyName? }
 
 // With no family, the person can't see the board, and what they've yet to bring isn't counted.
 export mutation move(
-  _: Staff,
+  staff: Staff,
   edit db: State,
   edit tx: Tx,
   seen: Seen<Placement>,
@@ -19,12 +21,12 @@ export mutation move(
   person_id = seen.value.person_id
   seen.check_unchanged(Placement { person_id, family: db.families.get(person_id) })
   match family {
-    some(name) => place(edit db, tx, person_id, name)
+    some(name) => place(staff, edit db, edit tx, person_id, name)
     none => db.families.remove(person_id)
   }
 }
 
-pub fn place(edit db: State, tx: Tx, person_id: Str, family: FamilyName) {
+pub fn place(staff: Staff, edit db: State, edit tx: Tx, person_id: Str, family: FamilyName) {
   account = tx.members.get(person_id) else fail calls.not_found("That person is no longer here.")
   if account.disabled {
     fail calls.invalid("That account is disabled. Enable it first.")
@@ -34,6 +36,7 @@ pub fn place(edit db: State, tx: Tx, person_id: Str, family: FamilyName) {
   db.families.remove(person_id)
   db.families.put(person_id, usual_spelling(db, family))
   prove db.has_usual_spelling(person_id)
+  reminders.announce_missed_moves(db, edit tx, access.teacher(db, staff).reader_for(person_id))
 }
 
 // If "okafor" and "Okafor" were two families, they could seem to back each other up.

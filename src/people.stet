@@ -84,7 +84,7 @@ Invitation is backend.Change {
     member = password_reset.invite(edit tx, @email, members.as_staff(staff), database)
     members.set_role(edit tx, member.id, @role.rank(), members.as_staff(staff), database)
     db.names.put(member.id, @name)
-    if @family is some(family) { families.place(edit db, tx, member.id, family) }
+    if @family is some(family) { families.place(staff, edit db, edit tx, member.id, family) }
   }
 }
 

@@ -11,12 +11,14 @@ import ./facts
 import ./promises { Offer }
 import ./state { Day, Need, PromiseKey, State }
 
-// Whether two states differ only in other people's promises and arrivals.
+// Whether two states differ only in other people's promises and arrivals, and in who has heard of
+// a move, which would show who wasn't being counted on.
 spec fn differ_only_in_others(a: State, b: State, user_id: Text) -> Bool {
-  identical(b, State { ..a, promises: b.promises, arrivals: b.arrivals }) and every id: Text {
-    identical(a.promises.row((id, user_id)), b.promises.row((id, user_id)))
-      and identical(a.arrivals.row((id, user_id)), b.arrivals.row((id, user_id)))
-  }
+  identical(b, State { ..a, promises: b.promises, arrivals: b.arrivals, heard: b.heard })
+    and every id: Text {
+      identical(a.promises.row((id, user_id)), b.promises.row((id, user_id)))
+        and identical(a.arrivals.row((id, user_id)), b.arrivals.row((id, user_id)))
+    }
 }
 
 // Whether each need of a coming day has the same totals in both, with the user's family and

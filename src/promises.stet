@@ -149,7 +149,8 @@ export mutation set(user: User, edit db: State, edit tx: Tx, seen: Seen<Offer>, 
   need_id = seen.value.need_id
   need = db.need(need_id)
   current = offer(db, viewer, need_id, need)
-  if viewer.promise_refusal(current.own, db.day(need.day_id), tx.now) is some(reason) {
+  day = db.day(need.day_id)
+  if viewer.promise_refusal(current.own, day, tx.now) is some(reason) {
     fail calls.forbidden(reason)
   }
 
@@ -163,11 +164,18 @@ export mutation set(user: User, edit db: State, edit tx: Tx, seen: Seen<Offer>, 
     some(promised) => db.promises.put((need_id, viewer.id), Private(viewer.id, promised))
     none => db.promises.remove((need_id, viewer.id))
   }
+
+  // They've promised for the date that their form showed, so an earlier move is no longer news.
+  if quantity > brought {
+    _ = db.heard.update((need.day_id, viewer.id), heard => { heard = day.timing() })
+  }
 }
 
-// Whether one promise is now `quantity`, and nothing else has changed.
+// Whether one promise is now `quantity`, and nothing else has changed but what its parent has
+// heard.
 pub spec fn has_only_set(before: State, after: State, key: PromiseKey, quantity: Int) -> Bool {
-  identical(after, State { ..before, promises: after.promises })
+  identical(after, State { ..before, promises: after.promises, heard: after.heard })
+    and after.heard.differs_only_at(before.heard, (before.needs.row(key.0)?.day_id else "", key.1))
     and after.promises.differs_only_at(before.promises, key)
     and facts.promised(after, key) == quantity
     and (after.promises.row(key) is none) == (quantity == 0)

@@ -1,5 +1,5 @@
 // The emails that tell each parent what they've yet to bring: one on the afternoon before filming,
-// and one whenever their day moves.
+// and one whenever their day moves, or they're counted on again after missing a move.
 import json { Json }
 import smtp
 import time
@@ -7,11 +7,12 @@ import zone
 import server/backend
 import server/jobs
 import server/mail
+import server/private_rows { Reader }
 import server/saved_state { Tx }
-import ./access
+import ./access { Viewer }
 import ./facts
 import ./mail_settings { Mailer }
-import ./state { database, Day, PromiseKey, State }
+import ./state { database, Day, PromiseKey, State, Timing }
 
 // From 4 pm on the day before to the midnight that ends the day.
 const notice = 32h
@@ -44,15 +45,59 @@ pub fn schedule(edit db: State, day_id: Str, day: Day, now: Moment) {
 }
 
 // Call this in the change that moves a day, so that a crash can't lose the emails.
-pub fn announce_move(db: State, edit tx: Tx, day_id: Str, was: Day) {
+pub fn announce_move(
+  edit db: State,
+  edit tx: Tx,
+  teacher: Viewer,
+  day_id: Str,
+  was: Day,
+  day: Day,
+) {
+  claim identical(db, State { ..old db, heard: db.heard })
+
   for parent_id in promisers(db, day_id) {
-    Moves {}.add(edit tx, day_id, Move {
-      day_id,
-      parent_id,
-      old_date: was.date,
-      old_start: was.start,
-    })
+    heard = db.heard.get((day_id, parent_id)) else was.timing()
+    db.heard.put((day_id, parent_id), heard)
+    if not is_counted_on(db, day_id, teacher.reader_for(parent_id)) { continue }
+
+    // They may have missed earlier moves, if they were only counted on again during filming.
+    is_behind = heard != day.timing() and not is_being_told(tx, day_id, parent_id)
+    queue_move(edit tx, day_id, parent_id, if is_behind { heard } else { was.timing() })
   }
+}
+
+// Call this at the end of any change of a teacher's that may count on a parent again.
+pub fn announce_missed_moves(db: State, edit tx: Tx, parent: Reader) {
+  for day_id in db.days.all().keys() {
+    if missed_move(db, tx, day_id, parent) is some(heard) {
+      queue_move(edit tx, day_id, parent.owner, heard)
+    }
+  }
+}
+
+// Returns when this parent thinks that the day is, if they're due an email to put that right.
+pub fn missed_move(db: State, tx: Tx, day_id: Str, parent: Reader) -> Timing? {
+  (heard, day) = (try db.heard.get((day_id, parent.owner)), try db.days.get(day_id))
+  is_due = heard != day.timing()
+    and not day.has_started(tx.now)
+    and is_counted_on(db, day_id, parent)
+    and not is_being_told(tx, day_id, parent.owner)
+  if is_due { heard } else { none }
+}
+
+fn is_counted_on(db: State, day_id: Str, parent: Reader) -> Bool {
+  not packing_list(db, day_id, parent, is_day_over: false).is_empty()
+}
+
+fn job_owner(day_id: Str, parent_id: Str) -> Text { "{day_id} {parent_id}" }
+
+fn is_being_told(tx: Tx, day_id: Str, parent_id: Str) -> Bool {
+  Moves {}.count_for(tx, job_owner(day_id, parent_id)) > 0
+}
+
+fn queue_move(edit tx: Tx, day_id: Str, parent_id: Str, from: Timing) {
+  move = Move { day_id, parent_id, old_date: from.date, old_start: from.start }
+  Moves {}.add(edit tx, job_owner(day_id, parent_id), move)
 }
 
 // Without the settings for mail, nothing is sent. account_mail.stet logs what's wrong with them.
@@ -70,10 +115,11 @@ pub fn send_when_due(edit router: backend.Router) {
 
     // The tries end by themselves once the day is over, since nothing is then left to bring.
     options = jobs.Options { give_up: :not_ever }
-    Moves {}.run_calls(
+    Moves {}.run(
       database,
       :one_peer,
       job => send_move(mailer, site_url, job.value),
+      finish_move,
       options: options,
     )
   })
@@ -115,22 +161,26 @@ fn promisers(db: State, day_id: Str) -> Set<Text> {
 fn send_reminder(mailer: Mailer, site_url: Href, reminder: Reminder) {
   db = database.state()
   day = db.days.get(reminder.day_id) else return
+  parent = access.addressee(db, reminder.parent_id) else return
   send_list(
     mailer,
     site_url,
     reminder.parent_id,
     subject: "What to bring on {day_name(day.date)}",
     opening: "We're filming \"{day.title}\" on {day_and_time(day.date, day.start)}.",
-    list: packing_list(db, reminder.day_id, reminder.parent_id, day.is_over(Clock.now())),
+    list: packing_list(db, reminder.day_id, parent, day.is_over(Clock.now())),
   )
 }
 
-fn send_move(mailer: Mailer, site_url: Href, move: Move) {
+// Returns the date and start that the email gave, or none if it was dropped.
+fn send_move(mailer: Mailer, site_url: Href, move: Move) -> Timing? {
   db = database.state()
-  day = db.days.get(move.day_id) else return
+  (day, parent) = (try db.days.get(move.day_id), try access.addressee(db, move.parent_id))
+  list = packing_list(db, move.day_id, parent, day.is_over(Clock.now()))
+  if list.is_empty() { return none }
 
   // The day has been moved back, and that move has an email of its own.
-  if day.date == move.old_date and day.start == move.old_start { return }
+  if day.date == move.old_date and day.start == move.old_start { return none }
 
   (was, is_now) = (day_and_time(move.old_date, move.old_start), day_and_time(day.date, day.start))
   send_list(
@@ -139,8 +189,21 @@ fn send_move(mailer: Mailer, site_url: Href, move: Move) {
     move.parent_id,
     subject: "Filming has moved to {is_now}",
     opening: "We've moved the filming of \"{day.title}\" from {was} to {is_now}.",
-    list: packing_list(db, move.day_id, move.parent_id, day.is_over(Clock.now())),
+    list: list,
   )
+  day.timing()
+}
+
+fn finish_move(edit db: State, edit tx: Tx, move: Move, told: Timing?) {
+  if told is some(timing) {
+    _ = db.heard.update((move.day_id, move.parent_id), heard => { heard = timing })
+  }
+
+  // A teacher who counted on them again during this try queued nothing, and it may have been
+  // dropped.
+  if access.addressee(db, move.parent_id) is some(parent) {
+    announce_missed_moves(db, edit tx, parent)
+  }
 }
 
 // Sends nothing to a parent who has nothing to bring.
@@ -175,20 +238,20 @@ fn send_list(
 }
 
 // Returns each need's name, and how many of it to bring.
-fn packing_list(db: State, day_id: Str, parent_id: Str, is_day_over: Bool) -> List<(Text, Int)> {
+fn packing_list(db: State, day_id: Str, parent: Reader, is_day_over: Bool) -> List<(Text, Int)> {
   // It has all that the board expects of this parent for the day, and nothing of anyone else's.
   claim result
     == db.needs_of(day_id)
-      .map(((id, need)) => (need.name, facts.outstanding(db, (id, parent_id), not is_day_over)))
+      .map(((id, need)) => (need.name, facts.outstanding(db, (id, parent.owner), not is_day_over)))
       .filter(((_, count)) => count > 0)
 
-  reader = access.addressee(db, parent_id) else return []
+  if not db.families.has(parent.owner) { return [] }
   lines = db.needs_of(day_id)
-    .map(((id, need)) => (Text(need.name), Int(db.progress(reader, id).to_come(is_day_over))))
+    .map(((id, need)) => (Text(need.name), Int(db.progress(parent, id).to_come(is_day_over))))
   prove identical(
     lines,
     db.needs_of(day_id)
-      .map(((id, need)) => (need.name, facts.outstanding(db, (id, parent_id), not is_day_over))),
+      .map(((id, need)) => (need.name, facts.outstanding(db, (id, parent.owner), not is_day_over))),
   )
   lines.filter(((_, count)) => count > 0)
 }

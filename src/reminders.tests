@@ -6,9 +6,10 @@ import server/scenarios {
 import ./account
 import ./arrivals { Line, tick }
 import ./days { change_day, day_details, post_day }
-import ./families { move_to, parent }
+import ./families { Placement, move_to, parent }
 import ./main { play }
 import ./needs { post_need }
+import ./people { id_of }
 import ./promises { Club, club, poster_of, promise, tally_of, wait_until }
 
 with scenarios
@@ -359,6 +360,70 @@ test "news of a move isn't lost if its parent is let off while the relay is down
     wait(5s)
     expect lists_sent(since, "bo") == ["- Clay × 6"]
     expect last_mail(since, "bo").contains(fifth_to_fourth)
+  })
+}
+
+test "a move that's missed while an earlier email is on its way gets one of its own" {
+  play(() => {
+    Club { teacher, bo, friday, clay, .. } = club()
+    promise(bo, clay, 6)
+    set_peer("smtp", :slow(2s))
+    since = checkpoint()
+    change_day(teacher, friday, day_details("2027-03-12"))
+    wait(500ms)
+    tick(teacher, friday, "bo", 0, is_missed: true)
+    change_day(teacher, friday, day_details("2027-03-19"))
+    tick(teacher, friday, "bo", 0)
+    wait(5m)
+    expect mail_count(since, "bo") == 2
+    expect last_mail(since, "bo").contains("March 12 at 3:00 PM to Friday, March 19 at")
+  })
+}
+
+test "putting someone back in their family tells them of each day that has moved" {
+  play(() => {
+    Club { teacher, ann, friday, clay, .. } = club()
+    next_week = post_day(teacher, "2027-03-12")
+    promise(ann, clay, 6)
+    promise(ann, post_need(teacher, next_week, "Wire", 2), 2)
+    promise(ann, post_need(teacher, post_day(teacher, "2027-03-19"), "Foil", 2), 1)
+    teacher.send(Server.people.set_disabled(id_of(teacher, "ann"), true))
+    since = checkpoint()
+    change_day(teacher, friday, day_details("2027-03-04"))
+    change_day(teacher, next_week, day_details("2027-03-11"))
+    teacher.send(Server.people.set_disabled(id_of(teacher, "ann"), false))
+    wait(5s)
+    expect mail_count(since, "ann") == 0
+    move_to(teacher, "ann", "Okafor")
+    wait(5s)
+    expect lists_sent(since, "ann").sorted() == ["- Clay × 6", "- Wire × 2"]
+  })
+}
+
+test "three teachers count on a parent again at once, and the parent gets one email" {
+  play(() => {
+    Club { teacher, ann, friday, clay, .. } = club()
+    for need in [clay, post_need(teacher, friday, "Wire", 2)] { promise(ann, need, 2) }
+    for line in teacher.send(Server.arrivals.of_day(friday)) {
+      teacher.send(Server.arrivals.tick_off(Seen.of(line.ticket), 2, false))
+    }
+
+    move_to(teacher, "ann", none)
+    change_day(teacher, friday, day_details("2027-03-04"))
+    lines = teacher.send(Server.arrivals.of_day(friday))
+    in_none = Seen.of(Placement { person_id: id_of(teacher, "ann"), family: none })
+    since = checkpoint()
+    simulate(only: [], () => {
+      replies = tasks.map_index(3, i => if i < 2 {
+        teacher.post_call(Server.arrivals.tick_off(Seen.of(lines[i].ticket), 0, false))
+      } else {
+        teacher.post_call(Server.families.move(in_none, "Okafor"))
+      })
+
+      wait(1m)
+      expect replies.all(reply => reply.status() == 200) and mail_count(since, "ann") == 1
+      expect last_mail(since, "ann").contains(fifth_to_fourth)
+    })
   })
 }
 

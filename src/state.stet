@@ -11,6 +11,7 @@ import ../share/spelling
 import ../share/start_time { StartTime }
 import ../share/supply { Count, Quantity }
 import ./facts
+import ./reminders
 import ./roles { Role }
 
 // A form shows the message that follows each `where`.
@@ -53,6 +54,11 @@ pub Day is store.Row {
 
 data DayV1 { title: Title, date: time.Date, ends_at: Moment }
 pub DayV1 is store.Row
+
+// A day's date and start, as a parent is told them.
+pub data Timing { date: time.Date, start: time.TimeOfDay }
+
+pub fn Day.timing(self) -> Timing { Timing { date: @date, start: @start } }
 
 pub fn Day.has_started(self, now: Moment) -> Bool { now >= @starts_at }
 
@@ -104,6 +110,10 @@ pub type State {
 
   // When to remind the parents, by day id. A row goes once that's done.
   pub reminders: store.Table<Text, Moment, store.InMemory, ReminderIndexes> = store.Table(),
+
+  // When each parent last heard that a day would be, by day id and parent id. A row is added when
+  // the day first moves with their promise, and goes when the day does.
+  pub heard: store.Table<(Text, Text), Timing> = store.Table(),
 
   // By the `spelling.key` of each thing's name. A count still has the shares of a day that has
   // started, until `shares.catch_up` gives that day a stage and its needs what they took.
@@ -226,6 +236,15 @@ fn keeps_its_end(before: State, after: State, day_id: Str) -> Bool {
     == if after.is_packed_up(day_id) { before.days.get(day_id)?.ends_at } else { receipt.midnight }
 }
 
+fn is_told(db: State, tx: saved_state.Tx, day_id: Str, parent_id: Str) -> Bool {
+  reminders.missed_move(db, tx, day_id, private_rows.read_as(parent_id)) is none
+}
+
+fn is_promiser_told(db: State, tx: saved_state.Tx, key: PromiseKey) -> Bool {
+  need = db.needs.get(key.0) else return true
+  is_told(db, tx, need.day_id, key.1)
+}
+
 pub const database = saved_state.Database<State>.new()
 
 // Users sign in with an email address that they've shown is theirs. Their session is in a cookie.
@@ -253,6 +272,7 @@ pub State is saved_state.Stored {
       promises,
       arrivals,
       reminders: _,
+      heard: _,
       cupboard,
       stages,
       taken,
@@ -325,6 +345,14 @@ pub State is saved_state.Stored {
 
     kept_ticks = tx.keeps_rule("a parent can't undo what a teacher has ticked off", ticks_stand)
     proved require kept_ticks
+
+    // These are the ways in which the board can come to count on someone again.
+    are_told = families.all_changes(before.families, (parent_id, _, _) => {
+      days.all().keys().all(day_id => is_told(after, tx, day_id, parent_id))
+    })
+      and arrivals.all_changes(before.arrivals, (key, _, _) => is_promiser_told(after, tx, key))
+      and promises.all_changes(before.promises, (key, _, _) => is_promiser_told(after, tx, key))
+    tx.guard_rule("whoever is counted on again is told that their day has moved", are_told)
 
     same_cupboard = cupboard.all_changes(before.cupboard, (_, _, _) => false)
       and stages.all_changes(before.stages, (_, _, _) => false)

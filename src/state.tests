@@ -141,6 +141,26 @@ test "every arrival is of its owner's promise" {
   })
 }
 
+test "whoever is counted on again is told that their day has moved" {
+  var moved = sample_state()
+  moved.families.remove("ann")
+  moved.promises.put(("clay", "cy"), promise_by("cy", 2))
+  for id in ["ann", "cy", "di"] {
+    moved.heard.put(("friday", id), Timing { ..friday.timing(), date: time.date(friday.ends_at) })
+  }
+
+  now = Moment.epoch()
+  expect is_allowed("teacher", now, moved, db => db.families.put("di", "Dahl"))
+  expect not is_allowed("teacher", now, moved, db => db.families.put("ann", "Okafor"))
+  expect not is_allowed("teacher", now, moved, db => db.arrivals.remove(("clay", each("cy", "di"))))
+  expect not is_allowed(
+    "cy",
+    now,
+    moved,
+    db => db.promises.put(("clay", "cy"), promise_by("cy", 3)),
+  )
+}
+
 test "only a teacher changes the cupboard" {
   wire = Thing { name: "Wire", count: 2 }
   expect is_allowed("teacher", db => db.cupboard.put("wire", wire))
