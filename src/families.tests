@@ -1,8 +1,11 @@
 import test_tabs { css }
-import server/scenarios { TestClient }
+import server/scenarios { TestClient, kill, start }
+import ../share/supply { Status }
 import ./account { joined, signed_in }
+import ./board
+import ./cupboard { counts, stock }
 import ./days { post_day }
-import ./main { play }
+import ./main { play, play_on }
 import ./needs { post_need }
 import ./people { id_of, person_named }
 import ./promises { Club, club, promise, tally_of }
@@ -92,6 +95,69 @@ test "someone who is disabled leaves their family, and can't be put in one" {
 }
 
 // ## Names that read the same
+
+test "a family is one whatever its style of apostrophe or dash, but not whatever its accents" {
+  play(() => {
+    Club { teacher, ann, bo, clay, .. } = club()
+    for person in [ann, bo] { promise(person, clay, 6) }
+    for (one, other, status) in [
+      ("Ka'ai", "Ka\u{2bb}ai", Status.covered),
+      ("'t Hart", "\u{201a}t Hart", Status.covered),
+      ("O'Brien", "O\u{2032}Brien", Status.covered),
+      ("O'Brien", "O\u{ff07}Brien", Status.covered),
+      ("Smith-Jones", "Smith\u{ff0d}Jones", Status.covered),
+      ("Müller", "Muller", Status.safe),
+    ] {
+      move_to(teacher, "ann", Text(one))
+      move_to(teacher, "bo", Text(other))
+      expect tally_of(ann, clay).status() == status
+    }
+  })
+}
+
+test "a thing is one whatever its style of quote, but feet aren't inches" {
+  play(() => {
+    Club { teacher, friday, .. } = club()
+    stock(teacher, `"Fimo" clay`, 10)
+    expect tally_of(teacher, post_need(teacher, friday, "„Fimo“ clay", 4)).from_cupboard == 4
+    for name in [`Dowel 12"`, "Dowel 12'"] { _ = post_need(teacher, friday, Text(name), 1) }
+    expect post_need(teacher, friday, each("«Fimo» clay", "Dowel 12\u{2033}"), 1) fails e
+      and e.message == "That's already on this day's list."
+  })
+}
+
+// The release at 35720e6 saved this in a scene. Ann is in Ka'ai and Bo in Kaʻai, and each has
+// promised all of March 5's 6 Foil. The cupboard has 10 of "Fimo" clay and 3 of „Fimo“ clay. March
+// 12 needs 4 of the first and then 12 of the second, of which Ann has promised 2.
+const two_spellings: [u8] = embed "samples/two_spellings.store"
+
+test "names that an earlier release saved as two are one, with nothing for the teacher to do"
+    with test_tabs {
+  play_on([("data/state.1", two_spellings)], () => {
+    teacher = signed_in("teacher")
+    for _ in 0..2 {
+      expect teacher.send(Server.board.wanted()).posters.map(it => {
+        (
+          it.offer.name,
+          it.figures.all.status(),
+          Int(it.figures.all.from_cupboard),
+          Int(it.figures.all.promised),
+        )
+      })
+        == [
+          ("Foil", Status.covered, 0, 12),
+          ("„Fimo“ clay", Status.short, 9, 2),
+          (`"Fimo" clay`, Status.safe, 4, 0),
+        ]
+      expect counts(teacher) == `"Fimo" clay 13`
+      kill()
+      start([])
+    }
+
+    expect teacher.open_tab("/cupboard").texts(css(".set-aside a"))
+      == ["4 for Friday, Mar 12", "9 for Friday, Mar 12"]
+  })
+}
 
 type Piece = plain_e | accented_e | letter_i | double_s | gap | apostrophe | quote | dash
 
