@@ -169,9 +169,9 @@ fn ways_to_type(piece: Piece) -> List<Text> {
     :letter_i => ["i", "I", "ı", "İ"]
     :double_s => ["ss", "SS", "ß"]
     :gap => [" ", "  ", "\u{a0}", "\t", " \u{200b} ", "\u{3000}"]
-    :apostrophe => ["'", "’", "‘", "ʼ", "`", "´"]
-    :quote => ["\"", "“", "”"]
-    :dash => ["-", "‐", "‑", "–", "—", "−"]
+    :apostrophe => ["'", "’", "‘", "ʼ", "`", "´", "ʻ", "‚", "‹", "′", "＇"]
+    :quote => ["\"", "“", "”", "„", "«", "»", "″", "＂"]
+    :dash => ["-", "‐", "‑", "–", "—", "−", "－", "﹘", "⸺"]
   }
 }
 
