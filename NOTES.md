@@ -76,7 +76,8 @@ Each has the answer that the app gives today.
 
 ### Names and families
 - A teacher says what a family is. Two parents in one home forget together, so their promises count as one. If a teacher gives them two family names, a need can look safer than it is.
-- A day can't list the same name twice. Names of needs, of things in the cupboard and of families are the same whatever their capitals, the size of their gaps, any invisible characters, or the style of their apostrophes, quotes and dashes. Accents count, so Müller and Muller are two families.
+- A day can't list the same name twice. Names of needs, of things in the cupboard and of families are the same whatever their capitals, the size of their gaps, any invisible characters, or the style of their apostrophes, quotes and dashes. Accents count, so Müller and Muller are two families. Every single quotation mark, the ʻokina and the prime match `'`, every double quotation mark and the double prime match `"`, and every dash matches `-`, in their full-width forms too. Of the corner brackets, 「」 are single and 『』 double.
+- Names that an earlier release saved as two become one as the server first starts. A family takes one of its spellings, and so does a thing, whose counts are added up to 999. A day that had started keeps the shares that it had. A day that lists both spellings keeps both needs and their promises, and a day that starts from its list copies both.
 - Promises follow a parent who is moved to another family, and so do their past failures.
 - For someone who is in no family, only what has arrived is counted, and their posters and My promises say so. They get no email, and are still listed under Not brought once the day is over.
 - Disabling someone takes them out of their family, and enabling them doesn't put them back.

@@ -6,6 +6,13 @@ A teacher posts what each filming day needs, and ticks things off as they arrive
 
 "Already at school" is for things outside the cupboard, and they stay there. The app can't tell when a teacher counts the same things in both places, and a need can then look safer than it is.
 
+Names match whatever their capitals, their spacing and their style of apostrophe, quote or dash. These lookalikes still make two names:
+- a letter with an accent and without, as in Müller and Muller;
+- letters of different alphabets, such as Latin A and Cyrillic А, and full-width letters and digits;
+- `'` and `"`, or two marks and one, as in `12''` and `12"`, or `--` and `-`;
+- a dash and a space, or a dash with spaces around it and without;
+- marks that only look like a quote or a dash, such as ʾ and ʿ, the Hebrew geresh ׳, the saltillo ꞌ and the Japanese ー.
+
 ## Starting it
     ADMIN_EMAIL=you@example.com ADMIN_PASSWORD=a-long-password stet run --watch
 
@@ -16,7 +23,7 @@ Any teacher can make another, and can demote or disable any teacher but themselv
 ## What's proved
 `stet prove` shows these for any saved rows and any input. They're about calls that don't panic, and they take the word of Stet's store and sign-in code.
 
-They also take it as given which spellings are of one name, for a family, a need or a thing in the cupboard. That's only tested, and REVIEWS.md has some that it misses. A misspelled family counts as another, so a need can look safer than it is, and a misspelled need gets nothing from the cupboard.
+They also take it as given which spellings are of one name, for a family, a need or a thing in the cupboard. That's only tested, against Unicode's lists of dashes and quotation marks. A misspelled family counts as another, so a need can look safer than it is, and a misspelled need gets nothing from the cupboard.
 
 ### What the server sends
 - **A need is called safe just when no one family's forgetting would leave too little,** and short just when all the promises wouldn't be enough. That goes by the saved promises, arrivals and families, and the need's share of the cupboard. Nothing counts both as here and as still to come, and nothing more is expected from someone who has left, been marked as not coming or run out of time. It holds on the board, on a teacher's page for a day, and in their calendar, which leaves no day out.
@@ -57,10 +64,11 @@ Each of these is about a function that's given the server's figures. That the vi
 - **No change to the saved data** lets:
   - anyone make, change or take back another's promise, except that it goes when its need is removed;
   - a promise be made, changed or taken back from its day's saved start on, or change once it's marked as not coming, or drop below what has arrived;
-  - anyone but a teacher change days, needs, families, arrivals, the cupboard or someone else's name, or pack up or undo that;
+  - anyone but a teacher change days, needs, families, arrivals, the cupboard or someone else's name, or pack up or undo that. The one exception is the server's respelling of older data as it first starts, which moves nobody to another family;
   - a need be renamed while it's promised, or move to another day;
   - a need outlive its day, or a promise its need;
   - someone be put in a family under a second spelling of its name.
+- **Respelling older data** leaves no family with two spellings, and gives each thing the sum of the counts that were saved under its spellings, up to 999. That it's run, and that a day which had started first takes just the shares that it had, is only tested. One test starts on a store that an earlier release saved.
 
 ## What's only tested
 - That a teacher's other changes are accepted and do what they say, that a day starts at the right moment and ends at the right midnight, that one saved without a start gets 3 pm, and that someone who is disabled leaves their family.
@@ -79,7 +87,7 @@ These are checked on every change, and aren't proved: that no change to days, ne
 That no arrival outlives its promise is checked on every change, and isn't proved, since the saved type allows a tick of nothing, which no code saves. The proof about what a promise would do relies on it.
 
 ## Reading the code
-Start with share/supply.stet, which has the idea. src/state.stet has the saved data and its rules, and src/access.stet says who may see what. src/shares.stet shares out the cupboard. src/facts.stet says what the saved rows mean, for the claims to compare with, and privacy.stet, previews.stet and sums.stet have only proofs. The other files in src/ export what the screens in site/src/ call, and site/src/answers.stet has what the page works out for itself. `stet test` runs the tests, which are in the .tests files.
+Start with share/supply.stet, which has the idea. src/state.stet has the saved data and its rules, and src/access.stet says who may see what. src/shares.stet shares out the cupboard, and src/respelling.stet brings older names up to date. src/facts.stet says what the saved rows mean, for the claims to compare with, and privacy.stet, previews.stet and sums.stet have only proofs. The other files in src/ export what the screens in site/src/ call, and site/src/answers.stet has what the page works out for itself. `stet test` runs the tests, which are in the .tests files.
 
 The page uses Stet's look, data tables, dialogs, menus, tabs, toasts, combobox and icons. It leaves out tooltips, since most parents will be on phones, so the meter has a key instead. A parent's list for a day is a plain list, since it's a few lines with nothing to sort, and so are the days to pack up, which are links in one order.
 

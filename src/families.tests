@@ -170,7 +170,7 @@ fn ways_to_type(piece: Piece) -> List<Text> {
     :double_s => ["ss", "SS", "ß"]
     :gap => [" ", "  ", "\u{a0}", "\t", " \u{200b} ", "\u{3000}"]
     :apostrophe => ["'", "’", "‘", "ʼ", "`", "´", "ʻ", "‚", "‹", "′", "＇"]
-    :quote => ["\"", "“", "”", "„", "«", "»", "″", "＂"]
+    :quote => ["\"", "“", "”", "„", "«", "»", "\u{2033}", "\u{ff02}"]
     :dash => ["-", "‐", "‑", "–", "—", "−", "－", "﹘", "⸺"]
   }
 }

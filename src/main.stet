@@ -17,6 +17,7 @@ import ./people
 import ./previews
 import ./privacy
 import ./reminders
+import ./respelling
 import ./routes
 import ./state { database }
 import ./tallies
@@ -41,6 +42,7 @@ fn main() {
   with saved_state.Store = database.open(state.store_options) {
     // After a deploy, a returning visitor then downloads only what has changed in the scripts.
     earlier_pages.remember(edit page, database.upload_folder().path)
+    respelling.respell_once()
     people.add_first_teacher()
 
     // Up to four cores serve requests. They share what's provided above, and each has its own

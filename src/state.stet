@@ -120,6 +120,10 @@ pub type State {
   pub cupboard: store.Table<Text, Thing> = store.Table(),
   pub stages: store.Table<Text, Stage> = store.Table(),    // by day id
   pub taken: store.Table<Text, Quantity> = store.Table(),  // by need id
+
+  // Whether the names that an earlier release saved follow today's `spelling.key`. The first start
+  // sees to that, in respelling.stet.
+  pub is_respelled: Bool = false,
 }
 
 pub State is store.Tables
@@ -276,16 +280,28 @@ pub State is saved_state.Stored {
       cupboard,
       stages,
       taken,
+      is_respelled,
     } = after
 
     is_teacher = tx.role >= Role.teacher.rank()
+
+    // The server does this by itself, as it first starts.
+    is_respelling = is_respelled and not before.is_respelled and tx.user_id == ""
+    kept_respelled = tx.keeps_rule(
+      "saved names are respelled once, and by no user",
+      is_respelling or is_respelled == before.is_respelled,
+    )
+    proved require kept_respelled
 
     only_own_name = names.all_changes(before.names, (user_id, _, _) => user_id == tx.user_id)
     kept_names =
       tx.keeps_rule("only a teacher can set someone else's name", only_own_name or is_teacher)
     proved require kept_names
 
-    same_families = families.all_changes(before.families, (_, _, _) => false)
+    same_families = families.all_changes(
+      before.families,
+      (_, was, name) => is_respelling and was.map(spelling.key) == name.map(spelling.key),
+    )
     kept_families =
       tx.keeps_rule("only a teacher says who is in which family", is_teacher or same_families)
     proved require kept_families
@@ -357,8 +373,10 @@ pub State is saved_state.Stored {
     same_cupboard = cupboard.all_changes(before.cupboard, (_, _, _) => false)
       and stages.all_changes(before.stages, (_, _, _) => false)
       and taken.all_changes(before.taken, (_, _, _) => false)
-    kept_cupboard =
-      tx.keeps_rule("only a teacher changes the cupboard", is_teacher or same_cupboard)
+    kept_cupboard = tx.keeps_rule(
+      "only a teacher changes the cupboard",
+      is_teacher or same_cupboard or is_respelling,
+    )
     proved require kept_cupboard
 
     // Otherwise a change after a day's start could alter what that day took.
@@ -433,10 +451,11 @@ pub State is saved_state.Stored {
       )
     checks.guard_rule("every arrival is of its owner's promise", arrivals_have_promises)
 
-    listed_once = cupboard.all_changes(
-      before.cupboard,
-      (id, _, thing) => thing is none or thing.map(it => spelling.key(it.name)) == id,
-    )
+    listed_once = not after.is_respelled
+      or cupboard.all_changes(
+        before.cupboard,
+        (id, _, thing) => thing is none or thing.map(it => spelling.key(it.name)) == id,
+      )
     checks.guard_rule("a thing is kept under its name, so none is listed twice", listed_once)
 
     takings_have_owners = taken.all_changes(

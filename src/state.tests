@@ -18,7 +18,7 @@ fn promise_by(parent_id: Str, quantity: Quantity) -> Private<Quantity> {
 // Ann has promised three blocks of clay. Cy has brought two of four, and Di's isn't coming. They're
 // all in one family with Bo, and Mal is in none.
 fn sample_state() -> State {
-  var sample = State {}
+  var sample = State { is_respelled: true }
   for id in ["ann", "bo", "cy", "di"] { sample.families.insert(id, "Okafor") }
   sample.days.insert("friday", friday)
   sample.needs.insert("clay", clay)
@@ -61,6 +61,23 @@ test "a family's name isn't given a second spelling" {
     "teacher",
     db => db.families.put(each("ann", "mal"), each("okafor", "Okafor ", "Oka\u{ad}for")),
   )
+}
+
+test "saved names are respelled once, by no user, and that puts nobody in another family" {
+  var earlier = sample_state()
+  earlier.is_respelled = false
+  earlier.families.put("mal", "OKAFOR")
+  (user_id, family, is_fair) =
+    each(("", "Okafor", true), ("", "Berg", false), ("mal", "Okafor", false))
+  expect is_fair == is_allowed(user_id, before: earlier, db => {
+    db.families.put("mal", Text(family))
+    db.cupboard.put("wire", Thing { name: "Wire", count: 2 })
+    db.is_respelled = true
+  })
+
+  expect not is_allowed("", before: earlier, db => db.families.put("mal", "Okafor"))
+  expect not is_allowed("", db => db.cupboard.put("wire", Thing { name: "Wire", count: 2 }))
+  expect not is_allowed(each("", "teacher"), db => { db.is_respelled = false })
 }
 
 test "only a teacher can plan a filming day" {
