@@ -23,6 +23,10 @@ pub fn change_day(teacher: TestClient, id: Str, details: DayDetails, time_zone: 
   _ = teacher.send(Server.days.change(id, time_zone, Edit.of(saved, details)))
 }
 
+pub fn remove_day(teacher: TestClient, id: Str) {
+  teacher.send(Server.days.remove(Seen.of(teacher.send(Server.days.one(id)))))
+}
+
 // Returns the day's id.
 pub fn post_day(teacher: TestClient, date: Str, title: Title = "The moon landing") -> Text {
   teacher.send(Server.days.add("UTC", day_details(date, title)))

@@ -1,16 +1,18 @@
 import calls { Edit, Seen }
 import tasks
+import test_tabs { css }
 import server/scenarios {
   Checkpoint, TestClient, checkpoint, kill, last_as_reply, set_peer, start, wait,
 }
 import ./account
 import ./arrivals { Line, tick }
-import ./days { change_day, day_details, post_day }
+import ./days { change_day, day_details, post_day, remove_day }
 import ./families { Placement, move_to, parent }
 import ./main { play }
 import ./needs { post_need }
 import ./people { id_of }
 import ./promises { Club, club, poster_of, promise, tally_of, wait_until }
+import ./shares { Term, term }
 
 with scenarios
 
@@ -567,5 +569,79 @@ test "whenever the relay is down, whoever is counted on has the right date once 
         expect may_not_know or known[Int(who)] == plan
       }
     }
+  })
+}
+
+// ## When a day is called off
+
+// It's an hour after the reminder, and only Ann has anything left to bring.
+fn thursday_evening() -> Term {
+  scene = term()
+  for (person, quantity) in [(scene.ann, 4), (scene.bo, 3), (scene.cy, 2)] {
+    promise(person, scene.first_clay, quantity)
+  }
+
+  tick(scene.teacher, scene.first, "ann", 1)
+  tick(scene.teacher, scene.first, "bo", 3)
+  tick(scene.teacher, scene.first, "cy", 0, is_missed: true)
+  wait_until("2027-03-04T17:00:00")
+  scene
+}
+
+test "removing a day tells whoever has something left to bring, as its dialog says" with test_tabs {
+  play(() => {
+    Term { teacher, first, second, .. } = thursday_evening()
+    since = checkpoint()
+    tab = teacher.open_tab("/days/{first}")
+    tab.click("Remove day")
+    expect tab.has_text(css("dialog"), "will be emailed that filming is called off: ann.")
+    tab.click("Remove")
+    wait(5s)
+    expect lists_sent(since, "ann") == ["- Clay × 3"] and since.outgoing_calls("MAIL").size == 1
+    expect last_mail(since, "ann").starts_with(
+      `We've called off the filming of "The moon landing" on Friday, March 5 at 3:00 PM.`
+    )
+
+    tab.visit("/days/{second}")
+    tab.click("Remove day")
+    expect tab.has_text(css("dialog"), "nobody will be emailed.")
+  })
+}
+
+test "news that a day is off outlasts a restart, and is tried until that day's midnight" {
+  play(() => {
+    Term { teacher, first, .. } = thursday_evening()
+    set_peer("smtp", :down)
+    since = checkpoint()
+    remove_day(teacher, first)
+    kill()
+    start([])
+    (back_at, count) =
+      each(("2027-03-04T21:00:00", 1), ("2027-03-05T23:30:00", 1), ("2027-03-06T00:00:00", 0))
+    wait_until(back_at)
+    set_peer("smtp", :ok)
+    wait(2h)
+    expect mail_count(since, "ann") == count and since.outgoing_calls("MAIL").size == count
+  })
+}
+
+test "removing a day from its start on, or just one need, emails nobody" with test_tabs {
+  play(() => {
+    Term { teacher, first, .. } = thursday_evening()
+    (moment, button) = each(
+      ("2027-03-05T15:00:00", "Remove day"),
+      ("2027-03-05T15:05:00", "Remove day"),
+      ("2027-03-05T09:00:00", "Remove Clay"),
+    )
+
+    wait_until(moment)
+    since = checkpoint()
+    tab = teacher.open_tab("/days/{first}")
+    tab.click(button)
+    expect tab.has_text(css("dialog"), "won't be emailed about it.")
+    tab.click("Remove")
+    wait(1m)
+    expect teacher.send(Server.needs.of_day(first)).is_empty()
+    expect since.outgoing_calls("MAIL").is_empty()
   })
 }
