@@ -645,3 +645,41 @@ test "removing a day from its start on, or just one need, emails nobody" with te
     expect since.outgoing_calls("MAIL").is_empty()
   })
 }
+
+test "whoever the board was counting on is told that a day is off, and just of their own promises" (
+  events: [Event; 12],
+  is_down: Bool,
+) with test_tabs {
+  set_time_limit(5m)
+  play(() => {
+    shoot = Shoot()
+    var plan = Plan.twelfth
+    for event in events {
+      _ = shoot.act(event)
+      if event is :moves(to) { plan = to }
+    }
+
+    wait(5s)
+    lists = Who.all.map(who => if plan is :begun { "" } else { shoot.list(who) })
+    if is_down { set_peer("smtp", :down, optional: true) }
+    since = checkpoint()
+    tab = shoot.teacher.open_tab("/days/{shoot.day}")
+    tab.click("Remove day")
+    named =
+      tab.texts(css("dialog")).join("").cut_text("called off: ").1.map(it => Text(it.cut('.').0))
+    tab.click("Remove")
+    tab.close()
+    set_peer("smtp", :ok)
+    wait(1m)
+    for i, who in Who.all {
+      expect (named else "").contains(who.name) == not lists[i].is_empty()
+      if lists[i].is_empty() {
+        expect mail_count(since, who.name) == 0
+      } else {
+        expect lists_sent(since, who.name) == [lists[i]]
+        expect last_mail(since, who.name).contains("called off the filming")
+        expect last_mail(since, who.name).contains("on {plan.words}.")
+      }
+    }
+  })
+}
