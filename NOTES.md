@@ -84,9 +84,10 @@ Each has the answer that the app gives today.
 - Inviting someone again replaces their name and role, and keeps their family unless another is given.
 
 ### Email
-- When a day's date or time changes, each parent with something left to bring is emailed at once, with the old and new date and time and their own list. Nobody is emailed when a day is renamed, or when a day or a need is removed.
+- When a day's date or time changes, each parent with something left to bring is emailed at once, with the old and new date and time and their own list. Nobody is emailed when a day is renamed.
 - A parent who wasn't counted on when their day moved gets that email as soon as a teacher's change counts on them again, unless filming has started. They get one, however many moves they missed, with the old date and time from before the first. If the day is back there, they get none. The same goes if they stopped being counted on while the email was waiting for the relay.
 - That goes by parent, so one who was emailed about another of their promises gets no second email. Nor does one who has since promised more for that day, since their form showed its date. One who is counted on again after the start is told at the next move, wherever it's to.
 - Earlier releases didn't save who had missed a move, so nobody is told late of one that was made then.
-- If the mail relay is down, that email is tried until the day is over, and gives the date and the list as they are when it goes. It's dropped if the day has been moved back by then, since that move has its own.
+- If the mail relay is down, news of a move is tried until the day is over, and gives the date and the list as they are when it goes. It's dropped if the day has been moved back by then, since that move has its own.
+- Removing a day before its start emails each parent with something left to bring that filming is called off, with its title, date and time and their own list as it was then. The dialog names them. If the relay is down, it's tried until that day's midnight, and dropped if the parent has left their family. Removing a day from its start on, or removing one need, emails nobody.
 - The reminder goes at 4 pm on the day before (an hour either way if the clocks change), to each parent who has something left to bring. There's none if the date was set later than that.

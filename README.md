@@ -2,7 +2,7 @@
 
 A school animation club's wanted board. It keeps asking for supplies until filming could go ahead even if any one family forgot.
 
-A teacher posts what each filming day needs, and ticks things off as they arrive. Parents see the soonest and shakiest needs first, are told how many would help, and can promise until filming starts. They get their list by email on the afternoon before, and whenever their day moves, or as soon as they're counted on again if they missed that. Each need is **short**, **covered** if every promise is kept, or **safe**. Leftovers are packed up into a cupboard, which is shared out among the coming days, soonest first. A slip in packing up can be undone. NOTES.md has the rules, and the questions that are still open.
+A teacher posts what each filming day needs, and ticks things off as they arrive. Parents see the soonest and shakiest needs first, are told how many would help, and can promise until filming starts. They get their list by email on the afternoon before, and whenever their day moves or is called off. One who missed a move is told once they're counted on again. Each need is **short**, **covered** if every promise is kept, or **safe**. Leftovers are packed up into a cupboard, which is shared out among the coming days, soonest first. A slip in packing up can be undone. NOTES.md has the rules, and the questions that are still open.
 
 "Already at school" is for things outside the cupboard, and they stay there. The app can't tell when a teacher counts the same things in both places, and a need can then look safer than it is.
 
@@ -30,7 +30,7 @@ They also take it as given which spellings are of one name, for a family, a need
 - **The board has every need of a coming day once, and no other.** Needs that aren't safe come before those that are. Within each, the sooner date comes first, then short before covered, and then the smallest share left if one family forgot. A poster says that filming has started just when its day's saved start has come. Every teacher and every parent in a family gets it, and nobody else does.
 - **A teacher's list for a day has each of its promises once,** under the right parent and the family that they're in now. The list of what wasn't brought has just the promises that were marked as not coming, or weren't all ticked off by the end of their day. That isn't always who was at fault (NOTES.md).
 - **A parent's list has just their own promises,** and what became of each.
-- **The list for an email has just what the board expects of one parent for that day,** and nothing of anyone else's. Changing a day calls for emails just when its date or start changes, and the search for whom to email misses nobody with a promise for it. That each is then queued, and sent to the right address with that list, is only tested.
+- **The list for an email has just what the board expects of one parent for that day,** and nothing of anyone else's. Changing a day calls for emails just when its date or start changes, removing one does just when it hasn't started, and the search for whom to email misses nobody with a promise for it. That each is then queued, and sent to the right address with that list, is only tested.
 
 ### The cupboard
 A need's *share* is what the cupboard sets aside for it. A day *takes* its shares out when filming starts, though that's only saved at a teacher's next change. The sums below are proved. It's only tested that each day takes its shares as they stood at its start, or when it was moved to a start that had passed, and that the Cupboard page shows the lower counts meanwhile.
@@ -57,7 +57,7 @@ Each of these is about a function that's given the server's figures. That the vi
 - **A covered need rests on** just the families whose forgetting would leave it short.
 - **The message for parents** lists just the needs that aren't safe, with the short ones first. Each number is the least that would cover the need, or make it safe, if it came from a family that hasn't promised any. From one that has, it may not be enough to make it safe.
 - **The meter's blocks** add up to what's wanted, and agree with the need's status. Those that are here, or promised even if one family forgets, are just as many as the worst family's forgetting would leave, up to what's wanted.
-- **The dialog for moving a day** names each parent once who is in a family and has something left to bring, and nobody else.
+- **The dialogs for moving a day and calling it off** name each parent once who is in a family and has something left to bring, and nobody else.
 
 ### What can change
 - **A parent's promise is accepted just when** they're in a family, filming hasn't started, their screen is up to date, it isn't marked as not coming, and it isn't for fewer than have arrived. **A teacher's tick is accepted just when** the promise is as they saw it. Each saves the number that was given, and touches no other promise. A tick changes nothing else, except that days which have started take their shares first.
@@ -73,7 +73,7 @@ Each of these is about a function that's given the server's figures. That the vi
 ## What's only tested
 - That a teacher's other changes are accepted and do what they say, that a day starts at the right moment and ends at the right midnight, that one saved without a start gets 3 pm, and that someone who is disabled leaves their family.
 - That the calls for teachers refuse everyone else, and that no other call shows a parent who failed. Scenes are played twice with a different failure, and everything that an onlooker can get from the server has to be the same. The onlookers are in the same family, in another and in none, and the promises are equal and unequal. Only one of these scenes gets as far as choosing a password by a mailed link.
-- That the emails go, when, and in what words. Random runs of moves, ticks, promises and changes of family are compared with whom the board is counting on and what date each parent last heard, with restarts and a relay that's down.
+- That the emails go, when, and in what words. Random runs of moves, ticks, promises and changes of family are compared with whom the board is counting on and what date each parent last heard, with restarts and a relay that's down. So is calling a day off.
 - The order of every list but the board.
 - What the Cupboard page shows, adding, recounting and removing things, what goes back when a day is moved, and how many promises the packing form says aren't ticked off. Counts and shares are compared with a plain model through random runs of a teacher's changes, undoing included, as the hours pass.
 - The whole way from what people do to what the board says, against a plain model, through random promises, ticks and changes of family.

@@ -179,10 +179,16 @@ export mutation change(
 }
 
 export mutation remove(staff: Staff, edit db: State, edit tx: Tx, seen: Seen<ListedDay>) {
+  // A removal is announced just when filming hasn't started.
+  claim if succeeds {
+    (reminders.announce_call_off called) == facts.is_open(old db, seen.value.id, old tx.now)
+  }
+
   shares.catch_up(edit db, tx.now)
-  id = seen.value.id
-  if not db.days.has(id) { return }
-  seen.check_unchanged(describe(db, access.teacher(db, staff), shares.share_out(db), id, tx.now))
+  (id, teacher) = (seen.value.id, access.teacher(db, staff))
+  day = db.days.get(id) else return
+  seen.check_unchanged(describe(db, teacher, shares.share_out(db), id, tx.now))
+  if not day.has_started(tx.now) { reminders.announce_call_off(db, edit tx, teacher, id, day) }
   its_needs = db.needs_of(id)
   spec before = db
   for done, (need_id, need) in its_needs {

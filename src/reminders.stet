@@ -1,5 +1,6 @@
 // The emails that tell each parent what they've yet to bring: one on the afternoon before filming,
-// and one whenever their day moves, or they're counted on again after missing a move.
+// one whenever their day moves or they're counted on again after missing a move, and one if it's
+// called off.
 import json { Json }
 import smtp
 import time
@@ -35,6 +36,25 @@ data Moves {}
 Moves is jobs.Queue {
   name = "moves"
   Value = Move
+}
+
+// The day's rows have gone by the time that this is sent, so it has all that the email says.
+data CallOff {
+  parent_id: Text,
+  title: Text,
+  date: time.Date,
+  start: time.TimeOfDay,
+  midnight: Moment,
+  list: List<(Text, Int)>,
+}
+
+CallOff is Json { is_saved = true }
+
+data CallOffs {}
+
+CallOffs is jobs.Queue {
+  name = "call_offs"
+  Value = CallOff
 }
 
 // Call this whenever a day is given a date. One that's already closer than the notice gets no
@@ -100,6 +120,25 @@ fn queue_move(edit tx: Tx, day_id: Str, parent_id: Str, from: Timing) {
   Moves {}.add(edit tx, job_owner(day_id, parent_id), move)
 }
 
+// Call this in the change that removes a day, while its promises are still there.
+pub fn announce_call_off(db: State, edit tx: Tx, teacher: Viewer, day_id: Str, day: Day) {
+  for parent_id in promisers(db, day_id) {
+    list = packing_list(db, day_id, teacher.reader_for(parent_id), is_day_over: false)
+    if list.is_empty() { continue }
+    CallOffs {}.add(edit tx, day_id, CallOff {
+      parent_id,
+      title: day.title,
+      date: day.date,
+      start: day.start,
+      midnight: day.ends_at,
+      list,
+    })
+  }
+}
+
+// The tries end by themselves once the day is over, since the email is then dropped.
+const until_day_is_over = jobs.Options { give_up: :not_ever }
+
 // Without the settings for mail, nothing is sent. account_mail.stet logs what's wrong with them.
 pub fn send_when_due(edit router: backend.Router) {
   router.background(
@@ -112,15 +151,22 @@ pub fn send_when_due(edit router: backend.Router) {
 
   router.background(() => {
     (mailer, site_url) = (mail_settings.mailer(), mail_settings.site_url()) catch _ { return }
-
-    // The tries end by themselves once the day is over, since nothing is then left to bring.
-    options = jobs.Options { give_up: :not_ever }
     Moves {}.run(
       database,
       :one_peer,
       job => send_move(mailer, site_url, job.value),
       finish_move,
-      options: options,
+      options: until_day_is_over,
+    )
+  })
+
+  router.background(() => {
+    mailer = mail_settings.mailer() catch _ { return }
+    CallOffs {}.run_calls(
+      database,
+      :one_peer,
+      job => send_call_off(mailer, job.value),
+      options: until_day_is_over,
     )
   })
 }
@@ -206,6 +252,17 @@ fn finish_move(edit db: State, edit tx: Tx, move: Move, told: Timing?) {
   }
 }
 
+fn send_call_off(mailer: Mailer, call_off: CallOff) {
+  CallOff { parent_id, title, date, start, midnight, list } = call_off
+  if Clock.now() >= midnight or not database.state().families.has(parent_id) { return }
+  send(mailer, parent_id, subject: "Filming is called off on {day_name(date)}", text: """
+    We've called off the filming of "{title}" on {day_and_time(date, start)}. Thank you for promising these, which you no longer need to bring:
+
+    {list_text(list)}
+
+    """)
+}
+
 // Sends nothing to a parent who has nothing to bring.
 fn send_list(
   mailer: Mailer,
@@ -216,25 +273,33 @@ fn send_list(
   list: [(Text, Int)],
 ) {
   if list.is_empty() { return }
+  link: Href = "{site_url}/promises"
+  send(mailer, parent_id, subject: subject, text: """
+    {opening} Thank you for promising these:
+
+    {list_text(list)}
+
+    If you can't bring something after all, please say so, and the board will ask the others:
+    {link}
+
+    """)
+}
+
+fn send(mailer: Mailer, parent_id: Str, subject: Str, text: Str) {
   account = database.members().get(parent_id) else return
   address = smtp.Address.parse_international(account.name) else return
-  link: Href = "{site_url}/promises"
   message = smtp.Mail {
     sender: smtp.Mailbox { name: "Animation club", address: mailer.sender },
     to: [smtp.Mailbox { name: "", address }],
     subject,
-    text: """
-      {opening} Thank you for promising these:
-
-      {list.map(((name, count)) => "- {name} × {count}").join("\n")}
-
-      If you can't bring something after all, please say so, and the board will ask the others:
-      {link}
-
-      """,
+    text,
   }
 
   jobs.require_sent(mail.try_send_smtp(mailer.relay, "", message))
+}
+
+fn list_text(list: [(Text, Int)]) -> Text {
+  list.map(((name, count)) => "- {name} × {count}").join("\n")
 }
 
 // Returns each need's name, and how many of it to bring.

@@ -601,6 +601,8 @@ test "removing a day tells whoever has something left to bring, as its dialog sa
     expect last_mail(since, "ann").starts_with(
       `We've called off the filming of "The moon landing" on Friday, March 5 at 3:00 PM.`
     )
+    expect last_as_reply(since.outgoing_calls("MAIL")).header("subject")
+      == "Filming is called off on Friday, March 5"
 
     tab.visit("/days/{second}")
     tab.click("Remove day")
@@ -622,6 +624,33 @@ test "news that a day is off outlasts a restart, and is tried until that day's m
     set_peer("smtp", :ok)
     wait(2h)
     expect mail_count(since, "ann") == count and since.outgoing_calls("MAIL").size == count
+  })
+}
+
+test "someone who leaves their family before the relay is back isn't told that a day is off" {
+  play(() => {
+    Term { teacher, first, .. } = thursday_evening()
+    tick(teacher, first, "cy", 0)
+    set_peer("smtp", :down)
+    since = checkpoint()
+    remove_day(teacher, first)
+    move_to(teacher, "ann", none)
+    set_peer("smtp", :ok)
+    wait(1h)
+    expect lists_sent(since, "cy") == ["- Clay × 2"] and mail_count(since, "ann") == 0
+  })
+}
+
+test "two teachers remove a day at once, and its parents hear once" {
+  play(() => {
+    Term { teacher, first, .. } = thursday_evening()
+    removing = Server.days.remove(Seen.of(teacher.send(Server.days.one(first))))
+    since = checkpoint()
+    simulate(only: [], () => {
+      _ = tasks.map_index(2, _ => teacher.post_call(removing))
+      wait(1m)
+      expect lists_sent(since, "ann") == ["- Clay × 3"]
+    })
   })
 }
 

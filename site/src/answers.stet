@@ -115,7 +115,7 @@ pub fn relied_on(need: PostedNeed, lines: [Line]) -> List<Text> {
   families
 }
 
-// ## Who hears of a move
+// ## Who hears that a day has moved, or is off
 
 // A day that's moved isn't over, so this can't go by a line's `to_come`.
 spec fn has_some_left(line: Line) -> Bool {
@@ -123,8 +123,8 @@ spec fn has_some_left(line: Line) -> Bool {
   line.family is not none and not is_missed and arrived < promised
 }
 
-// Returns one line for each parent who'd be emailed if the day were moved.
-pub fn told_of_move(lines: [Line]) -> List<Line> {
+// Returns one line for each parent who'd be emailed if the day were moved or called off.
+pub fn told_of_change(lines: [Line]) -> List<Line> {
   claim every it in result { lines.has(it) and has_some_left(it) }
   claim every line in lines {
     if has_some_left(line) {

@@ -19,7 +19,14 @@ pub view DayTools(day: ListedDay, lines: [Line], is_packed_up: Bool) {
 
   fn remove() {
     promises = day.promise_count.with_noun("promise", "promises")
-    detail = "That removes its list and {promises} for good. Parents won't be emailed about it. {removal_text(day.has_started)}"
+    emails = if day.has_started {
+      "Parents won't be emailed about it."
+    } else {
+      who_is_emailed(lines, if_removed)
+    }
+
+    detail =
+      "That removes its list and {promises} for good. {emails} {removal_text(day.has_started)}"
     if await dialog.confirm(
       "Remove this filming day?",
       detail,
@@ -40,13 +47,19 @@ pub view DayTools(day: ListedDay, lines: [Line], is_packed_up: Bool) {
   }
 }
 
-fn who_is_emailed(lines: [Line]) -> Text {
-  names = answers.told_of_move(lines).map(line => line.parent)
+const if_moved =
+  "If you change the date or time, each parent with something left to bring will be emailed"
+
+const if_removed =
+  "Each parent with something left to bring will be emailed that filming is called off"
+
+fn who_is_emailed(lines: [Line], opening: Str) -> Text {
+  names = answers.told_of_change(lines).map(line => line.parent)
   if names.is_empty() {
     return "Nobody has anything left to bring, so nobody will be emailed."
   }
 
-  "If you change the date or time, each parent with something left to bring will be emailed: {locale.list(names)}."
+  "{opening}: {locale.list(names)}."
 }
 
 view DayEditor(day: ListedDay, lines: [Line], is_packed_up: Bool, on.close) {
@@ -74,7 +87,7 @@ view DayEditor(day: ListedDay, lines: [Line], is_packed_up: Bool, on.close) {
       if is_packed_up {
         <p class="muted">"This day has been packed up, so it can only be renamed."</p>
       } else {
-        <p class="muted">"Promises move with the day. {who_is_emailed(lines)}"</p>
+        <p class="muted">"Promises move with the day. {who_is_emailed(lines, if_moved)}"</p>
       }
       <footer>
         <button type="button" on.click={on.close()}>"Cancel"</button>
