@@ -1,12 +1,14 @@
 import calls { Edit }
-import test_tabs { becomes_true, css }
-import server/scenarios
-import ./account { joined, signed_in }
+import test_tabs { BrowserTab, becomes_true, css }
+import server/scenarios { TestClient, anonymous, checkpoint }
+import ./account { UserName, joined, mailed_code, signed_in }
 import ./arrivals { tick }
 import ./days { change_day, day_details, post_day }
 import ./families { move_to, parent }
 import ./main { play }
 import ./needs { NeedDetails, first_need, post_need }
+import ./people
+import ./reset
 import ./promises { Club, club, promise, tally_of, wait_until }
 
 with scenarios, test_tabs
@@ -171,6 +173,33 @@ test "each link in the bar leads to its screen, and is marked there" {
       tab.click(css("nav a", text: label))
       expect tab.address() == address
         and tab.texts(css("header nav [aria-current]")) == [Text(label)]
+    }
+  })
+}
+
+// A teacher who is in a family has the most links.
+fn teacher_named(name: UserName) -> TestClient {
+  since = checkpoint()
+  signed_in("teacher").send(Server.people.invite(name, "mt@example.com", "Thompson", :teacher))
+  anonymous().send(Server.reset.set_password(mailed_code("mt", since), "a-password"))
+  signed_in("mt")
+}
+
+fn check_bar(tab: BrowserTab) {
+  links = tab.bounding_boxes(css(".shell > header a"))
+  for i, link in links { expect not links[..i].any(other => other.overlaps(link)) }
+  expect not tab.overflows_horizontally(css("html"))
+}
+
+test "on a tablet, the link to a teacher's account doesn't cover Families" {
+  play(() => {
+    tab = teacher_named(each("Margaret Thompson", "W".repeat(100))).open_tab("/")
+    for (width, height) in [(360, 800), (820, 1180), (844, 390), (1000, 700), (1200, 800)] {
+      tab.resize(width, height)
+      check_bar(tab)
+      tab.click("Families")
+      expect tab.address() == "/people"
+      tab.click("Board")
     }
   })
 }
