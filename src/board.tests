@@ -185,10 +185,22 @@ fn teacher_named(name: UserName) -> TestClient {
   signed_in("mt")
 }
 
-fn check_bar(tab: BrowserTab) {
+// Each link is on the screen, is big enough to press, shows all of its words and covers no other.
+fn check_bar(tab: BrowserTab, width: Int) {
   links = tab.bounding_boxes(css(".shell > header a"))
-  for i, link in links { expect not links[..i].any(other => other.overlaps(link)) }
-  expect not tab.overflows_horizontally(css("html"))
+  for i, link in links {
+    expect link.x >= 0.0 and link.x + link.width <= F64(width)
+    expect link.width >= 24.0 and link.height >= 24.0
+    expect not links[..i].any(other => other.overlaps(link))
+  }
+
+  for i in 1..=tab.count(css("header nav a")) {
+    expect not tab.overflows_horizontally(css("header nav a:nth-child({i})"))
+  }
+
+  for part in ["html", ".brand", "header nav", ".account-link"] {
+    expect not tab.overflows_horizontally(css(part))
+  }
 }
 
 test "on a tablet, the link to a teacher's account doesn't cover Families" {
@@ -196,10 +208,26 @@ test "on a tablet, the link to a teacher's account doesn't cover Families" {
     tab = teacher_named(each("Margaret Thompson", "W".repeat(100))).open_tab("/")
     for (width, height) in [(360, 800), (820, 1180), (844, 390), (1000, 700), (1200, 800)] {
       tab.resize(width, height)
-      check_bar(tab)
+      check_bar(tab, width)
       tab.click("Families")
       expect tab.address() == "/people"
       tab.click("Board")
+    }
+  })
+}
+
+test "each link in the bar can be read and pressed at any width, whatever the user's name" {
+  set_time_limit(5m)
+  play(() => {
+    name =
+      each("Jo", "Margaret Thompson", "W".repeat(100), "Wilhelmina".repeat(2).pad_end(25).repeat(4))
+    tab = teacher_named(name).open_tab("/")
+    expect tab.count(css(".shell > header a")) == 8
+
+    // The bar changes its shape just above 768 px.
+    for width in List.filled_by(40, i => 360 + 24 * i) + [769, 1920] {
+      tab.resize(width, 800)
+      check_bar(tab, width)
     }
   })
 }
