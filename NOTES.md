@@ -47,6 +47,9 @@ Each has the answer that the app gives today.
 - The board has totals and the size of the largest promise, with no names. A parent who has been told in person who promised what can watch those change.
 - A parent sees what the rest of their family has yet to bring. So they see it drop when a relative's promise is marked as not coming, and see that it's still to come after filming has started, or once a past day is moved.
 
+### The bar
+- Every link can be read and pressed at any width from 360 px. A name that doesn't fit is cut short, and a phone shows just its initials.
+
 ### The cupboard
 - Teachers add, recount and remove things. Each has a name, which is listed once, and a count from 0 to 999. Putting more back stops at 999.
 - The Cupboard page is alphabetical, and shows each count, the days that it's set aside for, and how many are free. Below that it links to the days that have started and aren't packed up, latest first, with what they took.

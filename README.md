@@ -79,7 +79,7 @@ Each of these is about a function that's given the server's figures. That the vi
 - The whole way from what people do to what the board says, against a plain model, through random promises, ticks and changes of family.
 - Screens that are out of date, people acting at once, lost replies, crashes, past dates and strangers.
 - That each of a teacher's controls for a promise changes just what it says, and that the family dialog names the relatives whom saving would give someone.
-- What each screen draws, including that the Cupboard page keeps a month with its day on a phone, what the rest of a parent's family is said to be bringing, and that someone in no family is told that their promise isn't counted.
+- What each screen draws, including that the Cupboard page keeps a month with its day on a phone, that each link in the bar can be read and pressed from 360 px up, what the rest of a parent's family is said to be bringing, and that someone in no family is told that their promise isn't counted.
 - That the message for parents asks only families that could do what it's for.
 
 These are checked on every change, and aren't proved: that no change to days, needs, arrivals or the cupboard leaves a day that has started with its shares still to take; that what a need took, and its name, stay as they are unless its day moves to a start that's still to come; that a packed-up day isn't moved or packed up again until that's undone; that a tick, a promise or a change of family which counts on a parent again before the start queues any news of a move that they missed; and that no thing is listed twice.

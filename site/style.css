@@ -20,10 +20,31 @@
 .occasion { margin: 0; font-weight: 600 }
 
 h1, h2, h3, .brand { font-weight: 750 }
-.account-link { color: inherit; text-decoration: none }
 .alert { max-width: none }
 .cards { display: grid; gap: 0.6rem; padding: 0; list-style: none }
 .cards:empty { display: none }
+
+/* The bar */
+/* Only the user's name gives way to the rest. */
+.shell > header > .brand, .shell > header > nav { flex-shrink: 0 }
+.account-link { flex-wrap: nowrap; min-width: 0; color: inherit; text-decoration: none }
+.account-link > .wide-only { overflow: hidden; white-space: nowrap; text-overflow: ellipsis }
+
+/* A teacher's links don't fit in a line on a tablet, so each has its words under its icon. */
+@media (48rem < width < 68rem) {
+  .shell > header > nav:has(> :nth-child(3)) > a {
+    flex-direction: column;
+    gap: 0;
+    height: auto;
+    padding: 0.2rem 0.4rem;
+    font-size: 0.75rem;
+  }
+}
+
+/* On a small phone, equal shares would run the longer ones together. */
+@media (width < 28rem) {
+  .shell > header > nav:has(> :nth-child(6)) > a { flex-basis: auto }
+}
 
 /* Forms */
 /* A dialog that's drawn in a table's cell would take on that cell's alignment. */

@@ -204,6 +204,7 @@ fn check_bar(tab: BrowserTab, width: Int) {
 }
 
 test "on a tablet, the link to a teacher's account doesn't cover Families" {
+  set_time_limit(5m)
   play(() => {
     tab = teacher_named(each("Margaret Thompson", "W".repeat(100))).open_tab("/")
     for (width, height) in [(360, 800), (820, 1180), (844, 390), (1000, 700), (1200, 800)] {
@@ -211,7 +212,15 @@ test "on a tablet, the link to a teacher's account doesn't cover Families" {
       check_bar(tab, width)
       tab.click("Families")
       expect tab.address() == "/people"
+      check_bar(tab, width)
       tab.click("Board")
+    }
+
+    // The link to the screen that's open is bold, and so wider.
+    tab.resize(360, 800)
+    for label in tab.texts(css("header nav a")) {
+      tab.click(css("header nav a", text: label))
+      check_bar(tab, 360)
     }
   })
 }
