@@ -1,10 +1,7 @@
 # Notes
 
 ## Open questions
-Each has the answer that the app gives today.
-
-- **Can packing up be undone if the cupboard now has fewer of something than it added?** No, whether a later day took them, or the thing was recounted or removed. Taking out just what's left would let the rest count for two days, or be put back twice (rule 10). The refusal names the thing, and the undo works once its count is high enough again.
-- **What about a day that was packed up before there was an undo?** Neither what it added nor its midnight was saved. The numbers that were entered come out, even if a count had stopped at 999. Its midnight is counted on from its start, so it's out by as much as the clocks change in between.
+There are none.
 
 ## Rules that must always hold
 ### Who may see and do what
@@ -70,6 +67,8 @@ Each has the answer that the app gives today.
 - "Undo packing up" asks first, and says what will come out of the cupboard. That's what the packing added, which is less than was entered if a count stopped at 999. A thing that's left at 0 stays listed, and later days' shares follow at once.
 - The day is then one that has started and isn't packed up. It keeps what it took, its promises stay closed, and it can be moved or packed up afresh. Until its midnight it's back on the board, and its promises count again. After that it stays over.
 - An undo is for the packing that the teacher was asked about. It's refused if that has been undone since, even if the day was packed up again with the same numbers. A refused undo says why, and changes nothing.
+- An undo is also refused if the cupboard now has fewer of something than the packing added, whether a later day took them, or the thing was recounted or removed. The refusal names the thing, and the undo works once its count is high enough again.
+- For a day that was packed up before there was an undo, the numbers that were entered come out, even if a count had stopped at 999. Its midnight is counted on from its start, so it's out by as much as the clocks change in between.
 
 ### Promises
 - Taking a promise back before filming starts is no failure, and nothing is kept of it.

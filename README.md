@@ -2,7 +2,7 @@
 
 A school animation club's wanted board. It keeps asking for supplies until filming could go ahead even if any one family forgot.
 
-A teacher posts what each filming day needs, and ticks things off as they arrive. Parents see the soonest and shakiest needs first, are told how many would help, and can promise until filming starts. They get their list by email on the afternoon before, and whenever their day moves or is called off. One who missed a move is told once they're counted on again. Each need is **short**, **covered** if every promise is kept, or **safe**. Leftovers are packed up into a cupboard, which is shared out among the coming days, soonest first. A slip in packing up can be undone. NOTES.md has the rules, and the questions that are still open.
+A teacher posts what each filming day needs, and ticks things off as they arrive. Parents see the soonest and shakiest needs first, are told how many would help, and can promise until filming starts. They get their list by email on the afternoon before, and whenever their day moves or is called off. One who missed a move is told once they're counted on again. Each need is **short**, **covered** if every promise is kept, or **safe**. Leftovers are packed up into a cupboard, which is shared out among the coming days, soonest first. A slip in packing up can be undone. NOTES.md has the rules.
 
 "Already at school" is for things outside the cupboard, and they stay there. The app can't tell when a teacher counts the same things in both places, and a need can then look safer than it is.
 
