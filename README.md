@@ -47,7 +47,7 @@ The totals name nobody, but a parent may be able to guess from them who failed, 
 - **In those totals, a promise that's marked as not coming looks just like one that was taken back,** even in the parent's own family. But nothing can be taken back once filming has started, so from then until midnight a drop suggests that someone failed, and a family can tell if it was one of its own.
 - **A day that's over makes no difference to the totals** once it has taken its shares, except through the cupboard's counts. Those depend on how much had arrived by its start, and on what the teacher packed up. If moving the day or undoing its packing up puts it back on the board, its totals show again.
 - The proof covers the four calls that are named in src/privacy.stet, so a call that's added later is only tested. It says nothing of timing or of email.
-- **A signed-in person's right to read promises** covers only their own, unless they're a teacher. The compiler checks that the only other readers are the totals, the emails and the rules. That guards the numbers and the marks. Any code on the server can tell who has a promise or a tick for a need, so beyond those four calls, keeping that from parents is only tested.
+- **A signed-in person's right to read promises** covers only their own, unless they're a teacher. The compiler checks that the only other readers are the totals, the emails and the rules. That guards the numbers and the marks. Any code on the server can tell who has a promise or a tick for a need and who has missed a move, and an email that calls a day off waits with a copy of its list, so beyond those four calls, keeping that from parents is only tested.
 
 ### What the page works out
 Each of these is about a function that's given the server's figures. That the views give it the right ones, and put its answer into the right words, is only tested.
@@ -60,7 +60,7 @@ Each of these is about a function that's given the server's figures. That the vi
 - **The dialogs for moving a day and calling it off** name each parent once who is in a family and has something left to bring, and nobody else.
 
 ### What can change
-- **A parent's promise is accepted just when** they're in a family, filming hasn't started, their screen is up to date, it isn't marked as not coming, and it isn't for fewer than have arrived. **A teacher's tick is accepted just when** the promise is as they saw it. Each saves the number that was given, and touches no other promise. A tick changes nothing else, except that days which have started take their shares first.
+- **A parent's promise is accepted just when** they're in a family, filming hasn't started, their screen is up to date, it isn't marked as not coming, and it isn't for fewer than have arrived. **A teacher's tick is accepted just when** the promise is as they saw it. Each saves the number that was given, and touches no other promise. A tick changes nothing else of the club's, except that days which have started take their shares first. It may also queue news of a move.
 - **No change to the saved data** lets:
   - anyone make, change or take back another's promise, except that it goes when its need is removed;
   - a promise be made, changed or taken back from its day's saved start on, or change once it's marked as not coming, or drop below what has arrived;
@@ -73,7 +73,7 @@ Each of these is about a function that's given the server's figures. That the vi
 ## What's only tested
 - That a teacher's other changes are accepted and do what they say, that a day starts at the right moment and ends at the right midnight, that one saved without a start gets 3 pm, and that someone who is disabled leaves their family.
 - That the calls for teachers refuse everyone else, and that no other call shows a parent who failed. Scenes are played twice with a different failure, and everything that an onlooker can get from the server has to be the same. The onlookers are in the same family, in another and in none, and the promises are equal and unequal. Only one of these scenes gets as far as choosing a password by a mailed link.
-- That the emails go, when, and in what words. Random runs of moves, ticks, promises and changes of family are compared with whom the board is counting on and what date each parent last heard, with restarts and a relay that's down. So is calling a day off.
+- That the emails go, when, and in what words. Random runs of moves, ticks, promises and changes of family are compared with whom the board is counting on and what date each parent last heard, with restarts and a relay that's down. Calling a day off is tried after such runs.
 - The order of every list but the board.
 - What the Cupboard page shows, adding, recounting and removing things, what goes back when a day is moved, and how many promises the packing form says aren't ticked off. Counts and shares are compared with a plain model through random runs of a teacher's changes, undoing included, as the hours pass.
 - The whole way from what people do to what the board says, against a plain model, through random promises, ticks and changes of family.

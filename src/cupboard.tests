@@ -2,7 +2,7 @@ import test_tabs { css }
 import server/scenarios { TestClient, anonymous, wait }
 import ./account { signed_in }
 import ./arrivals { tick }
-import ./days { change_day, day_details, post_day }
+import ./days { change_day, day_details, post_day, remove_day }
 import ./main { play }
 import ./needs { NeedDetails, first_need, post_need }
 import ./packing { pack, sheet_of, unpack }
@@ -400,8 +400,7 @@ test "the cupboard never has more than has come from the parents, unless a teach
       if fate.ending is not :removes_need | :removes_day { change_day(teacher, day, at_hour(8)) }
       match fate.ending {
         :removes_need => teacher.send(Server.needs.remove(Seen.of(first_need(teacher, day))))
-        :removes_day =>
-          teacher.send(Server.days.remove(Seen.of(teacher.send(Server.days.one(day)))))
+        :removes_day => remove_day(teacher, day)
         :packs_as_offered => pack_as_offered(teacher, day)
         :undoes_and_packs_again => {
           pack_as_offered(teacher, day)

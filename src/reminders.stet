@@ -109,6 +109,7 @@ fn is_counted_on(db: State, day_id: Str, parent: Reader) -> Bool {
   not packing_list(db, day_id, parent, is_day_over: false).is_empty()
 }
 
+// Each parent has their own jobs for a day, so that a change can tell whether one is waiting.
 fn job_owner(day_id: Str, parent_id: Str) -> Text { "{day_id} {parent_id}" }
 
 fn is_being_told(tx: Tx, day_id: Str, parent_id: Str) -> Bool {
@@ -245,8 +246,7 @@ fn finish_move(edit db: State, edit tx: Tx, move: Move, told: Timing?) {
     _ = db.heard.update((move.day_id, move.parent_id), heard => { heard = timing })
   }
 
-  // A teacher who counted on them again during this try queued nothing, and it may have been
-  // dropped.
+  // Counting on them again during this try queued nothing, and the try may not have told them.
   if access.addressee(db, move.parent_id) is some(parent) {
     announce_missed_moves(db, edit tx, parent)
   }
