@@ -58,6 +58,17 @@ test "the board shows how each need stands, with the shakiest first" {
   })
 }
 
+test "the meter has blocks for up to 20, and is a bar for any more" {
+  play(() => {
+    Club { teacher, ann, friday, .. } = club()
+    _ = post_need(teacher, friday, "Foil", 20, in_stock: 5)
+    _ = post_need(teacher, friday, "Tape", 21, in_stock: 5)
+    tab = ann.open_tab("/")
+    expect tab.texts(css(".poster h3")) == ["Clay × 6", "Tape × 21", "Foil × 20"]
+    expect [1, 2, 3].map(place => tab.count(css(".poster:nth-child({place}) .block"))) == [6, 2, 20]
+  })
+}
+
 test "the meter claims no backup where there's no spare" {
   play(() => {
     Club { teacher, ann, bo, friday, clay } = club()

@@ -1,11 +1,10 @@
 import test_tabs { css }
-import server/scenarios { TestClient, kill, start }
+import server/scenarios { TestClient }
 import ../share/supply { Status }
 import ./account { joined, signed_in }
-import ./board
-import ./cupboard { counts, stock }
+import ./cupboard { stock }
 import ./days { post_day }
-import ./main { play, play_on }
+import ./main { play }
 import ./needs { post_need }
 import ./people { id_of, person_named }
 import ./promises { Club, club, promise, tally_of }
@@ -84,6 +83,21 @@ test "an invitation can name the family, and withdrawing it leaves nothing behin
   })
 }
 
+test "inviting someone again replaces their name and role, and their family if another is given" {
+  play(() => {
+    Club { teacher, .. } = club()
+    teacher.send(Server.people.invite("Dee", "di@example.com", "Dahl", :parent))
+    for (typed, family) in [(none, "Dahl"), (some("berg"), "Berg")] {
+      teacher.send(
+        Server.people.invite("Di Dahl", "di@example.com", typed.map(it => Text(it)), :teacher)
+      )
+      [di] = teacher.send(Server.people.list()).filter(it => it.email == "di@example.com")
+        else panic("she's listed once")
+      expect di.name == "Di Dahl" and di.role is :teacher and di.family == family
+    }
+  })
+}
+
 test "someone who is disabled leaves their family, and can't be put in one" {
   play(() => {
     teacher = signed_in("teacher")
@@ -123,39 +137,6 @@ test "a thing is one whatever its style of quote, but feet aren't inches" {
     for name in [`Dowel 12"`, "Dowel 12'"] { _ = post_need(teacher, friday, Text(name), 1) }
     expect post_need(teacher, friday, each("«Fimo» clay", "Dowel 12\u{2033}"), 1) fails e
       and e.message == "That's already on this day's list."
-  })
-}
-
-// The release at 35720e6 saved this in a scene. Ann is in Ka'ai and Bo in Kaʻai, and each has
-// promised all of March 5's 6 Foil. The cupboard has 10 of "Fimo" clay and 3 of „Fimo“ clay. March
-// 12 needs 4 of the first and then 12 of the second, of which Ann has promised 2.
-const two_spellings: [u8] = embed "samples/two_spellings.store"
-
-test "names that an earlier release saved as two are one, with nothing for the teacher to do"
-    with test_tabs {
-  play_on([("data/state.1", two_spellings)], () => {
-    teacher = signed_in("teacher")
-    for _ in 0..2 {
-      expect teacher.send(Server.board.wanted()).posters.map(it => {
-        (
-          it.offer.name,
-          it.figures.all.status(),
-          Int(it.figures.all.from_cupboard),
-          Int(it.figures.all.promised),
-        )
-      })
-        == [
-          ("Foil", Status.covered, 0, 12),
-          ("„Fimo“ clay", Status.short, 9, 2),
-          (`"Fimo" clay`, Status.safe, 4, 0),
-        ]
-      expect counts(teacher) == `"Fimo" clay 13`
-      kill()
-      start([])
-    }
-
-    expect teacher.open_tab("/cupboard").texts(css(".set-aside a"))
-      == ["4 for Friday, Mar 12", "9 for Friday, Mar 12"]
   })
 }
 

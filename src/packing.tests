@@ -6,7 +6,8 @@ import ./cupboard { counts, recount_as, shelf_of, stock }
 import ./days { change_day, day_details }
 import ./main { play }
 import ./needs { NeedDetails, first_need, post_need }
-import ./promises { promise, tally_of, wait_until }
+import ./families { move_to }
+import ./promises { Club, club, promise, tally_of, wait_until }
 import ./reminders { last_mail, lists_sent }
 import ./shares { Term, edit_first_need, shares_for, term }
 import ./board
@@ -478,6 +479,29 @@ test "a teacher packs up on the day's page, which then shows what was put away" 
     tab.type("Title", "Moon cheese")
     tab.click("Save")
     expect tab.is_visible("Moon cheese")
+  })
+}
+
+test "a promise from someone in no family isn't ticked off, and its failure follows them"
+    with test_tabs {
+  play(() => {
+    Club { teacher, ann, friday, clay, .. } = club()
+    promise(ann, clay, 4)
+    tick(teacher, friday, "ann", 1)
+    move_to(teacher, "ann", none)
+    wait_until("2027-03-05T17:00:00")
+    tab = teacher.open_tab("/days/{friday}")
+    tab.click("Pack up")
+    expect tab.has_text(css("dialog"), "1 promise isn't fully ticked off")
+    tab.click("Save")
+
+    tab.click("Not brought")
+    expect tab.texts(css("tbody strong")) == ["No family now"]
+    expect tab.texts(css("tbody td:nth-child(4)")) == ["3 of 4"]
+    move_to(teacher, "ann", "Berg")
+    tab.reload()
+    expect tab.texts(css("tbody strong")) == ["Berg"]
+    expect tab.texts(css("tbody td:nth-child(4)")) == ["3 of 4"]
   })
 }
 

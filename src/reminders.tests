@@ -129,6 +129,34 @@ test "there's no reminder for a day that's moved closer than the afternoon befor
   })
 }
 
+test "two days on one date each have their own reminder, and their own call-off" {
+  play(() => {
+    Club { teacher, ann, friday, clay, .. } = club()
+    cows =
+      teacher.send(Server.days.add("UTC", day_details("2027-03-05", "Space cows", at: "17:00")))
+    promise(ann, clay, 4)
+    promise(ann, post_need(teacher, cows, "Wire", 2), 2)
+    wait_until("2027-03-02T09:00:00")
+    is_called_off = each(false, true)
+    if is_called_off {
+      before_removal = checkpoint()
+      remove_day(teacher, friday)
+      wait(5s)
+      expect lists_sent(before_removal, "ann") == ["- Clay × 4"]
+      expect last_mail(before_removal, "ann").starts_with("We've called off")
+    }
+
+    since = checkpoint()
+    wait_until("2027-03-05T00:00:00")
+    if is_called_off {
+      expect lists_sent(since, "ann") == ["- Wire × 2"]
+      expect last_mail(since, "ann").starts_with(`We're filming "Space cows"`)
+    } else {
+      expect lists_sent(since, "ann").sorted() == ["- Clay × 4", "- Wire × 2"]
+    }
+  })
+}
+
 // ## When a day moves
 
 test "moving a day tells each parent with something left to bring, and renaming it doesn't" {
@@ -344,6 +372,25 @@ test "one email covers every move that was missed, and there's none if the day i
     tick(teacher, friday, "bo", 0)
     wait_until("2027-03-06T00:00:00")
     expect lists_sent(since, "bo") == ["- Clay × 6"] and last_mail(since, "bo").starts_with(opening)
+  })
+}
+
+test "whoever is counted on again during filming is told at the next move, even if it's back" {
+  play(() => {
+    Club { teacher, bo, friday, clay, .. } = club()
+    promise(bo, clay, 6)
+    tick(teacher, friday, "bo", 0, is_missed: true)
+    since = checkpoint()
+    change_day(teacher, friday, day_details("2027-03-01", at: "08:00"))
+    tick(teacher, friday, "bo", 0)
+    wait(1m)
+    expect mail_count(since, "bo") == 0
+
+    change_day(teacher, friday, day_details("2027-03-05"))
+    wait(1m)
+    expect lists_sent(since, "bo") == ["- Clay × 6"]
+    expect last_mail(since, "bo")
+      .contains("from Monday, March 1 at 8:00 AM to Friday, March 5 at 3:00 PM.")
   })
 }
 

@@ -1,4 +1,4 @@
-// families.tests starts the server on a store that an earlier release really saved.
+// upgrades.tests starts the server on a store that an earlier release really saved.
 import time
 import server/saved_state
 import ../share/start_time { usual_start }

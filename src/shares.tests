@@ -9,7 +9,7 @@ import ./days { change_day, day_details, post_day }
 import ./families { parent }
 import ./main { play }
 import ./needs { NeedDetails, first_need, post_need, request_for }
-import ./promises { promise, tally_of, wait_until }
+import ./promises { Club, club, promise, tally_of, wait_until }
 import ./reminders { lists_sent }
 
 with scenarios
@@ -269,6 +269,18 @@ test "removing a day or a need puts what's ticked off in the cupboard, but only 
     tab.click("Remove")
     expect counts(teacher) == "Clay {count}" and shelf_of(teacher, "Clay").free == free
     expect shares_for(teacher, [second]) == [share]
+  })
+}
+
+test "what a removed need took doesn't go back when its day is moved later" {
+  play(() => {
+    Club { teacher, friday, .. } = club()
+    stock(teacher, "Clay", 15)
+    wait_until("2027-03-05T16:00:00")
+    teacher.send(Server.needs.remove(Seen.of(first_need(teacher, friday))))
+    expect counts(teacher) == "Clay 9"
+    change_day(teacher, friday, day_details("2027-03-19"))
+    expect counts(teacher) == "Clay 9"
   })
 }
 
