@@ -8,8 +8,8 @@ import ../share/progress { Progress }
 import ../share/supply { Count }
 import ./access { Viewer }
 import ./account
+import ./emails/moves
 import ./facts
-import ./reminders
 import ./shares
 import ./state { Arrival, Day, Need, PromiseKey, State }
 import ./sums
@@ -269,5 +269,5 @@ export mutation tick_off(
     db.arrivals.put(key, Private(parent_id, arrival))
   }
 
-  reminders.announce_missed_moves(db, edit tx, teacher.reader_for(parent_id))
+  moves.announce_missed(db, edit tx, teacher.reader_for(parent_id))
 }

@@ -7,9 +7,11 @@ import server/backend { Now, Staff, Tx }
 import ../share/start_time { StartTime, usual_start }
 import ../share/supply { Status }
 import ./access { Viewer }
+import ./emails/call_offs
+import ./emails/moves
+import ./emails/reminders
 import ./facts
 import ./needs
-import ./reminders
 import ./shares { Shares }
 import ./state { Day, Need, State }
 import ./tallies
@@ -155,7 +157,7 @@ export mutation change(
   claim if succeeds {
     (old db).days.row(id) is some(was)
       and db.days.row(id) is some(it)
-      and (reminders.announce_move called) == (it.date != was.date or it.start != was.start)
+      and (moves.announce called) == (it.date != was.date or it.start != was.start)
   }
 
   shares.catch_up(edit db, tx.now)
@@ -170,7 +172,7 @@ export mutation change(
 
     day = coming_day(changed, time_zone, tx.now)
     if day.date != saved.date { reminders.schedule(edit db, id, day, tx.now) }
-    reminders.announce_move(edit db, edit tx, access.teacher(db, staff), id, was: saved, day: day)
+    moves.announce(edit db, edit tx, access.teacher(db, staff), id, was: saved, day: day)
     shares.reschedule(edit db, id, day, tx.now)
     db.days.put(id, day)
   }
@@ -181,14 +183,14 @@ export mutation change(
 export mutation remove(staff: Staff, edit db: State, edit tx: Tx, seen: Seen<ListedDay>) {
   // A removal is announced just when filming hasn't started.
   claim if succeeds {
-    (reminders.announce_call_off called) == facts.is_open(old db, seen.value.id, old tx.now)
+    (call_offs.announce called) == facts.is_open(old db, seen.value.id, old tx.now)
   }
 
   shares.catch_up(edit db, tx.now)
   (id, teacher) = (seen.value.id, access.teacher(db, staff))
   day = db.days.get(id) else return
   seen.check_unchanged(describe(db, teacher, shares.share_out(db), id, tx.now))
-  if not day.has_started(tx.now) { reminders.announce_call_off(db, edit tx, teacher, id, day) }
+  if not day.has_started(tx.now) { call_offs.announce(db, edit tx, teacher, id, day) }
   its_needs = db.needs_of(id)
   spec before = db
   for done, (need_id, need) in its_needs {

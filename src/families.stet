@@ -3,7 +3,7 @@ import calls { Seen }
 import server/backend { Staff, Tx }
 import ../share/spelling
 import ./access
-import ./reminders
+import ./emails/moves
 import ./state { State }
 
 pub type FamilyName = state.FamilyName
@@ -36,7 +36,7 @@ pub fn place(staff: Staff, edit db: State, edit tx: Tx, person_id: Str, family: 
   db.families.remove(person_id)
   db.families.put(person_id, usual_spelling(db, family))
   prove db.has_usual_spelling(person_id)
-  reminders.announce_missed_moves(db, edit tx, access.teacher(db, staff).reader_for(person_id))
+  moves.announce_missed(db, edit tx, access.teacher(db, staff).reader_for(person_id))
 }
 
 // If "okafor" and "Okafor" were two families, they could seem to back each other up.

@@ -13,10 +13,11 @@ import server/http
 import server/private_rows
 import server/saved_state
 import ./access
+import ./emails/moves
+import ./emails/reminders
 import ./people
 import ./previews
 import ./privacy
-import ./reminders
 import ./respelling
 import ./routes
 import ./state { database }
@@ -31,7 +32,7 @@ claim never uses private_rows.read_as except [
   state.State.rules,
 ]
 
-claim never uses access.addressee except [reminders.send_when_due]
+claim never uses access.addressee except [reminders.send_queued, moves.send_queued]
 
 fn main() {
   system.private_file_modes()  // so that this machine's other users can't read what it saves

@@ -2,15 +2,15 @@ import tasks
 import test_tabs { becomes_true, css }
 import server/scenarios { TestClient, anonymous, checkpoint, kill, start, wait }
 import ./arrivals { tick }
+import ./board
 import ./cupboard { counts, recount_as, shelf_of, stock }
 import ./days { change_day, day_details }
+import ./emails/reminders { last_mail, lists_sent }
+import ./families { move_to }
 import ./main { play }
 import ./needs { NeedDetails, first_need, post_need }
-import ./families { move_to }
 import ./promises { Club, club, promise, tally_of, wait_until }
-import ./reminders { last_mail, lists_sent }
 import ./shares { Term, edit_first_need, shares_for, term }
-import ./board
 
 with scenarios
 

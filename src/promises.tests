@@ -6,11 +6,11 @@ import ./account { joined, signed_in }
 import ./arrivals { tick }
 import ./board { Poster }
 import ./days { change_day, day_details, post_day }
+import ./emails/reminders { lists_sent }
 import ./families { move_to, parent }
 import ./main { play }
 import ./needs { first_need, post_need }
 import ./people { id_of }
-import ./reminders { lists_sent }
 
 with scenarios
 

@@ -7,12 +7,12 @@ import ./arrivals
 import ./board
 import ./cupboard
 import ./days
+import ./emails/workers
 import ./families
 import ./needs
 import ./packing
 import ./people
 import ./promises
-import ./reminders
 import ./reset
 import ./state { database }
 
@@ -39,7 +39,7 @@ pub fn add(edit router: backend.Router) {
   backend.add_sign_out(edit router, database)
   router.background(() => account_mail.send_codes(database))
   router.background(() => account_mail.send_links(database))
-  reminders.send_when_due(edit router)
+  workers.start(edit router)
 }
 
 // Says who sent each request.

@@ -6,11 +6,11 @@ import ./account { signed_in }
 import ./arrivals { tick }
 import ./cupboard { counts, recount_as, shelf_of, stock }
 import ./days { change_day, day_details, post_day }
+import ./emails/reminders { lists_sent }
 import ./families { parent }
 import ./main { play }
 import ./needs { NeedDetails, first_need, post_need, request_for }
 import ./promises { Club, club, promise, tally_of, wait_until }
-import ./reminders { lists_sent }
 
 with scenarios
 

@@ -10,8 +10,8 @@ import ../share/progress { Progress }
 import ../share/spelling
 import ../share/start_time { StartTime }
 import ../share/supply { Count, Quantity }
+import ./emails/moves
 import ./facts
-import ./reminders
 import ./roles { Role }
 
 // A form shows the message that follows each `where`.
@@ -241,7 +241,7 @@ fn keeps_its_end(before: State, after: State, day_id: Str) -> Bool {
 }
 
 fn is_told(db: State, tx: saved_state.Tx, day_id: Str, parent_id: Str) -> Bool {
-  reminders.missed_move(db, tx, day_id, private_rows.read_as(parent_id)) is none
+  moves.missed(db, tx, day_id, private_rows.read_as(parent_id)) is none
 }
 
 fn is_promiser_told(db: State, tx: saved_state.Tx, key: PromiseKey) -> Bool {

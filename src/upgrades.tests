@@ -7,12 +7,12 @@ import ./arrivals { tick }
 import ./board
 import ./cupboard { counts }
 import ./days { day_details }
+import ./emails/reminders { last_mail, lists_sent }
 import ./main { play_on }
 import ./needs
 import ./packing { pack, unpack }
 import ./people
 import ./promises { wait_until }
-import ./reminders { last_mail, lists_sent }
 import ./reset
 
 with scenarios

@@ -1,4 +1,4 @@
-// A parent's packing list for each coming day, and what became of their earlier promises.
+// What a parent has to bring for each coming day, and what became of their earlier promises.
 import icons { Icon }
 import ../../src/promises { Bag, Offer }
 import ./dates

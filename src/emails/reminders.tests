@@ -4,15 +4,15 @@ import test_tabs { css }
 import server/scenarios {
   Checkpoint, TestClient, checkpoint, kill, last_as_reply, set_peer, start, wait,
 }
-import ./account
-import ./arrivals { Line, tick }
-import ./days { change_day, day_details, post_day, remove_day }
-import ./families { Placement, move_to, parent }
-import ./main { play }
-import ./needs { post_need }
-import ./people { id_of }
-import ./promises { Club, club, poster_of, promise, tally_of, wait_until }
-import ./shares { Term, term }
+import ../account
+import ../arrivals { Line, tick }
+import ../days { change_day, day_details, post_day, remove_day }
+import ../families { Placement, move_to, parent }
+import ../main { play }
+import ../needs { post_need }
+import ../people { id_of }
+import ../promises { Club, club, poster_of, promise, tally_of, wait_until }
+import ../shares { Term, term }
 
 with scenarios
 
@@ -685,6 +685,24 @@ test "someone who leaves their family before the relay is back isn't told that a
     set_peer("smtp", :ok)
     wait(1h)
     expect lists_sent(since, "cy") == ["- Clay × 2"] and mail_count(since, "ann") == 0
+  })
+}
+
+test "without the site's address, a call-off still goes, and news of a move waits" {
+  play(() => {
+    Term { teacher, ann, first, second, second_clay, .. } = thursday_evening()
+    promise(ann, second_clay, 1)
+    kill()
+    start(["SITE_URL="])
+    since = checkpoint()
+    remove_day(teacher, first)
+    change_day(teacher, second, day_details("2027-03-19"))
+    wait(1m)
+    expect lists_sent(since, "ann") == ["- Clay × 3"]
+    kill()
+    start(["SITE_URL=https://app.example"])
+    wait(5s)
+    expect lists_sent(since, "ann") == ["- Clay × 3", "- Clay × 1"]
   })
 }
 
