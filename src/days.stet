@@ -8,6 +8,7 @@ import ../share/start_time { StartTime, usual_start }
 import ../share/supply { Status }
 import ./access { Viewer }
 import ./emails/call_offs
+import ./emails/heard
 import ./emails/moves
 import ./emails/reminders
 import ./facts
@@ -209,8 +210,8 @@ export mutation remove(staff: Staff, edit db: State, edit tx: Tx, seen: Seen<Lis
   }
 
   prove db.needs.rows_with(it => it.day, id).size() == 0
-  db.reminders.remove(id)
-  _ = db.heard.remove_range(:under(id))
+  reminders.cancel(edit db, id)
+  heard.forget_day(edit db, id)
   db.stages.remove(id)
   db.days.remove(id)
 }

@@ -7,6 +7,7 @@ import ../share/progress { Progress }
 import ../share/start_time { StartTime }
 import ../share/supply { Count, Quantity }
 import ./access { Viewer }
+import ./emails/heard
 import ./facts
 import ./state { Day, Need, PromiseKey, State }
 
@@ -165,10 +166,8 @@ export mutation set(user: User, edit db: State, edit tx: Tx, seen: Seen<Offer>, 
     none => db.promises.remove((need_id, viewer.id))
   }
 
-  // They've promised for the date that their form showed, so an earlier move is no longer news.
-  if quantity > brought {
-    _ = db.heard.update((need.day_id, viewer.id), heard => { heard = day.timing() })
-  }
+  saved = Progress { ..current.own, promised: quantity }
+  heard.by_promising(edit db, need.day_id, viewer.id, day, saved)
 }
 
 // Whether one promise is now `quantity`, and nothing else has changed but what its parent has

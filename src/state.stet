@@ -111,8 +111,8 @@ pub type State {
   // When to remind the parents, by day id. A row goes once that's done.
   pub reminders: store.Table<Text, Moment, store.InMemory, ReminderIndexes> = store.Table(),
 
-  // When each parent last heard that a day would be, by day id and parent id. A row is added when
-  // the day first moves with their promise, and goes when the day does.
+  // When each parent last heard that a day would be, by day id and parent id. Only
+  // emails/heard.stet reads and writes this.
   pub heard: store.Table<(Text, Text), Timing> = store.Table(),
 
   // By the `spelling.key` of each thing's name. A count still has the shares of a day that has

@@ -8,6 +8,7 @@ import server/saved_state { Tx }
 import ../access { Viewer }
 import ../mail_settings { Mailer }
 import ../state { database, Day, State, Timing }
+import ./heard
 import ./letters { day_and_time }
 import ./to_bring { is_counted_on }
 
@@ -26,31 +27,30 @@ pub fn announce(edit db: State, edit tx: Tx, teacher: Viewer, day_id: Str, was: 
   claim identical(db, State { ..old db, heard: db.heard })
 
   for parent_id in to_bring.promisers(db, day_id) {
-    heard = db.heard.get((day_id, parent_id)) else was.timing()
-    db.heard.put((day_id, parent_id), heard)
+    known = heard.before_move(edit db, day_id, parent_id, was)
     if not is_counted_on(db, day_id, teacher.reader_for(parent_id)) { continue }
 
     // They may have missed earlier moves, if they were only counted on again during filming.
-    is_behind = heard != day.timing() and not is_being_told(tx, day_id, parent_id)
-    queue(edit tx, day_id, parent_id, if is_behind { heard } else { was.timing() })
+    is_behind = known != day.timing() and not is_being_told(tx, day_id, parent_id)
+    queue(edit tx, day_id, parent_id, if is_behind { known } else { was.timing() })
   }
 }
 
 // Call this at the end of any change of a teacher's that may count on a parent again.
 pub fn announce_missed(db: State, edit tx: Tx, parent: Reader) {
   for day_id in db.days.all().keys() {
-    if missed(db, tx, day_id, parent) is some(heard) { queue(edit tx, day_id, parent.owner, heard) }
+    if missed(db, tx, day_id, parent) is some(known) { queue(edit tx, day_id, parent.owner, known) }
   }
 }
 
 // Returns when this parent thinks that the day is, if they're due an email to put that right.
 pub fn missed(db: State, tx: Tx, day_id: Str, parent: Reader) -> Timing? {
-  (heard, day) = (try db.heard.get((day_id, parent.owner)), try db.days.get(day_id))
-  is_due = heard != day.timing()
+  (known, day) = (try heard.last(db, day_id, parent.owner), try db.days.get(day_id))
+  is_due = known != day.timing()
     and not day.has_started(tx.now)
     and is_counted_on(db, day_id, parent)
     and not is_being_told(tx, day_id, parent.owner)
-  if is_due { heard } else { none }
+  if is_due { known } else { none }
 }
 
 // Each parent has their own jobs for a day, so that a change can tell whether one is waiting.
@@ -102,9 +102,7 @@ fn send(mailer: Mailer, site_url: Href, move: Move) -> Timing? {
 }
 
 fn finish(edit db: State, edit tx: Tx, move: Move, told: Timing?) {
-  if told is some(timing) {
-    _ = db.heard.update((move.day_id, move.parent_id), heard => { heard = timing })
-  }
+  if told is some(timing) { heard.by_email(edit db, move.day_id, move.parent_id, timing) }
 
   // Counting on them again during this try queued nothing, and the try may not have told them.
   if access.addressee(db, move.parent_id) is some(parent) { announce_missed(db, edit tx, parent) }

@@ -28,6 +28,8 @@ pub fn schedule(edit db: State, day_id: Str, day: Day, now: Moment) {
   if due > now { db.reminders.put(day_id, due) } else { db.reminders.remove(day_id) }
 }
 
+pub fn cancel(edit db: State, day_id: Str) { db.reminders.remove(day_id) }
+
 pub fn queue_when_due() {
   jobs.when_due(database, db => db.reminders.times(it => it.due), queue_for_day)
 }
