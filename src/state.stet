@@ -1,6 +1,7 @@
 // What the server saves, and the rules that it follows. Rows are held in memory, and each change is
 // synced to a log on disk before the reply is sent.
 import calls
+import json { Json }
 import time
 import server/members
 import server/private_rows { Private, Reader }
@@ -57,6 +58,7 @@ pub DayV1 is store.Row
 
 // A day's date and start, as a parent is told them.
 pub data Timing { date: time.Date, start: time.TimeOfDay }
+pub Timing is Json
 
 pub fn Day.timing(self) -> Timing { Timing { date: @date, start: @start } }
 

@@ -5,21 +5,12 @@ import server/jobs
 import server/saved_state { Tx }
 import ../access { Viewer }
 import ../mail_settings { Mailer }
-import ../state { database, Day, State }
+import ../state { database, Day, State, Timing }
 import ./letters { day_and_time, day_name, list_text }
-import ./to_bring
+import ./to_bring { Items }
 
 // The day's rows have gone by the time that this is sent, so it has all that the email says.
-data CallOff {
-  parent_id: Text,
-  title: Text,
-  date: time.Date,
-  start: time.TimeOfDay,
-  midnight: Moment,
-  list: List<(Text, Int)>,
-}
-
-CallOff is Json { is_saved = true }
+data CallOff { parent_id: Text, title: Text, timing: Timing, midnight: Moment, list: Items }
 
 data CallOffs {}
 
@@ -36,8 +27,7 @@ pub fn announce(db: State, edit tx: Tx, teacher: Viewer, day_id: Str, day: Day) 
     CallOffs {}.add(edit tx, day_id, CallOff {
       parent_id,
       title: day.title,
-      date: day.date,
-      start: day.start,
+      timing: day.timing(),
       midnight: day.ends_at,
       list,
     })
@@ -47,6 +37,8 @@ pub fn announce(db: State, edit tx: Tx, teacher: Viewer, day_id: Str, day: Day) 
 // This email has no link, so it goes even if the site's address isn't set.
 pub fn send_queued() {
   mailer = mail_settings.mailer()
+
+  // allow(mass-assignment): Only `announce` writes these jobs.
   CallOffs {}.run_calls(
     database,
     :one_peer,
@@ -56,12 +48,45 @@ pub fn send_queued() {
 }
 
 fn send(mailer: Mailer, call_off: CallOff) {
-  CallOff { parent_id, title, date, start, midnight, list } = call_off
+  CallOff { parent_id, title, timing, midnight, list } = call_off
   if Clock.now() >= midnight or not database.state().families.has(parent_id) { return }
-  letters.send(mailer, parent_id, subject: "Filming is called off on {day_name(date)}", text: """
-    We've called off the filming of "{title}" on {day_and_time(date, start)}. Thank you for promising these, which you no longer need to bring:
+  letters.send(
+    mailer,
+    parent_id,
+    subject: "Filming is called off on {day_name(timing.date)}",
+    text: """
+      We've called off the filming of "{title}" on {day_and_time(timing)}. Thank you for promising these, which you no longer need to bring:
 
-    {list_text(list)}
+      {list_text(list)}
 
-    """)
+      """,
+  )
 }
+
+// ## As it's saved, by this release and by earlier ones
+
+CallOff is Json {
+  is_saved = true
+  version = 2
+
+  fn upgrade(take old: CallOffV1) -> CallOff {
+    CallOff {
+      parent_id: old.parent_id,
+      title: old.title,
+      timing: Timing { date: old.date, start: old.start },
+      midnight: old.midnight,
+      list: old.list,
+    }
+  }
+}
+
+data CallOffV1 {
+  parent_id: Text,
+  title: Text,
+  date: time.Date,
+  start: time.TimeOfDay,
+  midnight: Moment,
+  list: List<(Text, Int)>,
+}
+
+CallOffV1 is Json

@@ -29,6 +29,4 @@ pub fn by_promising(edit db: State, day_id: Str, parent_id: Str, day: Day, saved
   }
 }
 
-pub fn forget_day(edit db: State, day_id: Str) {
-  _ = db.heard.remove_range(:under(day_id))
-}
+pub fn forget_day(edit db: State, day_id: Str) { _ = db.heard.remove_range(:under(day_id)) }

@@ -5,7 +5,7 @@ import zone
 import server/jobs
 import server/mail
 import ../mail_settings { Mailer }
-import ../state { database }
+import ../state { database, Timing }
 import ./to_bring { Items }
 
 // For an email that's dropped once its day is over, so that the tries end by themselves.
@@ -53,6 +53,6 @@ pub fn list_text(list: Items) -> Text {
 pub fn day_name(date: time.Date) -> Text { zone.format("%A, %B %-d", date.start_of_day()) }
 
 // Gives text such as "Friday, March 5 at 3:00 PM".
-pub fn day_and_time(date: time.Date, start: time.TimeOfDay) -> Text {
-  "{day_name(date)} at {zone.format("%-I:%M %p", date.at(start))}"
+pub fn day_and_time(timing: Timing) -> Text {
+  "{day_name(timing.date)} at {zone.format("%-I:%M %p", timing.date.at(timing.start))}"
 }

@@ -12,8 +12,7 @@ import ./heard
 import ./letters { day_and_time }
 import ./to_bring { is_counted_on }
 
-data Move { day_id: Text, parent_id: Text, old_date: time.Date, old_start: time.TimeOfDay }
-Move is Json { is_saved = true }
+data Move { day_id: Text, parent_id: Text, from: Timing }
 
 data Moves {}
 
@@ -61,14 +60,15 @@ fn is_being_told(tx: Tx, day_id: Str, parent_id: Str) -> Bool {
 }
 
 fn queue(edit tx: Tx, day_id: Str, parent_id: Str, from: Timing) {
-  move = Move { day_id, parent_id, old_date: from.date, old_start: from.start }
-  Moves {}.add(edit tx, job_owner(day_id, parent_id), move)
+  Moves {}.add(edit tx, job_owner(day_id, parent_id), Move { day_id, parent_id, from })
 }
 
 // ## Sending
 
 pub fn send_queued() {
   (mailer, site_url) = (mail_settings.mailer(), mail_settings.site_url())
+
+  // allow(mass-assignment): Only `queue` writes these jobs.
   Moves {}.run(
     database,
     :one_peer,
@@ -87,9 +87,9 @@ fn send(mailer: Mailer, site_url: Href, move: Move) -> Timing? {
   if list.is_empty() { return none }
 
   // The day has been moved back, and that move has an email of its own.
-  if day.date == move.old_date and day.start == move.old_start { return none }
+  if day.timing() == move.from { return none }
 
-  (was, is_now) = (day_and_time(move.old_date, move.old_start), day_and_time(day.date, day.start))
+  (was, is_now) = (day_and_time(move.from), day_and_time(day.timing()))
   letters.send_list(
     mailer,
     site_url,
@@ -107,3 +107,18 @@ fn finish(edit db: State, edit tx: Tx, move: Move, told: Timing?) {
   // Counting on them again during this try queued nothing, and the try may not have told them.
   if access.addressee(db, move.parent_id) is some(parent) { announce_missed(db, edit tx, parent) }
 }
+
+// ## As it's saved, by this release and by earlier ones
+
+Move is Json {
+  is_saved = true
+  version = 2
+
+  fn upgrade(take old: MoveV1) -> Move {
+    from = Timing { date: old.old_date, start: old.old_start }
+    Move { day_id: old.day_id, parent_id: old.parent_id, from }
+  }
+}
+
+data MoveV1 { day_id: Text, parent_id: Text, old_date: time.Date, old_start: time.TimeOfDay }
+MoveV1 is Json

@@ -56,7 +56,7 @@ fn send(mailer: Mailer, site_url: Href, reminder: Reminder) {
     site_url,
     reminder.parent_id,
     subject: "What to bring on {day_name(day.date)}",
-    opening: "We're filming \"{day.title}\" on {day_and_time(day.date, day.start)}.",
+    opening: "We're filming \"{day.title}\" on {day_and_time(day.timing())}.",
     list: to_bring.list(db, reminder.day_id, parent, day.is_over(Clock.now())),
   )
 }
