@@ -1,7 +1,7 @@
 # Notes
 
 ## Rules that must always hold
-The code cites these by number.
+The code cites these by number, and src/rules.stet says where each is checked.
 
 1. A need is **safe** only if what's here, with its share of the cupboard, and what's promised would still be enough without everything that any one family has yet to bring. Otherwise it's **covered** if there's enough with every promise kept, and **short** if there isn't.
 2. The board keeps asking for a need until it's safe or its filming starts. Needs that aren't safe come first, by date, and within a date the shakiest is first.
