@@ -151,7 +151,7 @@ export mutation pack_up(
   day = db.day(day_id)
   db.days.put(day_id, Day { ..day, ends_at: min(day.ends_at, tx.now) })
   receipt = Receipt { id: tx.new_id(), put_away, added, midnight: day.ends_at }
-  db.stages.put(day_id, :packed_up_with(receipt))
+  db.stages.put(day_id, :packed(receipt))
 }
 
 // Leaves the day as one that has started and isn't packed up.

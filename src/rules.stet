@@ -8,7 +8,7 @@
 //    2      the claims of `board.wanted`
 //    4      `check_promises`
 //    5      access.stet, privacy.stet, and the claims in main.stet
-//    6      `check_only_teachers`
+//    6      `check_only_teachers`, with one exception in older_data.stet
 //    7, 8   `check_promises`
 //    9      `check_email`, and the claims of `days.change` and `to_bring.list`
 //    10     `check_cupboard`, and `shares.shares_fit`
@@ -40,17 +40,15 @@ pub State is saved_state.Stored {
       is_respelled,
     } = after
 
-    // The server does this by itself, as it first starts (respelling.stet).
-    is_respelling = is_respelled and not before.is_respelled and tx.user_id == ""
     kept_respelled = tx.keeps_rule(
       "saved names are respelled once, and by no user",
-      is_respelling or is_respelled == before.is_respelled,
+      is_respelling(before, after, tx) or is_respelled == before.is_respelled,
     )
 
     // Without a line of its own, this function couldn't pass on those of the checks that it calls.
     proved require kept_respelled
 
-    if is_respelling {
+    if is_respelling(before, after, tx) {
       check_respelling(before, after, edit tx)
     } else {
       check_only_teachers(before, after, edit tx)
@@ -146,22 +144,6 @@ fn check_only_teachers(before: State, after: State, edit tx: Tx) {
   kept_cupboard =
     tx.keeps_rule("only a teacher changes the cupboard", is_teacher or same_cupboard(before, after))
   proved require kept_cupboard
-}
-
-// The one exception to rule 6.
-fn check_respelling(before: State, after: State, edit tx: Tx) {
-  moves_nobody = after.families.all_changes(
-    before.families,
-    (_, was, name) => was.map(spelling.key) == name.map(spelling.key),
-  )
-  kept_the_rest = tx.keeps_rule(
-    "respelling changes only the cupboard, and how families are spelled",
-    moves_nobody
-      and sets_only_own_name(before, after, tx)
-      and same_plans(before, after)
-      and same_arrivals(before, after),
-  )
-  proved require kept_the_rest
 }
 
 fn sets_only_own_name(before: State, after: State, tx: Tx) -> Bool {

@@ -246,24 +246,9 @@ test "what a need took stays with it, unless its day moves to a start that's to 
 
 const fridays_receipt = Receipt { id: "first", put_away: [], added: [], midnight: friday.ends_at }
 
-test "a packed-up day isn't moved or packed up again, until that's undone" {
-  var packed = filming_state()
-  packed.stages.put("friday", :packed_up([]))
-  now = friday.starts_at
-  expect is_allowed_in_filming(db => db.stages.put("friday", :packed_up([])))
-  expect is_allowed("teacher", now, packed, db => db.days.put("friday", Day {
-    ..friday,
-    title: "Mars",
-  }))
-
-  expect not is_allowed("teacher", now, packed, db => db.days.put("friday", Day {
-    ..friday,
-    starts_at: now - 1h,
-  }))
-
-  again =
-    each(Stage.packed_up([Thing { name: "Wire", count: 1 }]), Stage.packed_up_with(fridays_receipt))
-  expect not is_allowed("teacher", now, packed, db => db.stages.put("friday", again))
+// Each test tries today's stage, and the one that earlier releases saved.
+fn each_packed_stage() -> Stage {
+  each(Stage.packed(fridays_receipt), Stage.packed_before_receipts([]))
 }
 
 // Friday was packed up as it started.
@@ -274,8 +259,30 @@ fn packed_state(stage: Stage) -> State {
   packed
 }
 
-fn may_undo_as(user_id: Str, day: Day, stage: Stage? = none) -> Bool {
-  packed = packed_state(:packed_up_with(fridays_receipt))
+test "a packed-up day isn't moved or packed up again, until that's undone" {
+  stage = each_packed_stage()
+  (packed, now) = (packed_state(stage), friday.starts_at)
+  ended = packed.day("friday")
+  expect is_allowed_in_filming(db => db.stages.put("friday", stage))
+  expect is_allowed("teacher", now, packed, db => db.days.put("friday", Day {
+    ..ended,
+    title: "Mars",
+  }))
+
+  expect not is_allowed("teacher", now, packed, db => db.days.put("friday", Day {
+    ..ended,
+    starts_at: now - 1h,
+  }))
+
+  again = each(
+    Stage.packed(Receipt { ..fridays_receipt, id: "second" }),
+    Stage.packed_before_receipts([Thing { name: "Wire", count: 1 }]),
+  )
+
+  expect not is_allowed("teacher", now, packed, db => db.stages.put("friday", again))
+}
+
+fn may_undo_as(user_id: Str, packed: State, day: Day, stage: Stage? = none) -> Bool {
   is_allowed(user_id, friday.starts_at, packed, db => {
     db.days.put("friday", day)
     if stage is some(changed) { db.stages.put("friday", changed) }
@@ -283,13 +290,15 @@ fn may_undo_as(user_id: Str, day: Day, stage: Stage? = none) -> Bool {
 }
 
 test "only a teacher undoes packing up, which gives the day its midnight and doesn't move it" {
-  expect may_undo_as("teacher", friday, Stage.started)
-  expect not may_undo_as("ann", friday, Stage.started)
-  expect not may_undo_as("teacher", friday)
+  packed = packed_state(each_packed_stage())
+  expect may_undo_as("teacher", packed, friday, Stage.started)
+  expect not may_undo_as("ann", packed, friday, Stage.started)
+  expect not may_undo_as("teacher", packed, friday)
   wrong_end = each(friday.starts_at, friday.ends_at + 1h)
-  expect not may_undo_as("teacher", Day { ..friday, ends_at: wrong_end }, Stage.started)
+  expect not may_undo_as("teacher", packed, Day { ..friday, ends_at: wrong_end }, Stage.started)
   expect not may_undo_as(
     "teacher",
+    packed,
     Day { ..friday, starts_at: friday.starts_at - 1h },
     Stage.started,
   )

@@ -15,7 +15,7 @@ import ./emails/moves
 import ./facts
 import ./roles { Role }
 
-part rules
+part older_data, rules
 
 // A form shows the message that follows each `where`.
 pub type UserName = Text
@@ -39,24 +39,6 @@ pub type Note = Text where it.char_count() <= 300, "Keep the note to 300 charact
 // the clock of the teacher who last set its date or its start. Packing up brings `ends_at` forward.
 pub data Day { title: Title, date: time.Date, start: StartTime, starts_at: Moment, ends_at: Moment }
   where starts_at <= ends_at
-
-pub Day is store.Row {
-  version = 2
-
-  // These days start at 3 pm. Their time zone wasn't saved, so that's counted back from midnight.
-  fn upgrade(take old: DayV1) -> Day {
-    Day {
-      title: old.title,
-      date: old.date,
-      start: time.TimeOfDay { hour: 15, minute: 0, second: 0, ms: 0 },
-      starts_at: old.ends_at - 9h,
-      ends_at: old.ends_at,
-    }
-  }
-}
-
-data DayV1 { title: Title, date: time.Date, ends_at: Moment }
-pub DayV1 is store.Row
 
 // A day's date and start, as a parent is told them.
 pub data Timing { date: time.Date, start: time.TimeOfDay }
@@ -90,8 +72,8 @@ pub data Receipt { id: Text, put_away: List<Thing>, added: List<Thing>, midnight
 // What has become of a day whose shares have left the cupboard.
 pub type Stage =
   | started
-  | packed_up(put_away: List<Thing>)  // Only earlier releases saved this.
-  | packed_up_with(Receipt)
+  | packed(Receipt)
+  | packed_before_receipts(put_away: List<Thing>)  // This is no longer saved (older_data.stet).
 
 // A need's id, and the id of the parent who promised it.
 pub type PromiseKey = (Text, Text)
@@ -141,20 +123,15 @@ pub fn State.need(self, id: Str) -> Need {
 }
 
 pub fn State.is_packed_up(self, day_id: Str) -> Bool {
-  @stages.get(day_id) is some(:packed_up(_) | :packed_up_with(_))
+  @stages.get(day_id) is some(:packed(_) | :packed_before_receipts(_))
 }
 
 // Returns none unless the day is packed up.
 pub fn State.receipt(self, day_id: Str) -> Receipt? {
   match try @stages.get(day_id) {
     :started => none
-    :packed_up_with(receipt) => receipt
-    :packed_up(put_away) => {
-      // The day's time zone wasn't saved, so its midnight is counted on from its start.
-      day = try @days.get(day_id)
-      midnight = day.starts_at + (24h - Duration.from_ms(day.start.ms_since_midnight()))
-      Receipt { id: "", put_away, added: put_away, midnight: max(day.ends_at, midnight) }
-    }
+    :packed(receipt) => receipt
+    :packed_before_receipts(put_away) => estimated_receipt(try @days.get(day_id), put_away)
   }
 }
 

@@ -1,4 +1,4 @@
-// How the rows that earlier releases saved are read.
+// upgrades.tests starts the server on stores that earlier releases really saved.
 
 const friday = Day {
   title: "The moon landing",
@@ -21,7 +21,7 @@ test "a day that was packed up with no receipt added what was entered, and has i
   wire = Thing { name: "Wire", count: 2 }
   var packed = State {}
   packed.days.put("friday", Day { ..friday, ends_at: friday.starts_at })
-  packed.stages.put("friday", :packed_up([wire]))
+  packed.stages.put("friday", :packed_before_receipts([wire]))
   expect packed.receipt("friday")
     == Receipt { id: "", put_away: [wire], added: [wire], midnight: friday.ends_at }
 
