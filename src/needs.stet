@@ -169,8 +169,8 @@ pub fn remove_with_promises(edit db: State, id: Str, need: Need) {
     )
   }
 
-  if not db.stages.has(need.day_id) {
-    shares.put_in(edit db, need.name, tallies.ticked_off(db, id))
+  if not db.has_taken_shares(need.day_id) {
+    _ = shares.put_in(edit db, need.name, tallies.ticked_off(db, id))
   }
 
   _ = db.arrivals.remove_range(:under(id))

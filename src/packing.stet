@@ -8,10 +8,10 @@ import ../share/supply { Count }
 import ./access { Viewer }
 import ./facts
 import ./shares { Shares }
-import ./state { Day, Need, Receipt, State, Thing }
+import ./state { Day, Need, Receipt, State }
 import ./tallies
 
-pub data Amount { name: Text, count: Count }
+pub type Thing = state.Thing
 
 // `offered` is the number that the form opens with.
 pub data Question { key need_id: Text, name: Text, offered: Count }
@@ -20,12 +20,12 @@ pub data Question { key need_id: Text, name: Text, offered: Count }
 pub data Sheet { day_id: Text, questions: List<Question>, unticked: Int }
 
 // An undo, as a teacher was asked about it. `receipt_id` tells one packing of a day from the next.
-pub data Undo { day_id: Text, receipt_id: Text, comes_out: List<Amount> }
+pub data Undo { day_id: Text, receipt_id: Text, comes_out: List<Thing> }
 
-pub type Packing = too_early | open(Sheet) | done(put_away: List<Amount>, undo: Undo)
+pub type Packing = too_early | open(Sheet) | done(put_away: List<Thing>, undo: Undo)
 
 // A day that has started, and what it took from the cupboard.
-pub data UnpackedDay { key id: Text, title: Text, date: time.Date, took: List<Amount> }
+pub data UnpackedDay { key id: Text, title: Text, date: time.Date, took: List<Thing> }
 
 // The latest start comes first.
 export query unpacked(_: Staff, db: State, now: Now) -> List<UnpackedDay> {
@@ -43,10 +43,10 @@ export query unpacked(_: Staff, db: State, now: Now) -> List<UnpackedDay> {
     })
 }
 
-fn took(db: State, shared: Shares, day_id: Str) -> List<Amount> {
+fn took(db: State, shared: Shares, day_id: Str) -> List<Thing> {
   db.needs_of(day_id)
-    .map(((id, need)) => Amount { name: need.name, count: shared.of(db, id, need) })
-    .filter(amount => amount.count > 0)
+    .map(((id, need)) => Thing { name: need.name, count: shared.of(db, id, need) })
+    .filter(thing => thing.count > 0)
 }
 
 export query of_day(staff: Staff, db: State, now: Now, day_id: Text) -> Packing {
@@ -54,9 +54,7 @@ export query of_day(staff: Staff, db: State, now: Now, day_id: Text) -> Packing 
 }
 
 fn packing(db: State, teacher: Viewer, day_id: Text, now: Moment) -> Packing {
-  if db.receipt(day_id) is some(receipt) {
-    return :done(amounts(receipt.put_away), Undo(day_id, receipt))
-  }
+  if db.receipt(day_id) is some(receipt) { return :done(receipt.put_away, Undo(day_id, receipt)) }
 
   if not db.day(day_id).has_started(now) { return :too_early }
   (its_needs, shared) = (db.needs_of(day_id), shares.share_out(db))
@@ -67,12 +65,8 @@ fn packing(db: State, teacher: Viewer, day_id: Text, now: Moment) -> Packing {
   })
 }
 
-fn amounts(things: [Thing]) -> List<Amount> {
-  things.map(thing => Amount { name: thing.name, count: thing.count })
-}
-
 fn Undo.new(day_id: Str, receipt: Receipt) -> Undo {
-  Undo { day_id, receipt_id: receipt.id, comes_out: amounts(receipt.added) }
+  Undo { day_id, receipt_id: receipt.id, comes_out: receipt.added }
 }
 
 fn question(db: State, shared: Shares, need_id: Str, need: Need) -> Question {
@@ -142,9 +136,8 @@ export mutation pack_up(
     }
 
     if left[i].count == 0 { continue }
-    fits = min(left[i].count, 999 - db.count_of(spelling.key(need.name)))
-    shares.put_in(edit db, need.name, fits)
-    if fits > 0 { added.push(Thing { name: need.name, count: fits }) }
+    fitted = shares.put_in(edit db, need.name, left[i].count)
+    if fitted > 0 { added.push(Thing { name: need.name, count: fitted }) }
     put_away.push(Thing { name: need.name, count: left[i].count })
   }
 
@@ -155,6 +148,7 @@ export mutation pack_up(
 }
 
 // Leaves the day as one that has started and isn't packed up.
+// allow(mass-assignment): What the teacher saw is only compared with the saved receipt.
 export mutation undo(_: Staff, edit db: State, now: Now, seen: Seen<Undo>) {
   spec id = seen.value.day_id
 

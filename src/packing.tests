@@ -40,7 +40,7 @@ pub fn send_undo(teacher: TestClient, seen: Undo) {
 
 pub fn unpack(teacher: TestClient, day_id: Str) { send_undo(teacher, undo_of(teacher, day_id)) }
 
-fn clay(count: Count) -> Amount { Amount { name: "Clay", count } }
+fn clay(count: Count) -> Thing { Thing { name: "Clay", count } }
 
 test "spares are packed up once, from the start on, and count for the next day" {
   play(() => {

@@ -78,7 +78,7 @@ fn merge_things(edit db: State) {
 
     key = spelling.key(thing.name)
     listed = db.cupboard.get(key) else Thing { ..thing, count: 0 }
-    db.cupboard.put(key, Thing { ..listed, count: min(999, listed.count + thing.count) })
+    db.cupboard.put(key, listed.plus(thing.count))
   }
 }
 
@@ -87,15 +87,9 @@ fn merge_things(edit db: State) {
 fn catch_up_by_earlier_keys(edit db: State, now: Moment) {
   claim shares.changes_only_cupboard(old db, db)
 
-  started = Set.of(
-    db.days.all()
-      .to_list()
-      .filter(((id, day)) => day.has_started(now) and not db.stages.has(id))
-      .map(((id, _)) => id)
-  )
-
+  day_ids = shares.days_behind(db, now)
   for (id, need) in shares.waiting(db) {
-    if not started.has(need.day_id) { continue }
+    if not day_ids.has(need.day_id) { continue }
     key = earlier_key(need.name)
     thing = db.cupboard.get(key) else continue
     share = Quantity.of(min(thing.count, need.wanted - tallies.brought(db, id, need))) else continue
@@ -103,7 +97,7 @@ fn catch_up_by_earlier_keys(edit db: State, now: Moment) {
     db.taken.put(id, share)
   }
 
-  for day_id in started { db.stages.put(day_id, :started) }
+  for day_id in day_ids { db.stages.put(day_id, :started) }
 }
 
 // This is how those releases filed the cupboard, so it mustn't follow `spelling.key`.

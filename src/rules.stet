@@ -295,14 +295,14 @@ fn changes_no_share(before: State, after: State) -> Bool {
 }
 
 fn is_caught_up(db: State, now: Moment) -> Bool {
-  db.days.all().to_list().all(((id, day)) => db.stages.has(id) or not day.has_started(now))
+  db.days.all().to_list().all(((id, day)) => db.has_taken_shares(id) or not day.has_started(now))
 }
 
 // What a need took only changes as its day takes its shares, or gives them back.
 fn needs_take_with_their_day(before: State, after: State) -> Bool {
   after.taken.all_changes(before.taken, (id, _, _) => {
     need = after.needs.get(id) else return true
-    before.stages.has(need.day_id) != after.stages.has(need.day_id)
+    before.has_taken_shares(need.day_id) != after.has_taken_shares(need.day_id)
   })
 }
 

@@ -11,7 +11,7 @@ import ./tallies
 pub type Shares { by_need: Map<Text, Count> }
 
 pub fn Shares.of(self, db: State, need_id: Str, need: Need) -> Count {
-  if db.stages.has(need.day_id) {
+  if db.has_taken_shares(need.day_id) {
     db.taken.get(need_id) else 0
   } else {
     @by_need.get(need_id) else 0
@@ -63,7 +63,7 @@ pub fn share_out(db: State) -> Shares {
 pub fn waiting(db: State) -> List<(Text, Need)> {
   claim is_line(db, result)
 
-  days = db.days_in_order().filter(((id, _)) => not db.stages.has(id))
+  days = db.days_in_order().filter(((id, _)) => not db.has_taken_shares(id))
   var needs = List<(Text, Need)>()
   for done, (day_id, _) in days {
     invariant every (id, need) in needs {
@@ -113,9 +113,18 @@ pub fn catch_up(edit db: State, now: Moment) {
     }
   }
 
-  started =
-    db.days.all().to_list().filter(((id, day)) => day.has_started(now) and not db.stages.has(id))
-  if not started.is_empty() { hand_over(edit db, Set.of(started.map(((id, _)) => id))) }
+  day_ids = days_behind(db, now)
+  if not day_ids.is_empty() { hand_over(edit db, day_ids) }
+}
+
+// The days that have started, and have yet to take their shares.
+pub fn days_behind(db: State, now: Moment) -> Set<Text> {
+  Set.of(
+    db.days.all()
+      .to_list()
+      .filter(((id, day)) => day.has_started(now) and not db.has_taken_shares(id))
+      .map(((id, _)) => id)
+  )
 }
 
 // The same for a query, which saves nothing.
@@ -128,7 +137,7 @@ pub fn caught_up(take db: State, now: Moment) -> State {
 pub fn reschedule(edit db: State, day_id: Text, day: Day, now: Moment) {
   claim changes_only_cupboard(old db, db)
 
-  match (db.stages.has(day_id), day.has_started(now)) {
+  match (db.has_taken_shares(day_id), day.has_started(now)) {
     (false, true) => hand_over(edit db, Set.of([day_id]))
     (true, false) => give_back(edit db, day_id)
     else => {}
@@ -214,25 +223,28 @@ spec fn leaving(db: State, day_ids: Set<Text>, need_id: Text, need: Need, name: 
 
 fn give_back(edit db: State, day_id: Str) {
   for (id, need) in db.needs_of(day_id) {
-    put_in(edit db, need.name, db.taken.get(id) else 0)
+    _ = put_in(edit db, need.name, db.taken.get(id) else 0)
     db.taken.remove(id)
   }
 
   db.stages.remove(day_id)
 }
 
-// A new name gets an entry, unless there's nothing to put in.
-pub fn put_in(edit db: State, name: ThingName, more: Size) {
+// A new name gets an entry, unless there's nothing to put in. Returns how many fitted.
+pub fn put_in(edit db: State, name: ThingName, more: Size) -> Count {
   spec key = spelling.key(name)
   claim identical(db, State { ..old db, cupboard: db.cupboard })
     and db.cupboard.differs_only_at((old db).cupboard, key)
   claim db.count_of(key) == min(999, (old db).count_of(key) + more)
+  claim result == db.count_of(key) - (old db).count_of(key)
   claim (db.cupboard.row(key) is none) == ((old db).cupboard.row(key) is none and more == 0)
 
-  if more == 0 { return }
+  if more == 0 { return 0 }
   id = spelling.key(name)
   thing = db.cupboard.get(id) else Thing { name, count: 0 }
-  db.cupboard.put(id, Thing { ..thing, count: min(999, thing.count + more) })
+  fuller = thing.plus(more)
+  db.cupboard.put(id, fuller)
+  fuller.count - thing.count
 }
 
 // ## Proofs about the line

@@ -62,8 +62,14 @@ pub NeedIndexes is store.Indexes<Text, Need> {
 // What a teacher has ticked off from one promise. `is_missed` says that the rest isn't coming.
 pub data Arrival { count: Count = 0, is_missed: Bool = false }
 
-// So many of something, in the cupboard or on their way there.
+// So many of something, in the cupboard or on their way there. A teacher's page is sent all of it.
 pub data Thing { name: ThingName, count: Count }
+pub Thing is Json
+
+// A count stops at 999, and any more aren't counted.
+pub fn Thing.plus(self, more: Size) -> Thing {
+  Thing { name: @name, count: min(999, @count + more) }
+}
 
 // What one packing up did. `put_away` is as it was entered, and `added` has less if a count stopped
 // at 999. `midnight` is when the day would otherwise have ended.
@@ -121,6 +127,10 @@ pub fn State.day(self, id: Str) -> Day {
 pub fn State.need(self, id: Str) -> Need {
   @needs.get(id) else fail calls.not_found("That's no longer needed.")
 }
+
+// Whether a day's shares have left the cupboard. One that has started may not have taken them yet,
+// until `shares.catch_up` is called.
+pub fn State.has_taken_shares(self, day_id: Str) -> Bool { @stages.has(day_id) }
 
 pub fn State.is_packed_up(self, day_id: Str) -> Bool {
   @stages.get(day_id) is some(:packed(_) | :packed_before_receipts(_))

@@ -8,7 +8,7 @@ import ../../src/cupboard { Shelf }
 import ../../src/packing { UnpackedDay }
 import ./dates { DayName }
 import ./layout { Field, Shell }
-import ./pack_up { amounts_text }
+import ./pack_up { things_text }
 
 view CupboardScreen() at "/cupboard" in Shell {
   live shelves = await Server.cupboard.shelves()
@@ -51,7 +51,7 @@ view Unpacked(days: [UnpackedDay]) {
         <li>
           <div>
             <a href="/days/{day.id}"><DayName date={day.date}/>" · {day.title}"</a>
-            <small>"Took {amounts_text(day.took)}"</small>
+            <small>"Took {things_text(day.took)}"</small>
           </div>
         </li>
       }

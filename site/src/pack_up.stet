@@ -2,13 +2,13 @@
 import calls { Seen }
 import icons { Icon }
 import widgets/dialog
-import ../../src/packing { Amount, Packing, Sheet, Undo }
+import ../../src/packing { Packing, Sheet, Thing, Undo }
 import ./layout { Field }
 
 // Gives text such as "Clay × 6, Wire × 2", or "nothing".
-pub fn amounts_text(amounts: [Amount]) -> Text {
-  if amounts.is_empty() { return "nothing" }
-  amounts.map(amount => "{amount.name} × {amount.count}").join(", ")
+pub fn things_text(things: [Thing]) -> Text {
+  if things.is_empty() { return "nothing" }
+  things.map(thing => "{thing.name} × {thing.count}").join(", ")
 }
 
 pub view PackUp(packing: Packing) {
@@ -21,7 +21,7 @@ pub view PackUp(packing: Packing) {
     :open(sheet) => <Reminder sheet={sheet}/>
     :done(put_away, undo) => {
       <div class="card row packing">
-        <p>"This day is packed up. Put away: {amounts_text(put_away)}."</p>
+        <p>"This day is packed up. Put away: {things_text(put_away)}."</p>
         <button class="end" on.click={@asked = undo}>
           <Icon name={icons.undo_2}/>"Undo packing up"
         </button>
@@ -32,7 +32,7 @@ pub view PackUp(packing: Packing) {
 }
 
 view UndoForm(undo: Undo, on.close) {
-  live things = if undo.comes_out.is_empty() { "Nothing" } else { amounts_text(undo.comes_out) }
+  live things = if undo.comes_out.is_empty() { "Nothing" } else { things_text(undo.comes_out) }
 
   <dialog.AlertDialog aria-label="Undo packing up?" on.close={on.close()}>
     <form
