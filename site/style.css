@@ -41,7 +41,7 @@ h1, h2, h3, .brand { font-weight: 750 }
   }
 }
 
-/* On a small phone, equal shares would run the longer ones together. */
+/* On a small phone, equal widths would run the longer ones together. */
 @media (width < 28rem) {
   .shell > header > nav:has(> :nth-child(6)) > a { flex-basis: auto }
 }

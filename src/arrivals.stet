@@ -207,13 +207,17 @@ proof fn true_lines_add_up(
   sum_same(
     shown,
     it => if it.ticket.need_id == need_id and it.family == family { it.to_come } else { 0 },
-    it => if it.key().0 == need_id { facts.share_of(db, it.key(), is_in_time, family) } else { 0 },
+    it => if it.key().0 == need_id {
+      facts.owed_by_promise(db, it.key(), is_in_time, family)
+    } else {
+      0
+    },
   )
   sums.agree(
     shown.map(it => it.key()),
-    key => if key.0 == need_id { facts.share_of(db, key, is_in_time, family) } else { 0 },
+    key => if key.0 == need_id { facts.owed_by_promise(db, key, is_in_time, family) } else { 0 },
     facts.promises_of(db, need_id),
-    key => facts.share_of(db, key, is_in_time, family),
+    key => facts.owed_by_promise(db, key, is_in_time, family),
   )
 }
 

@@ -135,12 +135,12 @@ fn poster(
 fn Poster.rank(self) -> Int { Int(@figures.all.status()) }
 
 // The millionths of what's wanted that would be there if one family forgot.
-fn Poster.sure_share(self) -> Int { @figures.all.sure() * 1_000_000 / @figures.all.wanted }
+fn Poster.sure_fraction(self) -> Int { @figures.all.sure() * 1_000_000 / @figures.all.wanted }
 
 // Needs that tie are in the order of posting, by day and then by need.
 pub fn Poster.place(self) -> (Bool, Int, Int, Int, Str, Str) {
   is_safe = @figures.all.status() is :safe
-  (is_safe, @offer.date.day_number(), @rank(), @sure_share(), @day_id[..], @offer.need_id[..])
+  (is_safe, @offer.date.day_number(), @rank(), @sure_fraction(), @day_id[..], @offer.need_id[..])
 }
 
 fn shakiest_first(posters: [Poster]) -> List<Poster> {
@@ -159,7 +159,7 @@ fn shakiest_first(posters: [Poster]) -> List<Poster> {
   sorted
 }
 
-// Two different shares of at most 999 differ by over a millionth, so rounding never makes a tie.
+// Two different fractions of at most 999 differ by over a millionth, so rounding never makes a tie.
 proof fn millionths_are_enough(a: Int, of_a: Int, b: Int, of_b: Int) {
   require a >= 0, b >= 0, 1 <= of_a <= 999, 1 <= of_b <= 999
   claim if a * 1_000_000 / of_a <= b * 1_000_000 / of_b { a * of_b <= b * of_a }
@@ -183,7 +183,7 @@ spec fn are_coming_days(days: [BoardDay], db: State, now: Moment) -> Bool {
 }
 
 // Needs that aren't safe come before those that are. Within each, the sooner date comes first, then
-// short before covered, and then the need with the smallest share left if one family forgot.
+// short before covered, and then the need with the smallest fraction left if one family forgot.
 spec fn is_shakiest_first(posters: [Poster]) -> Bool {
   every i in 1..posters.size { may_come_before(posters[i - 1], posters[i]) }
 }

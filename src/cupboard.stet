@@ -11,11 +11,11 @@ import ./state { State, Thing }
 
 pub type ThingName = state.ThingName
 
-// So many of a thing that are set aside for one day.
-pub data Portion { day_id: Text, date: time.Date, count: Count }
+// So many of a thing that are set aside for one need.
+pub data Share { day_id: Text, date: time.Date, count: Count }
 
 // `set_aside` has the soonest day first.
-pub data Shelf { key id: Text, name: Text, count: Count, set_aside: List<Portion>, free: Count }
+pub data Shelf { key id: Text, name: Text, count: Count, set_aside: List<Share>, free: Count }
 pub Shelf is fields.Fields
 
 // In alphabetical order.
@@ -33,17 +33,17 @@ export query names(_: Staff, db: State) -> List<Text> {
 
 fn shelves_of(db: State) -> List<Shelf> {
   shared = shares.share_out(db)
-  var portions = Map<Text, List<Portion>>()
-  for (id, need) in shares.waiting(db) {
+  var by_thing = Map<Text, List<Share>>()
+  for (id, need) in shares.needs_in_line(db) {
     count = shared.of(db, id, need)
     if count == 0 { continue }
-    portion = Portion { day_id: need.day_id, date: db.day(need.day_id).date, count }
-    portions.get_or_insert(spelling.key(need.name), []).push(portion)
+    share = Share { day_id: need.day_id, date: db.day(need.day_id).date, count }
+    by_thing.get_or_insert(spelling.key(need.name), []).push(share)
   }
 
   db.cupboard.all().to_list().map(((id, thing)) => {
-    set_aside = portions.get(id) else []
-    free = thing.count - set_aside.sum(portion => Int(portion.count))
+    set_aside = by_thing.get(id) else []
+    free = thing.count - set_aside.sum(share => Int(share.count))
     Shelf { id, name: thing.name, count: thing.count, set_aside, free }
   })
 }

@@ -74,17 +74,17 @@ pub spec fn ticked_off(db: State, need_id: Str) -> Int {
   promises_of(db, need_id).sum(key => arrived(db, key))
 }
 
-// How many are at school now, apart from the cupboard's.
-pub spec fn brought(db: State, need_id: Str, need: Need) -> Int {
+// How many are at school now, apart from the need's share of the cupboard.
+pub spec fn here_without_share(db: State, need_id: Str, need: Need) -> Int {
   need.in_stock + ticked_off(db, need_id)
 }
 
 pub spec fn lack(db: State, need_id: Str, need: Need) -> Int {
-  max(0, need.wanted - brought(db, need_id, need))
+  max(0, need.wanted - here_without_share(db, need_id, need))
 }
 
 // Whether a need's share is still in the cupboard.
-pub spec fn is_waiting(db: State, need: Need) -> Bool {
+pub spec fn is_in_line(db: State, need: Need) -> Bool {
   db.days.row(need.day_id) is not none and db.stages.row(need.day_id) is none
 }
 
@@ -107,7 +107,7 @@ pub spec fn turn(db: State, need_id: Text, need: Need) -> (Moment, Text, Text) {
 
 // What `other` lacks, if it's ahead of `need` in line for the same thing.
 pub spec fn asks_first(db: State, other_id: Text, other: Need, need_id: Text, need: Need) -> Int {
-  is_ahead = is_waiting(db, other)
+  is_ahead = is_in_line(db, other)
     and thing_for(other) == thing_for(need)
     and turn(db, other_id, other) < turn(db, need_id, need)
   if is_ahead { lack(db, other_id, other) } else { 0 }
@@ -121,7 +121,7 @@ pub spec fn cupboard_share(db: State, need_id: Text, need: Need) -> Int {
   claim 0 <= result <= 999
 
   if db.stages.row(need.day_id) is not none { return db.taken.row(need_id) else 0 }
-  if not is_waiting(db, need) { return 0 }
+  if not is_in_line(db, need) { return 0 }
   count = db.cupboard.row(thing_for(need))?.count else 0
   ahead = db.needs.entries().sum(((id, other)) => asks_first(db, id, other, need_id, need))
   min(lack(db, need_id, need), max(0, count - ahead))
@@ -129,7 +129,7 @@ pub spec fn cupboard_share(db: State, need_id: Text, need: Need) -> Int {
 
 // `name` is a `spelling.key`.
 pub spec fn share_of_thing(db: State, need_id: Text, need: Need, name: Text) -> Int {
-  if is_waiting(db, need) and thing_for(need) == name {
+  if is_in_line(db, need) and thing_for(need) == name {
     cupboard_share(db, need_id, need)
   } else {
     0
@@ -143,7 +143,7 @@ pub spec fn set_aside(db: State, name: Text) -> Int {
 
 // How many are at school now.
 pub spec fn here(db: State, need_id: Str, need: Need) -> Int {
-  brought(db, need_id, need) + cupboard_share(db, need_id, need)
+  here_without_share(db, need_id, need) + cupboard_share(db, need_id, need)
 }
 
 // What can still be expected of one promise, if two families forget. Either may be none.
@@ -169,10 +169,10 @@ pub spec fn on_the_day(
 
 // How many one family has yet to bring.
 pub spec fn owed(db: State, need_id: Str, is_in_time: Bool, family: Text?) -> Int {
-  promises_of(db, need_id).sum(key => share_of(db, key, is_in_time, family))
+  promises_of(db, need_id).sum(key => owed_by_promise(db, key, is_in_time, family))
 }
 
-pub spec fn share_of(db: State, key: PromiseKey, is_in_time: Bool, family: Text?) -> Int {
+pub spec fn owed_by_promise(db: State, key: PromiseKey, is_in_time: Bool, family: Text?) -> Int {
   if db.families.row(key.1) == family { outstanding(db, key, is_in_time) } else { 0 }
 }
 
@@ -234,7 +234,12 @@ pub proof fn forgetting_loses(
 }
 
 proof fn kept_adds_up(db: State, keys: [PromiseKey], is_in_time: Bool, one: Text?, another: Text?) {
-  spec lost = if one == another { 0 } else { keys.sum(key => share_of(db, key, is_in_time, one)) }
+  spec lost = if one == another {
+    0
+  } else {
+    keys.sum(key => owed_by_promise(db, key, is_in_time, one))
+  }
+
   claim keys.sum(key => kept(db, key, is_in_time, one, another))
     == keys.sum(key => kept(db, key, is_in_time, none, another)) - lost
 
@@ -284,15 +289,15 @@ pub proof fn shares_agree(a: State, b: State, need_id: Text, need: Need) {
   require identical(b, State { ..a, promises: b.promises, arrivals: b.arrivals, heard: b.heard })
   require identical(a.needs.row(need_id), some(need))
   require every key: PromiseKey {
-    if a.needs.row(key.0) is some(it) and is_waiting(a, it) { counted(a, key) == counted(b, key) }
+    if a.needs.row(key.0) is some(it) and is_in_line(a, it) { counted(a, key) == counted(b, key) }
   }
 
   claim cupboard_share(a, need_id, need) == cupboard_share(b, need_id, need)
 
   prove every (id, other) in a.needs.entries() {
-    if is_waiting(a, other) { lack(a, id, other) == lack(b, id, other) }
+    if is_in_line(a, other) { lack(a, id, other) == lack(b, id, other) }
   } by {
-    if is_waiting(a, other) {
+    if is_in_line(a, other) {
       sums.agree(
         promises_of(a, id),
         key => arrived(a, key),

@@ -77,7 +77,7 @@ fn question(db: State, shared: Shares, need_id: Str, need: Need) -> Question {
   // Nothing is offered but what came from the parents or out of the cupboard.
   claim result.offered <= facts.ticked_off(db, need_id) + facts.cupboard_share(db, need_id, need)
 
-  here = tallies.brought(db, need_id, need) + shared.of(db, need_id, need)
+  here = tallies.here_without_share(db, need_id, need) + shared.of(db, need_id, need)
   spare = here - max(need.wanted, need.in_stock)
   Question { need_id, name: need.name, offered: spare.clamp(0, 999) }
 }

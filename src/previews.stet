@@ -53,9 +53,9 @@ proof fn owed_changes(before: State, after: State, id: Text, user_id: Text, quan
 
   sums.agree_but_at(
     facts.promises_of(before, id),
-    key => facts.share_of(before, key, true, family),
+    key => facts.owed_by_promise(before, key, true, family),
     facts.promises_of(after, id),
-    key => facts.share_of(after, key, true, family),
+    key => facts.owed_by_promise(after, key, true, family),
     own,
   )
 }

@@ -144,7 +144,7 @@ spec fn is_on_board(db: State, need_id: Text, now: Moment) -> Bool {
 }
 
 spec fn is_in_line(db: State, need_id: Text) -> Bool {
-  db.needs.row(need_id) is some(need) and facts.is_waiting(db, need)
+  db.needs.row(need_id) is some(need) and facts.is_in_line(db, need)
 }
 
 // ## Lemmas

@@ -257,7 +257,7 @@ test "a need keeps its name while it's promised, and its promises go when it doe
   })
 }
 
-test "needs that aren't safe go by date, then short first, and then by the share that's sure" {
+test "needs that aren't safe go by date, then short first, and then by the fraction that's sure" {
   play(() => {
     Club { teacher, ann, bo, friday, clay } = club()
     tuesday = post_day(teacher, "2027-03-02")

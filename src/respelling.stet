@@ -88,11 +88,12 @@ fn catch_up_by_earlier_keys(edit db: State, now: Moment) {
   claim shares.changes_only_cupboard(old db, db)
 
   day_ids = shares.days_behind(db, now)
-  for (id, need) in shares.waiting(db) {
+  for (id, need) in shares.needs_in_line(db) {
     if not day_ids.has(need.day_id) { continue }
     key = earlier_key(need.name)
     thing = db.cupboard.get(key) else continue
-    share = Quantity.of(min(thing.count, need.wanted - tallies.brought(db, id, need))) else continue
+    share = Quantity.of(min(thing.count, need.wanted - tallies.here_without_share(db, id, need)))
+      else continue
     db.cupboard.put(key, Thing { ..thing, count: thing.count - share })
     db.taken.put(id, share)
   }

@@ -29,7 +29,7 @@ pub fn share_out(db: State) -> Shares {
 
   var by_need = Map<Text, Count>(), left = Map<Text, Count>()
   if db.cupboard.size() == 0 { return Shares { by_need } }
-  line = waiting(db)
+  line = needs_in_line(db)
   for done, (id, need) in line {
     invariant every name: Text {
       (left.get(name) else db.count_of(name))
@@ -50,7 +50,7 @@ pub fn share_out(db: State) -> Shares {
     proof share_in_line(db, line, done, id, need, name)
     free = left.get(name) else db.count_of(name)
     if free == 0 { continue }
-    share = min(free, max(0, need.wanted - tallies.brought(db, id, need)))
+    share = min(free, max(0, need.wanted - tallies.here_without_share(db, id, need)))
     by_need[id] = share
     left[name] = free - share
   }
@@ -60,7 +60,7 @@ pub fn share_out(db: State) -> Shares {
 
 // The needs whose shares are still in the cupboard. The soonest start comes first, and then the day
 // that was posted first.
-pub fn waiting(db: State) -> List<(Text, Need)> {
+pub fn needs_in_line(db: State) -> List<(Text, Need)> {
   claim is_line(db, result)
 
   days = db.days_in_order().filter(((id, _)) => not db.has_taken_shares(id))
@@ -170,7 +170,7 @@ fn hand_over(edit db: State, day_ids: Set<Text>) {
     }
   }
 
-  (shared, line) = (share_out(db), waiting(db))
+  (shared, line) = (share_out(db), needs_in_line(db))
   for done, (id, need) in line {
     invariant identical(db, State { ..before, cupboard: db.cupboard, taken: db.taken })
     invariant every i in 0..line.size {
@@ -249,13 +249,13 @@ pub fn put_in(edit db: State, name: ThingName, more: Size) -> Count {
 
 // ## Proofs about the line
 
-// Whether these are just the needs that are waiting, each in its turn.
+// Whether these are just the needs that are in line, each in its turn.
 spec fn is_line(db: State, line: [(Text, Need)]) -> Bool {
   (every (id, need) in line {
-    identical(db.needs.row(id), some(need)) and facts.is_waiting(db, need)
+    identical(db.needs.row(id), some(need)) and facts.is_in_line(db, need)
   })
     and (every id: Text {
-      if db.needs.row(id) is some(need) and facts.is_waiting(db, need) {
+      if db.needs.row(id) is some(need) and facts.is_in_line(db, need) {
         any it in line { it.0 == id }
       }
     })
@@ -302,11 +302,11 @@ proof fn share_in_line(db: State, line: [(Text, Need)], at: Int, id: Text, need:
 
 // Rule 10 of NOTES.md: whatever is saved, a thing's shares add up to no more than its count.
 pub proof fn shares_fit(db: State, name: Text) {
-  claim if waiting(db) returns _ {
+  claim if needs_in_line(db) returns _ {
     facts.set_aside(db, name) <= (db.cupboard.row(name)?.count else 0)
   }
 
-  if waiting(db) returns line {
+  if needs_in_line(db) returns line {
     front_of_line_fits(db, line, line.size, name)
     sums.agree(
       line,

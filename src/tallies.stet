@@ -18,9 +18,9 @@ pub fn ticked_off(db: State, need_id: Str) -> Size {
     .sum(((_, parent_id)) => Int(db.progress(private_rows.read_as(parent_id), need_id).arrived))
 }
 
-// How many are at school for a need, apart from the cupboard's.
-pub fn brought(db: State, need_id: Str, need: Need) -> Size {
-  claim result == facts.brought(db, need_id, need)
+// How many are at school for a need, apart from its share of the cupboard.
+pub fn here_without_share(db: State, need_id: Str, need: Need) -> Size {
+  claim result == facts.here_without_share(db, need_id, need)
 
   need.in_stock + ticked_off(db, need_id)
 }

@@ -83,8 +83,8 @@ view NewThingForm() {
 
 view SetAside(shelf: Shelf) {
   <div class="set-aside">
-    for i, portion in shelf.set_aside key i {
-      <a href="/days/{portion.day_id}">"{portion.count} for "<DayName date={portion.date}/></a>
+    for i, share in shelf.set_aside key i {
+      <a href="/days/{share.day_id}">"{share.count} for "<DayName date={share.date}/></a>
     }
     if shelf.set_aside.is_empty() { <span class="muted">"No day"</span> }
   </div>

@@ -18,7 +18,7 @@ pub view PackUp(packing: Packing) {
 
   match packing {
     :too_early => {}
-    :open(sheet) => <Reminder sheet={sheet}/>
+    :open(sheet) => <PackingPrompt sheet={sheet}/>
     :done(put_away, undo) => {
       <div class="card row packing">
         <p>"This day is packed up. Put away: {things_text(put_away)}."</p>
@@ -57,7 +57,7 @@ view UndoForm(undo: Undo, on.close) {
   </dialog.AlertDialog>
 }
 
-view Reminder(sheet: Sheet) {
+view PackingPrompt(sheet: Sheet) {
   var is_open = false
 
   <div class="card row packing">
