@@ -3,7 +3,8 @@ import router
 import ../../share/start_time { usual_start }
 import ../../src/days { ListedDay }
 import ./dates
-import ./layout { Field, Shell }
+import ./form_parts { Field }
+import ./layout { Shell }
 import ./verdict { StatusCounts }
 
 view CalendarScreen() at "/days" in Shell {

@@ -6,7 +6,7 @@ import widgets/dialog
 import widgets/menus
 import ../../share/supply { Count }
 import ../../src/arrivals { Line }
-import ./layout { Field }
+import ./form_parts { DialogFooter, Field }
 
 pub fn line_id(line: Line) -> Text { "{line.ticket.need_id} {line.ticket.parent_id}" }
 
@@ -116,10 +116,7 @@ pub view TickButtons(line: Line) {
           <input type="checkbox" name="is_missed" checked={@progress.is_missed}/>
           "No more are coming"
         </label>
-        <footer>
-          <button type="button" on.click={@is_counting = false}>"Cancel"</button>
-          <button class="primary">"Save"</button>
-        </footer>
+        <DialogFooter on.cancel={@is_counting = false}/>
       </form>
     </dialog.Dialog>
   }

@@ -7,7 +7,8 @@ import widgets/dialog
 import ../../src/cupboard { Shelf }
 import ../../src/packing { UnpackedDay }
 import ./dates { DayName }
-import ./layout { Field, Shell }
+import ./form_parts { DialogFooter, Field }
+import ./layout { Shell }
 import ./pack_up { things_text }
 
 view CupboardScreen() at "/cupboard" in Shell {
@@ -143,10 +144,7 @@ view Recount(shelf: Shelf, on.close) {
         required
         autofocus
       />
-      <footer>
-        <button type="button" on.click={on.close()}>"Cancel"</button>
-        <button class="primary">"Save"</button>
-      </footer>
+      <DialogFooter on.cancel={on.close()}/>
     </form>
   </dialog.Dialog>
 }

@@ -9,7 +9,7 @@ import ../../src/arrivals { Line }
 import ../../src/days { ListedDay }
 import ./answers
 import ./dates
-import ./layout { Field }
+import ./form_parts { DialogFooter, Field }
 import ./need_row { removal_text }
 
 // `lines` has the day's promises.
@@ -89,10 +89,7 @@ view DayEditor(day: ListedDay, lines: [Line], is_packed_up: Bool, on.close) {
       } else {
         <p class="muted">"Promises move with the day. {who_is_emailed(lines, if_moved)}"</p>
       }
-      <footer>
-        <button type="button" on.click={on.close()}>"Cancel"</button>
-        <button class="primary">"Save"</button>
-      </footer>
+      <DialogFooter on.cancel={on.close()}/>
     </form>
   </dialog.Dialog>
 }

@@ -1,4 +1,4 @@
-// What the screens share.
+// What goes around the screens.
 import avatar { Avatar }
 import icons { Icon }
 import router
@@ -79,7 +79,3 @@ view NavLink(section: Str, icon: icons.Drawing, children: view()) {
     <Icon name={icon}/>children()
   </a>
 }
-
-// An input and its label. If what's typed is refused, Stet puts the reason after the label, inside
-// the div.
-pub view Field(label: Str, ...input) {<div><label>{label} <input .../></label></div>}

@@ -6,9 +6,7 @@ import widgets/dialog
 import ../../share/spelling
 import ../../src/cupboard
 import ../../src/needs { PostedNeed }
-import ./layout { Field }
-
-const in_stock_hint = "For things outside the cupboard that nobody has promised."
+import ./form_parts { DialogFooter, Field }
 
 pub view NewNeedForm(day_id: Str) {
   var name = ""
@@ -34,18 +32,7 @@ pub view NewNeedForm(day_id: Str) {
         placeholder="Blocks of clay"
       />
       <Field label="How many" name="wanted" type="number" min="1" required/>
-      <div>
-        <Field
-          label="Already at school"
-          name="in_stock"
-          type="number"
-          min="0"
-          value="0"
-          aria-describedby="in-stock-hint"
-          required
-        />
-        <small id="in-stock-hint" class="muted">{in_stock_hint}</small>
-      </div>
+      <InStockField hint_id="in-stock-hint" name="in_stock" value="0"/>
     </div>
     <div class="form-row">
       <Field
@@ -80,18 +67,21 @@ pub view NeedEditor(need: PostedNeed, on.close) {
         form-part={edit @draft.name}
       />
       <Field label="Number wanted" type="number" min="1" value={edit @draft.wanted} required/>
-      <label>
-        "Already at school"
-        <input type="number" min="0" value={edit @draft.in_stock} required/>
-        <small>{in_stock_hint}</small>
-      </label>
+      <InStockField hint_id="edited-in-stock-hint" value={edit @draft.in_stock}/>
       <Field label="Note" value={edit @draft.note}/>
-      <footer>
-        <button type="button" on.click={on.close()}>"Cancel"</button>
-        <button class="primary">"Save"</button>
-      </footer>
+      <DialogFooter on.cancel={on.close()}/>
     </form>
   </dialog.Dialog>
+}
+
+// Both forms can be on the screen at once, so each gives the hint an id of its own.
+view InStockField(hint_id: HtmlName, ...Field) {
+  <div class="in-stock">
+    <Field label="Already at school" type="number" min="0" aria-describedby={hint_id} required .../>
+    <small id={hint_id} class="muted">
+      "For things outside the cupboard that nobody has promised."
+    </small>
+  </div>
 }
 
 // A need only gets a share under a name that's in the cupboard, so this suggests those.

@@ -3,7 +3,7 @@ import calls { Seen }
 import icons { Icon }
 import widgets/dialog
 import ../../src/packing { Packing, Sheet, Thing, Undo }
-import ./layout { Field }
+import ./form_parts { DialogFooter, Field }
 
 // Gives text such as "Clay × 6, Wire × 2", or "nothing".
 pub fn things_text(things: [Thing]) -> Text {
@@ -49,10 +49,7 @@ view UndoForm(undo: Undo, on.close) {
           "{@things} will come out of the cupboard. The day can then be moved, or packed up afresh. Parents won't be emailed about it."
         </p>
       </hgroup>
-      <footer>
-        <button type="button" on.click={on.close()}>"Cancel"</button>
-        <button class="primary">"Undo"</button>
-      </footer>
+      <DialogFooter accept="Undo" on.cancel={on.close()}/>
     </form>
   </dialog.AlertDialog>
 }
@@ -96,10 +93,7 @@ view PackingForm(sheet: Sheet, on.close) {
       <p class={if sheet.unticked > 0 { "alert warning" } else { "muted" }}>
         {unticked_text(sheet.unticked)}
       </p>
-      <footer>
-        <button type="button" on.click={on.close()}>"Cancel"</button>
-        <button class="primary">"Save"</button>
-      </footer>
+      <DialogFooter on.cancel={on.close()}/>
     </form>
   </dialog.Dialog>
 }

@@ -7,7 +7,7 @@ import widgets/toasts
 import ../../share/spelling
 import ../../src/families { Placement }
 import ../../src/people { Person }
-import ./layout { Field }
+import ./form_parts { DialogFooter, Field }
 
 pub view InviteDialog(everyone: [Person], on.close) {
   <dialog.Dialog aria-label="Invite someone" on.close={on.close()}>
@@ -30,10 +30,7 @@ pub view InviteDialog(everyone: [Person], on.close) {
           <option value="teacher">"Teacher, who sees every family's promises"</option>
         </select>
       </label>
-      <footer>
-        <button type="button" on.click={on.close()}>"Cancel"</button>
-        <button class="primary">"Invite"</button>
-      </footer>
+      <DialogFooter accept="Invite" on.cancel={on.close()}/>
     </form>
   </dialog.Dialog>
 }
@@ -53,10 +50,7 @@ pub view FamilyDialog(person: Person, everyone: [Person], on.close) {
         saved={person.family else ""}
         others={everyone.filter(it => it.id != person.id)}
       />
-      <footer>
-        <button type="button" on.click={on.close()}>"Cancel"</button>
-        <button class="primary">"Save"</button>
-      </footer>
+      <DialogFooter on.cancel={on.close()}/>
     </form>
   </dialog.Dialog>
 }
