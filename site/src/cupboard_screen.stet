@@ -9,7 +9,7 @@ import ../../src/packing { UnpackedDay }
 import ./dates { DayName }
 import ./form_parts { DialogFooter, Field }
 import ./layout { Shell }
-import ./pack_up { things_text }
+import ./wording { things_text }
 
 view CupboardScreen() at "/cupboard" in Shell {
   live shelves = await Server.cupboard.shelves()

@@ -10,7 +10,7 @@ import ../../src/days { ListedDay }
 import ./answers
 import ./dates
 import ./form_parts { DialogFooter, Field }
-import ./need_row { removal_text }
+import ./wording { removal_text }
 
 // `lines` has the day's promises.
 pub view DayTools(day: ListedDay, lines: [Line], is_packed_up: Bool) {

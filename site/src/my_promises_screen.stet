@@ -3,7 +3,7 @@ import icons { Icon }
 import ../../src/promises { Bag, Offer }
 import ./dates
 import ./layout { Shell }
-import ./promise_form { not_counted_text }
+import ./wording { not_counted_text }
 
 view MyPromisesScreen() at "/promises" in Shell {
   live bags = await Server.promises.mine()

@@ -7,12 +7,7 @@ import ../../src/needs { PostedNeed }
 import ./answers
 import ./meter { Meter, Stamp }
 import ./need_forms { NeedEditor }
-
-// What removing a need, or a whole day, does to the cupboard.
-pub table removal_text(has_started: Bool) -> Str {
-  true  => "Filming has started, so nothing goes back in the cupboard."
-  false => "Anything set aside for it is freed, and what's been ticked off goes into the cupboard. What was already at school stays outside the cupboard."
-}
+import ./wording { removal_text }
 
 // `lines` has this need's promises.
 pub view NeedRow(need: PostedNeed, lines: [Line]) {

@@ -1,9 +1,9 @@
 // What was promised and didn't come, and from whom. Only teachers can open this.
 import extra/data_table { DataTable }
 import ../../src/arrivals
-import ./check_in { TickButtons, WhoCell, line_id }
 import ./dates
 import ./layout { Shell }
+import ./promise_cells { TickButtons, WhoCell, line_id }
 
 view NotBroughtScreen() at "/not-brought" in Shell {
   live lines = await Server.arrivals.not_brought()

@@ -2,14 +2,9 @@
 import calls { Seen }
 import icons { Icon }
 import widgets/dialog
-import ../../src/packing { Packing, Sheet, Thing, Undo }
+import ../../src/packing { Packing, Sheet, Undo }
 import ./form_parts { DialogFooter, Field }
-
-// Gives text such as "Clay × 6, Wire × 2", or "nothing".
-pub fn things_text(things: [Thing]) -> Text {
-  if things.is_empty() { return "nothing" }
-  things.map(thing => "{thing.name} × {thing.count}").join(", ")
-}
+import ./wording { things_text }
 
 pub view PackUp(packing: Packing) {
   // Another screen may undo this packing and pack up afresh. The dialog keeps to the one that it

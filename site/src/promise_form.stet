@@ -2,11 +2,11 @@
 import calls
 import widgets/toasts
 import ../../share/advice { Advice }
-import ../../share/progress { Progress }
 import ../../share/supply { Count, Status }
 import ../../src/board { Poster }
 import ../../src/promises { Offer }
 import ./answers
+import ./wording { not_counted_text }
 
 pub view OwnPromise(poster: Poster) {
   live own = poster.offer.own
@@ -57,16 +57,6 @@ pub view OwnPromise(poster: Poster) {
       </button>
     }
   </div>
-}
-
-pub fn not_counted_text(own: Progress) -> Text {
-  what = if own.arrived == 0 {
-    "Your promise"
-  } else {
-    "You brought {own.arrived}. The rest of your promise"
-  }
-
-  "{what} of {own.promised} isn't counted while you're in no family."
 }
 
 fn own_text(offer: Offer) -> Text {
