@@ -4,17 +4,18 @@ import server/request_search
 import server/scenarios { Reply, TestClient, anonymous, checkpoint, wait }
 import server/two_worlds
 import ../share/supply { Count }
-import ./account { joined, mailed_code, signed_in }
-import ./arrivals { line_of, tick }
-import ./cupboard { recount_as, stock }
-import ./days { day_details, post_day }
-import ./families { parent }
+import ./arrivals
+import ./days
 import ./main { play }
-import ./needs { NeedDetails, post_need }
-import ./packing { Sheet, Undo, pack, save_sheet, send_undo, unpack }
-import ./people { invited }
-import ./promises { Club, club, poster_of, promise }
+import ./needs { NeedDetails }
+import ./packing { Sheet, Undo }
+import ./people
+import ./promises
 import ./reset
+import ./scenes {
+  Club, club, day_details, invited, joined, line_of, mailed_code, pack, parent, post_day, post_need,
+  poster_of, promise, recount_as, save_sheet, send_undo, signed_in, stock, tick, unpack,
+}
 
 // This fails if a user can see or change what's another's, or use what's only for teachers. It
 // finds each export by itself. What the app is meant to share is listed here.

@@ -1,25 +1,13 @@
 import test_tabs { BrowserTab, becomes_true, css }
-import server/scenarios { TestClient, wait }
+import server/scenarios { wait }
 import ../share/supply { Tally }
-import ./account { signed_in }
-import ./days { post_day }
-import ./families { move_to, parent }
 import ./main { play }
-import ./needs { first_need, post_need }
-import ./promises { Club, club, poster_of, promise, tally_of }
+import ./scenes {
+  Club, club, first_need, line_of, move_to, parent, post_day, post_need, poster_of, promise,
+  signed_in, tally_of, tick,
+}
 
 with scenarios
-
-// Returns the first of this parent's promises for the day.
-pub fn line_of(teacher: TestClient, day_id: Str, name: Str) -> Line {
-  teacher.send(Server.arrivals.of_day(day_id)).first_where(line => line.parent == name)
-    else panic("they haven't promised anything")
-}
-
-pub fn tick(teacher: TestClient, day_id: Str, name: Str, count: Count, is_missed: Bool = false) {
-  seen = Seen.of(line_of(teacher, day_id, name).ticket)
-  teacher.send(Server.arrivals.tick_off(seen, count, is_missed))
-}
 
 test "what arrives can't be forgotten, so one family can make a need safe by bringing it early" {
   play(() => {

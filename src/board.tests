@@ -1,15 +1,16 @@
 import calls { Edit }
 import test_tabs { BrowserTab, becomes_true, css }
 import server/scenarios { TestClient, anonymous, checkpoint }
-import ./account { UserName, joined, mailed_code, signed_in }
-import ./arrivals { tick }
-import ./days { change_day, day_details, post_day }
-import ./families { move_to, parent }
+import ./account { UserName }
+import ./days
 import ./main { play }
-import ./needs { NeedDetails, first_need, post_need }
+import ./needs { NeedDetails }
 import ./people
 import ./reset
-import ./promises { Club, club, promise, tally_of, wait_until }
+import ./scenes {
+  Club, change_day, club, day_details, first_need, joined, mailed_code, move_to, parent, post_day,
+  post_need, promise, signed_in, tally_of, tick, wait_until,
+}
 
 with scenarios, test_tabs
 

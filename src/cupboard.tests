@@ -1,35 +1,17 @@
 import test_tabs { css }
 import server/scenarios { TestClient, anonymous, wait }
-import ./account { signed_in }
-import ./arrivals { tick }
-import ./days { change_day, day_details, post_day, remove_day }
-import ./main { play }
-import ./needs { NeedDetails, first_need, post_need }
-import ./packing { pack, sheet_of, unpack }
-import ./promises { Club, club, promise, wait_until }
-import ./families
+import ./arrivals
 import ./board
+import ./days
+import ./main { play }
+import ./needs { NeedDetails }
+import ./packing
+import ./scenes {
+  Club, change_day, club, counts, day_details, first_need, pack, parent, post_day, post_need,
+  promise, recount_as, remove_day, sheet_of, shelf_of, signed_in, stock, tick, unpack, wait_until,
+}
 
 with scenarios
-
-pub fn stock(teacher: TestClient, name: ThingName, count: Count) {
-  teacher.send(Server.cupboard.add(name, count))
-}
-
-pub fn shelf_of(teacher: TestClient, name: Str) -> Shelf {
-  teacher.send(Server.cupboard.shelves()).first_where(it => it.id == spelling.key(name))
-    else panic("that isn't in the cupboard")
-}
-
-pub fn recount_as(teacher: TestClient, name: Str, count: Count) {
-  seen = shelf_of(teacher, name)
-  _ = teacher.send(Server.cupboard.recount(seen.id, Edit.of(seen.count, count)))
-}
-
-// Gives text such as "Clay 6, Wire 0".
-pub fn counts(teacher: TestClient) -> Text {
-  teacher.send(Server.cupboard.shelves()).map(it => "{it.name} {it.count}").join(", ")
-}
 
 test "a teacher adds things, which are listed alphabetically, and recounts and removes one"
     with test_tabs {
@@ -346,7 +328,7 @@ test "counts and shares agree with a plain model, whatever a teacher does and wh
   set_time_limit(5m)
   play(() => {
     teacher = signed_in("teacher")
-    ann = families.parent(teacher, "ann", "Okafor")
+    ann = parent(teacher, "ann", "Okafor")
     var model = Model {}
     opening: List<Step> = [
       :posts(2), :posts(1), :posts(2), :counts(:clay, 6, false), :counts(:wire, 3, false),
@@ -392,7 +374,7 @@ test "the cupboard never has more than has come from the parents, unless a teach
   set_time_limit(5m)
   play(() => {
     teacher = signed_in("teacher")
-    ann = families.parent(teacher, "ann", "Okafor")
+    ann = parent(teacher, "ann", "Okafor")
     for done, fate in fates {
       day = teacher.send(Server.days.add("UTC", at_hour(12)))
       promise(ann, post_need(teacher, day, "Lamps", 1 + fate.wanted, fate.at_school), 1)

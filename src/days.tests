@@ -1,36 +1,13 @@
-// Every scene starts on Monday 2027-03-01, just after 09:00 UTC.
 import test_tabs { css }
-import server/scenarios { TestClient, anonymous, checkpoint, wait }
-import ./account { joined, signed_in }
-import ./arrivals { tick }
-import ./families { move_to, parent }
+import server/scenarios { anonymous, checkpoint, wait }
 import ./main { play }
-import ./needs { post_need }
-import ./promises { Club, club, poster_of, promise, tally_of }
+import ./promises
+import ./scenes {
+  Club, change_day, club, day_details, joined, move_to, parent, post_day, post_need, poster_of,
+  promise, signed_in, tally_of, tick,
+}
 
 with scenarios
-
-pub fn day_details(date: Str, title: Title = "The moon landing", at: Str = "15:00") -> DayDetails {
-  DayDetails {
-    title,
-    date: time.Date.parse(date) else panic("that isn't a date"),
-    start: time.TimeOfDay.parse(at) else panic("that isn't a time"),
-  }
-}
-
-pub fn change_day(teacher: TestClient, id: Str, details: DayDetails, time_zone: Str = "UTC") {
-  saved = teacher.send(Server.days.one(id)).details
-  _ = teacher.send(Server.days.change(id, time_zone, Edit.of(saved, details)))
-}
-
-pub fn remove_day(teacher: TestClient, id: Str) {
-  teacher.send(Server.days.remove(Seen.of(teacher.send(Server.days.one(id)))))
-}
-
-// Returns the day's id.
-pub fn post_day(teacher: TestClient, date: Str, title: Title = "The moon landing") -> Text {
-  teacher.send(Server.days.add("UTC", day_details(date, title)))
-}
 
 test "a teacher posts filming days, and they're listed by date" with test_tabs {
   play(() => {

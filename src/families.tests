@@ -1,28 +1,15 @@
 import test_tabs { css }
-import server/scenarios { TestClient }
+import server/scenarios
 import ../share/supply { Status }
-import ./account { joined, signed_in }
-import ./cupboard { stock }
-import ./days { post_day }
+import ./account
 import ./main { play }
-import ./needs { post_need }
-import ./people { id_of, person_named }
-import ./promises { Club, club, promise, tally_of }
+import ./people
+import ./scenes {
+  Club, club, id_of, joined, move_to, parent, person_named, post_day, post_need, promise, signed_in,
+  stock, tally_of,
+}
 
 with scenarios
-
-// Has someone join, and puts them in a family.
-pub fn parent(teacher: TestClient, name: Str, family: FamilyName) -> TestClient {
-  newcomer = joined(name)
-  move_to(teacher, name, family)
-  newcomer
-}
-
-pub fn move_to(teacher: TestClient, name: Str, family: FamilyName?) {
-  person = person_named(teacher, name)
-  seen = Seen.of(Placement { person_id: person.id, family: person.family })
-  teacher.send(Server.families.move(seen, family))
-}
 
 test "a teacher puts a newcomer in a family, and is told who else is in it" with test_tabs {
   play(() => {

@@ -1,29 +1,12 @@
 import test_tabs { css }
-import server/scenarios { TestClient, wait }
-import ./account { signed_in }
-import ./cupboard { stock }
-import ./days { post_day }
-import ./families { parent }
+import server/scenarios { wait }
 import ./main { play }
-import ./promises { Club, club, promise, tally_of, wait_until }
+import ./scenes {
+  Club, club, first_need, parent, post_day, post_need, promise, request_for, signed_in, stock,
+  tally_of, wait_until,
+}
 
 with scenarios
-
-// Returns the need's id.
-pub fn post_need(
-  teacher: TestClient,
-  day_id: Str,
-  name: NeedName,
-  wanted: Quantity,
-  in_stock: Count = 0,
-) -> Text {
-  teacher.send(Server.needs.add(day_id, NeedDetails { name, wanted, in_stock }))
-  (teacher.send(Server.needs.of_day(day_id)).last() else panic("it was just added")).id
-}
-
-pub fn first_need(teacher: TestClient, day_id: Str) -> PostedNeed {
-  teacher.send(Server.needs.of_day(day_id))[0]
-}
 
 test "a teacher adds a need, edits it and removes it" with test_tabs {
   play(() => {
@@ -176,15 +159,6 @@ test "a teacher's message for parents asks for what isn't safe, and names nobody
       and spare_clay == "- Clay: 4 spare, from a family that hasn't promised any yet"
     expect closing.starts_with("Can you help? http") and closing.ends_with("/?day={friday}")
   })
-}
-
-// Returns the message's line for the day's only need, or none if there's no message.
-pub fn request_for(teacher: TestClient, day_id: Str) -> Text? {
-  tab = teacher.open_tab("/days/{day_id}")
-  if tab.is_visible("Copy a message for parents") { tab.click("Copy a message for parents") }
-  message = tab.copied()
-  tab.close()
-  Text((try message).lines()[1])
 }
 
 test "the message says whose spares would make a covered need safe" with test_tabs {

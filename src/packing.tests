@@ -1,44 +1,19 @@
 import tasks
 import test_tabs { becomes_true, css }
 import server/scenarios { TestClient, anonymous, checkpoint, kill, start, wait }
-import ./arrivals { tick }
+import ./arrivals
 import ./board
-import ./cupboard { counts, recount_as, shelf_of, stock }
-import ./days { change_day, day_details }
-import ./emails/reminders { last_mail, lists_sent }
-import ./families { move_to }
+import ./cupboard
+import ./days
 import ./main { play }
-import ./needs { NeedDetails, first_need, post_need }
-import ./promises { Club, club, promise, tally_of, wait_until }
-import ./shares { Term, edit_first_need, shares_for, term }
+import ./needs { NeedDetails }
+import ./scenes {
+  Club, Term, answers, change_day, club, counts, day_details, edit_first_need, first_need,
+  last_mail, lists_sent, move_to, pack, post_need, promise, recount_as, save_sheet, send_undo,
+  shares_for, sheet_of, shelf_of, stock, tally_of, term, tick, undo_of, unpack, wait_until,
+}
 
 with scenarios
-
-pub fn sheet_of(teacher: TestClient, day_id: Str) -> Sheet {
-  :open(sheet) = teacher.send(Server.packing.of_day(day_id)) else panic("it can't be packed up")
-  sheet
-}
-
-fn answers(left: [Count]) -> List<Answer> { left.map(count => Answer { count }) }
-
-pub fn save_sheet(teacher: TestClient, sheet: Sheet, left: [Count]) {
-  teacher.send(Server.packing.pack_up(Seen.of(sheet), answers(left)))
-}
-
-pub fn pack(teacher: TestClient, day_id: Str, left: [Count]) {
-  save_sheet(teacher, sheet_of(teacher, day_id), left)
-}
-
-pub fn undo_of(teacher: TestClient, day_id: Str) -> Undo {
-  :done(_, offered) = teacher.send(Server.packing.of_day(day_id)) else panic("it isn't packed up")
-  offered
-}
-
-pub fn send_undo(teacher: TestClient, seen: Undo) {
-  teacher.send(Server.packing.undo(Seen.of(seen)))
-}
-
-pub fn unpack(teacher: TestClient, day_id: Str) { send_undo(teacher, undo_of(teacher, day_id)) }
 
 fn clay(count: Count) -> Thing { Thing { name: "Clay", count } }
 

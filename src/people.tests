@@ -1,25 +1,9 @@
 import test_tabs { open_tab }
-import server/scenarios { TestClient, anonymous, checkpoint }
-import ./account { mailed_code, signed_in }
+import server/scenarios { anonymous, checkpoint }
 import ./main { play }
 import ./people
 import ./reset
-import ./roles { Role }
-
-// Returns someone whom the teacher has invited, and their account's id.
-pub fn invited(name: Str, role: Role = :parent) -> (TestClient, Text) {
-  (teacher, since) = (signed_in("teacher"), checkpoint())
-  teacher.send(Server.people.invite(name, "{name}@example.com", none, role))
-  anonymous().send(Server.reset.set_password(mailed_code(name, since), "a-password"))
-  (signed_in(name), id_of(teacher, name))
-}
-
-pub fn id_of(teacher: TestClient, name: Str) -> Text { person_named(teacher, name).id }
-
-pub fn person_named(teacher: TestClient, name: Str) -> Person {
-  everyone = teacher.send(Server.people.list())
-  everyone.first_where(it => it.email == "{name}@example.com") else panic("not listed")
-}
+import ./scenes { id_of, invited, mailed_code, signed_in }
 
 test "a teacher invites another, demotes them, and disables them" with scenarios, test_tabs {
   play(() => {

@@ -1,47 +1,17 @@
 import test_tabs { css }
-import time
-import server/scenarios { TestClient, anonymous, checkpoint, wait }
+import server/scenarios { anonymous, checkpoint, wait }
 import ../share/supply { Tally }
-import ./account { joined, signed_in }
-import ./arrivals { tick }
-import ./board { Poster }
-import ./days { change_day, day_details, post_day }
-import ./emails/reminders { lists_sent }
-import ./families { move_to, parent }
+import ./arrivals
+import ./board
 import ./main { play }
-import ./needs { first_need, post_need }
-import ./people { id_of }
+import ./needs
+import ./people
+import ./scenes {
+  Club, change_day, club, day_details, first_need, id_of, joined, lists_sent, move_to, parent,
+  post_day, post_need, poster_of, promise, tally_of, tick, wait_until,
+}
 
 with scenarios
-
-// Friday needs six blocks of clay. Ann and Bo are in different families.
-pub data Club { teacher: TestClient, ann: TestClient, bo: TestClient, friday: Text, clay: Text }
-
-pub fn club() -> Club {
-  teacher = signed_in("teacher")
-  (ann, bo) = (parent(teacher, "ann", "Okafor"), parent(teacher, "bo", "Berg"))
-  friday = post_day(teacher, "2027-03-05")
-  Club { clay: post_need(teacher, friday, "Clay", 6), teacher, ann, bo, friday }
-}
-
-pub fn poster_of(person: TestClient, need_id: Str) -> Poster {
-  person.send(Server.board.wanted()).posters.first_where(it => it.offer.need_id == need_id)
-    else panic("that isn't on the board")
-}
-
-pub fn tally_of(person: TestClient, need_id: Str) -> Tally {
-  poster_of(person, need_id).figures.all
-}
-
-pub fn promise(person: TestClient, need_id: Str, quantity: Count) {
-  person.send(Server.promises.set(Seen.of(poster_of(person, need_id).offer), quantity))
-}
-
-// Waits until that time in UTC, given as "2027-03-05T15:00:00".
-pub fn wait_until(moment: Str) {
-  then = time.parse("{moment}Z") else panic("that isn't a time")
-  wait(Duration.from_ms(then.ms() - checkpoint().at))
-}
 
 test "a need goes from short to covered to safe, and back as promises are taken back" {
   play(() => {

@@ -2,7 +2,6 @@
 // rule were weakened or removed.
 import time
 import server/private_rows { Private }
-import ../share/start_time
 import ../share/supply { Quantity }
 import ./state { Arrival, Need, Receipt, Stage, Thing, Timing }
 

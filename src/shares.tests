@@ -1,55 +1,17 @@
-// Every scene starts on Monday 2027-03-01, just after 09:00 UTC.
 import calls { Edit, Seen }
 import test_tabs { css }
-import server/scenarios { TestClient, checkpoint, kill, start, wait }
-import ./account { signed_in }
-import ./arrivals { tick }
-import ./cupboard { counts, recount_as, shelf_of, stock }
-import ./days { change_day, day_details, post_day }
-import ./emails/reminders { lists_sent }
-import ./families { parent }
+import server/scenarios { checkpoint, kill, start, wait }
+import ./cupboard
+import ./days
 import ./main { play }
-import ./needs { NeedDetails, first_need, post_need, request_for }
-import ./promises { Club, club, promise, tally_of, wait_until }
+import ./needs { NeedDetails }
+import ./scenes {
+  Club, Term, change_day, club, counts, day_details, edit_first_need, first_need, lists_sent,
+  parent, post_day, post_need, promise, recount_as, request_for, shares_for, shelf_of, signed_in,
+  stock, tally_of, term, tick, wait_until,
+}
 
 with scenarios
-
-// March 5 and March 12 each need 12 Clay. Ann, Bo and Cy are in three families.
-pub data Term {
-  teacher: TestClient,
-  ann: TestClient,
-  bo: TestClient,
-  cy: TestClient,
-  first: Text,
-  second: Text,
-  first_clay: Text,
-  second_clay: Text,
-}
-
-pub fn term() -> Term {
-  teacher = signed_in("teacher")
-  (first, second) = (post_day(teacher, "2027-03-05"), post_day(teacher, "2027-03-12", "Space cows"))
-  Term {
-    ann: parent(teacher, "ann", "Okafor"),
-    bo: parent(teacher, "bo", "Berg"),
-    cy: parent(teacher, "cy", "Chen"),
-    first_clay: post_need(teacher, first, "Clay", 12),
-    second_clay: post_need(teacher, second, "Clay", 12),
-    teacher,
-    first,
-    second,
-  }
-}
-
-// The share of each day's first need.
-pub fn shares_for(teacher: TestClient, day_ids: [Text]) -> List<Int> {
-  day_ids.map(id => Int(first_need(teacher, id).tally.from_cupboard))
-}
-
-pub fn edit_first_need(teacher: TestClient, day_id: Str, details: NeedDetails) {
-  seen = first_need(teacher, day_id)
-  _ = teacher.send(Server.needs.change(seen.id, Edit.of(seen.details, details)))
-}
 
 test "the cupboard goes to the sooner day first, and counts as here" with test_tabs {
   play(() => {

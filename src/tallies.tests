@@ -4,10 +4,10 @@ import calls { Seen }
 import tasks
 import server/scenarios { kill, start }
 import ../share/supply { Status }
-import ./arrivals { line_of, tick }
-import ./families { move_to, parent }
+import ./arrivals
 import ./main { play }
-import ./promises { Club, club, poster_of, promise, tally_of }
+import ./promises
+import ./scenes { Club, club, line_of, move_to, parent, poster_of, promise, tally_of, tick }
 
 with scenarios
 

@@ -2,18 +2,16 @@
 import test_tabs { css }
 import server/scenarios { Checkpoint, TestClient, anonymous, checkpoint, kill, start, wait }
 import ../share/supply { Status }
-import ./account { mailed_code, signed_in }
-import ./arrivals { tick }
 import ./board
-import ./cupboard { counts }
-import ./days { day_details }
-import ./emails/reminders { last_mail, lists_sent }
+import ./days
 import ./main { play_on }
 import ./needs
-import ./packing { pack, unpack }
 import ./people
-import ./promises { wait_until }
 import ./reset
+import ./scenes {
+  counts, day_details, last_mail, lists_sent, mailed_code, pack, signed_in, tick, unpack,
+  wait_until,
+}
 
 with scenarios
 

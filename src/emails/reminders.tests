@@ -1,37 +1,23 @@
 import calls { Edit, Seen }
 import tasks
 import test_tabs { css }
-import server/scenarios {
-  Checkpoint, TestClient, checkpoint, kill, last_as_reply, set_peer, start, wait,
-}
+import server/scenarios { TestClient, checkpoint, kill, last_as_reply, set_peer, start, wait }
 import ../account
-import ../arrivals { Line, tick }
-import ../days { change_day, day_details, post_day, remove_day }
-import ../families { Placement, move_to, parent }
+import ../arrivals { Line }
+import ../days
+import ../families { Placement }
 import ../main { play }
-import ../needs { post_need }
-import ../people { id_of }
-import ../promises { Club, club, poster_of, promise, tally_of, wait_until }
-import ../shares { Term, term }
+import ../needs
+import ../people
+import ../scenes {
+  Club, Term, change_day, club, day_details, id_of, last_mail, lists_sent, mail_count, move_to,
+  parent, post_day, post_need, poster_of, promise, remove_day, tally_of, term, tick, wait_until,
+}
 
 with scenarios
 
 // From the start of a scene to 3 pm on Thursday.
 const until_thursday = 3 * 24h + 6h
-
-fn mail_count(since: Checkpoint, name: Str) -> Int {
-  since.outgoing_calls("MAIL {name}@example.com").size
-}
-
-pub fn last_mail(since: Checkpoint, name: Str) -> Text {
-  last_as_reply(since.outgoing_calls("MAIL {name}@example.com")).body
-}
-
-// What each email to this parent asks them to bring, the earliest first.
-pub fn lists_sent(since: Checkpoint, name: Str) -> List<Text> {
-  since.outgoing_calls("MAIL {name}@example.com")
-    .map(call => call.body.lines().filter(line => line.starts_with("- ")).join("\n"))
-}
 
 test "the afternoon before, a parent is sent one list of just what they've yet to bring" {
   play(() => {
