@@ -1,7 +1,7 @@
 import calls { Edit, Seen }
 import server/access_test { Customer }
 import server/request_search
-import server/scenarios { Reply, TestClient, anonymous, checkpoint, wait }
+import server/scenarios { Reply, TestClient, anonymous, checkpoint }
 import server/two_worlds
 import ../share/supply { Count }
 import ./arrivals
@@ -14,7 +14,7 @@ import ./promises
 import ./reset
 import ./scenes {
   Club, club, day_details, invited, joined, line_of, mailed_code, pack, parent, post_day, post_need,
-  poster_of, promise, recount_as, save_sheet, send_undo, signed_in, stock, tick, unpack,
+  poster_of, promise, recount_as, save_sheet, send_undo, signed_in, stock, tick, unpack, wait_until,
 }
 
 // This fails if a user can see or change what's another's, or use what's only for teachers. It
@@ -83,7 +83,7 @@ test "a parent can't tell which family failed to bring something" with scenarios
     since = checkpoint()
     teacher.send(Server.people.invite("di", "di@example.com", "Cruz", :parent))
     cy.send(Server.reset.set_password(mailed_code("di", since), "a-password"))
-    if is_day_over { wait(5 * 24h) }
+    if is_day_over { wait_until("2027-03-06T09:00:00") }
   })
 }
 
@@ -157,7 +157,7 @@ test "once the day is over, not even their own family can tell whether a parent 
       promise(person, wire, quantity)
     }
 
-    wait(5 * 24h)
+    wait_until("2027-03-06T09:00:00")
     ticket = Seen.of(line_of(teacher, friday, "ann").ticket)
     _ = worlds.secretly(
       owner: teacher,
@@ -193,7 +193,7 @@ fn set_up_users(name: Str) -> Customer {
   _ = teacher.send(Server.needs.change(clay, fewer))
   stock(teacher, "Wire for {name}", 5)
   recount_as(teacher, "Wire for {name}", 4)
-  this_morning = teacher.send(Server.days.add("UTC", day_details("2027-03-01", at: "08:00")))
+  this_morning = post_day(teacher, "2027-03-01", at: "08:00")
   pack(teacher, this_morning, [])
   unpack(teacher, this_morning)
   pack(teacher, this_morning, [])

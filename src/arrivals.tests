@@ -1,10 +1,10 @@
 import test_tabs { BrowserTab, becomes_true, css }
-import server/scenarios { wait }
+import server/scenarios
 import ../share/supply { Tally }
 import ./main { play }
 import ./scenes {
   Club, club, first_need, line_of, move_to, parent, post_day, post_need, poster_of, promise,
-  signed_in, tally_of, tick,
+  signed_in, tally_of, tick, wait_until,
 }
 
 with scenarios
@@ -85,7 +85,7 @@ test "once the day is over, what wasn't ticked off wasn't brought, until the tea
     Club { teacher, ann, friday, clay, .. } = club()
     promise(ann, clay, 6)
     expect line_of(teacher, friday, "ann").not_brought == 0
-    wait(5 * 24h)
+    wait_until("2027-03-06T09:00:00")
     expect line_of(teacher, friday, "ann").not_brought == 6
     expect first_need(teacher, friday).tally.promised == 0
     tick(teacher, friday, "ann", 6)
@@ -256,7 +256,7 @@ test "a day that's over says whether there was enough, and asks for nothing more
   play(() => {
     Club { teacher, ann, friday, clay, .. } = club()
     promise(ann, clay, 6)
-    wait(5 * 24h)
+    wait_until("2027-03-06T09:00:00")
     tab = teacher.open_tab("/days/{friday}")
     expect tab.is_visible("Not from what was ticked off.") and tab.is_visible("6 short.")
     expect not tab.is_visible("Add to the board")
@@ -271,7 +271,7 @@ test "a past day that had no needs isn't said to have had enough" with test_tabs
   play(() => {
     teacher = signed_in("teacher")
     monday = post_day(teacher, "2027-03-01")
-    wait(24h)
+    wait_until("2027-03-02T09:00:00")
     expect teacher.open_tab("/days/{monday}").texts(css(".answer")) == ["Nothing was listed."]
   })
 }
@@ -290,7 +290,7 @@ test "only a teacher can list who didn't bring what" with test_tabs {
     before_monday.close()
     tick(teacher, friday, "ann", 2, is_missed: true)
     tick(teacher, monday, "ann", 1)
-    wait(24h)
+    wait_until("2027-03-02T09:00:00")
     tab = teacher.open_tab("/not-brought")
     expect tab.texts(css("tbody strong")) == ["Okafor", "Berg"]
     expect tab.texts(css("tbody td:nth-child(2)")) == ["Friday, Mar 5", "Monday, Mar 1"]

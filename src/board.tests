@@ -1,15 +1,13 @@
-import calls { Edit }
 import test_tabs { BrowserTab, becomes_true, css }
 import server/scenarios { TestClient, anonymous, checkpoint }
 import ./account { UserName }
-import ./days
 import ./main { play }
 import ./needs { NeedDetails }
 import ./people
 import ./reset
 import ./scenes {
-  Club, change_day, club, day_details, first_need, joined, mailed_code, move_to, parent, post_day,
-  post_need, promise, signed_in, tally_of, tick, wait_until,
+  Club, change_day, club, day_details, edit_first_need, joined, mailed_code, move_to, parent,
+  post_day, post_need, promise, signed_in, tally_of, tick, wait_until,
 }
 
 with scenarios, test_tabs
@@ -73,10 +71,7 @@ test "the meter has blocks for up to 20, and is a bar for any more" {
 test "the meter claims no backup where there's no spare" {
   play(() => {
     Club { teacher, ann, bo, friday, clay } = club()
-    raised = NeedDetails { name: "Clay", wanted: 12, in_stock: 4 }
-    _ = teacher.send(
-      Server.needs.change(clay, Edit.of(first_need(teacher, friday).details, raised))
-    )
+    edit_first_need(teacher, friday, NeedDetails { name: "Clay", wanted: 12, in_stock: 4 })
     promise(ann, clay, 6)
     promise(bo, clay, 2)
     for tab in [bo.open_tab("/"), teacher.open_tab("/days/{friday}")] {
@@ -388,8 +383,7 @@ test "an open board closes each of a date's days at its own start, until that's 
     promise(ann, clay, 2)
     _ = post_need(teacher, friday, "Foil", 3)
     _ = post_need(teacher, friday, "Tape", 1, in_stock: 1)
-    cows =
-      teacher.send(Server.days.add("UTC", day_details("2027-03-05", "Space cows", at: "17:00")))
+    cows = post_day(teacher, "2027-03-05", "Space cows", at: "17:00")
     promise(ann, post_need(teacher, cows, "Wire", 2), 1)
     wait_until("2027-03-05T14:59:50")
     tab = ann.open_tab("/")

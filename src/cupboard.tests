@@ -7,8 +7,9 @@ import ./main { play }
 import ./needs { NeedDetails }
 import ./packing
 import ./scenes {
-  Club, change_day, club, counts, day_details, first_need, pack, parent, post_day, post_need,
-  promise, recount_as, remove_day, sheet_of, shelf_of, signed_in, stock, tick, unpack, wait_until,
+  Club, change_day, club, counts, day_details, pack, parent, post_day, post_need, promise,
+  recount_as, remove_day, remove_first_need, remove_thing, sheet_of, shelf_of, signed_in, stock,
+  tick, unpack, wait_until,
 }
 
 with scenarios
@@ -225,7 +226,7 @@ fn Model.act(edit self, teacher: TestClient, ann: TestClient, step: Step) {
     }
     :throws_out(supply) => {
       _ = @things.swap_remove(supply) else return
-      teacher.send(Server.cupboard.remove(Seen.of(shelf_of(teacher, supply.name))))
+      remove_thing(teacher, supply.name)
     }
     :posts(hours) => {
       id = teacher.send(Server.days.add("UTC", at_hour(@hour + hours)))
@@ -288,7 +289,7 @@ fn Model.act_on_day(edit self, teacher: TestClient, at: Size, step: Step) {
       if not day.has_started { @put_back(supply, need.ticked) }
     }
     :removes_day(_) => {
-      teacher.send(Server.days.remove(Seen.of(teacher.send(Server.days.one(day.id)))))
+      remove_day(teacher, day.id)
       _ = @days.remove(at)
       if day.has_started { return }
       for need in day.needs { @put_back(need.supply, need.ticked) }
@@ -381,7 +382,7 @@ test "the cupboard never has more than has come from the parents, unless a teach
       tick(teacher, day, "ann", fate.ticked)
       if fate.ending is not :removes_need | :removes_day { change_day(teacher, day, at_hour(8)) }
       match fate.ending {
-        :removes_need => teacher.send(Server.needs.remove(Seen.of(first_need(teacher, day))))
+        :removes_need => remove_first_need(teacher, day)
         :removes_day => remove_day(teacher, day)
         :packs_as_offered => pack_as_offered(teacher, day)
         :undoes_and_packs_again => {

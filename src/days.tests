@@ -3,8 +3,8 @@ import server/scenarios { anonymous, checkpoint, wait }
 import ./main { play }
 import ./promises
 import ./scenes {
-  Club, change_day, club, day_details, joined, move_to, parent, post_day, post_need, poster_of,
-  promise, signed_in, tally_of, tick,
+  Club, change_day, club, day_details, joined, mail_count, move_to, parent, post_day, post_need,
+  poster_of, promise, signed_in, tally_of, tick, wait_until,
 }
 
 with scenarios
@@ -27,7 +27,7 @@ test "a teacher posts filming days, and they're listed by date" with test_tabs {
 
     // An open tab would send all twelve days of its polls at once when the clock jumps.
     tab.close()
-    wait(12 * 24h)
+    wait_until("2027-03-13T09:00:00")
     expect signed_in("teacher").open_tab("/days").texts(css(".past strong"))
       == ["Space cows", "Lift-off"]
   })
@@ -51,9 +51,9 @@ test "a day ends at midnight by the teacher's clock" {
   play(() => {
     teacher = signed_in("teacher")
     _ = teacher.send(Server.days.add("America/Los_Angeles", day_details("2027-03-01")))
-    wait(22h + 50m)
+    wait_until("2027-03-02T07:50:00")
     expect teacher.send(Server.days.calendar()).past.is_empty()
-    wait(20m)
+    wait_until("2027-03-02T08:10:00")
     expect teacher.send(Server.days.calendar()).past.size == 1
   })
 }
@@ -97,7 +97,7 @@ test "a day that's over can't be given just a new start" {
   play(() => {
     teacher = signed_in("teacher")
     monday = post_day(teacher, "2027-03-01")
-    wait(15h)
+    wait_until("2027-03-02T00:00:00")
     expect change_day(teacher, monday, day_details("2027-03-01", at: "23:00")) fails e
       and e.message == "That date has already passed."
   })
@@ -138,7 +138,7 @@ test "a day that was snowed off is moved, and its promises count again" with tes
     Club { teacher, ann, friday, clay, .. } = club()
     promise(ann, clay, 6)
     seen_for_friday = Seen.of(poster_of(ann, clay).offer)
-    wait(6 * 24h)
+    wait_until("2027-03-07T09:00:00")
     tab = teacher.open_tab("/days/{friday}")
     tab.click("Move or rename")
     tab.type("Title", "Snow day")
@@ -170,7 +170,7 @@ test "the dialog for moving a day names just those who are then emailed" with te
     tick(teacher, friday, "bo", 2)
     tick(teacher, friday, "cy", 0, is_missed: true)
     move_to(teacher, "di", none)
-    wait(each(1h, 5 * 24h))
+    wait_until(each("2027-03-01T10:00:00", "2027-03-06T09:00:00"))
 
     since = checkpoint()
     tab = teacher.open_tab("/days/{friday}")
@@ -179,9 +179,7 @@ test "the dialog for moving a day names just those who are then emailed" with te
     tab.type("Date", "2027-03-12")
     tab.click("Save")
     wait(5s)
-    expect ["al", "ann", "bo", "cy", "di"].map(
-      it => since.outgoing_calls("MAIL {it}@example.com").size
-    ) == [1, 1, 0, 0, 0]
+    expect ["al", "ann", "bo", "cy", "di"].map(it => mail_count(since, it)) == [1, 1, 0, 0, 0]
 
     tab.visit("/days/{post_day(teacher, "2027-03-19")}")
     tab.click("Move or rename")

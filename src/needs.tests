@@ -1,5 +1,5 @@
 import test_tabs { css }
-import server/scenarios { wait }
+import server/scenarios
 import ./main { play }
 import ./scenes {
   Club, club, first_need, parent, post_day, post_need, promise, request_for, signed_in, stock,
@@ -106,7 +106,7 @@ test "nothing can be asked for a day that's over, or isn't there" {
   play(() => {
     teacher = signed_in("teacher")
     today = post_day(teacher, "2027-03-01")
-    wait(15h)
+    wait_until("2027-03-02T00:00:00")
     expect post_need(teacher, today, "Wire", 2) fails e and e.message == "That filming day is over."
     expect post_need(teacher, "nothing", "Wire", 2) fails e and e.kind is :not_found
   })

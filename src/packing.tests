@@ -3,14 +3,14 @@ import test_tabs { becomes_true, css }
 import server/scenarios { TestClient, anonymous, checkpoint, kill, start, wait }
 import ./arrivals
 import ./board
-import ./cupboard
 import ./days
 import ./main { play }
 import ./needs { NeedDetails }
 import ./scenes {
-  Club, Term, answers, change_day, club, counts, day_details, edit_first_need, first_need,
-  last_mail, lists_sent, move_to, pack, post_need, promise, recount_as, save_sheet, send_undo,
-  shares_for, sheet_of, shelf_of, stock, tally_of, term, tick, undo_of, unpack, wait_until,
+  Club, Term, answers, change_day, club, counts, day_details, edit_first_need, last_mail,
+  lists_sent, move_to, pack, post_day, post_need, promise, recount_as, remove_day,
+  remove_first_need, remove_thing, save_sheet, send_undo, shares_for, sheet_of, stock, tally_of,
+  term, tick, undo_of, unpack, wait_until,
 }
 
 with scenarios
@@ -98,12 +98,12 @@ test "renaming, copying, editing or removing a packed-up day leaves the cupboard
     wait_until("2027-03-05T17:00:00")
     pack(teacher, first, [8])
     change_day(teacher, first, day_details("2027-03-05", "Moon cheese"))
-    copied = teacher.send(Server.days.add("UTC", day_details("2027-03-19"), first))
+    copied = post_day(teacher, "2027-03-19", same_as: first)
     edit_first_need(teacher, first, NeedDetails { name: "Dough", wanted: 1, in_stock: 30 })
     expect teacher.send(Server.packing.of_day(copied)) is :too_early
     expect teacher.send(Server.packing.of_day(first)) is :done(put_away, _)
       and put_away == [clay(8)]
-    teacher.send(Server.days.remove(Seen.of(teacher.send(Server.days.one(first)))))
+    remove_day(teacher, first)
     expect counts(teacher) == "Clay 8"
   })
 }
@@ -282,7 +282,7 @@ test "only what fitted under 999 comes out, and a thing that gained nothing is l
     pack(teacher, first, [20, 3])
     expect counts(teacher) == "Clay 999, Wire 999"
       and undo_of(teacher, first).comes_out == [clay(12)]
-    teacher.send(Server.cupboard.remove(Seen.of(shelf_of(teacher, "Wire"))))
+    remove_thing(teacher, "Wire")
     unpack(teacher, first)
     expect counts(teacher) == "Clay 987"
   })
@@ -296,9 +296,7 @@ test "what was added comes out, though its need has since been renamed or remove
     stock(teacher, "Dough", 9)
     pack(teacher, first, [8])
     edit_first_need(teacher, first, NeedDetails { name: "Dough", wanted: 1 })
-    if each(false, true) {
-      teacher.send(Server.needs.remove(Seen.of(first_need(teacher, first))))
-    }
+    if each(false, true) { remove_first_need(teacher, first) }
 
     unpack(teacher, first)
     expect counts(teacher) == "CLAY 1, Dough 9"
@@ -329,9 +327,7 @@ test "nothing comes out if one thing has been recounted too low, or removed" {
     wait_until("2027-03-05T17:00:00")
     pack(teacher, first, [6, 3])
     recount_as(teacher, "Wire", 2)
-    if each(false, true) {
-      teacher.send(Server.cupboard.remove(Seen.of(shelf_of(teacher, "Wire"))))
-    }
+    if each(false, true) { remove_thing(teacher, "Wire") }
 
     (listed, packed) = (counts(teacher), teacher.send(Server.packing.of_day(first)))
     expect unpack(teacher, first) fails e and e.message.contains("it added Wire × 3")
@@ -360,7 +356,7 @@ test "an undo is refused if it's out of date or isn't a teacher's" {
     expect send_undo(anonymous(), latest) fails e and e.kind is :signed_out
     expect counts(teacher) == "Clay {10 + again}" and undo_of(teacher, first) == latest
 
-    teacher.send(Server.days.remove(Seen.of(teacher.send(Server.days.one(first)))))
+    remove_day(teacher, first)
     expect send_undo(teacher, latest) fails e and e.message.contains("has been removed")
   })
 }
@@ -512,7 +508,7 @@ test "a number stays with its need if another is removed, and a second screen sa
     }
 
     behind.set_network(:offline)
-    teacher.send(Server.needs.remove(Seen.of(first_need(teacher, first))))
+    remove_first_need(teacher, first)
     test_tabs.wait(5s)
     tab.click("Save")
     expect counts(teacher) == ""  // The first press only says that the list has changed.
@@ -625,8 +621,8 @@ test "the Cupboard page links to the days that are still to be packed up, latest
     stock(teacher, "Wire", 9)
     _ = post_need(teacher, first, "Wire", 4)
     _ = post_need(teacher, first, "Foil", 4)
-    _ = teacher.send(Server.days.add("UTC", day_details("2027-03-12", "Rehearsal", at: "09:00")))
-    _ = teacher.send(Server.days.add("UTC", day_details("2027-03-12", "Credits", at: "17:00")))
+    _ = post_day(teacher, "2027-03-12", "Rehearsal", at: "09:00")
+    _ = post_day(teacher, "2027-03-12", "Credits", at: "17:00")
     wait_until("2027-03-12T16:00:00")
     tab = teacher.open_tab("/cupboard")
     expect tab.texts(css(".unpacked a")) == [

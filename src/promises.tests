@@ -8,7 +8,7 @@ import ./needs
 import ./people
 import ./scenes {
   Club, change_day, club, day_details, first_need, id_of, joined, lists_sent, move_to, parent,
-  post_day, post_need, poster_of, promise, tally_of, tick, wait_until,
+  post_day, post_need, poster_of, promise, remove_first_need, tally_of, tick, wait_until,
 }
 
 with scenarios
@@ -129,10 +129,10 @@ test "a promise can be changed until the last start that a day can have, and it 
   play(() => {
     Club { teacher, ann, friday, clay, .. } = club()
     change_day(teacher, friday, day_details("2027-03-05", at: "23:59"))
-    wait(4 * 24h + 14h + 50m)
+    wait_until("2027-03-05T23:50:00")
     promise(ann, clay, 2)
     seen = Seen.of(poster_of(ann, clay).offer)
-    wait(15m)
+    wait_until("2027-03-06T00:05:00")
     expect ann.send(Server.promises.set(seen, each(0, 3))) fails e
       and e.message == "That filming day is over."
     expect ann.send(Server.board.wanted()).posters.is_empty()
@@ -221,7 +221,7 @@ test "a need keeps its name while it's promised, and its promises go when it doe
 
     expect teacher.send(Server.needs.remove(Seen.of(unpromised))) fails e
       and e.code == "changed_elsewhere"
-    teacher.send(Server.needs.remove(Seen.of(first_need(teacher, friday))))
+    remove_first_need(teacher, friday)
     expect ann.send(Server.promises.set(seen, 3)) fails e
       and e.message == "That's no longer needed."
   })
@@ -257,7 +257,7 @@ test "a parent's list has just their own promises, and what became of each" with
     promise(ann, post_need(teacher, tuesday, "Wire", 9), 4)
     tick(teacher, tuesday, "ann", 1, is_missed: true)
     promise(parent(teacher, "al", "Okafor"), post_need(teacher, friday, "Boxes", 2), 2)
-    wait(48h)
+    wait_until("2027-03-03T09:00:00")
 
     tab = ann.open_tab("/promises")
     expect tab.texts(css("article h3"))

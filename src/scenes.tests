@@ -146,8 +146,14 @@ pub fn day_details(date: Str, title: Title = "The moon landing", at: Str = "15:0
 }
 
 // Returns the day's id.
-pub fn post_day(teacher: TestClient, date: Str, title: Title = "The moon landing") -> Text {
-  teacher.send(Server.days.add("UTC", day_details(date, title)))
+pub fn post_day(
+  teacher: TestClient,
+  date: Str,
+  title: Title = "The moon landing",
+  at: Str = "15:00",
+  same_as: Text? = none,
+) -> Text {
+  teacher.send(Server.days.add("UTC", day_details(date, title, at), same_as))
 }
 
 pub fn change_day(teacher: TestClient, id: Str, details: DayDetails, time_zone: Str = "UTC") {
@@ -178,6 +184,10 @@ pub fn first_need(teacher: TestClient, day_id: Str) -> PostedNeed {
 pub fn edit_first_need(teacher: TestClient, day_id: Str, details: NeedDetails) {
   seen = first_need(teacher, day_id)
   _ = teacher.send(Server.needs.change(seen.id, Edit.of(seen.details, details)))
+}
+
+pub fn remove_first_need(teacher: TestClient, day_id: Str) {
+  teacher.send(Server.needs.remove(Seen.of(first_need(teacher, day_id))))
 }
 
 // Returns the first request in the message for parents, or none if there's no message.
@@ -229,6 +239,10 @@ pub fn shelf_of(teacher: TestClient, name: Str) -> Shelf {
 pub fn recount_as(teacher: TestClient, name: Str, count: Count) {
   seen = shelf_of(teacher, name)
   _ = teacher.send(Server.cupboard.recount(seen.id, Edit.of(seen.count, count)))
+}
+
+pub fn remove_thing(teacher: TestClient, name: Str) {
+  teacher.send(Server.cupboard.remove(Seen.of(shelf_of(teacher, name))))
 }
 
 // Gives text such as "Clay 6, Wire 0".

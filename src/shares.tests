@@ -7,8 +7,8 @@ import ./main { play }
 import ./needs { NeedDetails }
 import ./scenes {
   Club, Term, change_day, club, counts, day_details, edit_first_need, first_need, lists_sent,
-  parent, post_day, post_need, promise, recount_as, request_for, shares_for, shelf_of, signed_in,
-  stock, tally_of, term, tick, wait_until,
+  parent, post_day, post_need, promise, recount_as, remove_first_need, remove_thing, request_for,
+  shares_for, shelf_of, signed_in, stock, tally_of, term, tick, wait_until,
 }
 
 with scenarios
@@ -83,7 +83,7 @@ test "days on one date go by their starts, and then by which was posted first" {
     expect shares_for(teacher, [first, second]) == [3, 12]
 
     // The first day's need is now the newer, so this isn't the order of the needs.
-    teacher.send(Server.needs.remove(Seen.of(first_need(teacher, first))))
+    remove_first_need(teacher, first)
     _ = post_need(teacher, first, "Clay", 12)
     change_day(teacher, first, day_details("2027-03-12"))
     expect shares_for(teacher, [first, second]) == [12, 3]
@@ -109,7 +109,7 @@ test "shares leave at the start though the server is off, and go back if the day
     wait_until("2027-03-05T14:00:00")
     expect counts(teacher) == "Clay 15"
     kill()
-    wait(2h)
+    wait_until("2027-03-05T16:00:00")
     start([])
     expect counts(teacher) == "Clay 3" and shares_for(teacher, [first, second]) == [12, 3]
 
@@ -136,7 +136,7 @@ test "whatever is done first after the start, a need keeps what it took" {
       :finds_some =>
         edit_first_need(teacher, first, NeedDetails { name: "Clay", wanted: 12, in_stock: 9 })
       :recounts => recount_as(teacher, "Clay", 0)
-      :empties => teacher.send(Server.cupboard.remove(Seen.of(shelf_of(teacher, "Clay"))))
+      :empties => remove_thing(teacher, "Clay")
       :starts_earlier => change_day(teacher, first, day_details("2027-03-05", at: "08:00"))
     }
 
@@ -165,7 +165,7 @@ test "a day that's given a start that has passed takes just the shares that it h
     expect shares_for(teacher, [second, first]) == [3, 12]
 
     // Neither of these had any.
-    copied = teacher.send(Server.days.add("UTC", day_details("2027-03-01", at: "07:00"), first))
+    copied = post_day(teacher, "2027-03-01", at: "07:00", same_as: first)
     wire = post_need(teacher, second, "Wire", 2)
     expect shares_for(teacher, [copied]) == [0] and tally_of(teacher, wire).in_hand == 0
     expect counts(teacher) == "Clay 12, Wire 4"
@@ -202,7 +202,7 @@ test "what goes back stops at 999, and lists a thing again if it was removed" {
     stock(teacher, "wire", 3)
     wait_until("2027-03-05T15:00:00")
     recount_as(teacher, "Clay", 990)
-    teacher.send(Server.cupboard.remove(Seen.of(shelf_of(teacher, "Wire"))))
+    remove_thing(teacher, "Wire")
     change_day(teacher, first, day_details("2027-03-05", at: "17:00"))
     expect counts(teacher) == "clay 999, Wire 3"
     wait_until("2027-03-05T17:00:00")
@@ -239,7 +239,7 @@ test "what a removed need took doesn't go back when its day is moved later" {
     Club { teacher, friday, .. } = club()
     stock(teacher, "Clay", 15)
     wait_until("2027-03-05T16:00:00")
-    teacher.send(Server.needs.remove(Seen.of(first_need(teacher, friday))))
+    remove_first_need(teacher, friday)
     expect counts(teacher) == "Clay 9"
     change_day(teacher, friday, day_details("2027-03-19"))
     expect counts(teacher) == "Clay 9"

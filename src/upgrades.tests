@@ -9,8 +9,7 @@ import ./needs
 import ./people
 import ./reset
 import ./scenes {
-  counts, day_details, last_mail, lists_sent, mailed_code, pack, signed_in, tick, unpack,
-  wait_until,
+  counts, last_mail, lists_sent, mailed_code, pack, post_day, signed_in, tick, unpack, wait_until,
 }
 
 with scenarios
@@ -61,7 +60,7 @@ test "a day that lists both spellings is copied with both, and packs them up as 
   play_on([("data/state.1", two_spellings)], () => {
     teacher = new_teacher()
     twelfth = teacher.send(Server.days.calendar()).coming[1].id
-    copied = teacher.send(Server.days.add("UTC", day_details("2027-03-19"), twelfth))
+    copied = post_day(teacher, "2027-03-19", same_as: twelfth)
     expect shares_by_name(teacher, copied) == [(`"Fimo" clay`, 0), ("„Fimo“ clay", 0)]
 
     wait_until("2027-03-12T17:00:00")

@@ -16,9 +16,6 @@ import ../scenes {
 
 with scenarios
 
-// From the start of a scene to 3 pm on Thursday.
-const until_thursday = 3 * 24h + 6h
-
 test "the afternoon before, a parent is sent one list of just what they've yet to bring" {
   play(() => {
     Club { teacher, ann, bo, friday, clay } = club()
@@ -28,16 +25,15 @@ test "the afternoon before, a parent is sent one list of just what they've yet t
     tick(teacher, friday, "ann", 2)
 
     since = checkpoint()
-    wait(until_thursday)
+    wait_until("2027-03-04T15:00:00")
     expect mail_count(since, "ann") == 0
     kill()
-    wait(2h)
+    wait_until("2027-03-04T17:00:00")
     start([])
-    wait(72h)
+    wait_until("2027-03-07T17:00:00")
     expect mail_count(since, "ann") == 1 and mail_count(since, "bo") == 1
-    lines = last_as_reply(since.outgoing_calls("MAIL ann@example.com")).body.lines()
-    expect lines[0].contains("on Friday, March 5 at 3:00 PM.")
-    expect lines.filter(line => line.starts_with("- ")) == ["- Clay × 3", "- Wire × 1"]
+    expect last_mail(since, "ann").lines()[0].contains("on Friday, March 5 at 3:00 PM.")
+    expect lists_sent(since, "ann") == ["- Clay × 3\n- Wire × 1"]
   })
 }
 
@@ -50,11 +46,8 @@ test "a reminder has nothing of what the rest of the family promised, or failed 
     promise(al, clay, 2)
     tick(teacher, friday, "ann", 1, is_missed: true)
     since = checkpoint()
-    wait(until_thursday + 2h)
-    for (name, expected) in [("al", "- Clay × 2"), ("ann", "- Wire × 1")] {
-      lines = last_as_reply(since.outgoing_calls("MAIL {name}@example.com")).body.lines()
-      expect lines.filter(line => line.starts_with("- ")) == [expected]
-    }
+    wait_until("2027-03-04T17:00:00")
+    expect lists_sent(since, "al") == ["- Clay × 2"] and lists_sent(since, "ann") == ["- Wire × 1"]
   })
 }
 
@@ -66,7 +59,7 @@ test "nobody is reminded who has brought everything, been let off or left" {
     tick(teacher, friday, "bo", 0, is_missed: true)
     move_to(teacher, "cy", none)
     since = checkpoint()
-    wait(until_thursday + 2h)
+    wait_until("2027-03-04T17:00:00")
     expect mail_count(since, "ann") + mail_count(since, "bo") + mail_count(since, "cy") == 0
   })
 }
@@ -75,13 +68,12 @@ test "the reminder moves with its day" {
   play(() => {
     Club { teacher, ann, friday, clay, .. } = club()
     promise(ann, clay, 5)
-    postponement = Edit.of(day_details("2027-03-05"), day_details("2027-03-06"))
-    _ = teacher.send(Server.days.change(friday, "UTC", postponement))
+    change_day(teacher, friday, day_details("2027-03-06"))
     wait(5s)  // for the email about the move
     since = checkpoint()
-    wait(until_thursday + 24h)
+    wait_until("2027-03-05T15:00:00")
     expect mail_count(since, "ann") == 0
-    wait(2h)
+    wait_until("2027-03-05T17:00:00")
     expect mail_count(since, "ann") == 1
   })
 }
@@ -93,12 +85,11 @@ test "a new start leaves the reminder where it was, even from another time zone"
     change_day(teacher, friday, day_details("2027-03-05", at: "00:05"), each("UTC", "Asia/Tokyo"))
     wait(1h)
     since = checkpoint()
-    wait(until_thursday - 1h - 5m)
+    wait_until("2027-03-04T14:55:00")
     expect mail_count(since, "ann") == 0
-    wait(70m)
+    wait_until("2027-03-04T16:05:00")
     expect mail_count(since, "ann") == 1
-    expect last_as_reply(since.outgoing_calls("MAIL ann@example.com"))
-      .contains("March 5 at 12:05 AM")
+    expect last_mail(since, "ann").contains("March 5 at 12:05 AM")
   })
 }
 
@@ -106,11 +97,10 @@ test "there's no reminder for a day that's moved closer than the afternoon befor
   play(() => {
     Club { teacher, ann, friday, clay, .. } = club()
     promise(ann, clay, 5)
-    wait(until_thursday)
+    wait_until("2027-03-04T15:00:00")
     since = checkpoint()
-    to_today = Edit.of(day_details("2027-03-05"), day_details("2027-03-04"))
-    _ = teacher.send(Server.days.change(friday, "UTC", to_today))
-    wait(2h)
+    change_day(teacher, friday, day_details("2027-03-04"))
+    wait_until("2027-03-04T17:00:00")
     expect mail_count(since, "ann") == 1 and last_mail(since, "ann").starts_with("We've moved")
   })
 }
@@ -118,8 +108,7 @@ test "there's no reminder for a day that's moved closer than the afternoon befor
 test "two days on one date each have their own reminder, and their own call-off" {
   play(() => {
     Club { teacher, ann, friday, clay, .. } = club()
-    cows =
-      teacher.send(Server.days.add("UTC", day_details("2027-03-05", "Space cows", at: "17:00")))
+    cows = post_day(teacher, "2027-03-05", "Space cows", at: "17:00")
     promise(ann, clay, 4)
     promise(ann, post_need(teacher, cows, "Wire", 2), 2)
     wait_until("2027-03-02T09:00:00")
@@ -156,7 +145,7 @@ test "moving a day tells each parent with something left to bring, and renaming 
     tick(teacher, friday, "ann", 2)
     tick(teacher, friday, "bo", 6)
     tick(teacher, friday, "cy", 0, is_missed: true)
-    wait(2 * 24h + 10h)  // to 7 pm on Wednesday
+    wait_until("2027-03-03T19:00:00")
 
     since = checkpoint()
     change_day(teacher, friday, day_details("2027-03-04"))
@@ -168,7 +157,7 @@ test "moving a day tells each parent with something left to bring, and renaming 
     expect tally_of(bo, clay).status() is :safe
 
     change_day(teacher, friday, day_details("2027-03-04", "Space cows"), "Asia/Tokyo")
-    wait(72h)
+    wait_until("2027-03-06T19:00:00")
     expect since.outgoing_calls("MAIL").size == 2
   })
 }
@@ -177,23 +166,23 @@ test "a past day that's moved is told of at once, and has its reminder too" {
   play(() => {
     Club { teacher, ann, friday, clay, .. } = club()
     promise(ann, clay, 6)
-    wait(5 * 24h)
+    wait_until("2027-03-06T09:00:00")
     expect teacher.send(Server.arrivals.not_brought()).size == 1
 
     since = checkpoint()
     change_day(teacher, friday, day_details("2027-03-12"))
     wait(5s)
     expect lists_sent(since, "ann") == ["- Clay × 6"]
-    wait(5 * 24h + 6h + 55m)  // to just before 4 pm on March 11
+    wait_until("2027-03-11T15:55:00")
     expect mail_count(since, "ann") == 1
-    wait(10m)
+    wait_until("2027-03-11T16:05:00")
     expect lists_sent(since, "ann") == ["- Clay × 6", "- Clay × 6"]
     expect last_mail(since, "ann")
       .starts_with("We're filming \"The moon landing\" on Friday, March 12 at 3:00 PM.")
 
-    wait(31h + 50m)
+    wait_until("2027-03-12T23:55:00")
     expect teacher.send(Server.arrivals.not_brought()).is_empty()
-    wait(10m)
+    wait_until("2027-03-13T00:05:00")
     expect teacher.send(Server.arrivals.not_brought()).size == 1
   })
 }
@@ -211,7 +200,7 @@ test "news of a move outlasts a restart and a long outage, and never gives a dat
     change_day(teacher, friday, day_details("2027-03-26"))
     kill()
     start([])
-    wait(4 * 24h)
+    wait_until("2027-03-05T09:00:00")
     set_peer("smtp", :ok)
     wait(30m)
     expect lists_sent(since, "ann") == ["- Clay × 6"]
@@ -332,7 +321,7 @@ test "whoever missed a move is told of it, once, when a teacher counts on them a
 
     tick(teacher, friday, "ann", 6)
     tick(teacher, friday, "ann", 0)
-    wait(48h)
+    wait_until("2027-03-05T17:05:00")
     expect since.outgoing_calls("MAIL").size == 3
   })
 }
