@@ -67,10 +67,10 @@ pub fn term() -> Term {
 
 // ## Time
 
-// Waits until that time in UTC, given as "2027-03-05T15:00:00".
-pub fn wait_until(moment: Str) {
+// Waits until that time in UTC, given as "2027-03-05T15:00:00". Fewer `jumps` are quicker.
+pub fn wait_until(moment: Str, jumps: Int = 100) {
   then = time.parse("{moment}Z") else panic("that isn't a time")
-  wait(Duration.from_ms(then.ms() - checkpoint().at))
+  wait(Duration.from_ms(then.ms() - checkpoint().at), jumps: jumps)
 }
 
 // ## People and families
