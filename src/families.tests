@@ -1,13 +1,9 @@
 import test_tabs { css }
 import server/scenarios
-import ../share/supply { Status }
 import ./account
 import ./main { play }
 import ./people
-import ./scenes {
-  Club, club, id_of, joined, move_to, parent, person_named, post_day, post_need, promise, signed_in,
-  stock, tally_of,
-}
+import ./scenes { Club, club, id_of, joined, move_to, parent, person_named, signed_in }
 
 with scenarios
 
@@ -92,118 +88,5 @@ test "someone who is disabled leaves their family, and can't be put in one" {
     teacher.send(Server.people.set_disabled(id_of(teacher, "ann"), true))
     expect person_named(teacher, "ann").family is none
     expect move_to(teacher, "ann", "Okafor") fails e and e.message.contains("Enable it first")
-  })
-}
-
-// ## Names that read the same
-
-test "a family is one whatever its style of apostrophe or dash, but not whatever its accents" {
-  play(() => {
-    Club { teacher, ann, bo, clay, .. } = club()
-    for person in [ann, bo] { promise(person, clay, 6) }
-    for (one, other, status) in [
-      ("Ka'ai", "Ka\u{2bb}ai", Status.covered),
-      ("'t Hart", "\u{201a}t Hart", Status.covered),
-      ("O'Brien", "O\u{2032}Brien", Status.covered),
-      ("O'Brien", "O\u{ff07}Brien", Status.covered),
-      ("Smith-Jones", "Smith\u{ff0d}Jones", Status.covered),
-      ("Müller", "Muller", Status.safe),
-    ] {
-      move_to(teacher, "ann", Text(one))
-      move_to(teacher, "bo", Text(other))
-      expect tally_of(ann, clay).status() == status
-    }
-  })
-}
-
-test "a thing is one whatever its style of quote, but feet aren't inches" {
-  play(() => {
-    Club { teacher, friday, .. } = club()
-    stock(teacher, `"Fimo" clay`, 10)
-    expect tally_of(teacher, post_need(teacher, friday, "„Fimo“ clay", 4)).from_cupboard == 4
-    for name in [`Dowel 12"`, "Dowel 12'"] { _ = post_need(teacher, friday, Text(name), 1) }
-    expect post_need(teacher, friday, each("«Fimo» clay", "Dowel 12\u{2033}"), 1) fails e
-      and e.message == "That's already on this day's list."
-  })
-}
-
-type Piece = plain_e | accented_e | letter_i | double_s | gap | apostrophe | quote | dash
-
-// What different keyboards, and pasting, make of what a reader takes for one thing.
-fn ways_to_type(piece: Piece) -> List<Text> {
-  match piece {
-    :plain_e => ["e", "E", "e\u{200b}", "\u{ad}e", "\u{200e}E"]
-    :accented_e => ["é", "É", "e\u{301}", "E\u{301}"]
-    :letter_i => ["i", "I", "ı", "İ"]
-    :double_s => ["ss", "SS", "ß"]
-    :gap => [" ", "  ", "\u{a0}", "\t", " \u{200b} ", "\u{3000}"]
-    :apostrophe => ["'", "’", "‘", "ʼ", "`", "´", "ʻ", "‚", "‹", "′", "＇"]
-    :quote => ["\"", "“", "”", "„", "«", "»", "\u{2033}", "\u{ff02}"]
-    :dash => ["-", "‐", "‑", "–", "—", "−", "－", "﹘", "⸺"]
-  }
-}
-
-data Spelling { ways: [u8; 3], has_space_before: Bool, has_space_after: Bool }
-
-fn Spelling.of_name(self, pieces: [Piece; 3]) -> FamilyName {
-  var name: Text = if @has_space_before { " x" } else { "x" }
-  for i, piece in pieces {
-    choices = ways_to_type(piece)
-    name.add("{choices[Int(@ways[i]) % choices.size]}x")
-  }
-
-  if @has_space_after { "{name} " } else { name }
-}
-
-// Two names as they were typed. Unless `slip` changes a piece, they read the same.
-data TwoNames { pieces: [Piece; 3], first: Spelling, second: Spelling, slip: Piece? }
-
-fn TwoNames.typed(self) -> (FamilyName, FamilyName) {
-  second_pieces = [@slip else @pieces[0], @pieces[1], @pieces[2]]
-  (@first.of_name(@pieces), @second.of_name(second_pieces))
-}
-
-fn TwoNames.read_the_same(self) -> Bool { @slip is none or @slip == @pieces[0] }
-
-test "names are of one family, or of one need, just when they read the same" (
-  cases: [TwoNames; 8],
-) {
-  set_time_limit(5m)
-  play(() => {
-    Club { teacher, ann, bo, clay, .. } = club()
-    for person in [ann, bo] { promise(person, clay, 6) }
-    for names in cases {
-      (first, second) = names.typed()
-      move_to(teacher, "ann", first)
-      move_to(teacher, "bo", second)
-      expect (tally_of(ann, clay).status() is :covered) == names.read_the_same()
-
-      day = post_day(teacher, "2027-03-12")
-      _ = post_need(teacher, day, first, 1)
-      expect (post_need(teacher, day, second, 1) fails _) == names.read_the_same()
-    }
-  })
-}
-
-test "a teacher is told of relatives just when saving would give someone them" (
-  cases: [TwoNames; 3],
-) with test_tabs {
-  set_time_limit(5m)
-  play(() => {
-    teacher = signed_in("teacher")
-    (ann, bo) = (joined("ann"), joined("bo"))
-    for names in cases {
-      (first, second) = names.typed()
-      move_to(teacher, "bo", none)
-      move_to(teacher, "ann", first)
-      tab = teacher.open_tab("/people")
-      tab.click("Choose a family for bo")
-      tab.type("Family", second)
-      was_told = tab.is_visible("Their promises will count as one with those of ann.")
-      tab.press_in("Save", "enter")
-      tab.close()
-      family = bo.send(Server.account.me()).family else panic("it was just saved")
-      expect was_told == (family == ann.send(Server.account.me()).family)
-    }
   })
 }

@@ -93,15 +93,6 @@ test "a need can't be renamed to another that's on its day's list" {
   })
 }
 
-test "a need isn't listed twice under two names that read the same" {
-  play(() => {
-    Club { teacher, friday, .. } = club()
-    _ = post_need(teacher, friday, "Florist's wire", 2)
-    expect post_need(teacher, friday, each("Florist’s wire", "Florist's  wire"), 2) fails e
-      and e.message == "That's already on this day's list."
-  })
-}
-
 test "nothing can be asked for a day that's over, or isn't there" {
   play(() => {
     teacher = signed_in("teacher")

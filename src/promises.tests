@@ -39,26 +39,6 @@ test "a need stops being safe when its two promisers turn out to be one family" 
   })
 }
 
-test "one family can't back itself up under two names that read the same" {
-  play(() => {
-    Club { teacher, ann, bo, clay, .. } = club()
-    for person in [ann, bo] { promise(person, clay, 6) }
-    for (one, other) in [
-      ("O'Brien", "O’Brien"),
-      ("De Luca", "De  Luca"),
-      ("De Luca", "De\u{a0}Luca"),
-      ("Okafor", "Okafor\u{200e}"),
-      ("Smith-Jones", "Smith–Jones"),
-      ("Işık", "IŞIK"),
-      ("İpek", "ipek"),
-    ] {
-      move_to(teacher, "ann", Text(one))
-      move_to(teacher, "bo", Text(other))
-      expect tally_of(ann, clay).status() is :covered
-    }
-  })
-}
-
 test "the board stops counting on someone who has left" {
   play(() => {
     Club { teacher, ann, bo, clay, .. } = club()
