@@ -6,7 +6,7 @@ The code cites these by number, and src/rules.stet says where each is checked.
 1. A need is **safe** only if what's here, with its share of the cupboard, and what's promised would still be enough without everything that any one family has yet to bring. Otherwise it's **covered** if there's enough with every promise kept, and **short** if there isn't.
 2. The board keeps asking for a need until it's safe or its filming starts. Needs that aren't safe come first, by date, and within a date the shakiest is first.
 3. Nothing is counted twice, and nobody can forget what has already arrived.
-4. Only someone who is in a family can promise, and a teacher may be in one. Nobody can make, change or take back someone else's promise, not even a teacher. It only goes if a teacher removes the need that it's for.
+4. Only those who are in a family, which may include a teacher, can make, change and take back their own promises. Nobody can do that to someone else's, not even a teacher. It only goes if a teacher removes the need that it's for.
 5. Only a teacher sees every promise, the Cupboard page, and which family failed to bring something, though a family may learn of its own failure. A parent sees the board, their own promises and what became of them, and how much the rest of their family has still to bring for a coming day. A visitor can only sign in or ask to join, and sees nothing of the club until a teacher puts them in a family.
 6. Only a teacher posts days and needs, says what has arrived, decides who is in which family, changes a count in the cupboard, packs up or undoes that.
 7. Once filming has started, nobody can make, change or take back a promise for that day. Nor can they change one that a teacher has marked as not coming, and what has arrived can't be taken back.
